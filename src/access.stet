@@ -1,23 +1,107 @@
 // Who is calling, and which rows they may reach. A statement can only name a table through one of
-// these functions, so a handler can't forget the caller's condition.
+// these functions, so a handler can't forget the caller's condition, or write out of turn.
 import keys
-import sql
+import sql { Row }
 import server/auth
-import server/http { Staff }
+import server/db { Tx }
+import server/http { SignedIn, Staff }
+import server/row
 import server/tables
+import server/verbs
+
+// ## Signing in
 
 // In order of rank, since the library knows a role by its number.
 pub type Role = provider | coordinator | admin
 
+// An account with no provider is a coordinator's.
+data Account is Row { id: Int, provider_id: Int? }
+
+// The admin's token is a setting. Every other is stored, as its hash.
 pub fn sign_in(request: http.SignInRequest, admin_token: keys.Key) -> auth.SignIn<Text> {
   proof = auth.verify_key("ADMIN_TOKEN", request.bearer(), admin_token) catch e {
     return auth.key_unavailable(e)
   }
 
-  auth.by_proof_lookup(proof, _ => :found("admin", Int(Role.admin)))
+  if proof is not none {
+    return auth.by_proof_lookup(proof, _ => :found("admin", Int(Role.admin)))
+  }
+
+  auth.by_hash(request.bearer(), hash => {
+    account = Accounts.whole().find_by_token<Account>("token_hash", hash) else return :unknown
+    role: Role = if account.provider_id is none { :coordinator } else { :provider }
+    :found("{account.id}", Int(role))
+  })
 }
+
+// Returns none for the agency's own staff.
+fn provider_of(edit tx: Tx, caller: SignedIn<Text>) -> Int? {
+  if caller.role >= Int(Role.coordinator) { return none }
+  id = caller.id.to_int() else panic("an account's id is a number")
+  account = row.required(tx.find<Account>(Accounts.rows(), id))
+  account.provider_id else panic("a provider's account never loses its provider")
+}
+
+// ## Callers
+
+pub type Admin = verbs.HasRole<Text, 2>
+expect Int(Role.admin) == 2
+
+// Someone who reads. A provider sees its own rows, and the agency (none) sees everyone's.
+pub check Viewer { provider_id: Int? }
+
+pub Viewer is verbs.Caller<Text> {
+  checks = []
+  may_write = false
+
+  fn admit(take by: SignedIn<Text>, _given: (), edit tx: Tx) -> Viewer {
+    Viewer { provider_id: provider_of(edit tx, by) }
+  }
+}
+
+// The right to write. One provider's claim can change another's pay, so all writers take turns on
+// one lock, which is held until the commit. Readers never wait for it.
+pub check Turn {}
+
+fn wait_for_turn(edit tx: Tx) -> Turn {
+  _ = row.required(tx.one<Int>("select id from {Turns.rows()} for update"))
+  Turn {}
+}
+
+// A coordinator, or the admin, who is making a change.
+pub check Coordinator { pub turn: Turn }
+
+pub Coordinator is verbs.Caller<Text> {
+  checks = ["coordinator"]
+
+  fn admit(take _by: Staff<Text>, _given: (), edit tx: Tx) -> Coordinator {
+    Coordinator { turn: wait_for_turn(edit tx) }
+  }
+}
+
+// ## Tables
+
+pub type Table<T> = sql.Writable<T, sql.Everyone>
+
+type Turns {}
+Turns is tables.Shared { name = "turn" }
+
+pub type Accounts {}
+
+Accounts is tables.Shared {
+  name = "account"
+  fixed = ["provider_id"]
+}
+
+pub fn accounts(_: Admin) -> Table<Accounts> { Accounts.rows() }
 
 pub type Providers {}
 Providers is tables.Shared { name = "provider" }
 
-pub fn providers(_: Staff<Text>) -> sql.Writable<Providers, sql.Everyone> { Providers.rows() }
+pub fn providers(_: Admin) -> sql.Rows<Providers> { Providers.rows().read_only() }
+pub fn Turn.providers(self) -> Table<Providers> { Providers.rows() }
+
+pub fn Viewer.providers(self) -> sql.Rows<Providers> {
+  rows = Providers.rows().read_only()
+  if @provider_id is some(id) { rows.where("id = {id}") } else { rows }
+}

@@ -14,5 +14,23 @@ pub Migrations is db.Schema {
       "create_provider",
       "create table provider (id bigserial primary key, name text not null unique)",
     ),
+    db.step(
+      "create_account",
+      """
+        create table account (
+          id bigserial primary key,
+          name text not null,
+          provider_id bigint references provider,
+          token_hash bytea unique)
+        """,
+    ),
+    // Writers lock this one row. See `access.Turn`.
+    db.step(
+      "create_turn",
+      """
+        create table turn (id bigint primary key);
+        insert into turn values (1)
+        """,
+    ),
   ]
 }

@@ -9,10 +9,12 @@ import server/db { Db, Tx }
 import server/http
 import ./access { Role }
 import ./database
+import ./accounts
 import ./providers
 
 fn add_routes(edit router: http.Router<Text>) {
   providers.add_routes(edit router)
+  accounts.add_routes(edit router)
   router.health("/healthz", () => true)
 }
 
@@ -30,9 +32,9 @@ pub fn main() {
   // Check the settings first, since a migration can't be undone.
   http_config.validate(host)
 
-  // Transactions behave as if they ran one at a time, across all copies of the server. So what a
-  // handler has checked is still true when it commits.
-  var opened = db.open_from_settings(db.all_serializable())
+  // Writers take turns (see `access.Turn`), and at this level each sees what the last one saved.
+  // Serializable transactions would make large batches run again and again at the end of a month.
+  var opened = db.open_from_settings(db.all_read_committed())
   opened.migrate<database.Migrations>()
 
   cores.each(config.core_count(port), _ => {

@@ -2,20 +2,28 @@
 import error
 import json { Json }
 import sql { Row }
-import server/db { Tx }
-import server/http { Created, Staff }
+import server/db { Page, Tx }
+import server/http { Created }
 import server/verbs { Verbs }
-import ./access
+import ./access { Coordinator, Viewer }
+import ./api { Added, Name, Paging }
 
-pub fn add_routes(edit router: http.Router<Text>) { router.change("POST /providers", add_provider) }
+pub fn add_routes(edit router: http.Router<Text>) {
+  router.query("GET /providers", list_providers)
+  router.change("POST /providers", add_provider)
+}
 
-type Name = Text where 1 <= it.char_count() <= 200
+data Provider is Json, Row { id: Int, name: Text }
+
+fn list_providers(viewer: Viewer, edit tx: Tx, paging: Paging) -> Page<Provider> {
+  tx.page<Provider>(viewer.providers(), "id", paging.page())
+}
+
 data NewProvider is Json { name: Name }
-data Added is Json, Row { id: Int }
 
-fn add_provider(staff: Staff<Text>, edit tx: Tx, new: NewProvider) -> Created<Added> {
+fn add_provider(by: Coordinator, edit tx: Tx, new: NewProvider) -> Created<Added> {
   added = tx.execute_one<Added>("""
-    insert into {access.providers(staff)} (name) values ({new.name})
+    insert into {by.turn.providers()} (name) values ({new.name})
     on conflict (name) do nothing returning id
     """)
   Created(added else fail error.conflict("a provider has that name", code: "name_taken"))

@@ -1,5 +1,6 @@
 // Helpers for the tests that run the real server beside an empty database, on a simulated network
 // and clock. A scene begins on Monday 2027-03-01.
+import json
 import keys { FakeKeys }
 import server/db { Schema }
 import server/scenarios { TestClient, as_user }
@@ -21,3 +22,27 @@ pub fn with_token(name: Str, token: Str) -> TestClient {
 }
 
 pub fn admin() -> TestClient { with_token("admin", admin_token) }
+
+// Posts a new row, which has to be accepted, and returns its id.
+pub fn add(client: TestClient, path: Str, body: Str) -> Int {
+  reply = client.post(path, body)
+  expect reply.status() == 201
+  reply.int_at("id")
+}
+
+fn sign_up(name: Str, account: Str) -> TestClient {
+  id = add(admin(), "/accounts", account)
+  with_token(name, admin().post("/accounts/{id}/token", "").text_at("token"))
+}
+
+pub fn add_coordinator(name: Str) -> TestClient {
+  sign_up(name, json.object().put("name", name).put("role", "coordinator").finish())
+}
+
+pub data Provider { id: Int, client: TestClient }
+
+pub fn add_provider(name: Str) -> Provider {
+  id = add(admin(), "/providers", json.object().put("name", name).finish())
+  account = json.object().put("name", name).put("role", "provider").put("provider_id", id).finish()
+  Provider { id, client: sign_up(name, account) }
+}

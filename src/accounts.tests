@@ -1,0 +1,30 @@
+import keys
+import server/scenarios
+import ./scene { add_coordinator, admin, test_keys, with_server }
+
+with scenarios
+with Keys, keys.KeyChecks = test_keys()
+
+test "only the admin hands out tokens, and a replaced or revoked one stops working" {
+  with_server(() => {
+    (cora, dev) = (add_coordinator("Cora"), add_coordinator("Dev"))
+    expect cora.get("/providers").status() == 200
+    expect cora.get("/accounts").status() == 403
+    expect cora.post("/accounts/1/token", "").status() == 403
+
+    expect admin().post("/accounts/1/token", "").status() == 201
+    expect cora.get("/providers").status() == 401
+
+    expect admin().delete("/accounts/2/token").status() == 204
+    expect dev.get("/providers").status() == 401
+    expect admin().get("/accounts").json_at("items.1.has_token") == "false"
+  })
+}
+
+test "a provider's account names a real provider" {
+  with_server(() => {
+    expect admin().post("/accounts", `{"name":"A","role":"provider"}`).status() == 400
+    unknown = `{"name":"A","role":"provider","provider_id":9}`
+    expect admin().post("/accounts", unknown).status() == 404
+  })
+}

@@ -1,0 +1,117 @@
+// What a day's work on one order earns under a contract. Time and money are both rounded once, on
+// the day's total, so it doesn't matter how the day is cut into lines.
+import json { Json }
+import sql { Row }
+
+pub type Usd = Decimal(2)
+pub type HourlyRate = Usd where 0.01 <= it <= 10_000
+pub type Minutes = Int where it >= 0
+pub type RoundingStep = Int where 1 <= it <= 60
+
+pub type Rounding = down | nearest | up
+pub Rounding is Json, Row
+
+pub data Tariff is Row { hourly_rate: HourlyRate, rounding: Rounding, step_minutes: RoundingStep }
+
+fn Tariff.round(self, minutes: Minutes) -> Minutes {
+  claim result % @step_minutes == 0
+  claim match @rounding {
+    :down => minutes - @step_minutes < result <= minutes
+    :nearest => -@step_minutes < 2 * (result - minutes) <= @step_minutes
+    :up => minutes <= result < minutes + @step_minutes
+  }
+
+  bias = match @rounding {
+    :down => 0
+    :nearest => @step_minutes / 2
+    :up => @step_minutes - 1
+  }
+
+  (minutes + bias) / @step_minutes * @step_minutes
+}
+
+// To the nearest cent, with a half going up.
+fn Tariff.price(self, minutes: Minutes) -> Usd {
+  claim -30 < result.units * 60 - @hourly_rate.units * minutes <= 30
+
+  Usd.units((@hourly_rate.units * minutes + 30) / 60)
+}
+
+// All that decides the pay for one order on one day, apart from the time worked.
+pub data DayTerms {
+  tariff: Tariff,
+  minutes_left: Minutes,  // of the week's allowance, as the day begins
+  has_overlap: Bool,      // Rounding up could give back the time that was lost to it.
+}
+
+// One line's share of a day's pay.
+pub data Pay { rounded_minutes: Int, paid_minutes: Int, amount: Usd }
+
+pub fn DayTerms.pay_for_day(self, worked: Minutes) -> Pay {
+  claim 0 <= result.paid_minutes <= @minutes_left
+  claim if @has_overlap { result.paid_minutes <= worked }
+  claim if worked == 0 {
+    result == Pay { rounded_minutes: 0, paid_minutes: 0, amount: 0 }
+  }
+
+  by_contract = @tariff.round(worked)
+  rounded_minutes = if @has_overlap { min(by_contract, worked) } else { by_contract }
+  paid_minutes = min(rounded_minutes, @minutes_left)
+  Pay { rounded_minutes, paid_minutes, amount: @tariff.price(paid_minutes) }
+}
+
+// A line earns what it adds to the day's pay, after the `earlier` minutes of the lines before it.
+fn DayTerms.pay_for_line(self, earlier: Minutes, minutes: Minutes) -> Pay {
+  claim 0 <= result.paid_minutes <= result.rounded_minutes and result.amount >= 0
+  claim if minutes == 0 { result.paid_minutes == 0 and result.amount == 0 }
+
+  (before, after) = (@pay_for_day(earlier), @pay_for_day(earlier + minutes))
+  Pay {
+    rounded_minutes: after.rounded_minutes - before.rounded_minutes,
+    paid_minutes: after.paid_minutes - before.paid_minutes,
+    amount: after.amount - before.amount,
+  }
+}
+
+// Shares a day's pay among its lines, given the minutes that each worked.
+pub fn DayTerms.pay_for_lines(self, lines: [Minutes]) -> List<Pay> {
+  claim result.size == lines.size
+  claim result.sum(pay => pay.amount) == @pay_for_day(lines.sum()).amount
+  claim result.sum(pay => pay.paid_minutes) == @pay_for_day(lines.sum()).paid_minutes
+
+  var shares = List<Pay>(), earlier: Minutes = 0
+  for at, minutes in lines {
+    invariant shares.size == at and earlier == lines[..at].sum()
+    invariant shares.sum(pay => pay.amount) == @pay_for_day(earlier).amount
+    invariant shares.sum(pay => pay.paid_minutes) == @pay_for_day(earlier).paid_minutes
+
+    shares.push(@pay_for_line(earlier, minutes))
+    earlier += minutes
+  }
+
+  shares
+}
+
+// However the same time is cut into lines, it earns the same, and uses as much of the allowance.
+pub proof fn splitting_leaves_a_day_alone(terms: DayTerms, whole: [Minutes], split: [Minutes]) {
+  require whole.sum() == split.sum()
+
+  claim terms.pay_for_lines(split).sum(pay => pay.amount)
+    == terms.pay_for_lines(whole).sum(pay => pay.amount)
+  claim terms.pay_for_lines(split).sum(pay => pay.paid_minutes)
+    == terms.pay_for_lines(whole).sum(pay => pay.paid_minutes)
+}
+
+// Nor can the halves of one visit take pay from the day's other visits. `start`, `cut` and `end`
+// count the minutes worked so far that day.
+pub proof fn splitting_leaves_a_visit_alone(
+  terms: DayTerms,
+  start: Minutes,
+  cut: Minutes,
+  end: Minutes,
+) {
+  require start <= cut <= end
+
+  claim terms.pay_for_line(start, cut - start).amount + terms.pay_for_line(cut, end - cut).amount
+    == terms.pay_for_line(start, end - start).amount
+}

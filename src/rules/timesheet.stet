@@ -1,0 +1,76 @@
+// Gives each minute of one worker's time to at most one visit: the first that claimed it.
+
+// From `start` up to `end`, in minutes since 1970. Visits that only touch don't overlap.
+pub data Span { start: Int, end: Int } where start < end
+
+pub fn Span.minutes(self) -> Int { @end - @start }
+
+spec fn includes(span: Span, minute: Int) -> Bool { span.start <= minute < span.end }
+
+pub fn Span.overlaps(self, other: Span) -> Bool { @start < other.end and other.start < @end }
+
+// Returns the minutes that each visit holds, given the visits in the order that they were filed.
+pub fn share_out(visits: [Span]) -> List<Set<Int>> {
+  claim result.size == visits.size
+
+  // The worker is never in two places at once.
+  claim every i in 0..visits.size {
+    every j in 0..i {
+      every minute: Int { not (result[i].has(minute) and result[j].has(minute)) }
+    }
+  }
+
+  // A visit loses just the minutes that an earlier one claimed.
+  claim every i in 0..visits.size {
+    every minute: Int {
+      result[i].has(minute) == is_first_to_claim(visits, i, minute)
+    }
+  }
+
+  var taken = Set<Int>(), shares = List<Set<Int>>()
+  for at, visit in visits {
+    invariant shares.size == at
+    invariant every minute: Int { taken.has(minute) == is_claimed_before(visits, at, minute) }
+    invariant every i in 0..at {
+      every minute: Int {
+        shares[i].has(minute) == is_first_to_claim(visits, i, minute)
+      }
+    }
+
+    shares.push(take_free_minutes(edit taken, visit))
+  }
+
+  shares
+}
+
+spec fn is_claimed_before(visits: [Span], at: Int, minute: Int) -> Bool {
+  any i in 0..visits.size { i < at and includes(visits[i], minute) }
+}
+
+spec fn is_first_to_claim(visits: [Span], at: Int, minute: Int) -> Bool {
+  0 <= at < visits.size
+    and includes(visits[at], minute)
+    and not is_claimed_before(visits, at, minute)
+}
+
+fn take_free_minutes(edit taken: Set<Int>, visit: Span) -> Set<Int> {
+  claim every minute: Int {
+    result.has(minute) == (includes(visit, minute) and not (old taken).has(minute))
+  }
+
+  claim every minute: Int {
+    taken.has(minute) == (includes(visit, minute) or (old taken).has(minute))
+  }
+
+  var free = Set<Int>()
+  for next in visit.start..visit.end {
+    invariant every minute: Int {
+      free.has(minute) == (visit.start <= minute < next and not taken.has(minute))
+    }
+
+    if not taken.has(next) { free.add(next) }
+  }
+
+  taken.add_all(free)
+  free
+}

@@ -1,0 +1,106 @@
+// Pays an order's days, in order, out of its weekly allowance.
+import ./calendar { Week, week_of }
+import ./plan { Plan }
+import ./tariff { DayTerms, Minutes, Pay, Tariff }
+
+// What's left to spend at some point in a week.
+pub data Balance { week: Week, minutes_left: Minutes }
+
+pub fn before_the_start(order: Plan) -> Balance {
+  Balance { week: week_of(order.period.starts_on) - 1, minutes_left: 0 }
+}
+
+// Moves on to `week`, with nothing spent on the way.
+pub fn Balance.carried_to(self, order: Plan, week: Week) -> Balance {
+  require @week <= week
+  claim result.week == week
+  claim if week == @week { result == self }
+  claim if week > @week {
+    order.granted(week) <= result.minutes_left <= order.granted(week) + order.carry_limit_into(week)
+  }
+
+  // Only time that went unused is carried.
+  claim if week == @week + 1 { result.minutes_left <= order.granted(week) + @minutes_left }
+
+  var balance = self
+  while balance.week < week {
+    invariant @week <= balance.week <= week
+    invariant if balance.week == @week { balance == self }
+    invariant if balance.week > @week {
+      0
+        <= balance.minutes_left - order.granted(balance.week)
+        <= order.carry_limit_into(balance.week)
+    }
+
+    invariant if balance.week == @week + 1 {
+      balance.minutes_left <= order.granted(balance.week) + @minutes_left
+    }
+
+    next = balance.week + 1
+    carried = min(balance.minutes_left, order.carry_limit_into(next))
+    balance = Balance { week: next, minutes_left: order.granted(next) + carried }
+  }
+
+  balance
+}
+
+// One day's work on an order. `lines` has the minutes that each of its lines worked.
+pub data WorkDay { week: Week, tariff: Tariff, has_overlap: Bool, lines: List<Minutes> }
+pub data PaidDay { shares: List<Pay>, balance: Balance }
+
+spec fn paid_in(days: [PaidDay], week: Week) -> Int {
+  days.sum(day => if day.balance.week == week {
+    day.shares.sum(pay => pay.paid_minutes)
+  } else {
+    0
+  })
+}
+
+// The days have to be in order, and none may be before the opening balance's week.
+pub fn pay_days(order: Plan, opening: Balance, days: [WorkDay]) -> List<PaidDay> {
+  claim result.size == days.size
+  claim every i in 0..days.size { result[i].balance.week == days[i].week }
+
+  // No week is paid beyond its own amount and what the order lets it carry.
+  claim every day in days {
+    if day.week > opening.week {
+      paid_in(result, day.week) <= order.granted(day.week) + order.carry_limit_into(day.week)
+    }
+  }
+
+  var paid = List<PaidDay>(), balance = opening
+  for at, day in days {
+    invariant paid.size == at and balance.week >= opening.week
+    invariant every i in 0..at {
+      paid[i].balance.week == days[i].week and days[i].week <= balance.week
+    }
+
+    invariant every week: Week {
+      if week > balance.week { paid_in(paid, week) == 0 }
+    }
+
+    invariant if balance.week > opening.week {
+      paid_in(paid, balance.week) + balance.minutes_left
+        <= order.granted(balance.week) + order.carry_limit_into(balance.week)
+    }
+
+    invariant every i in 0..at {
+      if days[i].week > opening.week {
+        paid_in(paid, days[i].week)
+          <= order.granted(days[i].week) + order.carry_limit_into(days[i].week)
+      }
+    }
+
+    balance = balance.carried_to(order, day.week)
+    terms = DayTerms {
+      tariff: day.tariff,
+      minutes_left: balance.minutes_left,
+      has_overlap: day.has_overlap,
+    }
+
+    balance.minutes_left -= terms.pay_for_day(day.lines.sum()).paid_minutes
+    paid.push(PaidDay { shares: terms.pay_for_lines(day.lines), balance })
+  }
+
+  paid
+}

@@ -1,0 +1,19 @@
+// Days and weeks, as the agency's own calendar shows them.
+import sql { Row }
+import time { Date }
+
+// A date that a caller may give. One outside these years is a slip of the keyboard.
+pub type Day = Date where 2000 <= it.year <= 2999, "must be in the years 2000 to 2999"
+
+// Both ends are included. With no `ends_on`, it lasts until further notice.
+pub data Period is Row { starts_on: Date, ends_on: Date? = none }
+
+pub fn Period.has(self, day: Date) -> Bool { @starts_on <= day and not @ends_before(day) }
+pub fn Period.ends_before(self, day: Date) -> Bool { @ends_on is some(last) and last < day }
+
+// Weeks run from Monday to Sunday, and are numbered from the one that 1970 began in.
+pub type Week = Int
+
+pub fn week_of(day: Date) -> Week { (Int(day.day_number()) + 3).floor_div(7) }
+pub fn monday_of(week: Week) -> Date { Date.from_day_number(week * 7 - 3) }
+pub fn sunday_of(week: Week) -> Date { Date.from_day_number(week * 7 + 3) }

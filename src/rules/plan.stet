@@ -1,0 +1,51 @@
+// What an order asks for: on which days, and how much each week.
+import json { Json }
+import sql { Row }
+import time { Date }
+import ./calendar { Period, Week, monday_of, sunday_of, week_of }
+
+pub type WeeklyMinutes = Int where 1 <= it <= 7 * 24 * 60
+pub type CarryLimit = Int where 0 <= it <= 365 * 24 * 60
+
+// It applies from the week of `monday` until the order's next Amount.
+pub data Amount is Json, Row {
+  monday: Date,
+  weekly_minutes: WeeklyMinutes,
+  carry_limit_minutes: CarryLimit,  // With 0, unused time is lost at the end of its week.
+}
+
+pub data Plan { period: Period, amounts: List<Amount>, pauses: List<Period> = [] }
+
+pub fn Plan.is_paused(self, day: Date) -> Bool { @pauses.any(pause => pause.has(day)) }
+pub fn Plan.is_due(self, day: Date) -> Bool { @period.has(day) and not @is_paused(day) }
+
+pub fn Plan.days_due(self, week: Week) -> Int {
+  monday_of(week).through(sunday_of(week)).count(day => @is_due(day))
+}
+
+// Returns none for a week before the order began.
+pub fn Plan.amount_in(self, week: Week) -> Amount? {
+  begun = @amounts.filter(amount => week_of(amount.monday) <= week)
+  copy try begun.max_by(amount => amount.monday)
+}
+
+// A week with any day due gets the whole amount, since a week's help is often a single visit.
+pub fn Plan.granted(self, week: Week) -> Int {
+  claim result >= 0
+  claim if @days_due(week) == 0 { result == 0 }
+
+  amount = @amount_in(week) else return 0
+  if @days_due(week) == 0 { 0 } else { amount.weekly_minutes }
+}
+
+// The most that may be carried into a week. The week that it comes from has to allow it too, so
+// that allowing it later doesn't revive time that had lapsed.
+pub fn Plan.carry_limit_into(self, week: Week) -> Int {
+  claim result >= 0
+  claim if @amount_in(week) is some(amount) { result <= amount.carry_limit_minutes }
+  claim if (every amount in @amounts { amount.carry_limit_minutes == 0 }) { result == 0 }
+
+  before = @amount_in(week - 1) else return 0
+  now = @amount_in(week) else return 0
+  min(before.carry_limit_minutes, now.carry_limit_minutes)
+}

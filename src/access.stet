@@ -83,6 +83,12 @@ pub Coordinator is verbs.Caller<Text> {
 
 pub type Table<T> = sql.Writable<T, sql.Everyone>
 
+// Narrows a table that has a provider_id to the rows that this viewer may see.
+fn Viewer.own<T: sql.Named>(self, table: Table<T>) -> sql.Rows<T> {
+  rows = table.read_only()
+  if @provider_id is some(id) { rows.where("provider_id = {id}") } else { rows }
+}
+
 type Turns {}
 Turns is tables.Shared { name = "turn" }
 
@@ -105,3 +111,17 @@ pub fn Viewer.providers(self) -> sql.Rows<Providers> {
   rows = Providers.rows().read_only()
   if @provider_id is some(id) { rows.where("id = {id}") } else { rows }
 }
+
+pub type Contracts {}
+Contracts is tables.Shared { name = "contract" }
+
+pub fn Turn.contracts(self) -> Table<Contracts> { Contracts.rows() }
+
+pub fn Viewer.contracts(self) -> sql.Rows<Contracts> { @own(Contracts.rows()) }
+
+pub type Rosters {}
+Rosters is tables.Shared { name = "roster" }
+
+pub fn Turn.rosters(self) -> Table<Rosters> { Rosters.rows() }
+
+pub fn Viewer.rosters(self) -> sql.Rows<Rosters> { @own(Rosters.rows()) }

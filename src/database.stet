@@ -32,5 +32,34 @@ pub Migrations is db.Schema {
         insert into turn values (1)
         """,
     ),
+    db.step(
+      "create_contract",
+      """
+        create extension if not exists btree_gist;
+        create table contract (
+          id bigserial primary key,
+          provider_id bigint not null references provider,
+          service text not null,
+          starts_on date not null,
+          ends_on date check (ends_on >= starts_on),
+          hourly_rate numeric(7, 2) not null,
+          rounding text not null,
+          step_minutes bigint not null,
+          constraint one_contract_at_a_time exclude using gist (
+            provider_id with =, service with =, daterange(starts_on, ends_on, '[]') with &&))
+        """,
+    ),
+    db.step(
+      "create_roster",
+      """
+        create table roster (
+          provider_id bigint not null references provider,
+          worker text not null,
+          name text not null,
+          starts_on date not null,
+          ends_on date check (ends_on >= starts_on),
+          primary key (provider_id, worker))
+        """,
+    ),
   ]
 }

@@ -9,12 +9,16 @@ import server/db { Db, Tx }
 import server/http
 import ./access { Role }
 import ./database
+import ./workers
+import ./contracts
 import ./accounts
 import ./providers
 
 fn add_routes(edit router: http.Router<Text>) {
   providers.add_routes(edit router)
   accounts.add_routes(edit router)
+  contracts.add_routes(edit router)
+  workers.add_routes(edit router)
   router.health("/healthz", () => true)
 }
 

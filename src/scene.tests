@@ -46,3 +46,19 @@ pub fn add_provider(name: Str) -> Provider {
   account = json.object().put("name", name).put("role", "provider").put("provider_id", id).finish()
   Provider { id, client: sign_up(name, account) }
 }
+
+// A housekeeping contract at $24 an hour, which rounds to quarters of an hour.
+pub fn contract(
+  rounding: Str = "nearest",
+  starts_on: Str = "2026-01-01",
+  ends_on: Str = "2029-12-31",
+) -> Text {
+  json.object()
+    .put("service", "housekeeping")
+    .put("starts_on", starts_on)
+    .put("ends_on", ends_on)
+    .put("hourly_rate", 24)
+    .put("rounding", rounding)
+    .put("step_minutes", 15)
+    .finish()
+}

@@ -1,0 +1,71 @@
+// What a provider is paid for a service, and how its time is rounded.
+import error
+import json { Json }
+import sql { Row }
+import time { Date }
+import server/db { Page, Tx }
+import server/http { Created }
+import server/row
+import server/verbs { Verbs }
+import ./access { Coordinator, Viewer }
+import ./api { Added, Paging, Service }
+import ./rules/calendar { Day }
+import ./rules/tariff { HourlyRate, Rounding, RoundingStep }
+
+pub fn add_routes(edit router: http.Router<Text>) {
+  router.query("GET /contracts", list_contracts)
+  router.change("POST /providers/:provider_id/contracts", add_contract)
+  router.change("PUT /contracts/:id", amend_contract)
+}
+
+data Contract is Json, Row {
+  id: Int,
+  provider_id: Int,
+  service: Service,
+  starts_on: Date,
+  ends_on: Date?,
+  hourly_rate: HourlyRate,
+  rounding: Rounding,
+  step_minutes: RoundingStep,
+}
+
+fn list_contracts(viewer: Viewer, edit tx: Tx, paging: Paging) -> Page<Contract> {
+  tx.page<Contract>(viewer.contracts(), "id", paging.page())
+}
+
+data Terms is Json {
+  service: Service,
+  starts_on: Day,
+  ends_on: Day? = none,
+  hourly_rate: HourlyRate,
+  rounding: Rounding,
+  step_minutes: RoundingStep,
+}
+
+// The database refuses, with a 409, a contract that shares a day with another for the same service.
+fn add_contract(by: Coordinator, edit tx: Tx, provider_id: Int, new: Terms) -> Created<Added> {
+  api.check_dates(new.starts_on, new.ends_on)
+  _ = error.found(tx.find<Added>(by.turn.providers(), provider_id))
+
+  added = row.required(tx.execute_one<Added>("""
+    insert into {by.turn.contracts()}
+      (provider_id, service, starts_on, ends_on, hourly_rate, rounding, step_minutes)
+    values ({provider_id}, {new.service}, {new.starts_on}, {new.ends_on}, {new.hourly_rate},
+      {new.rounding}, {new.step_minutes})
+    returning id
+    """))
+  Created(added)
+}
+
+fn amend_contract(by: Coordinator, edit tx: Tx, id: Int, new: Terms) {
+  api.check_dates(new.starts_on, new.ends_on)
+  contract = error.found(tx.find<Contract>(by.turn.contracts(), id))
+  error.check(new.service == contract.service, "a contract's service can't be changed")
+
+  tx.must_change("""
+    update {by.turn.contracts()}
+    set starts_on = {new.starts_on}, ends_on = {new.ends_on}, hourly_rate = {new.hourly_rate},
+      rounding = {new.rounding}, step_minutes = {new.step_minutes}
+    where id = {id}
+    """)
+}

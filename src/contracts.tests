@@ -1,0 +1,36 @@
+import keys
+import server/scenarios
+import ./scene { add, add_provider, admin, contract, test_keys, with_server }
+
+with scenarios
+with Keys, keys.KeyChecks = test_keys()
+
+test "a provider has one contract for a service on any day" {
+  with_server(() => {
+    path = "/providers/{add_provider("Acme").id}/contracts"
+    first = add(admin(), path, contract())
+    expect admin().post(path, contract(starts_on: "2029-12-31")).status() == 409
+    expect admin().post(path, contract().replace("housekeeping", "meals")).status() == 201
+
+    expect admin().put("/contracts/{first}", contract(ends_on: "2026-12-31")).status() == 204
+    expect admin().post(path, contract(starts_on: "2027-01-01")).status() == 201
+    expect admin().put("/contracts/{first}", contract()).status() == 409
+  })
+}
+
+test "a contract's terms are checked, and its provider can only read them" {
+  with_server(() => {
+    (acme, bright) = (add_provider("Acme"), add_provider("Bright"))
+    path = "/providers/{acme.id}/contracts"
+    expect admin().post(path, contract(ends_on: "2025-12-31")).text_at("field") == "ends_on"
+    expect admin().post(path, contract(starts_on: "0026-01-01")).text_at("field") == "starts_on"
+    expect admin().post(path, contract().replace(":24", ":24.001")).status() == 400
+    expect admin().post(path, contract().replace(":15", ":0")).status() == 400
+    expect admin().post("/providers/9/contracts", contract()).status() == 404
+
+    id = add(admin(), path, contract())
+    expect acme.client.put("/contracts/{id}", contract("up")).status() == 403
+    expect acme.client.get("/contracts").json_at("items.0.hourly_rate") == "24.00"
+    expect bright.client.get("/contracts").int_at("items.size") == 0
+  })
+}

@@ -1,0 +1,49 @@
+// Who may work for each provider. Coordinators keep these rosters, since a provider that could make
+// up a worker could get round the check for overlapping visits.
+import error
+import json { Json }
+import sql { Row }
+import time { Date }
+import server/db { Page, Tx }
+import server/http
+import server/verbs { Verbs }
+import ./access { Coordinator, Viewer }
+import ./api { Added, Name, Paging, WorkerNumber }
+import ./rules/calendar { Day }
+
+pub fn add_routes(edit router: http.Router<Text>) {
+  router.query("GET /workers", list_workers)
+  router.change("PUT /providers/:provider_id/workers/:worker", enroll_worker)
+}
+
+data Enrollment is Json, Row {
+  provider_id: Int,
+  worker: Text,
+  name: Text,
+  starts_on: Date,
+  ends_on: Date?,
+}
+
+fn list_workers(viewer: Viewer, edit tx: Tx, paging: Paging) -> Page<Enrollment> {
+  tx.page<Enrollment>(viewer.rosters(), "provider_id, worker", paging.page())
+}
+
+data NewEnrollment is Json { name: Name, starts_on: Day, ends_on: Day? = none }
+
+fn enroll_worker(
+  by: Coordinator,
+  edit tx: Tx,
+  provider_id: Int,
+  worker: WorkerNumber,
+  new: NewEnrollment,
+) {
+  api.check_dates(new.starts_on, new.ends_on)
+  _ = error.found(tx.find<Added>(by.turn.providers(), provider_id))
+
+  tx.execute("""
+    insert into {by.turn.rosters()} (provider_id, worker, name, starts_on, ends_on)
+    values ({provider_id}, {worker}, {new.name}, {new.starts_on}, {new.ends_on})
+    on conflict (provider_id, worker) do update
+    set name = excluded.name, starts_on = excluded.starts_on, ends_on = excluded.ends_on
+    """)
+}

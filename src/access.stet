@@ -59,6 +59,8 @@ pub Viewer is verbs.Caller<Text> {
   }
 }
 
+pub fn agency(_: Staff<Text>) -> Viewer { Viewer { provider_id: none } }
+
 // The right to write. One provider's claim can change another's pay, so all writers take turns on
 // one lock, which is held until the commit. Readers never wait for it.
 pub check Turn {}
@@ -67,6 +69,9 @@ fn wait_for_turn(edit tx: Tx) -> Turn {
   _ = row.required(tx.one<Int>("select id from {Turns.rows()} for update"))
   Turn {}
 }
+
+// A writer works from everyone's rows, and has to keep other providers' out of its reply.
+pub fn Turn.viewer(self) -> Viewer { Viewer { provider_id: none } }
 
 // A coordinator, or the admin, who is making a change.
 pub check Coordinator { pub turn: Turn }
@@ -125,3 +130,30 @@ Rosters is tables.Shared { name = "roster" }
 pub fn Turn.rosters(self) -> Table<Rosters> { Rosters.rows() }
 
 pub fn Viewer.rosters(self) -> sql.Rows<Rosters> { @own(Rosters.rows()) }
+
+pub type Orders {}
+Orders is tables.Shared { name = "service_order" }
+
+pub fn Turn.orders(self) -> Table<Orders> { Orders.rows() }
+
+pub fn Viewer.orders(self) -> sql.Rows<Orders> { @own(Orders.rows()) }
+
+pub type Amounts {}
+Amounts is tables.Shared { name = "order_amount" }
+
+pub fn Turn.amounts(self) -> Table<Amounts> { Amounts.rows() }
+
+pub fn Viewer.amounts(self) -> sql.Rows<Amounts> {
+  Amounts.rows().read_only().where("order_id in (select o.id from {@orders()} o)")
+}
+
+pub type Residents {}
+Residents is tables.Shared { name = "resident" }
+
+pub fn Turn.residents(self) -> Table<Residents> { Residents.rows() }
+
+pub fn Viewer.residents(self) -> sql.Rows<Residents> {
+  rows = Residents.rows().read_only()
+  if @provider_id is none { return rows }
+  rows.where("id in (select o.resident_id from {@orders()} o)")
+}

@@ -61,5 +61,30 @@ pub Migrations is db.Schema {
           primary key (provider_id, worker))
         """,
     ),
+    db.step(
+      "create_order",
+      """
+        create table resident (id bigserial primary key, name text not null, address text not null);
+        create table service_order (
+          id bigserial primary key,
+          resident_id bigint not null references resident,
+          provider_id bigint not null references provider,
+          service text not null,
+          starts_on date not null,
+          ends_on date check (ends_on >= starts_on),
+          constraint one_order_a_week exclude using gist (
+            resident_id with =,
+            service with =,
+            daterange(date_trunc('week', starts_on::timestamp)::date, ends_on, '[]') with &&));
+        create index order_by_resident on service_order (resident_id);
+        create index order_by_provider on service_order (provider_id, id);
+        create table order_amount (
+          order_id bigint not null references service_order on delete cascade,
+          monday date not null,
+          weekly_minutes bigint not null,
+          carry_limit_minutes bigint not null,
+          primary key (order_id, monday))
+        """,
+    ),
   ]
 }

@@ -9,6 +9,8 @@ import server/db { Db, Tx }
 import server/http
 import ./access { Role }
 import ./database
+import ./orders
+import ./residents
 import ./workers
 import ./contracts
 import ./accounts
@@ -19,6 +21,8 @@ fn add_routes(edit router: http.Router<Text>) {
   accounts.add_routes(edit router)
   contracts.add_routes(edit router)
   workers.add_routes(edit router)
+  residents.add_routes(edit router)
+  orders.add_routes(edit router)
   router.health("/healthz", () => true)
 }
 

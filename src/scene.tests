@@ -62,3 +62,40 @@ pub fn contract(
     .put("step_minutes", 15)
     .finish()
 }
+
+// A provider that's ready to claim: it has a contract, and workers W1 and W2.
+pub fn add_contractor(name: Str, rounding: Str = "nearest") -> Provider {
+  provider = add_provider(name)
+  _ = add(admin(), "/providers/{provider.id}/contracts", contract(rounding))
+  worker = json.object().put("name", "{name}'s worker").put("starts_on", "2026-01-01").finish()
+  for number in ["W1", "W2"] { change("/providers/{provider.id}/workers/{number}", worker) }
+  provider
+}
+
+pub fn change(path: Str, body: Str) { expect admin().put(path, body).status() == 204 }
+
+pub fn add_resident(name: Str) -> Int {
+  add(admin(), "/residents", json.object().put("name", name).put("address", "{name} Lane").finish())
+}
+
+// Two hours of housekeeping a week. February 2027 is exactly four weeks, from a Monday.
+pub fn order(
+  provider: Provider,
+  resident_id: Int,
+  carry: Int = 0,
+  starts_on: Str = "2027-02-01",
+) -> Text {
+  json.object()
+    .put("resident_id", resident_id)
+    .put("provider_id", provider.id)
+    .put("service", "housekeeping")
+    .put("starts_on", starts_on)
+    .put("weekly_minutes", 120)
+    .put("carry_limit_minutes", carry)
+    .finish()
+}
+
+// Adds a resident and an order for them, and returns the order's id.
+pub fn add_order(provider: Provider, resident: Str, carry: Int = 0) -> Int {
+  add(admin(), "/orders", order(provider, add_resident(resident), carry))
+}

@@ -1,0 +1,47 @@
+// Loads whole orders, for the code that applies rules to them.
+import error
+import sql { Row }
+import server/db { Tx }
+import ./access { Viewer }
+import ./api { Service }
+import ./rules/calendar { Period }
+import ./rules/plan { Amount, Plan }
+
+pub data Order { id: Int, resident_id: Int, provider_id: Int, service: Service, plan: Plan }
+
+data OrderRow is Row {
+  id: Int,
+  resident_id: Int,
+  provider_id: Int,
+  service: Service,
+  period: Period,
+}
+
+data AmountRow is Row { order_id: Int, amount: Amount }
+
+// Leaves out any order that the viewer can't see.
+pub fn load(edit tx: Tx, viewer: Viewer, ids: [Int]) -> Map<Int, Order> {
+  var orders = Map<Int, Order>()
+  for found in tx.all<OrderRow>(
+    "select * from {viewer.orders()} where id = any({ids}) order by id"
+  ) {
+    OrderRow { id, resident_id, provider_id, service, period } = found
+    orders[id] = Order { id, resident_id, provider_id, service, plan: Plan { period, amounts: [] } }
+  }
+
+  amounts = tx.all<AmountRow>(
+    "select * from {viewer.amounts()} where order_id = any({ids}) order by monday"
+  )
+  for found in amounts {
+    edit order = orders.get(found.order_id) else panic("an amount is seen with its order")
+    order.plan.amounts.push(found.amount)
+  }
+
+  orders
+}
+
+// Fails with 404 if the viewer can't see it.
+pub fn find(edit tx: Tx, viewer: Viewer, id: Int) -> Order {
+  var orders = load(edit tx, viewer, [id])
+  error.found(orders.swap_remove(id))
+}

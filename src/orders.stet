@@ -1,0 +1,139 @@
+// Service orders: so many minutes a week of one service, for one resident, from one provider.
+import error
+import json { Json }
+import sql { Row }
+import time { Date }
+import server/db { Page, Tx }
+import server/http { Created }
+import server/row
+import server/verbs { Verbs }
+import ./access { Coordinator, Turn, Viewer }
+import ./api { Added, Paging, Service }
+import ./order_book
+import ./residents { Resident }
+import ./rules/calendar { Day }
+import ./rules/plan { Amount, CarryLimit, WeeklyMinutes }
+
+pub fn add_routes(edit router: http.Router<Text>) {
+  router.query("GET /orders", list_orders)
+  router.query("GET /orders/:id", show_order)
+  router.change("POST /orders", place_order)
+  router.change("PUT /orders/:id/amounts", set_amount)
+  router.change("PUT /orders/:id/end", set_end)
+}
+
+data Summary is Json, Row {
+  id: Int,
+  resident_id: Int,
+  provider_id: Int,
+  service: Service,
+  starts_on: Date,
+  ends_on: Date?,
+}
+
+data Filter is http.Query { resident_id: Int? = none, provider_id: Int? = none }
+
+fn list_orders(viewer: Viewer, edit tx: Tx, filter: Filter, paging: Paging) -> Page<Summary> {
+  var rows = viewer.orders()
+  if filter.resident_id is some(id) { rows = rows.where("resident_id = {id}") }
+  if filter.provider_id is some(id) { rows = rows.where("provider_id = {id}") }
+  tx.page<Summary>(rows, "id", paging.page())
+}
+
+data Detail is Json {
+  id: Int,
+  resident: Resident,
+  provider_id: Int,
+  service: Service,
+  starts_on: Date,
+  ends_on: Date?,
+  amounts: List<Amount>,
+}
+
+fn show_order(viewer: Viewer, edit tx: Tx, id: Int) -> Detail {
+  order = order_book.find(edit tx, viewer, id)
+  Detail {
+    id,
+    resident: row.required(tx.find<Resident>(viewer.residents(), order.resident_id)),
+    provider_id: order.provider_id,
+    service: order.service,
+    starts_on: order.plan.period.starts_on,
+    ends_on: order.plan.period.ends_on,
+    amounts: order.plan.amounts,
+  }
+}
+
+data NewOrder is Json {
+  resident_id: Int,
+  provider_id: Int,
+  service: Service,
+  starts_on: Day,
+  ends_on: Day? = none,
+  weekly_minutes: WeeklyMinutes,
+  carry_limit_minutes: CarryLimit = 0,
+}
+
+fn place_order(by: Coordinator, edit tx: Tx, new: NewOrder) -> Created<Added> {
+  Created(place(edit tx, by.turn, new))
+}
+
+// The database refuses, with a 409, an order that shares a week with another for the same resident
+// and service. That week would have two allowances.
+fn place(edit tx: Tx, turn: Turn, new: NewOrder) -> Added {
+  api.check_dates(new.starts_on, new.ends_on)
+  _ = error.found(tx.find<Added>(turn.residents(), new.resident_id))
+  _ = tx.one<Int>("""
+    select id from {turn.contracts()}
+    where provider_id = {new.provider_id} and service = {new.service}
+      and daterange(starts_on, ends_on, '[]') @> {new.starts_on}::date
+    """)
+    else fail error.conflict("the provider has no contract for that", code: "no_contract")
+
+  added = row.required(tx.execute_one<Added>("""
+    insert into {turn.orders()} (resident_id, provider_id, service, starts_on, ends_on)
+    values ({new.resident_id}, {new.provider_id}, {new.service}, {new.starts_on}, {new.ends_on})
+    returning id
+    """))
+  NewOrder { weekly_minutes, carry_limit_minutes, .. } = new
+  first = Amount { monday: new.starts_on.monday(), weekly_minutes, carry_limit_minutes }
+  save_amount(edit tx, turn, added.id, first)
+  added
+}
+
+fn save_amount(edit tx: Tx, turn: Turn, order_id: Int, amount: Amount) {
+  tx.execute("""
+    insert into {turn.amounts()} (order_id, monday, weekly_minutes, carry_limit_minutes)
+    values ({order_id}, {amount.monday}, {amount.weekly_minutes}, {amount.carry_limit_minutes})
+    on conflict (order_id, monday) do update
+    set weekly_minutes = excluded.weekly_minutes, carry_limit_minutes = excluded.carry_limit_minutes
+    """)
+}
+
+type Monday = Day where it.weekday() == 1, "must be a Monday"
+
+data NewAmount is Json {
+  monday: Monday,
+  weekly_minutes: WeeklyMinutes,
+  carry_limit_minutes: CarryLimit = 0,
+}
+
+fn set_amount(by: Coordinator, edit tx: Tx, id: Int, new: NewAmount) {
+  NewAmount { monday, weekly_minutes, carry_limit_minutes } = new
+  period = order_book.find(edit tx, by.turn.viewer(), id).plan.period
+  if monday < period.starts_on.monday() or period.ends_before(monday) {
+    fail error.conflict("that isn't one of the order's weeks", code: "outside_order")
+  }
+
+  save_amount(edit tx, by.turn, id, Amount { monday, weekly_minutes, carry_limit_minutes })
+}
+
+// A null `ends_on` makes the order run until further notice.
+data End is Json { ends_on: Day?? }
+
+fn set_end(by: Coordinator, edit tx: Tx, id: Int, new: End) {
+  ends_on = error.check_field("ends_on", new.ends_on, "is needed")
+  period = order_book.find(edit tx, by.turn.viewer(), id).plan.period
+  api.check_dates(period.starts_on, ends_on)
+
+  tx.must_change("update {by.turn.orders()} set ends_on = {ends_on} where id = {id}")
+}

@@ -8,6 +8,7 @@ import server/http { SignedIn, Staff }
 import server/row
 import server/tables
 import server/verbs
+import ./rules/calendar { Period }
 
 // ## Signing in
 
@@ -156,4 +157,22 @@ pub fn Viewer.residents(self) -> sql.Rows<Residents> {
   rows = Residents.rows().read_only()
   if @provider_id is none { return rows }
   rows.where("id in (select o.resident_id from {@orders()} o)")
+}
+
+pub type Pauses {}
+Pauses is tables.Shared { name = "pause" }
+
+pub fn pauses(_: Staff<Text>) -> sql.Rows<Pauses> { Pauses.rows().read_only() }
+pub fn Turn.pauses(self) -> Table<Pauses> { Pauses.rows() }
+
+// When each order is paused. This leaves out why, which is often about the resident's health.
+pub data OrderPause is Row { order_id: Int, period: Period }
+
+pub fn Viewer.order_pauses(self) -> sql.Rows<OrderPause> {
+  """
+    select o.id as order_id, p.starts_on, p.ends_on
+    from {@orders()} o join {Pauses.rows()} p on p.resident_id = o.resident_id
+    where (p.service is null or p.service = o.service)
+      and daterange(p.starts_on, p.ends_on, '[]') && daterange(o.starts_on, o.ends_on, '[]')
+    """
 }

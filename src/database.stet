@@ -86,5 +86,18 @@ pub Migrations is db.Schema {
           primary key (order_id, monday))
         """,
     ),
+    db.step(
+      "create_pause",
+      """
+        create table pause (
+          id bigserial primary key,
+          resident_id bigint not null references resident,
+          service text,
+          starts_on date not null,
+          ends_on date check (ends_on >= starts_on),
+          reason text not null);
+        create index pause_by_resident on pause (resident_id, id)
+        """,
+    ),
   ]
 }

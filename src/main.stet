@@ -9,6 +9,7 @@ import server/db { Db, Tx }
 import server/http
 import ./access { Role }
 import ./database
+import ./pauses
 import ./orders
 import ./residents
 import ./workers
@@ -23,6 +24,7 @@ fn add_routes(edit router: http.Router<Text>) {
   workers.add_routes(edit router)
   residents.add_routes(edit router)
   orders.add_routes(edit router)
+  pauses.add_routes(edit router)
   router.health("/healthz", () => true)
 }
 

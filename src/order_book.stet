@@ -2,7 +2,7 @@
 import error
 import sql { Row }
 import server/db { Tx }
-import ./access { Viewer }
+import ./access { OrderPause, Viewer }
 import ./api { Service }
 import ./rules/calendar { Period }
 import ./rules/plan { Amount, Plan }
@@ -35,6 +35,14 @@ pub fn load(edit tx: Tx, viewer: Viewer, ids: [Int]) -> Map<Int, Order> {
   for found in amounts {
     edit order = orders.get(found.order_id) else panic("an amount is seen with its order")
     order.plan.amounts.push(found.amount)
+  }
+
+  pauses = tx.all<OrderPause>(
+    "select * from {viewer.order_pauses()} p where order_id = any({ids}) order by starts_on"
+  )
+  for found in pauses {
+    edit order = orders.get(found.order_id) else panic("a pause is seen with its order")
+    order.plan.pauses.push(found.period)
   }
 
   orders

@@ -11,7 +11,7 @@ import ./access { Coordinator, Turn, Viewer }
 import ./api { Added, Paging, Service }
 import ./order_book
 import ./residents { Resident }
-import ./rules/calendar { Day }
+import ./rules/calendar { Day, Period }
 import ./rules/plan { Amount, CarryLimit, WeeklyMinutes }
 
 pub fn add_routes(edit router: http.Router<Text>) {
@@ -48,6 +48,7 @@ data Detail is Json {
   starts_on: Date,
   ends_on: Date?,
   amounts: List<Amount>,
+  pauses: List<Period>,
 }
 
 fn show_order(viewer: Viewer, edit tx: Tx, id: Int) -> Detail {
@@ -60,6 +61,7 @@ fn show_order(viewer: Viewer, edit tx: Tx, id: Int) -> Detail {
     starts_on: order.plan.period.starts_on,
     ends_on: order.plan.period.ends_on,
     amounts: order.plan.amounts,
+    pauses: order.plan.pauses,
   }
 }
 

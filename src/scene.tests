@@ -99,3 +99,12 @@ pub fn order(
 pub fn add_order(provider: Provider, resident: Str, carry: Int = 0) -> Int {
   add(admin(), "/orders", order(provider, add_resident(resident), carry))
 }
+
+// A stay in hospital, between two days of February 2027.
+pub fn pause(first: Int, last: Int) -> Text {
+  json.object()
+    .put("starts_on", "2027-02-{first.zero_pad(2)}")
+    .put("ends_on", "2027-02-{last.zero_pad(2)}")
+    .put("reason", "in hospital")
+    .finish()
+}

@@ -1,4 +1,5 @@
 // Days and weeks, as the agency's own calendar shows them.
+import json { Json }
 import sql { Row }
 import time { Date }
 
@@ -6,7 +7,7 @@ import time { Date }
 pub type Day = Date where 2000 <= it.year <= 2999, "must be in the years 2000 to 2999"
 
 // Both ends are included. With no `ends_on`, it lasts until further notice.
-pub data Period is Row { starts_on: Date, ends_on: Date? = none }
+pub data Period is Json, Row { starts_on: Date, ends_on: Date? = none }
 
 pub fn Period.has(self, day: Date) -> Bool { @starts_on <= day and not @ends_before(day) }
 pub fn Period.ends_before(self, day: Date) -> Bool { @ends_on is some(last) and last < day }

@@ -1,0 +1,67 @@
+// Days when a resident isn't to be visited. A pause belongs to the resident, so it also covers an
+// order that's placed or transferred while it lasts.
+import error
+import json { Json }
+import sql { Row }
+import time { Date }
+import server/db { Page, Tx }
+import server/http { Created, Staff }
+import server/row
+import server/verbs { Verbs }
+import ./access { Coordinator }
+import ./api { Added, Name, Paging, Service }
+import ./rules/calendar { Day }
+
+pub fn add_routes(edit router: http.Router<Text>) {
+  router.query("GET /residents/:resident_id/pauses", list_pauses)
+  router.change("POST /residents/:resident_id/pauses", add_pause)
+  router.change("PUT /pauses/:id", amend_pause)
+  router.change("DELETE /pauses/:id", remove_pause)
+}
+
+data Pause is Json, Row {
+  id: Int,
+  resident_id: Int,
+  service: Service?,
+  starts_on: Date,
+  ends_on: Date?,
+  reason: Text,
+}
+
+fn list_pauses(staff: Staff<Text>, edit tx: Tx, resident_id: Int, paging: Paging) -> Page<Pause> {
+  _ = error.found(tx.find<Added>(access.agency(staff).residents(), resident_id))
+  tx.page<Pause>(access.pauses(staff).where("resident_id = {resident_id}"), "id", paging.page())
+}
+
+// With no service, it pauses them all.
+data NewPause is Json {
+  service: Service? = none,
+  starts_on: Day,
+  ends_on: Day? = none,
+  reason: Name,
+}
+
+fn add_pause(by: Coordinator, edit tx: Tx, resident_id: Int, new: NewPause) -> Created<Added> {
+  api.check_dates(new.starts_on, new.ends_on)
+  _ = error.found(tx.find<Added>(by.turn.residents(), resident_id))
+
+  added = row.required(tx.execute_one<Added>("""
+    insert into {by.turn.pauses()} (resident_id, service, starts_on, ends_on, reason)
+    values ({resident_id}, {new.service}, {new.starts_on}, {new.ends_on}, {new.reason})
+    returning id
+    """))
+  Created(added)
+}
+
+fn amend_pause(by: Coordinator, edit tx: Tx, id: Int, new: NewPause) {
+  api.check_dates(new.starts_on, new.ends_on)
+  pause = error.found(tx.find<Pause>(by.turn.pauses(), id))
+
+  NewPause { service, starts_on, ends_on, reason } = new
+  tx.save(by.turn.pauses(), pause, Pause { ..pause, service, starts_on, ends_on, reason })
+}
+
+fn remove_pause(by: Coordinator, edit tx: Tx, id: Int) {
+  pause = error.found(tx.find<Pause>(by.turn.pauses(), id))
+  tx.delete(by.turn.pauses(), pause)
+}

@@ -1,5 +1,6 @@
 // Who is calling, and which rows they may reach. A statement can only name a table through one of
 // these functions, so a handler can't forget the caller's condition, or write out of turn.
+import error
 import keys
 import sql { Row }
 import server/auth
@@ -66,24 +67,31 @@ pub fn agency(_: Staff<Text>) -> Viewer { Viewer { provider_id: none } }
 // one lock, which is held until the commit. Readers never wait for it.
 pub check Turn {}
 
+// This can't be part of `admit`, which also runs read-only, ahead of a large body.
 fn wait_for_turn(edit tx: Tx) -> Turn {
   _ = row.required(tx.one<Int>("select id from {Turns.rows()} for update"))
   Turn {}
 }
 
+pub fn take_turn(edit tx: Tx, _: Staff<Text>) -> Turn { wait_for_turn(edit tx) }
+
 // A writer works from everyone's rows, and has to keep other providers' out of its reply.
 pub fn Turn.viewer(self) -> Viewer { Viewer { provider_id: none } }
 
-// A coordinator, or the admin, who is making a change.
-pub check Coordinator { pub turn: Turn }
+// A provider that's filing claims. The agency's staff can't do that for it.
+pub check Claimant { pub provider_id: Int }
 
-pub Coordinator is verbs.Caller<Text> {
-  checks = ["coordinator"]
+pub Claimant is verbs.Caller<Text> {
+  checks = ["provider"]
 
-  fn admit(take _by: Staff<Text>, _given: (), edit tx: Tx) -> Coordinator {
-    Coordinator { turn: wait_for_turn(edit tx) }
+  fn admit(take by: SignedIn<Text>, _given: (), edit tx: Tx) -> Claimant {
+    provider_id = provider_of(edit tx, by) else fail error.forbidden("only a provider files claims")
+    Claimant { provider_id }
   }
 }
+
+pub fn Claimant.take_turn(self, edit tx: Tx) -> Turn { wait_for_turn(edit tx) }
+pub fn Claimant.viewer(self) -> Viewer { Viewer { provider_id: @provider_id } }
 
 // ## Tables
 
@@ -176,3 +184,24 @@ pub fn Viewer.order_pauses(self) -> sql.Rows<OrderPause> {
       and daterange(p.starts_on, p.ends_on, '[]') && daterange(o.starts_on, o.ends_on, '[]')
     """
 }
+
+pub type Batches {}
+Batches is tables.Shared { name = "batch" }
+
+pub fn Turn.batches(self) -> Table<Batches> { Batches.rows() }
+
+pub fn Viewer.batches(self) -> sql.Rows<Batches> { @own(Batches.rows()) }
+
+pub type Claims {}
+Claims is tables.Shared { name = "claim" }
+
+pub fn Turn.claims(self) -> Table<Claims> { Claims.rows() }
+
+pub fn Viewer.claims(self) -> sql.Rows<Claims> { @own(Claims.rows()) }
+
+pub type ClaimDays {}
+ClaimDays is tables.Shared { name = "claim_day" }
+
+pub fn Turn.claim_days(self) -> Table<ClaimDays> { ClaimDays.rows() }
+
+pub fn Viewer.claim_days(self) -> sql.Rows<ClaimDays> { @own(ClaimDays.rows()) }

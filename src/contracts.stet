@@ -4,10 +4,10 @@ import json { Json }
 import sql { Row }
 import time { Date }
 import server/db { Page, Tx }
-import server/http { Created }
+import server/http { Created, Staff }
 import server/row
 import server/verbs { Verbs }
-import ./access { Coordinator, Viewer }
+import ./access { Viewer }
 import ./api { Added, Paging, Service }
 import ./rules/calendar { Day }
 import ./rules/tariff { HourlyRate, Rounding, RoundingStep }
@@ -43,12 +43,13 @@ data Terms is Json {
 }
 
 // The database refuses, with a 409, a contract that shares a day with another for the same service.
-fn add_contract(by: Coordinator, edit tx: Tx, provider_id: Int, new: Terms) -> Created<Added> {
+fn add_contract(staff: Staff<Text>, edit tx: Tx, provider_id: Int, new: Terms) -> Created<Added> {
+  turn = access.take_turn(edit tx, staff)
   api.check_dates(new.starts_on, new.ends_on)
-  _ = error.found(tx.find<Added>(by.turn.providers(), provider_id))
+  _ = error.found(tx.find<Added>(turn.providers(), provider_id))
 
   added = row.required(tx.execute_one<Added>("""
-    insert into {by.turn.contracts()}
+    insert into {turn.contracts()}
       (provider_id, service, starts_on, ends_on, hourly_rate, rounding, step_minutes)
     values ({provider_id}, {new.service}, {new.starts_on}, {new.ends_on}, {new.hourly_rate},
       {new.rounding}, {new.step_minutes})
@@ -57,13 +58,14 @@ fn add_contract(by: Coordinator, edit tx: Tx, provider_id: Int, new: Terms) -> C
   Created(added)
 }
 
-fn amend_contract(by: Coordinator, edit tx: Tx, id: Int, new: Terms) {
+fn amend_contract(staff: Staff<Text>, edit tx: Tx, id: Int, new: Terms) {
+  turn = access.take_turn(edit tx, staff)
   api.check_dates(new.starts_on, new.ends_on)
-  contract = error.found(tx.find<Contract>(by.turn.contracts(), id))
+  contract = error.found(tx.find<Contract>(turn.contracts(), id))
   error.check(new.service == contract.service, "a contract's service can't be changed")
 
   tx.must_change("""
-    update {by.turn.contracts()}
+    update {turn.contracts()}
     set starts_on = {new.starts_on}, ends_on = {new.ends_on}, hourly_rate = {new.hourly_rate},
       rounding = {new.rounding}, step_minutes = {new.step_minutes}
     where id = {id}

@@ -99,5 +99,43 @@ pub Migrations is db.Schema {
         create index pause_by_resident on pause (resident_id, id)
         """,
     ),
+    // A claim is a line as it was sent, and has a claim_day for each day that it touches. A
+    // claim_day has no order_id if the claim didn't name one of its provider's orders.
+    db.step(
+      "create_claim",
+      """
+        create table batch (
+          id bigserial primary key,
+          provider_id bigint not null references provider,
+          month text not null,
+          received_at timestamptz not null);
+        create index batch_by_provider on batch (provider_id, id);
+        create table claim (
+          id bigserial primary key,
+          provider_id bigint not null references provider,
+          batch_id bigint not null references batch,
+          reference text not null,
+          order_id bigint not null,
+          worker text not null,
+          starts_at timestamptz not null,
+          ends_at timestamptz not null,
+          unique (provider_id, reference));
+        create index claim_by_provider on claim (provider_id, id);
+        create index claim_by_batch on claim (batch_id, id);
+        create index claim_by_order on claim (order_id, id);
+        create index claim_by_worker on claim (worker, id);
+        create table claim_day (
+          claim_id bigint not null references claim,
+          day date not null,
+          provider_id bigint not null,
+          order_id bigint references service_order,
+          worker text not null,
+          start_minute bigint not null,
+          end_minute bigint not null,
+          primary key (claim_id, day));
+        create index claim_day_by_order on claim_day (order_id, day);
+        create index claim_day_by_worker on claim_day (worker, day)
+        """,
+    ),
   ]
 }

@@ -4,11 +4,13 @@
 import cores
 import keys
 import settings
+import tzdata
 import server/config
 import server/db { Db, Tx }
 import server/http
 import ./access { Role }
 import ./database
+import ./batches
 import ./pauses
 import ./orders
 import ./residents
@@ -25,6 +27,7 @@ fn add_routes(edit router: http.Router<Text>) {
   residents.add_routes(edit router)
   orders.add_routes(edit router)
   pauses.add_routes(edit router)
+  batches.add_routes(edit router)
   router.health("/healthz", () => true)
 }
 
@@ -37,6 +40,10 @@ pub fn main() {
     fail config.invalid("ADMIN_TOKEN", "it's under 16 bytes, so it could be guessed")
   }
 
+  zone_name = Env.get("TIME_ZONE") else fail config.invalid("TIME_ZONE", "it isn't set")
+  region = tzdata.load(zone_name)
+    else fail config.invalid("TIME_ZONE", "it isn't a name such as America/Chicago")
+
   http_config = http.Config { max_body: 65_536, staff_role: Int(Role.coordinator) }
 
   // Check the settings first, since a migration can't be undone.
@@ -48,7 +55,7 @@ pub fn main() {
   opened.migrate<database.Migrations>()
 
   cores.each(config.core_count(port), _ => {
-    with Db = opened {
+    with Db = opened, settings.Given = settings.give(copy region) {
       http.serve(
         host,
         port,

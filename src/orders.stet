@@ -4,10 +4,10 @@ import json { Json }
 import sql { Row }
 import time { Date }
 import server/db { Page, Tx }
-import server/http { Created }
+import server/http { Created, Staff }
 import server/row
 import server/verbs { Verbs }
-import ./access { Coordinator, Turn, Viewer }
+import ./access { Turn, Viewer }
 import ./api { Added, Paging, Service }
 import ./order_book
 import ./residents { Resident }
@@ -75,8 +75,9 @@ data NewOrder is Json {
   carry_limit_minutes: CarryLimit = 0,
 }
 
-fn place_order(by: Coordinator, edit tx: Tx, new: NewOrder) -> Created<Added> {
-  Created(place(edit tx, by.turn, new))
+fn place_order(staff: Staff<Text>, edit tx: Tx, new: NewOrder) -> Created<Added> {
+  turn = access.take_turn(edit tx, staff)
+  Created(place(edit tx, turn, new))
 }
 
 // The database refuses, with a 409, an order that shares a week with another for the same resident
@@ -119,23 +120,25 @@ data NewAmount is Json {
   carry_limit_minutes: CarryLimit = 0,
 }
 
-fn set_amount(by: Coordinator, edit tx: Tx, id: Int, new: NewAmount) {
+fn set_amount(staff: Staff<Text>, edit tx: Tx, id: Int, new: NewAmount) {
+  turn = access.take_turn(edit tx, staff)
   NewAmount { monday, weekly_minutes, carry_limit_minutes } = new
-  period = order_book.find(edit tx, by.turn.viewer(), id).plan.period
+  period = order_book.find(edit tx, turn.viewer(), id).plan.period
   if monday < period.starts_on.monday() or period.ends_before(monday) {
     fail error.conflict("that isn't one of the order's weeks", code: "outside_order")
   }
 
-  save_amount(edit tx, by.turn, id, Amount { monday, weekly_minutes, carry_limit_minutes })
+  save_amount(edit tx, turn, id, Amount { monday, weekly_minutes, carry_limit_minutes })
 }
 
 // A null `ends_on` makes the order run until further notice.
 data End is Json { ends_on: Day?? }
 
-fn set_end(by: Coordinator, edit tx: Tx, id: Int, new: End) {
+fn set_end(staff: Staff<Text>, edit tx: Tx, id: Int, new: End) {
+  turn = access.take_turn(edit tx, staff)
   ends_on = error.check_field("ends_on", new.ends_on, "is needed")
-  period = order_book.find(edit tx, by.turn.viewer(), id).plan.period
+  period = order_book.find(edit tx, turn.viewer(), id).plan.period
   api.check_dates(period.starts_on, ends_on)
 
-  tx.must_change("update {by.turn.orders()} set ends_on = {ends_on} where id = {id}")
+  tx.must_change("update {turn.orders()} set ends_on = {ends_on} where id = {id}")
 }

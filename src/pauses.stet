@@ -8,7 +8,7 @@ import server/db { Page, Tx }
 import server/http { Created, Staff }
 import server/row
 import server/verbs { Verbs }
-import ./access { Coordinator }
+import ./access
 import ./api { Added, Name, Paging, Service }
 import ./rules/calendar { Day }
 
@@ -41,27 +41,30 @@ data NewPause is Json {
   reason: Name,
 }
 
-fn add_pause(by: Coordinator, edit tx: Tx, resident_id: Int, new: NewPause) -> Created<Added> {
+fn add_pause(staff: Staff<Text>, edit tx: Tx, resident_id: Int, new: NewPause) -> Created<Added> {
+  turn = access.take_turn(edit tx, staff)
   api.check_dates(new.starts_on, new.ends_on)
-  _ = error.found(tx.find<Added>(by.turn.residents(), resident_id))
+  _ = error.found(tx.find<Added>(turn.residents(), resident_id))
 
   added = row.required(tx.execute_one<Added>("""
-    insert into {by.turn.pauses()} (resident_id, service, starts_on, ends_on, reason)
+    insert into {turn.pauses()} (resident_id, service, starts_on, ends_on, reason)
     values ({resident_id}, {new.service}, {new.starts_on}, {new.ends_on}, {new.reason})
     returning id
     """))
   Created(added)
 }
 
-fn amend_pause(by: Coordinator, edit tx: Tx, id: Int, new: NewPause) {
+fn amend_pause(staff: Staff<Text>, edit tx: Tx, id: Int, new: NewPause) {
+  turn = access.take_turn(edit tx, staff)
   api.check_dates(new.starts_on, new.ends_on)
-  pause = error.found(tx.find<Pause>(by.turn.pauses(), id))
+  pause = error.found(tx.find<Pause>(turn.pauses(), id))
 
   NewPause { service, starts_on, ends_on, reason } = new
-  tx.save(by.turn.pauses(), pause, Pause { ..pause, service, starts_on, ends_on, reason })
+  tx.save(turn.pauses(), pause, Pause { ..pause, service, starts_on, ends_on, reason })
 }
 
-fn remove_pause(by: Coordinator, edit tx: Tx, id: Int) {
-  pause = error.found(tx.find<Pause>(by.turn.pauses(), id))
-  tx.delete(by.turn.pauses(), pause)
+fn remove_pause(staff: Staff<Text>, edit tx: Tx, id: Int) {
+  turn = access.take_turn(edit tx, staff)
+  pause = error.found(tx.find<Pause>(turn.pauses(), id))
+  tx.delete(turn.pauses(), pause)
 }

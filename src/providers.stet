@@ -3,9 +3,9 @@ import error
 import json { Json }
 import sql { Row }
 import server/db { Page, Tx }
-import server/http { Created }
+import server/http { Created, Staff }
 import server/verbs { Verbs }
-import ./access { Coordinator, Viewer }
+import ./access { Viewer }
 import ./api { Added, Name, Paging }
 
 pub fn add_routes(edit router: http.Router<Text>) {
@@ -21,9 +21,10 @@ fn list_providers(viewer: Viewer, edit tx: Tx, paging: Paging) -> Page<Provider>
 
 data NewProvider is Json { name: Name }
 
-fn add_provider(by: Coordinator, edit tx: Tx, new: NewProvider) -> Created<Added> {
+fn add_provider(staff: Staff<Text>, edit tx: Tx, new: NewProvider) -> Created<Added> {
+  turn = access.take_turn(edit tx, staff)
   added = tx.execute_one<Added>("""
-    insert into {by.turn.providers()} (name) values ({new.name})
+    insert into {turn.providers()} (name) values ({new.name})
     on conflict (name) do nothing returning id
     """)
   Created(added else fail error.conflict("a provider has that name", code: "name_taken"))

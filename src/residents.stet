@@ -5,7 +5,7 @@ import server/db { Page, Tx }
 import server/http { Created, Staff }
 import server/row
 import server/verbs { Verbs }
-import ./access { Coordinator }
+import ./access
 import ./api { Added, Name, Paging }
 
 pub fn add_routes(edit router: http.Router<Text>) {
@@ -22,15 +22,17 @@ fn list_residents(staff: Staff<Text>, edit tx: Tx, paging: Paging) -> Page<Resid
 
 data Details is Json { name: Name, address: Name }
 
-fn add_resident(by: Coordinator, edit tx: Tx, new: Details) -> Created<Added> {
+fn add_resident(staff: Staff<Text>, edit tx: Tx, new: Details) -> Created<Added> {
+  turn = access.take_turn(edit tx, staff)
   Created(row.required(tx.execute_one<Added>("""
-    insert into {by.turn.residents()} (name, address) values ({new.name}, {new.address})
+    insert into {turn.residents()} (name, address) values ({new.name}, {new.address})
     returning id
     """)))
 }
 
-fn amend_resident(by: Coordinator, edit tx: Tx, id: Int, new: Details) {
+fn amend_resident(staff: Staff<Text>, edit tx: Tx, id: Int, new: Details) {
+  turn = access.take_turn(edit tx, staff)
   tx.must_change(
-    "update {by.turn.residents()} set name = {new.name}, address = {new.address} where id = {id}"
+    "update {turn.residents()} set name = {new.name}, address = {new.address} where id = {id}"
   )
 }

@@ -2,6 +2,7 @@
 // and clock. A scene begins on Monday 2027-03-01.
 import json
 import keys { FakeKeys }
+import time
 import server/db { Schema }
 import server/scenarios { TestClient, as_user }
 import server/test_db
@@ -15,7 +16,9 @@ pub fn test_keys() -> FakeKeys {
   FakeKeys.with_keys([("DATABASE_URL", "".bytes), ("ADMIN_TOKEN", admin_token.bytes)])
 }
 
-pub fn with_server(scene: fn()) { test_db.run(main.main, database.Migrations.steps, scene) }
+pub fn with_server(scene: fn()) {
+  test_db.run(main.main, database.Migrations.steps, settings: ["TIME_ZONE=America/Chicago"], scene)
+}
 
 pub fn with_token(name: Str, token: Str) -> TestClient {
   as_user(name).with_header("authorization", "Bearer {token}")
@@ -108,3 +111,32 @@ pub fn pause(first: Int, last: Int) -> Text {
     .put("reason", "in hospital")
     .finish()
 }
+
+pub data Line is json.Json {
+  reference: Text,
+  order_id: Int,
+  worker: Text,
+  starts_at: Text,
+  ends_at: Text,
+}
+
+// `start` is a day of February 2027 and a local time, as in "03T09:00".
+pub fn visit(reference: Str, order_id: Int, start: Str, minutes: Int, worker: Str = "W1") -> Line {
+  starts_at = time.parse("2027-02-{start}:00-06:00") else panic("that's a time")
+  Line {
+    reference,
+    order_id,
+    worker,
+    starts_at: "{starts_at}",
+    ends_at: "{starts_at + 1m * minutes}",
+  }
+}
+
+data Batch is json.Json { month: Text = "2027-02", lines: List<Line> }
+
+pub fn Provider.send(self, lines: [Line]) -> scenarios.Reply {
+  @client.post("/batches", json.encode(Batch { lines }))
+}
+
+// Sends a batch that has to be accepted.
+pub fn Provider.file(self, lines: [Line]) { expect @send(lines).status() == 201 }

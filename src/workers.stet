@@ -5,9 +5,9 @@ import json { Json }
 import sql { Row }
 import time { Date }
 import server/db { Page, Tx }
-import server/http
+import server/http { Staff }
 import server/verbs { Verbs }
-import ./access { Coordinator, Viewer }
+import ./access { Viewer }
 import ./api { Added, Name, Paging, WorkerNumber }
 import ./rules/calendar { Day }
 
@@ -31,17 +31,18 @@ fn list_workers(viewer: Viewer, edit tx: Tx, paging: Paging) -> Page<Enrollment>
 data NewEnrollment is Json { name: Name, starts_on: Day, ends_on: Day? = none }
 
 fn enroll_worker(
-  by: Coordinator,
+  staff: Staff<Text>,
   edit tx: Tx,
   provider_id: Int,
   worker: WorkerNumber,
   new: NewEnrollment,
 ) {
+  turn = access.take_turn(edit tx, staff)
   api.check_dates(new.starts_on, new.ends_on)
-  _ = error.found(tx.find<Added>(by.turn.providers(), provider_id))
+  _ = error.found(tx.find<Added>(turn.providers(), provider_id))
 
   tx.execute("""
-    insert into {by.turn.rosters()} (provider_id, worker, name, starts_on, ends_on)
+    insert into {turn.rosters()} (provider_id, worker, name, starts_on, ends_on)
     values ({provider_id}, {worker}, {new.name}, {new.starts_on}, {new.ends_on})
     on conflict (provider_id, worker) do update
     set name = excluded.name, starts_on = excluded.starts_on, ends_on = excluded.ends_on

@@ -1,7 +1,13 @@
 // Gives each minute of one worker's time to at most one visit: the first that claimed it.
+import sql { Row }
 
 // From `start` up to `end`, in minutes since 1970. Visits that only touch don't overlap.
 pub data Span { start: Int, end: Int } where start < end
+
+pub Span is Row {
+  start as "start_minute"
+  end as "end_minute"
+}
 
 pub fn Span.minutes(self) -> Int { @end - @start }
 

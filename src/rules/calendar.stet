@@ -9,7 +9,12 @@ pub type Day = Date where 2000 <= it.year <= 2999, "must be in the years 2000 to
 // Both ends are included. With no `ends_on`, it lasts until further notice.
 pub data Period is Json, Row { starts_on: Date, ends_on: Date? = none }
 
-pub fn Period.has(self, day: Date) -> Bool { @starts_on <= day and not @ends_before(day) }
+pub fn Period.has(self, day: Date) -> Bool {
+  claim result == (@starts_on <= day <= (@ends_on else day))
+
+  @starts_on <= day and not @ends_before(day)
+}
+
 pub fn Period.ends_before(self, day: Date) -> Bool { @ends_on is some(last) and last < day }
 
 // Weeks run from Monday to Sunday, and are numbered from the one that 1970 began in.

@@ -1,8 +1,10 @@
-// What an order asks for: on which days, and how much each week.
+// What an order asks for: on which days, how much each week, and at what price.
 import json { Json }
 import sql { Row }
 import time { Date }
 import ./calendar { Period, Week, monday_of, sunday_of, week_of }
+import ./screening { Reason }
+import ./tariff { Tariff }
 
 pub type WeeklyMinutes = Int where 1 <= it <= 7 * 24 * 60
 pub type CarryLimit = Int where 0 <= it <= 365 * 24 * 60
@@ -14,10 +16,36 @@ pub data Amount is Json, Row {
   carry_limit_minutes: CarryLimit,  // With 0, unused time is lost at the end of its week.
 }
 
-pub data Plan { period: Period, amounts: List<Amount>, pauses: List<Period> = [] }
+pub data Contract is Row { period: Period, tariff: Tariff }
+
+pub data Plan {
+  period: Period,
+  amounts: List<Amount>,
+  pauses: List<Period> = [],
+  contracts: List<Contract> = [],  // The provider's, for this service. They never share a day.
+}
 
 pub fn Plan.is_paused(self, day: Date) -> Bool { @pauses.any(pause => pause.has(day)) }
 pub fn Plan.is_due(self, day: Date) -> Bool { @period.has(day) and not @is_paused(day) }
+
+pub fn Plan.tariff_on(self, day: Date) -> Tariff? {
+  @contracts.first_where(contract => contract.period.has(day))?.tariff
+}
+
+// Returns why nothing can be paid for a visit on this day, or none if it can be.
+pub fn Plan.refusal(self, day: Date, is_worker_enrolled: Bool) -> Reason? {
+  claim (result is none)
+    == (is_worker_enrolled
+      and @period.has(day)
+      and @contracts.any(contract => contract.period.has(day))
+      and not @pauses.any(pause => pause.has(day)))
+
+  if not @period.has(day) { return :not_ordered }
+  if @is_paused(day) { return :paused }
+  if @tariff_on(day) is none { return :no_contract }
+  if not is_worker_enrolled { return :worker_not_enrolled }
+  none
+}
 
 pub fn Plan.days_due(self, week: Week) -> Int {
   monday_of(week).through(sunday_of(week)).count(day => @is_due(day))

@@ -11,12 +11,15 @@ pub Span is Row {
 
 pub fn Span.minutes(self) -> Int { @end - @start }
 
-spec fn includes(span: Span, minute: Int) -> Bool { span.start <= minute < span.end }
+spec fn includes(visit: Span?, minute: Int) -> Bool {
+  visit is some(span) and span.start <= minute < span.end
+}
 
 pub fn Span.overlaps(self, other: Span) -> Bool { @start < other.end and other.start < @end }
 
 // Returns the minutes that each visit holds, given the visits in the order that they were filed.
-pub fn share_out(visits: [Span]) -> List<Set<Int>> {
+// None stands for a visit that claims no time.
+pub fn share_out(visits: [Span?]) -> List<Set<Int>> {
   claim result.size == visits.size
 
   // The worker is never in two places at once.
@@ -43,17 +46,17 @@ pub fn share_out(visits: [Span]) -> List<Set<Int>> {
       }
     }
 
-    shares.push(take_free_minutes(edit taken, visit))
+    shares.push(if visit is some(span) { take_free_minutes(edit taken, span) } else { Set() })
   }
 
   shares
 }
 
-spec fn is_claimed_before(visits: [Span], at: Int, minute: Int) -> Bool {
+spec fn is_claimed_before(visits: [Span?], at: Int, minute: Int) -> Bool {
   any i in 0..visits.size { i < at and includes(visits[i], minute) }
 }
 
-spec fn is_first_to_claim(visits: [Span], at: Int, minute: Int) -> Bool {
+spec fn is_first_to_claim(visits: [Span?], at: Int, minute: Int) -> Bool {
   0 <= at < visits.size
     and includes(visits[at], minute)
     and not is_claimed_before(visits, at, minute)

@@ -1,5 +1,5 @@
 fn held(visits: [(Int, Int)]) -> List<Int> {
-  share_out(visits.map(((start, end)) => Span { start, end })).map(minutes => minutes.size)
+  share_out(visits.map(((start, end)) => some(Span { start, end }))).map(minutes => minutes.size)
 }
 
 expect held([]) == []

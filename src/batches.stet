@@ -12,6 +12,7 @@ import server/verbs { Verbs }
 import ./access { Claimant, Turn, Viewer }
 import ./api { Added, Paging, WorkerNumber }
 import ./local_time
+import ./settlement
 import ./rules/timesheet { Span }
 
 pub fn add_routes(edit router: http.Router<Text>) {
@@ -60,6 +61,10 @@ fn file_batch(by: Claimant, edit tx: Tx, new: NewBatch) -> Created<Added> {
     values ({by.provider_id}, {new.month}, {Clock.now()}) returning id
     """))
   add_claims(edit tx, turn, by, id, new.lines)
+  added = turn.viewer()
+    .claim_days()
+    .where("claim_id in (select c.id from {turn.claims()} c where c.batch_id = {id})")
+  settlement.settle(edit tx, turn, settlement.touched_among(edit tx, added))
   Created(Added { id })
 }
 

@@ -137,5 +137,21 @@ pub Migrations is db.Schema {
         create index claim_day_by_worker on claim_day (worker, day)
         """,
     ),
+    db.step(
+      "add_decisions",
+      """
+        alter table claim_day
+          add worked int8multirange not null default int8multirange(),
+          add worked_minutes bigint not null default 0,
+          add loss text,
+          add rounded_minutes bigint not null default 0,
+          add paid_minutes bigint not null default 0,
+          add amount numeric(12, 2) not null default 0,
+          add minutes_left bigint,
+          add constraint no_pay_without_work check (worked_minutes > 0 or amount = 0),
+          add constraint one_home_at_a_time exclude using gist (worker with =, worked with &&)
+            where (worked_minutes > 0) deferrable initially deferred
+        """,
+    ),
   ]
 }

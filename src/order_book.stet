@@ -5,7 +5,7 @@ import server/db { Tx }
 import ./access { OrderPause, Viewer }
 import ./api { Service }
 import ./rules/calendar { Period }
-import ./rules/plan { Amount, Plan }
+import ./rules/plan { Amount, Contract, Plan }
 
 pub data Order { id: Int, resident_id: Int, provider_id: Int, service: Service, plan: Plan }
 
@@ -18,15 +18,21 @@ data OrderRow is Row {
 }
 
 data AmountRow is Row { order_id: Int, amount: Amount }
+data ContractRow is Row { provider_id: Int, service: Service, contract: Contract }
 
 // Leaves out any order that the viewer can't see.
 pub fn load(edit tx: Tx, viewer: Viewer, ids: [Int]) -> Map<Int, Order> {
+  all_contracts = tx.all<ContractRow>("select * from {viewer.contracts()} order by id")
   var orders = Map<Int, Order>()
   for found in tx.all<OrderRow>(
     "select * from {viewer.orders()} where id = any({ids}) order by id"
   ) {
     OrderRow { id, resident_id, provider_id, service, period } = found
-    orders[id] = Order { id, resident_id, provider_id, service, plan: Plan { period, amounts: [] } }
+    contracts = all_contracts
+      .filter(row => row.provider_id == provider_id and row.service == service)
+      .map(row => row.contract)
+    terms = Plan { period, amounts: [], contracts }
+    orders[id] = Order { id, resident_id, provider_id, service, plan: terms }
   }
 
   amounts = tx.all<AmountRow>(

@@ -7,6 +7,7 @@ import server/auth
 import server/db { Tx }
 import server/http { SignedIn, Staff }
 import server/row
+import server/row_ids
 import server/tables
 import server/verbs
 import ./rules/calendar { Period }
@@ -194,6 +195,11 @@ pub fn Viewer.batches(self) -> sql.Rows<Batches> { @own(Batches.rows()) }
 
 pub type Claims {}
 Claims is tables.Shared { name = "claim" }
+
+pub Claims is row_ids.Table {
+  Key = Int
+  fn column() -> row_ids.Column { Claims.whole().ids_in("id") }
+}
 
 pub fn Turn.claims(self) -> Table<Claims> { Claims.rows() }
 

@@ -11,6 +11,7 @@ import server/row
 import server/verbs { Verbs }
 import ./access { Claimant, Turn, Viewer }
 import ./api { Added, Paging, WorkerNumber }
+import ./claims { Claim }
 import ./local_time
 import ./settlement
 import ./rules/timesheet { Span }
@@ -51,7 +52,9 @@ type Lines = List<Line> where it.size <= max_lines
 // `month` is the one that the provider is reporting on. Its lines may be from any month.
 data NewBatch is Json { month: YearMonth, lines: Lines }
 
-fn file_batch(by: Claimant, edit tx: Tx, new: NewBatch) -> Created<Added> {
+data Receipt is Json { id: Int, lines: List<Claim> }
+
+fn file_batch(by: Claimant, edit tx: Tx, new: NewBatch) -> Created<Receipt> {
   check_times(new)
   turn = by.take_turn(edit tx)
   check_references(edit tx, by, new.lines)
@@ -65,7 +68,7 @@ fn file_batch(by: Claimant, edit tx: Tx, new: NewBatch) -> Created<Added> {
     .claim_days()
     .where("claim_id in (select c.id from {turn.claims()} c where c.batch_id = {id})")
   settlement.settle(edit tx, turn, settlement.touched_among(edit tx, added))
-  Created(Added { id })
+  Created(Receipt { id, lines: claims.in_batch(edit tx, by.viewer(), id) })
 }
 
 fn check_times(batch: NewBatch) {

@@ -10,6 +10,7 @@ import server/db { Db, Tx }
 import server/http
 import ./access { Role }
 import ./database
+import ./claims
 import ./batches
 import ./pauses
 import ./orders
@@ -28,6 +29,7 @@ fn add_routes(edit router: http.Router<Text>) {
   orders.add_routes(edit router)
   pauses.add_routes(edit router)
   batches.add_routes(edit router)
+  claims.add_routes(edit router)
   router.health("/healthz", () => true)
 }
 

@@ -140,3 +140,16 @@ pub fn Provider.send(self, lines: [Line]) -> scenarios.Reply {
 
 // Sends a batch that has to be accepted.
 pub fn Provider.file(self, lines: [Line]) { expect @send(lines).status() == 201 }
+
+// The provider's standing claims, each as "reference amount reason".
+pub fn Provider.verdicts(self) -> List<Text> {
+  page = json.parse(@client.get("/claims").body)
+  var lines = List<Text>()
+  for line in page.at("items").items() {
+    verdict = line.at("verdict")
+    reason = verdict.at("reason").opt_text() else continue
+    lines.push("{line.at("reference").text()} {verdict.at("amount").json()} {reason}")
+  }
+
+  lines
+}

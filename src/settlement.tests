@@ -1,5 +1,6 @@
 import error
 import keys
+import tasks
 import server/scenarios
 import server/test_db
 import ./scene { add_contractor, add_order, test_keys, visit, with_server }
@@ -19,5 +20,65 @@ test "the database itself refuses to count a worker's minute twice" {
         "update claim_day set worked = multirange(int8range(start_minute, end_minute))"
       ) fails error.Error { status: 409, .. }
     }
+  })
+}
+
+test "a worker isn't paid for two homes at once, even by rounding up" {
+  with_server(() => {
+    (acme, bright) = (add_contractor("Acme"), add_contractor("Bright", rounding: "up"))
+    acme.file([visit("a", add_order(acme, "Ada"), "01T09:00", 60)])
+    bright.file([visit("b", add_order(bright, "Ben"), "01T09:55", 60)])
+    expect acme.verdicts() + bright.verdicts() == ["a 24.00 as_ordered", "b 22.00 overlap"]
+  })
+}
+
+test "when providers claim a worker's hour at the same moment, just one is paid" {
+  with_server(() => {
+    providers = ["Acme", "Bright", "Care"].map(name => add_contractor(name))
+    orders = providers.map(provider => add_order(provider, "Ada"))
+    _ = tasks.map_index(3, i => providers[i].send([visit("a", orders[i], "01T09:00", 60)]))
+    expect providers.flat_map(provider => provider.verdicts()).sorted()
+      == ["a 0.00 overlap", "a 0.00 overlap", "a 24.00 as_ordered"]
+  })
+}
+
+test "a visit gains nothing by being split across batches, at midnight or around a colleague" {
+  with_server(() => {
+    acme = add_contractor("Acme", rounding: "up")
+    ada = add_order(acme, "Ada")
+    acme.file([visit("a1", ada, "01T09:05", 5)])
+    acme.file([
+      visit("a2", ada, "01T09:00", 5),
+      visit("whole", ada, "08T23:55", 10),
+      visit("b1", ada, "15T23:55", 5),
+      visit("b2", ada, "16T00:00", 5),
+      visit("c1", ada, "22T09:00", 5),
+      visit("colleague", ada, "22T09:01", 10, worker: "W2"),
+      visit("c2", ada, "22T09:05", 5),
+    ])
+    expect acme.verdicts() == [
+      "a1 0.00 rounding",
+      "a2 6.00 as_ordered",
+      "whole 12.00 as_ordered",
+      "b1 6.00 as_ordered",
+      "b2 6.00 as_ordered",
+      "c1 6.00 as_ordered",
+      "colleague 6.00 as_ordered",
+      "c2 0.00 rounding",
+    ]
+  })
+}
+
+test "a late claim takes back the time that its week had carried forward" {
+  with_server(() => {
+    acme = add_contractor("Acme")
+    ada = add_order(acme, "Ada", carry: 600)
+    acme.file([visit("a", ada, "01T09:00", 30)])
+    acme.file([visit("b", ada, "15T09:00", 330)])
+    expect acme.verdicts() == ["a 12.00 as_ordered", "b 132.00 as_ordered"]
+
+    acme.file([visit("late", ada, "09T09:00", 60)])
+    expect acme.verdicts()
+      == ["a 12.00 as_ordered", "b 108.00 weekly_limit", "late 24.00 as_ordered"]
   })
 }

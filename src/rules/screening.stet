@@ -3,8 +3,9 @@ import json { Json }
 import sql { Row }
 import ./timesheet { Span }
 
-// Why the minutes paid differ from the minutes claimed.
+// Why a line is paid what it is.
 pub table Reason      | explanation: Literal {
+  as_ordered          | "The visit is within the order."
   unknown_order       | "The provider has no order with this id."
   not_ordered         | "The order doesn't cover this day."
   paused              | "The help was paused on this day."

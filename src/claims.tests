@@ -1,0 +1,72 @@
+import keys
+import server/scenarios
+import ./scene {
+  add, add_contractor, add_order, admin, change, contract, pause, test_keys, visit, with_server,
+}
+
+with scenarios
+with Keys, keys.KeyChecks = test_keys()
+
+test "each line is paid fully, partly or not at all, with a reason" {
+  with_server(() => {
+    acme = add_contractor("Acme")
+    ada = add_order(acme, "Ada")
+    reply = acme.send([
+      visit("fri", ada, "05T09:00", 30),
+      visit("mon", ada, "01T09:00", 55),
+      visit("wed", ada, "03T09:00", 95),
+    ])
+    expect [0, 1, 2].map(i => reply.text_at("lines.{i}.verdict.paid"))
+      == ["not_at_all", "fully", "partly"]
+    expect reply.json_at("lines.2.verdict.adjustments")
+      == `[{"reason":"rounding","minutes":-5},{"reason":"weekly_limit","minutes":-30}]`
+    expect acme.verdicts()
+      == ["fri 0.00 weekly_limit", "mon 24.00 as_ordered", "wed 24.00 weekly_limit"]
+    expect acme.client.get("/claims/3").body == reply.json_at("lines.2")
+  })
+}
+
+test "nothing is paid without an order, a contract and an enrolled worker, or during a pause" {
+  with_server(() => {
+    (acme, bright) = (add_contractor("Acme"), add_contractor("Bright"))
+    (ada, ben) = (add_order(acme, "Ada"), add_order(bright, "Ben"))
+    _ = add(admin(), "/residents/1/pauses", pause(8, 9))
+    change("/contracts/1", contract(ends_on: "2027-02-14"))
+    change("/orders/{ada}/end", `{"ends_on":"2027-02-21"}`)
+    acme.file([
+      visit("a", 99, "01T09:00", 60),
+      visit("b", ben, "02T09:00", 60),
+      visit("c", ada, "03T09:00", 60, worker: "W9"),
+      visit("d", ada, "07T23:30", 60),
+      visit("e", ada, "09T09:00", 60),
+      visit("f", ada, "14T09:00", 60),
+      visit("g", ada, "15T09:00", 60),
+      visit("h", ada, "22T09:00", 60),
+    ])
+    expect acme.verdicts() == [
+      "a 0.00 unknown_order",
+      "b 0.00 unknown_order",
+      "c 0.00 worker_not_enrolled",
+      "d 12.00 paused",
+      "e 0.00 paused",
+      "f 24.00 as_ordered",
+      "g 0.00 no_contract",
+      "h 0.00 not_ordered",
+    ]
+  })
+}
+
+test "only the agency can see which of another provider's claims a line overlaps" {
+  with_server(() => {
+    (acme, bright) = (add_contractor("Acme"), add_contractor("Bright"))
+    (ada, ben) = (add_order(acme, "Ada"), add_order(bright, "Ben"))
+    acme.file([visit("a", ada, "01T09:00", 60), visit("b", ada, "01T10:30", 60)])
+    bright.file([visit("c", ben, "01T09:30", 60)])
+
+    rivals = admin().get("/claims?overlapping=3")
+    expect rivals.int_at("items.size") == 1 and rivals.text_at("items.0.reference") == "a"
+    expect bright.client.get("/claims?overlapping=3").int_at("items.size") == 0
+    expect bright.client.get("/claims?worker=W1").int_at("items.size") == 1
+    expect bright.client.get("/claims/1").status() == 404
+  })
+}

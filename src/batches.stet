@@ -12,6 +12,7 @@ import server/verbs { Verbs }
 import ./access { Claimant, Turn, Viewer }
 import ./api { Added, Paging, WorkerNumber }
 import ./claims { Claim }
+import ./corrections { Correction }
 import ./local_time
 import ./settlement
 import ./rules/timesheet { Span }
@@ -45,12 +46,28 @@ data Line is Json {
   worker: WorkerNumber,
   starts_at: VisitTime,
   ends_at: VisitTime,
+  replaces: Reference? = none,
 }
 
 type Lines = List<Line> where it.size <= max_lines
+type References = List<Reference> where it.size <= max_lines
 
 // `month` is the one that the provider is reporting on. Its lines may be from any month.
-data NewBatch is Json { month: YearMonth, lines: Lines }
+data NewBatch is Json { month: YearMonth, lines: Lines, withdraws: References = [] }
+
+fn NewBatch.corrections(self) -> List<Correction> {
+  var found = List<Correction>()
+  for at, line in @lines {
+    reference = line.replaces else continue
+    found.push(Correction { field: "lines[{at}].replaces", reference, becomes: :replaced })
+  }
+
+  for at, reference in @withdraws {
+    found.push(Correction { field: "withdraws[{at}]", reference, becomes: :withdrawn })
+  }
+
+  found
+}
 
 data Receipt is Json { id: Int, lines: List<Claim> }
 
@@ -58,6 +75,7 @@ fn file_batch(by: Claimant, edit tx: Tx, new: NewBatch) -> Created<Receipt> {
   check_times(new)
   turn = by.take_turn(edit tx)
   check_references(edit tx, by, new.lines)
+  vacated = corrections.apply(edit tx, turn, by, new.corrections())
 
   id = row.required(tx.execute_one<Int>("""
     insert into {turn.batches()} (provider_id, month, received_at)
@@ -67,7 +85,7 @@ fn file_batch(by: Claimant, edit tx: Tx, new: NewBatch) -> Created<Receipt> {
   added = turn.viewer()
     .claim_days()
     .where("claim_id in (select c.id from {turn.claims()} c where c.batch_id = {id})")
-  settlement.settle(edit tx, turn, settlement.touched_among(edit tx, added))
+  settlement.settle(edit tx, turn, vacated + settlement.touched_among(edit tx, added))
   Created(Receipt { id, lines: claims.in_batch(edit tx, by.viewer(), id) })
 }
 

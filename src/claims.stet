@@ -15,6 +15,9 @@ pub fn add_routes(edit router: http.Router<Text>) {
   router.query("GET /claims/:id", show_claim)
 }
 
+pub type State = standing | replaced | withdrawn
+pub State is Json, Row
+
 pub data Claim is Json {
   id: Id<Claims>,
   provider_id: Int,
@@ -24,7 +27,9 @@ pub data Claim is Json {
   worker: Text,
   starts_at: Moment,
   ends_at: Moment,
-  verdict: Verdict? = none,
+  replaces: Text?,
+  state: State,
+  verdict: Verdict? = none,  // Only a standing claim has one.
 }
 
 Claim is Row { skip verdict }
@@ -46,9 +51,9 @@ fn list_claims(viewer: Viewer, edit tx: Tx, filter: Filter, paging: Paging) -> P
   if filter.reference is some(reference) { rows = rows.where("reference = {reference}") }
   if filter.overlapping is some(id) {
     Claim { worker, starts_at, ends_at, .. } = error.found(tx.find<Claim>(viewer.claims(), id))
-    rows = rows.where(
-      "id <> {id} and worker = {worker} and starts_at < {ends_at} and ends_at > {starts_at}"
-    )
+    rows = rows
+      .where("state = 'standing'")
+      .where("id <> {id} and worker = {worker} and starts_at < {ends_at} and ends_at > {starts_at}")
   }
 
   page = tx.page<Claim>(rows, "id", paging.page())

@@ -1,5 +1,6 @@
 // The tables, and the rules that the database itself keeps.
 import server/db
+import server/db_rules
 import server/idempotency_sql
 
 pub type Migrations {}
@@ -152,6 +153,17 @@ pub Migrations is db.Schema {
           add constraint one_home_at_a_time exclude using gist (worker with =, worked with &&)
             where (worked_minutes > 0) deferrable initially deferred
         """,
+    ),
+    db.step(
+      "add_corrections",
+      """
+        alter table claim add replaces text, add state text not null default 'standing'
+        """,
+    ),
+    db_rules.always(
+      "only_standing_claims_have_days",
+      "claim",
+      "(state = 'standing') = exists (select 1 from claim_day where claim_id = claim.id)",
     ),
   ]
 }

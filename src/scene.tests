@@ -118,7 +118,10 @@ pub data Line is json.Json {
   worker: Text,
   starts_at: Text,
   ends_at: Text,
+  replaces: Text? = none,
 }
+
+pub fn Line.replacing(self, reference: Str) -> Line { Line { ..self, replaces: reference } }
 
 // `start` is a day of February 2027 and a local time, as in "03T09:00".
 pub fn visit(reference: Str, order_id: Int, start: Str, minutes: Int, worker: Str = "W1") -> Line {
@@ -132,14 +135,16 @@ pub fn visit(reference: Str, order_id: Int, start: Str, minutes: Int, worker: St
   }
 }
 
-data Batch is json.Json { month: Text = "2027-02", lines: List<Line> }
+data Batch is json.Json { month: Text = "2027-02", lines: List<Line>, withdraws: List<Text> }
 
-pub fn Provider.send(self, lines: [Line]) -> scenarios.Reply {
-  @client.post("/batches", json.encode(Batch { lines }))
+pub fn Provider.send(self, lines: [Line], withdraws: [Text] = []) -> scenarios.Reply {
+  @client.post("/batches", json.encode(Batch { lines, withdraws }))
 }
 
 // Sends a batch that has to be accepted.
-pub fn Provider.file(self, lines: [Line]) { expect @send(lines).status() == 201 }
+pub fn Provider.file(self, lines: [Line], withdraws: [Text] = []) {
+  expect @send(lines, withdraws).status() == 201
+}
 
 // The provider's standing claims, each as "reference amount reason".
 pub fn Provider.verdicts(self) -> List<Text> {

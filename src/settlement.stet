@@ -37,6 +37,14 @@ pub fn touched_among(edit tx: Tx, days: sql.Rows<ClaimDays>) -> List<Touched> {
   tx.all<Touched>("select worker, day, order_id from {days} order by worker, day, order_id")
 }
 
+// Takes claims out of all further settling, and returns where they were.
+pub fn remove_claims(edit tx: Tx, turn: Turn, ids: [Int]) -> List<Touched> {
+  removed = tx.execute_all<ClaimDay>(
+    "delete from {turn.claim_days()} where claim_id = any({ids}) returning *"
+  )
+  removed.map(gone => Touched { worker: gone.worker, day: gone.day, order_id: gone.order_id })
+}
+
 // A change to a contract can reach years of claims, so they're loaded in pieces.
 const shifts_at_once = 2_000
 const orders_at_once = 100

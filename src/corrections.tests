@@ -1,0 +1,66 @@
+import keys
+import tasks
+import server/scenarios
+import ./scene { add_contractor, add_order, test_keys, visit, with_server }
+
+with scenarios
+with Keys, keys.KeyChecks = test_keys()
+
+test "a correction replaces the original, and frees its time and its allowance" {
+  with_server(() => {
+    (acme, bright) = (add_contractor("Acme"), add_contractor("Bright"))
+    (ada, ben) = (add_order(acme, "Ada"), add_order(bright, "Ben"))
+    acme.file([visit("a", ada, "01T09:00", 120), visit("b", ada, "03T09:00", 60)])
+    bright.file([visit("c", ben, "01T10:00", 60)])
+    expect acme.verdicts() + bright.verdicts()
+      == ["a 48.00 as_ordered", "b 0.00 weekly_limit", "c 0.00 overlap"]
+
+    acme.file([visit("a2", ada, "01T09:00", 60).replacing("a")])
+    expect acme.verdicts() + bright.verdicts()
+      == ["b 24.00 as_ordered", "a2 24.00 as_ordered", "c 24.00 as_ordered"]
+    expect acme.client.get("/claims?reference=a").text_at("items.0.state") == "replaced"
+  })
+}
+
+test "a correction may split a visit, and gains nothing by it" {
+  with_server(() => {
+    acme = add_contractor("Acme", rounding: "up")
+    ada = add_order(acme, "Ada")
+    acme.file([visit("a", ada, "01T09:00", 32)])
+    expect acme.verdicts() == ["a 18.00 as_ordered"]
+
+    halves = [visit("b", ada, "01T09:00", 16), visit("c", ada, "01T09:16", 16)]
+    acme.file(halves.map(line => line.replacing("a")))
+    expect acme.verdicts() == ["b 12.00 as_ordered", "c 6.00 rounding"]
+  })
+}
+
+test "only a provider's own standing claim can be corrected or withdrawn" {
+  with_server(() => {
+    (acme, bright) = (add_contractor("Acme"), add_contractor("Bright"))
+    ada = add_order(acme, "Ada")
+    acme.file([visit("a", ada, "01T09:00", 60)])
+    correction = visit("b", ada, "02T09:00", 60).replacing("a")
+    expect bright.send([], withdraws: ["a"]).text_at("code") == "unknown_claim"
+    expect acme.send([correction.replacing("b")]).text_at("code") == "unknown_claim"
+    expect acme.send([correction], withdraws: ["a"]).text_at("field") == "withdraws[0]"
+    expect acme.verdicts() == ["a 24.00 as_ordered"]
+
+    acme.file([], withdraws: ["a"])
+    expect acme.verdicts().is_empty()
+    expect acme.send([correction]).text_at("code") == "already_corrected"
+  })
+}
+
+test "of two corrections to one claim that are sent at once, just one stands" {
+  with_server(() => {
+    acme = add_contractor("Acme")
+    ada = add_order(acme, "Ada")
+    acme.file([visit("a", ada, "01T09:00", 60)])
+    statuses = tasks.map_index(2, i => {
+      acme.send([visit("fix{i}", ada, "0{i + 2}T09:00", 60).replacing("a")]).status()
+    })
+
+    expect statuses.sorted() == [201, 409] and acme.verdicts().size == 1
+  })
+}

@@ -7,10 +7,11 @@ import server/db { Page, Tx }
 import server/http { Created, Staff }
 import server/row
 import server/verbs { Verbs }
-import ./access { Viewer }
+import ./access { Turn, Viewer }
 import ./api { Added, Paging, Service }
-import ./rules/calendar { Day }
+import ./rules/calendar { Day, Period }
 import ./rules/tariff { HourlyRate, Rounding, RoundingStep }
+import ./settlement
 
 pub fn add_routes(edit router: http.Router<Text>) {
   router.query("GET /contracts", list_contracts)
@@ -55,6 +56,7 @@ fn add_contract(staff: Staff<Text>, edit tx: Tx, provider_id: Int, new: Terms) -
       {new.rounding}, {new.step_minutes})
     returning id
     """))
+  revisit(edit tx, turn, provider_id, new.service, new.starts_on)
   Created(added)
 }
 
@@ -70,4 +72,22 @@ fn amend_contract(staff: Staff<Text>, edit tx: Tx, id: Int, new: Terms) {
       rounding = {new.rounding}, step_minutes = {new.step_minutes}
     where id = {id}
     """)
+  if contract.first_day_changed_by(new) is some(since) {
+    revisit(edit tx, turn, contract.provider_id, contract.service, since)
+  }
+}
+
+// Ending or extending a contract mustn't cost as much as pricing all of its claims again.
+fn Contract.first_day_changed_by(self, new: Terms) -> Date? {
+  if (@hourly_rate, @rounding, @step_minutes) != (new.hourly_rate, new.rounding, new.step_minutes) {
+    return min(@starts_on, new.starts_on)
+  }
+
+  before = Period { starts_on: @starts_on, ends_on: @ends_on }
+  before.agrees_until(Period { starts_on: new.starts_on, ends_on: new.ends_on })
+}
+
+fn revisit(edit tx: Tx, turn: Turn, provider_id: Int, service: Service, since: Date) {
+  orders = turn.orders().where("provider_id = {provider_id} and service = {service}")
+  settlement.revisit(edit tx, turn, "order_id in (select o.id from {orders} o)", since)
 }

@@ -149,7 +149,6 @@ pub Migrations is db.Schema {
           add paid_minutes bigint not null default 0,
           add amount numeric(12, 2) not null default 0,
           add minutes_left bigint,
-          add constraint no_pay_without_work check (worked_minutes > 0 or amount = 0),
           add constraint one_home_at_a_time exclude using gist (worker with =, worked with &&)
             where (worked_minutes > 0) deferrable initially deferred
         """,
@@ -165,5 +164,7 @@ pub Migrations is db.Schema {
       "claim",
       "(state = 'standing') = exists (select 1 from claim_day where claim_id = claim.id)",
     ),
+    // A check constraint would also be tested between settlement's two passes.
+    db_rules.always("no_pay_without_work", "claim_day", "worked_minutes > 0 or amount = 0"),
   ]
 }

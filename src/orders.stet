@@ -13,6 +13,7 @@ import ./order_book
 import ./residents { Resident }
 import ./rules/calendar { Day, Period }
 import ./rules/plan { Amount, CarryLimit, WeeklyMinutes }
+import ./settlement
 
 pub fn add_routes(edit router: http.Router<Text>) {
   router.query("GET /orders", list_orders)
@@ -129,6 +130,7 @@ fn set_amount(staff: Staff<Text>, edit tx: Tx, id: Int, new: NewAmount) {
   }
 
   save_amount(edit tx, turn, id, Amount { monday, weekly_minutes, carry_limit_minutes })
+  settlement.revisit(edit tx, turn, "order_id = {id}", monday)
 }
 
 // A null `ends_on` makes the order run until further notice.
@@ -141,4 +143,7 @@ fn set_end(staff: Staff<Text>, edit tx: Tx, id: Int, new: End) {
   api.check_dates(period.starts_on, ends_on)
 
   tx.must_change("update {turn.orders()} set ends_on = {ends_on} where id = {id}")
+  if period.agrees_until(Period { ..period, ends_on }) is some(since) {
+    settlement.revisit(edit tx, turn, "order_id = {id}", since)
+  }
 }

@@ -8,9 +8,10 @@ import server/db { Page, Tx }
 import server/http { Created, Staff }
 import server/row
 import server/verbs { Verbs }
-import ./access
+import ./access { Turn }
 import ./api { Added, Name, Paging, Service }
 import ./rules/calendar { Day }
+import ./settlement
 
 pub fn add_routes(edit router: http.Router<Text>) {
   router.query("GET /residents/:resident_id/pauses", list_pauses)
@@ -51,6 +52,7 @@ fn add_pause(staff: Staff<Text>, edit tx: Tx, resident_id: Int, new: NewPause) -
     values ({resident_id}, {new.service}, {new.starts_on}, {new.ends_on}, {new.reason})
     returning id
     """))
+  revisit(edit tx, turn, resident_id, new.starts_on)
   Created(added)
 }
 
@@ -61,10 +63,17 @@ fn amend_pause(staff: Staff<Text>, edit tx: Tx, id: Int, new: NewPause) {
 
   NewPause { service, starts_on, ends_on, reason } = new
   tx.save(turn.pauses(), pause, Pause { ..pause, service, starts_on, ends_on, reason })
+  revisit(edit tx, turn, pause.resident_id, min(pause.starts_on, starts_on))
 }
 
 fn remove_pause(staff: Staff<Text>, edit tx: Tx, id: Int) {
   turn = access.take_turn(edit tx, staff)
   pause = error.found(tx.find<Pause>(turn.pauses(), id))
   tx.delete(turn.pauses(), pause)
+  revisit(edit tx, turn, pause.resident_id, pause.starts_on)
+}
+
+fn revisit(edit tx: Tx, turn: Turn, resident_id: Int, since: Date) {
+  orders = turn.orders().where("resident_id = {resident_id}")
+  settlement.revisit(edit tx, turn, "order_id in (select o.id from {orders} o)", since)
 }

@@ -37,6 +37,13 @@ pub fn touched_among(edit tx: Tx, days: sql.Rows<ClaimDays>) -> List<Touched> {
   tx.all<Touched>("select worker, day, order_id from {days} order by worker, day, order_id")
 }
 
+// Settles `days` again, after a change to a fact that holds from `since`. That can change the
+// allowance of its whole week.
+pub fn revisit(edit tx: Tx, turn: Turn, days: sql.Where<ClaimDays>, since: Date) {
+  reached = turn.viewer().claim_days().where(days).where("day >= {since.monday()}")
+  settle(edit tx, turn, touched_among(edit tx, reached))
+}
+
 // Takes claims out of all further settling, and returns where they were.
 pub fn remove_claims(edit tx: Tx, turn: Turn, ids: [Int]) -> List<Touched> {
   removed = tx.execute_all<ClaimDay>(

@@ -3,7 +3,9 @@ import keys
 import tasks
 import server/scenarios
 import server/test_db
-import ./scene { add_contractor, add_order, test_keys, visit, with_server }
+import ./scene {
+  add, add_contractor, add_order, admin, change, contract, pause, test_keys, visit, with_server,
+}
 
 with scenarios
 with Keys, keys.KeyChecks = test_keys()
@@ -80,5 +82,39 @@ test "a late claim takes back the time that its week had carried forward" {
     acme.file([visit("late", ada, "09T09:00", 60)])
     expect acme.verdicts()
       == ["a 12.00 as_ordered", "b 108.00 weekly_limit", "late 24.00 as_ordered"]
+  })
+}
+
+test "a pause that's recorded late takes back pay, and frees the worker's time" {
+  with_server(() => {
+    (acme, bright) = (add_contractor("Acme"), add_contractor("Bright"))
+    acme.file([visit("a", add_order(acme, "Ada"), "03T09:00", 60)])
+    bright.file([visit("b", add_order(bright, "Ben"), "03T09:00", 60)])
+
+    id = add(admin(), "/residents/1/pauses", pause(2, 4))
+    expect acme.verdicts() + bright.verdicts() == ["a 0.00 paused", "b 24.00 as_ordered"]
+    change("/pauses/{id}", pause(9, 9))
+    expect acme.verdicts() + bright.verdicts() == ["a 24.00 as_ordered", "b 0.00 overlap"]
+  })
+}
+
+test "a change to a roster, an order or a contract reaches claims that were already decided" {
+  with_server(() => {
+    acme = add_contractor("Acme")
+    ada = add_order(acme, "Ada")
+    acme.file([visit("a", ada, "10T09:00", 180, worker: "W9")])
+
+    change("/providers/{acme.id}/workers/W9", `{"name":"Nina","starts_on":"2027-02-10"}`)
+    expect acme.verdicts() == ["a 48.00 weekly_limit"]
+    change("/orders/{ada}/amounts", `{"monday":"2027-02-08","weekly_minutes":180}`)
+    expect acme.verdicts() == ["a 72.00 as_ordered"]
+    change("/contracts/1", contract().replace(":24", ":30"))
+    expect acme.verdicts() == ["a 90.00 as_ordered"]
+    change("/contracts/1", contract(ends_on: "2027-02-09").replace(":24", ":30"))
+    expect acme.verdicts() == ["a 0.00 no_contract"]
+    _ = add(admin(), "/providers/{acme.id}/contracts", contract(starts_on: "2027-02-10"))
+    expect acme.verdicts() == ["a 72.00 as_ordered"]
+    change("/orders/{ada}/end", `{"ends_on":"2027-02-09"}`)
+    expect acme.verdicts() == ["a 0.00 not_ordered"]
   })
 }

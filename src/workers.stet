@@ -9,7 +9,8 @@ import server/http { Staff }
 import server/verbs { Verbs }
 import ./access { Viewer }
 import ./api { Added, Name, Paging, WorkerNumber }
-import ./rules/calendar { Day }
+import ./rules/calendar { Day, Period }
+import ./settlement
 
 pub fn add_routes(edit router: http.Router<Text>) {
   router.query("GET /workers", list_workers)
@@ -40,6 +41,9 @@ fn enroll_worker(
   turn = access.take_turn(edit tx, staff)
   api.check_dates(new.starts_on, new.ends_on)
   _ = error.found(tx.find<Added>(turn.providers(), provider_id))
+  before = tx.one<Period>(
+    "select * from {turn.rosters()} where provider_id = {provider_id} and worker = {worker}"
+  )
 
   tx.execute("""
     insert into {turn.rosters()} (provider_id, worker, name, starts_on, ends_on)
@@ -47,4 +51,13 @@ fn enroll_worker(
     on conflict (provider_id, worker) do update
     set name = excluded.name, starts_on = excluded.starts_on, ends_on = excluded.ends_on
     """)
+
+  after = Period { starts_on: new.starts_on, ends_on: new.ends_on }
+  since = if before is some(period) {
+    period.agrees_until(after) else return
+  } else {
+    after.starts_on
+  }
+
+  settlement.revisit(edit tx, turn, "provider_id = {provider_id} and worker = {worker}", since)
 }

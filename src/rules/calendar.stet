@@ -17,6 +17,17 @@ pub fn Period.has(self, day: Date) -> Bool {
 
 pub fn Period.ends_before(self, day: Date) -> Bool { @ends_on is some(last) and last < day }
 
+// Returns a day before which the two periods agree, or none if they always do.
+pub fn Period.agrees_until(self, other: Period) -> Date? {
+  claim every day: Date {
+    if not (result is some(limit) and limit <= day) { @has(day) == other.has(day) }
+  }
+
+  if @starts_on != other.starts_on { return min(@starts_on, other.starts_on) }
+  if @ends_on == other.ends_on { return none }
+  if @ends_on is some(last) and not other.ends_before(last) { last } else { other.ends_on }
+}
+
 // Weeks run from Monday to Sunday, and are numbered from the one that 1970 began in.
 pub type Week = Int
 

@@ -211,3 +211,10 @@ ClaimDays is tables.Shared { name = "claim_day" }
 pub fn Turn.claim_days(self) -> Table<ClaimDays> { ClaimDays.rows() }
 
 pub fn Viewer.claim_days(self) -> sql.Rows<ClaimDays> { @own(ClaimDays.rows()) }
+
+pub type Ledger {}
+Ledger is tables.Shared { name = "ledger" }
+
+pub fn Turn.ledger(self) -> Table<Ledger> { Ledger.rows() }
+
+pub fn Viewer.ledger(self) -> sql.Rows<Ledger> { @own(Ledger.rows()) }

@@ -85,7 +85,7 @@ fn file_batch(by: Claimant, edit tx: Tx, new: NewBatch) -> Created<Receipt> {
   added = turn.viewer()
     .claim_days()
     .where("claim_id in (select c.id from {turn.claims()} c where c.batch_id = {id})")
-  settlement.settle(edit tx, turn, vacated + settlement.touched_among(edit tx, added))
+  settlement.settle(edit tx, turn, :batch, vacated + settlement.touched_among(edit tx, added))
   Created(Receipt { id, lines: claims.in_batch(edit tx, by.viewer(), id) })
 }
 

@@ -89,5 +89,5 @@ fn Contract.first_day_changed_by(self, new: Terms) -> Date? {
 
 fn revisit(edit tx: Tx, turn: Turn, provider_id: Int, service: Service, since: Date) {
   orders = turn.orders().where("provider_id = {provider_id} and service = {service}")
-  settlement.revisit(edit tx, turn, "order_id in (select o.id from {orders} o)", since)
+  settlement.revisit(edit tx, turn, :contract, "order_id in (select o.id from {orders} o)", since)
 }

@@ -166,5 +166,30 @@ pub Migrations is db.Schema {
     ),
     // A check constraint would also be tested between settlement's two passes.
     db_rules.always("no_pay_without_work", "claim_day", "worked_minutes > 0 or amount = 0"),
+    db.step(
+      "create_ledger",
+      """
+        create table ledger (
+          id bigserial primary key,
+          provider_id bigint not null,
+          claim_id bigint not null references claim,
+          amount numeric(12, 2) not null,
+          cause text not null,
+          posted_at timestamptz not null,
+          month text not null);
+        create index ledger_by_claim on ledger (claim_id);
+        create index ledger_by_month on ledger (provider_id, month, id)
+        """,
+    ),
+    db_rules.on_update("ledger_is_never_altered", "ledger", "false"),
+    db_rules.on_delete("ledger_is_never_erased", "ledger", "false"),
+    db_rules.always(
+      "ledger_adds_up",
+      "claim",
+      """
+        (select coalesce(sum(amount), 0) from ledger where claim_id = claim.id)
+          = (select coalesce(sum(amount), 0) from claim_day where claim_id = claim.id)
+        """,
+    ),
   ]
 }

@@ -10,6 +10,7 @@ import server/db { Db, Tx }
 import server/http
 import ./access { Role }
 import ./database
+import ./ledger
 import ./claims
 import ./batches
 import ./pauses
@@ -30,6 +31,7 @@ fn add_routes(edit router: http.Router<Text>) {
   pauses.add_routes(edit router)
   batches.add_routes(edit router)
   claims.add_routes(edit router)
+  ledger.add_routes(edit router)
   router.health("/healthz", () => true)
 }
 

@@ -130,7 +130,7 @@ fn set_amount(staff: Staff<Text>, edit tx: Tx, id: Int, new: NewAmount) {
   }
 
   save_amount(edit tx, turn, id, Amount { monday, weekly_minutes, carry_limit_minutes })
-  settlement.revisit(edit tx, turn, "order_id = {id}", monday)
+  settlement.revisit(edit tx, turn, :order, "order_id = {id}", monday)
 }
 
 // A null `ends_on` makes the order run until further notice.
@@ -144,6 +144,6 @@ fn set_end(staff: Staff<Text>, edit tx: Tx, id: Int, new: End) {
 
   tx.must_change("update {turn.orders()} set ends_on = {ends_on} where id = {id}")
   if period.agrees_until(Period { ..period, ends_on }) is some(since) {
-    settlement.revisit(edit tx, turn, "order_id = {id}", since)
+    settlement.revisit(edit tx, turn, :order, "order_id = {id}", since)
   }
 }

@@ -75,5 +75,5 @@ fn remove_pause(staff: Staff<Text>, edit tx: Tx, id: Int) {
 
 fn revisit(edit tx: Tx, turn: Turn, resident_id: Int, since: Date) {
   orders = turn.orders().where("resident_id = {resident_id}")
-  settlement.revisit(edit tx, turn, "order_id in (select o.id from {orders} o)", since)
+  settlement.revisit(edit tx, turn, :pause, "order_id in (select o.id from {orders} o)", since)
 }

@@ -158,3 +158,10 @@ pub fn Provider.verdicts(self) -> List<Text> {
 
   lines
 }
+
+// Time passes quickest while the server is off.
+pub fn skip_days(count: Int) {
+  scenarios.kill()
+  scenarios.wait(24h * count)
+  scenarios.start([])
+}

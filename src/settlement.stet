@@ -6,13 +6,14 @@ import sql { Row }
 import time { Date }
 import server/db { Tx }
 import ./access { ClaimDays, Turn }
+import ./ledger { Cause }
 import ./minute_ranges { MinuteRanges }
 import ./order_book { Order }
 import ./rules/allowance { Balance, WorkDay }
 import ./rules/calendar { week_of }
 import ./rules/plan { Plan }
 import ./rules/screening { Reason, Visit }
-import ./rules/tariff { Minutes, Pay }
+import ./rules/tariff { Minutes, Pay, Usd }
 import ./rules/timesheet { Span }
 
 // A claim's time on one day, and what was decided about it.
@@ -30,6 +31,10 @@ pub data ClaimDay is Row {
   minutes_left: Minutes?,  // The order's balance at the end of the day, if any time counted.
 }
 
+fn ClaimDay.change_to(self, amount: Usd) -> ledger.Change {
+  ledger.Change { provider_id: @provider_id, claim_id: @claim_id, amount: amount - @pay.amount }
+}
+
 // Where a claim's day was added or removed, or a fact about one has changed.
 pub data Touched is Row { worker: Text, day: Date, order_id: Int? }
 
@@ -39,16 +44,17 @@ pub fn touched_among(edit tx: Tx, days: sql.Rows<ClaimDays>) -> List<Touched> {
 
 // Settles `days` again, after a change to a fact that holds from `since`. That can change the
 // allowance of its whole week.
-pub fn revisit(edit tx: Tx, turn: Turn, days: sql.Where<ClaimDays>, since: Date) {
+pub fn revisit(edit tx: Tx, turn: Turn, cause: Cause, days: sql.Where<ClaimDays>, since: Date) {
   reached = turn.viewer().claim_days().where(days).where("day >= {since.monday()}")
-  settle(edit tx, turn, touched_among(edit tx, reached))
+  settle(edit tx, turn, cause, touched_among(edit tx, reached))
 }
 
-// Takes claims out of all further settling, and returns where they were.
+// Takes back the claims' pay, frees their time, and returns where they were.
 pub fn remove_claims(edit tx: Tx, turn: Turn, ids: [Int]) -> List<Touched> {
   removed = tx.execute_all<ClaimDay>(
     "delete from {turn.claim_days()} where claim_id = any({ids}) returning *"
   )
+  ledger.post(edit tx, turn, :batch, removed.map(gone => gone.change_to(0)))
   removed.map(gone => Touched { worker: gone.worker, day: gone.day, order_id: gone.order_id })
 }
 
@@ -56,7 +62,7 @@ pub fn remove_claims(edit tx: Tx, turn: Turn, ids: [Int]) -> List<Touched> {
 const shifts_at_once = 2_000
 const orders_at_once = 100
 
-pub fn settle(edit tx: Tx, turn: Turn, touched: [Touched]) {
+pub fn settle(edit tx: Tx, turn: Turn, cause: Cause, touched: [Touched]) {
   var stale = StaleOrders {}
   for place in touched { stale.add(place.order_id, place.day) }
 
@@ -66,7 +72,7 @@ pub fn settle(edit tx: Tx, turn: Turn, touched: [Touched]) {
   }
 
   for piece in stale.since.map((id, monday) => (id, monday)).chunks(orders_at_once) {
-    pay_orders(edit tx, turn, piece)
+    pay_orders(edit tx, turn, cause, piece)
   }
 }
 
@@ -130,7 +136,7 @@ fn ShiftRow.visit(self, orders: Map<Int, Order>) -> Visit {
 
 data LastBalance is Row { order_id: Int, day: Date, minutes_left: Minutes? }
 
-fn pay_orders(edit tx: Tx, turn: Turn, stale: [(Int, Date)]) {
+fn pay_orders(edit tx: Tx, turn: Turn, cause: Cause, stale: [(Int, Date)]) {
   (ids, mondays) = (stale.map(order => order.0), stale.map(order => order.1))
   orders = order_book.load(edit tx, turn.viewer(), ids)
   balances = balances_before(edit tx, turn, ids, mondays)
@@ -141,16 +147,19 @@ fn pay_orders(edit tx: Tx, turn: Turn, stale: [(Int, Date)]) {
     """)
     .group_by(day => day.order_id)
 
-  var changed = List<ClaimDay>()
+  var changed = List<ClaimDay>(), owed = List<ledger.Change>()
   for id, order in orders {
     stored = days_by_order.get(some(id)) else continue
     opening = balances.get(id) else allowance.before_the_start(order.plan)
     for at, after in with_pay(order.plan, opening, stored) {
-      if after != stored[at] { changed.push(after) }
+      if after == stored[at] { continue }
+      owed.push(stored[at].change_to(after.pay.amount))
+      changed.push(after)
     }
   }
 
   save(edit tx, turn, changed)
+  ledger.post(edit tx, turn, cause, owed)
 }
 
 // Each order's balance after its last day of work before its Monday, if it had one.

@@ -59,5 +59,11 @@ fn enroll_worker(
     after.starts_on
   }
 
-  settlement.revisit(edit tx, turn, "provider_id = {provider_id} and worker = {worker}", since)
+  settlement.revisit(
+    edit tx,
+    turn,
+    :roster,
+    "provider_id = {provider_id} and worker = {worker}",
+    since,
+  )
 }

@@ -11,7 +11,7 @@ import ./access { Turn, Viewer }
 import ./api { Added, Paging, Service }
 import ./order_book
 import ./residents { Resident }
-import ./rules/calendar { Day, Period }
+import ./rules/calendar { Day, Period, sunday_of, week_of }
 import ./rules/plan { Amount, CarryLimit, WeeklyMinutes }
 import ./settlement
 
@@ -21,6 +21,8 @@ pub fn add_routes(edit router: http.Router<Text>) {
   router.change("POST /orders", place_order)
   router.change("PUT /orders/:id/amounts", set_amount)
   router.change("PUT /orders/:id/end", set_end)
+  router.change("POST /orders/:id/transfer", transfer_order)
+  router.change("DELETE /orders/:id", remove_order)
 }
 
 data Summary is Json, Row {
@@ -141,9 +143,59 @@ fn set_end(staff: Staff<Text>, edit tx: Tx, id: Int, new: End) {
   ends_on = error.check_field("ends_on", new.ends_on, "is needed")
   period = order_book.find(edit tx, turn.viewer(), id).plan.period
   api.check_dates(period.starts_on, ends_on)
+  move_end(edit tx, turn, id, period, ends_on)
+}
 
+fn move_end(edit tx: Tx, turn: Turn, id: Int, period: Period, ends_on: Date?) {
   tx.must_change("update {turn.orders()} set ends_on = {ends_on} where id = {id}")
   if period.agrees_until(Period { ..period, ends_on }) is some(since) {
     settlement.revisit(edit tx, turn, :order, "order_id = {id}", since)
   }
+}
+
+data Transfer is Json { provider_id: Int, monday: Monday }
+
+// Ends the order on the Sunday before, and places what's left of it with the other provider.
+fn transfer_order(staff: Staff<Text>, edit tx: Tx, id: Int, to: Transfer) -> Created<Added> {
+  turn = access.take_turn(edit tx, staff)
+  order = order_book.find(edit tx, turn.viewer(), id)
+  period = order.plan.period
+  if to.provider_id == order.provider_id {
+    fail error.conflict("that provider already has the order", code: "same_provider")
+  }
+
+  if to.monday <= period.starts_on or period.ends_before(to.monday) {
+    fail error.conflict("that isn't one of the order's later weeks", code: "outside_order")
+  }
+
+  week = week_of(to.monday)
+  move_end(edit tx, turn, id, period, sunday_of(week - 1))
+
+  current = order.plan.amount_in(week) else panic("an order has an amount from its first week")
+  successor = place(edit tx, turn, NewOrder {
+    resident_id: order.resident_id,
+    provider_id: to.provider_id,
+    service: order.service,
+    starts_on: to.monday,
+    ends_on: period.ends_on,
+    weekly_minutes: current.weekly_minutes,
+    carry_limit_minutes: current.carry_limit_minutes,
+  })
+
+  for amount in order.plan.amounts {
+    if amount.monday > to.monday { save_amount(edit tx, turn, successor.id, amount) }
+  }
+
+  Created(successor)
+}
+
+// For an order that was placed by mistake.
+fn remove_order(staff: Staff<Text>, edit tx: Tx, id: Int) {
+  turn = access.take_turn(edit tx, staff)
+  if tx.one<Int>("select claim_id from {turn.claim_days()} where order_id = {id} limit 1")
+      is not none {
+    fail error.conflict("the order has claims, so end it instead", code: "has_claims")
+  }
+
+  tx.must_change("delete from {turn.orders()} where id = {id}")
 }

@@ -2,7 +2,7 @@ import keys
 import server/scenarios
 import ./scene {
   add, add_contractor, add_order, add_provider, add_resident, admin, change, order, test_keys,
-  with_server,
+  visit, with_server,
 }
 
 with scenarios
@@ -51,5 +51,47 @@ test "an amount changes from the Monday of one of the order's weeks" {
 
     shown = admin().get("/orders/{id}")
     expect shown.int_at("amounts.size") == 2 and shown.int_at("amounts.1.weekly_minutes") == 90
+  })
+}
+
+test "a transfer moves an order's later weeks, with their amounts and pauses" {
+  with_server(() => {
+    (acme, bright) = (add_contractor("Acme"), add_contractor("Bright"))
+    first = add_order(acme, "Ada", carry: 600)
+    change("/orders/{first}/amounts", `{"monday":"2027-02-22","weekly_minutes":60}`)
+    _ = add(admin(), "/residents/1/pauses", scene.pause(17, 17))
+    acme.file([visit("a", first, "14T09:00", 60), visit("b", first, "15T09:00", 60)])
+
+    second = add(admin(), "/orders/{first}/transfer", `{"provider_id":2,"monday":"2027-02-15"}`)
+    bright.file(["15", "17", "22"].map(day => visit(day, second, "{day}T09:00", 180)))
+    expect acme.verdicts() == ["a 24.00 as_ordered", "b 0.00 not_ordered"]
+    expect bright.verdicts() == ["15 48.00 weekly_limit", "17 0.00 paused", "22 24.00 weekly_limit"]
+  })
+}
+
+test "a transfer that's refused leaves the order running" {
+  with_server(() => {
+    id = add_order(add_contractor("Acme"), "Ada")
+    _ = add_provider("Bright")
+    for (body, code) in [
+      (`{"provider_id":1,"monday":"2027-02-15"}`, "same_provider"),
+      (`{"provider_id":2,"monday":"2027-02-01"}`, "outside_order"),
+      (`{"provider_id":2,"monday":"2027-02-15"}`, "no_contract"),
+    ] {
+      expect admin().post("/orders/{id}/transfer", body).text_at("code") == code
+    }
+
+    expect not admin().get("/orders/{id}").contains("ends_on")
+  })
+}
+
+test "an order can be deleted only while no claim stands on it" {
+  with_server(() => {
+    acme = add_contractor("Acme")
+    id = add_order(acme, "Ada")
+    acme.file([visit("a", id, "01T09:00", 60)])
+    expect admin().delete("/orders/{id}").text_at("code") == "has_claims"
+    acme.file([], withdraws: ["a"])
+    expect admin().delete("/orders/{id}").status() == 204
   })
 }

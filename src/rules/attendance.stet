@@ -1,0 +1,56 @@
+// Judges whether a resident is getting the help that was ordered.
+import json { Json }
+import time { Date, YearMonth }
+import ./calendar { Week, week_of }
+import ./plan { Plan }
+
+// A month's claims are due by this day of the next month.
+const claims_due_day = 15
+
+// Claims come monthly, so having none for a recent week means nothing. Returns the latest month
+// whose visits can be judged. A provider can't put that off for long by sending nothing.
+pub fn last_known_month(today: Date, has_reported_last_month: Bool) -> YearMonth {
+  months_ago = if has_reported_last_month or today.day > claims_due_day { 1 } else { 2 }
+  today.year_month().plus_months(-months_ago) else panic("today is long after the year 0")
+}
+
+pub fn last_whole_week_of(month: YearMonth) -> Week {
+  last_day = month.last_day()
+  if last_day.weekday() == 7 { week_of(last_day) } else { week_of(last_day) - 1 }
+}
+
+pub type Mark = met | short | missed | excused
+
+// With fewer days due than this, the usual visit may well have fallen on one of the others.
+const days_to_be_judged = 4
+
+// A week is short if under three quarters of its time was worked, in proportion to the days due.
+pub fn mark(order: Plan, week: Week, worked_minutes: Int) -> Mark {
+  // A week without help is never overlooked, and nobody is blamed for a pause or for a full week.
+  claim if order.days_due(week) >= 4 and worked_minutes == 0 { result is :missed }
+  claim if order.days_due(week) == 0 { result is :excused }
+  claim if worked_minutes >= order.granted(week) > 0 { result is :met | :excused }
+
+  days = order.days_due(week)
+  if days < days_to_be_judged { return :excused }
+  if worked_minutes == 0 { return :missed }
+  if worked_minutes * 7 * 4 < order.granted(week) * days * 3 { :short } else { :met }
+}
+
+// Takes an order's marks, oldest first. It's failing if three of its last four judged weeks were
+// short or missed.
+pub fn is_failing(marks: [Mark]) -> Bool {
+  judged = marks.filter(week => week is not :excused)
+  judged.last_items(4).count(week => week is not :met) >= 3
+}
+
+pub type TakeoverReason = missing_visits | no_contract
+pub TakeoverReason is Json
+
+// Returns why another provider should have this order from `day`, if one should.
+pub fn takeover_reason(order: Plan, marks: [Mark], day: Date) -> TakeoverReason? {
+  if not order.period.has(day) { return none }
+  if is_failing(marks) { return :missing_visits }
+  if order.tariff_on(day) is none { return :no_contract }
+  none
+}

@@ -1,0 +1,37 @@
+import ./samples { day, days, week, weekly }
+
+test "a month is judged once its claims have come, or are overdue" {
+  expect "{last_known_month(day(0), true)}" == "2027-01"
+  expect "{last_known_month(day(14), false)}" == "2026-12"
+  expect "{last_known_month(day(15), false)}" == "2027-01"
+}
+
+test "a week that runs into the next month waits for that month" {
+  expect last_whole_week_of(YearMonth { year: 2027, month: 2 }) == week(3)
+  expect last_whole_week_of(YearMonth { year: 2027, month: 3 }) == week(7)
+}
+
+test "a week is short below three quarters of its time" {
+  expect [0, 1, 89, 90].map(worked => mark(weekly(120), week(0), worked))
+    == [:missed, :short, :short, :met]
+}
+
+test "a pause lowers what's expected, and a long one excuses the week" {
+  four_days_due = Plan { ..weekly(140), pauses: [days(0, 2)] }
+  expect [0, 59, 60].map(worked => mark(four_days_due, week(0), worked)) == [:missed, :short, :met]
+  expect mark(Plan { ..weekly(140), pauses: [days(0, 3)] }, week(0), 0) == :excused
+  expect mark(weekly(140), week(-1), 0) == :excused
+}
+
+test "an order is failing after three bad weeks in four, and a pause doesn't wipe the slate" {
+  expect not is_failing([]) and not is_failing([:missed, :missed])
+  expect is_failing([:missed, :met, :short, :missed])
+  expect is_failing([:missed, :missed, :excused, :excused, :excused, :missed])
+  expect not is_failing([:missed, :missed, :missed, :met, :met])
+}
+
+test "an order that has ended isn't taken over" {
+  expect takeover_reason(weekly(120), [], day(28)) == :no_contract
+  ended = Plan { ..weekly(120), period: days(0, 27) }
+  expect takeover_reason(ended, [:missed, :missed, :missed], day(28)) is none
+}

@@ -191,5 +191,6 @@ pub Migrations is db.Schema {
           = (select coalesce(sum(amount), 0) from claim_day where claim_id = claim.id)
         """,
     ),
+    db.step("index_days", "create index claim_day_by_day on claim_day (day)"),
   ]
 }

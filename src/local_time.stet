@@ -4,7 +4,8 @@ import time { Date }
 import zone { Zone }
 import ./rules/timesheet { Span }
 
-pub fn today() -> Date { settings.Given<Zone>.get().to_local(Clock.now()).date }
+pub fn date_of(moment: Moment) -> Date { settings.Given<Zone>.get().to_local(moment).date }
+pub fn today() -> Date { date_of(Clock.now()) }
 
 // Cuts a visit at each midnight. If it all counted toward the day that it began on, a provider
 // could gain a second rounding, or another week's allowance, by making that cut itself.

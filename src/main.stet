@@ -10,6 +10,7 @@ import server/db { Db, Tx }
 import server/http
 import ./access { Role }
 import ./database
+import ./missed_visits
 import ./ledger
 import ./claims
 import ./batches
@@ -32,6 +33,7 @@ fn add_routes(edit router: http.Router<Text>) {
   batches.add_routes(edit router)
   claims.add_routes(edit router)
   ledger.add_routes(edit router)
+  missed_visits.add_routes(edit router)
   router.health("/healthz", () => true)
 }
 

@@ -1,0 +1,94 @@
+// Gathers how each order has been served in its last weeks that can be judged.
+import sql { Row }
+import time { Date }
+import server/db { Tx }
+import ./access { Viewer }
+import ./order_book { Order }
+import ./residents { Resident }
+import ./rules/attendance { Mark, last_known_month, last_whole_week_of }
+import ./rules/calendar { Week, monday_of, week_of }
+import ./local_time
+
+const weeks_shown = 13
+
+pub data History {
+  order: Order,
+  resident: Resident,
+  last_visit_on: Date?,
+  last_week: Week,
+  marks: List<Mark>,  // These end with last_week's.
+  are_claims_overdue: Bool,
+}
+
+pub fn History.mondays_marked(self, wanted: Mark) -> List<Date> {
+  var mondays = List<Date>()
+  for at, mark in @marks {
+    if mark == wanted { mondays.push(monday_of(@last_week - @marks.size + 1 + at)) }
+  }
+
+  mondays
+}
+
+data Heading is Row { order_id: Int, resident: Resident, last_visit_on: Date? }
+
+// Covers every order that ran in those weeks or has yet to end, whether or not it has any claims.
+pub fn load(edit tx: Tx, agency: Viewer, today: Date) -> List<History> {
+  earliest_month = last_known_month(today, has_reported_last_month: false)
+  since = monday_of(last_whole_week_of(earliest_month) - weeks_shown + 1)
+  headings = tx.all<Heading>("""
+    select o.id as order_id, r.id, r.name, r.address, (
+      select max(d.day) from {agency.claim_days()} d
+      where d.order_id = o.id and d.worked_minutes > 0) as last_visit_on
+    from {agency.orders()} o join {agency.residents()} r on r.id = o.resident_id
+    where o.ends_on is null or o.ends_on >= {since}
+    order by o.id
+    """)
+  orders = order_book.load(edit tx, agency, headings.map(heading => heading.order_id))
+  worked = minutes_by_week(edit tx, agency, since)
+  filings = tx.all<Filing>("""
+    select provider_id, month, max(received_at) as received_at from {agency.batches()}
+    where month >= {earliest_month} group by provider_id, month
+    """)
+
+  headings.map(heading => {
+    order = orders.get(heading.order_id) else panic("both were read from one snapshot")
+    own = filings.filter(filing => filing.provider_id == order.provider_id)
+    month = last_known_month(today, own.any(filing => filing.reports_month_before(today)))
+    last_week = last_whole_week_of(month)
+    History {
+      order,
+      resident: heading.resident,
+      last_visit_on: heading.last_visit_on,
+      last_week,
+      marks: List.filled_by(weeks_shown, at => {
+        week = last_week - weeks_shown + 1 + at
+        attendance.mark(order.plan, week, worked.get((order.id, week)) else 0)
+      }),
+      are_claims_overdue: not own.any(filing => filing.month == month),
+    }
+  })
+}
+
+// A provider's latest batch for a month.
+data Filing is Row { provider_id: Int, month: time.YearMonth, received_at: Moment }
+
+// A batch that came before its month was over can't have had all of that month's visits.
+fn Filing.reports_month_before(self, today: Date) -> Bool {
+  @month.months_until(today.year_month()) == 1
+    and local_time.date_of(@received_at) > @month.last_day()
+}
+
+data WeekRow is Row { order_id: Int?, monday: Date, minutes: Int }
+
+// Time that was worked counts as help, even if the weekly limit left it unpaid.
+fn minutes_by_week(edit tx: Tx, agency: Viewer, since: Date) -> Map<(Int, Week), Int> {
+  rows = tx.all<WeekRow>("""
+    select order_id, date_trunc('week', day::timestamp)::date as monday,
+      sum(worked_minutes)::bigint as minutes
+    from {agency.claim_days()} where day >= {since} and worked_minutes > 0 group by 1, 2
+    """)
+  Map.of(rows, row => {
+    order_id = row.order_id else panic("time only counts on an order")
+    ((order_id, week_of(row.monday)), row.minutes)
+  })
+}

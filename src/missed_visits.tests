@@ -1,0 +1,55 @@
+import keys
+import server/scenarios
+import ./scene {
+  add, add_contractor, add_order, admin, pause, skip_days, test_keys, visit, with_server,
+}
+
+with scenarios
+with Keys, keys.KeyChecks = test_keys()
+
+fn shown() -> scenarios.Reply { admin().get("/reports/missed-visits") }
+
+test "coordinators see who has missed visits, worst first, and not who was paused" {
+  with_server(() => {
+    acme = add_contractor("Acme")
+    [served, patchy, _, _] =
+      ["Ada", "Ben", "Cy", "Di"].map(name => add_order(acme, name)) else panic("there are four")
+    _ = add(admin(), "/residents/4/pauses", pause(1, 28))
+    acme.file(["01", "08", "15", "22"].map(day => visit(day, served, "{day}T09:00", 120)))
+    acme.file([visit("a", patchy, "02T09:00", 120), visit("b", patchy, "09T09:00", 30)])
+
+    reply = shown()
+    expect reply.int_at("items.size") == 2
+    expect reply.text_at("items.0.resident.name") == "Cy"
+      and reply.int_at("items.0.missed_weeks.size") == 4
+    expect reply.json_at("items.1.missed_weeks") == `["2027-02-15","2027-02-22"]`
+    expect reply.json_at("items.1.short_weeks") == `["2027-02-08"]`
+    expect reply.text_at("items.1.last_visit_on") == "2027-02-09"
+    expect reply.json_at("items.1.claims_overdue") == "false"
+    expect acme.client.get("/reports/missed-visits").status() == 403
+  })
+}
+
+test "a provider's silence counts as missed visits once its claims are overdue" {
+  with_server(() => {
+    _ = add_order(add_contractor("Acme"), "Ada")
+    skip_days(14)
+    expect shown().int_at("items.size") == 0
+    skip_days(1)
+    expect shown().int_at("items.0.missed_weeks.size") == 4
+    expect shown().json_at("items.0.claims_overdue") == "true"
+  })
+}
+
+test "a batch that comes before its month is over doesn't make the rest look missed" {
+  with_server(() => {
+    acme = add_contractor("Acme")
+    _ = add_order(acme, "Ada")
+    march = `{"month":"2027-03","lines":[]}`
+    _ = add(acme.client, "/batches", march)
+    skip_days(32)
+    expect shown().text_at("items.0.judged_through") == "2027-02-28"
+    _ = add(acme.client, "/batches", march)
+    expect shown().text_at("items.0.judged_through") == "2027-03-28"
+  })
+}

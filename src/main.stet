@@ -10,6 +10,7 @@ import server/db { Db, Tx }
 import server/http
 import ./access { Role }
 import ./database
+import ./takeovers
 import ./missed_visits
 import ./ledger
 import ./claims
@@ -34,6 +35,7 @@ fn add_routes(edit router: http.Router<Text>) {
   claims.add_routes(edit router)
   ledger.add_routes(edit router)
   missed_visits.add_routes(edit router)
+  takeovers.add_routes(edit router)
   router.health("/healthz", () => true)
 }
 

@@ -1,0 +1,111 @@
+// Shows coordinators which orders another provider should take over, and who could.
+import json { Json }
+import sql { Row }
+import time { Date }
+import server/db { Tx }
+import server/http { Staff }
+import server/verbs { Verbs }
+import ./access { Viewer }
+import ./api { Service }
+import ./history { History }
+import ./local_time
+import ./missed_visits { Shortfall }
+import ./order_book { Order }
+import ./rules/attendance { TakeoverReason }
+import ./rules/calendar { Period, monday_of, week_of }
+import ./rules/tariff { Usd }
+
+pub fn add_routes(edit router: http.Router<Text>) { router.query("GET /reports/takeovers", report) }
+
+// `percent_met` is of the provider's judged weeks of this service, if it has any.
+data Candidate is Json { provider_id: Int, name: Text, hourly_rate: Usd, percent_met: Int? }
+data Takeover is Json { order: Shortfall, reason: TakeoverReason, candidates: List<Candidate> }
+data Report is Json { items: List<Takeover> }
+
+data Offer is Row {
+  provider_id: Int,
+  name: Text,
+  service: Service,
+  hourly_rate: Usd,
+  period: Period,
+}
+
+fn report(staff: Staff<Text>, edit tx: Tx) -> Report {
+  (agency, today) = (access.agency(staff), local_time.today())
+  histories = history.load(edit tx, agency, today)
+  records = track_records(histories)
+  handed_on = already_handed_on(edit tx, agency)
+  offers = tx.all<Offer>("""
+    select c.*, p.name from {agency.contracts()} c join {agency.providers()} p on p.id = c.provider_id
+    order by c.provider_id
+    """)
+
+  var items = List<Takeover>()
+  for past in histories {
+    if handed_on.has(past.order.id) { continue }
+    day = max(monday_of(week_of(today) + 1), past.order.plan.period.starts_on)
+    reason = attendance.takeover_reason(past.order.plan, past.marks, day) else continue
+    candidates = candidates_for(past.order, day, offers, records)
+    items.push(Takeover { order: Shortfall(past, today), reason, candidates })
+  }
+
+  Report { items: items.sorted_by(item => -item.order.missed_weeks.size) }
+}
+
+fn already_handed_on(edit tx: Tx, agency: Viewer) -> Set<Int> {
+  Set.of(tx.all<Int>("""
+    select o.id from {agency.orders()} o join {agency.orders()} successor
+      on successor.resident_id = o.resident_id and successor.service = o.service
+    where successor.provider_id <> o.provider_id and successor.starts_on > o.starts_on
+    """))
+}
+
+// Counts the weeks of one provider's orders for one service.
+data TrackRecord { judged: Int = 0, met: Int = 0 }
+type TrackRecords = Map<(Int, Service), TrackRecord>
+
+fn track_records(histories: [History]) -> TrackRecords {
+  var records: TrackRecords = Map()
+  for past in histories {
+    judged = past.marks.count(mark => mark is not :excused)
+    if judged == 0 { continue }
+    edit record =
+      records.get_or_insert((past.order.provider_id, past.order.service), TrackRecord {})
+    record.judged += judged
+    record.met += past.marks.count(mark => mark is :met)
+  }
+
+  records
+}
+
+const candidates_shown = 5
+
+// A provider with no record ranks as if it met half of its weeks: below a good one, and above one
+// that's known to fail.
+const percent_if_untried = 50
+
+// The most reliable come first, and then the cheapest.
+fn candidates_for(
+  order: Order,
+  day: Date,
+  offers: [Offer],
+  records: TrackRecords,
+) -> List<Candidate> {
+  var found = List<Candidate>()
+  for offer in offers {
+    Offer { provider_id, name, service, hourly_rate, period } = offer
+    if provider_id == order.provider_id or service != order.service or not period.has(day) {
+      continue
+    }
+
+    percent_met =
+      records.get((provider_id, service)).map(record => 100 * record.met / record.judged)
+    found.push(Candidate { provider_id, name, hourly_rate, percent_met })
+  }
+
+  found.sort_by(
+    candidate => (-(candidate.percent_met else percent_if_untried), candidate.hourly_rate)
+  )
+  found.truncate(candidates_shown)
+  found
+}

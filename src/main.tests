@@ -1,4 +1,6 @@
 import keys
+import server/access_test { Customer }
+import server/request_search
 import server/scenarios
 import server/test_db
 import ./scene { add, add_contractor, admin, test_keys, visit, with_server }
@@ -24,4 +26,50 @@ test "after any changes, everyone is paid as if it had all been worked out afres
       }
     }
   })
+}
+
+fn set_up_provider(name: Str) -> Customer {
+  provider = scene.add_contractor(name)
+  resident = scene.add_resident(name)
+  order = scene.add(scene.admin(), "/orders", scene.order(provider, resident))
+  _ = scene.add(scene.admin(), "/residents/{resident}/pauses", scene.pause(8, 9))
+
+  // Each provider has its own hour, since an overlap is meant to change another provider's pay.
+  start = "01T{10 + provider.id}:00"
+  provider.file([scene.visit("{name} 1", order, start, 60)])
+  provider.file([scene.visit("{name} 2", order, start, 45).replacing("{name} 1")])
+  first = provider.client.get("/claims").int_at("items.0.id")
+  _ = provider.client.get("/claims?overlapping={first}")
+  _ = provider.client.get("/claims?after={provider.client.get("/claims?limit=1").text_at("next")}")
+  Customer {
+    people: [provider.client],
+    staff: [scene.admin()],
+    staff_only: [
+      "/accounts/*",
+      "/residents/*",
+      "/pauses/*",
+      "/reports/*",
+      "POST /providers",
+      "POST /providers/:provider_id/contracts",
+      "PUT /providers/:provider_id/workers/:worker",
+      "PUT /contracts/:id",
+      "POST /orders",
+      "DELETE /orders/:id",
+      "POST /orders/:id/transfer",
+      "PUT /orders/:id/amounts",
+      "PUT /orders/:id/end",
+    ],
+    refused: [(provider.client, "POST PUT DELETE /* except /batches")],
+    never_sees: [([provider.client], "select reason from pause")],
+  }
+}
+
+test "each route keeps providers apart" {
+  set_time_limit(10m)
+  access_test.run(with_server, set_up_provider, read_rows: test_db.rows)
+}
+
+test "no request breaks a rule or gets a 500" (seed: request_search.Seed) {
+  set_time_limit(10m)
+  request_search.run(with_server, seed, set_up_provider, requests: 150)
 }

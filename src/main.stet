@@ -23,19 +23,26 @@ import ./contracts
 import ./accounts
 import ./providers
 
+// A change may wait its turn behind other providers' batches, and then settle a great many claims.
+// A report reads every order.
+const heavy = http.Options { time_limit: 10m, cpu: 60s }
+
 fn add_routes(edit router: http.Router<Text>) {
-  providers.add_routes(edit router)
   accounts.add_routes(edit router)
-  contracts.add_routes(edit router)
-  workers.add_routes(edit router)
-  residents.add_routes(edit router)
-  orders.add_routes(edit router)
-  pauses.add_routes(edit router)
-  batches.add_routes(edit router)
   claims.add_routes(edit router)
   ledger.add_routes(edit router)
-  missed_visits.add_routes(edit router)
-  takeovers.add_routes(edit router)
+  router.with(heavy, group => {
+    providers.add_routes(edit group)
+    contracts.add_routes(edit group)
+    workers.add_routes(edit group)
+    residents.add_routes(edit group)
+    orders.add_routes(edit group)
+    pauses.add_routes(edit group)
+    batches.add_routes(edit group)
+    missed_visits.add_routes(edit group)
+    takeovers.add_routes(edit group)
+  })
+
   router.health("/healthz", () => true)
 }
 

@@ -20,6 +20,7 @@ pub fn add_routes(edit router: http.Router<Text>) {
   router.query("GET /orders/:id", show_order)
   router.change("POST /orders", place_order)
   router.change("PUT /orders/:id/amounts", set_amount)
+  router.change("PUT /orders/:id/start", set_start)
   router.change("PUT /orders/:id/end", set_end)
   router.change("POST /orders/:id/transfer", transfer_order)
   router.change("DELETE /orders/:id", remove_order)
@@ -133,6 +134,23 @@ fn set_amount(staff: Staff<Text>, edit tx: Tx, id: Int, new: NewAmount) {
 
   save_amount(edit tx, turn, id, Amount { monday, weekly_minutes, carry_limit_minutes })
   settlement.revisit(edit tx, turn, :order, "order_id = {id}", monday)
+}
+
+data Start is Json { starts_on: Day }
+
+fn set_start(staff: Staff<Text>, edit tx: Tx, id: Int, new: Start) {
+  turn = access.take_turn(edit tx, staff)
+  order = order_book.find(edit tx, turn.viewer(), id)
+  api.check_dates(new.starts_on, order.plan.period.ends_on)
+
+  tx.must_change("update {turn.orders()} set starts_on = {new.starts_on} where id = {id}")
+  first = order.plan.amounts[0]
+  if new.starts_on < first.monday {
+    save_amount(edit tx, turn, id, Amount { ..first, monday: new.starts_on.monday() })
+  }
+
+  since = min(order.plan.period.starts_on, new.starts_on)
+  settlement.revisit(edit tx, turn, :order, "order_id = {id}", since)
 }
 
 // A null `ends_on` makes the order run until further notice.

@@ -95,3 +95,22 @@ test "an order can be deleted only while no claim stands on it" {
     expect admin().delete("/orders/{id}").status() == 204
   })
 }
+
+test "a wrong start date can be put right after claims have come" {
+  with_server(() => {
+    acme = add_contractor("Acme")
+    id = add(
+      admin(),
+      "/orders",
+      order(acme, add_resident("Ada"), carry: 600, starts_on: "2027-02-10"),
+    )
+    acme.file([visit("a", id, "02T09:00", 60), visit("b", id, "11T09:00", 180)])
+    as_placed = acme.verdicts()
+    expect as_placed == ["a 0.00 not_ordered", "b 48.00 weekly_limit"]
+
+    change("/orders/{id}/start", `{"starts_on":"2027-02-02"}`)
+    expect acme.verdicts() == ["a 24.00 as_ordered", "b 72.00 as_ordered"]
+    change("/orders/{id}/start", `{"starts_on":"2027-02-10"}`)
+    expect acme.verdicts() == as_placed
+  })
+}

@@ -6,6 +6,9 @@ SPEC.md is a brief, so these were decided here. Each is the owner's to overrule.
 - **May rounding up pay for more minutes than the clock shows?** Yes, if the contract says so, even for back-to-back visits in two homes. But it never gives back time that was lost to an overlap.
 - **How is a worker known across providers?** By a number that the agency assigns. One person who is given two numbers counts as two workers.
 - **Are meals paid by time?** Yes, like housekeeping and errands. There's no price per meal.
+- **Does the service move money?** No. It keeps a ledger and monthly statements of what's owed.
+- **Is there a deadline for claims or corrections?** No. A late one is paid like any other.
+- **When should another provider take over?** When three of an order's last four judged weeks were short or missed, or its provider has no contract for next Monday.
 
 ## Rules that must always hold
 1. A worker is never paid for being in two homes at once, even by way of two providers.
@@ -15,3 +18,35 @@ SPEC.md is a brief, so these were decided here. Each is the owner's to overrule.
 5. Nothing is paid for a day on which the help was paused or wasn't ordered, and every minute that isn't paid has a reason.
 6. A resident who gets no help is shown to the coordinators, even if the provider sends nothing at all.
 7. A provider never sees or changes another provider's orders or claims.
+
+## Other rules
+### Claims
+- A batch is refused whole, naming the field, if a line has impossible times, reuses a reference, or corrects a claim that doesn't stand. Every other fault gets a verdict on its line.
+- A batch has up to 10,000 lines and 10,000 withdrawals, and a month may have any number of batches. Lines may be from any month.
+- A visit is over, lasts at most 24 hours, and starts and ends on whole minutes. Dates are in the years 2000 to 2999.
+- A provider uses a reference once, ever. A worker's number is up to 32 capital letters and digits.
+- Several lines of one batch may replace the same claim. A correction counts as filed when it arrives, so it can lose overlapping minutes that the original held. It replaces the original even if it earns nothing.
+- A refused visit holds none of its worker's time. One that's only over the weekly limit does hold it.
+- A worker's minute is paid once even for two orders in the same home. Two workers on one order at once are both paid, out of the same allowance.
+- A line with an unknown order stays unpaid until it's corrected, even if an order later gets that id.
+- A day's pay goes to its workers in the order that they arrived, and each line gets what it adds to the total. So a line can earn nothing because an earlier one was already rounded up.
+- A line is paid `fully` if its paid minutes are at least those claimed, so one that's rounded down is paid `partly`. Half a step and half a cent round up.
+- A change in pay goes on the statement of the month in which the change is made, and can make that statement negative.
+
+### Orders
+- Weeks run from Monday to Sunday in TIME_ZONE. Don't change that setting once there are claims, since their days are fixed when they're filed.
+- A week with any day due gets its whole amount. One that's wholly paused gets none, and keeps what was carried.
+- `carry_limit_minutes` is the most that an order may have saved up. Time is carried between two weeks only as far as both allow.
+- An amount holds from its Monday until the order's next amount.
+- A resident's orders for one service never share a week, and a provider's contracts for one service never share a day.
+- Changing a contract's rate or rounding prices all of its claims again. For a new rate from a date, end the contract and add another.
+- An order is placed or transferred only to a provider that has a contract on its first day.
+- A transfer takes effect on a Monday after the order's start. Amounts and pauses go with it, and carried time doesn't.
+- An order can be deleted only while no claim stands on it.
+- A provider sees its residents' names, addresses and paused dates, but not the reason for a pause.
+
+### Reports
+- A month is judged once its provider sends a batch for it after its end, or else from the 16th of the next month. The reports cover the last 13 whole weeks that can be judged.
+- A week is missed if no time counted, and short if under three quarters of its amount did, in proportion to the days due. One with fewer than four days due is excused.
+- A takeover lists up to five other providers that have a contract for the service, by their share of weeks met and then by price. One with no record ranks as if it met half.
+- An order leaves the takeover list once it ends before next Monday, or a later order for the same help is placed with another provider.

@@ -53,3 +53,16 @@ test "the database refuses pay that the ledger doesn't show, and any change to a
     }
   })
 }
+
+test "a connection that goes silent doesn't block the retry" {
+  with_server(() => {
+    var acme = add_contractor("Acme")
+    ada = add_order(acme, "Ada")
+    acme.file([visit("a", ada, "01T09:00", 120)])
+
+    acme.client = acme.client.with_header("idempotency-key", "february")
+    lines = [visit("b", ada, "01T09:00", 30).replacing("a")]
+    _ = simulate(replay: "stalled(sql_request, 7)", () => acme.send(lines))
+    expect acme.send(lines).json_at("lines.0.verdict.amount") == "12.00"
+  })
+}

@@ -67,7 +67,10 @@ pub fn main() {
   // Writers take turns (see `access.Turn`), and at this level each sees what the last one saved.
   // Serializable transactions would make large batches run again and again at the end of a month.
   var opened = db.open_from_settings(db.all_read_committed())
-  opened.idle_transaction_timeout = 1m  // A large batch computes between its statements.
+
+  // A large batch computes between its statements. But this is also how long a connection that has
+  // gone silent can keep every other writer waiting.
+  opened.idle_transaction_timeout = 10s
   opened.migrate<database.Migrations>()
 
   cores.each(config.core_count(port), _ => {

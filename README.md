@@ -70,7 +70,7 @@ A correction or a coordinator's change decides the affected claims again, and th
 
 ## What's proved, and what isn't
 **Proved,** of the calculations in src/rules/:
-- No minute of a worker's day counts for two visits. A refused visit counts for nothing, and one that loses minutes is given a reason.
+- No minute of a worker's day counts for two visits. A refused visit counts for nothing. Any other loses just the minutes that an earlier one claimed, and is then given a reason.
 - However a day's time on an order is cut into lines, it earns the same and uses the same allowance. Two halves of a visit that are paid one after the other earn what the whole does.
 - Time is rounded as the contract says, and money to the nearest cent. A day that's marked as having an overlap is never rounded up.
 - A week is never paid beyond its amount plus its carry limit, and that limit is zero unless the order allows carrying.
@@ -79,6 +79,6 @@ A correction or a coordinator's change decides the affected claims again, and th
 
 **Checked by the database at every commit:** a worker's minute is stored as worked just once, a replaced or withdrawn claim earns nothing, each claim's ledger entries add up to its pay, and no entry is altered.
 
-**Only tested:** finding the right rows to feed those calculations, and saving and showing their answers; cutting at midnight; which amount applies to a week, and exactly how much is carried; that splitting a visit leaves its counted minutes alone; that a correction leaves everyone paid as if the original had never been sent; the reports; and who may see what. The tests include random histories compared with a plain model, simultaneous batches, and crashes.
+**Only tested:** finding the right rows to feed those calculations, passing each one's answer to the next, and saving and showing their answers; cutting at midnight; which amount applies to a week, and exactly how much is carried; that splitting a visit leaves its counted minutes alone; that a correction leaves everyone paid as if the original had never been sent; the reports; and who may see what. The tests include random histories compared with a plain model, simultaneous batches, and crashes.
 
 **Speed.** Changes take turns, across all copies of the server. On four cores a batch of 10,000 lines took about 8 seconds, and changing the rate of 180,000 claims about a minute.

@@ -56,16 +56,15 @@ spec fn paid_in(days: [PaidDay], week: Week) -> Int {
   })
 }
 
-// The days have to be in order, and none may be before the opening balance's week.
+// The days have to be in order, and `opening` is from a week before them all.
 pub fn pay_days(order: Plan, opening: Balance, days: [WorkDay]) -> List<PaidDay> {
+  require every day in days { day.week > opening.week }
   claim result.size == days.size
   claim every i in 0..days.size { result[i].balance.week == days[i].week }
 
   // No week is paid beyond its own amount and what the order lets it carry.
   claim every day in days {
-    if day.week > opening.week {
-      paid_in(result, day.week) <= order.granted(day.week) + order.carry_limit_into(day.week)
-    }
+    paid_in(result, day.week) <= order.granted(day.week) + order.carry_limit_into(day.week)
   }
 
   var paid = List<PaidDay>(), balance = opening

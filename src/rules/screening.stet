@@ -39,6 +39,14 @@ pub fn screen(visits: [Visit]) -> List<Finding> {
     }
   }
 
+  // A visit that isn't refused keeps each of its minutes that no earlier one claims, and no others.
+  claim every i in 0..visits.size {
+    every minute: Int {
+      result[i].worked.has(minute)
+        == (claims(visits[i], minute) and not (any j in 0..i { claims(visits[j], minute) }))
+    }
+  }
+
   // A refused visit counts for nothing, and no minute is lost without a reason.
   claim every i in 0..visits.size { is_explained(visits[i], result[i]) }
 
@@ -49,6 +57,10 @@ pub fn screen(visits: [Visit]) -> List<Finding> {
   }))
 
   List.filled_by(visits.size, at => finding(visits[at], shares[at], earlier: visits[..at]))
+}
+
+spec fn claims(visit: Visit, minute: Int) -> Bool {
+  visit.refusal is none and visit.span.start <= minute < visit.span.end
 }
 
 spec fn is_explained(visit: Visit, found: Finding) -> Bool {

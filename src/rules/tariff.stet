@@ -49,6 +49,9 @@ pub data Pay { rounded_minutes: Int, paid_minutes: Int, amount: Usd }
 
 pub fn DayTerms.pay_for_day(self, worked: Minutes) -> Pay {
   claim 0 <= result.paid_minutes <= @minutes_left
+  claim result.paid_minutes == min(result.rounded_minutes, @minutes_left)
+  claim result.amount == @tariff.price(result.paid_minutes)
+  claim if not @has_overlap { result.rounded_minutes == @tariff.round(worked) }
   claim if @has_overlap { result.paid_minutes <= worked }
   claim if worked == 0 {
     result == Pay { rounded_minutes: 0, paid_minutes: 0, amount: 0 }

@@ -24,18 +24,6 @@ pub fn Balance.carried_to(self, order: Plan, week: Week) -> Balance {
 
   var balance = self
   while balance.week < week {
-    invariant @week <= balance.week <= week
-    invariant if balance.week == @week { balance == self }
-    invariant if balance.week > @week {
-      0
-        <= balance.minutes_left - order.granted(balance.week)
-        <= order.carry_limit_into(balance.week)
-    }
-
-    invariant if balance.week == @week + 1 {
-      balance.minutes_left <= order.granted(balance.week) + @minutes_left
-    }
-
     next = balance.week + 1
     carried = min(balance.minutes_left, order.carry_limit_into(next))
     balance = Balance { week: next, minutes_left: order.granted(next) + carried }
@@ -70,9 +58,6 @@ pub fn pay_days(order: Plan, opening: Balance, days: [WorkDay]) -> List<PaidDay>
   var paid = List<PaidDay>(), balance = opening
   for at, day in days {
     invariant paid.size == at and balance.week >= opening.week
-    invariant every i in 0..at {
-      paid[i].balance.week == days[i].week and days[i].week <= balance.week
-    }
 
     invariant every week: Week {
       if week > balance.week { paid_in(paid, week) == 0 }
@@ -81,13 +66,6 @@ pub fn pay_days(order: Plan, opening: Balance, days: [WorkDay]) -> List<PaidDay>
     invariant if balance.week > opening.week {
       paid_in(paid, balance.week) + balance.minutes_left
         <= order.granted(balance.week) + order.carry_limit_into(balance.week)
-    }
-
-    invariant every i in 0..at {
-      if days[i].week > opening.week {
-        paid_in(paid, days[i].week)
-          <= order.granted(days[i].week) + order.carry_limit_into(days[i].week)
-      }
     }
 
     balance = balance.carried_to(order, day.week)

@@ -13,6 +13,7 @@ import ./rules/verdict { Decision, Verdict }
 pub fn add_routes(edit router: http.Router<Text>) {
   router.query("GET /claims", list_claims)
   router.query("GET /claims/:id", show_claim)
+  router.query("GET /claims/:id/overlaps", list_overlaps)
 }
 
 pub type State = standing | replaced | withdrawn
@@ -40,7 +41,6 @@ data Filter is http.Query {
   order_id: Int? = none,
   worker: Text? = none,
   reference: Text? = none,
-  overlapping: Int? = none,  // A claim's id, to find the others for its worker at the same time.
 }
 
 fn list_claims(viewer: Viewer, edit tx: Tx, filter: Filter, paging: Paging) -> Page<Claim> {
@@ -49,13 +49,19 @@ fn list_claims(viewer: Viewer, edit tx: Tx, filter: Filter, paging: Paging) -> P
   if filter.order_id is some(id) { rows = rows.where("order_id = {id}") }
   if filter.worker is some(worker) { rows = rows.where("worker = {worker}") }
   if filter.reference is some(reference) { rows = rows.where("reference = {reference}") }
-  if filter.overlapping is some(id) {
-    Claim { worker, starts_at, ends_at, .. } = error.found(tx.find<Claim>(viewer.claims(), id))
-    rows = rows
-      .where("state = 'standing'")
-      .where("id <> {id} and worker = {worker} and starts_at < {ends_at} and ends_at > {starts_at}")
-  }
+  page_of(edit tx, viewer, rows, paging)
+}
 
+// The other standing claims for the same worker at the same time.
+fn list_overlaps(viewer: Viewer, edit tx: Tx, id: Int, paging: Paging) -> Page<Claim> {
+  Claim { worker, starts_at, ends_at, .. } = error.found(tx.find<Claim>(viewer.claims(), id))
+  rows = viewer.claims()
+    .where("state = 'standing' and id <> {id}")
+    .where("worker = {worker} and starts_at < {ends_at} and ends_at > {starts_at}")
+  page_of(edit tx, viewer, rows, paging)
+}
+
+fn page_of(edit tx: Tx, viewer: Viewer, rows: sql.Rows<Claims>, paging: Paging) -> Page<Claim> {
   page = tx.page<Claim>(rows, "id", paging.page())
   Page { items: with_verdicts(edit tx, viewer, page.items), next: page.next }
 }

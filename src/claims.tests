@@ -63,9 +63,9 @@ test "only the agency can see which of another provider's claims a line overlaps
     acme.file([visit("a", ada, "01T09:00", 60), visit("b", ada, "01T10:30", 60)])
     bright.file([visit("c", ben, "01T09:30", 60)])
 
-    rivals = admin().get("/claims?overlapping=3")
+    rivals = admin().get("/claims/3/overlaps")
     expect rivals.int_at("items.size") == 1 and rivals.text_at("items.0.reference") == "a"
-    expect bright.client.get("/claims?overlapping=3").int_at("items.size") == 0
+    expect bright.client.get("/claims/3/overlaps").int_at("items.size") == 0
     expect bright.client.get("/claims?worker=W1").int_at("items.size") == 1
     expect bright.client.get("/claims/1").status() == 404
   })

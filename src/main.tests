@@ -1,3 +1,4 @@
+import json
 import keys
 import server/access_test { Customer }
 import server/request_search
@@ -34,12 +35,17 @@ fn set_up_provider(name: Str) -> Customer {
   order = scene.add(scene.admin(), "/orders", scene.order(provider, resident))
   _ = scene.add(scene.admin(), "/residents/{resident}/pauses", scene.pause(8, 9))
 
+  spare = scene.add_order(scene.add_contractor("{name}'s rival"), name)
+  transfer = json.object().put("provider_id", provider.id).put("monday", "2027-02-15").finish()
+  successor = scene.add(scene.admin(), "/orders/{spare}/transfer", transfer)
+  _ = scene.admin().delete("/orders/{successor}")
+
   // Each provider has its own hour, since an overlap is meant to change another provider's pay.
   start = "01T{10 + provider.id}:00"
   provider.file([scene.visit("{name} 1", order, start, 60)])
   provider.file([scene.visit("{name} 2", order, start, 45).replacing("{name} 1")])
   first = provider.client.get("/claims").int_at("items.0.id")
-  _ = provider.client.get("/claims?overlapping={first}")
+  _ = provider.client.get("/claims/{first}/overlaps")
   _ = provider.client.get("/claims?after={provider.client.get("/claims?limit=1").text_at("next")}")
   Customer {
     people: [provider.client],
@@ -57,6 +63,7 @@ fn set_up_provider(name: Str) -> Customer {
       "DELETE /orders/:id",
       "POST /orders/:id/transfer",
       "PUT /orders/:id/amounts",
+      "PUT /orders/:id/start",
       "PUT /orders/:id/end",
     ],
     refused: [(provider.client, "POST PUT DELETE /* except /batches")],
@@ -72,10 +79,6 @@ test "each route keeps providers apart" {
 // The search only sends requests as `people`, and most writes are the agency's.
 fn set_up_search(name: Str) -> Customer {
   customer = set_up_provider(name)
-  spare = scene.add_order(scene.add_contractor("{name}'s rival"), name)
-  successor =
-    scene.add(scene.admin(), "/orders/{spare}/transfer", `{"provider_id":1,"monday":"2027-02-15"}`)
-  _ = scene.admin().delete("/orders/{successor}")
   Customer { people: customer.staff + customer.people }
 }
 

@@ -18,5 +18,25 @@ pub fn MinuteRanges.new(minutes: Set<Int>) -> MinuteRanges {
   MinuteRanges { written: "\{{ranges.join(",")}}" }
 }
 
+const punctuation = ascii_set(`{[,)}`)
+
+// Returns them in order.
+pub fn MinuteRanges.minutes(self) -> List<Int> {
+  bounds = @written.split_in(punctuation)
+    .filter(part => not part.is_empty())
+    .map(part => part.to_int() else panic("a range's bounds are numbers"))
+  var minutes = List<Int>()
+  for range in bounds.chunks(2) {
+    for minute in range[0]..range[1] { minutes.push(minute) }
+  }
+
+  minutes
+}
+
 expect MinuteRanges(Set()).text() == `{}`
 expect MinuteRanges(Set.of([7, 2, 1, 3])).text() == `{[1,4),[7,8)}`
+
+test "the minutes that are written are read back" (small: [i8]) {
+  minutes = Set.of(small.map(minute => Int(minute)))
+  expect MinuteRanges(minutes).minutes() == minutes.keys().sorted()
+}

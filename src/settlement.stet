@@ -13,7 +13,8 @@ import ./rules/allowance { Balance, WorkDay }
 import ./rules/calendar { week_of }
 import ./rules/plan { Plan }
 import ./rules/screening { Reason, Visit }
-import ./rules/tariff { Minutes, Pay, Usd }
+import ./rules/shares { Line }
+import ./rules/tariff { Minutes, Pay, Usd, no_pay }
 import ./rules/timesheet { Span }
 
 // A claim's time on one day, and what was decided about it.
@@ -179,8 +180,7 @@ fn balances_before(edit tx: Tx, turn: Turn, ids: [Int], mondays: [Date]) -> Map<
 
 // Takes one order's days in order of time, and returns them with their pay.
 fn with_pay(order: Plan, opening: Balance, stored: [ClaimDay]) -> List<ClaimDay> {
-  nothing = Pay { rounded_minutes: 0, paid_minutes: 0, amount: 0 }
-  var days = stored.map(day => ClaimDay { ..day, pay: nothing, minutes_left: none })
+  var days = stored.map(day => ClaimDay { ..day, pay: no_pay, minutes_left: none })
 
   dates = lines_by_date(stored)
   work = dates.map(lines => {
@@ -189,7 +189,10 @@ fn with_pay(order: Plan, opening: Balance, stored: [ClaimDay]) -> List<ClaimDay>
       week: week_of(date),
       tariff: order.tariff_on(date) else panic("time only counts under a contract"),
       has_overlap: lines.any(at => stored[at].loss == :overlap),
-      lines: lines.map(at => stored[at].worked_minutes),
+      lines: lines.map(at => Line {
+        worker: stored[at].worker,
+        worked: stored[at].worked.minutes(),
+      }),
     }
   })
 
@@ -203,14 +206,11 @@ fn with_pay(order: Plan, opening: Balance, stored: [ClaimDay]) -> List<ClaimDay>
   days
 }
 
-// The positions of the lines on each date on which any time counted. Each worker's lines are kept
-// together, so that the pieces of a split visit can't fall either side of a colleague's visit and
-// take its share of the rounding.
+// The positions of the lines on each date on which any time counted.
 fn lines_by_date(stored: [ClaimDay]) -> List<List<Int>> {
   List
     .filled_by(stored.size, at => at)
     .group_by(at => stored[at].day)
     .values()
     .filter(lines => lines.any(at => stored[at].worked_minutes > 0))
-    .map(lines => lines.group_by(at => copy stored[at].worker).values().flat_map(own => copy own))
 }

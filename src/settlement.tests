@@ -71,6 +71,34 @@ test "a visit gains nothing by being split across batches, at midnight or around
   })
 }
 
+test "a visit gains nothing by being split around its worker's own earlier line" {
+  with_server(() => {
+    acme = add_contractor("Acme", rounding: "down")
+    ada = add_order(acme, "Ada")
+    change("/orders/{ada}/amounts", `{"monday":"2027-02-01","weekly_minutes":240}`)
+    acme.file([visit("short", ada, "01T10:00", 20)])
+    acme.file([visit("whole", ada, "01T09:00", 180)])
+    expect acme.verdicts() == ["short 6.00 rounding", "whole 66.00 duplicate"]
+
+    halves = [visit("a", ada, "01T09:00", 85), visit("b", ada, "01T10:25", 95)]
+    acme.file(halves.map(line => line.replacing("whole")))
+    expect acme.verdicts() == ["short 6.00 rounding", "a 24.00 duplicate", "b 42.00 as_ordered"]
+  })
+}
+
+test "splitting a visit doesn't move it behind a colleague who arrived in the same minute" {
+  with_server(() => {
+    acme = add_contractor("Acme", rounding: "down")
+    ada = add_order(acme, "Ada")
+    acme.file([visit("whole", ada, "01T09:00", 25), visit("colleague", ada, "01T09:00", 25, "W2")])
+    expect acme.verdicts() == ["whole 6.00 rounding", "colleague 12.00 as_ordered"]
+
+    halves = [visit("a", ada, "01T09:00", 15), visit("b", ada, "01T09:15", 10)]
+    acme.file(halves.map(line => line.replacing("whole")))
+    expect acme.verdicts() == ["colleague 12.00 as_ordered", "a 6.00 as_ordered", "b 0.00 rounding"]
+  })
+}
+
 test "a late claim takes back the time that its week had carried forward" {
   with_server(() => {
     acme = add_contractor("Acme")

@@ -1,6 +1,7 @@
 // Pays an order's days, in order, out of its weekly allowance.
 import ./calendar { Week, week_of }
 import ./plan { Plan }
+import ./shares { Line, minutes_worked, pay_for_lines }
 import ./tariff { DayTerms, Minutes, Pay, Tariff }
 
 // What's left to spend at some point in a week.
@@ -32,8 +33,8 @@ pub fn Balance.carried_to(self, order: Plan, week: Week) -> Balance {
   balance
 }
 
-// One day's work on an order. `lines` has the minutes that each of its lines worked.
-pub data WorkDay { week: Week, tariff: Tariff, has_overlap: Bool, lines: List<Minutes> }
+// One day's work on an order.
+pub data WorkDay { week: Week, tariff: Tariff, has_overlap: Bool, lines: List<Line> }
 pub data PaidDay { shares: List<Pay>, balance: Balance }
 
 spec fn paid_in(days: [PaidDay], week: Week) -> Int {
@@ -75,8 +76,8 @@ pub fn pay_days(order: Plan, opening: Balance, days: [WorkDay]) -> List<PaidDay>
       has_overlap: day.has_overlap,
     }
 
-    balance.minutes_left -= terms.pay_for_day(day.lines.sum()).paid_minutes
-    paid.push(PaidDay { shares: terms.pay_for_lines(day.lines), balance })
+    balance.minutes_left -= terms.pay_for_day(minutes_worked(day.lines)).paid_minutes
+    paid.push(PaidDay { shares: pay_for_lines(terms, day.lines), balance })
   }
 
   paid

@@ -1,10 +1,15 @@
-import ./samples { amount, days, week, weekly }
+import ./samples { amount, back_to_back, days, week, weekly }
 
 // Takes each day's week and minutes worked, and returns the minutes paid.
 fn paid(order: Plan, work: [(Int, Minutes)]) -> List<Int> {
   by_minute = Tariff { hourly_rate: 60, rounding: :down, step_minutes: 1 }
   work_days = work.map(((offset, minutes)) => {
-    WorkDay { week: week(offset), tariff: by_minute, has_overlap: false, lines: [minutes] }
+    WorkDay {
+      week: week(offset),
+      tariff: by_minute,
+      has_overlap: false,
+      lines: back_to_back([minutes]),
+    }
   })
 
   pay_days(order, before_the_start(order), work_days).map(day => day.shares[0].paid_minutes)

@@ -2,6 +2,8 @@
 import time { Date }
 import ./calendar { Period, Week, week_of }
 import ./plan { Amount, CarryLimit, Plan, WeeklyMinutes }
+import ./shares { Line }
+import ./tariff { Rounding, Tariff }
 
 pub fn day(offset: Int) -> Date {
   Date { year: 2027, month: 2, day: 1 }.plus_days(offset) else panic("that's a date")
@@ -19,4 +21,16 @@ pub fn amount(from_week: Int, weekly_minutes: WeeklyMinutes, carry: CarryLimit =
 
 pub fn weekly(minutes: WeeklyMinutes, carry: CarryLimit = 0) -> Plan {
   Plan { period: Period { starts_on: day(0) }, amounts: [amount(0, minutes, carry)] }
+}
+
+pub fn quarters(rounding: Rounding) -> Tariff {
+  Tariff { hourly_rate: 24, rounding, step_minutes: 15 }
+}
+
+// One worker's lines of these lengths, each starting as the last one ends.
+pub fn back_to_back(lengths: [Int]) -> List<Line> {
+  List.filled_by(lengths.size, at => {
+    start = lengths[..at].sum()
+    Line { worker: "W1", worked: List.filled_by(lengths[at], minute => start + minute) }
+  })
 }

@@ -44,8 +44,18 @@ pub data DayTerms {
   has_overlap: Bool,      // Rounding up could give back the time that was lost to it.
 }
 
-// One line's share of a day's pay.
+// A day's pay, or a share of it.
 pub data Pay { rounded_minutes: Int, paid_minutes: Int, amount: Usd }
+
+pub const no_pay = Pay { rounded_minutes: 0, paid_minutes: 0, amount: 0 }
+
+pub fn Pay.plus(self, other: Pay) -> Pay {
+  Pay {
+    rounded_minutes: @rounded_minutes + other.rounded_minutes,
+    paid_minutes: @paid_minutes + other.paid_minutes,
+    amount: @amount + other.amount,
+  }
+}
 
 pub fn DayTerms.pay_for_day(self, worked: Minutes) -> Pay {
   claim 0 <= result.paid_minutes <= @minutes_left
@@ -53,9 +63,7 @@ pub fn DayTerms.pay_for_day(self, worked: Minutes) -> Pay {
   claim result.amount == @tariff.price(result.paid_minutes)
   claim if not @has_overlap { result.rounded_minutes == @tariff.round(worked) }
   claim if @has_overlap { result.paid_minutes <= worked }
-  claim if worked == 0 {
-    result == Pay { rounded_minutes: 0, paid_minutes: 0, amount: 0 }
-  }
+  claim if worked == 0 { result == no_pay }
 
   by_contract = @tariff.round(worked)
   rounded_minutes = if @has_overlap { min(by_contract, worked) } else { by_contract }
@@ -63,58 +71,14 @@ pub fn DayTerms.pay_for_day(self, worked: Minutes) -> Pay {
   Pay { rounded_minutes, paid_minutes, amount: @tariff.price(paid_minutes) }
 }
 
-// A line earns what it adds to the day's pay, after the `earlier` minutes of the lines before it.
-fn DayTerms.pay_for_line(self, earlier: Minutes, minutes: Minutes) -> Pay {
+// A minute earns what it adds to the day's pay, after the `earlier` minutes that were paid first.
+pub fn DayTerms.pay_for_minute(self, earlier: Minutes) -> Pay {
   claim 0 <= result.paid_minutes <= result.rounded_minutes and result.amount >= 0
-  claim if minutes == 0 { result.paid_minutes == 0 and result.amount == 0 }
 
-  (before, after) = (@pay_for_day(earlier), @pay_for_day(earlier + minutes))
+  (before, after) = (@pay_for_day(earlier), @pay_for_day(earlier + 1))
   Pay {
     rounded_minutes: after.rounded_minutes - before.rounded_minutes,
     paid_minutes: after.paid_minutes - before.paid_minutes,
     amount: after.amount - before.amount,
   }
-}
-
-// Shares a day's pay among its lines, given the minutes that each worked.
-pub fn DayTerms.pay_for_lines(self, lines: [Minutes]) -> List<Pay> {
-  claim result.size == lines.size
-  claim result.sum(pay => pay.amount) == @pay_for_day(lines.sum()).amount
-  claim result.sum(pay => pay.paid_minutes) == @pay_for_day(lines.sum()).paid_minutes
-
-  var shares = List<Pay>(), earlier: Minutes = 0
-  for at, minutes in lines {
-    invariant shares.size == at and earlier == lines[..at].sum()
-    invariant shares.sum(pay => pay.amount) == @pay_for_day(earlier).amount
-    invariant shares.sum(pay => pay.paid_minutes) == @pay_for_day(earlier).paid_minutes
-
-    shares.push(@pay_for_line(earlier, minutes))
-    earlier += minutes
-  }
-
-  shares
-}
-
-// However the same time is cut into lines, it earns the same, and uses as much of the allowance.
-pub proof fn splitting_leaves_a_day_alone(terms: DayTerms, whole: [Minutes], split: [Minutes]) {
-  require whole.sum() == split.sum()
-
-  claim terms.pay_for_lines(split).sum(pay => pay.amount)
-    == terms.pay_for_lines(whole).sum(pay => pay.amount)
-  claim terms.pay_for_lines(split).sum(pay => pay.paid_minutes)
-    == terms.pay_for_lines(whole).sum(pay => pay.paid_minutes)
-}
-
-// Nor can the halves of one visit take pay from the day's other visits. `start`, `cut` and `end`
-// count the minutes worked so far that day.
-pub proof fn splitting_leaves_a_visit_alone(
-  terms: DayTerms,
-  start: Minutes,
-  cut: Minutes,
-  end: Minutes,
-) {
-  require start <= cut <= end
-
-  claim terms.pay_for_line(start, cut - start).amount + terms.pay_for_line(cut, end - cut).amount
-    == terms.pay_for_line(start, end - start).amount
 }

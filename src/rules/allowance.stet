@@ -76,7 +76,7 @@ pub fn pay_days(order: Plan, opening: Balance, days: [WorkDay]) -> List<PaidDay>
       has_overlap: day.has_overlap,
     }
 
-    balance.minutes_left -= terms.pay_for_day(minutes_worked(day.lines)).paid_minutes
+    balance.minutes_left -= terms.pay_for_day(day.lines.sum(line => line.worked.size)).paid_minutes
     paid.push(PaidDay { shares: pay_for_lines(terms, day.lines), balance })
   }
 

@@ -57,7 +57,34 @@ pub fn Pay.plus(self, other: Pay) -> Pay {
   }
 }
 
+// A day's pay in exact arithmetic, for claims that add up many minutes or days.
+pub spec fn DayTerms.minutes_paid_for(self, worked: Int) -> Int {
+  opaque
+
+  claim if worked == 0 { result == 0 }
+
+  over = worked % @tariff.step_minutes
+  goes_up = match @tariff.rounding {
+    :down => false
+    :nearest => 2 * over >= @tariff.step_minutes
+    :up => over > 0
+  }
+
+  rounded = worked - over + if goes_up { @tariff.step_minutes } else { 0 }
+  min(if goes_up and @has_overlap { worked } else { rounded }, @minutes_left)
+}
+
+pub spec fn DayTerms.cents_for(self, worked: Int) -> Int {
+  opaque
+
+  claim if worked == 0 { result == 0 }
+
+  (@tariff.hourly_rate.units * @minutes_paid_for(worked) + 30) / 60
+}
+
 pub fn DayTerms.pay_for_day(self, worked: Minutes) -> Pay {
+  claim result.paid_minutes == @minutes_paid_for(worked)
+  claim result.amount.units == @cents_for(worked)
   claim 0 <= result.paid_minutes <= @minutes_left
   claim result.paid_minutes == min(result.rounded_minutes, @minutes_left)
   claim result.amount == @tariff.price(result.paid_minutes)
@@ -74,6 +101,8 @@ pub fn DayTerms.pay_for_day(self, worked: Minutes) -> Pay {
 // A minute earns what it adds to the day's pay, after the `earlier` minutes that were paid first.
 pub fn DayTerms.pay_for_minute(self, earlier: Minutes) -> Pay {
   claim 0 <= result.paid_minutes <= result.rounded_minutes and result.amount >= 0
+  claim result.paid_minutes == @minutes_paid_for(earlier + 1) - @minutes_paid_for(earlier)
+  claim result.amount.units == @cents_for(earlier + 1) - @cents_for(earlier)
 
   (before, after) = (@pay_for_day(earlier), @pay_for_day(earlier + 1))
   Pay {

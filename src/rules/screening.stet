@@ -50,11 +50,28 @@ pub fn screen(visits: [Visit]) -> List<Finding> {
   // A refused visit counts for nothing, and no minute is lost without a reason.
   claim every i in 0..visits.size { is_explained(visits[i], result[i]) }
 
+  // It's called an overlap exactly when an earlier visit has the worker on another order.
+  claim every i, visit in visits {
+    if visit.refusal is none { (result[i].loss == :overlap) == is_contested(visits, i) }
+  }
+
   shares = timesheet.share_out(visits.map(visit => if visit.refusal is none {
     some(visit.span)
   } else {
     none
   }))
+
+  prove every i in 0..visits.size {
+    every j in 0..i {
+      if visits[i].refusal is none
+          and visits[j].refusal is none
+          and share_time(visits[j], visits[i]) {
+        shares[i].size < visits[i].span.end - visits[i].span.start
+      }
+    }
+  } by {
+    prove not shares[i].has(max(visits[i].span.start, visits[j].span.start))
+  }
 
   List.filled_by(visits.size, at => finding(visits[at], shares[at], earlier: visits[..at]))
 }
@@ -67,8 +84,25 @@ spec fn is_explained(visit: Visit, found: Finding) -> Bool {
   if visit.refusal is some(reason) {
     found.worked.size == 0 and found.loss == some(reason)
   } else {
-    found.worked.size == visit.span.end - visit.span.start or found.loss is not none
+    lost = visit.span.end - visit.span.start - found.worked.size
+    if found.loss is some(reason) {
+      lost > 0 and reason is :overlap | :duplicate
+    } else {
+      lost == 0
+    }
   }
+}
+
+spec fn is_contested(visits: [Visit], at: Int) -> Bool {
+  0 <= at < visits.size and any i in 0..at {
+    visits[i].refusal is none
+      and visits[i].order_id != visits[at].order_id
+      and share_time(visits[i], visits[at])
+  }
+}
+
+spec fn share_time(a: Visit, b: Visit) -> Bool {
+  max(a.span.start, b.span.start) < min(a.span.end, b.span.end)
 }
 
 fn finding(visit: Visit, worked: Set<Int>, earlier: [Visit]) -> Finding {
@@ -80,4 +114,78 @@ fn finding(visit: Visit, worked: Set<Int>, earlier: [Visit]) -> Finding {
   })
 
   Finding { worked, loss: if was_elsewhere { :overlap } else { :duplicate } }
+}
+
+// The visit at `at` is cut in two. One half keeps its place, and the other is filed at `later`.
+spec fn is_split(whole: [Visit], split: [Visit], at: Int, later: Int) -> Bool {
+  0 <= at < later <= whole.size
+    and split.size == whole.size + 1
+    and (are_halves(whole[at], split[at], split[later])
+      or are_halves(whole[at], split[later], split[at]))
+    and (every i in 0..later { i == at or split[i] == whole[i] })
+    and (every i in later..whole.size { split[i + 1] == whole[i] })
+}
+
+spec fn are_halves(visit: Visit, first: Visit, second: Visit) -> Bool {
+  first.order_id == second.order_id == visit.order_id
+    and first.refusal == second.refusal == visit.refusal
+    and first.span.start == visit.span.start
+    and first.span.end == second.span.start
+    and second.span.end == visit.span.end
+}
+
+// The halves of a visit never hold a minute that the whole wouldn't.
+pub proof fn splitting_gains_no_time(
+  whole: [Visit],
+  split: [Visit],
+  at: Int,
+  later: Int,
+  minute: Int,
+) {
+  require is_split(whole, split, at, later)
+
+  claim if screen(whole) returns before and screen(split) returns after {
+    if after[at].worked.has(minute) or after[later].worked.has(minute) {
+      before[at].worked.has(minute)
+    }
+  }
+}
+
+// Everyone has the same minutes and the same overlaps as before, unless a claim for the later
+// half's time is filed between the two. That's a change in who filed first.
+pub proof fn splitting_leaves_findings_alone(
+  whole: [Visit],
+  split: [Visit],
+  at: Int,
+  later: Int,
+  minute: Int,
+  other: Int,
+) {
+  require is_split(whole, split, at, later)
+  require every i in at + 1..later { not share_time(split[i], split[later]) }
+
+  claim if screen(whole) returns before and screen(split) returns after {
+    before[at].worked.has(minute)
+        == (after[at].worked.has(minute) or after[later].worked.has(minute))
+      and (before[at].loss == :overlap)
+        == (after[at].loss == :overlap or after[later].loss == :overlap)
+  }
+
+  spec moved = if other < later { other } else { other + 1 }
+  claim if screen(whole) returns before and screen(split) returns after {
+    if 0 <= other < whole.size and other != at {
+      before[other].worked.has(minute) == after[moved].worked.has(minute)
+        and (before[other].loss == :overlap) == (after[moved].loss == :overlap)
+    }
+  }
+
+  prove every i in later + 1..split.size { split[i] == whole[i - 1] }
+  prove is_contested(whole, at) == (is_contested(split, at) or is_contested(split, later))
+  if 0 <= other < whole.size and other != at {
+    prove is_contested(whole, other) == is_contested(split, moved)
+    if claims(whole[other], minute) {
+      prove (any j in 0..other { claims(whole[j], minute) })
+        == (any j in 0..moved { claims(split[j], minute) })
+    }
+  }
 }

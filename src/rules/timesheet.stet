@@ -36,6 +36,10 @@ pub fn share_out(visits: [Span?]) -> List<Set<Int>> {
     }
   }
 
+  claim every i, visit in visits {
+    if visit is some(span) { is_counted(span, result[i]) }
+  }
+
   var taken = Set<Int>(), shares = List<Set<Int>>()
   for at, visit in visits {
     invariant shares.size == at
@@ -44,6 +48,10 @@ pub fn share_out(visits: [Span?]) -> List<Set<Int>> {
       every minute: Int {
         shares[i].has(minute) == is_first_to_claim(visits, i, minute)
       }
+    }
+
+    invariant every i in 0..at {
+      if visits[i] is some(span) { is_counted(span, shares[i]) }
     }
 
     shares.push(if visit is some(span) { take_free_minutes(edit taken, span) } else { Set() })
@@ -62,7 +70,15 @@ spec fn is_first_to_claim(visits: [Span?], at: Int, minute: Int) -> Bool {
     and not is_claimed_before(visits, at, minute)
 }
 
+// A share is no longer than its visit, and is shorter if it lacks any minute.
+spec fn is_counted(visit: Span, share: Set<Int>) -> Bool {
+  share.size <= visit.end - visit.start and every minute in visit.start..visit.end {
+    share.has(minute) or share.size < visit.end - visit.start
+  }
+}
+
 fn take_free_minutes(edit taken: Set<Int>, visit: Span) -> Set<Int> {
+  claim is_counted(visit, result)
   claim every minute: Int {
     result.has(minute) == (includes(visit, minute) and not (old taken).has(minute))
   }
@@ -75,6 +91,11 @@ fn take_free_minutes(edit taken: Set<Int>, visit: Span) -> Set<Int> {
   for next in visit.start..visit.end {
     invariant every minute: Int {
       free.has(minute) == (visit.start <= minute < next and not taken.has(minute))
+    }
+
+    invariant free.size <= next - visit.start
+    invariant every minute in visit.start..next {
+      free.has(minute) or free.size < next - visit.start
     }
 
     if not taken.has(next) { free.add(next) }

@@ -31,6 +31,15 @@ pub fn Period.agrees_until(self, other: Period) -> Date? {
 // Weeks run from Monday to Sunday, and are numbered from the one that 1970 began in.
 pub type Week = Int
 
-pub fn week_of(day: Date) -> Week { (Int(day.day_number()) + 3).floor_div(7) }
+pub fn week_of(day: Date) -> Week {
+  claim time.epoch_day(day) == result * 7 - 3 + (day.weekday() - 1)
+
+  (Int(day.day_number()) + 3).floor_div(7)
+}
+
 pub fn monday_of(week: Week) -> Date { Date.from_day_number(week * 7 - 3) }
 pub fn sunday_of(week: Week) -> Date { Date.from_day_number(week * 7 + 3) }
+
+pub spec fn days_of(week: Int) -> [Date] {
+  range_list(0, 7).map(weekday => time.date_of_epoch_day(week * 7 - 3 + weekday))
+}

@@ -2,7 +2,7 @@
 import json { Json }
 import sql { Row }
 import time { Date }
-import ./calendar { Period, Week, monday_of, sunday_of, week_of }
+import ./calendar { Period, Week, days_of, monday_of, sunday_of, week_of }
 import ./screening { Reason }
 import ./tariff { Tariff }
 
@@ -40,6 +40,17 @@ pub fn Plan.refusal(self, day: Date, is_worker_enrolled: Bool) -> Reason? {
       and @contracts.any(contract => contract.period.has(day))
       and not @pauses.any(pause => pause.has(day)))
 
+  // The reason that's given is a true one.
+  claim if result is some(reason) {
+    match reason {
+      :not_ordered => not @period.has(day)
+      :paused => @pauses.any(pause => pause.has(day))
+      :no_contract => not @contracts.any(contract => contract.period.has(day))
+      :worker_not_enrolled => not is_worker_enrolled
+      else => false
+    }
+  }
+
   if not @period.has(day) { return :not_ordered }
   if @is_paused(day) { return :paused }
   if @tariff_on(day) is none { return :no_contract }
@@ -47,12 +58,66 @@ pub fn Plan.refusal(self, day: Date, is_worker_enrolled: Bool) -> Reason? {
   none
 }
 
+// ## What an order gives each week, as claims state it
+
+pub spec fn Plan.days_owed(self, week: Int) -> Int {
+  opaque
+
+  claim result >= 0
+
+  days_of(week).count(day => @period.has(day) and every pause in @pauses { not pause.has(day) })
+}
+
+// The latest of the amounts that have begun by this week.
+spec fn in_force(amounts: [Amount], week: Int) -> Amount? {
+  claim if result is some(found) { amounts.has(found) and week_of(found.monday) <= week }
+  claim every amount in amounts {
+    if week_of(amount.monday) <= week { result is some(found) and amount.monday <= found.monday }
+  }
+
+  last = amounts.last() else return none
+  best = in_force(amounts[..amounts.size - 1], week)
+  if week_of(last.monday) > week or (best is some(other) and other.monday >= last.monday) {
+    best
+  } else {
+    last
+  }
+}
+
+pub spec fn Plan.minutes_ordered(self, week: Int) -> Int {
+  opaque
+
+  claim result >= 0
+
+  if in_force(@amounts, week) is some(amount) and @days_owed(week) > 0 {
+    amount.weekly_minutes
+  } else {
+    0
+  }
+}
+
+// The most that the order may have saved up in this week.
+pub spec fn Plan.may_save(self, week: Int) -> Int {
+  opaque
+
+  claim result >= 0
+  claim if (every amount in @amounts { amount.carry_limit_minutes == 0 }) { result == 0 }
+
+  if in_force(@amounts, week) is some(amount) { amount.carry_limit_minutes } else { 0 }
+}
+
+// ## The same, as it's worked out
+
 pub fn Plan.days_due(self, week: Week) -> Int {
+  claim result == @days_owed(week)
+
   monday_of(week).through(sunday_of(week)).count(day => @is_due(day))
 }
 
 // Returns none for a week before the order began.
 pub fn Plan.amount_in(self, week: Week) -> Amount? {
+  claim result == in_force(@amounts, week)
+
   begun = @amounts.filter(amount => week_of(amount.monday) <= week)
   copy try begun.max_by(amount => amount.monday)
 }
@@ -61,6 +126,7 @@ pub fn Plan.amount_in(self, week: Week) -> Amount? {
 pub fn Plan.granted(self, week: Week) -> Int {
   claim result >= 0
   claim if @days_due(week) == 0 { result == 0 }
+  claim result == @minutes_ordered(week)
 
   amount = @amount_in(week) else return 0
   if @days_due(week) == 0 { 0 } else { amount.weekly_minutes }
@@ -72,6 +138,7 @@ pub fn Plan.carry_limit_into(self, week: Week) -> Int {
   claim result >= 0
   claim if @amount_in(week) is some(amount) { result <= amount.carry_limit_minutes }
   claim if (every amount in @amounts { amount.carry_limit_minutes == 0 }) { result == 0 }
+  claim result == min(@may_save(week - 1), @may_save(week))
 
   before = @amount_in(week - 1) else return 0
   now = @amount_in(week) else return 0

@@ -8,6 +8,12 @@ import ./timesheet { Span }
 // What was decided about a line's time on one day.
 pub data Decision is Row { span: Span, worked_minutes: Int, loss: Reason?, pay: Pay }
 
+// Time that doesn't count has one of screening's reasons.
+fn Decision.is_explained(self) -> Bool {
+  reason = @loss else return @worked_minutes == @span.minutes()
+  reason is not :as_ordered | :rounding | :weekly_limit
+}
+
 pub type Paid = fully | partly | not_at_all
 
 // `minutes` is negative for time that isn't paid.
@@ -24,6 +30,28 @@ pub data Verdict is Json {
 }
 
 pub fn Verdict.new(days: [Decision]) -> Verdict {
+  require every day in days { day.is_explained() }
+  claim result.claimed_minutes == days.sum(day => day.span.end - day.span.start)
+  claim result.paid_minutes == days.sum(day => day.pay.paid_minutes)
+  claim result.amount == days.sum(day => day.pay.amount)
+  claim match result.paid {
+    :fully => result.paid_minutes >= result.claimed_minutes
+    :partly => 0 < result.paid_minutes < result.claimed_minutes
+    :not_at_all => result.paid_minutes <= 0 and result.paid_minutes < result.claimed_minutes
+  }
+
+  // Every minute that isn't paid has a reason.
+  claim result.claimed_minutes + result.adjustments.sum(each => each.minutes) == result.paid_minutes
+  claim every each in result.adjustments { each.reason is not :as_ordered and each.minutes != 0 }
+
+  // A line that falls short names what cost it most.
+  claim (result.reason is :as_ordered) == (result.paid is :fully)
+  claim result.paid is :fully or any main in result.adjustments {
+    main.reason == result.reason
+      and main.minutes < 0
+      and result.adjustments.all(each => main.minutes <= each.minutes)
+  }
+
   claimed_minutes = days.sum(day => day.span.minutes())
   paid_minutes = days.sum(day => day.pay.paid_minutes)
   paid: Paid = if paid_minutes >= claimed_minutes {
@@ -34,9 +62,7 @@ pub fn Verdict.new(days: [Decision]) -> Verdict {
     :not_at_all
   }
 
-  adjustments = Reason.all
-    .map(reason => Adjustment { reason, minutes: days.sum(day => day.minutes_for(reason)) })
-    .filter(adjustment => adjustment.minutes != 0)
+  adjustments = adjustments_of(days)
   main_reason: Reason = if paid is :fully {
     :as_ordered
   } else {
@@ -55,7 +81,53 @@ pub fn Verdict.new(days: [Decision]) -> Verdict {
   }
 }
 
+fn adjustments_of(days: [Decision]) -> List<Adjustment> {
+  proved require every day in days { day.is_explained() }
+  claim result.sum(each => each.minutes)
+    == days.sum(day => day.pay.paid_minutes - (day.span.end - day.span.start))
+  claim every each in result { each.reason is not :as_ordered and each.minutes != 0 }
+
+  totals = Reason.all.map(reason => Adjustment { reason, minutes: total_for(days, reason) })
+  prove every day in days {
+    Reason.all.sum(reason => day.change_by(reason))
+      == day.pay.paid_minutes - (day.span.end - day.span.start)
+  } by {
+    reasons_add_up(day)
+  }
+
+  proof sum_by_rows_or_columns(
+    days,
+    Reason.all,
+    (day, reason) => day.change_by(reason),
+    day => day.pay.paid_minutes - (day.span.end - day.span.start),
+    reason => days.sum(day => day.change_by(reason)),
+  )
+  prove days.sum(day => day.change_by(:as_ordered)) == 0
+  totals.filter(adjustment => adjustment.minutes != 0)
+}
+
+fn total_for(days: [Decision], reason: Reason) -> Int {
+  claim result == days.sum(day => day.change_by(reason))
+
+  days.sum(day => day.minutes_for(reason))
+}
+
+proof fn reasons_add_up(day: Decision) {
+  require day.is_explained()
+
+  claim Reason.all.sum(reason => day.change_by(reason))
+    == day.pay.paid_minutes - (day.span.end - day.span.start)
+}
+
+spec fn Decision.change_by(self, reason: Reason) -> Int {
+  if reason is :rounding { return @pay.rounded_minutes - @worked_minutes }
+  if reason is :weekly_limit { return @pay.paid_minutes - @pay.rounded_minutes }
+  if @loss == reason { @worked_minutes - (@span.end - @span.start) } else { 0 }
+}
+
 fn Decision.minutes_for(self, reason: Reason) -> Int {
+  claim result == @change_by(reason)
+
   match reason {
     :rounding => @pay.rounded_minutes - @worked_minutes
     :weekly_limit => @pay.paid_minutes - @pay.rounded_minutes

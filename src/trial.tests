@@ -142,7 +142,7 @@ fn Trial.change_contract(edit self, index: Int) {
     firm.rounding = ["up", "down", "nearest"][@dice.below(3)]
   }
 
-  rate = "{firm.cents_an_hour / 100}.{(firm.cents_an_hour % 100).zero_pad(2)}"
+  rate = model.dollars(firm.cents_an_hour)
   terms = scene.contract(firm.rounding, "{day(days.first)}", "{day(days.last)}")
   change("/contracts/{index + 1}", terms.replace(":24", ":{rate}"))
 }
@@ -151,4 +151,24 @@ fn Trial.change_roster(edit self, firm: Int) {
   (worker, days) = (@dice.below(2), @most_of_the_month())
   @world.firms[firm].rosters[worker] = days
   change("/providers/{firm + 1}/workers/W{worker + 1}", dated(days, `"name":"Wanda"`))
+}
+
+// Everything that the server says of each standing claim, in the model's words.
+pub fn verdicts_shown() -> List<Text> {
+  page = json.parse(admin().get("/claims?limit=500").body)
+  var lines = List<Text>()
+  for line in page.at("items").items() {
+    if line.at("state").text() != "standing" { continue }
+    verdict = line.at("verdict")
+    var shown = "{line.at("reference").text()}: {verdict.at("amount").json()} "
+    shown.add("{verdict.at("paid").text()} {verdict.at("reason").text()}, ")
+    shown.add("{verdict.at("paid_minutes").int()} of {verdict.at("claimed_minutes").int()}")
+    for each in verdict.at("adjustments").items() {
+      shown.add(", {each.at("reason").text()} {each.at("minutes").int()}")
+    }
+
+    lines.push(shown)
+  }
+
+  lines
 }

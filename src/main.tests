@@ -18,12 +18,12 @@ test "after any changes, everyone is paid as if it had all been worked out afres
   with_server(() => {
     var run = Trial(seed)
     with db.Pool = db.new_pool(), Db = test_db.of_scene() {
-      for _ in 0..50 {
+      while not run.is_over() {
         run.take_step()
         books = run.world.reckon()
         expect books.verdicts == trial.verdicts_shown()
         expect books.day_totals == db.all<Text>("""
-          select concat_ws(' ', order_id - 1, day - '2027-02-01', (sum(amount) * 100)::int)
+          select concat_ws(' ', order_id, day - '2027-02-01', (sum(amount) * 100)::int)
           from claim_day group by order_id, day having sum(paid_minutes) > 0 order by order_id, day
           """)
       }

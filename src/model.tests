@@ -1,19 +1,72 @@
 // A slow, plain version of the rules, which works out February's pay from scratch, a minute at a
 // time. It calls none of the server's code. Days and minutes count from the start of February 1.
 
-pub data Days { first: Int, last: Int }
-fn Days.has(self, day: Int) -> Bool { @first <= day <= @last }
+pub data Days { first: Int, last: Int? }
+pub fn Days.has(self, day: Int) -> Bool { @first <= day <= (@last else day) }
+fn Days.meets(self, other: Days) -> Bool { @has(other.first) or other.has(@first) }
 
-pub data Firm { contract: Days, cents_an_hour: Int, rounding: Text, rosters: List<Days> }
+pub fn Days.weeks(self) -> Days {
+  Days { first: @first.floor_div(7), last: @last.map(day => day.floor_div(7)) }
+}
 
-// `amounts` has the weekly minutes and the carry limit that were set from each week.
-pub data Order { firm: Int, last_day: Int, amounts: Map<Int, (Int, Int)>, pause: Days? = none }
-pub data Visit { reference: Text, order: Int, worker: Int, start: Int, end: Int }
+pub data Price { cents_an_hour: Int, rounding: Text, step: Int }
+pub data Contract { firm: Int, service: Text, days: Days, price: Price }
+pub data Pause { resident: Int, service: Text?, days: Days }
+pub data Amount { weekly: Int, carry: Int }
 
-// `visits` has those that still stand, in the order that they were filed.
-pub data World { firms: List<Firm>, orders: List<Order>, visits: List<Visit> = [] }
+// `amounts` has what was set from each week.
+pub data Order { resident: Int, firm: Int, service: Text, days: Days, amounts: Map<Int, Amount> }
+pub data Visit { reference: Text, firm: Int, order: Int, worker: Int, start: Int, end: Int }
 
-// A minute that counts, with the positions of its visit and that visit's worker.
+// The ids are the server's.
+pub data World {
+  contracts: Map<Int, Contract> = Map(),
+  rosters: Map<(Int, Int), Days> = Map(),  // by firm and worker
+  orders: Map<Int, Order> = Map(),
+  pauses: Map<Int, Pause> = Map(),
+  visits: List<Visit> = [],  // Those that still stand, in the order that they were filed.
+}
+
+// ## What may be saved
+
+// `id` is that of the contract which this would replace.
+pub fn World.has_room_for_contract(self, new: Contract, id: Int?) -> Bool {
+  not @contracts.any((other_id, other) => {
+    id != other_id
+      and other.firm == new.firm
+      and other.service == new.service
+      and other.days.meets(new.days)
+  })
+}
+
+pub fn World.has_room_for_order(self, new: Order, id: Int?) -> Bool {
+  not @orders.any((other_id, other) => {
+    id != other_id
+      and other.resident == new.resident
+      and other.service == new.service
+      and other.days.weeks().meets(new.days.weeks())
+  })
+}
+
+pub fn World.price_of(self, order: Order, day: Int) -> Price? {
+  for _, each in @contracts {
+    if each.firm == order.firm and each.service == order.service and each.days.has(day) {
+      return each.price
+    }
+  }
+
+  none
+}
+
+pub fn Order.amount_in(self, week: Int) -> Amount {
+  latest = @amounts.keys().filter(from => from <= week).max()
+    else return Amount { weekly: 0, carry: 0 }
+  @amounts[latest]
+}
+
+// ## Pay
+
+// A minute that counts, with the position of its visit.
 data Counted { visit: Int, worker: Int, minute: Int }
 
 // `changes` has the minutes that a visit gained or lost for each reason.
@@ -23,7 +76,7 @@ fn Tally.adjust(edit self, reason: Str, minutes: Int) {
   @changes.get_or_insert(reason, 0) += minutes
 }
 
-// The keys are an order's position and a day.
+// The keys are an order and a day.
 pub type Reckoning {
   counted: Map<(Int, Int), List<Counted>> = Map(),
   contested: Set<(Int, Int)> = Set(),
@@ -35,7 +88,7 @@ pub type Reckoning {
 pub fn World.reckon(self) -> Reckoning {
   var books = Reckoning {}
   @count_minutes(edit books)
-  for index in 0..@orders.size { @pay_order(index, edit books) }
+  for id in @orders.keys().sorted() { @pay_order(id, edit books) }
   for index, visit in @visits { books.verdicts.push(visit.verdict(books.tallies[index])) }
   books
 }
@@ -72,36 +125,35 @@ fn World.count_minutes(self, edit books: Reckoning) {
   }
 }
 
-fn World.pay_order(self, index: Int, edit books: Reckoning) {
-  order = @orders[index]
-  firm = @firms[order.firm]
-  var left = 0, amount = (0, 0)
-  for day in 0..28 {
+fn World.pay_order(self, id: Int, edit books: Reckoning) {
+  order = @orders[id]
+  var left = 0
+  for day in order.days.weeks().first * 7..28 {
     if day % 7 == 0 {
-      left = min(left, amount.1)
-      amount = order.amounts.get(day / 7) else amount
-      left = min(left, amount.1)
-      if [0, 1, 2, 3, 4, 5, 6].any(later => order.is_due(day + later)) { left += amount.0 }
+      amount = order.amount_in(day / 7)
+      left = min(left, min(order.amount_in(day / 7 - 1).carry, amount.carry))
+      if @days_due(order, day / 7) > 0 { left += amount.weekly }
     }
 
-    minutes = in_paying_order(books.counted.get((index, day)) else continue)
+    minutes = in_paying_order(books.counted.get((id, day)) else continue)
+    price = @price_of(order, day) else panic("a minute only counts under a contract")
     var rounded = 0, paid = 0
     for at, minute in minutes {
-      var now_rounded = firm.rounded(at + 1)
-      if books.contested.has((index, day)) { now_rounded = min(now_rounded, at + 1) }
+      var now_rounded = price.rounded(at + 1)
+      if books.contested.has((id, day)) { now_rounded = min(now_rounded, at + 1) }
       now_paid = min(now_rounded, left)
 
       edit tally = books.tallies[minute.visit]
       tally.adjust("rounding", now_rounded - rounded - 1)
       tally.adjust("weekly_limit", (now_paid - paid) - (now_rounded - rounded))
       tally.paid += now_paid - paid
-      tally.cents += firm.cents(now_paid) - firm.cents(paid)
+      tally.cents += price.cents(now_paid) - price.cents(paid)
       rounded = now_rounded
       paid = now_paid
     }
 
     left -= paid
-    if paid > 0 { books.day_totals.push("{index} {day} {firm.cents(paid)}") }
+    if paid > 0 { books.day_totals.push("{id} {day} {price.cents(paid)}") }
   }
 }
 
@@ -141,24 +193,32 @@ fn Visit.verdict(self, tally: Tally) -> Text {
 
 pub fn dollars(cents: Int) -> Text { "{cents / 100}.{(cents % 100).zero_pad(2)}" }
 
-fn Order.is_due(self, day: Int) -> Bool {
-  day <= @last_day and not (@pause is some(days) and days.has(day))
+fn World.is_due(self, order: Order, day: Int) -> Bool {
+  order.days.has(day) and not @pauses.any((_, pause) => {
+    pause.resident == order.resident
+      and (pause.service else order.service) == order.service
+      and pause.days.has(day)
+  })
+}
+
+fn World.days_due(self, order: Order, week: Int) -> Int {
+  [0, 1, 2, 3, 4, 5, 6].count(weekday => @is_due(order, week * 7 + weekday))
 }
 
 fn World.refusal(self, visit: Visit, day: Int) -> Text? {
-  order = @orders[visit.order]
-  firm = @firms[order.firm]
-  if day > order.last_day { return "not_ordered" }
-  if not order.is_due(day) { return "paused" }
-  if not firm.contract.has(day) { return "no_contract" }
-  if not firm.rosters[visit.worker].has(day) { return "worker_not_enrolled" }
-  none
+  order = @orders.get(visit.order) else return "unknown_order"
+  if order.firm != visit.firm { return "unknown_order" }
+  if not order.days.has(day) { return "not_ordered" }
+  if not @is_due(order, day) { return "paused" }
+  if @price_of(order, day) is none { return "no_contract" }
+  if @rosters.get((visit.firm, visit.worker)) is some(days) and days.has(day) { return none }
+  "worker_not_enrolled"
 }
 
-fn Firm.cents(self, minutes: Int) -> Int { (minutes * @cents_an_hour + 30) / 60 }
+fn Price.cents(self, minutes: Int) -> Int { (minutes * @cents_an_hour + 30) / 60 }
 
-fn Firm.rounded(self, minutes: Int) -> Int {
-  extra = minutes % 15
-  goes_up = (@rounding == "up" and extra > 0) or (@rounding == "nearest" and extra >= 8)
-  minutes - extra + if goes_up { 15 } else { 0 }
+fn Price.rounded(self, minutes: Int) -> Int {
+  extra = minutes % @step
+  goes_up = (@rounding == "up" and extra > 0) or (@rounding == "nearest" and extra >= @step - extra)
+  minutes - extra + if goes_up { @step } else { 0 }
 }

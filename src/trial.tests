@@ -1,69 +1,161 @@
-// Makes the same random changes to the server and to the model.
+// Makes the same random changes to the server and to the model, which also says whether each should
+// be accepted.
 import json
 import random
-import ./model { Days, Firm, Order, Visit, World }
+import ./model { Amount, Contract, Days, Order, Pause, Price, Visit, World }
 import ./rules/samples { day }
-import ./scene { Line, Provider, add, add_contractor, add_order, admin, change }
+import ./rules/tariff { Usd }
+import ./scene { Line, Provider, add, admin, change }
 
-// On the server, the firms, contracts, orders and residents have their index plus one as their id.
+table Step     | weight: Int {
+  batch        | 12
+  pause        | 3
+  new_order    | 1
+  amount       | 2
+  start        | 2
+  end          | 1
+  transfer     | 2
+  new_contract | 2
+  contract     | 2
+  roster       | 1
+}
+
+const services: List<Text> = ["housekeeping", "meals"]
+
+// There are two firms, two residents and three workers, all numbered from 1.
 pub type Trial {
-  pub world: World,
+  pub world: World = World {},
   providers: List<Provider>,
-  pause_ids: Map<Int, Int> = Map(),
   lines_sent: Int = 0,
+  steps_taken: Int = 0,
+  accepted: Set<Step> = Set(),
   dice: random.Rng,
 }
 
 pub fn Trial.new(seed: u64) -> Trial {
-  providers = ["Acme", "Bright"].map(name => add_contractor(name))
-  all_month = Days { first: 0, last: 27 }
-  firm = Firm {
-    contract: all_month,
-    cents_an_hour: 2400,
-    rounding: "nearest",
-    rosters: [all_month, all_month],
+  providers = ["Acme", "Bright"].map(name => scene.add_provider(name))
+  for name in ["Ada", "Ben"] { _ = scene.add_resident(name) }
+
+  var run = Trial { providers, dice: random.new(seed) }
+  for firm in 1..=2 {
+    for worker in 1..=2 { run.enroll(firm, worker, Days { first: -30, last: none }) }
+
+    // Each contract gives way to another at some time in the month.
+    for service in services {
+      renewal = run.dice.below(28)
+      expect run.add_contract(firm, service, Days { first: -30, last: renewal - 1 })
+      expect run.add_contract(firm, service, Days { first: renewal, last: none })
+    }
   }
 
-  var world = World { firms: [firm, firm], orders: [] }
-  for (index, carry) in [(0, 0), (0, 200), (1, 90)] {
-    _ = add_order(providers[index], "Ada", carry)
-    world.orders.push(Order {
-      firm: index,
-      last_day: 27,
-      amounts: Map.of_pairs([(0, (120, carry))]),
-    })
+  for (resident, firm, service) in [
+    (1, 1, "housekeeping"),
+    (1, 1, "meals"),
+    (2, 2, "housekeeping"),
+  ] {
+    expect run.place_order(resident, firm, service, Days { first: 0, last: none })
   }
 
-  Trial { world, providers, dice: random.new(seed) }
+  run.accepted = Set.of([:new_contract, :new_order, :roster])
+  run
 }
 
+// A history goes on until the server has accepted every kind of change.
+pub fn Trial.is_over(self) -> Bool { @steps_taken >= 70 and @accepted.size == Step.all.size }
+
 pub fn Trial.take_step(edit self) {
-  (firm, order) = (@dice.below(2), @dice.below(3))
-  match @dice.below(12) {
-    0 | 1 => @change_pause(order)
-    2 => @change_amount(order)
-    3 => @change_end(order)
-    4 => @change_contract(firm)
-    5 => @change_roster(firm)
-    else => @file_batch(firm)
+  (firm, resident, service) = (1 + @dice.below(2), 1 + @dice.below(2), @pick(services))
+  order = @pick(@world.orders.keys())
+  days = @most_of_the_month()
+  step = @pick(Step.all.flat_map(kind => List.filled(kind.weight, kind)))
+
+  var is_accepted = true
+  match step {
+    :batch => @file_batch(firm)
+    :pause => @change_pause(resident)
+    :new_order => is_accepted = @place_order(resident, firm, service, days)
+    :amount => is_accepted = @change_amount(order)
+    :start => is_accepted =
+      @move_order(order, "start", Days { ..@world.orders[order].days, first: days.first })
+    :end =>
+      is_accepted = @move_order(order, "end", Days { ..@world.orders[order].days, last: days.last })
+    :transfer => is_accepted = @transfer(order)
+    :new_contract => is_accepted = @add_contract(firm, service, @a_few_days())
+    :contract => is_accepted = @change_contract()
+    :roster => @enroll(firm, 1 + @dice.below(3), days)
   }
+
+  @steps_taken += 1
+  if is_accepted { @accepted.add(step) }
+}
+
+// ## Drawing values
+
+fn Trial.pick<T: Copy>(edit self, choices: [T]) -> T { choices[@dice.below(choices.size)] }
+fn Trial.one_in(edit self, count: Int) -> Bool { @dice.below(count) == 0 }
+
+fn Trial.most_of_the_month(edit self) -> Days {
+  Days { first: @dice.below(24) - 10, last: if @one_in(4) { none } else { 14 + @dice.below(20) } }
+}
+
+fn Trial.a_few_days(edit self) -> Days {
+  first = @dice.below(24)
+  Days { first, last: if @one_in(12) { none } else { first + @pick([0, 1, 3, 6, 13]) } }
+}
+
+fn Trial.new_amount(edit self) -> Amount {
+  Amount { weekly: 1 + @dice.below(240), carry: 100 * @dice.below(4) }
+}
+
+fn Trial.new_price(edit self) -> Price {
+  Price {
+    cents_an_hour: 2000 + @dice.below(100),
+    rounding: @pick(["up", "down", "nearest"]),
+    step: @pick([1, 2, 7, 15, 30, 60]),
+  }
+}
+
+// Visits crowd around a few midnights, so that they often overlap, start together, and cross days
+// and weeks.
+fn Trial.new_visit(edit self, firm: Int) -> Visit {
+  @lines_sent += 1
+  orders = @world.orders.keys()
+  own = orders.filter(id => @world.orders[id].firm == firm)
+  offset = if @one_in(2) { @dice.below(160) } else { @pick([0, 100]) }
+  start = @pick([0, 3, 7, 14, 17, 24]) * 1440 - 100 + offset
+  Visit {
+    reference: "line {@lines_sent}",
+    firm,
+    order: if own.is_empty() or @one_in(10) { @pick(orders) } else { @pick(own) },
+    worker: @pick([1, 1, 1, 2, 2, 3]),
+    start,
+    end: start + 1 + @dice.below(100),
+  }
+}
+
+// ## Making changes
+
+fn time_of(minute: Int) -> Text { "{day(0).start_of_day() + 6h + 1m * minute}" }
+
+fn dated(days: Days) -> json.Writer {
+  json.object().put("starts_on", day(days.first)).put("ends_on", days.last.map(last => day(last)))
 }
 
 fn Trial.file_batch(edit self, firm: Int) {
   var lines = List<Line>(), withdraws = List<Text>(), replaces: Text? = none
-  own = @world.visits.filter(visit => @world.orders[visit.order].firm == firm)
-  if own.size > 0 and @dice.below(2) == 0 {
-    original = own[@dice.below(own.size)].reference
+  own = @world.visits.filter(visit => visit.firm == firm)
+  if own.size > 0 and @one_in(2) {
+    original = @pick(own).reference
     @world.visits.retain(visit => visit.reference != original)
-    if @dice.below(3) == 0 { withdraws.push(original) } else { replaces = original }
+    if @one_in(3) { withdraws.push(original) } else { replaces = original }
   }
 
-  for _ in 0..=@dice.below(4) {
+  for _ in 0..=@dice.below(6) {
     visit = @new_visit(firm)
     lines.push(Line {
       reference: visit.reference,
-      order_id: visit.order + 1,
-      worker: "W{visit.worker + 1}",
+      order_id: visit.order,
+      worker: "W{visit.worker}",
       starts_at: time_of(visit.start),
       ends_at: time_of(visit.end),
       replaces,
@@ -72,85 +164,161 @@ fn Trial.file_batch(edit self, firm: Int) {
     @world.visits.push(visit)
   }
 
-  @providers[firm].file(lines, withdraws)
+  @providers[firm - 1].file(lines, withdraws)
 }
 
-fn time_of(minute: Int) -> Text { "{day(0).start_of_day() + 6h + 1m * minute}" }
+fn Trial.change_pause(edit self, resident: Int) {
+  service = if @one_in(3) { none } else { some(@pick(services)) }
+  pause = Pause { resident, service, days: @a_few_days() }
+  body = dated(pause.days).put("service", service).put("reason", "away").finish()
+  own = @world.pauses.keys().filter(id => @world.pauses[id].resident == resident)
+  if own.is_empty() or @one_in(3) {
+    @world.pauses[add(admin(), "/residents/{resident}/pauses", body)] = pause
+    return
+  }
 
-// Visits crowd around a few midnights, so that they often overlap, and cross days and weeks.
-fn Trial.new_visit(edit self, firm: Int) -> Visit {
-  @lines_sent += 1
-  start = [3, 7, 14, 17, 24][@dice.below(5)] * 1440 - 100 + @dice.below(160)
-  Visit {
-    reference: "line {@lines_sent}",
-    order: if firm == 0 { @dice.below(2) } else { 2 },
-    worker: @dice.below(2),
-    start,
-    end: start + 1 + @dice.below(100),
+  id = @pick(own)
+  if @one_in(2) {
+    change("/pauses/{id}", body)
+    @world.pauses[id] = pause
+  } else {
+    expect admin().delete("/pauses/{id}").status() == 204
+    _ = @world.pauses.swap_remove(id)
   }
 }
 
-fn dated(days: Days, rest: Str) -> Text {
-  "\{\"starts_on\":\"{day(days.first)}\",\"ends_on\":\"{day(days.last)}\",{rest}}"
-}
-
-fn Trial.most_of_the_month(edit self) -> Days {
-  Days { first: @dice.below(12) - 4, last: 14 + @dice.below(20) }
-}
-
-fn Trial.change_pause(edit self, order: Int) {
-  first = @dice.below(24)
-  days = Days { first, last: first + @dice.below(14) }
-  body = dated(days, `"reason":"away"`)
-  @world.orders[order].pause = days
-  match @pause_ids.get(order) {
-    none => @pause_ids[order] = add(admin(), "/residents/{order + 1}/pauses", body)
-    some(id) if first % 2 == 0 => change("/pauses/{id}", body)
-    some(id) => {
-      expect admin().delete("/pauses/{id}").status() == 204
-      _ = @pause_ids.swap_remove(order)
-      @world.orders[order].pause = none
-    }
+fn Trial.place_order(edit self, resident: Int, firm: Int, service: Str, days: Days) -> Bool {
+  amount = @new_amount()
+  order = Order {
+    resident,
+    firm,
+    service,
+    days,
+    amounts: Map.of_pairs([(days.weeks().first, amount)]),
   }
+
+  body = dated(days)
+    .put("resident_id", resident)
+    .put("provider_id", firm)
+    .put("service", service)
+    .put("weekly_minutes", amount.weekly)
+    .put("carry_limit_minutes", amount.carry)
+    .finish()
+  reply = admin().post("/orders", body)
+  is_valid =
+    @world.price_of(order, days.first) is not none and @world.has_room_for_order(order, none)
+  expect reply.status() == if is_valid { 201 } else { 409 }
+  if is_valid { @world.orders[reply.int_at("id")] = order }
+  is_valid
 }
 
-fn Trial.change_amount(edit self, order: Int) {
-  (week, minutes, carry) = (@dice.below(4), 1 + @dice.below(200), 100 * @dice.below(4))
-  has_ended = @world.orders[order].last_day < week * 7
-  if not has_ended { @world.orders[order].amounts[week] = (minutes, carry) }
+fn Trial.change_amount(edit self, id: Int) -> Bool {
+  (week, amount) = (@dice.below(5) - 1, @new_amount())
   body = json.object()
     .put("monday", day(week * 7))
-    .put("weekly_minutes", minutes)
-    .put("carry_limit_minutes", carry)
+    .put("weekly_minutes", amount.weekly)
+    .put("carry_limit_minutes", amount.carry)
     .finish()
-  status = admin().put("/orders/{order + 1}/amounts", body).status()
-  expect status == if has_ended { 409 } else { 204 }
+  is_valid = @world.orders[id].days.weeks().has(week)
+  expect admin().put("/orders/{id}/amounts", body).status() == if is_valid { 204 } else { 409 }
+  if is_valid { @world.orders[id].amounts[week] = amount }
+  is_valid
 }
 
-fn Trial.change_end(edit self, order: Int) {
-  last_day = @most_of_the_month().last
-  @world.orders[order].last_day = last_day
-  change("/orders/{order + 1}/end", json.object().put("ends_on", day(last_day)).finish())
-}
-
-fn Trial.change_contract(edit self, index: Int) {
-  days = @most_of_the_month()
-  edit firm = @world.firms[index]
-  firm.contract = days
-  if @dice.below(2) == 0 {
-    firm.cents_an_hour = 2000 + @dice.below(100)
-    firm.rounding = ["up", "down", "nearest"][@dice.below(3)]
+// `edge` is the one that moves, "start" or "end".
+fn Trial.move_order(edit self, id: Int, edge: Str, days: Days) -> Bool {
+  var order = Order { ..@world.orders[id], days }
+  date = if edge == "start" { some(days.first) } else { days.last }
+  body = "\{\"{edge}s_on\":{json.encode(date.map(offset => day(offset)))}}"
+  status = if not days.has(days.first) {
+    400
+  } else if @world.has_room_for_order(order, id) {
+    204
+  } else {
+    409
   }
 
-  rate = model.dollars(firm.cents_an_hour)
-  terms = scene.contract(firm.rounding, "{day(days.first)}", "{day(days.last)}")
-  change("/contracts/{index + 1}", terms.replace(":24", ":{rate}"))
+  expect admin().put("/orders/{id}/{edge}", body).status() == status
+  if status != 204 { return false }
+
+  // The first amount reaches back to an earlier start.
+  if order.amounts.keys().min() is some(week) and days.weeks().first < week {
+    order.amounts[days.weeks().first] = order.amount_in(week)
+  }
+
+  @world.orders[id] = order
+  true
 }
 
-fn Trial.change_roster(edit self, firm: Int) {
-  (worker, days) = (@dice.below(2), @most_of_the_month())
-  @world.firms[firm].rosters[worker] = days
-  change("/providers/{firm + 1}/workers/W{worker + 1}", dated(days, `"name":"Wanda"`))
+fn Trial.transfer(edit self, id: Int) -> Bool {
+  week = @dice.below(5)
+  order = @world.orders[id]
+  var successor = Order {
+    ..order,
+    firm: 3 - order.firm,
+    days: Days { ..order.days, first: week * 7 },
+  }
+
+  successor.amounts[week] = order.amount_in(week)
+  successor.amounts.retain((from, _) => from >= week)
+
+  body = json.object().put("provider_id", successor.firm).put("monday", day(week * 7)).finish()
+  reply = admin().post("/orders/{id}/transfer", body)
+  is_valid = order.days.has(week * 7 - 1)
+    and order.days.has(week * 7)
+    and @world.price_of(successor, week * 7) is not none
+  expect reply.status() == if is_valid { 201 } else { 409 }
+  if is_valid {
+    @world.orders[id].days.last = week * 7 - 1
+    @world.orders[reply.int_at("id")] = successor
+  }
+
+  is_valid
+}
+
+fn terms_of(contract: Contract) -> Text {
+  dated(contract.days)
+    .put("service", contract.service)
+    .put("hourly_rate", Usd.units(contract.price.cents_an_hour))
+    .put("rounding", contract.price.rounding)
+    .put("step_minutes", contract.price.step)
+    .finish()
+}
+
+fn Trial.add_contract(edit self, firm: Int, service: Str, days: Days) -> Bool {
+  contract = Contract { firm, service, days, price: @new_price() }
+  reply = admin().post("/providers/{firm}/contracts", terms_of(contract))
+  is_valid = @world.has_room_for_contract(contract, none)
+  expect reply.status() == if is_valid { 201 } else { 409 }
+  if is_valid { @world.contracts[reply.int_at("id")] = contract }
+  is_valid
+}
+
+fn Trial.change_contract(edit self) -> Bool {
+  id = @pick(@world.contracts.keys())
+  var contract = copy @world.contracts[id]
+  price = @new_price()
+  if @one_in(4) { contract.price.cents_an_hour = price.cents_an_hour }
+  if @one_in(4) { contract.price.rounding = price.rounding }
+  if @one_in(4) { contract.price.step = price.step }
+  if @one_in(3) {
+    contract.days.first = min(@dice.below(28), contract.days.last else 28)
+  }
+
+  if @one_in(2) {
+    contract.days.last = max(@dice.below(40), contract.days.first)
+  }
+
+  is_valid = @world.has_room_for_contract(contract, id)
+  expect admin().put("/contracts/{id}", terms_of(contract)).status()
+    == if is_valid { 204 } else { 409 }
+  if is_valid { @world.contracts[id] = contract }
+  is_valid
+}
+
+fn Trial.enroll(edit self, firm: Int, worker: Int, days: Days) {
+  @world.rosters[(firm, worker)] = days
+  change("/providers/{firm}/workers/W{worker}", dated(days).put("name", "Wanda").finish())
 }
 
 // Everything that the server says of each standing claim, in the model's words.

@@ -6,7 +6,7 @@ import ./access { Viewer }
 import ./order_book { Order }
 import ./residents { Resident }
 import ./rules/attendance { Mark, last_known_month, last_whole_week_of }
-import ./rules/calendar { Week, monday_of, week_of }
+import ./rules/calendar { Week, days_of, monday_of, week_of }
 import ./local_time
 
 const weeks_shown = 13
@@ -21,18 +21,34 @@ pub data History {
 }
 
 pub fn History.mondays_marked(self, wanted: Mark) -> List<Date> {
+  claim every at, mark in @marks {
+    if mark == wanted { result.has(days_of(@last_week - @marks.size + 1 + at)[0]) }
+  }
+
   var mondays = List<Date>()
   for at, mark in @marks {
+    invariant every i in 0..at {
+      if @marks[i] == wanted { mondays.has(days_of(@last_week - @marks.size + 1 + i)[0]) }
+    }
+
     if mark == wanted { mondays.push(monday_of(@last_week - @marks.size + 1 + at)) }
   }
 
   mondays
 }
 
-data Heading is Row { order_id: Int, resident: Resident, last_visit_on: Date? }
+pub data Heading is Row { order_id: Int, resident: Resident, last_visit_on: Date? }
+
+// All that the reports read from the database about past weeks.
+pub data Records {
+  headings: List<Heading>,
+  orders: Map<Int, Order>,
+  worked: Map<(Int, Week), Int>,  // The minutes that counted, by order and week.
+  filings: List<Filing>,
+}
 
 // Covers every order that ran in those weeks or has yet to end, whether or not it has any claims.
-pub fn load(edit tx: Tx, agency: Viewer, today: Date) -> List<History> {
+pub fn load(edit tx: Tx, agency: Viewer, today: Date) -> Records {
   earliest_month = last_known_month(today, has_reported_last_month: false)
   since = monday_of(last_whole_week_of(earliest_month) - weeks_shown + 1)
   headings = tx.all<Heading>("""
@@ -45,37 +61,68 @@ pub fn load(edit tx: Tx, agency: Viewer, today: Date) -> List<History> {
     """)
   orders = order_book.load(edit tx, agency, headings.map(heading => heading.order_id))
   worked = minutes_by_week(edit tx, agency, since)
-  filings = tx.all<Filing>("""
+  batches = tx.all<FilingRow>("""
     select provider_id, month, max(received_at) as received_at from {agency.batches()}
     where month >= {earliest_month} group by provider_id, month
     """)
 
-  headings.map(heading => {
-    order = orders.get(heading.order_id) else panic("both were read from one snapshot")
-    own = filings.filter(filing => filing.provider_id == order.provider_id)
-    month = last_known_month(today, own.any(filing => filing.reports_month_before(today)))
-    last_week = last_whole_week_of(month)
-    History {
-      order,
-      resident: heading.resident,
-      last_visit_on: heading.last_visit_on,
-      last_week,
-      marks: List.filled_by(weeks_shown, at => {
-        week = last_week - weeks_shown + 1 + at
-        attendance.mark(order.plan, week, worked.get((order.id, week)) else 0)
-      }),
-      are_claims_overdue: not own.any(filing => filing.month == month),
-    }
+  filings = batches.map(batch => Filing {
+    provider_id: batch.provider_id,
+    month: batch.month,
+    received_on: local_time.date_of(batch.received_at),
   })
+
+  Records { headings, orders, worked, filings }
+}
+
+// The order was owed help on at least four days of this week, and got none.
+pub spec fn Records.went_without(self, order: Order, week: Int) -> Bool {
+  order.plan.days_owed(week) >= 4
+    and every key, minutes in @worked { key.0 != order.id or key.1 != week or minutes == 0 }
+}
+
+// This week is over, and ended at most a month, 15 days for its claims, and part of a week ago.
+pub spec fn is_recent(week: Int, today: Date) -> Bool {
+  0 < time.epoch_day(today) - (week * 7 + 3) <= 31 + 15 + 6
+}
+
+pub fn Records.histories(self, today: Date) -> List<History> {
+  @headings.map(heading => @history_of(heading, today))
+}
+
+pub fn Records.history_of(self, heading: Heading, today: Date) -> History {
+  claim @orders.get(heading.order_id) == result.order and result.resident == heading.resident
+
+  // Nothing that a provider sends or holds back can put off being judged for long.
+  claim is_recent(result.last_week, today) and result.marks.size == 13
+  claim every at, mark in result.marks {
+    (mark is :missed) == @went_without(result.order, result.last_week - 12 + at)
+  }
+
+  order = @orders.get(heading.order_id) else panic("both were read from one snapshot")
+  own = @filings.filter(filing => filing.provider_id == order.provider_id)
+  month = last_known_month(today, own.any(filing => filing.reports_month_before(today)))
+  last_week = last_whole_week_of(month)
+  History {
+    order,
+    resident: heading.resident,
+    last_visit_on: heading.last_visit_on,
+    last_week,
+    marks: List.filled_by(weeks_shown, at => {
+      week = last_week - weeks_shown + 1 + at
+      attendance.mark(order.plan, week, @worked.get((order.id, week)) else 0)
+    }),
+    are_claims_overdue: not own.any(filing => filing.month == month),
+  }
 }
 
 // A provider's latest batch for a month.
-data Filing is Row { provider_id: Int, month: time.YearMonth, received_at: Moment }
+pub data Filing { provider_id: Int, month: time.YearMonth, received_on: Date }
+data FilingRow is Row { provider_id: Int, month: time.YearMonth, received_at: Moment }
 
 // A batch that came before its month was over can't have had all of that month's visits.
 fn Filing.reports_month_before(self, today: Date) -> Bool {
-  @month.months_until(today.year_month()) == 1
-    and local_time.date_of(@received_at) > @month.last_day()
+  @month.months_until(today.year_month()) == 1 and @received_on > @month.last_day()
 }
 
 data WeekRow is Row { order_id: Int?, monday: Date, minutes: Int }

@@ -6,10 +6,10 @@ import server/http { Staff }
 import server/verbs { Verbs }
 import ./access
 import ./api { Service }
-import ./history { History }
+import ./history { Heading, History, Records, is_recent }
 import ./local_time
 import ./residents { Resident }
-import ./rules/calendar { sunday_of }
+import ./rules/calendar { days_of, sunday_of, week_of }
 
 pub fn add_routes(edit router: http.Router<Text>) {
   router.query("GET /reports/missed-visits", report)
@@ -45,12 +45,63 @@ pub fn Shortfall.new(past: History, today: Date) -> Shortfall {
 
 data Report is Json { items: List<Shortfall> }
 
-// Those who are still owed help come first, and among them those who have missed most.
 fn report(staff: Staff<Text>, edit tx: Tx) -> Report {
   today = local_time.today()
-  items = history.load(edit tx, access.agency(staff), today)
-    .map(past => Shortfall(past, today))
+  Report { items: shortfalls(history.load(edit tx, access.agency(staff), today), today) }
+}
+
+// Each week that the resident went without, of the 13 up to `last_week`, is listed under their
+// name.
+spec fn lists_missed_weeks(
+  items: [Shortfall],
+  records: Records,
+  heading: Heading,
+  last_week: Int,
+) -> Bool {
+  order = records.orders.get(heading.order_id) else return false
+  every week in last_week - 12..=last_week {
+    if records.went_without(order, week) {
+      any item in items {
+        item.order_id == order.id
+          and item.resident == heading.resident
+          and item.missed_weeks.has(days_of(week)[0])
+      }
+    }
+  }
+}
+
+// Those who are still owed help come first, and among them those who have missed most.
+fn shortfalls(records: Records, today: Date) -> List<Shortfall> {
+  // Nobody who went without is left out, whatever their provider has filed.
+  claim every heading in records.headings {
+    any last_week: Int {
+      is_recent(last_week, today) and lists_missed_weeks(result, records, heading, last_week)
+    }
+  }
+
+  histories = records.histories(today)
+  all = histories.map(past => Shortfall(past, today))
+  spec candidates = all
+  items = all
     .filter(item => item.missed_weeks.size + item.short_weeks.size > 0)
     .sorted_by(item => (not item.due_today, -item.missed_weeks.size, -item.short_weeks.size))
-  Report { items }
+
+  prove every item in candidates {
+    if item.missed_weeks.size > 0 { items.has(item) }
+  }
+
+  prove every i, past in histories {
+    every week in past.last_week - 12..=past.last_week {
+      if records.went_without(past.order, week) { candidates[i].missed_weeks.has(days_of(week)[0]) }
+    }
+  } by {
+    prove past.marks[week - past.last_week + 12] is :missed
+  }
+
+  prove every i, heading in records.headings {
+    is_recent(histories[i].last_week, today)
+      and lists_missed_weeks(items, records, heading, histories[i].last_week)
+  }
+
+  items
 }

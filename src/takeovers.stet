@@ -32,7 +32,7 @@ data Offer is Row {
 
 fn report(staff: Staff<Text>, edit tx: Tx) -> Report {
   (agency, today) = (access.agency(staff), local_time.today())
-  histories = history.load(edit tx, agency, today)
+  histories = history.load(edit tx, agency, today).histories(today)
   records = track_records(histories)
   handed_on = already_handed_on(edit tx, agency)
   offers = tx.all<Offer>("""

@@ -10,11 +10,17 @@ const claims_due_day = 15
 // Claims come monthly, so having none for a recent week means nothing. Returns the latest month
 // whose visits can be judged. A provider can't put that off for long by sending nothing.
 pub fn last_known_month(today: Date, has_reported_last_month: Bool) -> YearMonth {
+  claim result.months_until(today.year_month())
+    == if has_reported_last_month or today.day >= 16 { 1 } else { 2 }
+  claim 0 < time.epoch_day(today) - time.epoch_day(result.last_day()) <= 31 + 15
+
   months_ago = if has_reported_last_month or today.day > claims_due_day { 1 } else { 2 }
   today.year_month().plus_months(-months_ago) else panic("today is long after the year 0")
 }
 
 pub fn last_whole_week_of(month: YearMonth) -> Week {
+  claim 0 <= time.epoch_day(month.last_day()) - (result * 7 + 3) < 7
+
   last_day = month.last_day()
   if last_day.weekday() == 7 { week_of(last_day) } else { week_of(last_day) - 1 }
 }
@@ -28,6 +34,7 @@ const days_to_be_judged = 4
 pub fn mark(order: Plan, week: Week, worked_minutes: Int) -> Mark {
   // A week without help is never overlooked, and nobody is blamed for a pause or for a full week.
   claim if order.days_due(week) >= 4 and worked_minutes == 0 { result is :missed }
+  claim (result is :missed) == (order.days_owed(week) >= 4 and worked_minutes == 0)
   claim if order.days_due(week) == 0 { result is :excused }
   claim if worked_minutes >= order.granted(week) > 0 { result is :met | :excused }
 

@@ -1,5 +1,6 @@
-// A slow, plain version of the rules, which works out February's pay from scratch, a minute at a
-// time. It calls none of the server's code. Days and minutes count from the start of February 1.
+// A slow, plain version of the rules, which works out February's pay and the reports from scratch,
+// a minute at a time. It calls none of the server's code. Days and minutes count from the start of
+// February 1.
 
 pub data Days { first: Int, last: Int? }
 pub fn Days.has(self, day: Int) -> Bool { @first <= day <= (@last else day) }
@@ -18,6 +19,9 @@ pub data Amount { weekly: Int, carry: Int }
 pub data Order { resident: Int, firm: Int, service: Text, days: Days, amounts: Map<Int, Amount> }
 pub data Visit { reference: Text, firm: Int, order: Int, worker: Int, start: Int, end: Int }
 
+// `month` is one of 2027's, from 1.
+pub data Batch { firm: Int, month: Int, sent_on: Int }
+
 // The ids are the server's.
 pub data World {
   contracts: Map<Int, Contract> = Map(),
@@ -25,6 +29,8 @@ pub data World {
   orders: Map<Int, Order> = Map(),
   pauses: Map<Int, Pause> = Map(),
   visits: List<Visit> = [],  // Those that still stand, in the order that they were filed.
+  batches: List<Batch> = [],
+  today: Int = 28,
 }
 
 // ## What may be saved
@@ -221,4 +227,114 @@ fn Price.rounded(self, minutes: Int) -> Int {
   extra = minutes % @step
   goes_up = (@rounding == "up" and extra > 0) or (@rounding == "nearest" and extra >= @step - extra)
   minutes - extra + if goes_up { @step } else { 0 }
+}
+
+// ## Reports
+
+// The last days of December to July.
+const month_ends = [-32, -1, 27, 58, 88, 119, 149, 180]
+
+pub fn World.this_month(self) -> Int { month_ends.count(end => end < @today) }
+
+fn World.judged_month(self, firm: Int) -> Int {
+  last = @this_month() - 1
+  has_come = @batches.any(
+    batch => batch.firm == firm and batch.month == last and batch.sent_on > month_ends[last]
+  )
+  if has_come or @today >= month_ends[last] + 16 { last } else { last - 1 }
+}
+
+// `marks` has the Monday and the mark of each week that isn't excused.
+data Served { id: Int, last_sunday: Int, marks: List<(Int, Text)> }
+
+fn Served.mondays(self, mark: Str) -> List<Int> {
+  @marks.filter(week => week.1 == mark).map(week => week.0)
+}
+
+fn World.served(self, books: Reckoning) -> List<Served> {
+  @orders.keys().sorted().map(id => {
+    order = @orders[id]
+    var last_sunday = month_ends[@judged_month(order.firm)], marks = List<(Int, Text)>()
+    while last_sunday.floor_mod(7) != 6 { last_sunday -= 1 }
+
+    for monday in last_sunday + 1 - 13 * 7..last_sunday by 7 {
+      due = @days_due(order, monday / 7)
+      if due < 4 { continue }
+      worked =
+        [0, 1, 2, 3, 4, 5, 6].sum(weekday => books.counted.get((id, monday + weekday))?.size else 0)
+      enough = (order.amount_in(monday / 7).weekly * due * 3).ceil_div(7 * 4)
+      marks.push(
+        (monday, if worked == 0 { "missed" } else if worked < enough { "short" } else { "met" })
+      )
+    }
+
+    Served { id, last_sunday, marks }
+  })
+}
+
+pub data Shortfall {
+  order: Int,
+  resident: Int,
+  missed: List<Int>,
+  short: List<Int>,
+  last_visit: Int?,
+  judged_through: Int,
+  is_overdue: Bool,
+  is_due_today: Bool,
+}
+
+pub fn World.shortfalls(self, books: Reckoning) -> List<Shortfall> {
+  @served(books)
+    .filter(past => past.marks.any(week => week.1 != "met"))
+    .map(past => {
+      order = @orders[past.id]
+      month = @judged_month(order.firm)
+      Shortfall {
+        order: past.id,
+        resident: order.resident,
+        missed: past.mondays("missed"),
+        short: past.mondays("short"),
+        last_visit: books.counted.keys().filter(key => key.0 == past.id).map(key => key.1).max(),
+        judged_through: past.last_sunday,
+        is_overdue: not @batches.any(batch => batch.firm == order.firm and batch.month == month),
+        is_due_today: @is_due(order, @today),
+      }
+    })
+    .sorted_by(item => (not item.is_due_today, -item.missed.size, -item.short.size))
+}
+
+// Each candidate is a firm, and the percentage of its weeks that it met.
+pub data Takeover { order: Int, reason: Text, candidates: List<(Int, Int?)> }
+
+pub fn World.takeovers(self, books: Reckoning) -> List<Takeover> {
+  var found = List<Takeover>()
+  everyone = @served(books)
+  for past in everyone.sorted_by(each => -each.mondays("missed").size) {
+    order = @orders[past.id]
+    day = max(@today - @today % 7 + 7, order.days.first)
+    is_handed_on = @orders.any((_, later) => {
+      later.resident == order.resident
+        and later.service == order.service
+        and later.firm != order.firm
+        and later.days.first > order.days.first
+    })
+
+    is_failing = past.marks.last_items(4).count(week => week.1 != "met") >= 3
+    if is_handed_on or not order.days.has(day) { continue }
+    if not is_failing and @price_of(order, day) is not none { continue }
+
+    rival = 3 - order.firm
+    record = everyone
+      .filter(each => @orders[each.id].firm == rival and @orders[each.id].service == order.service)
+      .flat_map(each => copy each.marks)
+    percent = (100 * record.count(week => week.1 == "met")).checked_div(record.size)
+    can_take_over = @price_of(Order { ..order, firm: rival }, day) is not none
+    found.push(Takeover {
+      order: past.id,
+      reason: if is_failing { "missing_visits" } else { "no_contract" },
+      candidates: if can_take_over { [(rival, percent)] } else { [] },
+    })
+  }
+
+  found
 }

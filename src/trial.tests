@@ -2,7 +2,10 @@
 // be accepted.
 import json
 import random
-import ./model { Amount, Contract, Days, Order, Pause, Price, Visit, World }
+import time
+import ./model {
+  Amount, Batch, Contract, Days, Order, Pause, Price, Shortfall, Takeover, Visit, World,
+}
 import ./rules/samples { day }
 import ./rules/tariff { Usd }
 import ./scene { Line, Provider, add, admin, change }
@@ -18,6 +21,8 @@ table Step     | weight: Int {
   new_contract | 2
   contract     | 2
   roster       | 1
+  empty_batch  | 2
+  wait         | 2
 }
 
 const services: List<Text> = ["housekeeping", "meals"]
@@ -82,6 +87,8 @@ pub fn Trial.take_step(edit self) {
     :transfer => is_accepted = @transfer(order)
     :new_contract => is_accepted = @add_contract(firm, service, @a_few_days())
     :contract => is_accepted = @change_contract()
+    :empty_batch => @file_empty_batch(firm)
+    :wait => @wait()
     :roster => @enroll(firm, 1 + @dice.below(3), days)
   }
 
@@ -165,6 +172,26 @@ fn Trial.file_batch(edit self, firm: Int) {
   }
 
   @providers[firm - 1].file(lines, withdraws)
+  @world.batches.push(Batch { firm, month: 2, sent_on: @world.today })
+}
+
+fn Trial.file_empty_batch(edit self, firm: Int) {
+  month = @world.this_month() - @dice.below(3)
+  body = json.object().put("month", "2027-0{month}").put("lines", List<Line>()).finish()
+  _ = add(@providers[firm - 1].client, "/batches", body)
+  @world.batches.push(Batch { firm, month, sent_on: @world.today })
+}
+
+// These lie either side of the months' ends and the days that claims are due, from March until
+// February has left the reports.
+const turning_points = [42, 43, 58, 59, 73, 74, 89, 104, 120, 135]
+
+fn Trial.wait(edit self) {
+  ahead = turning_points.filter(each => each > @world.today)
+  if ahead.is_empty() { return }
+  next = @pick(ahead.first_items(3))
+  scene.skip_days(next - @world.today)
+  @world.today = next
 }
 
 fn Trial.change_pause(edit self, resident: Int) {
@@ -321,6 +348,8 @@ fn Trial.enroll(edit self, firm: Int, worker: Int, days: Days) {
   change("/providers/{firm}/workers/W{worker}", dated(days).put("name", "Wanda").finish())
 }
 
+// ## Reading the server's answers
+
 // Everything that the server says of each standing claim, in the model's words.
 pub fn verdicts_shown() -> List<Text> {
   page = json.parse(admin().get("/claims?limit=500").body)
@@ -339,4 +368,33 @@ pub fn verdicts_shown() -> List<Text> {
   }
 
   lines
+}
+
+fn offset_of(date: Str) -> Int {
+  time.days_between(day(0), time.Date.parse(date) else panic("that's a date"))
+}
+
+pub fn shortfalls_shown() -> List<Shortfall> {
+  report = json.parse(admin().get("/reports/missed-visits").body)
+  report.at("items").items().map(item => Shortfall {
+    order: item.at("order_id").int(),
+    resident: item.at("resident").at("id").int(),
+    missed: item.at("missed_weeks").items().map(monday => offset_of(monday.text())),
+    short: item.at("short_weeks").items().map(monday => offset_of(monday.text())),
+    last_visit: item.at("last_visit_on").opt_text().map(date => offset_of(date)),
+    judged_through: offset_of(item.at("judged_through").text()),
+    is_overdue: item.at("claims_overdue").bool(),
+    is_due_today: item.at("due_today").bool(),
+  })
+}
+
+pub fn takeovers_shown() -> List<Takeover> {
+  report = json.parse(admin().get("/reports/takeovers").body)
+  report.at("items").items().map(item => Takeover {
+    order: item.at("order").at("order_id").int(),
+    reason: item.at("reason").text(),
+    candidates: item.at("candidates")
+      .items()
+      .map(each => (each.at("provider_id").int(), each.at("percent_met").opt_int())),
+  })
 }

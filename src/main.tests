@@ -42,7 +42,10 @@ fn set_up_provider(name: Str) -> Customer {
   spare = scene.add_order(scene.add_contractor("{name}'s rival"), name)
   transfer = json.object().put("provider_id", provider.id).put("monday", "2027-02-15").finish()
   successor = scene.add(scene.admin(), "/orders/{spare}/transfer", transfer)
-  _ = scene.admin().delete("/orders/{successor}")
+
+  // Undo it, so that the same request can work again.
+  expect scene.admin().delete("/orders/{successor}").status() == 204
+  scene.change("/orders/{spare}/end", `{"ends_on":null}`)
 
   // Each provider has its own hour, since an overlap is meant to change another provider's pay.
   start = "01T{10 + provider.id}:00"

@@ -1,0 +1,69 @@
+import json
+import server/scenarios { anonymous }
+import server/two_worlds
+import ./scene { add_contractor, add_order, admin, contract, pause, test_keys, visit, with_server }
+
+with scenarios
+with Keys, keys.KeyChecks = test_keys()
+
+test "no reply to a provider depends on why its resident's help is paused" {
+  set_time_limit(10m)
+  two_worlds.run(with_server, worlds => {
+    acme = add_contractor("Acme")
+    ada = add_order(acme, "Ada")
+    _ = worlds.secretly_either(
+      owner: admin(),
+      outsiders: [acme.client, anonymous()],
+      () => admin().post("/residents/1/pauses", pause(2, 4)),
+      () => admin().post("/residents/1/pauses", pause(2, 4).replace("in hospital", "with her son")),
+    )
+    acme.file([visit("a", ada, "03T09:00", 60)])
+    _ = acme.client.post("/orders/{ada}/transfer", `{"provider_id":1,"monday":"2027-02-15"}`)
+  })
+}
+
+// Both worlds have as many rows, since ids come from shared counters. Bright keeps clear of Acme's
+// hours, since an overlap is meant to show.
+test "no reply to a provider depends on what another was ordered, claimed or paid" {
+  set_time_limit(10m)
+  two_worlds.run(with_server, worlds => {
+    (acme, bright) = (add_contractor("Acme"), add_contractor("Bright"))
+    _ = worlds.secretly_either(
+      owner: acme.client,
+      outsiders: [bright.client],
+      () => serve(acme, "Ada", weekly_minutes: 45, start: "01T09:00"),
+      () => serve(acme, "Cy", weekly_minutes: 300, start: "09T10:00"),
+    )
+
+    ben = add_order(bright, "Ben")
+    bright.file([visit("a", ben, "01T14:00", 60), visit("b", 1, "09T14:00", 60)])
+    expect bright.send([], withdraws: ["Ada"]).text_at("code") == "unknown_claim"
+    bright.file([visit("Ada", ben, "09T15:00", 60)])
+  })
+}
+
+// Makes order 1, and a claim on it whose reference is the resident's name.
+fn serve(
+  provider: scene.Provider,
+  resident: Str,
+  weekly_minutes: Int,
+  start: Str,
+) -> scenarios.Reply {
+  order = add_order(provider, resident)
+  amount = json.object().put("monday", "2027-02-01").put("weekly_minutes", weekly_minutes).finish()
+  scene.change("/orders/{order}/amounts", amount)
+  provider.send([visit(resident, order, start, 90)])
+}
+
+test "a provider can't take another's order, or write its own contract" {
+  with_server(() => {
+    (acme, bright) = (add_contractor("Acme"), add_contractor("Bright"))
+    for (path, body) in [
+      ("/orders/{add_order(acme, "Ada")}/transfer", `{"provider_id":2,"monday":"2027-02-15"}`),
+      ("/providers/{bright.id}/contracts", contract().replace("housekeeping", "meals")),
+    ] {
+      expect bright.client.post(path, body).status() == 403
+      expect admin().post(path, body).status() == 201
+    }
+  })
+}

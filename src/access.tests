@@ -18,6 +18,8 @@ test "no reply to a provider depends on why its resident's help is paused" {
       () => admin().post("/residents/1/pauses", pause(2, 4).replace("in hospital", "with her son")),
     )
     acme.file([visit("a", ada, "03T09:00", 60)])
+    acme.file([visit("b", ada, "04T23:30", 60).replacing("a")])
+    acme.file([], withdraws: ["b"])
     _ = acme.client.post("/orders/{ada}/transfer", `{"provider_id":1,"monday":"2027-02-15"}`)
   })
 }

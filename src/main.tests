@@ -14,7 +14,7 @@ with Keys, keys.KeyChecks = test_keys()
 // was corrected.
 test "after any changes, the pay and the reports are as if it had all been worked out afresh" {
   set_time_limit(10m)
-  seed = u64(each(0..16))
+  seed = u64(each(0..32))
   with_server(() => {
     var run = Trial(seed)
     with db.Pool = db.new_pool(), Db = test_db.of_scene() {

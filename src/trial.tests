@@ -19,7 +19,7 @@ table Step     | weight: Int {
   end          | 1
   transfer     | 2
   new_contract | 2
-  contract     | 2
+  contract     | 4
   roster       | 1
   empty_batch  | 2
   wait         | 2
@@ -298,6 +298,7 @@ fn Trial.transfer(edit self, id: Int) -> Bool {
   if is_valid {
     @world.orders[id].days.last = week * 7 - 1
     @world.orders[reply.int_at("id")] = successor
+    expect order_shown(reply.int_at("id")) == successor
   }
 
   is_valid
@@ -321,19 +322,19 @@ fn Trial.add_contract(edit self, firm: Int, service: Str, days: Days) -> Bool {
   is_valid
 }
 
+// It's usually one term alone, since a second would have the claims settled again anyway.
 fn Trial.change_contract(edit self) -> Bool {
   id = @pick(@world.contracts.keys())
   var contract = copy @world.contracts[id]
   price = @new_price()
-  if @one_in(4) { contract.price.cents_an_hour = price.cents_an_hour }
-  if @one_in(4) { contract.price.rounding = price.rounding }
-  if @one_in(4) { contract.price.step = price.step }
-  if @one_in(3) {
-    contract.days.first = min(@dice.below(28), contract.days.last else 28)
-  }
-
-  if @one_in(2) {
-    contract.days.last = max(@dice.below(40), contract.days.first)
+  for _ in 0..@pick([1, 1, 1, 3]) {
+    match @dice.below(5) {
+      0 => contract.price.cents_an_hour = price.cents_an_hour
+      1 => contract.price.rounding = price.rounding
+      2 => contract.price.step = price.step
+      3 => contract.days.first = min(@dice.below(28), contract.days.last else 28)
+      else => contract.days.last = max(@dice.below(40), contract.days.first)
+    }
   }
 
   is_valid = @world.has_room_for_contract(contract, id)
@@ -372,6 +373,29 @@ pub fn verdicts_shown() -> List<Text> {
 
 fn offset_of(date: Str) -> Int {
   time.days_between(day(0), time.Date.parse(date) else panic("that's a date"))
+}
+
+fn order_shown(id: Int) -> Order {
+  shown = json.parse(admin().get("/orders/{id}").body)
+  amounts = shown.at("amounts").items().map(each => {
+    amount = Amount {
+      weekly: each.at("weekly_minutes").int(),
+      carry: each.at("carry_limit_minutes").int(),
+    }
+
+    (offset_of(each.at("monday").text()) / 7, amount)
+  })
+
+  Order {
+    resident: shown.at("resident").at("id").int(),
+    firm: shown.at("provider_id").int(),
+    service: shown.at("service").text(),
+    days: Days {
+      first: offset_of(shown.at("starts_on").text()),
+      last: shown.at("ends_on").opt_text().map(date => offset_of(date)),
+    },
+    amounts: Map.of_pairs(amounts),
+  }
 }
 
 pub fn shortfalls_shown() -> List<Shortfall> {

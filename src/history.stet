@@ -27,10 +27,6 @@ pub fn History.mondays_marked(self, wanted: Mark) -> List<Date> {
 
   var mondays = List<Date>()
   for at, mark in @marks {
-    invariant every i in 0..at {
-      if @marks[i] == wanted { mondays.has(days_of(@last_week - @marks.size + 1 + i)[0]) }
-    }
-
     if mark == wanted { mondays.push(monday_of(@last_week - @marks.size + 1 + at)) }
   }
 

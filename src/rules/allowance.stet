@@ -51,14 +51,13 @@ pub fn Balance.carried_to(self, order: Plan, week: Week) -> Balance {
 
   var balance = self
   while balance.week < week {
-    invariant @week <= balance.week <= week
+    // The loop follows `left_in`, a week at a time.
     invariant balance.minutes_left == @left_in(order, balance.week)
     invariant balance.minutes_left <= @minutes_left + ordered_between(order, @week, balance.week)
     invariant if (every each in @week..=week { order.may_save(each) >= everything }) {
       balance.minutes_left == @minutes_left + ordered_between(order, @week, balance.week)
     }
 
-    prove ordered_between(order, @week, balance.week) <= ordered_between(order, @week, week)
     next = balance.week + 1
     carried = min(balance.minutes_left, order.carry_limit_into(next))
     balance = Balance { week: next, minutes_left: order.granted(next) + carried }

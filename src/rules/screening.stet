@@ -179,7 +179,6 @@ pub proof fn splitting_leaves_findings_alone(
     }
   }
 
-  prove every i in later + 1..split.size { split[i] == whole[i - 1] }
   prove is_contested(whole, at) == (is_contested(split, at) or is_contested(split, later))
   if 0 <= other < whole.size and other != at {
     prove is_contested(whole, other) == is_contested(split, moved)

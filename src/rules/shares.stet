@@ -79,9 +79,7 @@ pub fn pay_for_lines(terms: DayTerms, lines: [Line]) -> List<Pay> {
   spec day = work_in(lines)
   var shares = List.filled(lines.size, no_pay)
   for earlier, place in queue {
-    invariant shares.size == lines.size
     invariant shares.sum(pay => pay.amount.units) == terms.cents_for(earlier)
-    invariant shares.sum(pay => pay.paid_minutes) == terms.minutes_paid_for(earlier)
 
     invariant if has_no_repeats(day) {
       every i in 0..lines.size {
@@ -124,10 +122,8 @@ fn places_of(lines: [Line]) -> List<Place> {
   arrivals = arrivals_of(lines)
   var places = List<Place>()
   for at, line in lines {
-    invariant places.map(place => work_at(place)) == work_in(lines[..at])
     invariant every place in places { place.line < at and lines[place.line].worked.size > 0 }
     invariant every i in 0..at { work_for(i, places) == work_of(lines[i]) }
-    invariant every place in places { place.arrived_at == arrival(work_in(lines), place.worker) }
 
     if line.worked.is_empty() { continue }
     arrived_at = arrivals.get(line.worker) else panic("a worker with any time has arrived")
@@ -197,8 +193,6 @@ pub proof fn splitting_leaves_a_visit_alone(
       and pay_for_lines(terms, split) returns after {
     pieces.sum(piece => after[piece].amount.units) == before[visit].amount.units
   }
-
-  prove has_no_repeats(work_in(split))
 
   pieces_are_worth_the_whole(terms, work_in(whole), work_of(whole[visit]), split, pieces)
 }

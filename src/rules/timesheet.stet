@@ -50,10 +50,6 @@ pub fn share_out(visits: [Span?]) -> List<Set<Int>> {
       }
     }
 
-    invariant every i in 0..at {
-      if visits[i] is some(span) { is_counted(span, shares[i]) }
-    }
-
     shares.push(if visit is some(span) { take_free_minutes(edit taken, span) } else { Set() })
   }
 

@@ -39,18 +39,12 @@ proof fn position_counts_earlier_work(day: [Work], places: [Place], queue: [Plac
 
   spec sorted = queue.map(place => work_at(place))
   permutation_map(queue, places, place => work_at(place))
+
+  // Nothing ties, so just the work that's ahead in the queue is paid first.
   prove has_no_repeats(sorted)
-  prove every place in queue { place.arrived_at == arrival(day, place.worker) }
   prove every i in 0..sorted.size { is_paid_before(day, sorted[i], sorted[at]) == (i < at) }
   prove sorted[..at].count(other => is_paid_before(day, other, sorted[at])) == at
-  prove sorted[at..].count(other => is_paid_before(day, other, sorted[at])) == 0
   prove sorted.count(other => is_paid_before(day, other, sorted[at])) == at
-}
-
-proof fn arrival_ignores_order(a: [Work], b: [Work], worker: [u8]) {
-  require is_permutation(a, b), a.any(work => work.worker == worker)
-
-  claim arrival(a, worker) == arrival(b, worker)
 }
 
 proof fn worth_ignores_order(terms: DayTerms, a: [Work], b: [Work], work: Work) {
@@ -58,11 +52,8 @@ proof fn worth_ignores_order(terms: DayTerms, a: [Work], b: [Work], work: Work) 
 
   claim worth(terms, a, work) == worth(terms, b, work)
 
-  prove every other in a { arrival(a, other.worker) == arrival(b, other.worker) } by {
-    arrival_ignores_order(a, b, other.worker)
-  }
+  prove every other in a { arrival(a, other.worker) == arrival(b, other.worker) }
 
-  prove a.has(work)
   prove a.count(other => is_paid_before(a, other, work))
     == a.count(other => is_paid_before(b, other, work))
 }

@@ -1,5 +1,6 @@
 // A set of minutes as Postgres writes an int8multirange, such as {[0,20),[30,60)}. Storing them in
 // that form lets the database refuse to count a worker's minute twice.
+import ./rules/timesheet { Span }
 
 pub type MinuteRanges { written: Text }
 
@@ -21,16 +22,11 @@ pub fn MinuteRanges.new(minutes: Set<Int>) -> MinuteRanges {
 const punctuation = ascii_set(`{[,)}`)
 
 // Returns them in order.
-pub fn MinuteRanges.minutes(self) -> List<Int> {
+pub fn MinuteRanges.spans(self) -> List<Span> {
   bounds = @written.split_in(punctuation)
     .filter(part => not part.is_empty())
     .map(part => part.to_int() else panic("a range's bounds are numbers"))
-  var minutes = List<Int>()
-  for range in bounds.chunks(2) {
-    for minute in range[0]..range[1] { minutes.push(minute) }
-  }
-
-  minutes
+  bounds.chunks(2).map(range => Span { start: range[0], end: range[1] })
 }
 
 expect MinuteRanges(Set()).text() == `{}`
@@ -38,5 +34,7 @@ expect MinuteRanges(Set.of([7, 2, 1, 3])).text() == `{[1,4),[7,8)}`
 
 test "the minutes that are written are read back" (small: [i8]) {
   minutes = Set.of(small.map(minute => Int(minute)))
-  expect MinuteRanges(minutes).minutes() == minutes.keys().sorted()
+  spans = MinuteRanges(minutes).spans()
+  expect spans.flat_map(span => List.filled_by(span.minutes(), at => span.start + at))
+    == minutes.keys().sorted()
 }

@@ -189,10 +189,7 @@ fn with_pay(order: Plan, opening: Balance, stored: [ClaimDay]) -> List<ClaimDay>
       week: week_of(date),
       tariff: order.tariff_on(date) else panic("time only counts under a contract"),
       has_overlap: lines.any(at => stored[at].loss == :overlap),
-      lines: lines.map(at => Line {
-        worker: stored[at].worker,
-        worked: stored[at].worked.minutes(),
-      }),
+      lines: lines.map(at => Line { worker: stored[at].worker, worked: stored[at].worked.spans() }),
     }
   })
 

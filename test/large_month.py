@@ -49,7 +49,7 @@ def months_ago(count):
     return dt.datetime(year, month + 1, 1, tzinfo=dt.timezone.utc)
 
 
-START = months_ago(MONTHS + 1).date().isoformat()
+START = months_ago(max(MONTHS + 1, 8)).date().isoformat()
 
 
 def contract(rate):
@@ -129,12 +129,27 @@ def run():
         assert refusal.code == 400
 
 
+def run_crowded_order():
+    """Every worker spends 200 whole days on one order, whose claims are all settled at once."""
+    care = Provider("Care")
+    first = dt.datetime.fromisoformat(START).replace(tzinfo=dt.timezone.utc)
+    lines = [{"reference": f"{day}/{worker}", "order_id": care.orders[0], "worker": f"W{worker}",
+              "starts_at": (first + dt.timedelta(days=day)).isoformat(),
+              "ends_at": (first + dt.timedelta(days=day + 1)).isoformat()}
+             for day in range(200) for worker in range(ORDERS // 5)]
+    care.file(first, lines[MAX_LINES:])
+    care.file(first, lines[:MAX_LINES])
+    weeks = (first.weekday() + 199) // 7 + 1
+    assert care.owed() == weeks * 7 * 24
+
+
 settings = {**os.environ, "ADMIN_TOKEN": ADMIN, "TIME_ZONE": "UTC"}
 with open("server.log", "w") as log:
     server = subprocess.Popen([os.environ["PROGRAM"]], env=settings, stderr=log)
 try:
     wait_until_ready()
     run()
+    run_crowded_order()
 finally:
     server.terminate()
     server.wait()

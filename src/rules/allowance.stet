@@ -1,7 +1,7 @@
 // Pays an order's days, in order, out of its weekly allowance.
 import ./calendar { Week, week_of }
 import ./plan { Plan }
-import ./shares { Line, minutes_worked, pay_for_lines }
+import ./shares { Line, minutes_worked, pay_for_lines, total_minutes }
 import ./tariff { DayTerms, Minutes, Pay, Tariff }
 
 // What's left to spend at some point in a week.
@@ -145,7 +145,7 @@ pub fn pay_days(order: Plan, opening: Balance, days: [WorkDay]) -> List<PaidDay>
       has_overlap: day.has_overlap,
     }
 
-    balance.minutes_left -= terms.pay_for_day(day.lines.sum(line => line.worked.size)).paid_minutes
+    balance.minutes_left -= terms.pay_for_day(total_minutes(day.lines)).paid_minutes
     paid.push(PaidDay { terms, shares: pay_for_lines(terms, day.lines), balance })
   }
 

@@ -4,6 +4,7 @@ import ./calendar { Period, Week, week_of }
 import ./plan { Amount, CarryLimit, Plan, WeeklyMinutes }
 import ./shares { Line }
 import ./tariff { Rounding, Tariff }
+import ./timesheet { Span }
 
 pub fn day(offset: Int) -> Date {
   Date { year: 2027, month: 2, day: 1 }.plus_days(offset) else panic("that's a date")
@@ -31,6 +32,6 @@ pub fn quarters(rounding: Rounding) -> Tariff {
 pub fn back_to_back(lengths: [Int]) -> List<Line> {
   List.filled_by(lengths.size, at => {
     start = lengths[..at].sum()
-    Line { worker: "W1", worked: List.filled_by(lengths[at], minute => start + minute) }
+    Line { worker: "W1", worked: [Span { start, end: start + lengths[at] }] }
   })
 }

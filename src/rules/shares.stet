@@ -1,20 +1,39 @@
-// Shares a day's pay on one order among its lines. The day is paid a minute at a time, in an order
-// that depends only on who worked when, so no way of cutting it into lines moves pay between
-// visits.
+// Shares a day's pay on one order among its lines. The day's minutes are paid in an order that
+// depends only on who worked when, so no way of cutting it into lines moves pay between visits.
 import ./tariff { DayTerms, Minutes, Pay, no_pay }
+import ./timesheet { Span }
 
 part proofs/shares
 
-// `worked` has the minutes that count for this line, each as a number of minutes since 1970.
-pub data Line { worker: Text, worked: List<Int> }
+// `worked` has the stretches of time that count for this line.
+pub data Line { worker: Text, worked: List<Span> }
 
-pub spec fn minutes_worked(lines: [Line]) -> Int { lines.sum(line => line.worked.size) }
+pub spec fn minutes_worked(lines: [Line]) -> Int {
+  lines.sum(line => line.worked.sum(span => span.end - span.start))
+}
+
+pub fn total_minutes(lines: [Line]) -> Minutes {
+  claim result == minutes_worked(lines)
+
+  var total = 0
+  for at, line in lines {
+    invariant total == minutes_worked(lines[..at])
+
+    total += line.worked.sum(span => span.minutes())
+  }
+
+  total
+}
 
 // One minute of one worker's time.
 pub spec data Work { worker: [u8], minute: Int }
 
+spec fn work_during(worker: [u8], span: Span) -> [Work] {
+  range_list(span.start, span.end).map(minute => Work { worker, minute })
+}
+
 pub spec fn work_of(line: Line) -> [Work] {
-  line.worked.map(minute => Work { worker: line.worker, minute })
+  line.worked.flat_map(span => work_during(line.worker, span))
 }
 
 pub spec fn work_in(lines: [Line]) -> [Work] { lines.flat_map(line => work_of(line)) }
@@ -73,69 +92,69 @@ pub fn pay_for_lines(terms: DayTerms, lines: [Line]) -> List<Pay> {
     }
   }
 
-  var queue = places_of(lines)
-  spec places = queue
-  queue.sort_by(place => (place.arrived_at, place.worker, place.minute))
+  var queue = stretches_of(lines)
+  spec stretches = queue
+  queue.sort_by(stretch => (stretch.arrived_at, stretch.worker, stretch.span.start))
   spec day = work_in(lines)
-  var shares = List.filled(lines.size, no_pay)
-  for earlier, place in queue {
+  var shares = List.filled(lines.size, no_pay), earlier: Minutes = 0
+  for at, stretch in queue {
+    invariant earlier == length_of(queue[..at])
+    invariant shares.sum(pay => pay.paid_minutes) == terms.minutes_paid_for(earlier)
     invariant shares.sum(pay => pay.amount.units) == terms.cents_for(earlier)
-
     invariant if has_no_repeats(day) {
       every i in 0..lines.size {
-        shares[i].amount.units == earned_by(i, terms, day, queue[..earlier])
+        shares[i].amount.units == earned_by(i, terms, day, queue[..at])
       }
     }
 
+    minutes = stretch.span.minutes()
     prove if has_no_repeats(day) {
-      worth(terms, day, work_at(place)) == terms.cents_for(earlier + 1) - terms.cents_for(earlier)
+      work_at(stretch).sum(work => worth(terms, day, work))
+        == terms.cents_for(earlier + minutes) - terms.cents_for(earlier)
     } by {
-      position_counts_earlier_work(day, places, queue, earlier)
+      stretch_is_worth_what_it_adds(terms, day, stretches, queue, at)
     }
 
-    shares[place.line] = shares[place.line].plus(terms.pay_for_minute(earlier))
+    shares[stretch.line] = shares[stretch.line].plus(terms.pay_for_stretch(earlier, minutes))
+    earlier += minutes
   }
 
   prove every i in 0..lines.size {
     earned_by(i, terms, day, queue) == work_of(lines[i]).sum(work => worth(terms, day, work))
   } by {
-    sorting_keeps_earnings(i, terms, day, places, queue)
+    sorting_keeps_earnings(i, terms, day, stretches, queue)
   }
 
   shares
 }
 
-// One minute's place in the queue to be paid. Workers are paid in the order that they arrived. A
-// tie goes by their numbers, since a provider could change the order of filing.
-data Place { arrived_at: Int, worker: Str, minute: Int, line: Size }
+// An unbroken part of a line, in the queue to be paid. Workers are paid in the order that they
+// arrived. A tie goes by their numbers, since a provider could change the order of filing.
+data Stretch { arrived_at: Int, worker: Str, span: Span, line: Size }
 
-fn places_of(lines: [Line]) -> List<Place> {
-  claim result.size == lines.sum(line => line.worked.size)
-  claim every place in result {
-    place.line < lines.size and lines[place.line].worked.size > 0
-  }
-
-  claim result.map(place => work_at(place)) == work_in(lines)
+fn stretches_of(lines: [Line]) -> List<Stretch> {
+  claim length_of(result) == minutes_worked(lines)
+  claim every each in result { each.line < lines.size and lines[each.line].worked.size > 0 }
+  claim work_among(result) == work_in(lines)
   claim every i, line in lines { work_for(i, result) == work_of(line) }
-  claim every place in result { place.arrived_at == arrival(work_in(lines), place.worker) }
+  claim every each in result { each.arrived_at == arrival(work_in(lines), each.worker) }
 
   arrivals = arrivals_of(lines)
-  var places = List<Place>()
+  var stretches = List<Stretch>()
   for at, line in lines {
-    invariant every place in places { place.line < at and lines[place.line].worked.size > 0 }
-    invariant every i in 0..at { work_for(i, places) == work_of(lines[i]) }
+    invariant length_of(stretches) == minutes_worked(lines[..at])
+    invariant work_among(stretches) == work_in(lines[..at])
+    invariant every each in stretches { each.line < at and lines[each.line].worked.size > 0 }
+    invariant every i in 0..at { work_for(i, stretches) == work_of(lines[i]) }
 
     if line.worked.is_empty() { continue }
     arrived_at = arrivals.get(line.worker) else panic("a worker with any time has arrived")
-    places.append(line.worked.map(minute => Place {
-      arrived_at,
-      worker: line.worker,
-      minute,
-      line: at,
-    }))
+    own = line.worked.map(span => Stretch { arrived_at, worker: line.worker, span, line: at })
+    proof stretches_hold_their_spans(own, line.worker, line.worked)
+    stretches.append(own)
   }
 
-  places
+  stretches
 }
 
 // Each worker's first minute that counts.
@@ -158,11 +177,24 @@ fn arrivals_of(lines: [Line]) -> Map<Text, Int> {
       }
     }
 
-    first = line.worked.min() else continue
+    first = line.first_minute() else continue
     arrivals[line.worker] = min(first, arrivals.get(line.worker) else first)
   }
 
   arrivals
+}
+
+fn Line.first_minute(self) -> Int? {
+  claim if result is some(minute) { work_of(self).has(Work { worker: @worker, minute }) }
+  claim every work in work_of(self) {
+    work.worker == @worker and result is some(minute) and minute <= work.minute
+  }
+
+  prove every span in @worked {
+    work_during(@worker, span)[0] == Work { worker: @worker, minute: span.start }
+  }
+
+  @worked.min_by(span => span.start)?.start
 }
 
 // However the same time is cut into lines, it earns the same, and uses as much of the allowance.

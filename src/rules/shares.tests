@@ -26,10 +26,10 @@ test "the last of an allowance goes to whoever arrived first, and then by worker
   by_minute = Tariff { hourly_rate: 60, rounding: :down, step_minutes: 1 }
   terms = DayTerms { tariff: by_minute, minutes_left: 3, has_overlap: false }
   lines = [
-    Line { worker: "W2", worked: [1, 2] },
-    Line { worker: "W1", worked: [1, 2] },
+    Line { worker: "W2", worked: [Span { start: 1, end: 3 }] },
+    Line { worker: "W1", worked: [Span { start: 1, end: 3 }] },
     Line { worker: "W0", worked: [] },
-    Line { worker: "W3", worked: [9, 0] },
+    Line { worker: "W3", worked: [Span { start: 9, end: 10 }, Span { start: 0, end: 1 }] },
   ]
 
   expect amounts(terms, lines) == [0, 1, 0, 2]

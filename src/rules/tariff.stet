@@ -98,13 +98,14 @@ pub fn DayTerms.pay_for_day(self, worked: Minutes) -> Pay {
   Pay { rounded_minutes, paid_minutes, amount: @tariff.price(paid_minutes) }
 }
 
-// A minute earns what it adds to the day's pay, after the `earlier` minutes that were paid first.
-pub fn DayTerms.pay_for_minute(self, earlier: Minutes) -> Pay {
+// A stretch of time earns what it adds to the day's pay, after the `earlier` minutes that were paid
+// first.
+pub fn DayTerms.pay_for_stretch(self, earlier: Minutes, minutes: Minutes) -> Pay {
   claim 0 <= result.paid_minutes <= result.rounded_minutes and result.amount >= 0
-  claim result.paid_minutes == @minutes_paid_for(earlier + 1) - @minutes_paid_for(earlier)
-  claim result.amount.units == @cents_for(earlier + 1) - @cents_for(earlier)
+  claim result.paid_minutes == @minutes_paid_for(earlier + minutes) - @minutes_paid_for(earlier)
+  claim result.amount.units == @cents_for(earlier + minutes) - @cents_for(earlier)
 
-  (before, after) = (@pay_for_day(earlier), @pay_for_day(earlier + 1))
+  (before, after) = (@pay_for_day(earlier), @pay_for_day(earlier + minutes))
   Pay {
     rounded_minutes: after.rounded_minutes - before.rounded_minutes,
     paid_minutes: after.paid_minutes - before.paid_minutes,

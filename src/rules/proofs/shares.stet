@@ -1,50 +1,188 @@
 // Why the queue pays each minute what it's worth, and why that doesn't depend on the lines.
 part of shares
 
-spec fn work_at(place: Place) -> Work { Work { worker: place.worker, minute: place.minute } }
-
-spec fn work_for(line: Int, places: [Place]) -> [Work] {
-  places.filter(place => place.line == line).map(place => work_at(place))
+spec fn length_of(stretches: [Stretch]) -> Int {
+  stretches.sum(each => each.span.end - each.span.start)
 }
 
-spec fn earned_by(line: Int, terms: DayTerms, day: [Work], places: [Place]) -> Int {
-  places.sum(place => if place.line == line { worth(terms, day, work_at(place)) } else { 0 })
+spec fn work_at(stretch: Stretch) -> [Work] { work_during(stretch.worker, stretch.span) }
+spec fn work_among(stretches: [Stretch]) -> [Work] { stretches.flat_map(each => work_at(each)) }
+
+spec fn work_for(line: Int, stretches: [Stretch]) -> [Work] {
+  work_among(stretches.filter(each => each.line == line))
+}
+
+spec fn earned_by(line: Int, terms: DayTerms, day: [Work], stretches: [Stretch]) -> Int {
+  stretches.sum(each => if each.line == line {
+    work_at(each).sum(work => worth(terms, day, work))
+  } else {
+    0
+  })
+}
+
+proof fn stretches_hold_their_spans(stretches: [Stretch], worker: [u8], spans: [Span]) {
+  require stretches.size == spans.size
+  require every i, each in stretches { each.worker == worker and each.span == spans[i] }
+
+  claim work_among(stretches) == spans.flat_map(span => work_during(worker, span))
+
+  if spans.size > 0 {
+    stretches_hold_their_spans(stretches[..spans.size - 1], worker, spans[..spans.size - 1])
+  }
+}
+
+proof fn stretches_add_up(stretches: [Stretch], value: fn(Work) -> Int) {
+  claim work_among(stretches).sum(value) == stretches.sum(each => work_at(each).sum(value))
+
+  if stretches.size > 0 { stretches_add_up(stretches[..stretches.size - 1], value) }
+}
+
+proof fn counts_add_up(stretches: [Stretch], passes: fn(Work) -> Bool) {
+  claim work_among(stretches).count(passes) == stretches.sum(each => work_at(each).count(passes))
+
+  if stretches.size > 0 { counts_add_up(stretches[..stretches.size - 1], passes) }
 }
 
 proof fn sorting_keeps_earnings(
   line: Int,
   terms: DayTerms,
   day: [Work],
-  places: [Place],
-  queue: [Place],
+  stretches: [Stretch],
+  queue: [Stretch],
 ) {
-  require is_permutation(queue, places)
+  require is_permutation(queue, stretches)
 
   claim earned_by(line, terms, day, queue)
-    == work_for(line, places).sum(work => worth(terms, day, work))
+    == work_for(line, stretches).sum(work => worth(terms, day, work))
+
+  stretches_add_up(stretches.filter(each => each.line == line), work => worth(terms, day, work))
 }
 
-proof fn position_counts_earlier_work(day: [Work], places: [Place], queue: [Place], at: Int) {
-  require 0 <= at < queue.size, is_permutation(queue, places)
-  require places.map(place => work_at(place)) == day, has_no_repeats(day)
-  require every place in places { place.arrived_at == arrival(day, place.worker) }
-  require every j in 0..queue.size {
-    every i in 0..j {
-      not (queue[j].arrived_at, queue[j].worker, queue[j].minute)
-        < (queue[i].arrived_at, queue[i].worker, queue[i].minute)
+// `queue` is `stretches` in paying order, and they hold the day's work, which has no repeats.
+spec fn is_queue_for(day: [Work], stretches: [Stretch], queue: [Stretch]) -> Bool {
+  is_permutation(queue, stretches)
+    and work_among(stretches) == day
+    and has_no_repeats(day)
+    and (every each in queue { each.arrived_at == arrival(day, each.worker) })
+    and every j in 0..queue.size {
+      every i in 0..j {
+        (queue[i].arrived_at, queue[i].worker, queue[i].span.start)
+          <= (queue[j].arrived_at, queue[j].worker, queue[j].span.start)
+      }
     }
+}
+
+proof fn minute_is_queued_once(day: [Work], stretches: [Stretch], queue: [Stretch], minute: Work) {
+  require is_queue_for(day, stretches, queue)
+
+  claim queue.sum(each => work_at(each).count(work => work == minute)) <= 1
+
+  counts_add_up(stretches, work => work == minute)
+  prove day.count(work => work == minute) <= 1
+}
+
+proof fn stretches_are_apart(day: [Work], stretches: [Stretch], queue: [Stretch], i: Int, j: Int) {
+  require is_queue_for(day, stretches, queue), 0 <= i < j < queue.size
+  require queue[i].worker == queue[j].worker
+
+  claim queue[i].span.end <= queue[j].span.start
+
+  // Otherwise both would hold this minute.
+  spec both = Work { worker: queue[j].worker, minute: queue[j].span.start }
+  minute_is_queued_once(day, stretches, queue, both)
+  prove work_at(queue[j])[0] == both
+  prove queue[j..].sum(each => work_at(each).count(work => work == both)) >= 1
+  prove queue[..j].sum(each => work_at(each).count(work => work == both)) == 0
+  prove work_at(queue[i]).count(work => work == both) == 0
+  prove if queue[i].span.end > both.minute {
+    work_at(queue[i])[both.minute - queue[i].span.start] == both
+  }
+}
+
+// How much of one stretch is paid before `work`.
+proof fn part_paid_before(day: [Work], stretch: Stretch, work: Work) {
+  spec span = stretch.span
+  claim work_at(stretch).count(other => is_paid_before(day, other, work))
+    == if stretch.worker == work.worker {
+      max(0, min(work.minute, span.end) - span.start)
+    } else if is_paid_before(day, work_at(stretch)[0], work) {
+      span.end - span.start
+    } else {
+      0
+    }
+
+  if stretch.worker == work.worker {
+    spec cut = max(0, min(work.minute, span.end) - span.start)
+    prove work_at(stretch)[..cut].count(other => is_paid_before(day, other, work)) == cut
+    prove work_at(stretch)[cut..].count(other => is_paid_before(day, other, work)) == 0
+  }
+}
+
+proof fn position_counts_earlier_work(
+  day: [Work],
+  stretches: [Stretch],
+  queue: [Stretch],
+  at: Int,
+  offset: Int,
+  work: Work,
+) {
+  require is_queue_for(day, stretches, queue), 0 <= at < queue.size
+  require 0 <= offset < work_at(queue[at]).size, work == work_at(queue[at])[offset]
+  claim day.count(other => is_paid_before(day, other, work)) == length_of(queue[..at]) + offset
+
+  spec parts = queue.map(each => work_at(each).count(other => is_paid_before(day, other, work)))
+  counts_add_up(stretches, other => is_paid_before(day, other, work))
+  prove day.count(other => is_paid_before(day, other, work)) == parts.sum()
+  prove every i in 0..at { parts[i] == queue[i].span.end - queue[i].span.start } by {
+    part_paid_before(day, queue[i], work)
+    if queue[i].worker == queue[at].worker { stretches_are_apart(day, stretches, queue, i, at) }
   }
 
-  claim day.count(other => is_paid_before(day, other, work_at(queue[at]))) == at
+  prove every i in at + 1..queue.size { parts[i] == 0 } by {
+    part_paid_before(day, queue[i], work)
+    if queue[i].worker == queue[at].worker { stretches_are_apart(day, stretches, queue, at, i) }
+  }
 
-  spec sorted = queue.map(place => work_at(place))
-  permutation_map(queue, places, place => work_at(place))
+  prove parts[at] == offset by { part_paid_before(day, queue[at], work) }
+  prove parts[..at].sum() == length_of(queue[..at])
+  prove parts[at + 1..].sum() == 0
+  prove parts.sum() == parts[..at].sum() + parts[at] + parts[at + 1..].sum()
+}
 
-  // Nothing ties, so just the work that's ahead in the queue is paid first.
-  prove has_no_repeats(sorted)
-  prove every i in 0..sorted.size { is_paid_before(day, sorted[i], sorted[at]) == (i < at) }
-  prove sorted[..at].count(other => is_paid_before(day, other, sorted[at])) == at
-  prove sorted.count(other => is_paid_before(day, other, sorted[at])) == at
+proof fn stretch_is_worth_what_it_adds(
+  terms: DayTerms,
+  day: [Work],
+  stretches: [Stretch],
+  queue: [Stretch],
+  at: Int,
+) {
+  require is_queue_for(day, stretches, queue), 0 <= at < queue.size
+
+  spec earlier = length_of(queue[..at])
+  spec run = work_at(queue[at])
+  claim run.sum(work => worth(terms, day, work))
+    == terms.cents_for(earlier + run.size) - terms.cents_for(earlier)
+
+  prove every i in 0..run.size {
+    day.count(other => is_paid_before(day, other, run[i])) == earlier + i
+  } by {
+    position_counts_earlier_work(day, stretches, queue, at, i, run[i])
+  }
+
+  minutes_in_a_row_add_up(terms, day, run, earlier)
+}
+
+proof fn minutes_in_a_row_add_up(terms: DayTerms, day: [Work], run: [Work], earlier: Int) {
+  require every i in 0..run.size {
+    day.count(other => is_paid_before(day, other, run[i])) == earlier + i
+  }
+
+  claim run.sum(work => worth(terms, day, work))
+    == terms.cents_for(earlier + run.size) - terms.cents_for(earlier)
+
+  if run.size > 0 {
+    minutes_in_a_row_add_up(terms, day, run[..run.size - 1], earlier)
+  }
 }
 
 proof fn worth_ignores_order(terms: DayTerms, a: [Work], b: [Work], work: Work) {

@@ -16,11 +16,7 @@ pub fn total_minutes(lines: [Line]) -> Minutes {
   claim result == minutes_worked(lines)
 
   var total = 0
-  for at, line in lines {
-    invariant total == minutes_worked(lines[..at])
-
-    total += line.worked.sum(span => span.minutes())
-  }
+  for line in lines { total += line.worked.sum(span => span.minutes()) }
 
   total
 }

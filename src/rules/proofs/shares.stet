@@ -92,7 +92,6 @@ proof fn stretches_are_apart(day: [Work], stretches: [Stretch], queue: [Stretch]
   minute_is_queued_once(day, stretches, queue, both)
   prove work_at(queue[j])[0] == both
   prove queue[j..].sum(each => work_at(each).count(work => work == both)) >= 1
-  prove queue[..j].sum(each => work_at(each).count(work => work == both)) == 0
   prove work_at(queue[i]).count(work => work == both) == 0
   prove if queue[i].span.end > both.minute {
     work_at(queue[i])[both.minute - queue[i].span.start] == both
@@ -114,7 +113,6 @@ proof fn part_paid_before(day: [Work], stretch: Stretch, work: Work) {
   if stretch.worker == work.worker {
     spec cut = max(0, min(work.minute, span.end) - span.start)
     prove work_at(stretch)[..cut].count(other => is_paid_before(day, other, work)) == cut
-    prove work_at(stretch)[cut..].count(other => is_paid_before(day, other, work)) == 0
   }
 }
 
@@ -132,7 +130,6 @@ proof fn position_counts_earlier_work(
 
   spec parts = queue.map(each => work_at(each).count(other => is_paid_before(day, other, work)))
   counts_add_up(stretches, other => is_paid_before(day, other, work))
-  prove day.count(other => is_paid_before(day, other, work)) == parts.sum()
   prove every i in 0..at { parts[i] == queue[i].span.end - queue[i].span.start } by {
     part_paid_before(day, queue[i], work)
     if queue[i].worker == queue[at].worker { stretches_are_apart(day, stretches, queue, i, at) }

@@ -99,6 +99,31 @@ test "splitting a visit doesn't move it behind a colleague who arrived in the sa
   })
 }
 
+test "a half that's filed after a rival claim is paid as a late claim, and its day earns less" {
+  with_server(() => {
+    acme = add_contractor("Acme", rounding: "up")
+    (ada, ben) = (add_order(acme, "Ada"), add_order(acme, "Ben"))
+    acme.file([
+      visit("early", ada, "01T08:00", 5),
+      visit("a", ada, "01T09:00", 5),
+      visit("b", ada, "01T09:05", 5),
+      visit("rival", ben, "01T09:09", 60),
+    ])
+    expect acme.verdicts()[..3] == ["early 6.00 as_ordered", "a 0.00 rounding", "b 0.00 rounding"]
+
+    acme.file([visit("late b", ada, "01T09:05", 5).replacing("b")])
+    expect acme.verdicts() == [
+      "early 2.00 as_ordered",
+      "a 2.00 as_ordered",
+      "rival 24.00 as_ordered",
+      "late b 1.60 overlap",
+    ]
+
+    acme.file([visit("whole", ada, "01T09:00", 10)], withdraws: ["a", "late b"])
+    expect acme.verdicts()[2] == "whole 3.60 overlap"
+  })
+}
+
 test "a late claim takes back the time that its week had carried forward" {
   with_server(() => {
     acme = add_contractor("Acme")

@@ -3,6 +3,8 @@
 ## Open questions
 SPEC.md is a brief, so these were decided here. Each is the owner's to overrule.
 - **Who is paid when two claims overlap?** The one filed first keeps the shared minutes. The service can't know which is true.
+- **Is it splitting, under rule 2, if an overlapping claim is filed between a visit's halves?** No, it's filing late: the later half loses the shared minutes, as a whole visit would. If they go to another order, the day is no longer rounded up. That day earns no more, but pay can move to this visit from the order's other visits on it.
+- **May one provider learn anything of another's claims?** Two things: an `overlap` verdict shows that its worker was claimed elsewhere for those minutes, and gaps in ids show how many rows others have.
 - **May rounding up pay for more minutes than the clock shows?** Yes, if the contract says so, even for back-to-back visits in two homes. But it never gives back time that was lost to an overlap.
 - **How is a worker known across providers?** By a number that the agency assigns. One person who is given two numbers counts as two workers.
 - **Are meals paid by time?** Yes, like housekeeping and errands. There's no price per meal.
@@ -29,7 +31,7 @@ SPEC.md is a brief, so these were decided here. Each is the owner's to overrule.
 - A refused visit holds none of its worker's time. One that's only over the weekly limit does hold it.
 - A worker's minute is paid once even for two orders in the same home. Two workers on one order at once are both paid, out of the same allowance.
 - A line with an unknown order stays unpaid until it's corrected, even if an order later gets that id.
-- A day's pay goes to its workers in the order that they arrived, and each line gets what it adds to the total. So a line can earn nothing because an earlier one was already rounded up.
+- A day's pay goes to its workers in the order of their first minute that counts, with a tie going to the number that sorts first. Each worker's minutes are paid in order of time, whichever lines they're on, and a line gets what its minutes add to the total. So a line can earn nothing because an earlier one was already rounded up.
 - A line is paid `fully` if its paid minutes are at least those claimed, so one that's rounded down is paid `partly`. Half a step and half a cent round up.
 - A change in pay goes on the statement of the month in which the change is made, and can make that statement negative.
 

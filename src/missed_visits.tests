@@ -53,3 +53,17 @@ test "a batch that comes before its month is over doesn't make the rest look mis
     expect shown().text_at("items.0.judged_through") == "2027-03-28"
   })
 }
+
+test "a batch that came before the visits were due doesn't pass for the month's claims" {
+  with_server(() => {
+    acme = add_contractor("Acme")
+    _ = add_order(acme, "Ada")
+    march = `{"month":"2027-03","lines":[]}`
+    _ = add(acme.client, "/batches", march)
+    skip_days(46)
+    expect shown().text_at("items.0.judged_through") == "2027-03-28"
+    expect shown().json_at("items.0.claims_overdue") == "true"
+    _ = add(acme.client, "/batches", march)
+    expect shown().json_at("items.0.claims_overdue") == "false"
+  })
+}

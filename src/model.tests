@@ -296,7 +296,9 @@ pub fn World.shortfalls(self, books: Reckoning) -> List<Shortfall> {
         short: past.mondays("short"),
         last_visit: books.counted.keys().filter(key => key.0 == past.id).map(key => key.1).max(),
         judged_through: past.last_sunday,
-        is_overdue: not @batches.any(batch => batch.firm == order.firm and batch.month == month),
+        is_overdue: not @batches.any(batch => {
+          batch.firm == order.firm and batch.month == month and batch.sent_on > past.last_sunday
+        }),
         is_due_today: @is_due(order, @today),
       }
     })

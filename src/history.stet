@@ -6,7 +6,7 @@ import ./access { Viewer }
 import ./order_book { Order }
 import ./residents { Resident }
 import ./rules/attendance { Mark, last_known_month, last_whole_week_of }
-import ./rules/calendar { Week, days_of, monday_of, week_of }
+import ./rules/calendar { Week, days_of, monday_of, sunday_of, week_of }
 import ./local_time
 
 const weeks_shown = 13
@@ -108,7 +108,9 @@ pub fn Records.history_of(self, heading: Heading, today: Date) -> History {
       week = last_week - weeks_shown + 1 + at
       attendance.mark(order.plan, week, @worked.get((order.id, week)) else 0)
     }),
-    are_claims_overdue: not own.any(filing => filing.month == month),
+    are_claims_overdue: not own.any(filing => {
+      filing.month == month and filing.received_on > sunday_of(last_week)
+    }),
   }
 }
 

@@ -67,3 +67,21 @@ test "a batch that came before the visits were due doesn't pass for the month's 
     expect shown().json_at("items.0.claims_overdue") == "false"
   })
 }
+
+test "a resident who is away for most of every week is shown if nobody comes on the other days" {
+  with_server(() => {
+    acme = add_contractor("Acme")
+    (served, forgotten) = (add_order(acme, "Ada"), add_order(acme, "Ben"))
+    for resident in 1..=2 {
+      for thursday in 4..=25 by 7 {
+        _ = add(admin(), "/residents/{resident}/pauses", pause(thursday, thursday + 3))
+      }
+    }
+
+    acme.file(["02", "09", "16", "23"].map(day => visit(day, served, "{day}T09:00", 120)))
+
+    reply = shown()
+    expect reply.int_at("items.size") == 1 and reply.int_at("items.0.order_id") == forgotten
+    expect reply.json_at("items.0.missed_weeks") == `["2027-02-15","2027-02-22"]`
+  })
+}

@@ -71,10 +71,13 @@ pub fn load(edit tx: Tx, agency: Viewer, today: Date) -> Records {
   Records { headings, orders, worked, filings }
 }
 
+spec fn Records.had_no_help(self, order: Order, week: Int) -> Bool {
+  every key, minutes in @worked { key.0 != order.id or key.1 != week or minutes == 0 }
+}
+
 // The order was owed help on at least four days of this week, and got none.
 pub spec fn Records.went_without(self, order: Order, week: Int) -> Bool {
-  order.plan.days_owed(week) >= 4
-    and every key, minutes in @worked { key.0 != order.id or key.1 != week or minutes == 0 }
+  order.plan.days_owed(week) >= 4 and @had_no_help(order, week)
 }
 
 // This week is over, and ended at most a month, 15 days for its claims, and part of a week ago.
@@ -93,6 +96,17 @@ pub fn Records.history_of(self, heading: Heading, today: Date) -> History {
   claim is_recent(result.last_week, today) and result.marks.size == 13
   claim every at, mark in result.marks {
     (mark is :missed) == @went_without(result.order, result.last_week - 12 + at)
+  }
+
+  // However the pauses fall, nobody goes a week's worth of days without help and has nothing
+  // missed.
+  claim every first in result.last_week - 12..=result.last_week {
+    every last in first..=result.last_week {
+      if result.order.plan.days_owed_from(first, last) >= 7
+          and (every week in first..=last { @had_no_help(result.order, week) }) {
+        result.marks.has(:missed)
+      }
+    }
   }
 
   order = @orders.get(heading.order_id) else panic("both were read from one snapshot")

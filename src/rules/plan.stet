@@ -68,6 +68,11 @@ pub spec fn Plan.days_owed(self, week: Int) -> Int {
   days_of(week).count(day => @period.has(day) and every pause in @pauses { not pause.has(day) })
 }
 
+// Both weeks are included.
+pub spec fn Plan.days_owed_from(self, first: Int, last: Int) -> Int {
+  range_list(first, last + 1).sum(week => @days_owed(week))
+}
+
 // The latest of the amounts that have begun by this week.
 spec fn in_force(amounts: [Amount], week: Int) -> Amount? {
   claim if result is some(found) { amounts.has(found) and week_of(found.monday) <= week }

@@ -50,6 +50,6 @@ SPEC.md is a brief, so these were decided here. Each is the owner's to overrule.
 ### Reports
 - A month is judged once its provider sends a batch for it after its end, or else from the 16th of the next month. The reports cover the last 13 whole weeks that can be judged.
 - `claims_overdue` is true until the provider has sent a batch for the judged month after that month's last whole week.
-- A week is missed if no time counted, and short if under three quarters of its amount did, in proportion to the days due. One with fewer than four days due is excused.
+- A week is missed if no time counted, and short if under three quarters of its amount did, in proportion to the days due. One with fewer than four days due is excused, until such weeks add up to seven days due, within 13 weeks and with no fuller week between them.
 - A takeover lists up to five other providers that have a contract for the service, by their share of weeks met and then by price. One with no record ranks as if it met half.
 - An order leaves the takeover list once it ends before next Monday, or a later order for the same help is placed with another provider.

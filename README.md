@@ -77,7 +77,7 @@ A correction or a coordinator's change decides the affected claims again, and th
 - *Allowances.* A week with any day due gets the latest amount that has begun. To that it adds what went unused, as far as both its own and the last week's carry limits allow. Over any run of weeks, no more is paid than was ordered or already saved, so no minute is spent twice. Starting again from an earlier week's balance gives the later days the same allowance.
 - *Refusals.* A visit's day is refused exactly when it isn't ordered, is paused, has no contract, or its worker isn't on the roster, and the reason that's given is true.
 - *Verdicts.* The adjustments lead from the minutes claimed to the minutes paid, and a line that isn't paid fully names the one that cost it most. This needs each stored day's uncounted time to have a reason, which is checked whenever a verdict is made.
-- *Missed visits.* Every order that's loaded for the report is listed with each week, of the 13 that are judged, in which it had at least four days due and no time worked. The last of those weeks ended at most 52 days ago, whatever the provider has or hasn't sent.
+- *Missed visits.* Every order that's loaded for the report is listed with each week, of the 13 that are judged, in which it had at least four days due and no time worked. However its pauses fall, any run of those 13 weeks with seven days due and no time worked has a week that's listed. The last of those weeks ended at most 52 days ago, whatever the provider has or hasn't sent.
 
 **Checked by the database at every commit:** a worker's minute is stored as worked just once, a replaced or withdrawn claim earns nothing, each claim's ledger entries add up to its pay, and no entry is altered.
 

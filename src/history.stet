@@ -75,9 +75,8 @@ spec fn Records.had_no_help(self, order: Order, week: Int) -> Bool {
   every key, minutes in @worked { key.0 != order.id or key.1 != week or minutes == 0 }
 }
 
-// The order was owed help on at least four days of this week, and got none.
 pub spec fn Records.went_without(self, order: Order, week: Int) -> Bool {
-  order.plan.days_owed(week) >= 4 and @had_no_help(order, week)
+  attendance.is_judged(order.plan, week) and @had_no_help(order, week)
 }
 
 // This week is over, and ended at most a month, 15 days for its claims, and part of a week ago.
@@ -113,15 +112,33 @@ pub fn Records.history_of(self, heading: Heading, today: Date) -> History {
   own = @filings.filter(filing => filing.provider_id == order.provider_id)
   month = last_known_month(today, own.any(filing => filing.reports_month_before(today)))
   last_week = last_whole_week_of(month)
+  marks = List.filled_by(weeks_shown, at => {
+    week = last_week - weeks_shown + 1 + at
+    attendance.mark(order.plan, week, @worked.get((order.id, week)) else 0)
+  })
+
+  prove every week in last_week - 12..=last_week {
+    if @went_without(order, week) { marks.has(:missed) }
+  } by {
+    prove marks[week - last_week + 12] is :missed
+  }
+
+  prove every first in last_week - 12..=last_week {
+    every last in first..=last_week {
+      if order.plan.days_owed_from(first, last) >= 7 {
+        any week in first..=last { attendance.is_judged(order.plan, week) }
+      }
+    }
+  } by {
+    attendance.a_weeks_worth_is_judged(order.plan, first, last)
+  }
+
   History {
     order,
     resident: heading.resident,
     last_visit_on: heading.last_visit_on,
     last_week,
-    marks: List.filled_by(weeks_shown, at => {
-      week = last_week - weeks_shown + 1 + at
-      attendance.mark(order.plan, week, @worked.get((order.id, week)) else 0)
-    }),
+    marks,
     are_claims_overdue: not own.any(filing => {
       filing.month == month and filing.received_on > sunday_of(last_week)
     }),

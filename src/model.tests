@@ -259,7 +259,13 @@ fn World.served(self, books: Reckoning) -> List<Served> {
 
     for monday in last_sunday + 1 - 13 * 7..last_sunday by 7 {
       due = @days_due(order, monday / 7)
-      if due < 4 { continue }
+      var in_short_weeks = 0
+      for week in monday / 7 - 12..=monday / 7 {
+        days = @days_due(order, week)
+        in_short_weeks = if days < 4 { in_short_weeks + days } else { 0 }
+      }
+
+      if due == 0 or (due < 4 and in_short_weeks < 7) { continue }
       worked =
         [0, 1, 2, 3, 4, 5, 6].sum(weekday => books.counted.get((id, monday + weekday))?.size else 0)
       enough = (order.amount_in(monday / 7).weekly * due * 3).ceil_div(7 * 4)

@@ -30,16 +30,62 @@ pub type Mark = met | short | missed | excused
 // With fewer days due than this, the usual visit may well have fallen on one of the others.
 const days_to_be_judged = 4
 
+// The days due in the run of shorter weeks that ends with `last`, going back no further than
+// `first`.
+spec fn days_in_run(order: Plan, first: Int, last: Int) -> Int {
+  decreases last - first + 1
+  claim result >= 0
+
+  if last < first or order.days_owed(last) >= 4 { return 0 }
+  order.days_owed(last) + days_in_run(order, first, last - 1)
+}
+
+pub spec fn is_judged(order: Plan, week: Int) -> Bool {
+  order.days_owed(week) >= 4
+    or (order.days_owed(week) > 0 and days_in_run(order, week - 12, week) >= 7)
+}
+
+// One pause leaves at most six days in shorter weeks. With seven, they're how the resident lives.
+fn ends_long_run(order: Plan, week: Week) -> Bool {
+  claim result == (days_in_run(order, week - 12, week) >= 7)
+
+  var total = 0
+  for back in 0..13 {
+    invariant total + days_in_run(order, week - 12, week - back)
+      == days_in_run(order, week - 12, week)
+
+    days = order.days_due(week - back)
+    if days >= days_to_be_judged { break }
+    total += days
+  }
+
+  total >= 7
+}
+
+// Up to 13 weeks that have seven days due between them include one that's judged.
+pub proof fn a_weeks_worth_is_judged(order: Plan, first: Int, last: Int) {
+  require last - 12 <= first <= last + 1
+  decreases last - first + 1
+
+  spec days = order.days_owed_from(first, last)
+  claim (any week in first..=last { is_judged(order, week) })
+    or (days < 7 and every from: Int {
+      if from <= first { days <= days_in_run(order, from, last) }
+    })
+
+  if first <= last { a_weeks_worth_is_judged(order, first, last - 1) }
+}
+
 // A week is short if under three quarters of its time was worked, in proportion to the days due.
 pub fn mark(order: Plan, week: Week, worked_minutes: Int) -> Mark {
   // A week without help is never overlooked, and nobody is blamed for a pause or for a full week.
   claim if order.days_due(week) >= 4 and worked_minutes == 0 { result is :missed }
-  claim (result is :missed) == (order.days_owed(week) >= 4 and worked_minutes == 0)
+  claim (result is :missed) == (is_judged(order, week) and worked_minutes == 0)
   claim if order.days_due(week) == 0 { result is :excused }
   claim if worked_minutes >= order.granted(week) > 0 { result is :met | :excused }
 
   days = order.days_due(week)
-  if days < days_to_be_judged { return :excused }
+  if days == 0 or (days < days_to_be_judged and not ends_long_run(order, week)) { return :excused }
   if worked_minutes == 0 { return :missed }
   if worked_minutes * 7 * 4 < order.granted(week) * days * 3 { :short } else { :met }
 }

@@ -23,6 +23,17 @@ test "a pause lowers what's expected, and a long one excuses the week" {
   expect mark(weekly(140), week(-1), 0) == :excused
 }
 
+test "weeks of under four days are judged once a run of them has seven, across any pause" {
+  one_stay = Plan { ..weekly(140), pauses: [days(3, 24)] }
+  expect [0, 1, 3].all(at => mark(one_stay, week(at), 0) is :excused)
+
+  two_stays = Plan { ..weekly(140), pauses: [days(3, 24), days(29, 34)] }
+  expect [0, 14, 15].map(worked => mark(two_stays, week(4), worked)) == [:missed, :short, :met]
+
+  home_for_a_week = Plan { ..weekly(140), pauses: [days(3, 24), days(36, 41)] }
+  expect mark(home_for_a_week, week(5), 0) == :excused
+}
+
 test "an order is failing after three bad weeks in four, and a pause doesn't wipe the slate" {
   expect not is_failing([]) and not is_failing([:missed, :missed])
   expect is_failing([:missed, :met, :short, :missed])

@@ -57,6 +57,17 @@ fn serve(
   provider.send([visit(resident, order, start, 90)])
 }
 
+test "a provider's ledger doesn't tell it that a rival's resident was paused" {
+  with_server(() => {
+    (acme, bright) = (add_contractor("Acme"), add_contractor("Bright"))
+    acme.file([visit("a", add_order(acme, "Ada"), "03T09:00", 60)])
+    bright.file([visit("b", add_order(bright, "Ben"), "03T09:00", 60)])
+    _ = scene.add(admin(), "/residents/1/pauses", pause(2, 4))
+    expect acme.client.get("/ledger").text_at("items.1.cause") == "pause"
+    expect bright.client.get("/ledger").text_at("items.0.cause") != "pause"
+  })
+}
+
 test "a provider can't take another's order, or write its own contract" {
   with_server(() => {
     (acme, bright) = (add_contractor("Acme"), add_contractor("Bright"))

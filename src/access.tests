@@ -1,6 +1,7 @@
 import json
 import server/scenarios { anonymous }
 import server/two_worlds
+import ./ledger
 import ./scene { add_contractor, add_order, admin, contract, pause, test_keys, visit, with_server }
 
 with scenarios
@@ -65,6 +66,33 @@ test "a provider's ledger doesn't tell it that a rival's resident was paused" {
     _ = scene.add(admin(), "/residents/1/pauses", pause(2, 4))
     expect acme.client.get("/ledger").text_at("items.1.cause") == "pause"
     expect bright.client.get("/ledger").text_at("items.0.cause") != "pause"
+  })
+}
+
+// Bright brings meals to the resident whom Acme cleans for, so a change to Ada comes near both.
+test "a provider's ledger is the same whatever made a rival's claim give way" {
+  cause = each(ledger.Cause.all)
+  with_server(() => {
+    (acme, bright) = (add_contractor("Acme"), add_contractor("Bright"))
+    acme.file([visit("a", add_order(acme, "Ada"), "03T09:00", 60)])
+    _ = scene.add(admin(), "/providers/2/contracts", contract().replace("housekeeping", "meals"))
+    meals = scene.add(admin(), "/orders", scene.order(bright, 1).replace("housekeeping", "meals"))
+    bright.file([visit("b", meals, "03T09:00", 60)])
+
+    match cause {
+      :batch => acme.file([], withdraws: ["a"])
+      :pause => {
+        no_cleaning = pause(2, 4).replace(`"reason"`, `"service":"housekeeping","reason"`)
+        _ = scene.add(admin(), "/residents/1/pauses", no_cleaning)
+      }
+      :order => scene.change("/orders/1/end", `{"ends_on":"2027-02-02"}`)
+      :contract => scene.change("/contracts/1", contract(ends_on: "2027-02-02"))
+      :roster => scene.change("/providers/1/workers/W1", `{"name":"W","starts_on":"2027-02-04"}`)
+    }
+
+    expect acme.client.get("/ledger").text_at("items.1.cause") == cause.name
+    entries = bright.client.get("/ledger")
+    expect entries.int_at("items.size") == 1 and entries.text_at("items.0.cause") == "overlap"
   })
 }
 

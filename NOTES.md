@@ -33,6 +33,7 @@ SPEC.md is a brief, so these were decided here. Each is the owner's to overrule.
 - A line with an unknown order stays unpaid until it's corrected, even if an order later gets that id.
 - A day's pay goes to its workers in the order of their first minute that counts, with a tie going to the number that sorts first. Each worker's minutes are paid in order of time, whichever lines they're on, and a line gets what its minutes add to the total. So a line can earn nothing because an earlier one was already rounded up.
 - A line is paid `fully` if its paid minutes are at least those claimed, so one that's rounded down is paid `partly`. Half a step and half a cent round up.
+- A ledger entry's `cause` is `overlap` when the change was to another order, and took or freed the worker's time.
 - A change in pay goes on the statement of the month in which the change is made, and can make that statement negative.
 
 ### Orders

@@ -18,18 +18,19 @@ pub fn add_routes(edit router: http.Router<Text>) {
   router.query("GET /providers/:provider_id/statements", list_statements)
 }
 
-// The kind of change that moved the pay.
-pub type Cause = batch | pause | order | contract | roster
+// The kind of change that moved the pay. It's `overlap` if the change was to another order, which
+// took or freed the worker's time. That may be another provider's, so no more is said.
+pub type Cause = batch | pause | order | contract | roster | overlap
 pub Cause is Json, Row
 
-pub data Change is Row { provider_id: Int, claim_id: Int, amount: Usd }
-data NewEntry is Row { change: Change, cause: Cause, posted_at: Moment, month: YearMonth }
+pub data Change is Row { provider_id: Int, claim_id: Int, amount: Usd, cause: Cause }
+data NewEntry is Row { change: Change, posted_at: Moment, month: YearMonth }
 
-pub fn post(edit tx: Tx, turn: Turn, cause: Cause, changes: [Change]) {
+pub fn post(edit tx: Tx, turn: Turn, changes: [Change]) {
   (posted_at, month) = (Clock.now(), local_time.today().year_month())
   entries = changes
     .filter(change => change.amount != 0)
-    .map(change => NewEntry { change, cause, posted_at, month })
+    .map(change => NewEntry { change, posted_at, month })
   _ = tx.insert_all(turn.ledger(), entries)
 }
 

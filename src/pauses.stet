@@ -52,7 +52,7 @@ fn add_pause(staff: Staff<Text>, edit tx: Tx, resident_id: Int, new: NewPause) -
     values ({resident_id}, {new.service}, {new.starts_on}, {new.ends_on}, {new.reason})
     returning id
     """))
-  revisit(edit tx, turn, resident_id, new.starts_on)
+  revisit(edit tx, turn, resident_id, [new.service], new.starts_on)
   Created(added)
 }
 
@@ -63,17 +63,25 @@ fn amend_pause(staff: Staff<Text>, edit tx: Tx, id: Int, new: NewPause) {
 
   NewPause { service, starts_on, ends_on, reason } = new
   tx.save(turn.pauses(), pause, Pause { ..pause, service, starts_on, ends_on, reason })
-  revisit(edit tx, turn, pause.resident_id, min(pause.starts_on, starts_on))
+  revisit(
+    edit tx,
+    turn,
+    pause.resident_id,
+    [pause.service, service],
+    min(pause.starts_on, starts_on),
+  )
 }
 
 fn remove_pause(staff: Staff<Text>, edit tx: Tx, id: Int) {
   turn = access.take_turn(edit tx, staff)
   pause = error.found(tx.find<Pause>(turn.pauses(), id))
   tx.delete(turn.pauses(), pause)
-  revisit(edit tx, turn, pause.resident_id, pause.starts_on)
+  revisit(edit tx, turn, pause.resident_id, [pause.service], pause.starts_on)
 }
 
-fn revisit(edit tx: Tx, turn: Turn, resident_id: Int, since: Date) {
-  orders = turn.orders().where("resident_id = {resident_id}")
+// The resident's other orders are left out, since their providers aren't to learn of this pause.
+fn revisit(edit tx: Tx, turn: Turn, resident_id: Int, paused: [Service?], since: Date) {
+  services = Service.all.filter(service => paused.any(each => (each else service) == service))
+  orders = turn.orders().where("resident_id = {resident_id} and service = any({services}::text[])")
   settlement.revisit(edit tx, turn, :pause, "order_id in (select o.id from {orders} o)", since)
 }

@@ -32,8 +32,13 @@ pub data ClaimDay is Row {
   minutes_left: Minutes?,  // The order's balance at the end of the day, if any time counted.
 }
 
-fn ClaimDay.change_to(self, amount: Usd) -> ledger.Change {
-  ledger.Change { provider_id: @provider_id, claim_id: @claim_id, amount: amount - @pay.amount }
+fn ClaimDay.change_to(self, amount: Usd, cause: Cause) -> ledger.Change {
+  ledger.Change {
+    provider_id: @provider_id,
+    claim_id: @claim_id,
+    amount: amount - @pay.amount,
+    cause,
+  }
 }
 
 // Where a claim's day was added or removed, or a fact about one has changed.
@@ -55,7 +60,7 @@ pub fn remove_claims(edit tx: Tx, turn: Turn, ids: [Int]) -> List<Touched> {
   removed = tx.execute_all<ClaimDay>(
     "delete from {turn.claim_days()} where claim_id = any({ids}) returning *"
   )
-  ledger.post(edit tx, turn, :batch, removed.map(gone => gone.change_to(0)))
+  ledger.post(edit tx, turn, removed.map(gone => gone.change_to(0, :batch)))
   removed.map(gone => Touched { worker: gone.worker, day: gone.day, order_id: gone.order_id })
 }
 
@@ -65,24 +70,27 @@ const orders_at_once = 100
 
 pub fn settle(edit tx: Tx, turn: Turn, cause: Cause, touched: [Touched]) {
   var stale = StaleOrders {}
-  for place in touched { stale.add(place.order_id, place.day) }
+  for place in touched { stale.add(place.order_id, place.day, cause) }
 
   shifts = Set.of(touched.map(place => (copy place.worker, place.day))).keys()
   for piece in shifts.chunks(shifts_at_once) {
-    for changed in screen_shifts(edit tx, turn, piece) { stale.add(changed.order_id, changed.day) }
+    for changed in screen_shifts(edit tx, turn, piece) {
+      stale.add(changed.order_id, changed.day, :overlap)
+    }
   }
 
-  for piece in stale.since.map((id, monday) => (id, monday)).chunks(orders_at_once) {
-    pay_orders(edit tx, turn, cause, piece)
-  }
+  for piece in stale.orders.values().chunks(orders_at_once) { pay_orders(edit tx, turn, piece) }
 }
 
-// The orders to pay again, each from a Monday.
-type StaleOrders { since: Map<Int, Date> = Map() }
+// An order to pay again, from a Monday.
+data Stale { id: Int, monday: Date, cause: Cause }
+type StaleOrders { orders: Map<Int, Stale> = Map() }
 
-fn StaleOrders.add(edit self, order_id: Int?, day: Date) {
-  edit monday = @since.get_or_insert(order_id else return, day.monday())
-  if day < monday { monday = day.monday() }
+// An order keeps the first cause that it's given.
+fn StaleOrders.add(edit self, order_id: Int?, day: Date, cause: Cause) {
+  id = order_id else return
+  edit order = @orders.get_or_insert(id, Stale { id, monday: day.monday(), cause })
+  order.monday = min(order.monday, day.monday())
 }
 
 fn save(edit tx: Tx, turn: Turn, days: [ClaimDay]) {
@@ -137,8 +145,8 @@ fn ShiftRow.visit(self, orders: Map<Int, Order>) -> Visit {
 
 data LastBalance is Row { order_id: Int, day: Date, minutes_left: Minutes? }
 
-fn pay_orders(edit tx: Tx, turn: Turn, cause: Cause, stale: [(Int, Date)]) {
-  (ids, mondays) = (stale.map(order => order.0), stale.map(order => order.1))
+fn pay_orders(edit tx: Tx, turn: Turn, stale: [Stale]) {
+  (ids, mondays) = (stale.map(order => order.id), stale.map(order => order.monday))
   orders = order_book.load(edit tx, turn.viewer(), ids)
   balances = balances_before(edit tx, turn, ids, mondays)
   days_by_order = tx.all<ClaimDay>("""
@@ -149,18 +157,20 @@ fn pay_orders(edit tx: Tx, turn: Turn, cause: Cause, stale: [(Int, Date)]) {
     .group_by(day => day.order_id)
 
   var changed = List<ClaimDay>(), owed = List<ledger.Change>()
-  for id, order in orders {
+  for each in stale {
+    Stale { id, cause, .. } = each
+    order = orders[id]
     stored = days_by_order.get(some(id)) else continue
     opening = balances.get(id) else allowance.before_the_start(order.plan)
     for at, after in with_pay(order.plan, opening, stored) {
       if after == stored[at] { continue }
-      owed.push(stored[at].change_to(after.pay.amount))
+      owed.push(stored[at].change_to(after.pay.amount, cause))
       changed.push(after)
     }
   }
 
   save(edit tx, turn, changed)
-  ledger.post(edit tx, turn, cause, owed)
+  ledger.post(edit tx, turn, owed)
 }
 
 // Each order's balance after its last day of work before its Monday, if it had one.

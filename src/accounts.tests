@@ -1,4 +1,5 @@
 import keys
+import tasks
 import server/scenarios
 import ./scene { add_coordinator, admin, test_keys, with_server }
 
@@ -26,5 +27,25 @@ test "a provider's account names a real provider" {
     expect admin().post("/accounts", `{"name":"A","role":"provider"}`).status() == 400
     unknown = `{"name":"A","role":"provider","provider_id":9}`
     expect admin().post("/accounts", unknown).status() == 404
+  })
+}
+
+test "a batch that's waiting its turn isn't filed once its token is revoked" {
+  with_server(() => {
+    acme = scene.add_contractor("Acme")
+    acme.file([scene.visit("a", scene.add_order(acme, "Ada"), "01T09:00", 60)])
+    (_, reply, _) = tasks.all(
+      () => scene.hold_the_turn(5s),
+      () => {
+        scenarios.wait(1s)
+        acme.send([], withdraws: ["a"])
+      },
+      () => {
+        scenarios.wait(2s)
+        expect admin().delete("/accounts/1/token").status() == 204
+      },
+    )
+    expect reply.status() == 401
+    expect admin().get("/claims/1").text_at("state") == "standing"
   })
 }

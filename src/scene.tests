@@ -159,6 +159,19 @@ pub fn Provider.verdicts(self) -> List<Text> {
   lines
 }
 
+// Keeps every writer waiting, as a long change does.
+pub fn hold_the_turn(span: Duration) {
+  with db.Pool = db.new_pool(), db.Db = test_db.of_scene() {
+    db.transaction_no_retry(tx => {
+      // A transaction that's idle for long is ended.
+      for _ in 0..span.ms() / 500 {
+        _ = tx.one<Int>("select id from turn for update")
+        scenarios.wait(500ms)
+      }
+    })
+  }
+}
+
 // Time passes quickest while the server is off.
 pub fn skip_days(count: Int) {
   scenarios.kill()

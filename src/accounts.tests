@@ -49,3 +49,26 @@ test "a batch that's waiting its turn isn't filed once its token is revoked" {
     expect admin().get("/claims/1").text_at("state") == "standing"
   })
 }
+
+test "whoever's token ends, and however, their waiting write is refused and others' go through" {
+  (account, method) = (each(1, 2), each("DELETE", "POST"))
+  with_server(() => {
+    (acme, cora) = (scene.add_provider("Acme"), add_coordinator("Cora"))
+    (_, statuses, _) = tasks.all(
+      () => scene.hold_the_turn(5s),
+      () => tasks.map_index(2, i => {
+        scenarios.wait(1s)
+        (if i == 0 { acme.send([]) } else { cora.post("/providers", `{"name":"Shell"}`) }).status()
+      }),
+      () => {
+        scenarios.wait(2s)
+        path = "/accounts/{account}/token"
+        ended = if method == "POST" { admin().post(path, "") } else { admin().delete(path) }
+        expect ended.status() == if method == "POST" { 201 } else { 204 }
+      },
+    )
+    expect statuses == if account == 1 { [401, 201] } else { [201, 401] }
+    expect admin().get("/batches").int_at("items.size") == if account == 1 { 0 } else { 1 }
+    expect admin().get("/providers").int_at("items.size") == if account == 2 { 1 } else { 2 }
+  })
+}

@@ -22,6 +22,9 @@ SPEC.md is a brief, so these were decided here. Each is the owner's to overrule.
 7. A provider never sees or changes another provider's orders or claims.
 
 ## Other rules
+### Accounts
+- Once a token has been revoked or replaced, nothing more is saved with it. A write that was waiting its turn gets 401, and the admin's request waits for one that has begun.
+
 ### Claims
 - A batch is refused whole, naming the field, if a line has impossible times, reuses a reference, or corrects a claim that doesn't stand. Every other fault gets a verdict on its line.
 - A batch has up to 10,000 lines and 10,000 withdrawals, and a month may have any number of batches. Lines may be from any month.

@@ -18,80 +18,100 @@ import ./rules/calendar { Period }
 pub type Role = provider | coordinator | admin
 
 // An account with no provider is a coordinator's.
-data Account is Row { id: Int, provider_id: Int? }
+type Account is Row { id: Int, provider_id: Int?, token_hash: List<u8>? }
+
+// The caller's account, as it was when they signed in. The admin has none.
+pub type Login { account: Account? }
+
+fn Login.name(self) -> Text {
+  if @account is some(account) { "{account.id}" } else { "admin" }
+}
+
+// Returns none for the agency's own staff.
+fn Login.provider_id(self) -> Int? { (try @account).provider_id }
 
 // The admin's token is a setting. Every other is stored, as its hash.
-pub fn sign_in(request: http.SignInRequest, admin_token: keys.Key) -> auth.SignIn<Text> {
+pub fn sign_in(request: http.SignInRequest, admin_token: keys.Key) -> auth.SignIn<Login> {
   proof = auth.verify_key("ADMIN_TOKEN", request.bearer(), admin_token) catch e {
     return auth.key_unavailable(e)
   }
 
   if proof is not none {
-    return auth.by_proof_lookup(proof, _ => :found("admin", Int(Role.admin)))
+    return auth.by_proof_lookup_with_id(
+      proof,
+      _ => :found(Login { account: none }, Int(Role.admin)),
+      login => login.name(),
+    )
   }
 
-  auth.by_hash(request.bearer(), hash => {
-    account = Accounts.whole().find_by_token<Account>("token_hash", hash) else return :unknown
-    role: Role = if account.provider_id is none { :coordinator } else { :provider }
-    :found("{account.id}", Int(role))
-  })
-}
-
-// Returns none for the agency's own staff.
-fn provider_of(edit tx: Tx, caller: SignedIn<Text>) -> Int? {
-  if caller.role >= Int(Role.coordinator) { return none }
-  id = caller.id.to_int() else panic("an account's id is a number")
-  account = row.required(tx.find<Account>(Accounts.rows(), id))
-  account.provider_id else panic("a provider's account never loses its provider")
+  auth.by_hash_with_id(
+    request.bearer(),
+    hash => {
+      account = Accounts.whole().find_by_token<Account>("token_hash", hash) else return :unknown
+      role: Role = if account.provider_id is none { :coordinator } else { :provider }
+      :found(Login { account }, Int(role))
+    },
+    login => login.name(),
+  )
 }
 
 // ## Callers
 
-pub type Admin = verbs.HasRole<Text, 2>
+pub type Admin = verbs.HasRole<Login, 2>
 expect Int(Role.admin) == 2
 
 // Someone who reads. A provider sees its own rows, and the agency (none) sees everyone's.
 pub check Viewer { provider_id: Int? }
 
-pub Viewer is verbs.Caller<Text> {
+pub Viewer is verbs.Caller<Login> {
   checks = []
   may_write = false
 
-  fn admit(take by: SignedIn<Text>, _given: (), edit tx: Tx) -> Viewer {
-    Viewer { provider_id: provider_of(edit tx, by) }
+  fn admit(take by: SignedIn<Login>, _given: (), edit _tx: Tx) -> Viewer {
+    Viewer { provider_id: by.id.provider_id() }
   }
 }
 
-pub fn agency(_: Staff<Text>) -> Viewer { Viewer { provider_id: none } }
+pub fn agency(_: Staff<Login>) -> Viewer { Viewer { provider_id: none } }
 
 // The right to write. One provider's claim can change another's pay, so all writers take turns on
 // one lock, which is held until the commit. Readers never wait for it.
 pub check Turn {}
 
 // This can't be part of `admit`, which also runs read-only, ahead of a large body.
-fn wait_for_turn(edit tx: Tx) -> Turn {
+fn wait_for_turn(edit tx: Tx, login: Login) -> Turn {
   _ = row.required(tx.one<Int>("select id from {Turns.rows()} for update"))
+
+  // The token may have ended during the wait. From here on, ending it waits for this commit.
+  if login.account is some(account) {
+    _ = tx.one<Int>("""
+      select id from {Accounts.rows()}
+      where id = {account.id} and token_hash = {account.token_hash} for share
+      """)
+      else fail error.new(401, code: "token_ended")
+  }
+
   Turn {}
 }
 
-pub fn take_turn(edit tx: Tx, _: Staff<Text>) -> Turn { wait_for_turn(edit tx) }
+pub fn take_turn(edit tx: Tx, staff: Staff<Login>) -> Turn { wait_for_turn(edit tx, staff.id) }
 
 // A writer works from everyone's rows, and has to keep other providers' out of its reply.
 pub fn Turn.viewer(self) -> Viewer { Viewer { provider_id: none } }
 
 // A provider that's filing claims. The agency's staff can't do that for it.
-pub check Claimant { pub provider_id: Int }
+pub check Claimant { pub provider_id: Int, login: Login }
 
-pub Claimant is verbs.Caller<Text> {
+pub Claimant is verbs.Caller<Login> {
   checks = ["provider"]
 
-  fn admit(take by: SignedIn<Text>, _given: (), edit tx: Tx) -> Claimant {
-    provider_id = provider_of(edit tx, by) else fail error.forbidden("only a provider files claims")
-    Claimant { provider_id }
+  fn admit(take by: SignedIn<Login>, _given: (), edit _tx: Tx) -> Claimant {
+    provider_id = by.id.provider_id() else fail error.forbidden("only a provider files claims")
+    Claimant { provider_id, login: by.id }
   }
 }
 
-pub fn Claimant.take_turn(self, edit tx: Tx) -> Turn { wait_for_turn(edit tx) }
+pub fn Claimant.take_turn(self, edit tx: Tx) -> Turn { wait_for_turn(edit tx, @login) }
 pub fn Claimant.viewer(self) -> Viewer { Viewer { provider_id: @provider_id } }
 
 // ## Tables
@@ -171,7 +191,7 @@ pub fn Viewer.residents(self) -> sql.Rows<Residents> {
 pub type Pauses {}
 Pauses is tables.Shared { name = "pause" }
 
-pub fn pauses(_: Staff<Text>) -> sql.Rows<Pauses> { Pauses.rows().read_only() }
+pub fn pauses(_: Staff<Login>) -> sql.Rows<Pauses> { Pauses.rows().read_only() }
 pub fn Turn.pauses(self) -> Table<Pauses> { Pauses.rows() }
 
 // When each order is paused. This leaves out why, which is often about the resident's health.

@@ -9,7 +9,7 @@ import server/db { Page, Tx }
 import server/http { Created }
 import server/row
 import server/verbs { Verbs }
-import ./access { Claimant, Turn, Viewer }
+import ./access { Claimant, Login, Turn, Viewer }
 import ./api { Added, Paging, WorkerNumber }
 import ./claims { Claim }
 import ./corrections { Correction }
@@ -17,7 +17,7 @@ import ./local_time
 import ./settlement
 import ./rules/timesheet { Span }
 
-pub fn add_routes(edit router: http.Router<Text>) {
+pub fn add_routes(edit router: http.Router<Login>) {
   router.query("GET /batches", list_batches)
   router.with(
     http.Options { max_body: 8 << 20 },

@@ -6,11 +6,11 @@ import server/db { Page, Tx }
 import server/http
 import server/row_ids { Id }
 import server/verbs { Verbs }
-import ./access { Claims, Viewer }
+import ./access { Claims, Login, Viewer }
 import ./api { Paging }
 import ./rules/verdict { Decision, Verdict }
 
-pub fn add_routes(edit router: http.Router<Text>) {
+pub fn add_routes(edit router: http.Router<Login>) {
   router.query("GET /claims", list_claims)
   router.query("GET /claims/:id", show_claim)
   router.query("GET /claims/:id/overlaps", list_overlaps)

@@ -7,13 +7,13 @@ import server/db { Page, Tx }
 import server/http { Created, Staff }
 import server/row
 import server/verbs { Verbs }
-import ./access { Turn, Viewer }
+import ./access { Login, Turn, Viewer }
 import ./api { Added, Paging, Service }
 import ./rules/calendar { Day, Period }
 import ./rules/tariff { HourlyRate, Rounding, RoundingStep }
 import ./settlement
 
-pub fn add_routes(edit router: http.Router<Text>) {
+pub fn add_routes(edit router: http.Router<Login>) {
   router.query("GET /contracts", list_contracts)
   router.change("POST /providers/:provider_id/contracts", add_contract)
   router.change("PUT /contracts/:id", amend_contract)
@@ -44,7 +44,7 @@ data Terms is Json {
 }
 
 // The database refuses, with a 409, a contract that shares a day with another for the same service.
-fn add_contract(staff: Staff<Text>, edit tx: Tx, provider_id: Int, new: Terms) -> Created<Added> {
+fn add_contract(staff: Staff<Login>, edit tx: Tx, provider_id: Int, new: Terms) -> Created<Added> {
   turn = access.take_turn(edit tx, staff)
   api.check_dates(new.starts_on, new.ends_on)
   _ = error.found(tx.find<Added>(turn.providers(), provider_id))
@@ -60,7 +60,7 @@ fn add_contract(staff: Staff<Text>, edit tx: Tx, provider_id: Int, new: Terms) -
   Created(added)
 }
 
-fn amend_contract(staff: Staff<Text>, edit tx: Tx, id: Int, new: Terms) {
+fn amend_contract(staff: Staff<Login>, edit tx: Tx, id: Int, new: Terms) {
   turn = access.take_turn(edit tx, staff)
   api.check_dates(new.starts_on, new.ends_on)
   contract = error.found(tx.find<Contract>(turn.contracts(), id))

@@ -8,12 +8,12 @@ import time { YearMonth }
 import server/db { Page, Tx }
 import server/http
 import server/verbs { Verbs }
-import ./access { Turn, Viewer }
+import ./access { Login, Turn, Viewer }
 import ./api { Added, Paging }
 import ./local_time
 import ./rules/tariff { Usd }
 
-pub fn add_routes(edit router: http.Router<Text>) {
+pub fn add_routes(edit router: http.Router<Login>) {
   router.query("GET /ledger", list_entries)
   router.query("GET /providers/:provider_id/statements", list_statements)
 }

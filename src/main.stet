@@ -8,7 +8,7 @@ import tzdata
 import server/config
 import server/db { Db, Tx }
 import server/http
-import ./access { Role }
+import ./access { Login, Role }
 import ./database
 import ./takeovers
 import ./missed_visits
@@ -27,11 +27,11 @@ import ./providers
 // A report reads every order.
 const heavy = http.Options { time_limit: 10m, cpu: 60s }
 
-fn add_routes(edit router: http.Router<Text>) {
-  accounts.add_routes(edit router)
+fn add_routes(edit router: http.Router<Login>) {
   claims.add_routes(edit router)
   ledger.add_routes(edit router)
   router.with(heavy, group => {
+    accounts.add_routes(edit group)
     providers.add_routes(edit group)
     contracts.add_routes(edit group)
     workers.add_routes(edit group)

@@ -4,14 +4,14 @@ import time { Date }
 import server/db { Tx }
 import server/http { Staff }
 import server/verbs { Verbs }
-import ./access
+import ./access { Login }
 import ./api { Service }
 import ./history { Heading, History, Records, is_recent }
 import ./local_time
 import ./residents { Resident }
 import ./rules/calendar { days_of, sunday_of, week_of }
 
-pub fn add_routes(edit router: http.Router<Text>) {
+pub fn add_routes(edit router: http.Router<Login>) {
   router.query("GET /reports/missed-visits", report)
 }
 
@@ -45,7 +45,7 @@ pub fn Shortfall.new(past: History, today: Date) -> Shortfall {
 
 data Report is Json { items: List<Shortfall> }
 
-fn report(staff: Staff<Text>, edit tx: Tx) -> Report {
+fn report(staff: Staff<Login>, edit tx: Tx) -> Report {
   today = local_time.today()
   Report { items: shortfalls(history.load(edit tx, access.agency(staff), today), today) }
 }

@@ -7,7 +7,7 @@ import server/db { Page, Tx }
 import server/http { Created, Staff }
 import server/row
 import server/verbs { Verbs }
-import ./access { Turn, Viewer }
+import ./access { Login, Turn, Viewer }
 import ./api { Added, Paging, Service }
 import ./order_book
 import ./residents { Resident }
@@ -15,7 +15,7 @@ import ./rules/calendar { Day, Period, sunday_of, week_of }
 import ./rules/plan { Amount, CarryLimit, WeeklyMinutes }
 import ./settlement
 
-pub fn add_routes(edit router: http.Router<Text>) {
+pub fn add_routes(edit router: http.Router<Login>) {
   router.query("GET /orders", list_orders)
   router.query("GET /orders/:id", show_order)
   router.change("POST /orders", place_order)
@@ -79,7 +79,7 @@ data NewOrder is Json {
   carry_limit_minutes: CarryLimit = 0,
 }
 
-fn place_order(staff: Staff<Text>, edit tx: Tx, new: NewOrder) -> Created<Added> {
+fn place_order(staff: Staff<Login>, edit tx: Tx, new: NewOrder) -> Created<Added> {
   turn = access.take_turn(edit tx, staff)
   Created(place(edit tx, turn, new))
 }
@@ -124,7 +124,7 @@ data NewAmount is Json {
   carry_limit_minutes: CarryLimit = 0,
 }
 
-fn set_amount(staff: Staff<Text>, edit tx: Tx, id: Int, new: NewAmount) {
+fn set_amount(staff: Staff<Login>, edit tx: Tx, id: Int, new: NewAmount) {
   turn = access.take_turn(edit tx, staff)
   NewAmount { monday, weekly_minutes, carry_limit_minutes } = new
   period = order_book.find(edit tx, turn.viewer(), id).plan.period
@@ -138,7 +138,7 @@ fn set_amount(staff: Staff<Text>, edit tx: Tx, id: Int, new: NewAmount) {
 
 data Start is Json { starts_on: Day }
 
-fn set_start(staff: Staff<Text>, edit tx: Tx, id: Int, new: Start) {
+fn set_start(staff: Staff<Login>, edit tx: Tx, id: Int, new: Start) {
   turn = access.take_turn(edit tx, staff)
   order = order_book.find(edit tx, turn.viewer(), id)
   api.check_dates(new.starts_on, order.plan.period.ends_on)
@@ -156,7 +156,7 @@ fn set_start(staff: Staff<Text>, edit tx: Tx, id: Int, new: Start) {
 // A null `ends_on` makes the order run until further notice.
 data End is Json { ends_on: Day?? }
 
-fn set_end(staff: Staff<Text>, edit tx: Tx, id: Int, new: End) {
+fn set_end(staff: Staff<Login>, edit tx: Tx, id: Int, new: End) {
   turn = access.take_turn(edit tx, staff)
   ends_on = error.check_field("ends_on", new.ends_on, "is needed")
   period = order_book.find(edit tx, turn.viewer(), id).plan.period
@@ -174,7 +174,7 @@ fn move_end(edit tx: Tx, turn: Turn, id: Int, period: Period, ends_on: Date?) {
 data Transfer is Json { provider_id: Int, monday: Monday }
 
 // Ends the order on the Sunday before, and places what's left of it with the other provider.
-fn transfer_order(staff: Staff<Text>, edit tx: Tx, id: Int, to: Transfer) -> Created<Added> {
+fn transfer_order(staff: Staff<Login>, edit tx: Tx, id: Int, to: Transfer) -> Created<Added> {
   turn = access.take_turn(edit tx, staff)
   order = order_book.find(edit tx, turn.viewer(), id)
   period = order.plan.period
@@ -208,7 +208,7 @@ fn transfer_order(staff: Staff<Text>, edit tx: Tx, id: Int, to: Transfer) -> Cre
 }
 
 // For an order that was placed by mistake.
-fn remove_order(staff: Staff<Text>, edit tx: Tx, id: Int) {
+fn remove_order(staff: Staff<Login>, edit tx: Tx, id: Int) {
   turn = access.take_turn(edit tx, staff)
   if tx.one<Int>("select claim_id from {turn.claim_days()} where order_id = {id} limit 1")
       is not none {

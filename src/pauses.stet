@@ -8,12 +8,12 @@ import server/db { Page, Tx }
 import server/http { Created, Staff }
 import server/row
 import server/verbs { Verbs }
-import ./access { Turn }
+import ./access { Login, Turn }
 import ./api { Added, Name, Paging, Service }
 import ./rules/calendar { Day }
 import ./settlement
 
-pub fn add_routes(edit router: http.Router<Text>) {
+pub fn add_routes(edit router: http.Router<Login>) {
   router.query("GET /residents/:resident_id/pauses", list_pauses)
   router.change("POST /residents/:resident_id/pauses", add_pause)
   router.change("PUT /pauses/:id", amend_pause)
@@ -29,7 +29,7 @@ data Pause is Json, Row {
   reason: Text,
 }
 
-fn list_pauses(staff: Staff<Text>, edit tx: Tx, resident_id: Int, paging: Paging) -> Page<Pause> {
+fn list_pauses(staff: Staff<Login>, edit tx: Tx, resident_id: Int, paging: Paging) -> Page<Pause> {
   _ = error.found(tx.find<Added>(access.agency(staff).residents(), resident_id))
   tx.page<Pause>(access.pauses(staff).where("resident_id = {resident_id}"), "id", paging.page())
 }
@@ -42,7 +42,7 @@ data NewPause is Json {
   reason: Name,
 }
 
-fn add_pause(staff: Staff<Text>, edit tx: Tx, resident_id: Int, new: NewPause) -> Created<Added> {
+fn add_pause(staff: Staff<Login>, edit tx: Tx, resident_id: Int, new: NewPause) -> Created<Added> {
   turn = access.take_turn(edit tx, staff)
   api.check_dates(new.starts_on, new.ends_on)
   _ = error.found(tx.find<Added>(turn.residents(), resident_id))
@@ -56,7 +56,7 @@ fn add_pause(staff: Staff<Text>, edit tx: Tx, resident_id: Int, new: NewPause) -
   Created(added)
 }
 
-fn amend_pause(staff: Staff<Text>, edit tx: Tx, id: Int, new: NewPause) {
+fn amend_pause(staff: Staff<Login>, edit tx: Tx, id: Int, new: NewPause) {
   turn = access.take_turn(edit tx, staff)
   api.check_dates(new.starts_on, new.ends_on)
   pause = error.found(tx.find<Pause>(turn.pauses(), id))
@@ -72,7 +72,7 @@ fn amend_pause(staff: Staff<Text>, edit tx: Tx, id: Int, new: NewPause) {
   )
 }
 
-fn remove_pause(staff: Staff<Text>, edit tx: Tx, id: Int) {
+fn remove_pause(staff: Staff<Login>, edit tx: Tx, id: Int) {
   turn = access.take_turn(edit tx, staff)
   pause = error.found(tx.find<Pause>(turn.pauses(), id))
   tx.delete(turn.pauses(), pause)

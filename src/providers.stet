@@ -5,10 +5,10 @@ import sql { Row }
 import server/db { Page, Tx }
 import server/http { Created, Staff }
 import server/verbs { Verbs }
-import ./access { Viewer }
+import ./access { Login, Viewer }
 import ./api { Added, Name, Paging }
 
-pub fn add_routes(edit router: http.Router<Text>) {
+pub fn add_routes(edit router: http.Router<Login>) {
   router.query("GET /providers", list_providers)
   router.change("POST /providers", add_provider)
 }
@@ -21,7 +21,7 @@ fn list_providers(viewer: Viewer, edit tx: Tx, paging: Paging) -> Page<Provider>
 
 data NewProvider is Json { name: Name }
 
-fn add_provider(staff: Staff<Text>, edit tx: Tx, new: NewProvider) -> Created<Added> {
+fn add_provider(staff: Staff<Login>, edit tx: Tx, new: NewProvider) -> Created<Added> {
   turn = access.take_turn(edit tx, staff)
   added = tx.execute_one<Added>("""
     insert into {turn.providers()} (name) values ({new.name})

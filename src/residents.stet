@@ -5,10 +5,10 @@ import server/db { Page, Tx }
 import server/http { Created, Staff }
 import server/row
 import server/verbs { Verbs }
-import ./access
+import ./access { Login }
 import ./api { Added, Name, Paging }
 
-pub fn add_routes(edit router: http.Router<Text>) {
+pub fn add_routes(edit router: http.Router<Login>) {
   router.query("GET /residents", list_residents)
   router.change("POST /residents", add_resident)
   router.change("PUT /residents/:id", amend_resident)
@@ -16,13 +16,13 @@ pub fn add_routes(edit router: http.Router<Text>) {
 
 pub data Resident is Json, Row { id: Int, name: Text, address: Text }
 
-fn list_residents(staff: Staff<Text>, edit tx: Tx, paging: Paging) -> Page<Resident> {
+fn list_residents(staff: Staff<Login>, edit tx: Tx, paging: Paging) -> Page<Resident> {
   tx.page<Resident>(access.agency(staff).residents(), "id", paging.page())
 }
 
 data Details is Json { name: Name, address: Name }
 
-fn add_resident(staff: Staff<Text>, edit tx: Tx, new: Details) -> Created<Added> {
+fn add_resident(staff: Staff<Login>, edit tx: Tx, new: Details) -> Created<Added> {
   turn = access.take_turn(edit tx, staff)
   Created(row.required(tx.execute_one<Added>("""
     insert into {turn.residents()} (name, address) values ({new.name}, {new.address})
@@ -30,7 +30,7 @@ fn add_resident(staff: Staff<Text>, edit tx: Tx, new: Details) -> Created<Added>
     """)))
 }
 
-fn amend_resident(staff: Staff<Text>, edit tx: Tx, id: Int, new: Details) {
+fn amend_resident(staff: Staff<Login>, edit tx: Tx, id: Int, new: Details) {
   turn = access.take_turn(edit tx, staff)
   tx.must_change(
     "update {turn.residents()} set name = {new.name}, address = {new.address} where id = {id}"

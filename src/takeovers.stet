@@ -5,7 +5,7 @@ import time { Date }
 import server/db { Tx }
 import server/http { Staff }
 import server/verbs { Verbs }
-import ./access { Viewer }
+import ./access { Login, Viewer }
 import ./api { Service }
 import ./history { History }
 import ./local_time
@@ -15,7 +15,9 @@ import ./rules/attendance { TakeoverReason }
 import ./rules/calendar { Period, monday_of, week_of }
 import ./rules/tariff { Usd }
 
-pub fn add_routes(edit router: http.Router<Text>) { router.query("GET /reports/takeovers", report) }
+pub fn add_routes(edit router: http.Router<Login>) {
+  router.query("GET /reports/takeovers", report)
+}
 
 // `percent_met` is of the provider's judged weeks of this service, if it has any.
 data Candidate is Json { provider_id: Int, name: Text, hourly_rate: Usd, percent_met: Int? }
@@ -30,7 +32,7 @@ data Offer is Row {
   period: Period,
 }
 
-fn report(staff: Staff<Text>, edit tx: Tx) -> Report {
+fn report(staff: Staff<Login>, edit tx: Tx) -> Report {
   (agency, today) = (access.agency(staff), local_time.today())
   histories = history.load(edit tx, agency, today).histories(today)
   records = track_records(histories)

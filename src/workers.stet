@@ -7,12 +7,12 @@ import time { Date }
 import server/db { Page, Tx }
 import server/http { Staff }
 import server/verbs { Verbs }
-import ./access { Viewer }
+import ./access { Login, Viewer }
 import ./api { Added, Name, Paging, WorkerNumber }
 import ./rules/calendar { Day, Period }
 import ./settlement
 
-pub fn add_routes(edit router: http.Router<Text>) {
+pub fn add_routes(edit router: http.Router<Login>) {
   router.query("GET /workers", list_workers)
   router.change("PUT /providers/:provider_id/workers/:worker", enroll_worker)
 }
@@ -32,7 +32,7 @@ fn list_workers(viewer: Viewer, edit tx: Tx, paging: Paging) -> Page<Enrollment>
 data NewEnrollment is Json { name: Name, starts_on: Day, ends_on: Day? = none }
 
 fn enroll_worker(
-  staff: Staff<Text>,
+  staff: Staff<Login>,
   edit tx: Tx,
   provider_id: Int,
   worker: WorkerNumber,

@@ -1,5 +1,6 @@
 import json
 import keys
+import tasks
 import server/access_test { Customer }
 import server/request_search
 import server/scenarios
@@ -94,4 +95,30 @@ test "no request breaks a rule or gets a 500" {
   set_time_limit(10m)
   seed: request_search.Seed = each(0, 1, 2, 3)
   request_search.run(with_server, seed, set_up_search, requests: 150)
+}
+
+// Does `meanwhile` while a batch from each of `senders` waits its turn. They all have to be filed.
+fn with_writers_waiting(senders: [scene.Provider], meanwhile: fn()) {
+  (_, _, statuses) = tasks.all(
+    () => {
+      scenarios.wait(2s)
+      began = Clock.monotonic()
+      meanwhile()
+      expect Clock.monotonic() - began < 1s
+    },
+    () => scene.hold_the_turn(45s),
+    () => tasks.map_index(senders.size, i => {
+      scenarios.wait(1s)
+      senders[i].send([]).status()
+    }),
+  )
+  expect statuses.all(status => status == 201)
+}
+
+test "one provider's waiting batches don't hold up a coordinator's report" {
+  with_server(() => {
+    with_writers_waiting(List.filled(20, scene.add_provider("Acme")), () => {
+      expect admin().get("/reports/missed-visits").status() == 200
+    })
+  })
 }

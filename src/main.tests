@@ -122,3 +122,17 @@ test "one provider's waiting batches don't hold up a coordinator's report" {
     })
   })
 }
+
+test "however many writers wait, every kind of caller can read, and the admin can end a token" {
+  with_server(() => {
+    cora = scene.add_coordinator("Cora")
+    providers = List.filled_by(20, i => scene.add_provider("Firm {i}"))
+    with_writers_waiting(providers + providers, () => {
+      for reader in [admin(), cora, providers[0].client] {
+        expect reader.get("/claims").status() == 200
+      }
+
+      expect admin().delete("/accounts/1/token").status() == 204
+    })
+  })
+}

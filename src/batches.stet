@@ -17,12 +17,11 @@ import ./local_time
 import ./settlement
 import ./rules/timesheet { Span }
 
+pub const max_body = 8 << 20
+
 pub fn add_routes(edit router: http.Router<Login>) {
   router.query("GET /batches", list_batches)
-  router.with(
-    http.Options { max_body: 8 << 20 },
-    group => group.change("POST /batches", file_batch),
-  )
+  router.with(http.Options { max_body }, group => group.change("POST /batches", file_batch))
 }
 
 data Batch is Json, Row { id: Int, provider_id: Int, month: YearMonth, received_at: Moment }

@@ -8,7 +8,9 @@ import tzdata
 import server/config
 import server/db { Db, Tx }
 import server/http
+import server/slots
 import ./access { Login, Role }
+import ./admission
 import ./database
 import ./takeovers
 import ./missed_visits
@@ -25,11 +27,16 @@ import ./providers
 
 // A change may wait its turn behind other providers' batches, and then settle a great many claims.
 // A report reads every order.
-const heavy = http.Options { time_limit: 10m, cpu: 60s }
+const longest_wait = 10m
+const heavy = http.Options { time_limit: longest_wait, cpu: 60s, max_body: 65_536 }
+const light = http.Options { time_limit: 30s, max_body: 65_536 }
 
 fn add_routes(edit router: http.Router<Login>) {
-  claims.add_routes(edit router)
-  ledger.add_routes(edit router)
+  router.with(light, group => {
+    claims.add_routes(edit group)
+    ledger.add_routes(edit group)
+  })
+
   router.with(heavy, group => {
     accounts.add_routes(edit group)
     providers.add_routes(edit group)
@@ -59,7 +66,12 @@ pub fn main() {
   region = tzdata.load(zone_name)
     else fail config.invalid("TIME_ZONE", "it isn't a name such as America/Chicago")
 
-  http_config = http.Config { max_body: 65_536, staff_role: Int(Role.coordinator) }
+  // `admission` runs under these limits and not a route's, so they're the largest that any has.
+  http_config = http.Config {
+    max_body: batches.max_body,
+    time_limit: longest_wait,
+    staff_role: Int(Role.coordinator),
+  }
 
   // Check the settings first, since a migration can't be undone.
   http_config.validate(host)
@@ -73,16 +85,19 @@ pub fn main() {
   opened.idle_transaction_timeout = 10s
   opened.migrate<database.Migrations>()
 
-  cores.each(config.core_count(port), _ => {
-    with Db = opened, settings.Given = settings.give(copy region) {
-      http.serve(
-        host,
-        port,
-        http_config,
-        request => access.sign_in(request, admin_token),
-        http.json_errors,
-        add_routes,
-      )
-    }
-  })
+  with slots.Slots = slots.SlotTable.new() {
+    cores.each(config.core_count(port), _ => {
+      with Db = opened, settings.Given = settings.give(copy region) {
+        http.serve(
+          host,
+          port,
+          http_config,
+          request => access.sign_in(request, admin_token),
+          http.json_errors,
+          add_routes,
+          order: admission.FewWriters { longest_wait },
+        )
+      }
+    })
+  }
 }

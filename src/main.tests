@@ -136,3 +136,21 @@ test "however many writers wait, every kind of caller can read, and the admin ca
     })
   })
 }
+
+test "providers that send slowly don't hold up other writers" {
+  with_server(() => {
+    slow = scene.add_provider("Acme").client.with_slow_body(20s)
+    padded = `{"month":"2027-02","lines":[]}` + " ".repeat(100_000)
+    (_, statuses) = tasks.all(
+      () => {
+        scenarios.wait(2s)
+        began = Clock.monotonic()
+        _ = scene.add_resident("Ada")
+        expect Clock.monotonic() - began < 1s
+      },
+      () => tasks.map_index(8, _ => slow.post("/batches", padded).status()),
+    )
+    expect statuses.all(status => status == 201)
+    expect admin().post("/residents", padded).status() == 413
+  })
+}

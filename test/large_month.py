@@ -143,15 +143,20 @@ def run_crowded_order():
     assert care.owed() == weeks * 7 * 24
 
 
-settings = {**os.environ, "ADMIN_TOKEN": ADMIN, "TIME_ZONE": "UTC"}
-with open("server.log", "w") as log:
-    server = subprocess.Popen([os.environ["PROGRAM"]], env=settings, stderr=log)
-try:
-    wait_until_ready()
-    run()
-    run_crowded_order()
-finally:
-    server.terminate()
-    server.wait()
-    with open("server.log") as log:
-        print("".join([line for line in log if "audit" not in line][-30:]))
+def with_server(*runs):
+    settings = {**os.environ, "ADMIN_TOKEN": ADMIN, "TIME_ZONE": "UTC"}
+    with open("server.log", "w") as log:
+        server = subprocess.Popen([os.environ["PROGRAM"]], env=settings, stderr=log)
+    try:
+        wait_until_ready()
+        for each in runs:
+            each()
+    finally:
+        server.terminate()
+        server.wait()
+        with open("server.log") as log:
+            print("".join([line for line in log if "audit" not in line][-30:]))
+
+
+if __name__ == "__main__":
+    with_server(run, run_crowded_order)

@@ -1,0 +1,36 @@
+#!/usr/bin/env python3
+"""One provider files far more lines than a request's memory holds, and nobody else may suffer.
+
+It takes several minutes, so the gate doesn't run it. After `stet build`, with an empty database:
+
+    DATABASE_URL=... PROGRAM=$PWD/tmp/main URL=http://127.0.0.1:8080 slow/crowded_days.py
+"""
+import datetime as dt
+import pathlib
+import sys
+
+sys.path.insert(0, str(pathlib.Path(__file__).parent.parent / "test"))
+from large_month import MAX_LINES, START, Provider, call, with_server
+
+DAYS = 80
+FIRST = dt.datetime.fromisoformat(START).replace(tzinfo=dt.timezone.utc)
+
+
+def line(reference, order_id, day):
+    start = FIRST + dt.timedelta(days=day, hours=9)
+    return {"reference": reference, "order_id": order_id, "worker": "X1",
+            "starts_at": start.isoformat(),
+            "ends_at": (start + dt.timedelta(minutes=15)).isoformat()}
+
+
+def run():
+    acme, bright = Provider("Acme"), Provider("Bright")
+    call("PUT", f"/providers/{bright.id}/workers/X1", {"name": "X", "starts_on": START})
+    for day in range(DAYS):
+        acme.file(FIRST, [line(f"{day}/{n}", acme.orders[0], day) for n in range(MAX_LINES)])
+
+    bright.file(FIRST, [line(str(day), bright.orders[0], day) for day in range(DAYS)])
+    assert (acme.owed(), bright.owed()) == (0, DAYS * 6)
+
+
+with_server(run)

@@ -32,5 +32,11 @@ def run():
     bright.file(FIRST, [line(str(day), bright.orders[0], day) for day in range(DAYS)])
     assert (acme.owed(), bright.owed()) == (0, DAYS * 6)
 
+    # A change that reaches all of those lines has to be screened and paid in pieces too.
+    resident = call("GET", f"/orders/{acme.orders[0]}")["resident"]["id"]
+    call("POST", f"/residents/{resident}/pauses", {"starts_on": START, "reason": "in hospital"})
+    last = call("GET", f"/claims?reference={DAYS - 1}/0")["items"][0]
+    assert last["verdict"]["reason"] == "paused"
+
 
 with_server(run)

@@ -128,6 +128,17 @@ def run():
     except urllib.error.HTTPError as refusal:
         assert refusal.code == 400
 
+    # A day is the least that's settled at once, so it can't grow without end. Acme's is now full.
+    # It can still be corrected, and Bright can still claim for it.
+    extra = {**piled[0], "reference": "extra", "replaces": None, "worker": "W1"}
+    try:
+        acme.file(month, [extra])
+        raise SystemExit("a day took too many lines")
+    except urllib.error.HTTPError as refusal:
+        assert json.load(refusal)["code"] == "day_is_full"
+    acme.file(month, [corrected(piled[0])])
+    bright.file(month, [extra])
+
 
 def run_crowded_order():
     """Every worker spends 200 whole days on one order, whose claims are all settled at once."""

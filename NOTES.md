@@ -27,7 +27,7 @@ SPEC.md is a brief, so these were decided here. Each is the owner's to overrule.
 
 ### Claims
 - A batch is refused whole, naming the field, if a line has impossible times, reuses a reference, or corrects a claim that doesn't stand. Every other fault gets a verdict on its line.
-- A batch has up to 10,000 lines and 10,000 withdrawals, and a month may have any number of batches. Lines may be from any month.
+- A batch has up to 10,000 lines and 10,000 withdrawals, and a month may have any number of batches. Lines may be from any month, but a provider can have at most 10,000 standing on any one day (`day_is_full`).
 - A visit is over, lasts at most 24 hours, and starts and ends on whole minutes. Dates are in the years 2000 to 2999.
 - A provider uses a reference once, ever. A worker's number is up to 32 capital letters and digits.
 - Several lines of one batch may replace the same claim. A correction counts as filed when it arrives, so it can lose overlapping minutes that the original held. It replaces the original even if it earns nothing.

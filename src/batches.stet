@@ -84,7 +84,9 @@ fn file_batch(by: Claimant, edit tx: Tx, new: NewBatch) -> Created<Receipt> {
   added = turn.viewer()
     .claim_days()
     .where("claim_id in (select c.id from {turn.claims()} c where c.batch_id = {id})")
-  settlement.settle(edit tx, turn, :batch, vacated + settlement.touched_among(edit tx, added))
+  touched = settlement.touched_among(edit tx, added)
+  check_room(edit tx, by, new.lines, Set.of(touched.map(place => place.day)).keys())
+  settlement.settle(edit tx, turn, :batch, vacated + touched)
   Created(Receipt { id, lines: claims.in_batch(edit tx, by.viewer(), id) })
 }
 
@@ -116,6 +118,25 @@ fn check_references(edit tx: Tx, by: Claimant, lines: [Line]) {
       fail error.with_field(reused, "lines[{at}].reference")
     }
   }
+}
+
+// Settlement can't cut a day into pieces, so a provider's lines for one have to fit in memory.
+const max_lines_a_day = max_lines
+
+fn check_room(edit tx: Tx, by: Claimant, lines: [Line], days: [Date]) {
+  full = tx.one<Date>("""
+    select day from {by.viewer().claim_days()} where day = any({days}::date[])
+    group by day having count(*) > {max_lines_a_day} order by day limit 1
+    """)
+    else return
+
+  region = settings.Given<Zone>.get()
+  at = lines.find_where(line => {
+    local_time.cut_at_midnight(region, line.starts_at, line.ends_at).any(part => part.0 == full)
+  }) else panic("those are the lines' own days")
+
+  crowded = error.conflict("too many claims stand on that day", code: "day_is_full")
+  fail error.with_field(crowded, "lines[{at}].starts_at")
 }
 
 data NewClaim is Row { provider_id: Int, batch_id: Int, line: Line }

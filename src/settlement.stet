@@ -11,6 +11,7 @@ import ./minute_ranges { MinuteRanges }
 import ./order_book { Order }
 import ./rules/allowance { Balance, WorkDay }
 import ./rules/calendar { week_of }
+import ./rules/pieces
 import ./rules/plan { Plan }
 import ./rules/screening { Reason, Visit }
 import ./rules/shares { Line }
@@ -48,11 +49,25 @@ pub fn touched_among(edit tx: Tx, days: sql.Rows<ClaimDays>) -> List<Touched> {
   tx.all<Touched>("select worker, day, order_id from {days} order by worker, day, order_id")
 }
 
+// A change can reach years of claims, and a provider can pile them up anywhere. So they're counted
+// first, and loaded in pieces of about this many lines.
+const lines_at_once = 2_000
+
+data DaySize is Row { day: Date, lines: Int }
+
 // Settles `days` again, after a change to a fact that holds from `since`. That can change the
 // allowance of its whole week.
 pub fn revisit(edit tx: Tx, turn: Turn, cause: Cause, days: sql.Where<ClaimDays>, since: Date) {
   reached = turn.viewer().claim_days().where(days).where("day >= {since.monday()}")
-  settle(edit tx, turn, cause, touched_among(edit tx, reached))
+  sizes = tx.all<DaySize>("select day, count(*) as lines from {reached} group by day order by day")
+  var stale = StaleOrders {}
+  for piece in pieces.cut(sizes, lines_at_once, size => size.lines) {
+    dates = piece.map(size => size.day)
+    touched = touched_among(edit tx, (copy reached).where("day = any({dates}::date[])"))
+    screen(edit tx, turn, cause, touched, edit stale)
+  }
+
+  pay(edit tx, turn, stale)
 }
 
 // Takes back the claims' pay, frees their time, and returns where they were.
@@ -64,33 +79,21 @@ pub fn remove_claims(edit tx: Tx, turn: Turn, ids: [Int]) -> List<Touched> {
   removed.map(gone => Touched { worker: gone.worker, day: gone.day, order_id: gone.order_id })
 }
 
-// A change to a contract can reach years of claims, so they're loaded in pieces.
-const shifts_at_once = 2_000
-const orders_at_once = 100
-
 pub fn settle(edit tx: Tx, turn: Turn, cause: Cause, touched: [Touched]) {
   var stale = StaleOrders {}
-  for place in touched { stale.add(place.order_id, place.day, cause) }
-
-  shifts = Set.of(touched.map(place => (copy place.worker, place.day))).keys()
-  for piece in shifts.chunks(shifts_at_once) {
-    for changed in screen_shifts(edit tx, turn, piece) {
-      stale.add(changed.order_id, changed.day, :overlap)
-    }
-  }
-
-  for piece in stale.orders.values().chunks(orders_at_once) { pay_orders(edit tx, turn, piece) }
+  screen(edit tx, turn, cause, touched, edit stale)
+  pay(edit tx, turn, stale)
 }
 
 // An order to pay again, from a Monday.
-data Stale { id: Int, monday: Date, cause: Cause }
-type StaleOrders { orders: Map<Int, Stale> = Map() }
+data Stale { monday: Date, cause: Cause }
+type StaleOrders { by_id: Map<Int, Stale> = Map() }
 
-// An order keeps the first cause that it's given.
+// An order that the change itself touched keeps that cause, even if an overlap reaches it too.
 fn StaleOrders.add(edit self, order_id: Int?, day: Date, cause: Cause) {
-  id = order_id else return
-  edit order = @orders.get_or_insert(id, Stale { id, monday: day.monday(), cause })
+  edit order = @by_id.get_or_insert(order_id else return, Stale { monday: day.monday(), cause })
   order.monday = min(order.monday, day.monday())
+  if cause is not :overlap { order.cause = cause }
 }
 
 fn save(edit tx: Tx, turn: Turn, days: [ClaimDay]) {
@@ -104,11 +107,32 @@ fn save(edit tx: Tx, turn: Turn, days: [ClaimDay]) {
 
 // ## Screening
 
+// One worker's day, with the number of lines that all providers have on it.
+data Shift is Row { worker: Text, day: Date, lines: Int }
+
+fn screen(edit tx: Tx, turn: Turn, cause: Cause, touched: [Touched], edit stale: StaleOrders) {
+  for place in touched { stale.add(place.order_id, place.day, cause) }
+
+  (workers, days) = (touched.map(place => copy place.worker), touched.map(place => place.day))
+  shifts = tx.all<Shift>("""
+    select shift.worker, shift.day, (
+      select count(*) from {turn.claim_days()} d
+      where d.worker = shift.worker and d.day = shift.day) as lines
+    from unnest({workers}::text[], {days}::date[]) as shift (worker, day)
+    group by shift.worker, shift.day order by shift.worker, shift.day
+    """)
+  for piece in pieces.cut(shifts, lines_at_once, shift => shift.lines) {
+    for changed in screen_shifts(edit tx, turn, piece) {
+      stale.add(changed.order_id, changed.day, :overlap)
+    }
+  }
+}
+
 data ShiftRow is Row { stored: ClaimDay, is_enrolled: Bool }
 
-// A shift is one worker's day, for all providers. Returns the claims' days that changed.
-fn screen_shifts(edit tx: Tx, turn: Turn, shifts: [(Text, Date)]) -> List<ClaimDay> {
-  (workers, days) = (shifts.map(shift => copy shift.0), shifts.map(shift => shift.1))
+// Returns the claims' days that changed.
+fn screen_shifts(edit tx: Tx, turn: Turn, shifts: [Shift]) -> List<ClaimDay> {
+  (workers, days) = (shifts.map(shift => copy shift.worker), shifts.map(shift => shift.day))
   rows = tx.all<ShiftRow>("""
     select d.*, exists (
       select 1 from {turn.rosters()} r
@@ -143,28 +167,45 @@ fn ShiftRow.visit(self, orders: Map<Int, Order>) -> Visit {
 
 // ## Paying
 
-data LastBalance is Row { order_id: Int, day: Date, minutes_left: Minutes? }
+data OrderWeek is Row { order_id: Int, monday: Date, lines: Int }
 
-fn pay_orders(edit tx: Tx, turn: Turn, stale: [Stale]) {
-  (ids, mondays) = (stale.map(order => order.id), stale.map(order => order.monday))
-  orders = order_book.load(edit tx, turn.viewer(), ids)
-  balances = balances_before(edit tx, turn, ids, mondays)
-  days_by_order = tx.all<ClaimDay>("""
-    select d.* from unnest({ids}::bigint[], {mondays}::date[]) as stale (order_id, monday)
+// If an order's weeks fall in several pieces, each starts from the balance that the last one saved.
+fn pay(edit tx: Tx, turn: Turn, stale: StaleOrders) {
+  (ids, mondays) = (stale.by_id.keys(), stale.by_id.map((_, order) => order.monday))
+  weeks = tx.all<OrderWeek>("""
+    select stale.order_id, date_trunc('week', d.day::timestamp)::date as monday, count(*) as lines
+    from unnest({ids}::bigint[], {mondays}::date[]) as stale (order_id, monday)
     join {turn.claim_days()} d on d.order_id = stale.order_id and d.day >= stale.monday
+    group by 1, 2 order by 1, 2
+    """)
+  for piece in pieces.cut(weeks, lines_at_once, week => week.lines) {
+    pay_weeks(edit tx, turn, stale, piece)
+  }
+}
+
+fn pay_weeks(edit tx: Tx, turn: Turn, stale: StaleOrders, weeks: [OrderWeek]) {
+  by_order = weeks.group_by(week => week.order_id)
+  ids = by_order.keys()
+  firsts = by_order.map((_, own) => own[0].monday)
+  lasts = by_order.map((_, own) => own[own.size - 1].monday)
+  orders = order_book.load(edit tx, turn.viewer(), ids)
+  balances = balances_before(edit tx, turn, ids, firsts)
+  days_by_order = tx.all<ClaimDay>("""
+    select d.*
+    from unnest({ids}::bigint[], {firsts}::date[], {lasts}::date[]) as weeks (order_id, first, last)
+    join {turn.claim_days()} d
+      on d.order_id = weeks.order_id and d.day >= weeks.first and d.day < weeks.last + 7
     order by d.day, d.start_minute, d.claim_id
     """)
     .group_by(day => day.order_id)
 
   var changed = List<ClaimDay>(), owed = List<ledger.Change>()
-  for each in stale {
-    Stale { id, cause, .. } = each
-    order = orders[id]
-    stored = days_by_order.get(some(id)) else continue
+  for id, order in orders {
+    stored = days_by_order[some(id)]
     opening = balances.get(id) else allowance.before_the_start(order.plan)
     for at, after in with_pay(order.plan, opening, stored) {
       if after == stored[at] { continue }
-      owed.push(stored[at].change_to(after.pay.amount, cause))
+      owed.push(stored[at].change_to(after.pay.amount, stale.by_id[id].cause))
       changed.push(after)
     }
   }
@@ -172,6 +213,8 @@ fn pay_orders(edit tx: Tx, turn: Turn, stale: [Stale]) {
   save(edit tx, turn, changed)
   ledger.post(edit tx, turn, owed)
 }
+
+data LastBalance is Row { order_id: Int, day: Date, minutes_left: Minutes? }
 
 // Each order's balance after its last day of work before its Monday, if it had one.
 fn balances_before(edit tx: Tx, turn: Turn, ids: [Int], mondays: [Date]) -> Map<Int, Balance> {

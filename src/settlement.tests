@@ -138,6 +138,24 @@ test "a late claim takes back the time that its week had carried forward" {
   })
 }
 
+test "an order with more lines than are loaded at once carries its time from piece to piece" {
+  set_time_limit(5m)
+  with_server(() => {
+    acme = add_contractor("Acme")
+    ada = add_order(acme, "Ada", carry: 600)
+    copies = List.filled_by(lines_at_once, n => visit("copy {n}", ada, "14T09:00", 30))
+    acme.file([visit("a", ada, "01T09:00", 60), visit("b", ada, "21T09:00", 600)] + copies)
+    expect acme.verdicts()[..3]
+      == ["a 24.00 as_ordered", "b 108.00 weekly_limit", "copy 0 12.00 as_ordered"]
+
+    change(
+      "/orders/{ada}/amounts",
+      `{"monday":"2027-02-01","weekly_minutes":180,"carry_limit_minutes":600}`,
+    )
+    expect acme.verdicts()[1] == "b 180.00 weekly_limit"
+  })
+}
+
 test "a pause that's recorded late takes back pay, and frees the worker's time" {
   with_server(() => {
     (acme, bright) = (add_contractor("Acme"), add_contractor("Bright"))

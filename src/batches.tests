@@ -37,3 +37,14 @@ test "each provider uses a reference once" {
     expect acme.client.get("/batches").int_at("items.size") == 1
   })
 }
+
+test "a batch's month is in 2000 or later" {
+  with_server(() => {
+    acme = add_contractor("Acme")
+    expect acme.client.post("/batches", `{"month":"2000-01","lines":[]}`).status() == 201
+    for slip in [`{"month":"0027-02","lines":[]}`, `{"month":"1999-12","lines":[]}`] {
+      reply = acme.client.post("/batches", slip)
+      expect reply.status() == 400 and reply.text_at("field") == "month"
+    }
+  })
+}

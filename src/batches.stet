@@ -51,8 +51,10 @@ data Line is Json {
 type Lines = List<Line> where it.size <= max_lines
 type References = List<Reference> where it.size <= max_lines
 
+type Month = YearMonth where it.year >= 2000, "must be in 2000 or later"
+
 // `month` is the one that the provider is reporting on. Its lines may be from any month.
-data NewBatch is Json { month: YearMonth, lines: Lines, withdraws: References = [] }
+data NewBatch is Json { month: Month, lines: Lines, withdraws: References = [] }
 
 fn NewBatch.corrections(self) -> List<Correction> {
   var found = List<Correction>()

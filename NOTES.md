@@ -2,15 +2,19 @@
 
 ## Open questions
 SPEC.md is a brief, so these were decided here. Each is the owner's to overrule.
-- **Who is paid when two claims overlap?** The one filed first keeps the shared minutes. The service can't know which is true.
-- **Is it splitting, under rule 2, if an overlapping claim is filed between a visit's halves?** No, it's filing late: the later half loses the shared minutes, as a whole visit would. If they go to another order, the day is no longer rounded up. That day earns no more, but pay can move to this visit from the order's other visits on it.
-- **May one provider learn anything of another's claims?** Two things: an `overlap` verdict shows that its worker was claimed elsewhere for those minutes, and gaps in ids show how many rows others have.
-- **May rounding up pay for more minutes than the clock shows?** Yes, if the contract says so, even for back-to-back visits in two homes. But it never gives back time that was lost to an overlap.
+- **Who is paid when two claims overlap?** The one filed first keeps the shared minutes, and a coordinator can't overrule that. So a provider that claims a shared worker's whole days, even unpaid, leaves the other with no pay and its residents shown as missed, and is offered their orders. The alternative is a route for coordinators to void a claim.
+- **Is it splitting, under rule 2, if an overlapping claim is filed between a visit's halves?** No, it's filing late: the later half loses the shared minutes. If they go to another order, the day is no longer rounded up. That day earns no more, but pay can move to this visit from the order's others, so the halves can earn more than the whole would, filed first or last (3.60, against 0.00 or 2.40). The alternative is to count back-to-back lines as all filed with the last of them.
+- **May one provider learn anything of another's claims?** Two things. An `overlap` shows that its worker was claimed elsewhere, so with short lines it can map that worker's other hours to the minute. And gaps in ids show how many rows others have. Hiding those would take a vaguer reason, and random ids.
+- **How long does a provider see a resident?** For good, once it has had an order, and that includes a later change of address. The alternative is to hide the address once the order has ended.
+- **May rounding up pay for more minutes than the clock shows?** Yes, if the contract says so, even for back-to-back visits in two homes: 60 visits of a minute each, in one hour, are paid 15 hours at a 15-minute step. An order's day that lost time to an overlap isn't rounded up, but the part of that visit on the other side of midnight is. The alternative is to cap a worker's paid time at the clock's.
 - **How is a worker known across providers?** By a number that the agency assigns. One person who is given two numbers counts as two workers.
+- **Can a worker leave a provider and come back?** A roster has one period for each worker. Giving a new start date takes back all pay from before it, so keep the old one, which also covers the time away. The alternative is several periods.
+- **How much may one provider file?** Any amount, apart from the limit for a day. Heaps of unpaid lines slow every change that reaches them, and other writers wait meanwhile. The alternative is a monthly quota.
+- **May TIME_ZONE change once there are claims?** No, but nothing stops it. A visit that's split across the change is rounded twice, and a batch that overlaps an earlier claim can get a 409. The alternative is to store the zone and refuse to start with another.
 - **Are meals paid by time?** Yes, like housekeeping and errands. There's no price per meal.
 - **Does the service move money?** No. It keeps a ledger and monthly statements of what's owed.
 - **Is there a deadline for claims or corrections?** No. A late one is paid like any other.
-- **When should another provider take over?** When three of an order's last four judged weeks were short or missed, or its provider has no contract for next Monday.
+- **When should another provider take over?** When three of an order's last four judged weeks were short or missed, or its provider has no contract for next Monday. It leaves the list once a later order is placed with another provider, even one that starts a year away, and a renewal with the same provider starts with a clean record. The alternative is to judge the resident's help across orders, and list it until the new provider is about to start.
 
 ## Rules that must always hold
 1. A worker is never paid for being in two homes at once, even by way of two providers.
@@ -37,10 +41,10 @@ SPEC.md is a brief, so these were decided here. Each is the owner's to overrule.
 - A day's pay goes to its workers in the order of their first minute that counts, with a tie going to the number that sorts first. Each worker's minutes are paid in order of time, whichever lines they're on, and a line gets what its minutes add to the total. So a line can earn nothing because an earlier one was already rounded up.
 - A line is paid `fully` if its paid minutes are at least those claimed, so one that's rounded down is paid `partly`. Half a step and half a cent round up.
 - A ledger entry's `cause` is `overlap` when the change was to another order, and took or freed the worker's time.
-- A change in pay goes on the statement of the month in which the change is made, and can make that statement negative.
+- A change in pay goes on the statement of the month in which the change is made, and can make that statement negative. One that's running at midnight can still add to the month that has just ended.
 
 ### Orders
-- Weeks run from Monday to Sunday in TIME_ZONE. Don't change that setting once there are claims, since their days are fixed when they're filed.
+- Weeks run from Monday to Sunday in TIME_ZONE. A claim's days are fixed when it's filed.
 - A week with any day due gets its whole amount. One that's wholly paused gets none, and keeps what was carried.
 - `carry_limit_minutes` is the most that an order may have saved up. Time is carried between two weeks only as far as both allow.
 - An amount holds from its Monday until the order's next amount.

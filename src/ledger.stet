@@ -1,6 +1,6 @@
 // What the agency owes each provider. Every change in a claim's pay adds an entry, and none is ever
-// altered. So a month's statement is final once that month is over, and a later correction shows
-// on a later statement.
+// altered. So a month's statement is final once that month's last change has been saved, and a
+// later correction shows on a later statement.
 import error
 import json { Json }
 import sql { Row }

@@ -124,6 +124,34 @@ test "a half that's filed after a rival claim is paid as a late claim, and its d
   })
 }
 
+// These two show open questions in NOTES.md.
+test "halves on either side of a rival claim can earn more than the whole, but their day can't" {
+  with_server(() => {
+    acme = add_contractor("Acme", rounding: "up")
+    (ada, ben) = (add_order(acme, "Ada"), add_order(acme, "Ben"))
+    (whole, rival) = (visit("whole", ada, "01T09:00", 10), visit("rival", ben, "01T09:02", 4))
+    acme.file([visit("early", ada, "01T08:00", 1), whole, rival])
+    expect acme.verdicts()[..2] == ["early 6.00 as_ordered", "whole 0.00 rounding"]
+
+    acme.file([visit("late", ada, "01T09:00", 10).replacing("whole")])
+    expect acme.verdicts()[2] == "late 2.40 overlap"
+
+    (a, b) = (visit("a", ada, "01T09:00", 5), visit("b", ada, "01T09:05", 5))
+    acme.file([a, visit("between", ben, "01T09:02", 4), b], withdraws: ["late", "rival"])
+    expect acme.verdicts()
+      == ["early 0.40 as_ordered", "a 2.00 as_ordered", "between 0.40 overlap", "b 1.60 overlap"]
+  })
+}
+
+test "an overlap before midnight doesn't stop the rest of a visit from being rounded up" {
+  with_server(() => {
+    acme = add_contractor("Acme", rounding: "up")
+    (ada, ben) = (add_order(acme, "Ada"), add_order(acme, "Ben"))
+    acme.file([visit("a", ada, "01T23:00", 60), visit("b", ben, "01T23:50", 15)])
+    expect acme.verdicts() == ["a 24.00 as_ordered", "b 6.00 as_ordered"]
+  })
+}
+
 test "a late claim takes back the time that its week had carried forward" {
   with_server(() => {
     acme = add_contractor("Acme")

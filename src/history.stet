@@ -119,8 +119,6 @@ pub fn Records.history_of(self, heading: Heading, today: Date) -> History {
 
   prove every week in last_week - 12..=last_week {
     if @went_without(order, week) { marks.has(:missed) }
-  } by {
-    prove marks[week - last_week + 12] is :missed
   }
 
   prove every first in last_week - 12..=last_week {

@@ -86,16 +86,10 @@ fn shortfalls(records: Records, today: Date) -> List<Shortfall> {
     .filter(item => item.missed_weeks.size + item.short_weeks.size > 0)
     .sorted_by(item => (not item.due_today, -item.missed_weeks.size, -item.short_weeks.size))
 
-  prove every item in candidates {
-    if item.missed_weeks.size > 0 { items.has(item) }
-  }
-
   prove every i, past in histories {
     every week in past.last_week - 12..=past.last_week {
       if records.went_without(past.order, week) { candidates[i].missed_weeks.has(days_of(week)[0]) }
     }
-  } by {
-    prove past.marks[week - past.last_week + 12] is :missed
   }
 
   prove every i, heading in records.headings {

@@ -135,12 +135,9 @@ proof fn position_counts_earlier_work(
     if queue[i].worker == queue[at].worker { stretches_are_apart(day, stretches, queue, i, at) }
   }
 
-  prove every i in at + 1..queue.size { parts[i] == 0 } by {
-    part_paid_before(day, queue[i], work)
-    if queue[i].worker == queue[at].worker { stretches_are_apart(day, stretches, queue, at, i) }
-  }
+  prove every i in at + 1..queue.size { parts[i] == 0 } by { part_paid_before(day, queue[i], work) }
 
-  prove parts[at] == offset by { part_paid_before(day, queue[at], work) }
+  prove parts[at] == offset
   prove parts[..at].sum() == length_of(queue[..at])
   prove parts[at + 1..].sum() == 0
   prove parts.sum() == parts[..at].sum() + parts[at] + parts[at + 1..].sum()

@@ -4,17 +4,10 @@
 SPEC.md is a brief, so these were decided here. Each is the owner's to overrule.
 - **Who is paid when two claims overlap?** The one filed first keeps the shared minutes, and a coordinator can't overrule that. So a provider that claims a shared worker's whole days, even unpaid, leaves the other with no pay and its residents shown as missed, and is offered their orders. The alternative is a route for coordinators to void a claim.
 - **Is it splitting, under rule 2, if an overlapping claim is filed between a visit's halves?** No, it's filing late: the later half loses the shared minutes. If they go to another order, the day is no longer rounded up. That day earns no more, but pay can move to this visit from the order's others, so the halves can earn more than the whole would, filed first or last (3.60, against 0.00 or 2.40). The alternative is to count back-to-back lines as all filed with the last of them.
-- **May one provider learn anything of another's claims?** Two things. An `overlap` shows that its worker was claimed elsewhere, so with short lines it can map that worker's other hours to the minute. And gaps in ids show how many rows others have. Hiding those would take a vaguer reason, and random ids.
 - **How long does a provider see a resident?** For good, once it has had an order, and that includes a later change of address. The alternative is to hide the address once the order has ended.
-- **May rounding up pay for more minutes than the clock shows?** Yes, if the contract says so, even for back-to-back visits in two homes: 60 visits of a minute each, in one hour, are paid 15 hours at a 15-minute step. An order's day that lost time to an overlap isn't rounded up, but the part of that visit on the other side of midnight is. The alternative is to cap a worker's paid time at the clock's.
-- **How is a worker known across providers?** By a number that the agency assigns. One person who is given two numbers counts as two workers.
 - **Can a worker leave a provider and come back?** A roster has one period for each worker. Giving a new start date takes back all pay from before it, so keep the old one, which also covers the time away. The alternative is several periods.
-- **How much may one provider file?** Any amount, apart from the limit for a day. Heaps of unpaid lines slow every change that reaches them, and other writers wait meanwhile. The alternative is a monthly quota.
 - **May TIME_ZONE change once there are claims?** No, but nothing stops it. A visit that's split across the change is rounded twice, and a batch that overlaps an earlier claim can get a 409. The alternative is to store the zone and refuse to start with another.
-- **Are meals paid by time?** Yes, like housekeeping and errands. There's no price per meal.
-- **Does the service move money?** No. It keeps a ledger and monthly statements of what's owed.
-- **Is there a deadline for claims or corrections?** No. A late one is paid like any other.
-- **When should another provider take over?** When three of an order's last four judged weeks were short or missed, or its provider has no contract for next Monday. It leaves the list once a later order is placed with another provider, even one that starts a year away, and a renewal with the same provider starts with a clean record. The alternative is to judge the resident's help across orders, and list it until the new provider is about to start.
+- **When does a failing order leave the takeover list?** Once a later order is placed with another provider, even one that starts a year away. The alternative is to list it until the new provider is about to start.
 
 ## Rules that must always hold
 1. A worker is never paid for being in two homes at once, even by way of two providers.
@@ -28,18 +21,25 @@ SPEC.md is a brief, so these were decided here. Each is the owner's to overrule.
 ## Other rules
 ### Accounts
 - Once a token has been revoked or replaced, nothing more is saved with it. A write that was waiting its turn gets 401, and the admin's request waits for one that has begun.
+- A provider may learn two things of another's claims. An `overlap` shows that its worker was claimed elsewhere, so with short lines it can map that worker's other hours to the minute. And gaps in ids show how many rows others have.
 
 ### Claims
 - A batch is refused whole, naming the field, if a line has impossible times, reuses a reference, or corrects a claim that doesn't stand. Every other fault gets a verdict on its line.
-- A batch has up to 10,000 lines and 10,000 withdrawals, and a month may have any number of batches. Lines may be from any month, but a provider can have at most 10,000 standing on any one day (`day_is_full`).
+- A batch has up to 10,000 lines and 10,000 withdrawals, and a month may have any number of batches. Lines may be from any month, but a provider can have at most 10,000 standing on any one day (`day_is_full`). There's no other quota.
+- There's no deadline for claims or corrections. A late one is paid like any other.
 - A visit is over, lasts at most 24 hours, and starts and ends on whole minutes. Dates are in the years 2000 to 2999.
-- A provider uses a reference once, ever. A worker's number is up to 32 capital letters and digits.
+- A provider uses a reference once, ever.
+- A worker is known across providers by the number that the agency assigns, of up to 32 capital letters and digits. One person who is given two numbers counts as two workers.
 - Several lines of one batch may replace the same claim. A correction counts as filed when it arrives, so it can lose overlapping minutes that the original held. It replaces the original even if it earns nothing.
 - A refused visit holds none of its worker's time. One that's only over the weekly limit does hold it.
 - A worker's minute is paid once even for two orders in the same home. Two workers on one order at once are both paid, out of the same allowance.
 - A line with an unknown order stays unpaid until it's corrected, even if an order later gets that id.
+- Meals are paid by time, like housekeeping and errands.
+- A contract that rounds up may pay for more minutes than the clock shows: 60 visits of a minute each, to 60 homes in one hour, are paid 15 hours at a 15-minute step.
+- Each side of midnight is its own day. An order's day that lost time to an overlap isn't rounded up, but the part of that visit on the other side of midnight is.
 - A day's pay goes to its workers in the order of their first minute that counts, with a tie going to the number that sorts first. Each worker's minutes are paid in order of time, whichever lines they're on, and a line gets what its minutes add to the total. So a line can earn nothing because an earlier one was already rounded up.
 - A line is paid `fully` if its paid minutes are at least those claimed, so one that's rounded down is paid `partly`. Half a step and half a cent round up.
+- The service moves no money. It keeps a ledger and monthly statements of what's owed.
 - A ledger entry's `cause` is `overlap` when the change was to another order, and took or freed the worker's time.
 - A change in pay goes on the statement of the month in which the change is made, and can make that statement negative. One that's running at midnight can still add to the month that has just ended.
 
@@ -59,5 +59,6 @@ SPEC.md is a brief, so these were decided here. Each is the owner's to overrule.
 - A month is judged once its provider sends a batch for it after its end, or else from the 16th of the next month. The reports cover the last 13 whole weeks that can be judged.
 - `claims_overdue` is true until the provider has sent a batch for the judged month after that month's last whole week.
 - A week is missed if no time counted, and short if under three quarters of its amount did, in proportion to the days due. One with fewer than four days due is excused, until such weeks add up to seven days due, within 13 weeks and with no fuller week between them.
+- An order is listed for a takeover when three of its last four judged weeks were short or missed, or its provider has no contract for next Monday. A renewal starts with a clean record.
 - A takeover lists up to five other providers that have a contract for the service, by their share of weeks met and then by price. One with no record ranks as if it met half.
 - An order leaves the takeover list once it ends before next Monday, or a later order for the same help is placed with another provider.

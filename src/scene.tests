@@ -42,7 +42,8 @@ pub fn add_coordinator(name: Str) -> TestClient {
   sign_up(name, json.object().put("name", name).put("role", "coordinator").finish())
 }
 
-pub data Provider { id: Int, client: TestClient }
+// `month` is the one that its batches report on.
+pub data Provider { id: Int, client: TestClient, month: Text = "2027-02" }
 
 pub fn add_provider(name: Str) -> Provider {
   id = add(admin(), "/providers", json.object().put("name", name).finish())
@@ -87,13 +88,14 @@ pub fn order(
   resident_id: Int,
   carry: Int = 0,
   starts_on: Str = "2027-02-01",
+  weekly_minutes: Int = 120,
 ) -> Text {
   json.object()
     .put("resident_id", resident_id)
     .put("provider_id", provider.id)
     .put("service", "housekeeping")
     .put("starts_on", starts_on)
-    .put("weekly_minutes", 120)
+    .put("weekly_minutes", weekly_minutes)
     .put("carry_limit_minutes", carry)
     .finish()
 }
@@ -135,10 +137,10 @@ pub fn visit(reference: Str, order_id: Int, start: Str, minutes: Int, worker: St
   }
 }
 
-data Batch is json.Json { month: Text = "2027-02", lines: List<Line>, withdraws: List<Text> }
+data Batch is json.Json { month: Text, lines: List<Line>, withdraws: List<Text> }
 
 pub fn Provider.send(self, lines: [Line], withdraws: [Text] = []) -> scenarios.Reply {
-  @client.post("/batches", json.encode(Batch { lines, withdraws }))
+  @client.post("/batches", json.encode(Batch { month: @month, lines, withdraws }))
 }
 
 // Sends a batch that has to be accepted.
@@ -148,7 +150,7 @@ pub fn Provider.file(self, lines: [Line], withdraws: [Text] = []) {
 
 // The provider's standing claims, each as "reference amount reason".
 pub fn Provider.verdicts(self) -> List<Text> {
-  page = json.parse(@client.get("/claims").body)
+  page = json.parse(@client.get("/claims?limit=500").body)
   var lines = List<Text>()
   for line in page.at("items").items() {
     verdict = line.at("verdict")

@@ -3,6 +3,7 @@ import keys
 import tasks
 import server/scenarios
 import server/test_db
+import ./december
 import ./scene {
   add, add_contractor, add_order, admin, change, contract, pause, test_keys, visit, with_server,
 }
@@ -96,6 +97,59 @@ test "splitting a visit doesn't move it behind a colleague who arrived in the sa
     halves = [visit("a", ada, "01T09:00", 15), visit("b", ada, "01T09:15", 10)]
     acme.file(halves.map(line => line.replacing("whole")))
     expect acme.verdicts() == ["colleague 12.00 as_ordered", "a 6.00 as_ordered", "b 0.00 rounding"]
+  })
+}
+
+// Sends a batch in each order that its lines can be listed in. `verdicts` is sorted by reference.
+fn expect_however_listed(provider: scene.Provider, lines: [scene.Line], verdicts: [Text]) {
+  for number, listing in listings_of(lines) {
+    tag = "{lines.size}/{number}/"
+    sent = listing.map(line => scene.Line { ..line, reference: tag + line.reference })
+    provider.file(sent)
+    expect provider.verdicts().sorted() == verdicts.map(verdict => tag + verdict)
+    provider.file([], withdraws: sent.map(line => copy line.reference))
+  }
+}
+
+fn listings_of(lines: [scene.Line]) -> List<List<scene.Line>> {
+  if lines.is_empty() { return [[]] }
+  listings_of(lines[1..])
+    .flat_map(rest => List.filled_by(lines.size, at => rest[..at] + lines[..1] + rest[at..]))
+}
+
+test "within a batch, the order with the lower id keeps a minute, however the lines are listed" {
+  is_ada_first = each(true, false)
+  december.with_server(() => {
+    acme = december.add_contractor("Acme")
+    change("/contracts/1", contract("up").replace(":15", ":60"))
+    names = if is_ada_first { ["Ada", "Ben"] } else { ["Ben", "Ada"] }
+    ids = names.map(name => december.add_order(acme, name))
+    (ada, ben) = if is_ada_first { (ids[0], ids[1]) } else { (ids[1], ids[0]) }
+
+    early = december.visit("a", ada, "08:00", "08:10")
+    first_half = december.visit("b", ada, "09:00", "09:20")
+    other_home = december.visit("c", ben, "09:39", "09:40")
+    second_half = december.visit("d", ada, "09:20", "09:40")
+    expect_however_listed(
+      acme,
+      [early, first_half, other_home, second_half],
+      if is_ada_first {
+        ["a 24.00 as_ordered", "b 0.00 rounding", "c 0.00 overlap", "d 0.00 rounding"]
+      } else {
+        ["a 4.00 as_ordered", "b 8.00 as_ordered", "c 24.00 as_ordered", "d 7.60 overlap"]
+      },
+    )
+
+    whole = december.visit("b", ada, "09:00", "09:40")
+    expect_however_listed(
+      acme,
+      [early, whole, other_home],
+      if is_ada_first {
+        ["a 24.00 as_ordered", "b 0.00 rounding", "c 0.00 overlap"]
+      } else {
+        ["a 4.00 as_ordered", "b 15.60 overlap", "c 24.00 as_ordered"]
+      },
+    )
   })
 }
 

@@ -8,6 +8,7 @@ import server/scenarios { TestClient, as_user }
 import server/test_db
 import ./database
 import ./main
+import ./rules/samples
 
 const admin_token: Str = "the admin's token for tests"
 
@@ -136,6 +137,9 @@ pub fn visit(reference: Str, order_id: Int, start: Str, minutes: Int, worker: St
     ends_at: "{starts_at + 1m * minutes}",
   }
 }
+
+// A local time, in minutes from the start of February 2027.
+pub fn time_of(minute: Int) -> Text { "{samples.day(0).start_of_day() + 6h + 1m * minute}" }
 
 data Batch is json.Json { month: Text, lines: List<Line>, withdraws: List<Text> }
 

@@ -8,7 +8,7 @@ import ./model {
 }
 import ./rules/samples { day }
 import ./rules/tariff { Usd }
-import ./scene { Line, Provider, add, admin, change }
+import ./scene { Line, Provider, add, admin, change, time_of }
 
 table Step     | weight: Int {
   batch        | 12
@@ -141,8 +141,6 @@ fn Trial.new_visit(edit self, firm: Int) -> Visit {
 }
 
 // ## Making changes
-
-fn time_of(minute: Int) -> Text { "{day(0).start_of_day() + 6h + 1m * minute}" }
 
 fn dated(days: Days) -> json.Writer {
   json.object().put("starts_on", day(days.first)).put("ends_on", days.last.map(last => day(last)))

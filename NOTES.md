@@ -3,7 +3,6 @@
 ## Open questions
 SPEC.md is a brief, so these were decided here. Each is the owner's to overrule.
 - **Who is paid when two claims overlap?** The one filed first keeps the shared minutes, and a coordinator can't overrule that. So a provider that claims a shared worker's whole days, even unpaid, leaves the other with no pay and its residents shown as missed, and is offered their orders. The alternative is a route for coordinators to void a claim.
-- **Is it splitting, under rule 2, if an overlapping claim is filed between a visit's halves?** No, it's filing late: the later half loses the shared minutes. If they go to another order, the day is no longer rounded up. That day earns no more, but pay can move to this visit from the order's others, so the halves can earn more than the whole would, filed first or last (3.60, against 0.00 or 2.40). The alternative is to count back-to-back lines as all filed with the last of them.
 - **How long does a provider see a resident?** For good, once it has had an order, and that includes a later change of address. The alternative is to hide the address once the order has ended.
 - **Can a worker leave a provider and come back?** A roster has one period for each worker. Giving a new start date takes back all pay from before it, so keep the old one, which also covers the time away. The alternative is several periods.
 - **May TIME_ZONE change once there are claims?** No, but nothing stops it. A visit that's split across the change is rounded twice, and a batch that overlaps an earlier claim can get a 409. The alternative is to store the zone and refuse to start with another.
@@ -11,7 +10,7 @@ SPEC.md is a brief, so these were decided here. Each is the owner's to overrule.
 
 ## Rules that must always hold
 1. A worker is never paid for being in two homes at once, even by way of two providers.
-2. Splitting a visit into several lines never increases its pay.
+2. Splitting a visit into several lines never increases its pay. However a batch's visits are cut into lines, and wherever the pieces are listed, no order's pay changes, and no visit earns more than it would whole, in the place of its first-listed piece. A piece in a later batch is a late claim.
 3. A corrected claim replaces the original: everyone is paid as if the original had never been sent.
 4. No week is paid beyond what was ordered, and unused hours carry forward only when the order allows it.
 5. Nothing is paid for a day on which the help was paused or wasn't ordered, and every minute that isn't paid has a reason.
@@ -33,6 +32,7 @@ SPEC.md is a brief, so these were decided here. Each is the owner's to overrule.
 - Several lines of one batch may replace the same claim. A correction counts as filed when it arrives, so it can lose overlapping minutes that the original held. It replaces the original even if it earns nothing.
 - A refused visit holds none of its worker's time. One that's only over the weekly limit does hold it.
 - A worker's minute is paid once even for two orders in the same home. Two workers on one order at once are both paid, out of the same allowance.
+- A verdict that was stored under an older rule stands until its claim is next decided.
 - A line with an unknown order stays unpaid until it's corrected, even if an order later gets that id.
 - Meals are paid by time, like housekeeping and errands.
 - A contract that rounds up may pay for more minutes than the clock shows: 60 visits of a minute each, to 60 homes in one hour, are paid 15 hours at a 15-minute step.

@@ -62,10 +62,12 @@ Lists other than the reports come in pages: pass a reply's `next` as `?after=`. 
 ## How a line is paid
 1. A visit is cut at the agency's midnight, and each part belongs to its own day.
 2. A part counts only on a day that's ordered, not paused and under contract, with a worker on the provider's roster. Otherwise the reason is `unknown_order`, `not_ordered`, `paused`, `no_contract` or `worker_not_enrolled`.
-3. Each minute of a worker's time goes to the claim that was filed first, by any provider (`overlap`, `duplicate`).
+3. Each minute of a worker's time goes to the earliest batch that claims it, from any provider. Within a batch it goes to the order with the lowest id, and within that order to the line listed first (`overlap`, `duplicate`).
 4. An order's time is added up for the day, and rounded once (`rounding`).
 5. Days are paid in order out of the week's amount and any time carried forward (`weekly_limit`).
 6. A day's pay is shared by who worked when, and each line gets the share of its own minutes.
+
+Splitting a visit gains nothing so long as its pieces are in one batch. A piece that's sent in a later batch is a late claim, and loses any minute that was claimed in the meantime. If it loses one to another order, its day isn't rounded up. That day then earns no more, but pay can move to this visit from the order's others, so the pieces can earn more than the whole would have.
 
 A correction or a coordinator's change decides the affected claims again, and the ledger gets the difference. NOTES.md has the finer rules and the open questions.
 

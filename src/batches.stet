@@ -153,7 +153,7 @@ data NewDay is Row {
   span: Span,
 }
 
-// Ids are given in the order of the lines, and decide which of two overlapping claims came first.
+// Ids are given in the order of the lines, and decide which of two duplicates keeps their time.
 fn add_claims(edit tx: Tx, turn: Turn, by: Claimant, batch_id: Int, lines: [Line]) {
   provider_id = by.provider_id
   _ = tx.insert_all(turn.claims(), lines.map(line => NewClaim { provider_id, batch_id, line }))

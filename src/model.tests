@@ -17,7 +17,17 @@ pub data Amount { weekly: Int, carry: Int }
 
 // `amounts` has what was set from each week.
 pub data Order { resident: Int, firm: Int, service: Text, days: Days, amounts: Map<Int, Amount> }
-pub data Visit { reference: Text, firm: Int, order: Int, worker: Int, start: Int, end: Int }
+
+// `batch` is a position in the world's `batches`.
+pub data Visit {
+  reference: Text,
+  batch: Int,
+  firm: Int,
+  order: Int,
+  worker: Int,
+  start: Int,
+  end: Int,
+}
 
 // `month` is one of 2027's, from 1.
 pub data Batch { firm: Int, month: Int, sent_on: Int }
@@ -101,7 +111,12 @@ pub fn World.reckon(self) -> Reckoning {
 
 fn World.count_minutes(self, edit books: Reckoning) {
   var whereabouts = Map<(Int, Int), List<Int>>()
-  for index, visit in @visits {
+  books.tallies = @visits.map(_ => Tally {})
+
+  // An earlier batch wins, then the order with the lower id, and then the line listed first.
+  turns = List.filled_by(@visits.size, at => (@visits[at].batch, @visits[at].order, at)).sorted()
+  for (_, _, index) in turns {
+    visit = @visits[index]
     var tally = Tally {}, lost_by_day = Map<Int, Int>(), days_elsewhere = Set<Int>()
     for minute in visit.start..visit.end {
       day = minute.floor_div(1440)
@@ -127,7 +142,7 @@ fn World.count_minutes(self, edit books: Reckoning) {
     }
 
     for day in days_elsewhere { books.contested.add((visit.order, day)) }
-    books.tallies.push(tally)
+    books.tallies[index] = tally
   }
 }
 

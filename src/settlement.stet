@@ -128,19 +128,21 @@ fn screen(edit tx: Tx, turn: Turn, cause: Cause, touched: [Touched], edit stale:
   }
 }
 
-data ShiftRow is Row { stored: ClaimDay, is_enrolled: Bool }
+// `named_order` is the id on the line, even if its provider has no such order.
+data ShiftRow is Row { stored: ClaimDay, batch_id: Int, named_order: Int, is_enrolled: Bool }
 
 // Returns the claims' days that changed.
 fn screen_shifts(edit tx: Tx, turn: Turn, shifts: [Shift]) -> List<ClaimDay> {
   (workers, days) = (shifts.map(shift => copy shift.worker), shifts.map(shift => shift.day))
   rows = tx.all<ShiftRow>("""
-    select d.*, exists (
+    select d.*, c.batch_id, c.order_id as named_order, exists (
       select 1 from {turn.rosters()} r
       where r.provider_id = d.provider_id and r.worker = d.worker
         and daterange(r.starts_on, r.ends_on, '[]') @> d.day) as is_enrolled
     from unnest({workers}::text[], {days}::date[]) as shift (worker, day)
     join {turn.claim_days()} d on d.worker = shift.worker and d.day = shift.day
-    order by d.claim_id, d.day
+    join {turn.claims()} c on c.id = d.claim_id
+    order by c.batch_id, c.order_id, d.claim_id, d.day
     """)
   orders = order_book.load(edit tx, turn.viewer(), rows.filter_map(row => row.stored.order_id))
 
@@ -159,10 +161,14 @@ fn screen_shifts(edit tx: Tx, turn: Turn, shifts: [Shift]) -> List<ClaimDay> {
 }
 
 fn ShiftRow.visit(self, orders: Map<Int, Order>) -> Visit {
-  ClaimDay { order_id, span, day, .. } = @stored
-  id = order_id else return Visit { order_id, span, refusal: :unknown_order }
-  order = orders.get(id) else panic("a claim's order is never deleted")
-  Visit { order_id, span, refusal: order.plan.refusal(day, @is_enrolled) }
+  refusal: Reason? = if @stored.order_id is some(id) {
+    order = orders.get(id) else panic("a claim's order is never deleted")
+    order.plan.refusal(@stored.day, @is_enrolled)
+  } else {
+    :unknown_order
+  }
+
+  Visit { batch_id: @batch_id, order_id: @named_order, span: @stored.span, refusal }
 }
 
 // ## Paying

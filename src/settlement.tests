@@ -153,6 +153,15 @@ test "within a batch, the order with the lower id keeps a minute, however the li
   })
 }
 
+test "between duplicates in a batch, the line listed first keeps the time" {
+  with_server(() => {
+    acme = add_contractor("Acme")
+    ada = add_order(acme, "Ada")
+    acme.file([visit("z", ada, "01T09:30", 60), visit("a", ada, "01T09:00", 60)])
+    expect acme.verdicts() == ["z 24.00 as_ordered", "a 12.00 duplicate"]
+  })
+}
+
 test "a half that's filed after a rival claim is paid as a late claim, and its day earns less" {
   with_server(() => {
     acme = add_contractor("Acme", rounding: "up")
@@ -178,8 +187,7 @@ test "a half that's filed after a rival claim is paid as a late claim, and its d
   })
 }
 
-// These two show open questions in NOTES.md.
-test "halves on either side of a rival claim can earn more than the whole, but their day can't" {
+test "halves around a rival claim earn more than the whole only if one is in a later batch" {
   with_server(() => {
     acme = add_contractor("Acme", rounding: "up")
     (ada, ben) = (add_order(acme, "Ada"), add_order(acme, "Ben"))
@@ -193,7 +201,15 @@ test "halves on either side of a rival claim can earn more than the whole, but t
     (a, b) = (visit("a", ada, "01T09:00", 5), visit("b", ada, "01T09:05", 5))
     acme.file([a, visit("between", ben, "01T09:02", 4), b], withdraws: ["late", "rival"])
     expect acme.verdicts()
-      == ["early 0.40 as_ordered", "a 2.00 as_ordered", "between 0.40 overlap", "b 1.60 overlap"]
+      == ["early 6.00 as_ordered", "a 0.00 rounding", "between 0.00 overlap", "b 0.00 rounding"]
+
+    acme.file([visit("late b", ada, "01T09:05", 5).replacing("b")])
+    expect acme.verdicts() == [
+      "early 0.40 as_ordered",
+      "a 2.00 as_ordered",
+      "between 0.40 overlap",
+      "late b 1.60 overlap",
+    ]
   })
 }
 

@@ -132,6 +132,7 @@ fn Trial.new_visit(edit self, firm: Int) -> Visit {
   start = @pick([0, 3, 7, 14, 17, 24]) * 1440 - 100 + offset
   Visit {
     reference: "line {@lines_sent}",
+    batch: @world.batches.size,
     firm,
     order: if own.is_empty() or @one_in(10) { @pick(orders) } else { @pick(own) },
     worker: @pick([1, 1, 1, 2, 2, 3]),

@@ -11,7 +11,7 @@ pub table Reason      | explanation: Literal {
   paused              | "The help was paused on this day."
   no_contract         | "The provider had no contract for this service on this day."
   worker_not_enrolled | "The worker wasn't on the provider's roster on this day."
-  overlap             | "An earlier claim has this worker on another order at the same time."
+  overlap             | "A claim that comes first has this worker on another order at the same time."
   duplicate           | "This time was already claimed for this worker and order."
   rounding            | "The day's total time on this order was rounded under the contract."
   weekly_limit        | "The order's time for this week was used up."
@@ -20,14 +20,19 @@ pub table Reason      | explanation: Literal {
 pub Reason is Json, Row
 
 // A claim's time on one day. `refusal` is why none of it counts, whatever else the worker did.
-pub data Visit { order_id: Int?, span: Span, refusal: Reason? }
+pub data Visit { batch_id: Int, order_id: Int, span: Span, refusal: Reason? }
+
+// The lower rank keeps a contested minute. A batch is one filing, so a line's place in it is no
+// part of this, or a provider could move pay between homes by how it cut and listed its visits.
+fn Visit.rank(self) -> (Int, Int) { (@batch_id, @order_id) }
 
 // `loss` is why the rest of the visit's minutes don't count.
 pub data Finding { worked: Set<Int>, loss: Reason? }
 
-// Takes one worker's visits in the order that they were filed. A refused visit holds no time, so a
-// claim for an empty home doesn't block the one for where the worker really was.
+// Takes one worker's visits in order of rank, and then as they were listed. A refused visit holds
+// no time, so a claim for an empty home doesn't block the one for where the worker really was.
 pub fn screen(visits: [Visit]) -> List<Finding> {
+  require every i in 1..visits.size { visits[i - 1].rank() <= visits[i].rank() }
   claim result.size == visits.size
 
   // No minute counts twice.
@@ -116,7 +121,7 @@ fn finding(visit: Visit, worked: Set<Int>, earlier: [Visit]) -> Finding {
   Finding { worked, loss: if was_elsewhere { :overlap } else { :duplicate } }
 }
 
-// The visit at `at` is cut in two. One half keeps its place, and the other is filed at `later`.
+// The visit at `at` is cut in two. One half keeps its place, and the other comes at `later`.
 spec fn is_split(whole: [Visit], split: [Visit], at: Int, later: Int) -> Bool {
   0 <= at < later <= whole.size
     and split.size == whole.size + 1
@@ -152,7 +157,7 @@ pub proof fn splitting_gains_no_time(
 }
 
 // Everyone has the same minutes and the same overlaps as before, unless a claim for the later
-// half's time is filed between the two. That's a change in who filed first.
+// half's time comes between the two. That's a change in who comes first.
 pub proof fn splitting_leaves_findings_alone(
   whole: [Visit],
   split: [Visit],

@@ -1,9 +1,11 @@
 fn visit(order_id: Int, start: Int, end: Int, refusal: Reason? = none) -> Visit {
-  Visit { order_id, span: Span { start, end }, refusal }
+  Visit { batch_id: 0, order_id, span: Span { start, end }, refusal }
 }
 
+// Each visit comes in a batch of its own.
 fn screened(visits: [Visit]) -> List<Text> {
-  screen(visits).map(found => "{found.worked.size} {found.loss?.name else "whole"}")
+  filed = List.filled_by(visits.size, at => Visit { ..visits[at], batch_id: at })
+  screen(filed).map(found => "{found.worked.size} {found.loss?.name else "whole"}")
 }
 
 test "lost time is an overlap if another order has it, and otherwise a duplicate" {

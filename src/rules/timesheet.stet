@@ -17,7 +17,7 @@ spec fn includes(visit: Span?, minute: Int) -> Bool {
 
 pub fn Span.overlaps(self, other: Span) -> Bool { @start < other.end and other.start < @end }
 
-// Returns the minutes that each visit holds, given the visits in the order that they were filed.
+// Returns the minutes that each visit holds, given the visits in order of precedence.
 // None stands for a visit that claims no time.
 pub fn share_out(visits: [Span?]) -> List<Set<Int>> {
   claim result.size == visits.size

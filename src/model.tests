@@ -4,7 +4,7 @@
 
 pub data Days { first: Int, last: Int? }
 pub fn Days.has(self, day: Int) -> Bool { @first <= day <= (@last else day) }
-fn Days.meets(self, other: Days) -> Bool { @has(other.first) or other.has(@first) }
+pub fn Days.meets(self, other: Days) -> Bool { @has(other.first) or other.has(@first) }
 
 pub fn Days.weeks(self) -> Days {
   Days { first: @first.floor_div(7), last: @last.map(day => day.floor_div(7)) }
@@ -35,7 +35,7 @@ pub data Batch { firm: Int, month: Int, sent_on: Int }
 // The ids are the server's.
 pub data World {
   contracts: Map<Int, Contract> = Map(),
-  rosters: Map<(Int, Int), Days> = Map(),  // by firm and worker
+  rosters: Map<(Int, Int), List<Days>> = Map(),  // by firm and worker
   orders: Map<Int, Order> = Map(),
   pauses: Map<Int, Pause> = Map(),
   visits: List<Visit> = [],  // Those that still stand, in the order that they were filed.
@@ -232,7 +232,11 @@ fn World.refusal(self, visit: Visit, day: Int) -> Text? {
   if not order.days.has(day) { return "not_ordered" }
   if not @is_due(order, day) { return "paused" }
   if @price_of(order, day) is none { return "no_contract" }
-  if @rosters.get((visit.firm, visit.worker)) is some(days) and days.has(day) { return none }
+  if @rosters.get((visit.firm, visit.worker)) is some(periods)
+      and periods.any(days => days.has(day)) {
+    return none
+  }
+
   "worker_not_enrolled"
 }
 

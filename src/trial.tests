@@ -20,7 +20,7 @@ table Step     | weight: Int {
   transfer     | 2
   new_contract | 2
   contract     | 4
-  roster       | 1
+  roster       | 3
   empty_batch  | 2
   wait         | 2
 }
@@ -89,7 +89,7 @@ pub fn Trial.take_step(edit self) {
     :contract => is_accepted = @change_contract()
     :empty_batch => @file_empty_batch(firm)
     :wait => @wait()
-    :roster => @enroll(firm, 1 + @dice.below(3), days)
+    :roster => @enroll(firm, 1 + @dice.below(3), if @one_in(2) { @a_few_days() } else { days })
   }
 
   @steps_taken += 1
@@ -344,7 +344,9 @@ fn Trial.change_contract(edit self) -> Bool {
 }
 
 fn Trial.enroll(edit self, firm: Int, worker: Int, days: Days) {
-  @world.rosters[(firm, worker)] = days
+  edit periods = @world.rosters.get_or_insert((firm, worker), [])
+  periods.retain(period => not period.meets(days))
+  periods.push(days)
   change("/providers/{firm}/workers/W{worker}", dated(days).put("name", "Wanda").finish())
 }
 

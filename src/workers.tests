@@ -1,6 +1,10 @@
+import json
 import keys
+import random
 import server/scenarios
 import ./december
+import ./rules/calendar { Period }
+import ./rules/samples { day }
 import ./scene { add_provider, admin, change, test_keys, with_server }
 
 with scenarios
@@ -40,5 +44,42 @@ test "a worker who comes back keeps her earlier pay" {
       == ["09-09 48.00 as_ordered", "10-14 0.00 worker_not_enrolled", "12-02 48.00 as_ordered"]
     expect acme.client.get("/providers/{acme.id}/statements").json_at("items.0.taken_back")
       == "0.00"
+  })
+}
+
+// She has a visit on every day of February, so its verdict says whether she was enrolled.
+test "an enrollment replaces the periods that share a day with it, and changes no other day" {
+  set_time_limit(5m)
+  var dice = random.new(u64(each(0..4)))
+  with_server(() => {
+    acme = scene.add_contractor("Acme")
+    (ada, path) = (scene.add_order(acme, "Ada"), "/providers/{acme.id}/workers/W9")
+    february = day(0).through(day(27))
+    acme.file(
+      february.map(date => scene.visit("{date}", ada, "{date.day.zero_pad(2)}T09:00", 15, "W9"))
+    )
+
+    var periods = List<Period>()
+    for step in 0..30 {
+      first = dice.below(25)
+      ends_on = if dice.below(8) == 0 { none } else { some(day(first + dice.below(4))) }
+      new = Period { starts_on: day(first), ends_on }
+      name = "Wanda {step}"
+      change(
+        path,
+        json.object()
+          .put("name", name)
+          .put("starts_on", new.starts_on)
+          .put("ends_on", ends_on)
+          .finish(),
+      )
+      periods.retain(period => not february.any(date => period.has(date) and new.has(date)))
+      periods.push(new)
+
+      expect acme.verdicts() == february.map(date => {
+        is_enrolled = periods.any(period => period.has(date))
+        "{date} {if is_enrolled { "6.00 as_ordered" } else { "0.00 worker_not_enrolled" }}"
+      })
+    }
   })
 }

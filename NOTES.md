@@ -4,7 +4,6 @@
 SPEC.md is a brief, so these were decided here. Each is the owner's to overrule.
 - **Who is paid when two claims overlap?** The one filed first keeps the shared minutes, and a coordinator can't overrule that. So a provider that claims a shared worker's whole days, even unpaid, leaves the other with no pay and its residents shown as missed, and is offered their orders. The alternative is a route for coordinators to void a claim.
 - **How long does a provider see a resident?** For good, once it has had an order, and that includes a later change of address. The alternative is to hide the address once the order has ended.
-- **Can a worker leave a provider and come back?** A roster has one period for each worker. Giving a new start date takes back all pay from before it, so keep the old one, which also covers the time away. The alternative is several periods.
 - **May TIME_ZONE change once there are claims?** No, but nothing stops it. A visit that's split across the change is rounded twice, and a batch that overlaps an earlier claim can get a 409. The alternative is to store the zone and refuse to start with another.
 - **When does a failing order leave the takeover list?** Once a later order is placed with another provider, even one that starts a year away. The alternative is to list it until the new provider is about to start.
 
@@ -16,6 +15,7 @@ SPEC.md is a brief, so these were decided here. Each is the owner's to overrule.
 5. Nothing is paid for a day on which the help was paused or wasn't ordered, and every minute that isn't paid has a reason.
 6. A resident who gets no help is shown to the coordinators, even if the provider sends nothing at all.
 7. A provider never sees or changes another provider's orders or claims.
+8. Enrolling a worker for days outside her existing periods never changes whether she was enrolled on any other day.
 
 ## Other rules
 ### Accounts
@@ -42,6 +42,10 @@ SPEC.md is a brief, so these were decided here. Each is the owner's to overrule.
 - The service moves no money. It keeps a ledger and monthly statements of what's owed.
 - A ledger entry's `cause` is `overlap` when the change was to another order, and took or freed the worker's time.
 - A change in pay goes on the statement of the month in which the change is made, and can make that statement negative. One that's running at midnight can still add to the month that has just ended.
+
+### Rosters
+- A worker may have several periods with a provider. A new one replaces, whole, each of those that shares a day with it, and its name applies to the rest too.
+- `GET /workers` has a row for each period, a worker's earliest first.
 
 ### Orders
 - Weeks run from Monday to Sunday in TIME_ZONE. A claim's days are fixed when it's filed.

@@ -192,5 +192,15 @@ pub Migrations is db.Schema {
         """,
     ),
     db.step("index_days", "create index claim_day_by_day on claim_day (day)"),
+    db.step(
+      "add_roster_periods",
+      """
+        alter table roster
+          drop constraint roster_pkey,
+          add primary key (provider_id, worker, starts_on),
+          add constraint one_period_at_a_time exclude using gist (
+            provider_id with =, worker with =, daterange(starts_on, ends_on, '[]') with &&)
+        """,
+    ),
   ]
 }

@@ -7,7 +7,7 @@ import time { Date }
 import server/db { Page, Tx }
 import server/http { Staff }
 import server/verbs { Verbs }
-import ./access { Login, Viewer }
+import ./access { Login, Rosters, Table, Turn, Viewer }
 import ./api { Added, Name, Paging, WorkerNumber }
 import ./rules/calendar { Day, Period }
 import ./settlement
@@ -17,6 +17,7 @@ pub fn add_routes(edit router: http.Router<Login>) {
   router.change("PUT /providers/:provider_id/workers/:worker", enroll_worker)
 }
 
+// One period of a worker's time with a provider.
 data Enrollment is Json, Row {
   provider_id: Int,
   worker: Text,
@@ -26,7 +27,7 @@ data Enrollment is Json, Row {
 }
 
 fn list_workers(viewer: Viewer, edit tx: Tx, paging: Paging) -> Page<Enrollment> {
-  tx.page<Enrollment>(viewer.rosters(), "provider_id, worker", paging.page())
+  tx.page<Enrollment>(viewer.rosters(), "provider_id, worker, starts_on", paging.page())
 }
 
 data NewEnrollment is Json { name: Name, starts_on: Day, ends_on: Day? = none }
@@ -41,24 +42,34 @@ fn enroll_worker(
   turn = access.take_turn(edit tx, staff)
   api.check_dates(new.starts_on, new.ends_on)
   _ = error.found(tx.find<Added>(turn.providers(), provider_id))
-  before = tx.one<Period>(
-    "select * from {turn.rosters()} where provider_id = {provider_id} and worker = {worker}"
-  )
 
+  periods = periods_of(turn, provider_id, worker)
+  replaced = tx.execute_all<Period>("""
+    delete from {periods}
+    where daterange(starts_on, ends_on, '[]') && daterange({new.starts_on}, {new.ends_on}, '[]')
+    returning starts_on, ends_on
+    """)
+  tx.execute("update {periods} set name = {new.name} where name <> {new.name}")
   tx.execute("""
     insert into {turn.rosters()} (provider_id, worker, name, starts_on, ends_on)
     values ({provider_id}, {worker}, {new.name}, {new.starts_on}, {new.ends_on})
-    on conflict (provider_id, worker) do update
-    set name = excluded.name, starts_on = excluded.starts_on, ends_on = excluded.ends_on
     """)
 
-  after = Period { starts_on: new.starts_on, ends_on: new.ends_on }
-  since = if before is some(period) {
-    period.agrees_until(after) else return
+  added = Period { starts_on: new.starts_on, ends_on: new.ends_on }
+  since = if replaced.is_empty() {
+    added.starts_on
   } else {
-    after.starts_on
+    replaced.filter_map(period => period.agrees_until(added)).min() else return
   }
 
+  revisit(edit tx, turn, provider_id, worker, since)
+}
+
+fn periods_of(turn: Turn, provider_id: Int, worker: Str) -> Table<Rosters> {
+  turn.rosters().where("provider_id = {provider_id} and worker = {worker}")
+}
+
+fn revisit(edit tx: Tx, turn: Turn, provider_id: Int, worker: Str, since: Date) {
   settlement.revisit(
     edit tx,
     turn,

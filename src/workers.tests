@@ -25,6 +25,16 @@ test "coordinators keep each provider's roster" {
   })
 }
 
+// The worker's rows, read a few at a time so that a page ends among them.
+fn rows_of(provider: scene.Provider, worker: Str) -> List<Enrollment> {
+  var rows = List<Enrollment>(), after = ""
+  loop {
+    page = json.parse(provider.client.get("/workers?limit=3&after={after}").body)
+    rows.append(page.at("items").decode<List<Enrollment>>())
+    after = page.at("next").opt_text() else return rows.filter(row => row.worker == worker)
+  }
+}
+
 test "a worker who comes back keeps her earlier pay" {
   december.with_server(() => {
     acme = december.add_contractor("Acme")
@@ -44,6 +54,7 @@ test "a worker who comes back keeps her earlier pay" {
       == ["09-09 48.00 as_ordered", "10-14 0.00 worker_not_enrolled", "12-02 48.00 as_ordered"]
     expect acme.client.get("/providers/{acme.id}/statements").json_at("items.0.taken_back")
       == "0.00"
+    expect rows_of(acme, "W1").map(row => "{row.starts_on}") == ["2026-01-01", "2026-12-01"]
   })
 }
 
@@ -62,19 +73,24 @@ test "an enrollment replaces the periods that share a day with it, and changes n
     var periods = List<Period>()
     for step in 0..30 {
       first = dice.below(25)
-      ends_on = if dice.below(8) == 0 { none } else { some(day(first + dice.below(4))) }
-      new = Period { starts_on: day(first), ends_on }
+      last = if dice.below(8) == 0 { none } else { some(day(first + dice.below(4))) }
+      new = Period { starts_on: day(first), ends_on: last }
       name = "Wanda {step}"
       change(
         path,
         json.object()
           .put("name", name)
           .put("starts_on", new.starts_on)
-          .put("ends_on", ends_on)
+          .put("ends_on", last)
           .finish(),
       )
       periods.retain(period => not february.any(date => period.has(date) and new.has(date)))
       periods.push(new)
+
+      expect rows_of(acme, "W9") == periods.sorted_by(period => period.starts_on).map(period => {
+        Period { starts_on, ends_on } = period
+        Enrollment { provider_id: acme.id, worker: "W9", name, starts_on, ends_on }
+      })
 
       expect acme.verdicts() == february.map(date => {
         is_enrolled = periods.any(period => period.has(date))

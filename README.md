@@ -44,6 +44,7 @@ A provider reads only its own rows. The admin can do all that a coordinator can.
 | `POST /providers` | coordinator | `name` |
 | `POST /providers/:id/contracts`, `PUT /contracts/:id` | coordinator | `service`, `starts_on`, `ends_on?`, `hourly_rate`, `rounding` (`down`, `nearest` or `up`), `step_minutes` |
 | `PUT /providers/:id/workers/:worker` | coordinator | `name`, `starts_on`, `ends_on?` |
+| `DELETE /providers/:id/workers/:worker/periods/:starts_on` | coordinator | |
 | `GET`, `POST /residents`, `PUT /residents/:id` | coordinator | `name`, `address` |
 | `GET`, `POST /residents/:id/pauses`, `PUT`, `DELETE /pauses/:id` | coordinator | `starts_on`, `ends_on?`, `reason`, `service?` (all, if left out) |
 | `POST /orders`, `DELETE /orders/:id` | coordinator | `resident_id`, `provider_id`, `service`, `starts_on`, `ends_on?`, `weekly_minutes`, `carry_limit_minutes?` (0, if left out) |

@@ -48,6 +48,10 @@ fn set_up_provider(name: Str) -> Customer {
   expect scene.admin().delete("/orders/{successor}").status() == 204
   scene.change("/orders/{spare}/end", `{"ends_on":null}`)
 
+  roster = "/providers/{provider.id}/workers/W2"
+  expect scene.admin().delete("{roster}/periods/2026-01-01").status() == 204
+  scene.change(roster, json.object().put("name", name).put("starts_on", "2026-01-01").finish())
+
   // Each provider has its own hour, since an overlap is meant to change another provider's pay.
   start = "01T{10 + provider.id}:00"
   provider.file([scene.visit("{name} 1", order, start, 60)])
@@ -66,6 +70,7 @@ fn set_up_provider(name: Str) -> Customer {
       "POST /providers",
       "POST /providers/:provider_id/contracts",
       "PUT /providers/:provider_id/workers/:worker",
+      "DELETE /providers/:provider_id/workers/:worker/periods/:starts_on",
       "PUT /contracts/:id",
       "POST /orders",
       "DELETE /orders/:id",

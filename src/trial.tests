@@ -21,6 +21,7 @@ table Step     | weight: Int {
   new_contract | 2
   contract     | 4
   roster       | 3
+  unenroll     | 1
   empty_batch  | 2
   wait         | 2
 }
@@ -89,6 +90,7 @@ pub fn Trial.take_step(edit self) {
     :contract => is_accepted = @change_contract()
     :empty_batch => @file_empty_batch(firm)
     :wait => @wait()
+    :unenroll => is_accepted = @remove_period(firm, 1 + @dice.below(3))
     :roster => @enroll(firm, 1 + @dice.below(3), if @one_in(2) { @a_few_days() } else { days })
   }
 
@@ -348,6 +350,15 @@ fn Trial.enroll(edit self, firm: Int, worker: Int, days: Days) {
   periods.retain(period => not period.meets(days))
   periods.push(days)
   change("/providers/{firm}/workers/W{worker}", dated(days).put("name", "Wanda").finish())
+}
+
+fn Trial.remove_period(edit self, firm: Int, worker: Int) -> Bool {
+  starts = @world.rosters.get_or_insert((firm, worker), []).map(period => period.first)
+  first = if starts.is_empty() or @one_in(5) { @dice.below(28) } else { @pick(starts) }
+  reply = admin().delete("/providers/{firm}/workers/W{worker}/periods/{day(first)}")
+  expect reply.status() == if starts.has(first) { 204 } else { 404 }
+  @world.rosters[(firm, worker)].retain(period => period.first != first)
+  starts.has(first)
 }
 
 // ## Reading the server's answers

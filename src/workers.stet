@@ -15,6 +15,7 @@ import ./settlement
 pub fn add_routes(edit router: http.Router<Login>) {
   router.query("GET /workers", list_workers)
   router.change("PUT /providers/:provider_id/workers/:worker", enroll_worker)
+  router.change("DELETE /providers/:provider_id/workers/:worker/periods/:starts_on", remove_period)
 }
 
 // One period of a worker's time with a provider.
@@ -63,6 +64,19 @@ fn enroll_worker(
   }
 
   revisit(edit tx, turn, provider_id, worker, since)
+}
+
+fn remove_period(
+  staff: Staff<Login>,
+  edit tx: Tx,
+  provider_id: Int,
+  worker: WorkerNumber,
+  starts_on: Day,
+) {
+  turn = access.take_turn(edit tx, staff)
+  periods = periods_of(turn, provider_id, worker)
+  tx.must_change("delete from {periods} where starts_on = {starts_on}")
+  revisit(edit tx, turn, provider_id, worker, starts_on)
 }
 
 fn periods_of(turn: Turn, provider_id: Int, worker: Str) -> Table<Rosters> {

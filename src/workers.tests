@@ -43,7 +43,8 @@ test "a worker who comes back keeps her earlier pay" {
     acme.file(
       ["09-09", "10-14", "12-02"].map(day => december.visit(day, ada, "09:00", "11:00", day))
     )
-    expect acme.verdicts() == [
+    after_leaving = acme.verdicts()
+    expect after_leaving == [
       "09-09 48.00 as_ordered",
       "10-14 0.00 worker_not_enrolled",
       "12-02 0.00 worker_not_enrolled",
@@ -55,6 +56,28 @@ test "a worker who comes back keeps her earlier pay" {
     expect acme.client.get("/providers/{acme.id}/statements").json_at("items.0.taken_back")
       == "0.00"
     expect rows_of(acme, "W1").map(row => "{row.starts_on}") == ["2026-01-01", "2026-12-01"]
+
+    expect acme.client.delete("{path}/periods/2026-12-01").status() == 403
+    expect admin().delete("{path}/periods/2026-12-02").status() == 404
+    expect admin().delete("{path}/periods/2026-12-01").status() == 204
+    expect acme.verdicts() == after_leaving
+    expect admin().delete("{path}/periods/2026-12-01").status() == 404
+
+    change(path, `{"name":"Wanda","starts_on":"2026-09-15"}`)
+    expect rows_of(acme, "W1").size == 1
+    expect acme.verdicts()
+      == ["09-09 0.00 worker_not_enrolled", "10-14 48.00 as_ordered", "12-02 48.00 as_ordered"]
+  })
+}
+
+test "a change to a worker's periods leaves her colleagues, and her other provider, alone" {
+  with_server(() => {
+    (acme, bright) = (scene.add_contractor("Acme"), scene.add_contractor("Bright"))
+    others = rows_of(acme, "W2") + rows_of(bright, "W1")
+    change("/providers/{acme.id}/workers/W1", `{"name":"Wanda","starts_on":"2026-01-01"}`)
+    expect admin().delete("/providers/{acme.id}/workers/W1/periods/2026-01-01").status() == 204
+    expect rows_of(acme, "W1").is_empty()
+    expect rows_of(acme, "W2") + rows_of(bright, "W1") == others
   })
 }
 

@@ -1,7 +1,9 @@
+import json
 import keys
 import tasks
 import server/scenarios
-import ./scene { add_contractor, add_order, test_keys, visit, with_server }
+import ./december
+import ./scene { add_contractor, add_order, admin, test_keys, visit, with_server }
 
 with scenarios
 with Keys, keys.KeyChecks = test_keys()
@@ -62,5 +64,53 @@ test "of two corrections to one claim that are sent at once, just one stands" {
     })
 
     expect statuses.sorted() == [201, 409] and acme.verdicts().size == 1
+  })
+}
+
+const nobody_came: Str = `{"reason":"Nobody came"}`
+
+fn entries_of(provider: scene.Provider) -> List<Text> {
+  page = json.parse(provider.client.get("/ledger").body)
+  page.at("items").items().map(entry => "{entry.at("amount").json()} {entry.at("cause").text()}")
+}
+
+fn orders_that_missed(monday: Str) -> List<Int> {
+  report = json.parse(admin().get("/reports/missed-visits").body)
+  report.at("items")
+    .items()
+    .filter(item => item.at("missed_weeks").items().any(week => week.text() == monday))
+    .map(item => item.at("order_id").int())
+}
+
+test "voiding a false claim pays the true one, and shows who really went without" {
+  december.with_server(() => {
+    (acme, best) = (december.add_contractor("Acme"), december.add_contractor("Best"))
+    (ada, ben) = (december.add_order(acme, "Ada", 120), december.add_order(best, "Ben", 120))
+    cora = scene.add_coordinator("Cora")
+    acme.file([december.visit("false", ada, "08:00", "16:00")])
+    best.file([december.visit("true", ben, "09:00", "11:00")])
+    expect acme.verdicts() + best.verdicts() == ["false 48.00 weekly_limit", "true 0.00 overlap"]
+    expect orders_that_missed("2026-11-30") == [ben]
+
+    expect acme.client.post("/claims/1/void", nobody_came).status() == 403
+    expect cora.post("/claims/1/void", nobody_came).status() == 204
+    expect entries_of(acme) == ["48.00 batch", "-48.00 void"]
+    expect entries_of(best) == ["48.00 overlap"]
+    expect orders_that_missed("2026-11-30") == [ada]
+    shown = acme.client.get("/claims/1")
+    expect shown.text_at("state") == "voided" and shown.text_at("void_reason") == "Nobody came"
+    expect not shown.contains("verdict")
+
+    again = december.visit("again", ada, "08:00", "10:00")
+    for reply in [
+      cora.post("/claims/1/void", nobody_came),
+      acme.send([again.replacing("false")]),
+      acme.send([], withdraws: ["false"]),
+    ] {
+      expect reply.status() == 409 and reply.text_at("code") == "already_corrected"
+    }
+
+    acme.file([again])
+    expect acme.verdicts() + best.verdicts() == ["again 24.00 overlap", "true 48.00 as_ordered"]
   })
 }

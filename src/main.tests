@@ -12,7 +12,7 @@ with scenarios
 with Keys, keys.KeyChecks = test_keys()
 
 // The server settles only what a change can reach, and the model has never heard of a claim that
-// was corrected.
+// was corrected or voided.
 test "after any changes, the pay and the reports are as if it had all been worked out afresh" {
   set_time_limit(10m)
   seed = u64(each(0..32))

@@ -12,6 +12,7 @@ import ./scene { Line, Provider, add, admin, change, time_of }
 
 table Step     | weight: Int {
   batch        | 12
+  void         | 3
   pause        | 3
   new_order    | 1
   amount       | 2
@@ -78,6 +79,7 @@ pub fn Trial.take_step(edit self) {
   var is_accepted = true
   match step {
     :batch => @file_batch(firm)
+    :void => is_accepted = @void_claim()
     :pause => @change_pause(resident)
     :new_order => is_accepted = @place_order(resident, firm, service, days)
     :amount => is_accepted = @change_amount(order)
@@ -174,6 +176,18 @@ fn Trial.file_batch(edit self, firm: Int) {
 
   @providers[firm - 1].file(lines, withdraws)
   @world.batches.push(Batch { firm, month: 2, sent_on: @world.today })
+}
+
+// It may pick a line that no longer stands. The model just forgets one that's voided.
+fn Trial.void_claim(edit self) -> Bool {
+  if @lines_sent == 0 { return false }
+  number = 1 + @dice.below(@lines_sent)
+  id = admin().get("/claims?reference=line%20{number}").int_at("items.0.id")
+  is_valid = @world.visits.any(visit => visit.reference == "line {number}")
+  expect admin().post("/claims/{id}/void", `{"reason":"false"}`).status()
+    == if is_valid { 204 } else { 409 }
+  @world.visits.retain(visit => visit.reference != "line {number}")
+  is_valid
 }
 
 fn Trial.file_empty_batch(edit self, firm: Int) {

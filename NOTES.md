@@ -2,7 +2,7 @@
 
 ## Open questions
 SPEC.md is a brief, so these were decided here. Each is the owner's to overrule.
-- **Who is paid when two claims overlap?** The one filed first keeps the shared minutes, and a coordinator can't overrule that. So a provider that claims a shared worker's whole days, even unpaid, leaves the other with no pay and its residents shown as missed, and is offered their orders. The alternative is a route for coordinators to void a claim.
+- **Does voiding a correction bring back the claim that it replaced?** No. Rule 9 could be read that way, but by rule 3 the original is as if it had never been sent, and its provider has disowned it. The provider can claim the visit again as a new line. The alternative is to let the original stand again once all of its replacements are voided.
 - **How long does a provider see a resident?** For good, once it has had an order, and that includes a later change of address. The alternative is to hide the address once the order has ended.
 - **May TIME_ZONE change once there are claims?** No, but nothing stops it. A visit that's split across the change is rounded twice, and a batch that overlaps an earlier claim can get a 409. The alternative is to store the zone and refuse to start with another.
 - **When does a failing order leave the takeover list?** Once a later order is placed with another provider, even one that starts a year away. The alternative is to list it until the new provider is about to start.
@@ -16,6 +16,7 @@ SPEC.md is a brief, so these were decided here. Each is the owner's to overrule.
 6. A resident who gets no help is shown to the coordinators, even if the provider sends nothing at all.
 7. A provider never sees or changes another provider's orders or claims.
 8. Enrolling a worker for days outside her existing periods never changes whether she was enrolled on any other day.
+9. After a void, everyone is paid as if that claim had never been sent.
 
 ## Other rules
 ### Accounts
@@ -30,6 +31,8 @@ SPEC.md is a brief, so these were decided here. Each is the owner's to overrule.
 - A provider uses a reference once, ever.
 - A worker is known across providers by the number that the agency assigns, of up to 32 capital letters and digits. One person who is given two numbers counts as two workers.
 - Several lines of one batch may replace the same claim. A correction counts as filed when it arrives, so it can lose overlapping minutes that the original held. It replaces the original even if it earns nothing.
+- A coordinator can void a standing claim, with a `reason` of 1 to 200 characters. Its state becomes `voided`, and it shows `void_reason`, also to its provider. The provider may claim that time again, as a new line.
+- Voiding, correcting or withdrawing a claim that doesn't stand gets 409 `already_corrected`.
 - A refused visit holds none of its worker's time. One that's only over the weekly limit does hold it.
 - A worker's minute is paid once even for two orders in the same home. Two workers on one order at once are both paid, out of the same allowance.
 - A verdict that was stored under an older rule stands until its claim is next decided.
@@ -40,7 +43,7 @@ SPEC.md is a brief, so these were decided here. Each is the owner's to overrule.
 - A day's pay goes to its workers in the order of their first minute that counts, with a tie going to the number that sorts first. Each worker's minutes are paid in order of time, whichever lines they're on, and a line gets what its minutes add to the total. So a line can earn nothing because an earlier one was already rounded up.
 - A line is paid `fully` if its paid minutes are at least those claimed, so one that's rounded down is paid `partly`. Half a step and half a cent round up.
 - The service moves no money. It keeps a ledger and monthly statements of what's owed.
-- A ledger entry's `cause` is `overlap` when the change was to another order, and took or freed the worker's time.
+- A ledger entry's `cause` is `void` for all that a void changes on its claim's order. It's `overlap` when the change was to another order, and took or freed the worker's time.
 - A change in pay goes on the statement of the month in which the change is made, and can make that statement negative. One that's running at midnight can still add to the month that has just ended.
 
 ### Rosters

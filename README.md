@@ -51,6 +51,7 @@ A provider reads only its own rows. The admin can do all that a coordinator can.
 | `PUT /orders/:id/amounts` | coordinator | `monday`, `weekly_minutes`, `carry_limit_minutes?` |
 | `PUT /orders/:id/start`, `PUT /orders/:id/end` | coordinator | `starts_on`, or `ends_on` (which may be null) |
 | `POST /orders/:id/transfer` | coordinator | `provider_id`, `monday` |
+| `POST /claims/:id/void` | coordinator | `reason` |
 | `GET /reports/missed-visits`, `/reports/takeovers` | coordinator | |
 | `POST /batches` | provider | `month`, `lines`, `withdraws?` (references). A line has `reference`, `order_id`, `worker`, `starts_at`, `ends_at`, and `replaces?` (the reference that it corrects) |
 | `GET /providers`, `/contracts`, `/workers`, `/batches`, `/providers/:id/statements` | both | |

@@ -20,6 +20,7 @@ test "no reply to a provider depends on why its resident's help is paused" {
     )
     acme.file([visit("a", ada, "03T09:00", 60)])
     acme.file([visit("b", ada, "04T23:30", 60).replacing("a")])
+    _ = acme.client.post("/claims/2/void", `{"reason":"Nobody came"}`)
     acme.file([], withdraws: ["b"])
     _ = acme.client.post("/orders/{ada}/transfer", `{"provider_id":1,"monday":"2027-02-15"}`)
   })
@@ -82,6 +83,7 @@ test "a provider's ledger is the same whatever made a rival's claim give way" {
     match cause {
       :overlap => return
       :batch => acme.file([], withdraws: ["a"])
+      :void => _ = admin().post("/claims/1/void", `{"reason":"Nobody came"}`)
       :pause => {
         no_cleaning = pause(2, 4).replace(`"reason"`, `"service":"housekeeping","reason"`)
         _ = scene.add(admin(), "/residents/1/pauses", no_cleaning)

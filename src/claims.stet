@@ -16,7 +16,7 @@ pub fn add_routes(edit router: http.Router<Login>) {
   router.query("GET /claims/:id/overlaps", list_overlaps)
 }
 
-pub type State = standing | replaced | withdrawn
+pub type State = standing | replaced | withdrawn | voided
 pub State is Json, Row
 
 pub data Claim is Json {
@@ -30,6 +30,7 @@ pub data Claim is Json {
   ends_at: Moment,
   replaces: Text?,
   state: State,
+  void_reason: Text?,
   verdict: Verdict? = none,  // Only a standing claim has one.
 }
 

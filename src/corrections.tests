@@ -114,3 +114,47 @@ test "voiding a false claim pays the true one, and shows who really went without
     expect acme.verdicts() + best.verdicts() == ["again 24.00 overlap", "true 48.00 as_ordered"]
   })
 }
+
+test "a void needs a known claim, and a reason of 1 to 200 characters" {
+  with_server(() => {
+    acme = add_contractor("Acme")
+    acme.file([visit("a", add_order(acme, "Ada"), "01T09:00", 60)])
+    expect admin().post("/claims/2/void", nobody_came).status() == 404
+    expect admin().post("/claims/1/void", `{}`).status() == 400
+    statuses = [" ".repeat(3), "é".repeat(201), "é".repeat(200)].map(reason => {
+      admin().post("/claims/1/void", json.object().put("reason", reason).finish()).status()
+    })
+
+    expect statuses == [400, 400, 204]
+  })
+}
+
+test "voiding a correction frees its allowance, and doesn't bring the original back" {
+  with_server(() => {
+    acme = add_contractor("Acme")
+    ada = add_order(acme, "Ada")
+    acme.file([visit("a", ada, "01T09:00", 60), visit("b", ada, "03T09:00", 60)])
+    acme.file([visit("a2", ada, "01T09:00", 120).replacing("a")])
+    expect admin().post("/claims/1/void", nobody_came).text_at("code") == "already_corrected"
+    expect admin().post("/claims/3/void", nobody_came).status() == 204
+    expect acme.verdicts() == ["b 24.00 as_ordered"]
+    expect entries_of(acme).last_items(2) == ["-48.00 void", "24.00 void"]
+  })
+}
+
+test "of the voids and corrections that wait behind a long change, just one ends the claim" {
+  with_server(() => {
+    acme = add_contractor("Acme")
+    acme.file([visit("a", add_order(acme, "Ada"), "01T09:00", 60)])
+    (_, statuses) = tasks.all(
+      () => scene.hold_the_turn(45s),
+      () => tasks.map_index(3, i => {
+        scenarios.wait(1s)
+        if i == 2 { return acme.send([], withdraws: ["a"]).status() }
+        admin().post("/claims/1/void", nobody_came).status()
+      }),
+    )
+    expect statuses.filter(status => status != 409) is [201 | 204]
+    expect acme.verdicts().is_empty() and entries_of(acme).size == 2
+  })
+}

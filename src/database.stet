@@ -202,5 +202,6 @@ pub Migrations is db.Schema {
             provider_id with =, worker with =, daterange(starts_on, ends_on, '[]') with &&)
         """,
     ),
+    db.step("add_void_reason", "alter table claim add void_reason text"),
   ]
 }

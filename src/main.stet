@@ -17,6 +17,7 @@ import ./missed_visits
 import ./ledger
 import ./claims
 import ./batches
+import ./corrections
 import ./pauses
 import ./orders
 import ./residents
@@ -46,6 +47,7 @@ fn add_routes(edit router: http.Router<Login>) {
     orders.add_routes(edit group)
     pauses.add_routes(edit group)
     batches.add_routes(edit group)
+    corrections.add_routes(edit group)
     missed_visits.add_routes(edit group)
     takeovers.add_routes(edit group)
   })

@@ -56,6 +56,9 @@ fn set_up_provider(name: Str) -> Customer {
   start = "01T{10 + provider.id}:00"
   provider.file([scene.visit("{name} 1", order, start, 60)])
   provider.file([scene.visit("{name} 2", order, start, 45).replacing("{name} 1")])
+  extra = provider.send([scene.visit("{name} 3", order, start, 30)]).int_at("lines.0.id")
+  reason = json.object().put("reason", "{name} never came").finish()
+  expect scene.admin().post("/claims/{extra}/void", reason).status() == 204
   first = provider.client.get("/claims").int_at("items.0.id")
   _ = provider.client.get("/claims/{first}/overlaps")
   _ = provider.client.get("/claims?after={provider.client.get("/claims?limit=1").text_at("next")}")
@@ -67,6 +70,7 @@ fn set_up_provider(name: Str) -> Customer {
       "/residents/*",
       "/pauses/*",
       "/reports/*",
+      "POST /claims/:id/void",
       "POST /providers",
       "POST /providers/:provider_id/contracts",
       "PUT /providers/:provider_id/workers/:worker",

@@ -71,11 +71,11 @@ pub fn revisit(edit tx: Tx, turn: Turn, cause: Cause, days: sql.Where<ClaimDays>
 }
 
 // Takes back the claims' pay, frees their time, and returns where they were.
-pub fn remove_claims(edit tx: Tx, turn: Turn, ids: [Int]) -> List<Touched> {
+pub fn remove_claims(edit tx: Tx, turn: Turn, cause: Cause, ids: [Int]) -> List<Touched> {
   removed = tx.execute_all<ClaimDay>(
     "delete from {turn.claim_days()} where claim_id = any({ids}) returning *"
   )
-  ledger.post(edit tx, turn, removed.map(gone => gone.change_to(0, :batch)))
+  ledger.post(edit tx, turn, removed.map(gone => gone.change_to(0, cause)))
   removed.map(gone => Touched { worker: gone.worker, day: gone.day, order_id: gone.order_id })
 }
 

@@ -1,5 +1,6 @@
 import keys
 import server/scenarios
+import ./december
 import ./scene {
   add, add_contractor, add_order, add_provider, admin, change, contract, test_keys, visit,
   with_server,
@@ -39,5 +40,28 @@ test "an order whose provider's contract is running out needs another provider" 
     expect shown().int_at("items.size") == 0
     change("/contracts/1", contract(ends_on: "2027-03-07"))
     expect shown().text_at("items.0.reason") == "no_contract"
+  })
+}
+
+fn orders_shown() -> List<Int> {
+  reply = shown()
+  List.filled_by(reply.int_at("items.size"), at => reply.int_at("items.{at}.order.order_id"))
+}
+
+test "a failing order stays on the list until its transfer is at most 28 days away" {
+  december.with_server(() => {
+    (acme, best) = (december.add_contractor("Acme"), december.add_contractor("Best"))
+    orders = ["2028-01-03", "2027-02-08", "2027-02-01"].map(monday => {
+      id = december.add_order(acme, "Ada")
+      transfer = json.object().put("provider_id", best.id).put("monday", monday).finish()
+      _ = add(admin(), "/orders/{id}/transfer", transfer)
+      id
+    })
+
+    expect orders_shown() == orders[..2]
+    scenarios.move_clock(48h)
+    expect orders_shown() == orders[..2]
+    scenarios.move_clock(24h)
+    expect orders_shown() == orders[..1]
   })
 }

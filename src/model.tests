@@ -344,6 +344,7 @@ pub fn World.takeovers(self, books: Reckoning) -> List<Takeover> {
         and later.service == order.service
         and later.firm != order.firm
         and later.days.first > order.days.first
+        and later.days.first - @today <= 28
     })
 
     is_failing = past.marks.last_items(4).count(week => week.1 != "met") >= 3

@@ -18,7 +18,7 @@ table Step     | weight: Int {
   amount       | 2
   start        | 2
   end          | 1
-  transfer     | 2
+  transfer     | 3
   new_contract | 2
   contract     | 4
   roster       | 3
@@ -293,7 +293,7 @@ fn Trial.move_order(edit self, id: Int, edge: Str, days: Days) -> Bool {
 }
 
 fn Trial.transfer(edit self, id: Int) -> Bool {
-  week = @dice.below(5)
+  week = if @one_in(3) { @world.today / 7 + @pick([1, 4, 5, 6, 52]) } else { @dice.below(5) }
   order = @world.orders[id]
   var successor = Order {
     ..order,

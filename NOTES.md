@@ -5,7 +5,6 @@ SPEC.md is a brief, so these were decided here. Each is the owner's to overrule.
 - **Does voiding a correction bring back the claim that it replaced?** No. Rule 9 could be read that way, but by rule 3 the original is as if it had never been sent, and its provider has disowned it. The provider can claim the visit again as a new line. The alternative is to let the original stand again once all of its replacements are voided.
 - **How long does a provider see a resident?** For good, once it has had an order, and that includes a later change of address. The alternative is to hide the address once the order has ended.
 - **May TIME_ZONE change once there are claims?** No, but nothing stops it. A visit that's split across the change is rounded twice, and a batch that overlaps an earlier claim can get a 409. The alternative is to store the zone and refuse to start with another.
-- **When does a failing order leave the takeover list?** Once a later order is placed with another provider, even one that starts a year away. The alternative is to list it until the new provider is about to start.
 
 ## Rules that must always hold
 1. A worker is never paid for being in two homes at once, even by way of two providers.
@@ -68,4 +67,4 @@ SPEC.md is a brief, so these were decided here. Each is the owner's to overrule.
 - A week is missed if no time counted, and short if under three quarters of its amount did, in proportion to the days due. One with fewer than four days due is excused, until such weeks add up to seven days due, within 13 weeks and with no fuller week between them.
 - An order is listed for a takeover when three of its last four judged weeks were short or missed, or its provider has no contract for next Monday. A renewal starts with a clean record.
 - A takeover lists up to five other providers that have a contract for the service, by their share of weeks met and then by price. One with no record ranks as if it met half.
-- An order leaves the takeover list once it ends before next Monday, or a later order for the same help is placed with another provider.
+- An order leaves the takeover list once it ends before next Monday, or a later order for the same help, with another provider, starts at most 28 days after today.

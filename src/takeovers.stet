@@ -36,7 +36,7 @@ fn report(staff: Staff<Login>, edit tx: Tx) -> Report {
   (agency, today) = (access.agency(staff), local_time.today())
   histories = history.load(edit tx, agency, today).histories(today)
   records = track_records(histories)
-  handed_on = already_handed_on(edit tx, agency)
+  handed_on = already_handed_on(edit tx, agency, today)
   offers = tx.all<Offer>("""
     select c.*, p.name from {agency.contracts()} c join {agency.providers()} p on p.id = c.provider_id
     order by c.provider_id
@@ -54,11 +54,15 @@ fn report(staff: Staff<Login>, edit tx: Tx) -> Report {
   Report { items: items.sorted_by(item => -item.order.missed_weeks.size) }
 }
 
-fn already_handed_on(edit tx: Tx, agency: Viewer) -> Set<Int> {
+// If the next provider starts any later than this, the resident still needs help in the meantime.
+const longest_handover_days = 28
+
+fn already_handed_on(edit tx: Tx, agency: Viewer, today: Date) -> Set<Int> {
   Set.of(tx.all<Int>("""
     select o.id from {agency.orders()} o join {agency.orders()} successor
       on successor.resident_id = o.resident_id and successor.service = o.service
     where successor.provider_id <> o.provider_id and successor.starts_on > o.starts_on
+      and successor.starts_on - {today}::date <= {longest_handover_days}
     """))
 }
 

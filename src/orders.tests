@@ -1,5 +1,6 @@
 import keys
 import server/scenarios
+import ./december
 import ./scene {
   add, add_contractor, add_order, add_provider, add_resident, admin, change, order, test_keys,
   visit, with_server,
@@ -18,6 +19,23 @@ test "a provider sees its own orders, and where to go" {
     expect bright.client.get("/orders/{id}").status() == 404
     expect bright.client.get("/orders?provider_id={acme.id}").int_at("items.size") == 0
     expect admin().get("/orders?provider_id={acme.id}").int_at("items.size") == 1
+  })
+}
+
+test "a provider stops seeing the address when its order's last day has passed" {
+  december.with_server(() => {
+    scenarios.move_clock(-4h)  // It's 23:00 on January 7 at the agency, and January 8 in UTC.
+    acme = december.add_contractor("Acme")
+    id = december.add_order(acme, "Ada")
+    change("/orders/{id}/end", `{"ends_on":"2027-01-07"}`)
+    in_full = `{"id":1,"name":"Ada","address":"Ada Lane"}`
+    expect acme.client.get("/orders/{id}").json_at("resident") == in_full
+
+    scenarios.move_clock(1h)
+    expect acme.client.get("/orders/{id}").json_at("resident") == `{"id":1,"name":"Ada"}`
+    expect scene.add_coordinator("Cora").get("/orders/{id}").json_at("resident") == in_full
+    acme.file([december.visit("a", id, "09:00", "10:00")])
+    expect acme.verdicts() == ["a 24.00 as_ordered"]
   })
 }
 

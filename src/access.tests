@@ -26,6 +26,24 @@ test "no reply to a provider depends on why its resident's help is paused" {
   })
 }
 
+test "no reply to a former provider depends on where its resident lives" {
+  set_time_limit(10m)
+  two_worlds.run(with_server, worlds => {
+    (acme, bright) = (add_contractor("Acme"), add_contractor("Bright"))
+    ada = add_order(acme, "Ada")
+    _ = scene.add(admin(), "/orders/{ada}/transfer", `{"provider_id":2,"monday":"2027-03-01"}`)
+    _ = worlds.secretly_either(
+      owner: bright.client,
+      outsiders: [acme.client],
+      () => admin().put("/residents/1", `{"name":"Ada","address":"2 Elm Street"}`),
+      () => admin().put("/residents/1", `{"name":"Ada","address":"9 Oak Road"}`),
+    )
+    acme.file([visit("a", ada, "03T09:00", 60)])
+    _ = acme.client.post("/claims/1/void", `{"reason":"Nobody came"}`)
+    _ = acme.client.post("/orders/2/transfer", `{"provider_id":1,"monday":"2027-03-08"}`)
+  })
+}
+
 // Both worlds have as many rows, since ids come from shared counters. Bright keeps clear of Acme's
 // hours, since an overlap is meant to show.
 test "no reply to a provider depends on what another was ordered, claimed or paid" {

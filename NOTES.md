@@ -3,7 +3,6 @@
 ## Open questions
 SPEC.md is a brief, so these were decided here. Each is the owner's to overrule.
 - **Does voiding a correction bring back the claim that it replaced?** No. Rule 9 could be read that way, but by rule 3 the original is as if it had never been sent, and its provider has disowned it. The provider can claim the visit again as a new line. The alternative is to let the original stand again once all of its replacements are voided.
-- **How long does a provider see a resident?** For good, once it has had an order, and that includes a later change of address. The alternative is to hide the address once the order has ended.
 - **May TIME_ZONE change once there are claims?** No, but nothing stops it. A visit that's split across the change is rounded twice, and a batch that overlaps an earlier claim can get a 409. The alternative is to store the zone and refuse to start with another.
 
 ## Rules that must always hold
@@ -59,7 +58,7 @@ SPEC.md is a brief, so these were decided here. Each is the owner's to overrule.
 - An order is placed or transferred only to a provider that has a contract on its first day.
 - A transfer takes effect on a Monday after the order's start. Amounts and pauses go with it, and carried time doesn't.
 - An order can be deleted only while no claim stands on it.
-- A provider sees its residents' names, addresses and paused dates, but not the reason for a pause.
+- A provider sees its residents' names, addresses and paused dates, but not the reason for a pause. Once an order's last day has passed, its provider's view of it has no `address`.
 
 ### Reports
 - A month is judged once its provider sends a batch for it after its end, or else from the 16th of the next month. The reports cover the last 13 whole weeks that can be judged.

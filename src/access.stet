@@ -3,6 +3,7 @@
 import error
 import keys
 import sql { Row }
+import time { Date }
 import server/auth
 import server/db { Tx }
 import server/http { SignedIn, Staff }
@@ -180,12 +181,19 @@ pub fn Viewer.amounts(self) -> sql.Rows<Amounts> {
 pub type Residents {}
 Residents is tables.Shared { name = "resident" }
 
+pub fn residents(_: Staff<Login>) -> sql.Rows<Residents> { Residents.rows().read_only() }
 pub fn Turn.residents(self) -> Table<Residents> { Residents.rows() }
 
-pub fn Viewer.residents(self) -> sql.Rows<Residents> {
-  rows = Residents.rows().read_only()
-  if @provider_id is none { return rows }
-  rows.where("id in (select o.resident_id from {@orders()} o)")
+// Whom each order is for. A provider only needs the address until the order's last day.
+pub data OrderResident is Row { order_id: Int, id: Int, name: Text, address: Text? }
+
+pub fn Viewer.order_residents(self, today: Date) -> sql.Rows<OrderResident> {
+  is_agency = @provider_id is none
+  """
+    select o.id as order_id, r.id, r.name,
+      case when {is_agency} or o.ends_on is null or o.ends_on >= {today} then r.address end as address
+    from {@orders()} o join {Residents.rows()} r on r.id = o.resident_id
+    """
 }
 
 pub type Pauses {}

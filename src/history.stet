@@ -2,7 +2,8 @@
 import sql { Row }
 import time { Date }
 import server/db { Tx }
-import ./access { Viewer }
+import server/http { Staff }
+import ./access { Login, Viewer }
 import ./order_book { Order }
 import ./residents { Resident }
 import ./rules/attendance { Mark, last_known_month, last_whole_week_of }
@@ -44,14 +45,15 @@ pub data Records {
 }
 
 // Covers every order that ran in those weeks or has yet to end, whether or not it has any claims.
-pub fn load(edit tx: Tx, agency: Viewer, today: Date) -> Records {
+pub fn load(edit tx: Tx, staff: Staff<Login>, today: Date) -> Records {
+  agency = access.agency(staff)
   earliest_month = last_known_month(today, has_reported_last_month: false)
   since = monday_of(last_whole_week_of(earliest_month) - weeks_shown + 1)
   headings = tx.all<Heading>("""
     select o.id as order_id, r.id, r.name, r.address, (
       select max(d.day) from {agency.claim_days()} d
       where d.order_id = o.id and d.worked_minutes > 0) as last_visit_on
-    from {agency.orders()} o join {agency.residents()} r on r.id = o.resident_id
+    from {agency.orders()} o join {access.residents(staff)} r on r.id = o.resident_id
     where o.ends_on is null or o.ends_on >= {since}
     order by o.id
     """)

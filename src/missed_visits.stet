@@ -47,7 +47,7 @@ data Report is Json { items: List<Shortfall> }
 
 fn report(staff: Staff<Login>, edit tx: Tx) -> Report {
   today = local_time.today()
-  Report { items: shortfalls(history.load(edit tx, access.agency(staff), today), today) }
+  Report { items: shortfalls(history.load(edit tx, staff, today), today) }
 }
 
 // Each week that the resident went without, of the 13 up to `last_week`, is listed under their

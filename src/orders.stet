@@ -9,8 +9,8 @@ import server/row
 import server/verbs { Verbs }
 import ./access { Login, Turn, Viewer }
 import ./api { Added, Paging, Service }
+import ./local_time
 import ./order_book
-import ./residents { Resident }
 import ./rules/calendar { Day, Period, sunday_of, week_of }
 import ./rules/plan { Amount, CarryLimit, WeeklyMinutes }
 import ./settlement
@@ -44,9 +44,11 @@ fn list_orders(viewer: Viewer, edit tx: Tx, filter: Filter, paging: Paging) -> P
   tx.page<Summary>(rows, "id", paging.page())
 }
 
+data Recipient is Json, Row { id: Int, name: Text, address: Text? }
+
 data Detail is Json {
   id: Int,
-  resident: Resident,
+  resident: Recipient,
   provider_id: Int,
   service: Service,
   starts_on: Date,
@@ -57,9 +59,10 @@ data Detail is Json {
 
 fn show_order(viewer: Viewer, edit tx: Tx, id: Int) -> Detail {
   order = order_book.find(edit tx, viewer, id)
+  residents = viewer.order_residents(local_time.today())
   Detail {
     id,
-    resident: row.required(tx.find<Resident>(viewer.residents(), order.resident_id)),
+    resident: row.required(tx.one<Recipient>("select * from {residents} r where order_id = {id}")),
     provider_id: order.provider_id,
     service: order.service,
     starts_on: order.plan.period.starts_on,

@@ -30,7 +30,7 @@ data Pause is Json, Row {
 }
 
 fn list_pauses(staff: Staff<Login>, edit tx: Tx, resident_id: Int, paging: Paging) -> Page<Pause> {
-  _ = error.found(tx.find<Added>(access.agency(staff).residents(), resident_id))
+  _ = error.found(tx.find<Added>(access.residents(staff), resident_id))
   tx.page<Pause>(access.pauses(staff).where("resident_id = {resident_id}"), "id", paging.page())
 }
 

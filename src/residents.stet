@@ -17,7 +17,7 @@ pub fn add_routes(edit router: http.Router<Login>) {
 pub data Resident is Json, Row { id: Int, name: Text, address: Text }
 
 fn list_residents(staff: Staff<Login>, edit tx: Tx, paging: Paging) -> Page<Resident> {
-  tx.page<Resident>(access.agency(staff).residents(), "id", paging.page())
+  tx.page<Resident>(access.residents(staff), "id", paging.page())
 }
 
 data Details is Json { name: Name, address: Name }

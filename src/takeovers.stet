@@ -34,7 +34,7 @@ data Offer is Row {
 
 fn report(staff: Staff<Login>, edit tx: Tx) -> Report {
   (agency, today) = (access.agency(staff), local_time.today())
-  histories = history.load(edit tx, agency, today).histories(today)
+  histories = history.load(edit tx, staff, today).histories(today)
   records = track_records(histories)
   handed_on = already_handed_on(edit tx, agency, today)
   offers = tx.all<Offer>("""

@@ -1,4 +1,6 @@
 import keys
+import net
+import random
 import server/scenarios
 import ./scene { add_contractor, add_order, test_keys, visit, with_server }
 
@@ -23,5 +25,50 @@ test "the time zone can change only until a claim is filed" {
     expect_refusal(moved, "America/Denver", "America/Chicago")
     scenarios.start(["TIME_ZONE=America/Chicago"])
     expect acme.client.get("/claims/1").body == as_filed
+  })
+}
+
+// The last is another name for the first.
+const zones: List<Text> = ["America/Chicago", "America/Denver", "UTC", "US/Central"]
+
+test "however copies of the server are started, all claims are filed in one time zone" {
+  var dice = random.new(u64(each(0..12)))
+  with_server(() => {
+    acme = add_contractor("Acme")
+    ada = add_order(acme, "Ada")
+
+    // These are the zones of the copies on ports 8090 and down.
+    var running: List<Text> = [zones[0]], kept: Text? = none
+    for step in 0..10 {
+      if dice.below(2) == 0 {
+        name = zones[dice.below(zones.size)]
+        process = scenarios.start_command("TIME_ZONE={name} PORT={8090 - running.size}")
+        if kept is some(first) and first != name {
+          expect_refusal(process, name, first)
+        } else {
+          expect process.wait_for_exit(5s) is none
+          running.push(name)
+        }
+
+        continue
+      }
+
+      at = dice.below(running.size)
+      listening_on = net.Port.of(8090 - at) else panic("that's a port")
+      sender = scene.Provider { ..acme, client: acme.client.with_port(listening_on) }
+      line = visit("{step}", ada, "01T23:30", 60)
+      if kept is some(first) and first != running[at] {
+        expect sender.send([line]).status() == 503
+      } else if dice.below(3) == 0 {
+        sender.file([])
+      } else {
+        // A claim fixes the zone even once it no longer stands.
+        sender.file([line])
+        sender.file([], withdraws: ["{step}"])
+        kept = running[at]
+      }
+
+      expect acme.verdicts().is_empty()
+    }
   })
 }

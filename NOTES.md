@@ -3,7 +3,6 @@
 ## Open questions
 SPEC.md is a brief, so these were decided here. Each is the owner's to overrule.
 - **Does voiding a correction bring back the claim that it replaced?** No. Rule 9 could be read that way, but by rule 3 the original is as if it had never been sent, and its provider has disowned it. The provider can claim the visit again as a new line. The alternative is to let the original stand again once all of its replacements are voided.
-- **May TIME_ZONE change once there are claims?** No, but nothing stops it. A visit that's split across the change is rounded twice, and a batch that overlaps an earlier claim can get a 409. The alternative is to store the zone and refuse to start with another.
 
 ## Rules that must always hold
 1. A worker is never paid for being in two homes at once, even by way of two providers.
@@ -43,6 +42,10 @@ SPEC.md is a brief, so these were decided here. Each is the owner's to overrule.
 - The service moves no money. It keeps a ledger and monthly statements of what's owed.
 - A ledger entry's `cause` is `void` for all that a void changes on its claim's order. It's `overlap` when the change was to another order, and took or freed the worker's time.
 - A change in pay goes on the statement of the month in which the change is made, and can make that statement negative. One that's running at midnight can still add to the month that has just ended.
+
+### The time zone
+- Once any claim has been filed, even one that no longer stands, the server refuses to start under another name for TIME_ZONE, and names both. An alias such as US/Central is another name. A database that has no zone stored takes that of its next start.
+- If copies were started under different zones before there were claims, the first to file one fixes the zone. The others then refuse batches, with 503 `wrong_time_zone`.
 
 ### Rosters
 - A worker may have several periods with a provider. A new one replaces, whole, each of those that shares a day with it, and its name applies to the rest too.

@@ -3,7 +3,7 @@
 An HTTP service for an agency on aging. Coordinators order weekly housekeeping, meals and errands for residents, and providers claim for their visits in monthly batches. The service pays each line fully, partly or not at all, with a reason. It also shows who has been missing visits, and which orders another provider should take over.
 
 ## Running it
-It needs Postgres 14 or later, with the `btree_gist` extension that comes with it. Set DATABASE_URL to an empty database, and the server creates its tables. HOST and PORT default to 127.0.0.1:8080.
+It needs Postgres 14 or later, with the `btree_gist` extension that comes with it. Set DATABASE_URL to an empty database, and the server creates its tables. HOST and PORT default to 127.0.0.1:8080. Once a claim has been filed, the server won't start under another TIME_ZONE.
 
 ```sh
 stet build

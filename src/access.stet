@@ -128,6 +128,12 @@ fn Viewer.own<T: sql.Named>(self, table: Table<T>) -> sql.Rows<T> {
 type Turns {}
 Turns is tables.Shared { name = "turn" }
 
+pub type AgencyZone {}
+AgencyZone is tables.Shared { name = "agency_zone" }
+
+// Its one row is also set at startup, when there's no caller, and has its own lock.
+pub fn agency_zone() -> Table<AgencyZone> { AgencyZone.rows() }
+
 pub type Accounts {}
 
 Accounts is tables.Shared {
@@ -232,6 +238,10 @@ pub Claims is row_ids.Table {
 pub fn Turn.claims(self) -> Table<Claims> { Claims.rows() }
 
 pub fn Viewer.claims(self) -> sql.Rows<Claims> { @own(Claims.rows()) }
+
+pub fn has_any_claim(edit tx: Tx) -> Bool {
+  tx.one<Int>("select id from {Claims.rows()} limit 1") is not none
+}
 
 pub type ClaimDays {}
 ClaimDays is tables.Shared { name = "claim_day" }

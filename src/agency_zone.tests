@@ -1,7 +1,12 @@
 import keys
 import net
 import random
+import tasks
+import server/db { Schema }
 import server/scenarios
+import server/test_db
+import ./database
+import ./main
 import ./scene { add_contractor, add_order, test_keys, visit, with_server }
 
 with scenarios
@@ -71,4 +76,38 @@ test "however copies of the server are started, all claims are filed in one time
       expect acme.verdicts().is_empty()
     }
   })
+}
+
+test "of two copies in different zones that get their first batches at once, just one files" {
+  with_server(() => {
+    acme = add_contractor("Acme")
+    ada = add_order(acme, "Ada")
+    expect scenarios.start_command("TIME_ZONE=UTC PORT=8089").wait_for_exit(5s) is none
+    senders = [copy acme, scene.Provider { ..acme, client: acme.client.with_port(8089) }]
+    statuses =
+      tasks.map_index(2, i => senders[i].send([visit("{i}", ada, "01T23:30", 60)]).status())
+    expect statuses.sorted() == [201, 503]
+  })
+}
+
+test "a database from before zones were stored takes the zone of its next start" {
+  steps = database.Migrations.steps
+  old_rows: Sql = """
+    insert into provider (name) values ('Acme');
+    insert into roster values (1, 'W1', 'Wanda', '2026-01-01', null);
+    insert into batch values (1, 1, '2027-02', now());
+    insert into claim values (1, 1, 1, 'a', 1, 'W1', '2027-02-01 09:00Z', '2027-02-01 10:00Z', null, 'withdrawn')
+    """
+  test_db.run(
+    main.main,
+    steps[..19],
+    settings: ["TIME_ZONE=America/Denver"],
+    inserts: [old_rows],
+    () => {
+      expect scene.admin().get("/claims/1").text_at("state") == "withdrawn"
+      expect scene.admin().get("/workers").text_at("items.0.name") == "Wanda"
+      scenarios.kill()
+      expect_refusal(scenarios.start_command("TIME_ZONE=UTC"), "UTC", "America/Denver")
+    },
+  )
 }

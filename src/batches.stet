@@ -10,6 +10,7 @@ import server/http { Created }
 import server/row
 import server/verbs { Verbs }
 import ./access { Claimant, Login, Turn, Viewer }
+import ./agency_zone
 import ./api { Added, Paging, WorkerNumber }
 import ./claims { Claim }
 import ./corrections { Correction }
@@ -75,6 +76,7 @@ data Receipt is Json { id: Int, lines: List<Claim> }
 fn file_batch(by: Claimant, edit tx: Tx, new: NewBatch) -> Created<Receipt> {
   check_times(new)
   turn = by.take_turn(edit tx)
+  agency_zone.check_before_filing(edit tx)
   check_references(edit tx, by, new.lines)
   vacated = corrections.apply(edit tx, turn, by, new.corrections())
 

@@ -203,5 +203,12 @@ pub Migrations is db.Schema {
         """,
     ),
     db.step("add_void_reason", "alter table claim add void_reason text"),
+    db.step(
+      "create_agency_zone",
+      """
+        create table agency_zone (id bigint primary key, name text);
+        insert into agency_zone values (1, null)
+        """,
+    ),
   ]
 }

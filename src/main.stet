@@ -11,6 +11,7 @@ import server/http
 import server/slots
 import ./access { Login, Role }
 import ./admission
+import ./agency_zone
 import ./database
 import ./takeovers
 import ./missed_visits
@@ -86,6 +87,7 @@ pub fn main() {
   // gone silent can keep every other writer waiting.
   opened.idle_transaction_timeout = 10s
   opened.migrate<database.Migrations>()
+  with Db = opened { agency_zone.check_at_startup(zone_name) }
 
   with slots.Slots = slots.SlotTable.new() {
     cores.each(config.core_count(port), _ => {

@@ -3,6 +3,8 @@ import json { Json }
 import sql { Row }
 import ./timesheet { Span }
 
+part proofs/screening
+
 // Why a line is paid what it is.
 pub table Reason      | explanation: Literal {
   as_ordered          | "The visit is within the order."
@@ -121,6 +123,12 @@ fn finding(visit: Visit, worked: Set<Int>, earlier: [Visit]) -> Finding {
   Finding { worked, loss: if was_elsewhere { :overlap } else { :duplicate } }
 }
 
+spec fn is_ranked(visits: [Visit]) -> Bool {
+  every j in 0..visits.size {
+    every i in 0..j { visits[i].rank() <= visits[j].rank() }
+  }
+}
+
 // The visit at `at` is cut in two. One half keeps its place, and the other comes at `later`.
 spec fn is_split(whole: [Visit], split: [Visit], at: Int, later: Int) -> Bool {
   0 <= at < later <= whole.size
@@ -147,7 +155,7 @@ pub proof fn splitting_gains_no_time(
   later: Int,
   minute: Int,
 ) {
-  require is_split(whole, split, at, later)
+  require is_split(whole, split, at, later), is_ranked(whole), is_ranked(split)
 
   claim if screen(whole) returns before and screen(split) returns after {
     if after[at].worked.has(minute) or after[later].worked.has(minute) {
@@ -166,7 +174,7 @@ pub proof fn splitting_leaves_findings_alone(
   minute: Int,
   other: Int,
 ) {
-  require is_split(whole, split, at, later)
+  require is_split(whole, split, at, later), is_ranked(whole), is_ranked(split)
   require every i in at + 1..later { not share_time(split[i], split[later]) }
 
   claim if screen(whole) returns before and screen(split) returns after {
@@ -192,4 +200,47 @@ pub proof fn splitting_leaves_findings_alone(
         == (any j in 0..moved { claims(split[j], minute) })
     }
   }
+}
+
+// Every minute that `a` claims, `b` claims too, in the same batch and for the same order.
+spec fn is_covered(a: [Visit], b: [Visit]) -> Bool {
+  every i in 0..a.size {
+    every minute: Int {
+      if claims(a[i], minute) {
+        any j in 0..b.size { b[j].rank() == a[i].rank() and claims(b[j], minute) }
+      }
+    }
+  }
+}
+
+spec fn order_holds(visits: [Visit], found: [Finding], order_id: Int, minute: Int) -> Bool {
+  visits.size == found.size and any i in 0..visits.size {
+    visits[i].order_id == order_id and found[i].worked.has(minute)
+  }
+}
+
+spec fn order_has_overlap(visits: [Visit], found: [Finding], order_id: Int) -> Bool {
+  visits.size == found.size
+    and any i in 0..visits.size { visits[i].order_id == order_id and found[i].loss == :overlap }
+}
+
+// However each batch's visits are cut into lines and listed, an order is left with the same minutes
+// and overlaps. Its pay depends on nothing else that's found here.
+pub proof fn cutting_a_batch_leaves_orders_alone(
+  whole: [Visit],
+  split: [Visit],
+  order_id: Int,
+  minute: Int,
+) {
+  require is_covered(whole, split), is_covered(split, whole)
+  require every visit in whole + split { visit.refusal != :overlap }  // See `Plan.refusal`.
+  require screen(whole) returns _, screen(split) returns _
+
+  spec before = screen(whole)
+  spec after = screen(split)
+  claim order_holds(whole, before, order_id, minute) == order_holds(split, after, order_id, minute)
+  claim order_has_overlap(whole, before, order_id) == order_has_overlap(split, after, order_id)
+
+  findings_carry_over(whole, split, order_id, minute)
+  findings_carry_over(split, whole, order_id, minute)
 }

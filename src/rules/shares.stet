@@ -224,3 +224,30 @@ pub proof fn splitting_leaves_a_visit_alone(
 
   pieces_are_worth_the_whole(terms, work_in(whole), work_of(whole[visit]), split, pieces)
 }
+
+// A piece that's listed after a duplicate gives up the minutes in `lost` to it, and gains nothing.
+pub proof fn losing_minutes_gains_no_pay(
+  terms: DayTerms,
+  whole: [Line],
+  visit: Size,
+  split: [Line],
+  pieces: [Size],
+  lost: [Work],
+) {
+  require visit < whole.size, every piece in pieces { piece < split.size }
+  require has_no_repeats(work_in(whole)), is_permutation(work_in(split), work_in(whole))
+
+  spec kept = pieces.flat_map(piece => work_of(split[piece]))
+
+  require is_permutation(kept + lost, work_of(whole[visit]))
+
+  claim if pay_for_lines(terms, whole) returns before
+      and pay_for_lines(terms, split) returns after {
+    pieces.sum(piece => after[piece].amount.units) <= before[visit].amount.units
+  }
+
+  spec day = work_in(whole)
+  prove every work in kept { work_of(whole[visit]).has(work) }
+  pieces_are_worth_the_whole(terms, day, kept, split, pieces)
+  part_is_worth_no_more(terms, day, kept, lost, work_of(whole[visit]))
+}

@@ -222,3 +222,27 @@ proof fn pieces_are_worth_the_whole(
 
   pieces_add_up(terms, work_in(split), split, pieces)
 }
+
+proof fn worth_is_not_negative(terms: DayTerms, day: [Work], work: Work) {
+  claim worth(terms, day, work) >= 0
+
+  tariff.another_minute_earns_no_less(terms, day.count(other => is_paid_before(day, other, work)))
+}
+
+proof fn part_is_worth_no_more(
+  terms: DayTerms,
+  day: [Work],
+  kept: [Work],
+  lost: [Work],
+  visit: [Work],
+) {
+  require is_permutation(kept + lost, visit)
+
+  claim kept.sum(work => worth(terms, day, work)) <= visit.sum(work => worth(terms, day, work))
+
+  prove every work in lost { worth(terms, day, work) >= 0 } by {
+    worth_is_not_negative(terms, day, work)
+  }
+
+  permutation_sum(kept + lost, visit, work => worth(terms, day, work))
+}

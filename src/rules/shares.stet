@@ -247,7 +247,6 @@ pub proof fn losing_minutes_gains_no_pay(
   }
 
   spec day = work_in(whole)
-  prove every work in kept { work_of(whole[visit]).has(work) }
   pieces_are_worth_the_whole(terms, day, kept, split, pieces)
   part_is_worth_no_more(terms, day, kept, lost, work_of(whole[visit]))
 }

@@ -82,14 +82,6 @@ pub spec fn DayTerms.cents_for(self, worked: Int) -> Int {
   (@tariff.hourly_rate.units * @minutes_paid_for(worked) + 30) / 60
 }
 
-pub proof fn another_minute_earns_no_less(terms: DayTerms, worked: Int) {
-  require worked >= 0
-
-  claim terms.cents_for(worked) <= terms.cents_for(worked + 1)
-
-  prove terms.minutes_paid_for(worked) <= terms.minutes_paid_for(worked + 1)
-}
-
 pub fn DayTerms.pay_for_day(self, worked: Minutes) -> Pay {
   claim result.paid_minutes == @minutes_paid_for(worked)
   claim result.amount.units == @cents_for(worked)

@@ -1,14 +1,6 @@
 // Why an order's findings depend only on which minutes each rank claims.
 part of screening
 
-proof fn neighbors_rank_them_all(visits: [Visit]) {
-  require every i in 1..visits.size { visits[i - 1].rank() <= visits[i].rank() }
-
-  claim is_ranked(visits)
-
-  if visits.size > 0 { neighbors_rank_them_all(visits[..visits.size - 1]) }
-}
-
 spec fn is_first(visits: [Visit], at: Int, minute: Int) -> Bool {
   0 <= at < visits.size
     and claims(visits[at], minute)
@@ -19,11 +11,6 @@ proof fn first_carries_over(a: [Visit], b: [Visit], at: Int, minute: Int) {
   require is_covered(a, b), is_covered(b, a), is_ranked(a), is_ranked(b), is_first(a, at, minute)
 
   claim any j in 0..b.size { b[j].order_id == a[at].order_id and is_first(b, j, minute) }
-
-  spec first = b.find_where(visit => claims(visit, minute)) else 0
-  prove is_first(b, first, minute)
-  prove b[first].rank() <= a[at].rank()
-  prove a[at].rank() <= b[first].rank()
 }
 
 proof fn contest_carries_over(a: [Visit], b: [Visit], winner: Int, loser: Int) {
@@ -37,10 +24,6 @@ proof fn contest_carries_over(a: [Visit], b: [Visit], winner: Int, loser: Int) {
 
   spec both = max(a[winner].span.start, a[loser].span.start)
   prove claims(a[winner], both) and claims(a[loser], both)
-  spec won = b.find_where(visit => visit.rank() == a[winner].rank() and claims(visit, both)) else 0
-  spec lost = b.find_where(visit => visit.rank() == a[loser].rank() and claims(visit, both)) else 0
-  prove won < lost < b.size
-  prove is_contested(b, lost)
 }
 
 proof fn findings_carry_over(a: [Visit], b: [Visit], order_id: Int, minute: Int) {
@@ -54,8 +37,6 @@ proof fn findings_carry_over(a: [Visit], b: [Visit], order_id: Int, minute: Int)
 
   claim if order_has_overlap(a, screen(a), order_id) { order_has_overlap(b, screen(b), order_id) }
 
-  neighbors_rank_them_all(a)
-  neighbors_rank_them_all(b)
   prove every i in 0..a.size {
     if is_first(a, i, minute) {
       any j in 0..b.size { b[j].order_id == a[i].order_id and is_first(b, j, minute) }

@@ -139,7 +139,6 @@ proof fn position_counts_earlier_work(
 
   prove parts[at] == offset
   prove parts[..at].sum() == length_of(queue[..at])
-  prove parts[at + 1..].sum() == 0
   prove parts.sum() == parts[..at].sum() + parts[at] + parts[at + 1..].sum()
 }
 
@@ -223,12 +222,6 @@ proof fn pieces_are_worth_the_whole(
   pieces_add_up(terms, work_in(split), split, pieces)
 }
 
-proof fn worth_is_not_negative(terms: DayTerms, day: [Work], work: Work) {
-  claim worth(terms, day, work) >= 0
-
-  tariff.another_minute_earns_no_less(terms, day.count(other => is_paid_before(day, other, work)))
-}
-
 proof fn part_is_worth_no_more(
   terms: DayTerms,
   day: [Work],
@@ -240,9 +233,5 @@ proof fn part_is_worth_no_more(
 
   claim kept.sum(work => worth(terms, day, work)) <= visit.sum(work => worth(terms, day, work))
 
-  prove every work in lost { worth(terms, day, work) >= 0 } by {
-    worth_is_not_negative(terms, day, work)
-  }
-
-  permutation_sum(kept + lost, visit, work => worth(terms, day, work))
+  prove every work in lost { worth(terms, day, work) >= 0 }
 }

@@ -38,5 +38,9 @@ def run():
     last = call("GET", f"/claims?reference={DAYS - 1}/0")["items"][0]
     assert last["verdict"]["reason"] == "paused"
 
+    # So does a void in their first week, since it can change every later week's allowance.
+    first = call("GET", "/claims?reference=0/0")["items"][0]
+    call("POST", f"/claims/{first['id']}/void", {"reason": "Nobody came"})
+
 
 with_server(run)

@@ -10,6 +10,7 @@ import secrets
 import subprocess
 import time
 import urllib.error
+import urllib.parse
 import urllib.request
 from concurrent.futures import ThreadPoolExecutor
 
@@ -138,6 +139,19 @@ def run():
         assert json.load(refusal)["code"] == "day_is_full"
     acme.file(month, [corrected(piled[0])])
     bright.file(month, [extra])
+
+    # Voiding the line that holds that day passes its pay to the next of the copies.
+    owed = acme.owed()
+    holder = call("GET", f"/claims?reference={urllib.parse.quote(piled[1]['reference'])}")["items"][0]
+    assert holder["verdict"]["amount"] > 0
+    call("POST", f"/claims/{holder['id']}/void", {"reason": "Nobody came"})
+    assert acme.owed() == owed
+
+    roster = f"/providers/{acme.id}/workers/W0"
+    call("DELETE", f"{roster}/periods/{START}")
+    assert acme.owed() < owed
+    call("PUT", roster, {"name": "W", "starts_on": START})
+    assert acme.owed() == owed
 
 
 def run_crowded_order():

@@ -10,7 +10,7 @@ import ./ledger { Cause }
 import ./minute_ranges { MinuteRanges }
 import ./order_book { Order }
 import ./rules/allowance { Balance, WorkDay }
-import ./rules/calendar { week_of }
+import ./rules/calendar { Period, week_of }
 import ./rules/pieces
 import ./rules/plan { Plan }
 import ./rules/screening { Reason, Visit }
@@ -129,26 +129,28 @@ fn screen(edit tx: Tx, turn: Turn, cause: Cause, touched: [Touched], edit stale:
 }
 
 // `named_order` is the id on the line, even if its provider has no such order.
-data ShiftRow is Row { stored: ClaimDay, batch_id: Int, named_order: Int, is_enrolled: Bool }
+data ShiftRow is Row { stored: ClaimDay, batch_id: Int, named_order: Int }
+
+data RosterRow is Row { provider_id: Int, worker: Text, period: Period }
+type Rosters = Map<(Int, Text), List<RosterRow>>  // by provider and worker
 
 // Returns the claims' days that changed.
 fn screen_shifts(edit tx: Tx, turn: Turn, shifts: [Shift]) -> List<ClaimDay> {
   (workers, days) = (shifts.map(shift => copy shift.worker), shifts.map(shift => shift.day))
   rows = tx.all<ShiftRow>("""
-    select d.*, c.batch_id, c.order_id as named_order, exists (
-      select 1 from {turn.rosters()} r
-      where r.provider_id = d.provider_id and r.worker = d.worker
-        and daterange(r.starts_on, r.ends_on, '[]') @> d.day) as is_enrolled
+    select d.*, c.batch_id, c.order_id as named_order
     from unnest({workers}::text[], {days}::date[]) as shift (worker, day)
     join {turn.claim_days()} d on d.worker = shift.worker and d.day = shift.day
     join {turn.claims()} c on c.id = d.claim_id
     order by c.batch_id, c.order_id, d.claim_id, d.day
     """)
   orders = order_book.load(edit tx, turn.viewer(), rows.filter_map(row => row.stored.order_id))
+  rosters = tx.all<RosterRow>("select * from {turn.rosters()} where worker = any({workers})")
+    .group_by(row => (row.provider_id, copy row.worker))
 
   var changed = List<ClaimDay>()
   for _, shift in rows.group_by(row => (copy row.stored.worker, row.stored.day)) {
-    for at, found in screening.screen(shift.map(row => row.visit(orders))) {
+    for at, found in screening.screen(shift.map(row => row.visit(orders, rosters))) {
       before = shift[at].stored
       worked = MinuteRanges(found.worked)
       after = ClaimDay { ..before, worked, worked_minutes: found.worked.size, loss: found.loss }
@@ -160,10 +162,12 @@ fn screen_shifts(edit tx: Tx, turn: Turn, shifts: [Shift]) -> List<ClaimDay> {
   changed
 }
 
-fn ShiftRow.visit(self, orders: Map<Int, Order>) -> Visit {
+fn ShiftRow.visit(self, orders: Map<Int, Order>, rosters: Rosters) -> Visit {
   refusal: Reason? = if @stored.order_id is some(id) {
     order = orders.get(id) else panic("a claim's order is never deleted")
-    order.plan.refusal(@stored.day, @is_enrolled)
+    is_enrolled = rosters.get((@stored.provider_id, @stored.worker)) is some(own)
+      and own.any(row => row.period.has(@stored.day))
+    order.plan.refusal(@stored.day, is_enrolled)
   } else {
     :unknown_order
   }

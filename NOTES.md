@@ -1,7 +1,7 @@
 # Notes
 
 ## Open questions
-SPEC.md is a brief, so these were decided here. Each is the owner's to overrule.
+SPEC.md is a brief, so this was decided here, and is the owner's to overrule.
 - **Does voiding a correction bring back the claim that it replaced?** No. Rule 9 could be read that way, but by rule 3 the original is as if it had never been sent, and its provider has disowned it. The provider can claim the visit again as a new line. The alternative is to let the original stand again once all of its replacements are voided.
 
 ## Rules that must always hold

@@ -2,7 +2,7 @@
 
 ## Open questions
 SPEC.md is a brief, so this was decided here, and is the owner's to overrule.
-- **Does voiding a correction bring back the claim that it replaced?** No. Rule 9 could be read that way, but by rule 3 the original is as if it had never been sent, and its provider has disowned it. The provider can claim the visit again as a new line. The alternative is to let the original stand again once all of its replacements are voided.
+- **Should a no-show follow its day to another order of the same provider?** No, since an alert stays on its own order. So if an order is cut short after the event and renewed with the same provider, its later no-shows stop standing, and those days can be claimed and paid on the renewal until a coordinator raises them again there. The alternative is to let a no-show stand on any order for the same resident, service and provider.
 
 ## Rules that must always hold
 1. A worker is never paid for being in two homes at once, even by way of two providers.
@@ -14,6 +14,9 @@ SPEC.md is a brief, so this was decided here, and is the owner's to overrule.
 7. A provider never sees or changes another provider's orders or claims.
 8. Enrolling a worker for days outside her existing periods never changes whether she was enrolled on any other day.
 9. After a void, everyone is paid as if that claim had never been sent.
+10. Nothing is paid for an order's day while a no-show stands on it, however or whenever it's claimed. Once it's dismissed, everyone is paid as if it had never been raised.
+11. An alert stays on the follow-up list until a coordinator decides it, whatever happens to its order and whatever the provider sends.
+12. A provider never sees a note that a coordinator wrote on an alert.
 
 ## Other rules
 ### Accounts
@@ -29,6 +32,7 @@ SPEC.md is a brief, so this was decided here, and is the owner's to overrule.
 - A worker is known across providers by the number that the agency assigns, of up to 32 capital letters and digits. One person who is given two numbers counts as two workers.
 - Several lines of one batch may replace the same claim. A correction counts as filed when it arrives, so it can lose overlapping minutes that the original held. It replaces the original even if it earns nothing.
 - A coordinator can void a standing claim, with a `reason` of 1 to 200 characters. Its state becomes `voided`, and it shows `void_reason`, also to its provider. The provider may claim that time again, as a new line.
+- Voiding a correction doesn't bring back the claim that it replaced.
 - Voiding, correcting or withdrawing a claim that doesn't stand gets 409 `already_corrected`.
 - A refused visit holds none of its worker's time. One that's only over the weekly limit does hold it.
 - A worker's minute is paid once even for two orders in the same home. Two workers on one order at once are both paid, out of the same allowance.
@@ -40,7 +44,7 @@ SPEC.md is a brief, so this was decided here, and is the owner's to overrule.
 - A day's pay goes to its workers in the order of their first minute that counts, with a tie going to the number that sorts first. Each worker's minutes are paid in order of time, whichever lines they're on, and a line gets what its minutes add to the total. So a line can earn nothing because an earlier one was already rounded up.
 - A line is paid `fully` if its paid minutes are at least those claimed, so one that's rounded down is paid `partly`. Half a step and half a cent round up.
 - The service moves no money. It keeps a ledger and monthly statements of what's owed.
-- A ledger entry's `cause` is `void` for all that a void changes on its claim's order. It's `overlap` when the change was to another order, and took or freed the worker's time.
+- A ledger entry's `cause` is `void` for all that a void changes on its claim's order, and `alert` for all that raising or deciding a no-show changes on its order. It's `overlap` when the change was to another order, and took or freed the worker's time.
 - A change in pay goes on the statement of the month in which the change is made, and can make that statement negative. One that's running at midnight can still add to the month that has just ended.
 
 ### The time zone
@@ -60,13 +64,25 @@ SPEC.md is a brief, so this was decided here, and is the owner's to overrule.
 - Changing a contract's rate or rounding prices all of its claims again. For a new rate from a date, end the contract and add another.
 - An order is placed or transferred only to a provider that has a contract on its first day.
 - A transfer takes effect on a Monday after the order's start. Amounts and pauses go with it, and carried time doesn't.
-- An order can be deleted only while no claim stands on it.
+- An order can be deleted only while no claim stands on it (409 `has_claims`), and it has no alert, even a dismissed one (409 `has_alerts`).
 - A provider sees its residents' names, addresses and paused dates, but not the reason for a pause. Once an order's last day has passed, its provider's view of it has no `address`.
 
+### Alerts
+- An alert is a `no_show` (nobody came) or a `no_answer` (the worker wasn't let in). A coordinator raises either, and a provider only a `no_answer` on its own order.
+- Raising one is refused, in this order, for a provider's `no_show` (403), a future day (400), an order that the caller can't see (404), a day that's paused or not ordered (409 `not_due`), and a second of its kind for that order and day, even if the first was dismissed (409 `already_reported`).
+- An alert begins `open`. A coordinator makes it `upheld` or `dismissed`, and may change that at any time, which replaces the `outcome_note`. It's never open again. Both notes have 1 to 200 characters.
+- A provider sees every alert on its own orders, but a `note` only if one of its own accounts wrote it, and never an `outcome_note`.
+- An alert stays on its own order through pauses, new dates and transfers. A no-show stands while it's open or upheld and its day is due.
+- While a no-show stands, that order's visits on that day are refused as `disputed`, unless one of the other five refusals applies. So they hold no worker's time, use no allowance and count as no help. A `no_answer` changes no pay.
+
 ### Reports
+- The follow-up list has every open alert, with its `resident`, `provider_id` and `service`. Each `no_answer` comes first, then the earliest day, then the lowest id.
 - A month is judged once its provider sends a batch for it after its end, or else from the 16th of the next month. The reports cover the last 13 whole weeks that can be judged.
 - `claims_overdue` is true until the provider has sent a batch for the judged month after that month's last whole week.
 - A week is missed if no time counted, and short if under three quarters of its amount did, in proportion to the days due. One with fewer than four days due is excused, until such weeks add up to seven days due, within 13 weeks and with no fuller week between them.
-- An order is listed for a takeover when three of its last four judged weeks were short or missed, or its provider has no contract for next Monday. A renewal starts with a clean record.
+- `no_show_days` has the days of an order's standing no-shows, earliest first, from the first of its 13 weeks through today. An order with any is on the missed-visits report at once, and they don't affect its place there.
+- An order is listed for a takeover for the first of these that holds: three of its last four judged weeks were short or missed (`missing_visits`), three no-shows stand in the last 28 days, counting today (`no_shows`), or its provider has no contract for next Monday (`no_contract`).
+- A renewal starts with a clean record of weeks. But the no-shows on all earlier orders for the same resident, service and provider count toward its three, though they aren't in its `no_show_days`.
+- A missed or short week is skipped in the last four judged weeks and in `percent_met` if it has an upheld `no_answer` on a day that's due, and no standing no-show. It still shows in `missed_weeks` or `short_weeks`.
 - A takeover lists up to five other providers that have a contract for the service, by their share of weeks met and then by price. One with no record ranks as if it met half.
 - An order leaves the takeover list once it ends before next Monday, or a later order for the same help, with another provider, starts at most 28 days after today.

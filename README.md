@@ -52,11 +52,13 @@ A provider reads only its own rows. The admin can do all that a coordinator can.
 | `PUT /orders/:id/start`, `PUT /orders/:id/end` | coordinator | `starts_on`, or `ends_on` (which may be null) |
 | `POST /orders/:id/transfer` | coordinator | `provider_id`, `monday` |
 | `POST /claims/:id/void` | coordinator | `reason` |
+| `POST /orders/:id/alerts` | both | `day`, `kind` (`no_answer`, or from a coordinator `no_show`), `note` |
 | `GET /reports/missed-visits`, `/reports/takeovers` | coordinator | |
 | `POST /batches` | provider | `month`, `lines`, `withdraws?` (references). A line has `reference`, `order_id`, `worker`, `starts_at`, `ends_at`, and `replaces?` (the reference that it corrects) |
 | `GET /providers`, `/contracts`, `/workers`, `/batches`, `/providers/:id/statements` | both | |
 | `GET /orders`, `/orders/:id` | both | Filters: `resident_id`, `provider_id` |
 | `GET /claims`, `/claims/:id`, `/claims/:id/overlaps` | both | Filters: `batch_id`, `order_id`, `worker`, `reference` |
+| `GET /alerts`, `/alerts/:id` | both | Filters: `order_id`, `state` |
 | `GET /ledger` | both | Filters: `provider_id`, `claim_id`, `month` |
 
 Lists other than the reports come in pages: pass a reply's `next` as `?after=`. A write that's repeated with the same `Idempotency-Key` header is done once. `/healthz` is for a load balancer.

@@ -1,6 +1,7 @@
 // Who is calling, and which rows they may reach. A statement can only name a table through one of
 // these functions, so a handler can't forget the caller's condition, or write out of turn.
 import error
+import json { Json }
 import keys
 import sql { Row }
 import time { Date }
@@ -8,9 +9,10 @@ import server/auth
 import server/db { Tx }
 import server/http { SignedIn, Staff }
 import server/row
-import server/row_ids
+import server/row_ids { Id }
 import server/tables
 import server/verbs
+import ./api { AlertKind, AlertState }
 import ./rules/calendar { Period }
 
 // ## Signing in
@@ -115,6 +117,25 @@ pub Claimant is verbs.Caller<Login> {
 pub fn Claimant.take_turn(self, edit tx: Tx) -> Turn { wait_for_turn(edit tx, @login) }
 pub fn Claimant.viewer(self) -> Viewer { Viewer { provider_id: @provider_id } }
 
+// Someone who raises an alert, which both a provider and the agency may do.
+pub check Reporter { login: Login }
+
+pub Reporter is verbs.Caller<Login> {
+  checks = []
+
+  fn admit(take by: SignedIn<Login>, _given: (), edit _tx: Tx) -> Reporter {
+    Reporter { login: by.id }
+  }
+}
+
+pub fn Reporter.take_turn(self, edit tx: Tx) -> Turn { wait_for_turn(edit tx, @login) }
+pub fn Reporter.viewer(self) -> Viewer { Viewer { provider_id: @login.provider_id() } }
+pub fn Reporter.is_provider(self) -> Bool { @login.provider_id() is not none }
+
+pub fn Reporter.require_agency(self) {
+  if @is_provider() { fail error.forbidden("only a coordinator reports that") }
+}
+
 // ## Tables
 
 pub type Table<T> = sql.Writable<T, sql.Everyone>
@@ -217,6 +238,43 @@ pub fn Viewer.order_pauses(self) -> sql.Rows<OrderPause> {
     from {@orders()} o join {Pauses.rows()} p on p.resident_id = o.resident_id
     where (p.service is null or p.service = o.service)
       and daterange(p.starts_on, p.ends_on, '[]') && daterange(o.starts_on, o.ends_on, '[]')
+    """
+}
+
+pub type Alerts {}
+
+Alerts is tables.Shared {
+  name = "alert"
+  fixed = ["order_id", "is_from_provider"]
+}
+
+pub Alerts is row_ids.Table {
+  Key = Int
+  fn column() -> row_ids.Column { Alerts.whole().ids_in("id") }
+}
+
+pub fn Turn.alerts(self) -> Table<Alerts> { Alerts.rows() }
+
+// An alert as a viewer sees it. A provider gets none of the notes that coordinators wrote.
+pub data Alert is Json, Row {
+  id: Id<Alerts>,
+  order_id: Int,
+  day: Date,
+  kind: AlertKind,
+  state: AlertState,
+  note: Text?,
+  outcome_note: Text?,
+}
+
+pub Alert is row_ids.Searchable
+
+pub fn Viewer.alerts(self) -> sql.Rows<Alert> {
+  is_agency = @provider_id is none
+  """
+    select a.id, a.order_id, a.day, a.kind, a.state,
+      case when {is_agency} or a.is_from_provider then a.note end as note,
+      case when {is_agency} then a.outcome_note end as outcome_note
+    from {Alerts.rows()} a join {@orders()} o on o.id = a.order_id
     """
 }
 

@@ -11,6 +11,12 @@ pub type Name = Text
 pub type Service = housekeeping | meals | errands
 pub Service is Json, Row
 
+pub type AlertKind = no_show | no_answer
+pub AlertKind is Json, Row
+
+pub type AlertState = open | upheld | dismissed
+pub AlertState is Json, Row
+
 // The agency's number for a person, whoever employs them. It has just one spelling, so that "w-1"
 // can't pass for someone other than "W1".
 pub type WorkerNumber = Text

@@ -210,5 +210,21 @@ pub Migrations is db.Schema {
         insert into agency_zone values (1, null)
         """,
     ),
+    db.step(
+      "create_alert",
+      """
+        create table alert (
+          id bigserial primary key,
+          order_id bigint not null references service_order,
+          day date not null,
+          kind text not null,
+          state text not null,
+          note text not null,
+          is_from_provider boolean not null,
+          outcome_note text,
+          unique (order_id, day, kind));
+        create index alert_by_state on alert (state, id)
+        """,
+    ),
   ]
 }

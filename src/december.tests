@@ -1,5 +1,5 @@
 // Helpers for the scenes that follow the owner's worked examples. In those, orders run from
-// 2026-09-07, and December's claims are sent on 2027-01-08.
+// 2026-09-07 or 2026-11-30, and December's claims are sent on 2027-01-08.
 import server/scenarios
 import ./scene { Line, Provider, add, admin }
 
@@ -20,6 +20,15 @@ pub fn add_order(provider: Provider, resident: Str, weekly_minutes: Int = 240) -
     admin(),
     "/orders",
     scene.order(provider, id, starts_on: "2026-09-07", weekly_minutes: weekly_minutes),
+  )
+}
+
+// Two hours a week, for a resident whose weeks before December have nothing to judge.
+pub fn add_recent_order(provider: Provider, resident: Str) -> Int {
+  add(
+    admin(),
+    "/orders",
+    scene.order(provider, scene.add_resident(resident), starts_on: "2026-11-30"),
   )
 }
 

@@ -20,6 +20,7 @@ import ./claims
 import ./batches
 import ./corrections
 import ./pauses
+import ./alerts
 import ./orders
 import ./residents
 import ./workers
@@ -47,6 +48,7 @@ fn add_routes(edit router: http.Router<Login>) {
     residents.add_routes(edit group)
     orders.add_routes(edit group)
     pauses.add_routes(edit group)
+    alerts.add_routes(edit group)
     batches.add_routes(edit group)
     corrections.add_routes(edit group)
     missed_visits.add_routes(edit group)

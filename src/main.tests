@@ -59,6 +59,7 @@ fn set_up_provider(name: Str) -> Customer {
   extra = provider.send([scene.visit("{name} 3", order, start, 30)]).int_at("lines.0.id")
   reason = json.object().put("reason", "{name} never came").finish()
   expect scene.admin().post("/claims/{extra}/void", reason).status() == 204
+  _ = scene.add_alert(provider.client, order, "no_answer", "2027-02-02", "{name} knocked twice")
   first = provider.client.get("/claims").int_at("items.0.id")
   _ = provider.client.get("/claims/{first}/overlaps")
   _ = provider.client.get("/claims?after={provider.client.get("/claims?limit=1").text_at("next")}")
@@ -83,7 +84,7 @@ fn set_up_provider(name: Str) -> Customer {
       "PUT /orders/:id/start",
       "PUT /orders/:id/end",
     ],
-    refused: [(provider.client, "POST PUT DELETE /* except /batches")],
+    refused: [(provider.client, "POST PUT DELETE /* except /batches /orders/:id/alerts")],
     never_sees: [([provider.client], "select reason from pause")],
   }
 }

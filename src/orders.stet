@@ -218,5 +218,9 @@ fn remove_order(staff: Staff<Login>, edit tx: Tx, id: Int) {
     fail error.conflict("the order has claims, so end it instead", code: "has_claims")
   }
 
+  if tx.one<Int>("select id from {turn.alerts()} where order_id = {id} limit 1") is not none {
+    fail error.conflict("the order has alerts, so end it instead", code: "has_alerts")
+  }
+
   tx.must_change("delete from {turn.orders()} where id = {id}")
 }

@@ -115,6 +115,31 @@ pub fn pause(first: Int, last: Int) -> Text {
     .finish()
 }
 
+// Raises an alert. `day` is a whole date.
+pub fn raise(
+  client: TestClient,
+  order_id: Int,
+  kind: Str,
+  day: Str,
+  note: Str = "She phoned",
+) -> scenarios.Reply {
+  body = json.object().put("day", day).put("kind", kind).put("note", note).finish()
+  client.post("/orders/{order_id}/alerts", body)
+}
+
+// Raises an alert that has to be accepted, and returns its id.
+pub fn add_alert(
+  client: TestClient,
+  order_id: Int,
+  kind: Str,
+  day: Str,
+  note: Str = "She phoned",
+) -> Int {
+  reply = raise(client, order_id, kind, day, note)
+  expect reply.status() == 201
+  reply.int_at("id")
+}
+
 pub data Line is json.Json {
   reference: Text,
   order_id: Int,

@@ -53,7 +53,8 @@ A provider reads only its own rows. The admin can do all that a coordinator can.
 | `POST /orders/:id/transfer` | coordinator | `provider_id`, `monday` |
 | `POST /claims/:id/void` | coordinator | `reason` |
 | `POST /orders/:id/alerts` | both | `day`, `kind` (`no_answer`, or from a coordinator `no_show`), `note` |
-| `GET /reports/missed-visits`, `/reports/takeovers` | coordinator | |
+| `PUT /alerts/:id/outcome` | coordinator | `state` (`upheld` or `dismissed`), `note` |
+| `GET /reports/missed-visits`, `/reports/takeovers`, `/reports/follow-ups` | coordinator | |
 | `POST /batches` | provider | `month`, `lines`, `withdraws?` (references). A line has `reference`, `order_id`, `worker`, `starts_at`, `ends_at`, and `replaces?` (the reference that it corrects) |
 | `GET /providers`, `/contracts`, `/workers`, `/batches`, `/providers/:id/statements` | both | |
 | `GET /orders`, `/orders/:id` | both | Filters: `resident_id`, `provider_id` |

@@ -44,6 +44,34 @@ test "no reply to a former provider depends on where its resident lives" {
   })
 }
 
+test "no reply to a provider depends on what a coordinator wrote on an alert" {
+  set_time_limit(10m)
+  two_worlds.run(with_server, worlds => {
+    acme = add_contractor("Acme")
+    ada = add_order(acme, "Ada")
+    _ = scene.add_alert(acme.client, ada, "no_answer", "2027-02-02", "Locked")
+    _ = worlds.secretly_either(
+      owner: admin(),
+      outsiders: [acme.client],
+      () => annotate(ada, "She had a fall"),
+      () => annotate(ada, "Her son complained"),
+    )
+    _ = scene.raise(acme.client, ada, "no_answer", "2027-02-03")
+    acme.file([visit("a", ada, "03T09:00", 60)])
+    _ = acme.client.post("/claims/1/void", `{"reason":"Nobody came"}`)
+    _ = acme.client.post("/orders/{ada}/transfer", `{"provider_id":1,"monday":"2027-02-15"}`)
+  })
+}
+
+// Raises an alert of each kind and decides alert 1, all with this note.
+fn annotate(order: Int, note: Str) -> scenarios.Reply {
+  for kind in ["no_show", "no_answer"] {
+    _ = scene.add_alert(admin(), order, kind, "2027-02-03", note)
+  }
+
+  admin().put("/alerts/1/outcome", scene.outcome("upheld", note))
+}
+
 // Both worlds have as many rows, since ids come from shared counters. Bright keeps clear of Acme's
 // hours, since an overlap is meant to show.
 test "no reply to a provider depends on what another was ordered, claimed or paid" {

@@ -2,7 +2,7 @@
 import error
 import json { Json }
 import server/db { Page, Tx }
-import server/http { Created }
+import server/http { Created, Staff }
 import server/verbs { Verbs }
 import ./access { Alert, Login, Reporter, Viewer }
 import ./api { AlertKind, AlertState, Name, Paging }
@@ -14,6 +14,7 @@ pub fn add_routes(edit router: http.Router<Login>) {
   router.query("GET /alerts", list_alerts)
   router.query("GET /alerts/:id", show_alert)
   router.change("POST /orders/:id/alerts", raise_alert)
+  router.change("PUT /alerts/:id/outcome", decide_alert)
 }
 
 data Filter is http.Query { order_id: Int? = none, state: AlertState? = none }
@@ -51,4 +52,15 @@ fn raise_alert(by: Reporter, edit tx: Tx, id: Int, new: NewAlert) -> Created<Ale
     else fail error.conflict("that has been reported for that day", code: "already_reported")
 
   Created(show_alert(by.viewer(), edit tx, added))
+}
+
+type Decided = AlertState where it != :open, "must be upheld or dismissed"
+
+data Outcome is Json { state: Decided, note: Name }
+
+fn decide_alert(staff: Staff<Login>, edit tx: Tx, id: Int, outcome: Outcome) {
+  turn = access.take_turn(edit tx, staff)
+  tx.must_change(
+    "update {turn.alerts()} set state = {outcome.state}, outcome_note = {outcome.note} where id = {id}"
+  )
 }

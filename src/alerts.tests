@@ -2,7 +2,7 @@ import keys
 import tasks
 import server/scenarios { TestClient }
 import ./december { add_contractor, add_recent_order, with_server }
-import ./scene { add, add_alert, add_coordinator, admin, raise, test_keys }
+import ./scene { add, add_alert, add_coordinator, admin, decide, outcome, raise, test_keys }
 
 with scenarios
 with Keys, keys.KeyChecks = test_keys()
@@ -99,5 +99,41 @@ test "an order with an alert can't be deleted" {
     expect is_conflict(admin().delete("/orders/{ada}"), "has_claims")
     acme.file([], withdraws: ["a"])
     expect is_conflict(admin().delete("/orders/{ada}"), "has_alerts")
+  })
+}
+
+test "a coordinator decides an alert, and can change that, but not open it again" {
+  with_server(() => {
+    (acme, cora) = (add_contractor("Acme"), add_coordinator("Cora"))
+    ada = add_recent_order(acme, "Ada")
+    _ = add_alert(cora, ada, "no_show", "2027-01-08")
+    _ = add_alert(acme.client, ada, "no_answer", "2027-01-08")
+    expect acme.client.put("/alerts/2/outcome", outcome("upheld")).status() == 403
+    expect cora.put("/alerts/3/outcome", outcome("upheld")).status() == 404
+    for body in [outcome("open"), outcome("upheld", ""), outcome("upheld", "é".repeat(201))] {
+      expect cora.put("/alerts/1/outcome", body).status() == 400
+    }
+
+    for state in ["upheld", "dismissed"] {
+      expect cora.put("/alerts/1/outcome", outcome(state, "It's {state}")).status() == 204
+      shown = cora.get("/alerts/1")
+      expect shown.text_at("note") == "She phoned"
+        and shown.text_at("outcome_note") == "It's {state}"
+      expect ids_at(acme.client, "/alerts?state={state}") == [1]
+      expect ids_at(cora, "/alerts?state=open") == [2]
+    }
+
+    expect is_conflict(raise(cora, ada, "no_show", "2027-01-08"), "already_reported")
+  })
+}
+
+test "a repeat of a provider's request doesn't show what a coordinator has since written" {
+  with_server(() => {
+    acme = add_contractor("Acme")
+    ada = add_recent_order(acme, "Ada")
+    keyed = acme.client.with_header("idempotency-key", "door")
+    first = raise(keyed, ada, "no_answer", "2027-01-08")
+    decide(1, "dismissed")
+    expect raise(keyed, ada, "no_answer", "2027-01-08").body == first.body
   })
 }

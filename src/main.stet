@@ -13,6 +13,7 @@ import ./access { Login, Role }
 import ./admission
 import ./agency_zone
 import ./database
+import ./follow_ups
 import ./takeovers
 import ./missed_visits
 import ./ledger
@@ -53,6 +54,7 @@ fn add_routes(edit router: http.Router<Login>) {
     corrections.add_routes(edit group)
     missed_visits.add_routes(edit group)
     takeovers.add_routes(edit group)
+    follow_ups.add_routes(edit group)
   })
 
   router.health("/healthz", () => true)

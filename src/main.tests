@@ -59,7 +59,9 @@ fn set_up_provider(name: Str) -> Customer {
   extra = provider.send([scene.visit("{name} 3", order, start, 30)]).int_at("lines.0.id")
   reason = json.object().put("reason", "{name} never came").finish()
   expect scene.admin().post("/claims/{extra}/void", reason).status() == 204
-  _ = scene.add_alert(provider.client, order, "no_answer", "2027-02-02", "{name} knocked twice")
+  alert = scene.add_alert(provider.client, order, "no_answer", "2027-02-02", "{name} knocked twice")
+  scene.change("/alerts/{alert}/outcome", scene.outcome("upheld", "{name} was at the doctor's"))
+  _ = scene.add_alert(provider.client, order, "no_answer", "2027-02-03", "{name} knocked again")
   first = provider.client.get("/claims").int_at("items.0.id")
   _ = provider.client.get("/claims/{first}/overlaps")
   _ = provider.client.get("/claims?after={provider.client.get("/claims?limit=1").text_at("next")}")
@@ -71,6 +73,7 @@ fn set_up_provider(name: Str) -> Customer {
       "/residents/*",
       "/pauses/*",
       "/reports/*",
+      "PUT /alerts/:id/outcome",
       "POST /claims/:id/void",
       "POST /providers",
       "POST /providers/:provider_id/contracts",
@@ -85,7 +88,10 @@ fn set_up_provider(name: Str) -> Customer {
       "PUT /orders/:id/end",
     ],
     refused: [(provider.client, "POST PUT DELETE /* except /batches /orders/:id/alerts")],
-    never_sees: [([provider.client], "select reason from pause")],
+    never_sees: [
+      ([provider.client], "select reason from pause"),
+      ([provider.client], "select outcome_note from alert where outcome_note is not null"),
+    ],
   }
 }
 

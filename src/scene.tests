@@ -140,6 +140,12 @@ pub fn add_alert(
   reply.int_at("id")
 }
 
+pub fn outcome(state: Str, note: Str = "Called her back") -> Text {
+  json.object().put("state", state).put("note", note).finish()
+}
+
+pub fn decide(alert_id: Int, state: Str) { change("/alerts/{alert_id}/outcome", outcome(state)) }
+
 pub data Line is json.Json {
   reference: Text,
   order_id: Int,

@@ -66,7 +66,7 @@ Lists other than the reports come in pages: pass a reply's `next` as `?after=`. 
 
 ## How a line is paid
 1. A visit is cut at the agency's midnight, and each part belongs to its own day.
-2. A part counts only on a day that's ordered, not paused and under contract, with a worker on the provider's roster. Otherwise the reason is `unknown_order`, `not_ordered`, `paused`, `no_contract` or `worker_not_enrolled`.
+2. A part counts only on a day that's ordered, not paused and under contract, with a worker on the provider's roster and no open or upheld no-show. Otherwise the reason is the first that applies of `unknown_order`, `not_ordered`, `paused`, `no_contract`, `worker_not_enrolled` and `disputed`.
 3. Each minute of a worker's time goes to the earliest batch that claims it, from any provider. Within a batch it goes to the order with the lowest id, and within that order to the line listed first (`overlap`, `duplicate`).
 4. An order's time is added up for the day, and rounded once (`rounding`).
 5. Days are paid in order out of the week's amount and any time carried forward (`weekly_limit`).

@@ -134,6 +134,7 @@ test "a provider's ledger is the same whatever made a rival's claim give way" {
         no_cleaning = pause(2, 4).replace(`"reason"`, `"service":"housekeeping","reason"`)
         _ = scene.add(admin(), "/residents/1/pauses", no_cleaning)
       }
+      :alert => _ = scene.add_alert(admin(), 1, "no_show", "2027-02-03")
       :order => scene.change("/orders/1/end", `{"ends_on":"2027-02-02"}`)
       :contract => scene.change("/contracts/1", contract(ends_on: "2027-02-02"))
       :roster => scene.change("/providers/1/workers/W1", `{"name":"W","starts_on":"2027-02-04"}`)

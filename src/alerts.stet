@@ -4,11 +4,12 @@ import json { Json }
 import server/db { Page, Tx }
 import server/http { Created, Staff }
 import server/verbs { Verbs }
-import ./access { Alert, Login, Reporter, Viewer }
+import ./access { Alert, Login, Reporter, Turn, Viewer }
 import ./api { AlertKind, AlertState, Name, Paging }
 import ./local_time
 import ./order_book
 import ./rules/calendar { Day }
+import ./settlement
 
 pub fn add_routes(edit router: http.Router<Login>) {
   router.query("GET /alerts", list_alerts)
@@ -51,7 +52,9 @@ fn raise_alert(by: Reporter, edit tx: Tx, id: Int, new: NewAlert) -> Created<Ale
     """)
     else fail error.conflict("that has been reported for that day", code: "already_reported")
 
-  Created(show_alert(by.viewer(), edit tx, added))
+  alert = show_alert(by.viewer(), edit tx, added)
+  revisit(edit tx, turn, alert)
+  Created(alert)
 }
 
 type Decided = AlertState where it != :open, "must be upheld or dismissed"
@@ -62,5 +65,17 @@ fn decide_alert(staff: Staff<Login>, edit tx: Tx, id: Int, outcome: Outcome) {
   turn = access.take_turn(edit tx, staff)
   tx.must_change(
     "update {turn.alerts()} set state = {outcome.state}, outcome_note = {outcome.note} where id = {id}"
+  )
+  revisit(edit tx, turn, show_alert(turn.viewer(), edit tx, id))
+}
+
+fn revisit(edit tx: Tx, turn: Turn, alert: Alert) {
+  if alert.kind is :no_answer { return }
+  settlement.revisit(
+    edit tx,
+    turn,
+    :alert,
+    "order_id = {alert.order_id} and day = {alert.day}",
+    alert.day,
   )
 }

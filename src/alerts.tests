@@ -1,8 +1,11 @@
 import keys
 import tasks
 import server/scenarios { TestClient }
-import ./december { add_contractor, add_recent_order, with_server }
-import ./scene { add, add_alert, add_coordinator, admin, decide, outcome, raise, test_keys }
+import ./december { add_contractor, add_recent_order, visit, with_server }
+import ./scene {
+  add, add_alert, add_coordinator, admin, decide, entries_of, orders_that_missed, outcome, raise,
+  test_keys,
+}
 
 with scenarios
 with Keys, keys.KeyChecks = test_keys()
@@ -95,7 +98,7 @@ test "an order with an alert can't be deleted" {
     acme = add_contractor("Acme")
     ada = add_recent_order(acme, "Ada")
     _ = add_alert(acme.client, ada, "no_answer", "2027-01-06")
-    acme.file([december.visit("a", ada, "09:00", "11:00")])
+    acme.file([visit("a", ada, "09:00", "11:00")])
     expect is_conflict(admin().delete("/orders/{ada}"), "has_claims")
     acme.file([], withdraws: ["a"])
     expect is_conflict(admin().delete("/orders/{ada}"), "has_alerts")
@@ -135,5 +138,112 @@ test "a repeat of a provider's request doesn't show what a coordinator has since
     first = raise(keyed, ada, "no_answer", "2027-01-08")
     decide(1, "dismissed")
     expect raise(keyed, ada, "no_answer", "2027-01-08").body == first.body
+  })
+}
+
+// ## Pay
+
+test "a disputed day earns nothing and uses no allowance, even if its claim is corrected" {
+  with_server(() => {
+    acme = add_contractor("Acme")
+    ada = add_recent_order(acme, "Ada")
+    acme.file([
+      visit("a", ada, "09:00", "11:00", "12-01"),
+      visit("b", ada, "09:00", "11:00", "12-03"),
+    ])
+    undisputed = acme.verdicts()
+    expect undisputed == ["a 48.00 as_ordered", "b 0.00 weekly_limit"]
+
+    decide(add_alert(acme.client, ada, "no_answer", "2026-12-01"), "upheld")
+    expect acme.verdicts() == undisputed
+
+    id = add_alert(admin(), ada, "no_show", "2026-12-01")
+    expect acme.verdicts() == ["a 0.00 disputed", "b 48.00 as_ordered"]
+    expect entries_of(acme) == ["48.00 batch", "-48.00 alert", "48.00 alert"]
+    decide(id, "dismissed")
+    expect acme.verdicts() == undisputed
+    decide(id, "upheld")
+    expect acme.verdicts() == ["a 0.00 disputed", "b 48.00 as_ordered"]
+
+    moved = scene.Line { ..visit("a2", ada, "14:00", "16:00", "12-01"), worker: "W2" }
+    acme.file([moved.replacing("a")])
+    expect acme.verdicts() == ["b 48.00 as_ordered", "a2 0.00 disputed"]
+  })
+}
+
+test "a disputed visit frees its worker's time, and counts as no help" {
+  with_server(() => {
+    (acme, best) = (add_contractor("Acme"), add_contractor("Best"))
+    (ada, ben) = (add_recent_order(acme, "Ada"), add_recent_order(best, "Ben"))
+    acme.file([visit("a", ada, "09:00", "11:00")])
+    best.file([visit("b", ben, "09:00", "11:00")])
+    undisputed = acme.verdicts() + best.verdicts()
+    expect undisputed == ["a 48.00 as_ordered", "b 0.00 overlap"]
+
+    id = add_alert(admin(), ada, "no_show", "2026-12-02")
+    expect entries_of(acme) == ["48.00 batch", "-48.00 alert"]
+    expect entries_of(best) == ["48.00 overlap"]
+    expect orders_that_missed("2026-11-30") == [ada]
+
+    decide(id, "dismissed")
+    expect acme.verdicts() + best.verdicts() == undisputed
+    expect entries_of(best) == ["48.00 overlap", "-48.00 overlap"]
+    expect orders_that_missed("2026-11-30") == [ben]
+  })
+}
+
+test "a no-show reaches just its own side of midnight, and gives way to a pause" {
+  with_server(() => {
+    acme = add_contractor("Acme")
+    ada = add_recent_order(acme, "Ada")
+    _ = add_alert(admin(), ada, "no_show", "2026-12-03")
+    acme.file([
+      scene.Line { ..visit("a", ada, "23:00", "23:59"), ends_at: "2026-12-03T01:00:00-06:00" },
+    ])
+    expect acme.verdicts() == ["a 24.00 disputed"]
+    expect acme.client.get("/claims/1").text_at("verdict.paid") == "partly"
+
+    away = `{"starts_on":"2026-12-03","ends_on":"2026-12-03","reason":"with her son"}`
+    pause = add(admin(), "/residents/1/pauses", away)
+    expect acme.verdicts() == ["a 24.00 paused"]
+    expect ids_at(admin(), "/reports/follow-ups") == [1]
+
+    expect admin().delete("/pauses/{pause}").status() == 204
+    expect acme.verdicts() == ["a 24.00 disputed"]
+  })
+}
+
+test "a day isn't paid, whichever of its claim and its no-show is saved first" {
+  claims_first = each(true, false)
+  with_server(() => {
+    acme = add_contractor("Acme")
+    ada = add_recent_order(acme, "Ada")
+    _ = tasks.all(
+      () => scene.hold_the_turn(5s),
+      () => {
+        scenarios.wait(if claims_first { 1s } else { 2s })
+        acme.file([visit("a", ada, "09:00", "11:00")])
+      },
+      () => {
+        scenarios.wait(if claims_first { 2s } else { 1s })
+        add_alert(admin(), ada, "no_show", "2026-12-02")
+      },
+    )
+    expect acme.verdicts() == ["a 0.00 disputed"]
+    expect entries_of(acme) == if claims_first { ["48.00 batch", "-48.00 alert"] } else { [] }
+  })
+}
+
+test "a no-show takes back its day's pay once, however its first try ends" {
+  set_time_limit(5m)
+  with_server(() => {
+    acme = add_contractor("Acme")
+    ada = add_recent_order(acme, "Ada")
+    acme.file([visit("a", ada, "09:00", "11:00")])
+
+    keyed = admin().with_header("idempotency-key", "call")
+    _ = simulate(() => raise(keyed, ada, "no_show", "2026-12-02"))
+    _ = add_alert(keyed, ada, "no_show", "2026-12-02")
+    expect entries_of(acme) == ["48.00 batch", "-48.00 alert"]
   })
 }

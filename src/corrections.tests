@@ -3,7 +3,9 @@ import keys
 import tasks
 import server/scenarios
 import ./december
-import ./scene { add_contractor, add_order, admin, test_keys, visit, with_server }
+import ./scene {
+  add_contractor, add_order, admin, entries_of, orders_that_missed, test_keys, visit, with_server,
+}
 
 with scenarios
 with Keys, keys.KeyChecks = test_keys()
@@ -68,19 +70,6 @@ test "of two corrections to one claim that are sent at once, just one stands" {
 }
 
 const nobody_came: Str = `{"reason":"Nobody came"}`
-
-fn entries_of(provider: scene.Provider) -> List<Text> {
-  page = json.parse(provider.client.get("/ledger").body)
-  page.at("items").items().map(entry => "{entry.at("amount").json()} {entry.at("cause").text()}")
-}
-
-fn orders_that_missed(monday: Str) -> List<Int> {
-  report = json.parse(admin().get("/reports/missed-visits").body)
-  report.at("items")
-    .items()
-    .filter(item => item.at("missed_weeks").items().any(week => week.text() == monday))
-    .map(item => item.at("order_id").int())
-}
 
 test "voiding a false claim pays the true one, and shows who really went without" {
   december.with_server(() => {

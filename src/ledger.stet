@@ -20,7 +20,7 @@ pub fn add_routes(edit router: http.Router<Login>) {
 
 // The kind of change that moved the pay. It's `overlap` if the change was to another order, which
 // took or freed the worker's time. That may be another provider's, so no more is said.
-pub type Cause = batch | pause | order | contract | roster | overlap | void
+pub type Cause = batch | pause | order | contract | roster | overlap | void | alert
 pub Cause is Json, Row
 
 pub data Change is Row { provider_id: Int, claim_id: Int, amount: Usd, cause: Cause }

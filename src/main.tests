@@ -12,7 +12,7 @@ with scenarios
 with Keys, keys.KeyChecks = test_keys()
 
 // The server settles only what a change can reach, and the model has never heard of a claim that
-// was corrected or voided.
+// was corrected or voided, and takes no notice of a dismissed alert.
 test "after any changes, the pay and the reports are as if it had all been worked out afresh" {
   set_time_limit(10m)
   seed = u64(each(0..32))
@@ -25,6 +25,7 @@ test "after any changes, the pay and the reports are as if it had all been worke
         expect books.verdicts == trial.verdicts_shown()
         expect run.world.shortfalls(books) == trial.shortfalls_shown()
         expect run.world.takeovers(books) == trial.takeovers_shown()
+        expect run.world.follow_ups() == trial.follow_ups_shown()
         expect books.day_totals == db.all<Text>("""
           select concat_ws(' ', order_id, day - '2027-02-01', (sum(amount) * 100)::int)
           from claim_day group by order_id, day having sum(paid_minutes) > 0 order by order_id, day

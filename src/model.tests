@@ -29,6 +29,8 @@ pub data Visit {
   end: Int,
 }
 
+pub data Alert { order: Int, day: Int, kind: Text, state: Text }
+
 // `month` is one of 2027's, from 1.
 pub data Batch { firm: Int, month: Int, sent_on: Int }
 
@@ -38,6 +40,7 @@ pub data World {
   rosters: Map<(Int, Int), List<Days>> = Map(),  // by firm and worker
   orders: Map<Int, Order> = Map(),
   pauses: Map<Int, Pause> = Map(),
+  alerts: Map<Int, Alert> = Map(),
   visits: List<Visit> = [],  // Those that still stand, in the order that they were filed.
   batches: List<Batch> = [],
   today: Int = 28,
@@ -192,8 +195,8 @@ fn in_paying_order(minutes: [Counted]) -> List<Counted> {
 
 // In the order that a verdict lists them, which also breaks a tie for the main one.
 const reasons: List<Text> = [
-  "unknown_order", "not_ordered", "paused", "no_contract", "worker_not_enrolled", "overlap",
-  "duplicate", "rounding", "weekly_limit",
+  "unknown_order", "not_ordered", "paused", "no_contract", "worker_not_enrolled", "disputed",
+  "overlap", "duplicate", "rounding", "weekly_limit",
 ]
 
 fn Visit.verdict(self, tally: Tally) -> Text {
@@ -214,7 +217,7 @@ fn Visit.verdict(self, tally: Tally) -> Text {
 
 pub fn dollars(cents: Int) -> Text { "{cents / 100}.{(cents % 100).zero_pad(2)}" }
 
-fn World.is_due(self, order: Order, day: Int) -> Bool {
+pub fn World.is_due(self, order: Order, day: Int) -> Bool {
   order.days.has(day) and not @pauses.any((_, pause) => {
     pause.resident == order.resident
       and (pause.service else order.service) == order.service
@@ -226,6 +229,16 @@ fn World.days_due(self, order: Order, week: Int) -> Int {
   [0, 1, 2, 3, 4, 5, 6].count(weekday => @is_due(order, week * 7 + weekday))
 }
 
+// The days on which a no-show stands on this order.
+fn World.no_show_days(self, id: Int) -> List<Int> {
+  @alerts.values()
+    .filter(
+      alert => alert.order == id and alert.kind == "no_show" and alert.state is "open" | "upheld"
+    )
+    .map(alert => alert.day)
+    .filter(day => @is_due(@orders[id], day))
+}
+
 fn World.refusal(self, visit: Visit, day: Int) -> Text? {
   order = @orders.get(visit.order) else return "unknown_order"
   if order.firm != visit.firm { return "unknown_order" }
@@ -234,7 +247,7 @@ fn World.refusal(self, visit: Visit, day: Int) -> Text? {
   if @price_of(order, day) is none { return "no_contract" }
   if @rosters.get((visit.firm, visit.worker)) is some(periods)
       and periods.any(days => days.has(day)) {
-    return none
+    return if @no_show_days(visit.order).has(day) { "disputed" } else { none }
   }
 
   "worker_not_enrolled"
@@ -249,6 +262,15 @@ fn Price.rounded(self, minutes: Int) -> Int {
 }
 
 // ## Reports
+
+// The ids of the open alerts.
+pub fn World.follow_ups(self) -> List<Int> {
+  ["no_answer", "no_show"].flat_map(kind => {
+    @alerts.keys()
+      .filter(id => @alerts[id].kind == kind and @alerts[id].state == "open")
+      .sorted_by(id => (@alerts[id].day, id))
+  })
+}
 
 // The last days of December to July.
 const month_ends = [-32, -1, 27, 58, 88, 119, 149, 180]

@@ -1,6 +1,7 @@
 // Loads whole orders, for the code that applies rules to them.
 import error
 import sql { Row }
+import time { Date }
 import server/db { Tx }
 import ./access { OrderPause, Viewer }
 import ./api { Service }
@@ -18,6 +19,7 @@ data OrderRow is Row {
 }
 
 data AmountRow is Row { order_id: Int, amount: Amount }
+data AlertRow is Row { order_id: Int, day: Date }
 data ContractRow is Row { provider_id: Int, service: Service, contract: Contract }
 
 // Leaves out any order that the viewer can't see.
@@ -49,6 +51,15 @@ pub fn load(edit tx: Tx, viewer: Viewer, ids: [Int]) -> Map<Int, Order> {
   for found in pauses {
     edit order = orders.get(found.order_id) else panic("a pause is seen with its order")
     order.plan.pauses.push(found.period)
+  }
+
+  alerts = tx.all<AlertRow>("""
+    select order_id, day from {viewer.alerts()} a
+    where order_id = any({ids}) and kind = 'no_show' and state <> 'dismissed'
+    """)
+  for found in alerts {
+    edit order = orders.get(found.order_id) else panic("an alert is seen with its order")
+    order.plan.no_shows.push(found.day)
   }
 
   orders

@@ -196,6 +196,20 @@ pub fn Provider.verdicts(self) -> List<Text> {
   lines
 }
 
+// The provider's ledger, each entry as "amount cause".
+pub fn entries_of(provider: Provider) -> List<Text> {
+  page = json.parse(provider.client.get("/ledger").body)
+  page.at("items").items().map(entry => "{entry.at("amount").json()} {entry.at("cause").text()}")
+}
+
+pub fn orders_that_missed(monday: Str) -> List<Int> {
+  report = json.parse(admin().get("/reports/missed-visits").body)
+  report.at("items")
+    .items()
+    .filter(item => item.at("missed_weeks").items().any(week => week.text() == monday))
+    .map(item => item.at("order_id").int())
+}
+
 // Keeps every writer waiting, as a long change does.
 pub fn hold_the_turn(span: Duration) {
   with db.Pool = db.new_pool(), db.Db = test_db.of_scene() {

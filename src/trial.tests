@@ -4,7 +4,7 @@ import json
 import random
 import time
 import ./model {
-  Amount, Batch, Contract, Days, Order, Pause, Price, Shortfall, Takeover, Visit, World,
+  Alert, Amount, Batch, Contract, Days, Order, Pause, Price, Shortfall, Takeover, Visit, World,
 }
 import ./rules/samples { day }
 import ./rules/tariff { Usd }
@@ -13,6 +13,8 @@ import ./scene { Line, Provider, add, admin, change, time_of }
 table Step     | weight: Int {
   batch        | 12
   void         | 3
+  alert        | 5
+  outcome      | 4
   pause        | 3
   new_order    | 1
   amount       | 2
@@ -68,7 +70,7 @@ pub fn Trial.new(seed: u64) -> Trial {
 }
 
 // A history goes on until the server has accepted every kind of change.
-pub fn Trial.is_over(self) -> Bool { @steps_taken >= 70 and @accepted.size == Step.all.size }
+pub fn Trial.is_over(self) -> Bool { @steps_taken >= 85 and @accepted.size == Step.all.size }
 
 pub fn Trial.take_step(edit self) {
   (firm, resident, service) = (1 + @dice.below(2), 1 + @dice.below(2), @pick(services))
@@ -80,6 +82,8 @@ pub fn Trial.take_step(edit self) {
   match step {
     :batch => @file_batch(firm)
     :void => is_accepted = @void_claim()
+    :alert => is_accepted = @raise_alert(order)
+    :outcome => is_accepted = @decide_alert()
     :pause => @change_pause(resident)
     :new_order => is_accepted = @place_order(resident, firm, service, days)
     :amount => is_accepted = @change_amount(order)
@@ -188,6 +192,48 @@ fn Trial.void_claim(edit self) -> Bool {
     == if is_valid { 204 } else { 409 }
   @world.visits.retain(visit => visit.reference != "line {number}")
   is_valid
+}
+
+// Half are aimed at a day that has been claimed, and the rest at any that's near today.
+fn Trial.raise_alert(edit self, take order: Int) -> Bool {
+  var offset = @world.today + 1 - @dice.below(32)
+  if not @world.visits.is_empty() and @one_in(2) {
+    visit = @pick(@world.visits)
+    order = visit.order
+    offset = @pick([visit.start, visit.end]).floor_div(1440)
+  }
+
+  kind = @pick(["no_show", "no_show", "no_answer"])
+  firm = if @one_in(4) { some(1 + @dice.below(2)) } else { none }
+  client = if firm is some(id) { @providers[id - 1].client } else { admin() }
+  status = if firm is not none and kind == "no_show" {
+    403
+  } else if offset > @world.today {
+    400
+  } else if firm is some(id) and id != @world.orders[order].firm {
+    404
+  } else if not @world.is_due(@world.orders[order], offset)
+      or @world.alerts.any(
+        (_, each) => each.order == order and each.day == offset and each.kind == kind
+      ) {
+    409
+  } else {
+    201
+  }
+
+  reply = scene.raise(client, order, kind, "{day(offset)}")
+  expect reply.status() == status
+  if status != 201 { return false }
+  @world.alerts[reply.int_at("id")] = Alert { order, day: offset, kind, state: "open" }
+  true
+}
+
+fn Trial.decide_alert(edit self) -> Bool {
+  if @world.alerts.is_empty() { return false }
+  (id, state) = (@pick(@world.alerts.keys()), @pick(["upheld", "dismissed"]))
+  scene.decide(id, state)
+  @world.alerts[id].state = state
+  true
 }
 
 fn Trial.file_empty_batch(edit self, firm: Int) {
@@ -447,4 +493,9 @@ pub fn takeovers_shown() -> List<Takeover> {
       .items()
       .map(each => (each.at("provider_id").int(), each.at("percent_met").opt_int())),
   })
+}
+
+pub fn follow_ups_shown() -> List<Int> {
+  report = json.parse(admin().get("/reports/follow-ups").body)
+  report.at("items").items().map(item => item.at("id").int())
 }

@@ -23,10 +23,13 @@ pub data Plan {
   amounts: List<Amount>,
   pauses: List<Period> = [],
   contracts: List<Contract> = [],  // The provider's, for this service. They never share a day.
+  no_shows: List<Date> = [],  // The days of those that are open or upheld, even if not now due.
 }
 
 pub fn Plan.is_paused(self, day: Date) -> Bool { @pauses.any(pause => pause.has(day)) }
 pub fn Plan.is_due(self, day: Date) -> Bool { @period.has(day) and not @is_paused(day) }
+
+pub fn Plan.no_show_stands(self, day: Date) -> Bool { @no_shows.has(day) and @is_due(day) }
 
 pub fn Plan.tariff_on(self, day: Date) -> Tariff? {
   @contracts.first_where(contract => contract.period.has(day))?.tariff
@@ -38,7 +41,8 @@ pub fn Plan.refusal(self, day: Date, is_worker_enrolled: Bool) -> Reason? {
     == (is_worker_enrolled
       and @period.has(day)
       and @contracts.any(contract => contract.period.has(day))
-      and not @pauses.any(pause => pause.has(day)))
+      and not @pauses.any(pause => pause.has(day))
+      and not @no_shows.has(day))
 
   // The reason that's given is a true one.
   claim if result is some(reason) {
@@ -47,14 +51,21 @@ pub fn Plan.refusal(self, day: Date, is_worker_enrolled: Bool) -> Reason? {
       :paused => @pauses.any(pause => pause.has(day))
       :no_contract => not @contracts.any(contract => contract.period.has(day))
       :worker_not_enrolled => not is_worker_enrolled
+      :disputed => @no_shows.has(day)
       else => false
     }
+  }
+
+  // A dispute is only named if the visit would otherwise count.
+  claim if result == :disputed {
+    is_worker_enrolled and @is_due(day) and @tariff_on(day) is not none
   }
 
   if not @period.has(day) { return :not_ordered }
   if @is_paused(day) { return :paused }
   if @tariff_on(day) is none { return :no_contract }
   if not is_worker_enrolled { return :worker_not_enrolled }
+  if @no_show_stands(day) { return :disputed }
   none
 }
 

@@ -13,6 +13,7 @@ pub table Reason      | explanation: Literal {
   paused              | "The help was paused on this day."
   no_contract         | "The provider had no contract for this service on this day."
   worker_not_enrolled | "The worker wasn't on the provider's roster on this day."
+  disputed            | "It was reported that nobody came on this day."
   overlap             | "A claim that comes first has this worker on another order at the same time."
   duplicate           | "This time was already claimed for this worker and order."
   rounding            | "The day's total time on this order was rounded under the contract."

@@ -206,10 +206,12 @@ test "a no-show reaches just its own side of midnight, and gives way to a pause"
     away = `{"starts_on":"2026-12-03","ends_on":"2026-12-03","reason":"with her son"}`
     pause = add(admin(), "/residents/1/pauses", away)
     expect acme.verdicts() == ["a 24.00 paused"]
+    expect admin().get("/reports/missed-visits").json_at("items.0.no_show_days") == "[]"
     expect ids_at(admin(), "/reports/follow-ups") == [1]
 
     expect admin().delete("/pauses/{pause}").status() == 204
     expect acme.verdicts() == ["a 24.00 disputed"]
+    expect admin().get("/reports/missed-visits").json_at("items.0.no_show_days") == `["2026-12-03"]`
   })
 }
 

@@ -34,6 +34,11 @@ pub fn History.mondays_marked(self, wanted: Mark) -> List<Date> {
   mondays
 }
 
+// These are known at once, so they go on past the last judged week.
+pub fn History.no_show_days(self, today: Date) -> List<Date> {
+  @order.plan.standing_no_shows(monday_of(@last_week - weeks_shown + 1), today)
+}
+
 pub data Heading is Row { order_id: Int, resident: Resident, last_visit_on: Date? }
 
 // All that the reports read from the database about past weeks.

@@ -22,6 +22,7 @@ pub data Shortfall is Json {
   service: Service,
   missed_weeks: List<Date>,
   short_weeks: List<Date>,
+  no_show_days: List<Date>,
   last_visit_on: Date?,
   judged_through: Date,
   claims_overdue: Bool,  // If so, the visits may have been made, and just not claimed.
@@ -36,6 +37,7 @@ pub fn Shortfall.new(past: History, today: Date) -> Shortfall {
     service: past.order.service,
     missed_weeks: past.mondays_marked(:missed),
     short_weeks: past.mondays_marked(:short),
+    no_show_days: past.no_show_days(today),
     last_visit_on: past.last_visit_on,
     judged_through: sunday_of(past.last_week),
     claims_overdue: past.are_claims_overdue,
@@ -83,7 +85,7 @@ fn shortfalls(records: Records, today: Date) -> List<Shortfall> {
   all = histories.map(past => Shortfall(past, today))
   spec candidates = all
   items = all
-    .filter(item => item.missed_weeks.size + item.short_weeks.size > 0)
+    .filter(item => item.missed_weeks.size + item.short_weeks.size + item.no_show_days.size > 0)
     .sorted_by(item => (not item.due_today, -item.missed_weeks.size, -item.short_weeks.size))
 
   prove every i, past in histories {

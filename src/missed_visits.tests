@@ -1,7 +1,9 @@
 import keys
 import server/scenarios
+import ./december
 import ./scene {
-  add, add_contractor, add_order, admin, pause, skip_days, test_keys, visit, with_server,
+  add, add_alert, add_contractor, add_order, admin, decide, pause, skip_days, test_keys, visit,
+  with_server,
 }
 
 with scenarios
@@ -83,5 +85,43 @@ test "a resident who is away for most of every week is shown if nobody comes on 
     reply = shown()
     expect reply.int_at("items.size") == 1 and reply.int_at("items.0.order_id") == forgotten
     expect reply.json_at("items.0.missed_weeks") == `["2027-02-15","2027-02-22"]`
+  })
+}
+
+test "an order is listed as soon as a no-show is raised, and until that's dismissed" {
+  december.with_server(() => {
+    ada = december.add_recent_order(december.add_contractor("Acme"), "Ada")
+    expect shown().int_at("items.size") == 0
+
+    id = add_alert(admin(), ada, "no_show", "2027-01-05")
+    listed = shown()
+    expect listed.json_at("items.0.no_show_days") == `["2027-01-05"]`
+    expect listed.json_at("items.0.missed_weeks") == "[]"
+      and listed.json_at("items.0.short_weeks") == "[]"
+    expect admin().get("/reports/follow-ups").int_at("items.0.id") == id
+    expect admin().get("/reports/takeovers").int_at("items.size") == 0
+
+    decide(id, "upheld")
+    expect admin().get("/reports/follow-ups").int_at("items.size") == 0
+    expect shown().body == listed.body
+    decide(id, "dismissed")
+    expect shown().int_at("items.size") == 0
+  })
+}
+
+test "no-shows are shown from the first of the 13 weeks through today, earliest first" {
+  december.with_server(() => {
+    acme = december.add_contractor("Acme")
+    ada = december.add_order(acme, "Ada")
+    for day in ["2027-01-08", "2026-09-28", "2026-09-27"] {
+      _ = add_alert(admin(), ada, "no_show", day)
+    }
+
+    _ = add_alert(admin(), ada, "no_answer", "2027-01-07")
+    expect shown().json_at("items.0.no_show_days") == `["2026-09-27","2026-09-28","2027-01-08"]`
+
+    // December can now be judged, so the weeks begin on 28 September.
+    acme.file([])
+    expect shown().json_at("items.0.no_show_days") == `["2026-09-28","2027-01-08"]`
   })
 }

@@ -324,6 +324,7 @@ pub data Shortfall {
   resident: Int,
   missed: List<Int>,
   short: List<Int>,
+  no_shows: List<Int>,
   last_visit: Int?,
   judged_through: Int,
   is_overdue: Bool,
@@ -332,7 +333,6 @@ pub data Shortfall {
 
 pub fn World.shortfalls(self, books: Reckoning) -> List<Shortfall> {
   @served(books)
-    .filter(past => past.marks.any(week => week.1 != "met"))
     .map(past => {
       order = @orders[past.id]
       month = @judged_month(order.firm)
@@ -341,6 +341,7 @@ pub fn World.shortfalls(self, books: Reckoning) -> List<Shortfall> {
         resident: order.resident,
         missed: past.mondays("missed"),
         short: past.mondays("short"),
+        no_shows: @no_show_days(past.id).filter(day => day > past.last_sunday - 13 * 7).sorted(),
         last_visit: books.counted.keys().filter(key => key.0 == past.id).map(key => key.1).max(),
         judged_through: past.last_sunday,
         is_overdue: not @batches.any(batch => {
@@ -349,6 +350,7 @@ pub fn World.shortfalls(self, books: Reckoning) -> List<Shortfall> {
         is_due_today: @is_due(order, @today),
       }
     })
+    .filter(item => not (item.missed + item.short + item.no_shows).is_empty())
     .sorted_by(item => (not item.is_due_today, -item.missed.size, -item.short.size))
 }
 

@@ -477,6 +477,7 @@ pub fn shortfalls_shown() -> List<Shortfall> {
     resident: item.at("resident").at("id").int(),
     missed: item.at("missed_weeks").items().map(monday => offset_of(monday.text())),
     short: item.at("short_weeks").items().map(monday => offset_of(monday.text())),
+    no_shows: item.at("no_show_days").items().map(date => offset_of(date.text())),
     last_visit: item.at("last_visit_on").opt_text().map(date => offset_of(date)),
     judged_through: offset_of(item.at("judged_through").text()),
     is_overdue: item.at("claims_overdue").bool(),

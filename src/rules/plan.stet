@@ -31,6 +31,11 @@ pub fn Plan.is_due(self, day: Date) -> Bool { @period.has(day) and not @is_pause
 
 pub fn Plan.no_show_stands(self, day: Date) -> Bool { @no_shows.has(day) and @is_due(day) }
 
+// Earliest first. Both ends are included.
+pub fn Plan.standing_no_shows(self, first: Date, last: Date) -> List<Date> {
+  @no_shows.filter(day => first <= day <= last and @no_show_stands(day)).sorted()
+}
+
 pub fn Plan.tariff_on(self, day: Date) -> Tariff? {
   @contracts.first_where(contract => contract.period.has(day))?.tariff
 }

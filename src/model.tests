@@ -373,7 +373,14 @@ pub fn World.takeovers(self, books: Reckoning) -> List<Takeover> {
 
     is_failing = past.marks.last_items(4).count(week => week.1 != "met") >= 3
     if is_handed_on or not order.days.has(day) { continue }
-    if not is_failing and @price_of(order, day) is not none { continue }
+    no_shows = @orders.keys()
+      .filter(id => {
+        other = @orders[id]
+        (other.resident, other.service, other.firm) == (order.resident, order.service, order.firm)
+          and other.days.first <= order.days.first
+      })
+      .sum(id => @no_show_days(id).count(each => @today - each < 28))
+    if not is_failing and no_shows < 3 and @price_of(order, day) is not none { continue }
 
     rival = 3 - order.firm
     record = everyone
@@ -383,7 +390,13 @@ pub fn World.takeovers(self, books: Reckoning) -> List<Takeover> {
     can_take_over = @price_of(Order { ..order, firm: rival }, day) is not none
     found.push(Takeover {
       order: past.id,
-      reason: if is_failing { "missing_visits" } else { "no_contract" },
+      reason: if is_failing {
+        "missing_visits"
+      } else if no_shows >= 3 {
+        "no_shows"
+      } else {
+        "no_contract"
+      },
       candidates: if can_take_over { [(rival, percent)] } else { [] },
     })
   }

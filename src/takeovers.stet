@@ -36,6 +36,7 @@ fn report(staff: Staff<Login>, edit tx: Tx) -> Report {
   (agency, today) = (access.agency(staff), local_time.today())
   histories = history.load(edit tx, staff, today).histories(today)
   records = track_records(histories)
+  no_shows = no_shows_by_order(histories, today)
   handed_on = already_handed_on(edit tx, agency, today)
   offers = tx.all<Offer>("""
     select c.*, p.name from {agency.contracts()} c join {agency.providers()} p on p.id = c.provider_id
@@ -46,12 +47,26 @@ fn report(staff: Staff<Login>, edit tx: Tx) -> Report {
   for past in histories {
     if handed_on.has(past.order.id) { continue }
     day = max(monday_of(week_of(today) + 1), past.order.plan.period.starts_on)
-    reason = attendance.takeover_reason(past.order.plan, past.marks, day) else continue
+    reason = attendance.takeover_reason(past.order.plan, past.marks, no_shows[past.order.id], day)
+      else continue
     candidates = candidates_for(past.order, day, offers, records)
     items.push(Takeover { order: Shortfall(past, today), reason, candidates })
   }
 
   Report { items: items.sorted_by(item => -item.order.missed_weeks.size) }
+}
+
+// Each order's recent no-shows, with those of the earlier orders for the same resident, service and
+// provider.
+fn no_shows_by_order(histories: [History], today: Date) -> Map<Int, Int> {
+  var by_order = Map<Int, Int>(), so_far = Map<(Int, Service, Int), Int>()
+  for order in histories.map(past => past.order).sorted_by(each => each.plan.period.starts_on) {
+    edit count = so_far.get_or_insert((order.resident_id, order.service, order.provider_id), 0)
+    count += attendance.recent_no_shows(order.plan, today)
+    by_order[order.id] = count
+  }
+
+  by_order
 }
 
 // If the next provider starts any later than this, the resident still needs help in the meantime.

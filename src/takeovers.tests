@@ -2,8 +2,8 @@ import keys
 import server/scenarios
 import ./december
 import ./scene {
-  add, add_contractor, add_order, add_provider, admin, change, contract, test_keys, visit,
-  with_server,
+  add, add_alert, add_contractor, add_order, add_provider, admin, change, contract, test_keys,
+  visit, with_server,
 }
 
 with scenarios
@@ -63,5 +63,54 @@ test "a failing order stays on the list until its transfer is at most 28 days aw
     expect orders_shown() == orders[..2]
     scenarios.move_clock(24h)
     expect orders_shown() == orders[..1]
+  })
+}
+
+test "three no-shows in 28 days list an order, counting those on its provider's earlier ones" {
+  (renews_with_acme, is_renewal_placed_first) = (each(true, false), each(true, false))
+  december.with_server(() => {
+    (acme, best) = (december.add_contractor("Acme"), december.add_contractor("Best"))
+    ada = scene.add_resident("Ada")
+    original =
+      scene.order(acme, ada, starts_on: "2026-11-30").replace("}", `,"ends_on":"2026-12-27"}`)
+    renewal = scene.order(if renews_with_acme { acme } else { best }, ada, starts_on: "2026-12-28")
+    for body in if is_renewal_placed_first { [renewal, original] } else { [original, renewal] } {
+      _ = add(admin(), "/orders", body)
+    }
+
+    (first, second) = if is_renewal_placed_first { (2, 1) } else { (1, 2) }
+    for day in ["2026-12-12", "2026-12-22"] { _ = add_alert(admin(), first, "no_show", day) }
+    expect orders_shown().is_empty()
+    _ = add_alert(admin(), second, "no_show", "2027-01-05")
+    if renews_with_acme {
+      expect orders_shown() == [second] and shown().text_at("items.0.reason") == "no_shows"
+    } else {
+      expect orders_shown().is_empty()
+    }
+
+    scenarios.move_clock(24h)
+    expect orders_shown().is_empty()
+  })
+}
+
+test "no-shows for another resident or service don't count, and a transfer ends the listing" {
+  december.with_server(() => {
+    (acme, _) = (december.add_contractor("Acme"), december.add_contractor("Best"))
+    ben = december.add_recent_order(acme, "Ben")
+    _ = add(admin(), "/providers/1/contracts", contract().replace("housekeeping", "meals"))
+    meals = scene.order(acme, scene.add_resident("Ada"), starts_on: "2026-11-30")
+      .replace("housekeeping", "meals")
+    for order in [ben, add(admin(), "/orders", meals)] {
+      _ = add_alert(admin(), order, "no_show", "2027-01-04")
+    }
+
+    ada = add(admin(), "/orders", scene.order(acme, 2, starts_on: "2026-12-07"))
+    for day in ["2027-01-05", "2027-01-06"] { _ = add_alert(admin(), ada, "no_show", day) }
+    expect orders_shown().is_empty()
+    _ = add_alert(admin(), ada, "no_show", "2027-01-08")
+    expect orders_shown() == [ada]
+
+    _ = add(admin(), "/orders/{ada}/transfer", `{"provider_id":2,"monday":"2027-01-18"}`)
+    expect orders_shown().is_empty()
   })
 }

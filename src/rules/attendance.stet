@@ -97,13 +97,23 @@ pub fn is_failing(marks: [Mark]) -> Bool {
   judged.last_items(4).count(week => week is not :met) >= 3
 }
 
-pub type TakeoverReason = missing_visits | no_contract
+// Counts those that stand in the last 28 days, of which today is one.
+pub fn recent_no_shows(order: Plan, today: Date) -> Int {
+  first = today.plus_days(-27) else panic("today is long after the year 0")
+  order.standing_no_shows(first, today).size
+}
+
+const no_shows_for_takeover = 3
+
+pub type TakeoverReason = missing_visits | no_shows | no_contract
 pub TakeoverReason is Json
 
-// Returns why another provider should have this order from `day`, if one should.
-pub fn takeover_reason(order: Plan, marks: [Mark], day: Date) -> TakeoverReason? {
+// Returns why another provider should have this order from `day`, if one should. `no_shows` counts
+// the recent ones.
+pub fn takeover_reason(order: Plan, marks: [Mark], no_shows: Int, day: Date) -> TakeoverReason? {
   if not order.period.has(day) { return none }
   if is_failing(marks) { return :missing_visits }
+  if no_shows >= no_shows_for_takeover { return :no_shows }
   if order.tariff_on(day) is none { return :no_contract }
   none
 }

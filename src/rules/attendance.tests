@@ -42,7 +42,18 @@ test "an order is failing after three bad weeks in four, and a pause doesn't wip
 }
 
 test "an order that has ended isn't taken over" {
-  expect takeover_reason(weekly(120), [], day(28)) == :no_contract
+  expect takeover_reason(weekly(120), [], 0, day(28)) == :no_contract
   ended = Plan { ..weekly(120), period: days(0, 27) }
-  expect takeover_reason(ended, [:missed, :missed, :missed], day(28)) is none
+  expect takeover_reason(ended, [:missed, :missed, :missed], 3, day(28)) is none
+}
+
+test "missing visits outrank no-shows, which outrank having no contract" {
+  expect takeover_reason(weekly(120), [:missed, :missed, :missed], 3, day(28)) == :missing_visits
+  expect takeover_reason(weekly(120), [], 3, day(28)) == :no_shows
+  expect takeover_reason(weekly(120), [], 2, day(28)) == :no_contract
+}
+
+test "a no-show is recent for 28 days, and counts only while its day is due" {
+  order = Plan { ..weekly(120), no_shows: [day(9), day(3)], pauses: [days(9, 9)] }
+  expect [2, 3, 30, 31].map(today => recent_no_shows(order, day(today))) == [0, 1, 1, 0]
 }

@@ -34,6 +34,13 @@ pub fn History.mondays_marked(self, wanted: Mark) -> List<Date> {
   mondays
 }
 
+// The same weeks, as they count for or against the provider.
+pub fn History.provider_marks(self) -> List<Mark> {
+  List.filled_by(@marks.size, at => {
+    attendance.provider_mark(@order.plan, @last_week - @marks.size + 1 + at, @marks[at])
+  })
+}
+
 // These are known at once, so they go on past the last judged week.
 pub fn History.no_show_days(self, today: Date) -> List<Date> {
   @order.plan.standing_no_shows(monday_of(@last_week - weeks_shown + 1), today)

@@ -319,6 +319,22 @@ fn World.served(self, books: Reckoning) -> List<Served> {
   })
 }
 
+// The weeks that count in the provider's record.
+fn World.record_of(self, past: Served) -> List<(Int, Text)> {
+  past.marks.filter(((monday, mark)) => {
+    week = Days { first: monday, last: monday + 6 }
+    was_locked = @alerts.any((_, alert) => {
+      alert.order == past.id
+        and alert.kind == "no_answer"
+        and alert.state == "upheld"
+        and week.has(alert.day)
+        and @is_due(@orders[past.id], alert.day)
+    })
+
+    mark == "met" or not was_locked or @no_show_days(past.id).any(day => week.has(day))
+  })
+}
+
 pub data Shortfall {
   order: Int,
   resident: Int,
@@ -371,7 +387,7 @@ pub fn World.takeovers(self, books: Reckoning) -> List<Takeover> {
         and later.days.first - @today <= 28
     })
 
-    is_failing = past.marks.last_items(4).count(week => week.1 != "met") >= 3
+    is_failing = @record_of(past).last_items(4).count(week => week.1 != "met") >= 3
     if is_handed_on or not order.days.has(day) { continue }
     no_shows = @orders.keys()
       .filter(id => {
@@ -385,7 +401,7 @@ pub fn World.takeovers(self, books: Reckoning) -> List<Takeover> {
     rival = 3 - order.firm
     record = everyone
       .filter(each => @orders[each.id].firm == rival and @orders[each.id].service == order.service)
-      .flat_map(each => copy each.marks)
+      .flat_map(each => @record_of(each))
     percent = (100 * record.count(week => week.1 == "met")).checked_div(record.size)
     can_take_over = @price_of(Order { ..order, firm: rival }, day) is not none
     found.push(Takeover {

@@ -4,7 +4,7 @@ import sql { Row }
 import time { Date }
 import server/db { Tx }
 import ./access { OrderPause, Viewer }
-import ./api { Service }
+import ./api { AlertKind, Service }
 import ./rules/calendar { Period }
 import ./rules/plan { Amount, Contract, Plan }
 
@@ -19,7 +19,7 @@ data OrderRow is Row {
 }
 
 data AmountRow is Row { order_id: Int, amount: Amount }
-data AlertRow is Row { order_id: Int, day: Date }
+data AlertRow is Row { order_id: Int, day: Date, kind: AlertKind }
 data ContractRow is Row { provider_id: Int, service: Service, contract: Contract }
 
 // Leaves out any order that the viewer can't see.
@@ -54,12 +54,15 @@ pub fn load(edit tx: Tx, viewer: Viewer, ids: [Int]) -> Map<Int, Order> {
   }
 
   alerts = tx.all<AlertRow>("""
-    select order_id, day from {viewer.alerts()} a
-    where order_id = any({ids}) and kind = 'no_show' and state <> 'dismissed'
+    select order_id, day, kind from {viewer.alerts()} a
+    where order_id = any({ids}) and (state = 'upheld' or (state = 'open' and kind = 'no_show'))
     """)
   for found in alerts {
     edit order = orders.get(found.order_id) else panic("an alert is seen with its order")
-    order.plan.no_shows.push(found.day)
+    match found.kind {
+      :no_show => order.plan.no_shows.push(found.day)
+      :no_answer => order.plan.locked_doors.push(found.day)
+    }
   }
 
   orders

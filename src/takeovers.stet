@@ -47,8 +47,12 @@ fn report(staff: Staff<Login>, edit tx: Tx) -> Report {
   for past in histories {
     if handed_on.has(past.order.id) { continue }
     day = max(monday_of(week_of(today) + 1), past.order.plan.period.starts_on)
-    reason = attendance.takeover_reason(past.order.plan, past.marks, no_shows[past.order.id], day)
-      else continue
+    reason = attendance.takeover_reason(
+      past.order.plan,
+      past.provider_marks(),
+      no_shows[past.order.id],
+      day,
+    ) else continue
     candidates = candidates_for(past.order, day, offers, records)
     items.push(Takeover { order: Shortfall(past, today), reason, candidates })
   }
@@ -88,12 +92,13 @@ type TrackRecords = Map<(Int, Service), TrackRecord>
 fn track_records(histories: [History]) -> TrackRecords {
   var records: TrackRecords = Map()
   for past in histories {
-    judged = past.marks.count(mark => mark is not :excused)
+    marks = past.provider_marks()
+    judged = marks.count(mark => mark is not :excused)
     if judged == 0 { continue }
     edit record =
       records.get_or_insert((past.order.provider_id, past.order.service), TrackRecord {})
     record.judged += judged
-    record.met += past.marks.count(mark => mark is :met)
+    record.met += marks.count(mark => mark is :met)
   }
 
   records

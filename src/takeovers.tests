@@ -114,3 +114,37 @@ test "no-shows for another resident or service don't count, and a transfer ends 
     expect orders_shown().is_empty()
   })
 }
+
+// Best's order is always listed, and has Acme as its candidate.
+fn acmes_percent_met() -> Int { shown().int_at("items.0.candidates.0.percent_met") }
+
+test "an upheld locked door takes its week off the provider's record, but not the resident's" {
+  december.with_server(() => {
+    (acme, best) = (december.add_contractor("Acme"), december.add_contractor("Best"))
+    (ada, ben) = (december.add_recent_order(acme, "Ada"), december.add_order(best, "Ben"))
+    acme.file([december.visit("a", ada, "09:00", "11:00")])
+    expect orders_shown() == [ben, ada] and acmes_percent_met() == 25
+
+    id = add_alert(acme.client, ada, "no_answer", "2026-12-09")
+    expect orders_shown() == [ben, ada] and acmes_percent_met() == 25
+
+    scene.decide(id, "upheld")
+    expect orders_shown() == [ben] and acmes_percent_met() == 33
+    expect admin().get("/reports/missed-visits").json_at("items.1.missed_weeks")
+      == `["2026-12-07","2026-12-14","2026-12-21"]`
+
+    _ = add_alert(admin(), ada, "no_show", "2026-12-10")
+    expect orders_shown() == [ben, ada] and acmes_percent_met() == 25
+    expect shown().text_at("items.1.reason") == "missing_visits"
+  })
+}
+
+test "the last four judged weeks reach back past one that's skipped" {
+  december.with_server(() => {
+    acme = december.add_contractor("Acme")
+    ada = december.add_order(acme, "Ada", 120)
+    acme.file([december.visit("a", ada, "09:00", "11:00")])
+    scene.decide(add_alert(acme.client, ada, "no_answer", "2026-12-09"), "upheld")
+    expect orders_shown() == [ada]
+  })
+}

@@ -90,6 +90,15 @@ pub fn mark(order: Plan, week: Week, worked_minutes: Int) -> Mark {
   if worked_minutes * 7 * 4 < order.granted(week) * days * 3 { :short } else { :met }
 }
 
+// A locked door isn't the provider's fault, so its record skips a week that went badly with one,
+// unless it also failed to come.
+pub fn provider_mark(order: Plan, week: Week, for_resident: Mark) -> Mark {
+  if for_resident is :met { return :met }
+  was_locked_out = order.locked_doors.any(day => week_of(day) == week and order.is_due(day))
+  failed_to_come = order.no_shows.any(day => week_of(day) == week and order.no_show_stands(day))
+  if was_locked_out and not failed_to_come { :excused } else { for_resident }
+}
+
 // Takes an order's marks, oldest first. It's failing if three of its last four judged weeks were
 // short or missed.
 pub fn is_failing(marks: [Mark]) -> Bool {

@@ -41,6 +41,18 @@ test "an order is failing after three bad weeks in four, and a pause doesn't wip
   expect not is_failing([:missed, :missed, :missed, :met, :met])
 }
 
+test "a bad week with a locked door is skipped, unless the door wasn't due or nobody came" {
+  locked = Plan { ..weekly(120), locked_doors: [day(6)] }
+  expect Mark.all.map(given => provider_mark(locked, week(0), given))
+    == [:met, :excused, :excused, :excused]
+  expect provider_mark(locked, week(1), :missed) == :missed
+  expect provider_mark(Plan { ..locked, pauses: [days(6, 6)] }, week(0), :missed) == :missed
+
+  also_absent = Plan { ..locked, no_shows: [day(0), day(7)] }
+  expect provider_mark(also_absent, week(0), :short) == :short
+  expect provider_mark(Plan { ..also_absent, pauses: [days(0, 0)] }, week(0), :short) == :excused
+}
+
 test "an order that has ended isn't taken over" {
   expect takeover_reason(weekly(120), [], 0, day(28)) == :no_contract
   ended = Plan { ..weekly(120), period: days(0, 27) }

@@ -23,7 +23,10 @@ pub data Plan {
   amounts: List<Amount>,
   pauses: List<Period> = [],
   contracts: List<Contract> = [],  // The provider's, for this service. They never share a day.
-  no_shows: List<Date> = [],  // The days of those that are open or upheld, even if not now due.
+
+  // The days of its alerts, including any that are no longer due.
+  no_shows: List<Date> = [],      // Those that are open or upheld.
+  locked_doors: List<Date> = [],  // Each no_answer that's upheld.
 }
 
 pub fn Plan.is_paused(self, day: Date) -> Bool { @pauses.any(pause => pause.has(day)) }

@@ -32,6 +32,12 @@ def run():
     bright.file(FIRST, [line(str(day), bright.orders[0], day) for day in range(DAYS)])
     assert (acme.owed(), bright.owed()) == (0, DAYS * 6)
 
+    # A no-show on their first day has the order paid again from there.
+    no_show = {"day": START, "kind": "no_show", "note": "She phoned"}
+    alert = call("POST", f"/orders/{acme.orders[0]}/alerts", no_show)["id"]
+    call("PUT", f"/alerts/{alert}/outcome", {"state": "upheld", "note": "Called her back"})
+    assert (acme.owed(), bright.owed()) == (0, DAYS * 6)
+
     # A change that reaches all of those lines has to be screened and paid in pieces too.
     resident = call("GET", f"/orders/{acme.orders[0]}")["resident"]["id"]
     call("POST", f"/residents/{resident}/pauses", {"starts_on": START, "reason": "in hospital"})

@@ -245,7 +245,7 @@ pub type Alerts {}
 
 Alerts is tables.Shared {
   name = "alert"
-  fixed = ["order_id", "is_from_provider"]
+  fixed = ["provider_id", "order_id", "is_from_provider"]
 }
 
 pub Alerts is row_ids.Table {
@@ -274,7 +274,7 @@ pub fn Viewer.alerts(self) -> sql.Rows<Alert> {
     select a.id, a.order_id, a.day, a.kind, a.state,
       case when {is_agency} or a.is_from_provider then a.note end as note,
       case when {is_agency} then a.outcome_note end as outcome_note
-    from {Alerts.rows()} a join {@orders()} o on o.id = a.order_id
+    from {@own(Alerts.rows())} a
     """
 }
 

@@ -41,13 +41,14 @@ fn raise_alert(by: Reporter, edit tx: Tx, id: Int, new: NewAlert) -> Created<Ale
   }
 
   turn = by.take_turn(edit tx)
-  if not order_book.find(edit tx, by.viewer(), id).plan.is_due(day) {
+  order = order_book.find(edit tx, by.viewer(), id)
+  if not order.plan.is_due(day) {
     fail error.conflict("that day is paused or not ordered", code: "not_due")
   }
 
   added = tx.execute_one<Int>("""
-    insert into {turn.alerts()} (order_id, day, kind, state, note, is_from_provider)
-    values ({id}, {day}, {kind}, {AlertState.open}, {note}, {by.is_provider()})
+    insert into {turn.alerts()} (provider_id, order_id, day, kind, state, note, is_from_provider)
+    values ({order.provider_id}, {id}, {day}, {kind}, {AlertState.open}, {note}, {by.is_provider()})
     on conflict (order_id, day, kind) do nothing returning id
     """)
     else fail error.conflict("that has been reported for that day", code: "already_reported")

@@ -215,6 +215,7 @@ pub Migrations is db.Schema {
       """
         create table alert (
           id bigserial primary key,
+          provider_id bigint not null,
           order_id bigint not null references service_order,
           day date not null,
           kind text not null,
@@ -223,6 +224,7 @@ pub Migrations is db.Schema {
           is_from_provider boolean not null,
           outcome_note text,
           unique (order_id, day, kind));
+        create index alert_by_provider on alert (provider_id, id);
         create index alert_by_state on alert (state, id)
         """,
     ),

@@ -2,7 +2,7 @@
 import json { Json }
 import sql { Row }
 import time { Date }
-import server/db { Tx }
+import server/db
 import server/http { Staff }
 import server/verbs { Verbs }
 import ./access { Login }
@@ -10,7 +10,7 @@ import ./api { AlertKind, AlertState, Service }
 import ./residents { Resident }
 
 pub fn add_routes(edit router: http.Router<Login>) {
-  router.query("GET /reports/follow-ups", report)
+  router.stream("GET /reports/follow-ups", report)
 }
 
 data FollowUp is Json {
@@ -28,13 +28,11 @@ data FollowUp is Json {
 // In a row, `id` is the resident's.
 FollowUp is Row { id as "alert_id" }
 
-data Report is Json { items: List<FollowUp> }
-
 // It asks nothing of the order's dates or pauses, since only a decision takes an alert off the
 // list. An unanswered door comes first, since someone may have fallen.
-fn report(staff: Staff<Login>, edit tx: Tx) -> Report {
+fn open_alerts(staff: Staff<Login>) -> sql.Statement<FollowUp> {
   agency = access.agency(staff)
-  items = tx.all<FollowUp>("""
+  """
     select a.id as alert_id, a.order_id, a.day, a.kind, a.state, a.note,
       r.id, r.name, r.address, o.provider_id, o.service
     from {agency.alerts()} a
@@ -42,6 +40,22 @@ fn report(staff: Staff<Login>, edit tx: Tx) -> Report {
     join {access.residents(staff)} r on r.id = o.resident_id
     where a.state = {AlertState.open}
     order by a.kind <> {AlertKind.no_answer}, a.day, a.id
-    """)
-  Report { items }
+    """
+}
+
+// A provider decides how many alerts there are, so the list is sent as it's read.
+fn report(staff: Staff<Login>, edit out: http.Stream) {
+  out.send_with(http.json(200, ""), to => {
+    to.add(`{"items":[`)
+    var is_first = true
+    db.each_batch<FollowUp>(open_alerts(staff), items => {
+      for item in items {
+        if not is_first { to.add(",") }
+        to.add(json.encode(item))
+        is_first = false
+      }
+    })
+
+    to.add("]}")
+  })
 }

@@ -1,5 +1,6 @@
 import keys
 import server/scenarios
+import server/test_db
 import ./december { add_contractor, add_recent_order, with_server }
 import ./scene { add, add_alert, admin, change, decide, test_keys }
 
@@ -52,5 +53,20 @@ test "an item says whom to call, and alerts of one kind and day are listed by id
       == `{"id":1,"order_id":2,"day":"2027-01-04","kind":"no_show","state":"open",`
         + `"note":"She phoned","resident":{"id":3,"name":"Ben","address":"Ben Lane"},`
         + `"provider_id":2,"service":"housekeeping"}`
+  })
+}
+
+test "a list that's read in several pieces is sent whole, and in order" {
+  with_server(() => {
+    _ = add_recent_order(add_contractor("Acme"), "Ada")
+    with db.Pool = db.new_pool(), db.Db = test_db.of_scene() {
+      _ = db.execute("""
+        insert into alert (id, provider_id, order_id, day, kind, state, note, is_from_provider)
+        select n, 1, 1, date '2027-01-08' - n, 'no_answer', 'open', repeat('é', 200), true
+        from generate_series(1, 1000) n
+        """)
+    }
+
+    expect shown("id") == List.filled_by(1000, at => "{1000 - at}")
   })
 }

@@ -147,6 +147,13 @@ def run():
     call("POST", f"/claims/{holder['id']}/void", {"reason": "Nobody came"})
     assert acme.owed() == owed
 
+    # A no-show reaches all of that day's lines, and dismissing it puts their pay back.
+    no_show = {"day": piled[0]["starts_at"][:10], "kind": "no_show", "note": "She phoned"}
+    alert = call("POST", f"/orders/{acme.orders[0]}/alerts", no_show)["id"]
+    assert acme.owed() == (MONTHS - 1) * MAX_LINES * 30
+    call("PUT", f"/alerts/{alert}/outcome", {"state": "dismissed", "note": "She had the day wrong"})
+    assert acme.owed() == owed
+
     roster = f"/providers/{acme.id}/workers/W0"
     call("DELETE", f"{roster}/periods/{START}")
     assert acme.owed() < owed

@@ -43,6 +43,11 @@ pub fn History.provider_marks(self) -> List<Mark> {
 
 // These are known at once, so they go on past the last judged week.
 pub fn History.no_show_days(self, today: Date) -> List<Date> {
+  claim every day: Date {
+    result.has(day)
+      == (@order.plan.went_unvisited(day) and week_of(day) >= @last_week - 12 and day <= today)
+  }
+
   @order.plan.standing_no_shows(monday_of(@last_week - weeks_shown + 1), today)
 }
 

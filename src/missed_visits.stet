@@ -72,12 +72,34 @@ spec fn lists_missed_weeks(
   }
 }
 
+// So is each day on which nobody came, from the first of those weeks through today.
+spec fn lists_no_shows(
+  items: [Shortfall],
+  records: Records,
+  heading: Heading,
+  last_week: Int,
+  today: Date,
+) -> Bool {
+  order = records.orders.get(heading.order_id) else return false
+  every day in order.plan.no_shows {
+    if order.plan.owes(day) and week_of(day) >= last_week - 12 and day <= today {
+      any item in items {
+        item.order_id == order.id
+          and item.resident == heading.resident
+          and item.no_show_days.has(day)
+      }
+    }
+  }
+}
+
 // Those who are still owed help come first, and among them those who have missed most.
 fn shortfalls(records: Records, today: Date) -> List<Shortfall> {
   // Nobody who went without is left out, whatever their provider has filed.
   claim every heading in records.headings {
     any last_week: Int {
-      is_recent(last_week, today) and lists_missed_weeks(result, records, heading, last_week)
+      is_recent(last_week, today)
+        and lists_missed_weeks(result, records, heading, last_week)
+        and lists_no_shows(result, records, heading, last_week, today)
     }
   }
 
@@ -97,6 +119,7 @@ fn shortfalls(records: Records, today: Date) -> List<Shortfall> {
   prove every i, heading in records.headings {
     is_recent(histories[i].last_week, today)
       and lists_missed_weeks(items, records, heading, histories[i].last_week)
+      and lists_no_shows(items, records, heading, histories[i].last_week, today)
   }
 
   items

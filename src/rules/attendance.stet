@@ -93,6 +93,18 @@ pub fn mark(order: Plan, week: Week, worked_minutes: Int) -> Mark {
 // A locked door isn't the provider's fault, so its record skips a week that went badly with one,
 // unless it also failed to come.
 pub fn provider_mark(order: Plan, week: Week, for_resident: Mark) -> Mark {
+  spec is_skipped = for_resident is :missed | :short
+    and (any day in order.locked_doors { week_of(day) == week and order.owes(day) })
+    and not (any day in order.no_shows { week_of(day) == week and order.owes(day) })
+  claim result == if is_skipped { :excused } else { for_resident }
+
+  // No locked door hides a week in which nobody came, or costs a provider one that it met.
+  claim every day: Date {
+    if order.went_unvisited(day) and week_of(day) == week { result == for_resident }
+  }
+
+  claim (result is :met) == (for_resident is :met)
+
   if for_resident is :met { return :met }
   was_locked_out = order.locked_doors.any(day => week_of(day) == week and order.is_due(day))
   failed_to_come = order.no_shows.any(day => week_of(day) == week and order.no_show_stands(day))
@@ -108,6 +120,10 @@ pub fn is_failing(marks: [Mark]) -> Bool {
 
 // Counts those that stand in the last 28 days, of which today is one.
 pub fn recent_no_shows(order: Plan, today: Date) -> Int {
+  claim result == order.no_shows.count(
+    day => order.owes(day) and 0 <= time.epoch_day(today) - time.epoch_day(day) < 28
+  )
+
   first = today.plus_days(-27) else panic("today is long after the year 0")
   order.standing_no_shows(first, today).size
 }
@@ -120,6 +136,9 @@ pub TakeoverReason is Json
 // Returns why another provider should have this order from `day`, if one should. `no_shows` counts
 // the recent ones.
 pub fn takeover_reason(order: Plan, marks: [Mark], no_shows: Int, day: Date) -> TakeoverReason? {
+  claim if order.period.has(day) and no_shows >= 3 { result is some(:missing_visits | :no_shows) }
+  claim if result == :no_shows { no_shows >= 3 and not is_failing(marks) }
+
   if not order.period.has(day) { return none }
   if is_failing(marks) { return :missing_visits }
   if no_shows >= no_shows_for_takeover { return :no_shows }

@@ -36,6 +36,11 @@ pub fn Plan.no_show_stands(self, day: Date) -> Bool { @no_shows.has(day) and @is
 
 // Earliest first. Both ends are included.
 pub fn Plan.standing_no_shows(self, first: Date, last: Date) -> List<Date> {
+  claim result.is_sorted()
+  claim every day: Date {
+    result.has(day) == (first <= day <= last and @went_unvisited(day))
+  }
+
   @no_shows.filter(day => first <= day <= last and @no_show_stands(day)).sorted()
 }
 
@@ -75,6 +80,13 @@ pub fn Plan.refusal(self, day: Date, is_worker_enrolled: Bool) -> Reason? {
   if not is_worker_enrolled { return :worker_not_enrolled }
   if @no_show_stands(day) { return :disputed }
   none
+}
+
+// A no-show is open or upheld for a day on which the help was owed.
+pub spec fn Plan.went_unvisited(self, day: Date) -> Bool { @no_shows.has(day) and @owes(day) }
+
+pub spec fn Plan.owes(self, day: Date) -> Bool {
+  @period.has(day) and every pause in @pauses { not pause.has(day) }
 }
 
 // ## What an order gives each week, as claims state it

@@ -35,6 +35,27 @@ test "after any changes, the pay and the reports are as if it had all been worke
   })
 }
 
+// Nothing is claimed, so an order is listed only for its no-shows at first, and then for its missed
+// weeks, less those with a locked door.
+test "after any alerts, the reports are as the model has them" {
+  set_time_limit(10m)
+  seed = u64(each(0..8))
+  with_server(() => {
+    var run = Trial(seed)
+    for _ in 0..3 {
+      for _ in 0..60 {
+        run.take_alert_step()
+        books = run.world.reckon()
+        expect run.world.shortfalls(books) == trial.shortfalls_shown()
+        expect run.world.takeovers(books) == trial.takeovers_shown()
+        expect run.world.follow_ups() == trial.follow_ups_shown()
+      }
+
+      run.wait()
+    }
+  })
+}
+
 fn set_up_provider(name: Str) -> Customer {
   provider = scene.add_contractor(name)
   resident = scene.add_resident(name)

@@ -73,10 +73,19 @@ pub fn Trial.new(seed: u64) -> Trial {
 pub fn Trial.is_over(self) -> Bool { @steps_taken >= 85 and @accepted.size == Step.all.size }
 
 pub fn Trial.take_step(edit self) {
+  @make_change(@pick(Step.all.flat_map(kind => List.filled(kind.weight, kind))))
+}
+
+// Mostly alerts, so that several fall in one week, or on one order within 28 days.
+pub fn Trial.take_alert_step(edit self) {
+  others: List<Step> = [:pause, :start, :end, :transfer, :new_order]
+  @make_change(if @one_in(8) { @pick(others) } else if @one_in(2) { :alert } else { :outcome })
+}
+
+fn Trial.make_change(edit self, step: Step) {
   (firm, resident, service) = (1 + @dice.below(2), 1 + @dice.below(2), @pick(services))
   order = @pick(@world.orders.keys())
   days = @most_of_the_month()
-  step = @pick(Step.all.flat_map(kind => List.filled(kind.weight, kind)))
 
   var is_accepted = true
   match step {
@@ -247,7 +256,7 @@ fn Trial.file_empty_batch(edit self, firm: Int) {
 // February has left the reports.
 const turning_points = [42, 43, 58, 59, 73, 74, 89, 104, 120, 135]
 
-fn Trial.wait(edit self) {
+pub fn Trial.wait(edit self) {
   ahead = turning_points.filter(each => each > @world.today)
   if ahead.is_empty() { return }
   next = @pick(ahead.first_items(3))

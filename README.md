@@ -1,6 +1,6 @@
 # Home Help Visit Claims
 
-An HTTP service for an agency on aging. Coordinators order weekly housekeeping, meals and errands for residents, and providers claim for their visits in monthly batches. The service pays each line fully, partly or not at all, with a reason. It also shows who has been missing visits, and which orders another provider should take over.
+An HTTP service for an agency on aging. Coordinators order weekly housekeeping, meals and errands for residents, and providers claim for their visits in monthly batches. The service pays each line fully, partly or not at all, with a reason. It also takes alerts that nobody came or nobody answered, and shows which of those need following up, who has been missing visits, and which orders another provider should take over.
 
 ## Running it
 It needs Postgres 14 or later, with the `btree_gist` extension that comes with it. Set DATABASE_URL to an empty database, and the server creates its tables. HOST and PORT default to 127.0.0.1:8080. Once a claim has been filed, the server won't start under another TIME_ZONE.
@@ -82,16 +82,17 @@ A correction or a coordinator's change decides the affected claims again, and th
 - *Splitting.* However each batch's visits are cut into lines and listed, every order is left with the same minutes that count, and the same days with an overlap. Given those, every day of the order earns the same and uses the same allowance. A visit's pieces then earn just what it does whole if they hold the same minutes, and no more if they hold only some of them. Two halves never hold a minute that the whole wouldn't, in the first one's place. They leave everyone's minutes and overlaps as they were, unless a claim for the later half's time comes between them.
 - *Prices.* A day is paid its time, rounded as the contract says, or what's left of the allowance if that's less. Money is rounded to the nearest cent. A day that's marked as having an overlap is never rounded up. Its lines' shares add up to its pay, and none is negative.
 - *Allowances.* A week with any day due gets the latest amount that has begun. To that it adds what went unused, as far as both its own and the last week's carry limits allow. Over any run of weeks, no more is paid than was ordered or already saved, so no minute is spent twice. Starting again from an earlier week's balance gives the later days the same allowance.
-- *Refusals.* A visit's day is refused exactly when it isn't ordered, is paused, has no contract, or its worker isn't on the roster, and the reason that's given is true.
+- *Refusals.* A visit's day is refused exactly when it isn't ordered, is paused, has no contract, has a no-show, or its worker isn't on the roster, and the reason that's given is true. It's `disputed` only if none of the others applies.
 - *Verdicts.* The adjustments lead from the minutes claimed to the minutes paid, and a line that isn't paid fully names the one that cost it most. This needs each stored day's uncounted time to have a reason, which is checked whenever a verdict is made.
-- *Missed visits.* Every order that's loaded for the report is listed with each week, of the 13 that are judged, in which it had at least four days due and no time worked. However its pauses fall, it has at least one week listed if a run of those weeks had seven days due and no time worked. The last of those weeks ended at most 52 days ago, whatever the provider has or hasn't sent.
+- *Missed visits.* Every order that's loaded for the report is listed with each week, of the 13 that are judged, in which it had at least four days due and no time worked. However its pauses fall, it has at least one week listed if a run of those weeks had seven days due and no time worked. The last of those weeks ended at most 52 days ago, whatever the provider has or hasn't sent. The order is also listed with each day that's due and has a no-show, from the first of those weeks through today.
+- *Takeovers.* An order's own recent no-shows are those on days that are due, in the last 28. A week is skipped in its provider's record exactly when it was missed or short, and has a locked door and no no-show on its days that are due.
 
 **Checked by the database at every commit:** a worker's minute is stored as worked just once, a replaced, withdrawn or voided claim earns nothing, a worker's periods with a provider never share a day, each claim's ledger entries add up to its pay, and no entry is altered.
 
-**Only tested:** finding the right rows to feed those calculations, including the report's orders and minutes; passing screening's answer on to be paid, and saving and showing the answers; cutting at midnight; that the first listed of two duplicates comes first, and that three or more pieces hold no minute that the whole wouldn't; each line's share of the paid minutes, and that each adjustment has the right reason; that a correction or a void leaves everyone paid as if the claim that it ends had never been sent; which days a worker is enrolled on; keeping to one time zone; that no week is listed wrongly, short weeks, the reports' order, and takeovers; and who may see what.
-- Random histories of batches, corrections, voids, pauses, contracts, rosters, orders and transfers are compared with a plain model after every step: each line's whole verdict, and both reports as the months pass.
+**Only tested:** finding the right rows to feed those calculations, including the report's orders and minutes, the no-shows that are open or upheld, and the locked doors that are upheld; passing screening's answer on to be paid, and saving and showing the answers; cutting at midnight; that the first listed of two duplicates comes first, and that three or more pieces hold no minute that the whole wouldn't; each line's share of the paid minutes, and that each adjustment has the right reason; that a correction or a void leaves everyone paid as if the claim that it ends had never been sent, and a dismissal as if the no-show had never been raised; raising and deciding alerts, and the follow-up list; which days a worker is enrolled on; keeping to one time zone; that no week is listed wrongly, short weeks, the reports' order, and the rest of takeovers, including the no-shows on earlier orders; and who may see what.
+- Random histories of batches, corrections, voids, alerts, pauses, contracts, rosters, orders and transfers are compared with a plain model after every step: each line's whole verdict, and all three reports as the months pass.
 - Random batches are sent whole, and then cut and shuffled, and their pay is compared.
-- A provider's replies are compared between two worlds that differ in a pause's reason, in a former resident's address, or in another provider's order and claim. NOTES.md has the two things that it can learn.
-- Scenes cover simultaneous batches, crashes, copies of the server in different time zones, and tokens that end while a write waits. A script runs the built server at full size, and one in slow/, which is run by hand, piles up 800,000 lines.
+- A provider's replies are compared between two worlds that differ in a pause's reason, in a coordinator's notes on alerts, in a former resident's address, or in another provider's order and claim. NOTES.md has the two things that it can learn.
+- Scenes cover simultaneous batches and alerts, crashes, copies of the server in different time zones, and tokens that end while a write waits. A script runs the built server at full size, and one in slow/, which is run by hand, piles up 800,000 lines.
 
-**Speed.** Changes take turns, across all copies of the server, and reads don't wait for them. On four cores a batch of 10,000 lines took about 8 seconds, and changing the rate of 180,000 claims about a minute.
+**Speed.** Changes take turns, across all copies of the server, and reads don't wait for them. On four cores a batch of 10,000 lines took about 8 seconds, and changing the rate of 180,000 claims about a minute. A follow-up list of 500,000 alerts took 5 seconds.

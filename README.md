@@ -85,7 +85,7 @@ A correction or a coordinator's change decides the affected claims again, and th
 - *Refusals.* A visit's day is refused exactly when it isn't ordered, is paused, has no contract, has a no-show, or its worker isn't on the roster, and the reason that's given is true. It's `disputed` only if none of the others applies.
 - *Verdicts.* The adjustments lead from the minutes claimed to the minutes paid, and a line that isn't paid fully names the one that cost it most. This needs each stored day's uncounted time to have a reason, which is checked whenever a verdict is made.
 - *Missed visits.* Every order that's loaded for the report is listed with each week, of the 13 that are judged, in which it had at least four days due and no time worked. However its pauses fall, it has at least one week listed if a run of those weeks had seven days due and no time worked. The last of those weeks ended at most 52 days ago, whatever the provider has or hasn't sent. The order is also listed with each day that's due and has a no-show, from the first of those weeks through today.
-- *Takeovers.* An order's own recent no-shows are those on days that are due, in the last 28. A week is skipped in its provider's record exactly when it was missed or short, and has a locked door and no no-show on its days that are due.
+- *Takeovers.* An order's own recent no-shows are those on days that are due, in the last 28. A judged week is marked to be skipped in its provider's record exactly when it was missed or short, and has a locked door and no no-show on its days that are due.
 
 **Checked by the database at every commit:** a worker's minute is stored as worked just once, a replaced, withdrawn or voided claim earns nothing, a worker's periods with a provider never share a day, each claim's ledger entries add up to its pay, and no entry is altered.
 

@@ -2,7 +2,7 @@
 
 ## Open questions
 SPEC.md is a brief, so this was decided here, and is the owner's to overrule.
-- **Should a no-show follow its day to another order of the same provider?** No, since an alert stays on its own order. So if an order is cut short after the event and renewed with the same provider, its later no-shows stop standing, and those days can be claimed and paid on the renewal until a coordinator raises them again there. The alternative is to let a no-show stand on any order for the same resident, service and provider.
+- **How long a break makes two visits, each with its own minimum?** A single minute, since the ticket gives no figure. Lines that touch or share time are one visit, or splitting would raise its pay (rule 2). But with a minimum of 30, a claim for 09:00-09:10 and 09:11-09:20 is paid 60 minutes, where 09:00-09:20 is paid 30. Only the week's allowance limits that, and a withdrawal or a void that opens such a gap has the same effect. The alternative is a shortest break, or one minimum for each worker, order and day, which the ticket's second case rules out.
 
 ## Rules that must always hold
 1. A worker is never paid for being in two homes at once, even by way of two providers.
@@ -17,6 +17,8 @@ SPEC.md is a brief, so this was decided here, and is the owner's to overrule.
 10. Nothing is paid for an order's day while a no-show stands on it, however or whenever it's claimed. Once it's dismissed, everyone is paid as if it had never been raised.
 11. An alert stays on the follow-up list until a coordinator decides it, whatever happens to its order and whatever the provider sends.
 12. A provider never sees a note that a coordinator wrote on an alert.
+13. A contract with no minimum adds no minutes, and pays just the time that counts, as it's rounded.
+14. Added minutes never take a week beyond its allowance, and never count as help on a report.
 
 ## Other rules
 ### Accounts
@@ -47,6 +49,13 @@ SPEC.md is a brief, so this was decided here, and is the owner's to overrule.
 - A ledger entry's `cause` is `void` for all that a void changes on its claim's order, and `alert` for all that raising or deciding a no-show changes on its order. It's `overlap` when the change was to another order, and took or freed the worker's time.
 - A change in pay goes on the statement of the month in which the change is made, and can make that statement negative. One that's running at midnight can still add to the month that has just ended.
 
+### Minimums
+- A contract's `minimum_minutes` is a whole number from 0 to 240. It's 0 if it's left out, even when a contract that had one is sent again.
+- A visit with some minutes that count, but fewer than the minimum, has minutes added to bring it up to that. They hold none of the worker's time.
+- For this, a visit is one worker's unbroken time that counts on one order and day, whichever lines and batches it's on. So lines that touch or share time get one minimum between them, and two workers get one each.
+- Added minutes are paid straight after the visit's last minute, and go to the line that holds it. Its verdict shows them as `minimum`, just before any `rounding`, even if rounding or the weekly limit takes them away again.
+- An order's day that lost time to an overlap gets none, for any of its visits. Each side of midnight has its own day's minimum.
+
 ### The time zone
 - Once any claim has been filed, even one that no longer stands, the server refuses to start under another name for TIME_ZONE, and names both. An alias such as US/Central is another name. A database that has no zone stored takes that of its next start.
 - If copies were started under different zones before there were claims, the first to file one fixes the zone. The others then refuse batches, with 503 `wrong_time_zone`.
@@ -61,7 +70,7 @@ SPEC.md is a brief, so this was decided here, and is the owner's to overrule.
 - `carry_limit_minutes` is the most that an order may have saved up. Time is carried between two weeks only as far as both allow.
 - An amount holds from its Monday until the order's next amount.
 - A resident's orders for one service never share a week, and a provider's contracts for one service never share a day.
-- Changing a contract's rate or rounding prices all of its claims again. For a new rate from a date, end the contract and add another.
+- Changing a contract's rate, rounding or minimum prices all of its claims again. For a new rate from a date, end the contract and add another.
 - An order is placed or transferred only to a provider that has a contract on its first day.
 - A transfer takes effect on a Monday after the order's start. Amounts and pauses go with it, and carried time doesn't.
 - An order can be deleted only while no claim stands on it (409 `has_claims`), and it has no alert, even a dismissed one (409 `has_alerts`).
@@ -72,7 +81,7 @@ SPEC.md is a brief, so this was decided here, and is the owner's to overrule.
 - Raising one is refused, in this order, for a provider's `no_show` (403), a future day (400), an order that the caller can't see (404), a day that's paused or not ordered (409 `not_due`), and a second of its kind for that order and day, even if the first was dismissed (409 `already_reported`).
 - An alert begins `open`. A coordinator makes it `upheld` or `dismissed`, and may change that at any time, which replaces the `outcome_note`. It's never open again. Both notes have 1 to 200 characters.
 - A provider sees every alert on its own orders, but a `note` only if one of its own accounts wrote it, and never an `outcome_note`.
-- An alert stays on its own order through pauses, new dates and transfers. A no-show stands while it's open or upheld and its day is due.
+- An alert stays on its own order through pauses, new dates and transfers. A no-show stands while it's open or upheld and its day is due. It doesn't follow its day to another order.
 - While a no-show stands, that order's visits on that day are refused as `disputed`, unless one of the other five refusals applies. So they hold no worker's time, use no allowance and count as no help. A `no_answer` changes no pay.
 
 ### Reports

@@ -74,6 +74,8 @@ Lists other than the reports come in pages: pass a reply's `next` as `?after=`. 
 
 Splitting a visit gains nothing so long as its pieces are in one batch. A piece that's sent in a later batch is a late claim, and loses any minute that was claimed in the meantime. If it loses one to another order, its day isn't rounded up. That day then earns no more, but pay can move to this visit from the order's others, so the pieces can earn more than the whole would have.
 
+A no-show stays on its own order, and doesn't follow its day to another. So if an order is cut short after the event and renewed, even with the same provider, its later no-shows stop standing. Those days can be claimed and paid on the renewal until a coordinator raises them again there.
+
 A correction or a coordinator's change decides the affected claims again, and the ledger gets the difference. NOTES.md has the finer rules and the open questions.
 
 ## What's proved, and what isn't

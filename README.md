@@ -42,7 +42,7 @@ A provider reads only its own rows. The admin can do all that a coordinator can.
 | `GET`, `POST /accounts` | admin | `name`, `role` (`coordinator` or `provider`), `provider_id?` |
 | `POST`, `DELETE /accounts/:id/token` | admin | |
 | `POST /providers` | coordinator | `name` |
-| `POST /providers/:id/contracts`, `PUT /contracts/:id` | coordinator | `service`, `starts_on`, `ends_on?`, `hourly_rate`, `rounding` (`down`, `nearest` or `up`), `step_minutes` |
+| `POST /providers/:id/contracts`, `PUT /contracts/:id` | coordinator | `service`, `starts_on`, `ends_on?`, `hourly_rate`, `rounding` (`down`, `nearest` or `up`), `step_minutes`, `minimum_minutes?` (0, if left out) |
 | `PUT /providers/:id/workers/:worker` | coordinator | `name`, `starts_on`, `ends_on?` |
 | `DELETE /providers/:id/workers/:worker/periods/:starts_on` | coordinator | |
 | `GET`, `POST /residents`, `PUT /residents/:id` | coordinator | `name`, `address` |

@@ -10,7 +10,7 @@ import server/verbs { Verbs }
 import ./access { Login, Turn, Viewer }
 import ./api { Added, Paging, Service }
 import ./rules/calendar { Day, Period }
-import ./rules/tariff { HourlyRate, Rounding, RoundingStep }
+import ./rules/tariff { HourlyRate, Minimum, Rounding, RoundingStep }
 import ./settlement
 
 pub fn add_routes(edit router: http.Router<Login>) {
@@ -28,6 +28,7 @@ data Contract is Json, Row {
   hourly_rate: HourlyRate,
   rounding: Rounding,
   step_minutes: RoundingStep,
+  minimum_minutes: Minimum,
 }
 
 fn list_contracts(viewer: Viewer, edit tx: Tx, paging: Paging) -> Page<Contract> {
@@ -41,6 +42,7 @@ data Terms is Json {
   hourly_rate: HourlyRate,
   rounding: Rounding,
   step_minutes: RoundingStep,
+  minimum_minutes: Minimum = 0,
 }
 
 // The database refuses, with a 409, a contract that shares a day with another for the same service.
@@ -51,9 +53,10 @@ fn add_contract(staff: Staff<Login>, edit tx: Tx, provider_id: Int, new: Terms) 
 
   added = row.required(tx.execute_one<Added>("""
     insert into {turn.contracts()}
-      (provider_id, service, starts_on, ends_on, hourly_rate, rounding, step_minutes)
+      (provider_id, service, starts_on, ends_on, hourly_rate, rounding, step_minutes,
+        minimum_minutes)
     values ({provider_id}, {new.service}, {new.starts_on}, {new.ends_on}, {new.hourly_rate},
-      {new.rounding}, {new.step_minutes})
+      {new.rounding}, {new.step_minutes}, {new.minimum_minutes})
     returning id
     """))
   revisit(edit tx, turn, provider_id, new.service, new.starts_on)
@@ -69,7 +72,8 @@ fn amend_contract(staff: Staff<Login>, edit tx: Tx, id: Int, new: Terms) {
   tx.must_change("""
     update {turn.contracts()}
     set starts_on = {new.starts_on}, ends_on = {new.ends_on}, hourly_rate = {new.hourly_rate},
-      rounding = {new.rounding}, step_minutes = {new.step_minutes}
+      rounding = {new.rounding}, step_minutes = {new.step_minutes},
+      minimum_minutes = {new.minimum_minutes}
     where id = {id}
     """)
   if contract.first_day_changed_by(new) is some(since) {

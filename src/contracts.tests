@@ -1,6 +1,6 @@
 import keys
 import server/scenarios
-import ./scene { add, add_provider, admin, contract, test_keys, with_server }
+import ./scene { add, add_provider, admin, change, contract, test_keys, with_minimum, with_server }
 
 with scenarios
 with Keys, keys.KeyChecks = test_keys()
@@ -32,5 +32,25 @@ test "a contract's terms are checked, and its provider can only read them" {
     expect acme.client.put("/contracts/{id}", contract("up")).status() == 403
     expect acme.client.get("/contracts").json_at("items.0.hourly_rate") == "24.00"
     expect bright.client.get("/contracts").int_at("items.size") == 0
+  })
+}
+
+test "a contract's minimum is a whole number from 0 to 240, and 0 if it's left out" {
+  with_server(() => {
+    acme = add_provider("Acme")
+    path = "/providers/{acme.id}/contracts"
+    id = add(admin(), path, with_minimum(contract(), 240))
+    for wrong in ["-1", "241", "7.5"] {
+      terms = with_minimum(contract(), 240).replace(":240", ":{wrong}")
+      for reply in [admin().post(path, terms), admin().put("/contracts/{id}", terms)] {
+        expect reply.status() == 400 and reply.text_at("field") == "minimum_minutes"
+      }
+    }
+
+    expect acme.client.get("/contracts").int_at("items.0.minimum_minutes") == 240
+    change("/contracts/{id}", with_minimum(contract(), 1))
+    expect acme.client.get("/contracts").int_at("items.0.minimum_minutes") == 1
+    change("/contracts/{id}", contract())
+    expect acme.client.get("/contracts").int_at("items.0.minimum_minutes") == 0
   })
 }

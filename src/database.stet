@@ -228,5 +228,6 @@ pub Migrations is db.Schema {
         create index alert_by_state on alert (state, id)
         """,
     ),
+    db.step("add_minimum", "alter table contract add minimum_minutes bigint not null default 0"),
   ]
 }

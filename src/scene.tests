@@ -68,6 +68,11 @@ pub fn contract(
     .finish()
 }
 
+// Adds a term to a contract's JSON.
+pub fn with_minimum(terms: Str, minutes: Int) -> Text {
+  terms.replace(`"step_minutes"`, `"minimum_minutes":` + "{minutes}," + `"step_minutes"`)
+}
+
 // A provider that's ready to claim: it has a contract, and workers W1 and W2.
 pub fn add_contractor(name: Str, rounding: Str = "nearest") -> Provider {
   provider = add_provider(name)

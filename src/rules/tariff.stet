@@ -7,6 +7,7 @@ pub type Usd = Decimal(2)
 pub type HourlyRate = Usd where 0.01 <= it <= 10_000
 pub type Minutes = Int where it >= 0
 pub type RoundingStep = Int where 1 <= it <= 60
+pub type Minimum = Int where 0 <= it <= 240
 
 pub type Rounding = down | nearest | up
 pub Rounding is Json, Row

@@ -83,7 +83,8 @@ fn amend_contract(staff: Staff<Login>, edit tx: Tx, id: Int, new: Terms) {
 
 // Ending or extending a contract mustn't cost as much as pricing all of its claims again.
 fn Contract.first_day_changed_by(self, new: Terms) -> Date? {
-  if (@hourly_rate, @rounding, @step_minutes) != (new.hourly_rate, new.rounding, new.step_minutes) {
+  if (@hourly_rate, @rounding, @step_minutes, @minimum_minutes)
+      != (new.hourly_rate, new.rounding, new.step_minutes, new.minimum_minutes) {
     return min(@starts_on, new.starts_on)
   }
 

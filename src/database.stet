@@ -229,5 +229,9 @@ pub Migrations is db.Schema {
         """,
     ),
     db.step("add_minimum", "alter table contract add minimum_minutes bigint not null default 0"),
+    db.step(
+      "add_added_minutes",
+      "alter table claim_day add added_minutes bigint not null default 0",
+    ),
   ]
 }

@@ -100,8 +100,9 @@ fn save(edit tx: Tx, turn: Turn, days: [ClaimDay]) {
   _ = tx.insert_all(turn.claim_days(), days, """
     (claim_id, day) do update set
       worked = excluded.worked, worked_minutes = excluded.worked_minutes, loss = excluded.loss,
-      rounded_minutes = excluded.rounded_minutes, paid_minutes = excluded.paid_minutes,
-      amount = excluded.amount, minutes_left = excluded.minutes_left
+      added_minutes = excluded.added_minutes, rounded_minutes = excluded.rounded_minutes,
+      paid_minutes = excluded.paid_minutes, amount = excluded.amount,
+      minutes_left = excluded.minutes_left
     """)
 }
 

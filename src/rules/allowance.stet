@@ -1,7 +1,7 @@
 // Pays an order's days, in order, out of its weekly allowance.
 import ./calendar { Week, week_of }
 import ./plan { Plan }
-import ./shares { Line, minutes_worked, pay_for_lines, total_minutes }
+import ./shares { Line, minutes_worked, pay_for_lines }
 import ./tariff { DayTerms, Minutes, Pay, Tariff }
 
 // What's left to spend at some point in a week.
@@ -145,8 +145,9 @@ pub fn pay_days(order: Plan, opening: Balance, days: [WorkDay]) -> List<PaidDay>
       has_overlap: day.has_overlap,
     }
 
-    balance.minutes_left -= terms.pay_for_day(total_minutes(day.lines)).paid_minutes
-    paid.push(PaidDay { terms, shares: pay_for_lines(terms, day.lines), balance })
+    shares = pay_for_lines(terms, day.lines)
+    balance.minutes_left -= shares.sum(pay => pay.paid_minutes)
+    paid.push(PaidDay { terms, shares, balance })
   }
 
   paid

@@ -16,6 +16,7 @@ pub table Reason      | explanation: Literal {
   disputed            | "It was reported that nobody came on this day."
   overlap             | "A claim that comes first has this worker on another order at the same time."
   duplicate           | "This time was already claimed for this worker and order."
+  minimum             | "Minutes were added to bring a short visit up to the contract's minimum."
   rounding            | "The day's total time on this order was rounded under the contract."
   weekly_limit        | "The order's time for this week was used up."
 }

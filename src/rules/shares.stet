@@ -1,6 +1,6 @@
 // Shares a day's pay on one order among its lines. The day's minutes are paid in an order that
 // depends only on who worked when, so no way of cutting it into lines moves pay between visits.
-import ./tariff { DayTerms, Minutes, Pay, no_pay }
+import ./tariff { DayTerms, Minimum, Minutes, Pay, no_pay }
 import ./timesheet { Span }
 
 part proofs/shares
@@ -10,15 +10,6 @@ pub data Line { worker: Text, worked: List<Span> }
 
 pub spec fn minutes_worked(lines: [Line]) -> Int {
   lines.sum(line => line.worked.sum(span => span.end - span.start))
-}
-
-pub fn total_minutes(lines: [Line]) -> Minutes {
-  claim result == minutes_worked(lines)
-
-  var total = 0
-  for line in lines { total += line.worked.sum(span => span.minutes()) }
-
-  total
 }
 
 // One minute of one worker's time.
@@ -91,6 +82,7 @@ pub fn pay_for_lines(terms: DayTerms, lines: [Line]) -> List<Pay> {
   var queue = stretches_of(lines)
   spec stretches = queue
   queue.sort_by(stretch => (stretch.arrived_at, stretch.worker, stretch.span.start))
+  added = minutes_to_add(terms.minimum(), queue)
   spec day = work_in(lines)
   var shares = List.filled(lines.size, no_pay), earlier: Minutes = 0
   for at, stretch in queue {
@@ -111,8 +103,9 @@ pub fn pay_for_lines(terms: DayTerms, lines: [Line]) -> List<Pay> {
       stretch_is_worth_what_it_adds(terms, day, stretches, queue, at)
     }
 
-    shares[stretch.line] = shares[stretch.line].plus(terms.pay_for_stretch(earlier, minutes))
-    earlier += minutes
+    pay = terms.pay_for_stretch(earlier, minutes, added[at])
+    shares[stretch.line] = shares[stretch.line].plus(pay)
+    earlier += minutes + added[at]
   }
 
   prove every i in 0..lines.size {
@@ -127,6 +120,27 @@ pub fn pay_for_lines(terms: DayTerms, lines: [Line]) -> List<Pay> {
 // An unbroken part of a line, in the queue to be paid. Workers are paid in the order that they
 // arrived. A tie goes by their numbers, since a provider could change the order of filing.
 data Stretch { arrived_at: Int, worker: Str, span: Span, line: Size }
+
+fn Stretch.runs_into(self, next: Stretch) -> Bool {
+  @worker == next.worker and @span.end == next.span.start
+}
+
+// The minutes to add after each stretch in the queue. A visit is one worker's unbroken time,
+// whichever lines it's on, or each piece of a split one would get a minimum of its own.
+fn minutes_to_add(minimum: Minimum, queue: [Stretch]) -> List<Minutes> {
+  var added = List<Minutes>(), lacking: Minutes = minimum
+  for at, stretch in queue {
+    lacking = max(lacking - stretch.span.minutes(), 0)
+    if queue.get(at + 1) is some(next) and stretch.runs_into(next) {
+      added.push(0)
+    } else {
+      added.push(lacking)
+      lacking = minimum
+    }
+  }
+
+  added
+}
 
 fn stretches_of(lines: [Line]) -> List<Stretch> {
   claim length_of(result) == minutes_worked(lines)

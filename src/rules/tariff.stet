@@ -12,7 +12,12 @@ pub type Minimum = Int where 0 <= it <= 240
 pub type Rounding = down | nearest | up
 pub Rounding is Json, Row
 
-pub data Tariff is Row { hourly_rate: HourlyRate, rounding: Rounding, step_minutes: RoundingStep }
+pub data Tariff is Row {
+  hourly_rate: HourlyRate,
+  rounding: Rounding,
+  step_minutes: RoundingStep,
+  minimum_minutes: Minimum = 0,  // for each visit
+}
 
 fn Tariff.round(self, minutes: Minutes) -> Minutes {
   claim result % @step_minutes == 0
@@ -42,16 +47,21 @@ fn Tariff.price(self, minutes: Minutes) -> Usd {
 pub data DayTerms {
   tariff: Tariff,
   minutes_left: Minutes,  // of the week's allowance, as the day begins
-  has_overlap: Bool,      // Rounding up could give back the time that was lost to it.
+  has_overlap: Bool,      // Rounding up or a minimum could give back the time that was lost to it.
 }
 
-// A day's pay, or a share of it.
-pub data Pay { rounded_minutes: Int, paid_minutes: Int, amount: Usd }
+pub fn DayTerms.minimum(self) -> Minimum {
+  if @has_overlap { 0 } else { @tariff.minimum_minutes }
+}
 
-pub const no_pay = Pay { rounded_minutes: 0, paid_minutes: 0, amount: 0 }
+// A day's pay, or a share of it. `added_minutes` join the time worked before it's rounded.
+pub data Pay { added_minutes: Int, rounded_minutes: Int, paid_minutes: Int, amount: Usd }
+
+pub const no_pay = Pay { added_minutes: 0, rounded_minutes: 0, paid_minutes: 0, amount: 0 }
 
 pub fn Pay.plus(self, other: Pay) -> Pay {
   Pay {
+    added_minutes: @added_minutes + other.added_minutes,
     rounded_minutes: @rounded_minutes + other.rounded_minutes,
     paid_minutes: @paid_minutes + other.paid_minutes,
     amount: @amount + other.amount,
@@ -83,7 +93,8 @@ pub spec fn DayTerms.cents_for(self, worked: Int) -> Int {
   (@tariff.hourly_rate.units * @minutes_paid_for(worked) + 30) / 60
 }
 
-pub fn DayTerms.pay_for_day(self, worked: Minutes) -> Pay {
+// `worked` includes any minutes that have already been added to it.
+fn DayTerms.pay_for_day(self, worked: Minutes) -> Pay {
   claim result.paid_minutes == @minutes_paid_for(worked)
   claim result.amount.units == @cents_for(worked)
   claim 0 <= result.paid_minutes <= @minutes_left
@@ -96,18 +107,21 @@ pub fn DayTerms.pay_for_day(self, worked: Minutes) -> Pay {
   by_contract = @tariff.round(worked)
   rounded_minutes = if @has_overlap { min(by_contract, worked) } else { by_contract }
   paid_minutes = min(rounded_minutes, @minutes_left)
-  Pay { rounded_minutes, paid_minutes, amount: @tariff.price(paid_minutes) }
+  Pay { added_minutes: 0, rounded_minutes, paid_minutes, amount: @tariff.price(paid_minutes) }
 }
 
-// A stretch of time earns what it adds to the day's pay, after the `earlier` minutes that were paid
-// first.
-pub fn DayTerms.pay_for_stretch(self, earlier: Minutes, minutes: Minutes) -> Pay {
+// A stretch of time, with any minutes `added` to it, earns what it adds to the day's pay, after the
+// `earlier` minutes that were paid first.
+pub fn DayTerms.pay_for_stretch(self, earlier: Minutes, minutes: Minutes, added: Minutes) -> Pay {
+  claim result.added_minutes == added
   claim 0 <= result.paid_minutes <= result.rounded_minutes and result.amount >= 0
-  claim result.paid_minutes == @minutes_paid_for(earlier + minutes) - @minutes_paid_for(earlier)
-  claim result.amount.units == @cents_for(earlier + minutes) - @cents_for(earlier)
+  claim result.paid_minutes
+    == @minutes_paid_for(earlier + minutes + added) - @minutes_paid_for(earlier)
+  claim result.amount.units == @cents_for(earlier + minutes + added) - @cents_for(earlier)
 
-  (before, after) = (@pay_for_day(earlier), @pay_for_day(earlier + minutes))
+  (before, after) = (@pay_for_day(earlier), @pay_for_day(earlier + minutes + added))
   Pay {
+    added_minutes: added,
     rounded_minutes: after.rounded_minutes - before.rounded_minutes,
     paid_minutes: after.paid_minutes - before.paid_minutes,
     amount: after.amount - before.amount,

@@ -11,7 +11,7 @@ pub data Decision is Row { span: Span, worked_minutes: Int, loss: Reason?, pay: 
 // Time that doesn't count has one of screening's reasons.
 fn Decision.is_explained(self) -> Bool {
   reason = @loss else return @worked_minutes == @span.minutes()
-  reason is not :as_ordered | :rounding | :weekly_limit
+  reason is not :as_ordered | :minimum | :rounding | :weekly_limit
 }
 
 pub type Paid = fully | partly | not_at_all
@@ -120,7 +120,11 @@ proof fn reasons_add_up(day: Decision) {
 }
 
 spec fn Decision.change_by(self, reason: Reason) -> Int {
-  if reason is :rounding { return @pay.rounded_minutes - @worked_minutes }
+  if reason is :minimum { return @pay.added_minutes }
+  if reason is :rounding {
+    return @pay.rounded_minutes - @worked_minutes - @pay.added_minutes
+  }
+
   if reason is :weekly_limit { return @pay.paid_minutes - @pay.rounded_minutes }
   if @loss == reason { @worked_minutes - (@span.end - @span.start) } else { 0 }
 }
@@ -129,7 +133,8 @@ fn Decision.minutes_for(self, reason: Reason) -> Int {
   claim result == @change_by(reason)
 
   match reason {
-    :rounding => @pay.rounded_minutes - @worked_minutes
+    :minimum => @pay.added_minutes
+    :rounding => @pay.rounded_minutes - @worked_minutes - @pay.added_minutes
     :weekly_limit => @pay.paid_minutes - @pay.rounded_minutes
     else => if @loss == reason { @worked_minutes - @span.minutes() } else { 0 }
   }

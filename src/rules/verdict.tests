@@ -1,5 +1,5 @@
 fn hour(worked_minutes: Int, loss: Reason?, rounded_minutes: Int, paid_minutes: Int) -> Decision {
-  pay = Pay { rounded_minutes, paid_minutes, amount: 0 }
+  pay = Pay { added_minutes: 0, rounded_minutes, paid_minutes, amount: 0 }
   Decision { span: Span { start: 0, end: 60 }, worked_minutes, loss, pay }
 }
 

@@ -1,0 +1,207 @@
+// The owner's worked examples of a minimum for each visit, and what it mustn't do for a split one.
+import keys
+import sql
+import server/db { Schema }
+import server/scenarios
+import server/test_db
+import ./database
+import ./december { visit, with_server }
+import ./main
+import ./scene { Provider, add, add_alert, admin, change, entries_of, test_keys, with_minimum }
+import ./trial { verdicts_shown }
+
+with scenarios
+with Keys, keys.KeyChecks = test_keys()
+
+fn errands(terms: Str) -> Text { terms.replace("housekeeping", "errands") }
+
+// Acme's contract for housekeeping is the first, and has no minimum.
+fn add_acme() -> Provider {
+  acme = december.add_contractor("Acme")
+  _ = add(admin(), "/providers/{acme.id}/contracts", errands(with_minimum(scene.contract(), 30)))
+  acme
+}
+
+fn add_order(provider: Provider, resident: Str) -> Int {
+  order = scene.order(provider, scene.add_resident(resident), starts_on: "2026-11-30")
+  add(admin(), "/orders", errands(order))
+}
+
+fn five_minutes(order_id: Int, day: Int) -> scene.Line {
+  visit("{day}", order_id, "09:00", "09:05", day: "12-0{day}")
+}
+
+test "a short visit is brought up to the minimum, and a longer one isn't" {
+  with_server(() => {
+    acme = add_acme()
+    ada = add_order(acme, "Ada")
+    acme.file([
+      visit("a", ada, "09:00", "09:05", day: "12-01"),
+      visit("b", ada, "09:00", "09:30", day: "12-02"),
+      visit("c", ada, "09:00", "09:40", day: "12-03"),
+    ])
+    expect verdicts_shown() == [
+      "a: 12.00 fully as_ordered, 30 of 5, minimum 25",
+      "b: 12.00 fully as_ordered, 30 of 30",
+      "c: 18.00 fully as_ordered, 45 of 40, rounding 5",
+    ]
+  })
+}
+
+test "each of a day's visits has its minutes added before the day is rounded" {
+  with_server(() => {
+    acme = add_acme()
+    ada = add_order(acme, "Ada")
+    acme.file([
+      visit("a", ada, "09:00", "09:10", day: "12-01"),
+      visit("b", ada, "17:00", "17:20", day: "12-01"),
+    ])
+    expect verdicts_shown() == [
+      "a: 12.00 fully as_ordered, 30 of 10, minimum 20",
+      "b: 12.00 fully as_ordered, 30 of 20, minimum 10",
+    ]
+
+    change("/contracts/2", errands(with_minimum(scene.contract(), 20)))
+    expect verdicts_shown() == [
+      "a: 6.00 fully as_ordered, 15 of 10, minimum 10, rounding -5",
+      "b: 12.00 fully as_ordered, 30 of 20, rounding 10",
+    ]
+  })
+}
+
+test "added minutes use the week's allowance, and never pass it" {
+  with_server(() => {
+    acme = add_acme()
+    ada = add_order(acme, "Ada")
+    long = visit("1", ada, "09:00", "10:45", day: "12-01")
+    acme.file([long, five_minutes(ada, 2), five_minutes(ada, 3)])
+    expect verdicts_shown() == [
+      "1: 42.00 fully as_ordered, 105 of 105",
+      "2: 6.00 fully as_ordered, 15 of 5, minimum 25, weekly_limit -15",
+      "3: 0.00 not_at_all weekly_limit, 0 of 5, minimum 25, weekly_limit -30",
+    ]
+  })
+}
+
+test "added minutes hold none of the worker's time, and a day with an overlap gets none" {
+  with_server(() => {
+    acme = add_acme()
+    (ada, ben) = (add_order(acme, "Ada"), add_order(acme, "Ben"))
+    acme.file([
+      visit("a", ada, "11:00", "11:05", day: "12-01"),
+      visit("b", ben, "11:05", "11:15", day: "12-01"),
+    ])
+    expect acme.verdicts() == ["a 12.00 as_ordered", "b 12.00 as_ordered"]
+
+    acme.file([visit("c", ben, "11:03", "11:13", day: "12-01").replacing("b")])
+    expect verdicts_shown() == [
+      "a: 12.00 fully as_ordered, 30 of 5, minimum 25",
+      "c: 3.20 partly overlap, 8 of 10, overlap -2",
+    ]
+
+    acme.file([visit("d", ben, "17:00", "17:07", day: "12-01")])
+    expect verdicts_shown()[2] == "d: 2.80 fully as_ordered, 7 of 7"
+  })
+}
+
+test "a visit with no minutes that count gets no minimum" {
+  with_server(() => {
+    acme = add_acme()
+    ada = add_order(acme, "Ada")
+    away = `{"starts_on":"2026-12-01","ends_on":"2026-12-01","reason":"with her son"}`
+    _ = add(admin(), "/residents/1/pauses", away)
+    _ = add_alert(admin(), ada, "no_show", "2026-12-02")
+    again = scene.Line { ..five_minutes(ada, 3), reference: "again" }
+    acme.file([five_minutes(ada, 1), five_minutes(ada, 2), five_minutes(ada, 3), again])
+    expect verdicts_shown() == [
+      "1: 0.00 not_at_all paused, 0 of 5, paused -5",
+      "2: 0.00 not_at_all disputed, 0 of 5, disputed -5",
+      "3: 12.00 fully as_ordered, 30 of 5, minimum 25",
+      "again: 0.00 not_at_all duplicate, 0 of 5, duplicate -5",
+    ]
+  })
+}
+
+test "each side of midnight has its own day's minimum" {
+  with_server(() => {
+    acme = add_acme()
+    evening = visit("a", add_order(acme, "Ada"), "23:50", "23:59", day: "12-01")
+    acme.file([scene.Line { ..evening, ends_at: "2026-12-02T00:40:00-06:00" }])
+    expect verdicts_shown() == ["a: 30.00 fully as_ordered, 75 of 50, minimum 20, rounding 5"]
+
+    change("/contracts/2", errands(with_minimum(scene.contract(ends_on: "2026-12-01"), 15)))
+    renewal = with_minimum(scene.contract(starts_on: "2026-12-02"), 60)
+    _ = add(admin(), "/providers/{acme.id}/contracts", errands(renewal))
+    expect verdicts_shown() == ["a: 30.00 fully as_ordered, 75 of 50, minimum 25"]
+  })
+}
+
+test "added minutes aren't help, and go when the contract is sent again without its minimum" {
+  with_server(() => {
+    acme = add_acme()
+    ada = add_order(acme, "Ada")
+    acme.file([1, 2, 3, 4].map(day => five_minutes(ada, day)))
+    expect entries_of(acme) == List.filled(4, "12.00 batch")
+    expect admin().get("/reports/missed-visits").json_at("items.0.short_weeks") == `["2026-11-30"]`
+
+    change("/contracts/2", errands(scene.contract()))
+    expect admin().get("/contracts").int_at("items.1.minimum_minutes") == 0
+    expect verdicts_shown()
+      == [1, 2, 3, 4].map(day => "{day}: 0.00 not_at_all rounding, 0 of 5, rounding -5")
+    expect entries_of(acme)[4..] == List.filled(4, "-12.00 contract")
+  })
+}
+
+test "lines that touch or share time get one minimum, even from different batches" {
+  with_server(() => {
+    acme = add_acme()
+    ada = add_order(acme, "Ada")
+    acme.file([visit("b", ada, "09:05", "09:10"), visit("a", ada, "09:00", "09:05")])
+    expect verdicts_shown() == [
+      "b: 12.00 fully as_ordered, 30 of 5, minimum 20, rounding 5",
+      "a: 0.00 not_at_all rounding, 0 of 5, rounding -5",
+    ]
+
+    acme.file([visit("c", ada, "09:08", "09:20")])
+    expect verdicts_shown()[2]
+      == "c: 6.00 fully as_ordered, 15 of 12, duplicate -2, minimum 10, rounding -5"
+    expect acme.verdicts() == ["b 6.00 as_ordered", "a 0.00 rounding", "c 6.00 as_ordered"]
+  })
+}
+
+test "a break of a minute, or another worker, makes another visit" {
+  with_server(() => {
+    acme = add_acme()
+    ada = add_order(acme, "Ada")
+    colleague = scene.Line { ..visit("c", ada, "09:20", "09:25"), worker: "W2" }
+    acme.file([visit("a", ada, "09:00", "09:10"), visit("b", ada, "09:11", "09:20"), colleague])
+    expect acme.verdicts() == ["a 12.00 as_ordered", "b 12.00 as_ordered", "c 12.00 as_ordered"]
+  })
+}
+
+test "a contract from before there were minimums has none, and its claims keep their pay" {
+  old_rows: Sql = """
+    insert into provider (name) values ('Acme');
+    insert into contract values (1, 1, 'errands', '2026-01-01', null, 24, 'nearest', 15);
+    insert into roster values (1, 'W1', 'Wanda', '2026-01-01', null);
+    insert into resident values (1, 'Ada', 'Ada Lane');
+    insert into service_order values (1, 1, 1, 'errands', '2026-11-30', null);
+    insert into order_amount values (1, '2026-11-30', 120, 0);
+    insert into batch values (1, 1, '2026-12', now());
+    with filed as (
+      insert into claim values (1, 1, 1, 'a', 1, 'W1', '2026-12-01 09:00Z', '2026-12-01 09:10Z')),
+    decided as (
+      insert into claim_day values (1, '2026-12-01', 1, 1, 'W1', 29935260, 29935270,
+        int8multirange(int8range(29935260, 29935270)), 10, null, 15, 15, 6, 105))
+    insert into ledger (provider_id, claim_id, amount, cause, posted_at, month)
+      values (1, 1, 6, 'batch', now(), '2027-01')
+    """
+  steps = database.Migrations.steps[..23]
+  test_db.run(main.main, steps, settings: ["TIME_ZONE=UTC"], inserts: [old_rows], () => {
+    expect admin().get("/contracts").int_at("items.0.minimum_minutes") == 0
+    expect verdicts_shown() == ["a: 6.00 fully as_ordered, 15 of 10, rounding 5"]
+
+    change("/contracts/1", errands(with_minimum(scene.contract(), 30)))
+    expect verdicts_shown() == ["a: 12.00 fully as_ordered, 30 of 10, minimum 20"]
+  })
+}

@@ -10,7 +10,7 @@ pub fn Days.weeks(self) -> Days {
   Days { first: @first.floor_div(7), last: @last.map(day => day.floor_div(7)) }
 }
 
-pub data Price { cents_an_hour: Int, rounding: Text, step: Int }
+pub data Price { cents_an_hour: Int, rounding: Text, step: Int, minimum: Int }
 pub data Contract { firm: Int, service: Text, days: Days, price: Price }
 pub data Pause { resident: Int, service: Text?, days: Days }
 pub data Amount { weekly: Int, carry: Int }
@@ -85,8 +85,8 @@ pub fn Order.amount_in(self, week: Int) -> Amount {
 
 // ## Pay
 
-// A minute that counts, with the position of its visit.
-data Counted { visit: Int, worker: Int, minute: Int }
+// A minute that counts, or that's added after one, with the position of its visit.
+data Counted { visit: Int, worker: Int, minute: Int, is_added: Bool = false }
 
 // `changes` has the minutes that a visit gained or lost for each reason.
 data Tally { changes: Map<Text, Int> = Map(), paid: Int = 0, cents: Int = 0 }
@@ -159,8 +159,10 @@ fn World.pay_order(self, id: Int, edit books: Reckoning) {
       if @days_due(order, day / 7) > 0 { left += amount.weekly }
     }
 
-    minutes = in_paying_order(books.counted.get((id, day)) else continue)
+    var minutes = in_paying_order(books.counted.get((id, day)) else continue)
     price = @price_of(order, day) else panic("a minute only counts under a contract")
+    if not books.contested.has((id, day)) { minutes = topped_up(minutes, price.minimum) }
+
     var rounded = 0, paid = 0
     for at, minute in minutes {
       var now_rounded = price.rounded(at + 1)
@@ -168,6 +170,7 @@ fn World.pay_order(self, id: Int, edit books: Reckoning) {
       now_paid = min(now_rounded, left)
 
       edit tally = books.tallies[minute.visit]
+      if minute.is_added { tally.adjust("minimum", 1) }
       tally.adjust("rounding", now_rounded - rounded - 1)
       tally.adjust("weekly_limit", (now_paid - paid) - (now_rounded - rounded))
       tally.paid += now_paid - paid
@@ -193,10 +196,25 @@ fn in_paying_order(minutes: [Counted]) -> List<Counted> {
   queue
 }
 
+// Whenever a worker leaves the home, she gets what her stay there lacked of the minimum.
+fn topped_up(minutes: [Counted], minimum: Int) -> List<Counted> {
+  present = Set.of(minutes.map(each => (each.worker, each.minute)))
+  var queue = List<Counted>()
+  for each in minutes {
+    queue.push(each)
+    if present.has((each.worker, each.minute + 1)) { continue }
+    var stayed = 1
+    while present.has((each.worker, each.minute - stayed)) { stayed += 1 }
+    for _ in stayed..minimum { queue.push(Counted { ..each, is_added: true }) }
+  }
+
+  queue
+}
+
 // In the order that a verdict lists them, which also breaks a tie for the main one.
 const reasons: List<Text> = [
   "unknown_order", "not_ordered", "paused", "no_contract", "worker_not_enrolled", "disputed",
-  "overlap", "duplicate", "rounding", "weekly_limit",
+  "overlap", "duplicate", "minimum", "rounding", "weekly_limit",
 ]
 
 fn Visit.verdict(self, tally: Tally) -> Text {

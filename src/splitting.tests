@@ -15,12 +15,12 @@ with Keys, keys.KeyChecks = test_keys()
 data Piece { visit: Int, order_id: Int, worker: Text, start: Int, end: Int }
 
 // They crowd around the midnight that ends a week.
-fn draw_visits(edit dice: random.Rng, count: Int, orders: [Int]) -> List<Piece> {
+fn draw_visits(edit dice: random.Rng, count: Int, orders: [Int], longest: Int) -> List<Piece> {
   List.filled_by(count, visit => {
     start = 7 * 1440 - 150 + dice.below(180)
     order_id = orders[dice.below(orders.size)]
     worker = if dice.below(5) == 0 { "W2" } else { "W1" }
-    Piece { visit, order_id, worker, start, end: start + 1 + dice.below(80) }
+    Piece { visit, order_id, worker, start, end: start + 1 + dice.below(longest) }
   })
 }
 
@@ -66,20 +66,21 @@ fn try_batch(provider: Provider, pieces: [Piece], tag: Str) -> Earnings {
   Earnings { by_order, by_visit }
 }
 
-test "however a batch is cut and listed, no order's pay changes and no visit gains" {
-  set_time_limit(5m)
-  var dice = random.new(u64(each(0..8)))
+// `longest` is the most minutes that a visit lasts.
+fn compare_cuts(seed: u64, minimum: Int, longest: Int) {
+  var dice = random.new(seed)
   with_server(() => {
     rounding = ["up", "up", "nearest", "down"][dice.below(4)]
     (acme, bright) = (add_contractor("Acme", rounding), add_contractor("Bright", rounding))
+    scene.change("/contracts/1", scene.with_minimum(scene.contract(rounding), minimum))
     ada = add_order(acme, "Ada", carry: 600)
     (ben, cy, di) = (add_order(bright, "Ben"), add_order(acme, "Cy"), add_order(acme, "Di"))
     scene.change("/orders/{cy}/amounts", `{"monday":"2027-02-01","weekly_minutes":50}`)
-    bright.file(lines_of(draw_visits(edit dice, 1, [ben]), "earlier"))
-    acme.file(lines_of(draw_visits(edit dice, 1, [ada, cy, di]), "earlier"))
+    bright.file(lines_of(draw_visits(edit dice, 1, [ben], longest), "earlier"))
+    acme.file(lines_of(draw_visits(edit dice, 1, [ada, cy, di], longest), "earlier"))
 
     for round in 0..5 {
-      visits = draw_visits(edit dice, 6, [ada, cy, di])
+      visits = draw_visits(edit dice, 6, [ada, cy, di], longest)
       pieces = cut_and_shuffle(edit dice, visits)
       split = try_batch(acme, pieces, "{round}/split")
       expect split.by_order == try_batch(acme, visits, "{round}/whole").by_order
@@ -93,4 +94,15 @@ test "however a batch is cut and listed, no order's pay changes and no visit gai
       }
     }
   })
+}
+
+test "however a batch is cut and listed, no order's pay changes and no visit gains" {
+  set_time_limit(5m)
+  compare_cuts(u64(each(0..8)), minimum: 0, longest: 80)
+}
+
+// These visits are shorter, so that many are under the minimum, and fewer days have an overlap.
+test "nor does the pay for cut visits change under a minimum" {
+  set_time_limit(5m)
+  compare_cuts(u64(each(0..8)), minimum: 20, longest: 30)
 }

@@ -136,6 +136,7 @@ fn Trial.new_price(edit self) -> Price {
     cents_an_hour: 2000 + @dice.below(100),
     rounding: @pick(["up", "down", "nearest"]),
     step: @pick([1, 2, 7, 15, 30, 60]),
+    minimum: @pick([0, 0, 20, 45, 90, 240]),
   }
 }
 
@@ -380,6 +381,7 @@ fn terms_of(contract: Contract) -> Text {
     .put("hourly_rate", Usd.units(contract.price.cents_an_hour))
     .put("rounding", contract.price.rounding)
     .put("step_minutes", contract.price.step)
+    .put("minimum_minutes", contract.price.minimum)
     .finish()
 }
 
@@ -398,11 +400,12 @@ fn Trial.change_contract(edit self) -> Bool {
   var contract = copy @world.contracts[id]
   price = @new_price()
   for _ in 0..@pick([1, 1, 1, 3]) {
-    match @dice.below(5) {
+    match @dice.below(6) {
       0 => contract.price.cents_an_hour = price.cents_an_hour
       1 => contract.price.rounding = price.rounding
       2 => contract.price.step = price.step
-      3 => contract.days.first = min(@dice.below(28), contract.days.last else 28)
+      3 => contract.price.minimum = price.minimum
+      4 => contract.days.first = min(@dice.below(28), contract.days.last else 28)
       else => contract.days.last = max(@dice.below(40), contract.days.first)
     }
   }

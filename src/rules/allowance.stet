@@ -1,7 +1,7 @@
 // Pays an order's days, in order, out of its weekly allowance.
 import ./calendar { Week, week_of }
 import ./plan { Plan }
-import ./shares { Line, minutes_worked, pay_for_lines }
+import ./shares { Line, are_same_time, is_right_to_add, minutes_worked, pay_for_lines }
 import ./tariff { DayTerms, Minutes, Pay, Tariff }
 
 // What's left to spend at some point in a week.
@@ -74,12 +74,16 @@ pub data PaidDay { terms: DayTerms, shares: List<Pay>, balance: Balance }
 
 spec fn PaidDay.minutes_paid(self) -> Int { @shares.sum(pay => pay.paid_minutes) }
 
+spec fn PaidDay.minutes_added(self) -> Int { @shares.sum(pay => pay.added_minutes) }
+
 // The day starts with what `before` left it, earns all that its terms allow, and uses up just that.
 spec fn is_paid_from(order: Plan, before: Balance, day: WorkDay, paid: PaidDay) -> Bool {
   paid.terms.tariff == day.tariff
     and paid.terms.has_overlap == day.has_overlap
     and paid.terms.minutes_left == before.left_in(order, day.week)
-    and paid.minutes_paid() == paid.terms.minutes_paid_for(minutes_worked(day.lines))
+    and is_right_to_add(paid.terms, day.lines, paid.minutes_added())
+    and paid.minutes_paid()
+      == paid.terms.minutes_paid_for(minutes_worked(day.lines) + paid.minutes_added())
     and paid.balance.week == day.week
     and paid.balance.minutes_left == paid.terms.minutes_left - paid.minutes_paid()
 }
@@ -145,9 +149,9 @@ pub fn pay_days(order: Plan, opening: Balance, days: [WorkDay]) -> List<PaidDay>
       has_overlap: day.has_overlap,
     }
 
-    shares = pay_for_lines(terms, day.lines)
-    balance.minutes_left -= shares.sum(pay => pay.paid_minutes)
-    paid.push(PaidDay { terms, shares, balance })
+    by_line = pay_for_lines(terms, day.lines)
+    balance.minutes_left -= by_line.sum(pay => pay.paid_minutes)
+    paid.push(PaidDay { terms, shares: by_line, balance })
   }
 
   paid
@@ -156,7 +160,7 @@ pub fn pay_days(order: Plan, opening: Balance, days: [WorkDay]) -> List<PaidDay>
 spec fn are_same_totals(a: [WorkDay], b: [WorkDay]) -> Bool {
   a.size == b.size and every i in 0..a.size {
     (a[i].week, a[i].tariff, a[i].has_overlap) == (b[i].week, b[i].tariff, b[i].has_overlap)
-      and minutes_worked(a[i].lines) == minutes_worked(b[i].lines)
+      and are_same_time(a[i].tariff, a[i].lines, b[i].lines)
   }
 }
 
@@ -188,6 +192,10 @@ pub proof fn resuming_pays_the_same(
   at: Size,
 ) {
   require 0 < done <= at < days.size
+  require every day in days {
+    day.tariff.minimum_minutes == 0 or shares.has_no_repeats(shares.work_in(day.lines))
+  }
+
   require pay_days(order, opening, days) returns _
 
   spec afresh = pay_days(order, opening, days)
@@ -227,4 +235,12 @@ proof fn same_totals_get_same_terms(
   if at > 0 {
     same_totals_get_same_terms(order, opening, a, paid_a, b, paid_b, at - 1)
   }
+
+  shares.splitting_adds_no_minutes(
+    paid_a[at].terms,
+    a[at].lines,
+    b[at].lines,
+    paid_a[at].minutes_added(),
+    paid_b[at].minutes_added(),
+  )
 }

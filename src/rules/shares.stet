@@ -1,9 +1,9 @@
 // Shares a day's pay on one order among its lines. The day's minutes are paid in an order that
 // depends only on who worked when, so no way of cutting it into lines moves pay between visits.
-import ./tariff { DayTerms, Minimum, Minutes, Pay, no_pay }
+import ./tariff { DayTerms, Minimum, Minutes, Pay, Tariff, no_pay }
 import ./timesheet { Span }
 
-part proofs/shares
+part proofs/minimums, proofs/shares
 
 // `worked` has the stretches of time that count for this line.
 pub data Line { worker: Text, worked: List<Span> }
@@ -53,20 +53,68 @@ spec fn is_paid_before(day: [Work], a: Work, b: Work) -> Bool {
   (arrival(day, a.worker), a.worker, a.minute) < (arrival(day, b.worker), b.worker, b.minute)
 }
 
-// What one minute adds to its day's pay, in cents. This knows nothing of lines.
+// What's left of `minimum` after the worker's unbroken time up to `end`.
+spec fn lacking_by(day: [Work], worker: [u8], end: Int, minimum: Int) -> Int {
+  opaque
+
+  decreases minimum
+
+  claim 0 <= result <= max(minimum, 0)
+
+  if minimum <= 0 { return 0 }
+  if not day.has(Work { worker, minute: end - 1 }) { return minimum }
+  lacking_by(day, worker, end - 1, minimum - 1)
+}
+
+// The minutes that are added straight after this one, which has to be the last of its visit.
+pub spec fn added_after(terms: DayTerms, day: [Work], work: Work) -> Int {
+  opaque
+
+  claim result >= 0
+  claim if terms.has_overlap or terms.tariff.minimum_minutes == 0 { result == 0 }
+
+  if terms.has_overlap or day.has(Work { ..work, minute: work.minute + 1 }) { return 0 }
+  lacking_by(day, work.worker, work.minute + 1, terms.tariff.minimum_minutes)
+}
+
+pub spec fn added_to(terms: DayTerms, day: [Work], part: [Work]) -> Int {
+  part.sum(work => added_after(terms, day, work))
+}
+
+// A day gets what its visits lack, and nothing if there's no minimum or it has an overlap.
+pub spec fn is_right_to_add(terms: DayTerms, lines: [Line], added: Int) -> Bool {
+  if terms.has_overlap or terms.tariff.minimum_minutes == 0 { return added == 0 }
+  day = work_in(lines)
+  not has_no_repeats(day) or added == added_to(terms, day, day)
+}
+
+spec fn added_before(terms: DayTerms, day: [Work], work: Work) -> Int {
+  day.sum(other => if is_paid_before(day, other, work) {
+    added_after(terms, day, other)
+  } else {
+    0
+  })
+}
+
+// What one minute, with any that are added after it, adds to its day's pay, in cents. This knows
+// nothing of lines.
 pub spec fn worth(terms: DayTerms, day: [Work], work: Work) -> Int {
   opaque
-  earlier = day.count(other => is_paid_before(day, other, work))
-  terms.cents_for(earlier + 1) - terms.cents_for(earlier)
+  earlier = day.count(other => is_paid_before(day, other, work)) + added_before(terms, day, work)
+  terms.cents_for(earlier + 1 + added_after(terms, day, work)) - terms.cents_for(earlier)
 }
 
 pub fn pay_for_lines(terms: DayTerms, lines: [Line]) -> List<Pay> {
   claim result.size == lines.size
-  claim result.sum(pay => pay.amount.units) == terms.cents_for(minutes_worked(lines))
-  claim result.sum(pay => pay.paid_minutes) == terms.minutes_paid_for(minutes_worked(lines))
+  claim result.sum(pay => pay.amount.units)
+    == terms.cents_for(minutes_worked(lines) + result.sum(pay => pay.added_minutes))
+  claim result.sum(pay => pay.paid_minutes)
+    == terms.minutes_paid_for(minutes_worked(lines) + result.sum(pay => pay.added_minutes))
   claim every pay in result {
-    0 <= pay.paid_minutes <= pay.rounded_minutes and pay.amount >= 0
+    0 <= pay.paid_minutes <= pay.rounded_minutes and pay.amount >= 0 and pay.added_minutes >= 0
   }
+
+  claim is_right_to_add(terms, lines, result.sum(pay => pay.added_minutes))
 
   claim every i, line in lines {
     if line.worked.size == 0 { result[i] == no_pay }
@@ -79,14 +127,29 @@ pub fn pay_for_lines(terms: DayTerms, lines: [Line]) -> List<Pay> {
     }
   }
 
+  // It gets the minutes that are added after its own.
+  claim if has_no_repeats(work_in(lines)) {
+    every i, line in lines {
+      result[i].added_minutes == added_to(terms, work_in(lines), work_of(line))
+    }
+  }
+
   var queue = stretches_of(lines)
   spec stretches = queue
   queue.sort_by(stretch => (stretch.arrived_at, stretch.worker, stretch.span.start))
   added = minutes_to_add(terms.minimum(), queue)
   spec day = work_in(lines)
+  prove if has_no_repeats(day) {
+    every at in 0..queue.size { added[at] == added_to(terms, day, work_at(queue[at])) }
+  } by {
+    queue_finds_visits(terms, day, stretches, queue, added)
+  }
+
   var shares = List.filled(lines.size, no_pay), earlier: Minutes = 0
   for at, stretch in queue {
-    invariant earlier == length_of(queue[..at])
+    invariant earlier == length_of(queue[..at]) + added[..at].sum()
+    invariant shares.sum(pay => pay.added_minutes) == added[..at].sum()
+    invariant if has_no_repeats(day) { added[..at].sum() == added_among(terms, day, queue[..at]) }
     invariant shares.sum(pay => pay.paid_minutes) == terms.minutes_paid_for(earlier)
     invariant shares.sum(pay => pay.amount.units) == terms.cents_for(earlier)
     invariant if has_no_repeats(day) {
@@ -95,10 +158,16 @@ pub fn pay_for_lines(terms: DayTerms, lines: [Line]) -> List<Pay> {
       }
     }
 
+    invariant if has_no_repeats(day) {
+      every i in 0..lines.size {
+        shares[i].added_minutes == added_for(i, terms, day, queue[..at])
+      }
+    }
+
     minutes = stretch.span.minutes()
     prove if has_no_repeats(day) {
       work_at(stretch).sum(work => worth(terms, day, work))
-        == terms.cents_for(earlier + minutes) - terms.cents_for(earlier)
+        == terms.cents_for(earlier + minutes + added[at]) - terms.cents_for(earlier)
     } by {
       stretch_is_worth_what_it_adds(terms, day, stretches, queue, at)
     }
@@ -114,6 +183,13 @@ pub fn pay_for_lines(terms: DayTerms, lines: [Line]) -> List<Pay> {
     sorting_keeps_earnings(i, terms, day, stretches, queue)
   }
 
+  prove every i in 0..lines.size {
+    added_for(i, terms, day, queue) == added_to(terms, day, work_of(lines[i]))
+  } by {
+    sorting_keeps_additions(i, terms, day, stretches, queue)
+  }
+
+  proof sorting_keeps_all_additions(terms, day, stretches, queue)
   shares
 }
 
@@ -128,8 +204,16 @@ fn Stretch.runs_into(self, next: Stretch) -> Bool {
 // The minutes to add after each stretch in the queue. A visit is one worker's unbroken time,
 // whichever lines it's on, or each piece of a split one would get a minimum of its own.
 fn minutes_to_add(minimum: Minimum, queue: [Stretch]) -> List<Minutes> {
+  claim result.size == queue.size
+  claim every at in 0..queue.size { result[at] == added_in_queue(minimum, queue, at) }
+  claim if minimum == 0 { result.sum() == 0 }
+
   var added = List<Minutes>(), lacking: Minutes = minimum
   for at, stretch in queue {
+    invariant added.size == at and lacking == lacking_in_queue(minimum, queue, at)
+    invariant every i in 0..at { added[i] == added_in_queue(minimum, queue, i) }
+    invariant if minimum == 0 { added.sum() == 0 }
+
     lacking = max(lacking - stretch.span.minutes(), 0)
     if queue.get(at + 1) is some(next) and stretch.runs_into(next) {
       added.push(0)
@@ -207,14 +291,76 @@ fn Line.first_minute(self) -> Int? {
   @worked.min_by(span => span.start)?.start
 }
 
+// A worker's unbroken time is brought up to just the minimum, and a longer one gets nothing. What's
+// added comes after its last minute.
+pub proof fn a_visit_gets_what_it_lacks(terms: DayTerms, day: [Work], worker: [u8], visit: Span) {
+  require every minute in visit.start..visit.end { day.has(Work { worker, minute }) }
+  require not day.has(Work { worker, minute: visit.start - 1 })
+  require not day.has(Work { worker, minute: visit.end })
+  require not terms.has_overlap
+
+  spec lacks = max(terms.tariff.minimum_minutes - (visit.end - visit.start), 0)
+  claim added_to(terms, day, work_during(worker, visit)) == lacks
+  claim added_after(terms, day, Work { worker, minute: visit.end - 1 }) == lacks
+
+  only_the_end_is_added_to(terms, day, worker, visit)
+  lacking_counts_down(day, worker, visit.start, visit.end, terms.tariff.minimum_minutes)
+}
+
+// With no minimum, a minute is worth what it adds to the minutes that were worked before it.
+pub proof fn no_minimum_changes_nothing(terms: DayTerms, day: [Work], work: Work) {
+  require terms.tariff.minimum_minutes == 0
+
+  spec earlier = day.count(other => is_paid_before(day, other, work))
+  claim worth(terms, day, work) == terms.cents_for(earlier + 1) - terms.cents_for(earlier)
+
+  prove added_before(terms, day, work) == 0
+}
+
+// Out of the same allowance, a day never earns less than the time that was worked would alone.
+pub proof fn a_minimum_costs_a_day_nothing(terms: DayTerms, lines: [Line]) {
+  claim if pay_for_lines(terms, lines) returns pays {
+    pays.sum(pay => pay.amount.units) >= terms.cents_for(minutes_worked(lines))
+  }
+}
+
+// Two ways to cut one day's time into lines. If there's no minimum, only the total has to agree.
+pub spec fn are_same_time(tariff: Tariff, a: [Line], b: [Line]) -> Bool {
+  minutes_worked(a) == minutes_worked(b)
+    and (tariff.minimum_minutes == 0
+      or (has_no_repeats(work_in(a)) and is_permutation(work_in(b), work_in(a))))
+}
+
+// However it's cut, the same time has the same minutes added.
+pub proof fn splitting_adds_no_minutes(
+  terms: DayTerms,
+  whole: [Line],
+  split: [Line],
+  before: Int,
+  after: Int,
+) {
+  require are_same_time(terms.tariff, whole, split)
+  require is_right_to_add(terms, whole, before), is_right_to_add(terms, split, after)
+
+  claim after == before
+
+  if terms.tariff.minimum_minutes > 0 {
+    total_added_ignores_order(terms, work_in(split), work_in(whole))
+  }
+}
+
 // However the same time is cut into lines, it earns the same, and uses as much of the allowance.
 pub proof fn splitting_leaves_a_day_alone(terms: DayTerms, whole: [Line], split: [Line]) {
-  require minutes_worked(whole) == minutes_worked(split)
+  require are_same_time(terms.tariff, whole, split)
 
   claim if pay_for_lines(terms, whole) returns before
       and pay_for_lines(terms, split) returns after {
     after.sum(pay => pay.amount.units) == before.sum(pay => pay.amount.units)
       and after.sum(pay => pay.paid_minutes) == before.sum(pay => pay.paid_minutes)
+  }
+
+  if terms.tariff.minimum_minutes > 0 {
+    total_added_ignores_order(terms, work_in(split), work_in(whole))
   }
 }
 

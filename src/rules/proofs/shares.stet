@@ -151,29 +151,38 @@ proof fn stretch_is_worth_what_it_adds(
 ) {
   require is_queue_for(day, stretches, queue), 0 <= at < queue.size
 
-  spec earlier = length_of(queue[..at])
+  spec earlier = length_of(queue[..at]) + added_among(terms, day, queue[..at])
   spec run = work_at(queue[at])
   claim run.sum(work => worth(terms, day, work))
-    == terms.cents_for(earlier + run.size) - terms.cents_for(earlier)
+    == terms.cents_for(earlier + run.size + added_to(terms, day, run)) - terms.cents_for(earlier)
 
   prove every i in 0..run.size {
-    day.count(other => is_paid_before(day, other, run[i])) == earlier + i
+    day.count(other => is_paid_before(day, other, run[i])) + added_before(terms, day, run[i])
+      == earlier + i
   } by {
     position_counts_earlier_work(day, stretches, queue, at, i, run[i])
+    position_counts_earlier_additions(terms, day, stretches, queue, at, i, run[i])
   }
+
+  stretch_is_in_day(day, stretches, queue, at)
+  only_the_end_is_added_to(terms, day, queue[at].worker, queue[at].span)
 
   minutes_in_a_row_add_up(terms, day, run, earlier)
 }
 
 proof fn minutes_in_a_row_add_up(terms: DayTerms, day: [Work], run: [Work], earlier: Int) {
   require every i in 0..run.size {
-    day.count(other => is_paid_before(day, other, run[i])) == earlier + i
+    day.count(other => is_paid_before(day, other, run[i])) + added_before(terms, day, run[i])
+      == earlier + i
   }
 
+  require every i in 0..run.size - 1 { added_after(terms, day, run[i]) == 0 }
+
   claim run.sum(work => worth(terms, day, work))
-    == terms.cents_for(earlier + run.size) - terms.cents_for(earlier)
+    == terms.cents_for(earlier + run.size + added_to(terms, day, run)) - terms.cents_for(earlier)
 
   if run.size > 0 {
+    prove added_to(terms, day, run[..run.size - 1]) == 0
     minutes_in_a_row_add_up(terms, day, run[..run.size - 1], earlier)
   }
 }
@@ -187,6 +196,13 @@ proof fn worth_ignores_order(terms: DayTerms, a: [Work], b: [Work], work: Work) 
 
   prove a.count(other => is_paid_before(a, other, work))
     == a.count(other => is_paid_before(b, other, work))
+
+  prove every other in a { added_after(terms, a, other) == added_after(terms, b, other) } by {
+    added_ignores_order(terms, a, b, other)
+  }
+
+  prove added_before(terms, a, work)
+    == a.sum(other => if is_paid_before(b, other, work) { added_after(terms, b, other) } else { 0 })
 }
 
 proof fn pieces_add_up(terms: DayTerms, day: [Work], split: [Line], pieces: [Size]) {

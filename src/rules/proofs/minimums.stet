@@ -1,0 +1,335 @@
+// Why the queue adds just what each visit lacks, and why that doesn't depend on the lines.
+part of shares
+
+spec fn last_of(stretch: Stretch) -> Work {
+  Work { worker: stretch.worker, minute: stretch.span.end - 1 }
+}
+
+spec fn added_among(terms: DayTerms, day: [Work], stretches: [Stretch]) -> Int {
+  stretches.sum(each => added_to(terms, day, work_at(each)))
+}
+
+spec fn added_for(line: Int, terms: DayTerms, day: [Work], stretches: [Stretch]) -> Int {
+  stretches.sum(each => if each.line == line { added_to(terms, day, work_at(each)) } else { 0 })
+}
+
+// ## A visit's minutes
+
+proof fn lacking_counts_down(day: [Work], worker: [u8], start: Int, end: Int, minimum: Int) {
+  require start <= end, every minute in start..end { day.has(Work { worker, minute }) }
+  decreases end - start
+
+  claim lacking_by(day, worker, end, minimum)
+    == max(lacking_by(day, worker, start, minimum) - (end - start), 0)
+
+  if start < end {
+    lacking_counts_down(day, worker, start, end - 1, minimum)
+    a_lower_minimum_lacks_less(day, worker, end - 1, minimum)
+  }
+}
+
+proof fn a_lower_minimum_lacks_less(day: [Work], worker: [u8], end: Int, minimum: Int) {
+  decreases minimum
+
+  claim lacking_by(day, worker, end, minimum - 1)
+    == max(lacking_by(day, worker, end, minimum) - 1, 0)
+
+  if minimum > 0 {
+    a_lower_minimum_lacks_less(day, worker, end - 1, minimum - 1)
+  }
+}
+
+proof fn only_the_end_is_added_to(terms: DayTerms, day: [Work], worker: [u8], span: Span) {
+  require every minute in span.start..span.end { day.has(Work { worker, minute }) }
+
+  spec run = work_during(worker, span)
+  claim every i in 0..run.size - 1 { added_after(terms, day, run[i]) == 0 }
+  claim added_to(terms, day, run) == added_after(terms, day, Work { worker, minute: span.end - 1 })
+
+  prove every i in 0..run.size - 1 { added_after(terms, day, run[i]) == 0 } by {
+    prove day.has(Work { worker, minute: span.start + i + 1 })
+  }
+
+  prove added_to(terms, day, run[..run.size - 1]) == 0
+}
+
+proof fn lacking_ignores_order(a: [Work], b: [Work], worker: [u8], end: Int, minimum: Int) {
+  require is_permutation(a, b)
+  decreases minimum
+
+  claim lacking_by(a, worker, end, minimum) == lacking_by(b, worker, end, minimum)
+
+  if minimum > 0 { lacking_ignores_order(a, b, worker, end - 1, minimum - 1) }
+}
+
+proof fn added_ignores_order(terms: DayTerms, a: [Work], b: [Work], work: Work) {
+  require is_permutation(a, b)
+
+  claim added_after(terms, a, work) == added_after(terms, b, work)
+
+  lacking_ignores_order(a, b, work.worker, work.minute + 1, terms.tariff.minimum_minutes)
+}
+
+proof fn total_added_ignores_order(terms: DayTerms, a: [Work], b: [Work]) {
+  require is_permutation(a, b)
+
+  claim added_to(terms, a, a) == added_to(terms, b, b)
+
+  prove every work in a { added_after(terms, a, work) == added_after(terms, b, work) } by {
+    added_ignores_order(terms, a, b, work)
+  }
+
+  prove added_to(terms, a, a) == added_to(terms, b, a)
+}
+
+// ## Finding the visits in the queue
+
+spec fn goes_on(queue: [Stretch], at: Int) -> Bool {
+  0 <= at < queue.size - 1
+    and queue[at].worker == queue[at + 1].worker
+    and queue[at].span.end == queue[at + 1].span.start
+}
+
+// What the visit still lacks as the stretch at `at` begins.
+spec fn lacking_in_queue(minimum: Int, queue: [Stretch], at: Int) -> Int {
+  decreases at
+
+  if not goes_on(queue, at - 1) { return minimum }
+  before = queue[at - 1].span
+  max(lacking_in_queue(minimum, queue, at - 1) - (before.end - before.start), 0)
+}
+
+spec fn added_in_queue(minimum: Int, queue: [Stretch], at: Int) -> Int {
+  if not (0 <= at < queue.size) or goes_on(queue, at) { return 0 }
+  max(lacking_in_queue(minimum, queue, at) - (queue[at].span.end - queue[at].span.start), 0)
+}
+
+spec fn holds(stretch: Stretch, work: Work) -> Bool {
+  stretch.worker == work.worker and stretch.span.start <= work.minute < stretch.span.end
+}
+
+proof fn work_has_a_stretch(stretches: [Stretch], work: Work) {
+  claim work_among(stretches).has(work) == any each in stretches { holds(each, work) }
+
+  if stretches.last() is some(last) {
+    work_has_a_stretch(stretches[..stretches.size - 1], work)
+    if holds(last, work) { prove work_at(last)[work.minute - last.span.start] == work }
+  }
+}
+
+proof fn stretch_is_in_day(day: [Work], stretches: [Stretch], queue: [Stretch], at: Int) {
+  require is_queue_for(day, stretches, queue), 0 <= at < queue.size
+
+  claim every minute in queue[at].span.start..queue[at].span.end {
+    day.has(Work { worker: queue[at].worker, minute })
+  } by {
+    prove stretches.has(queue[at])
+    work_has_a_stretch(stretches, Work { worker: queue[at].worker, minute })
+  }
+}
+
+// The stretches that hold a minute and the next are the same one, or neighbors.
+proof fn next_minute_is_next_in_queue(
+  day: [Work],
+  stretches: [Stretch],
+  queue: [Stretch],
+  i: Int,
+  j: Int,
+  work: Work,
+) {
+  require is_queue_for(day, stretches, queue), 0 <= i < queue.size, 0 <= j < queue.size
+  require holds(queue[i], work), holds(queue[j], Work { ..work, minute: work.minute + 1 })
+
+  claim i == j or (j == i + 1 and goes_on(queue, i))
+
+  if j < i { stretches_are_apart(day, stretches, queue, j, i) }
+  if i < j { stretches_are_apart(day, stretches, queue, i, j) }
+  if i + 1 < j {
+    prove queue[i + 1].worker == queue[i].worker
+    stretches_are_apart(day, stretches, queue, i, i + 1)
+    stretches_are_apart(day, stretches, queue, i + 1, j)
+  }
+}
+
+proof fn visit_goes_on(day: [Work], stretches: [Stretch], queue: [Stretch], at: Int) {
+  require is_queue_for(day, stretches, queue), 0 <= at < queue.size
+
+  spec next = Work { worker: queue[at].worker, minute: queue[at].span.end }
+  claim day.has(next) == goes_on(queue, at)
+
+  work_has_a_stretch(stretches, next)
+  if goes_on(queue, at) { stretch_is_in_day(day, stretches, queue, at + 1) }
+  prove every j in 0..queue.size {
+    if holds(queue[j], next) { goes_on(queue, at) }
+  } by {
+    next_minute_is_next_in_queue(day, stretches, queue, at, j, last_of(queue[at]))
+  }
+}
+
+proof fn visit_went_on(day: [Work], stretches: [Stretch], queue: [Stretch], at: Int) {
+  require is_queue_for(day, stretches, queue), 0 <= at < queue.size
+
+  spec previous = Work { worker: queue[at].worker, minute: queue[at].span.start - 1 }
+  claim if day.has(previous) { goes_on(queue, at - 1) }
+
+  work_has_a_stretch(stretches, previous)
+  prove every i in 0..queue.size {
+    if holds(queue[i], previous) { goes_on(queue, at - 1) }
+  } by {
+    next_minute_is_next_in_queue(day, stretches, queue, i, at, previous)
+  }
+}
+
+proof fn queue_knows_what_is_lacking(
+  day: [Work],
+  stretches: [Stretch],
+  queue: [Stretch],
+  at: Int,
+  minimum: Int,
+) {
+  require is_queue_for(day, stretches, queue), 0 <= at < queue.size, minimum >= 0
+  decreases at
+
+  spec span = queue[at].span
+  claim lacking_by(day, queue[at].worker, span.end, minimum)
+    == max(lacking_in_queue(minimum, queue, at) - (span.end - span.start), 0)
+
+  if goes_on(queue, at - 1) {
+    queue_knows_what_is_lacking(day, stretches, queue, at - 1, minimum)
+  } else {
+    visit_went_on(day, stretches, queue, at)
+  }
+
+  stretch_is_in_day(day, stretches, queue, at)
+  lacking_counts_down(day, queue[at].worker, span.start, span.end, minimum)
+}
+
+proof fn queue_adds_what_is_lacking(
+  terms: DayTerms,
+  day: [Work],
+  stretches: [Stretch],
+  queue: [Stretch],
+  at: Int,
+) {
+  require is_queue_for(day, stretches, queue), 0 <= at < queue.size
+
+  claim added_in_queue(terms.minimum(), queue, at) == added_to(terms, day, work_at(queue[at]))
+
+  stretch_is_in_day(day, stretches, queue, at)
+  only_the_end_is_added_to(terms, day, queue[at].worker, queue[at].span)
+  visit_goes_on(day, stretches, queue, at)
+  queue_knows_what_is_lacking(day, stretches, queue, at, terms.minimum())
+}
+
+proof fn queue_finds_visits(
+  terms: DayTerms,
+  day: [Work],
+  stretches: [Stretch],
+  queue: [Stretch],
+  added: [Minutes],
+) {
+  require is_queue_for(day, stretches, queue), added.size == queue.size
+  require every at in 0..queue.size { added[at] == added_in_queue(terms.minimum(), queue, at) }
+
+  claim every at in 0..queue.size { added[at] == added_to(terms, day, work_at(queue[at])) } by {
+    queue_adds_what_is_lacking(terms, day, stretches, queue, at)
+  }
+}
+
+// ## Paying them in turn
+
+proof fn sorting_keeps_additions(
+  line: Int,
+  terms: DayTerms,
+  day: [Work],
+  stretches: [Stretch],
+  queue: [Stretch],
+) {
+  require is_permutation(queue, stretches)
+
+  claim added_for(line, terms, day, queue) == added_to(terms, day, work_for(line, stretches))
+
+  stretches_add_up(
+    stretches.filter(each => each.line == line),
+    work => added_after(terms, day, work),
+  )
+}
+
+proof fn sorting_keeps_all_additions(
+  terms: DayTerms,
+  day: [Work],
+  stretches: [Stretch],
+  queue: [Stretch],
+) {
+  require is_permutation(queue, stretches)
+
+  claim added_among(terms, day, queue) == added_to(terms, day, work_among(stretches))
+
+  stretches_add_up(stretches, work => added_after(terms, day, work))
+}
+
+// What's added to the part of one stretch that's paid before `work`.
+spec fn added_ahead(terms: DayTerms, day: [Work], stretch: Stretch, work: Work) -> Int {
+  work_at(stretch)
+    .sum(other => if is_paid_before(day, other, work) { added_after(terms, day, other) } else { 0 })
+}
+
+proof fn additions_go_with_the_end(terms: DayTerms, day: [Work], stretch: Stretch, work: Work) {
+  require every minute in stretch.span.start..stretch.span.end {
+    day.has(Work { worker: stretch.worker, minute })
+  }
+
+  claim added_ahead(terms, day, stretch, work)
+    == if is_paid_before(day, last_of(stretch), work) {
+      added_to(terms, day, work_at(stretch))
+    } else {
+      0
+    }
+
+  only_the_end_is_added_to(terms, day, stretch.worker, stretch.span)
+  spec run = work_at(stretch)
+  prove run[..run.size - 1].sum(other => if is_paid_before(day, other, work) {
+    added_after(terms, day, other)
+  } else {
+    0
+  }) == 0
+}
+
+proof fn position_counts_earlier_additions(
+  terms: DayTerms,
+  day: [Work],
+  stretches: [Stretch],
+  queue: [Stretch],
+  at: Int,
+  offset: Int,
+  work: Work,
+) {
+  require is_queue_for(day, stretches, queue), 0 <= at < queue.size
+  require 0 <= offset < work_at(queue[at]).size, work == work_at(queue[at])[offset]
+  claim added_before(terms, day, work) == added_among(terms, day, queue[..at])
+
+  spec parts = queue.map(each => added_ahead(terms, day, each, work))
+  stretches_add_up(stretches, other => if is_paid_before(day, other, work) {
+    added_after(terms, day, other)
+  } else {
+    0
+  })
+
+  prove every i in 0..queue.size {
+    parts[i] == if i < at { added_to(terms, day, work_at(queue[i])) } else { 0 }
+  } by {
+    stretch_is_in_day(day, stretches, queue, i)
+    additions_go_with_the_end(terms, day, queue[i], work)
+    if i < at and queue[i].worker == queue[at].worker {
+      stretches_are_apart(day, stretches, queue, i, at)
+    }
+
+    if i > at and queue[i].worker == queue[at].worker {
+      stretches_are_apart(day, stretches, queue, at, i)
+    }
+  }
+
+  prove parts[..at].sum() == added_among(terms, day, queue[..at])
+  prove parts[at..].sum() == 0
+  prove parts.sum() == parts[..at].sum() + parts[at..].sum()
+}

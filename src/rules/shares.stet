@@ -211,8 +211,6 @@ fn minutes_to_add(minimum: Minimum, queue: [Stretch]) -> List<Minutes> {
   var added = List<Minutes>(), lacking: Minutes = minimum
   for at, stretch in queue {
     invariant added.size == at and lacking == lacking_in_queue(minimum, queue, at)
-    invariant every i in 0..at { added[i] == added_in_queue(minimum, queue, i) }
-    invariant if minimum == 0 { added.sum() == 0 }
 
     lacking = max(lacking - stretch.span.minutes(), 0)
     if queue.get(at + 1) is some(next) and stretch.runs_into(next) {
@@ -303,7 +301,6 @@ pub proof fn a_visit_gets_what_it_lacks(terms: DayTerms, day: [Work], worker: [u
   claim added_to(terms, day, work_during(worker, visit)) == lacks
   claim added_after(terms, day, Work { worker, minute: visit.end - 1 }) == lacks
 
-  only_the_end_is_added_to(terms, day, worker, visit)
   lacking_counts_down(day, worker, visit.start, visit.end, terms.tariff.minimum_minutes)
 }
 
@@ -313,8 +310,6 @@ pub proof fn no_minimum_changes_nothing(terms: DayTerms, day: [Work], work: Work
 
   spec earlier = day.count(other => is_paid_before(day, other, work))
   claim worth(terms, day, work) == terms.cents_for(earlier + 1) - terms.cents_for(earlier)
-
-  prove added_before(terms, day, work) == 0
 }
 
 // Out of the same allowance, a day never earns less than the time that was worked would alone.

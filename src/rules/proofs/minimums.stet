@@ -45,29 +45,12 @@ proof fn only_the_end_is_added_to(terms: DayTerms, day: [Work], worker: [u8], sp
   spec run = work_during(worker, span)
   claim every i in 0..run.size - 1 { added_after(terms, day, run[i]) == 0 }
   claim added_to(terms, day, run) == added_after(terms, day, Work { worker, minute: span.end - 1 })
-
-  prove every i in 0..run.size - 1 { added_after(terms, day, run[i]) == 0 } by {
-    prove day.has(Work { worker, minute: span.start + i + 1 })
-  }
-
-  prove added_to(terms, day, run[..run.size - 1]) == 0
-}
-
-proof fn lacking_ignores_order(a: [Work], b: [Work], worker: [u8], end: Int, minimum: Int) {
-  require is_permutation(a, b)
-  decreases minimum
-
-  claim lacking_by(a, worker, end, minimum) == lacking_by(b, worker, end, minimum)
-
-  if minimum > 0 { lacking_ignores_order(a, b, worker, end - 1, minimum - 1) }
 }
 
 proof fn added_ignores_order(terms: DayTerms, a: [Work], b: [Work], work: Work) {
   require is_permutation(a, b)
 
   claim added_after(terms, a, work) == added_after(terms, b, work)
-
-  lacking_ignores_order(a, b, work.worker, work.minute + 1, terms.tariff.minimum_minutes)
 }
 
 proof fn total_added_ignores_order(terms: DayTerms, a: [Work], b: [Work]) {
@@ -75,11 +58,7 @@ proof fn total_added_ignores_order(terms: DayTerms, a: [Work], b: [Work]) {
 
   claim added_to(terms, a, a) == added_to(terms, b, b)
 
-  prove every work in a { added_after(terms, a, work) == added_after(terms, b, work) } by {
-    added_ignores_order(terms, a, b, work)
-  }
-
-  prove added_to(terms, a, a) == added_to(terms, b, a)
+  prove every work in a { added_after(terms, a, work) == added_after(terms, b, work) }
 }
 
 // ## Finding the visits in the queue
@@ -123,7 +102,6 @@ proof fn stretch_is_in_day(day: [Work], stretches: [Stretch], queue: [Stretch], 
   claim every minute in queue[at].span.start..queue[at].span.end {
     day.has(Work { worker: queue[at].worker, minute })
   } by {
-    prove stretches.has(queue[at])
     work_has_a_stretch(stretches, Work { worker: queue[at].worker, minute })
   }
 }
@@ -142,10 +120,7 @@ proof fn next_minute_is_next_in_queue(
 
   claim i == j or (j == i + 1 and goes_on(queue, i))
 
-  if j < i { stretches_are_apart(day, stretches, queue, j, i) }
-  if i < j { stretches_are_apart(day, stretches, queue, i, j) }
   if i + 1 < j {
-    prove queue[i + 1].worker == queue[i].worker
     stretches_are_apart(day, stretches, queue, i, i + 1)
     stretches_are_apart(day, stretches, queue, i + 1, j)
   }
@@ -158,7 +133,6 @@ proof fn visit_goes_on(day: [Work], stretches: [Stretch], queue: [Stretch], at: 
   claim day.has(next) == goes_on(queue, at)
 
   work_has_a_stretch(stretches, next)
-  if goes_on(queue, at) { stretch_is_in_day(day, stretches, queue, at + 1) }
   prove every j in 0..queue.size {
     if holds(queue[j], next) { goes_on(queue, at) }
   } by {
@@ -285,14 +259,6 @@ proof fn additions_go_with_the_end(terms: DayTerms, day: [Work], stretch: Stretc
     } else {
       0
     }
-
-  only_the_end_is_added_to(terms, day, stretch.worker, stretch.span)
-  spec run = work_at(stretch)
-  prove run[..run.size - 1].sum(other => if is_paid_before(day, other, work) {
-    added_after(terms, day, other)
-  } else {
-    0
-  }) == 0
 }
 
 proof fn position_counts_earlier_additions(

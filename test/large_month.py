@@ -53,9 +53,9 @@ def months_ago(count):
 START = months_ago(max(MONTHS + 1, 8)).date().isoformat()
 
 
-def contract(rate):
+def contract(rate, minimum=0):
     return {"service": "meals", "starts_on": START, "hourly_rate": rate,
-            "rounding": "up", "step_minutes": 15}
+            "rounding": "up", "step_minutes": 15, "minimum_minutes": minimum}
 
 
 class Provider:
@@ -88,7 +88,7 @@ class Provider:
         return lines
 
     def file(self, month, lines):
-        call("POST", "/batches", {"month": f"{month:%Y-%m}", "lines": lines}, self.token)
+        return call("POST", "/batches", {"month": f"{month:%Y-%m}", "lines": lines}, self.token)
 
     def owed(self):
         return sum(each["owed"] for each in call("GET", f"/providers/{self.id}/statements")["items"])

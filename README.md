@@ -85,7 +85,7 @@ A correction or a coordinator's change decides the affected claims again, and th
 - *Splitting.* However each batch's visits are cut into lines and listed, every order is left with the same minutes that count, and the same days with an overlap. Given those, every day of the order has the same minutes added, earns the same and uses the same allowance. A visit's pieces then earn just what it does whole if they hold the same minutes, and no more if the order's other lines hold some of them. Two halves never hold a minute that the whole wouldn't, in the first one's place. They leave everyone's minutes and overlaps as they were, unless a claim for the later half's time comes between them.
 - *Minimums.* A worker's unbroken time on an order's day, whichever lines it's on, has just what it lacks of the minimum added, on the line that holds its last minute. Nothing is added on a day that's marked as having an overlap. With no minimum, nothing is added, and each minute earns what it adds to the time worked before it. Out of the same allowance, a day never earns less for having a minimum.
 - *Prices.* A day is paid its time and any added minutes, rounded as the contract says, or what's left of the allowance if that's less. Money is rounded to the nearest cent. A day that's marked as having an overlap is never rounded up. Its lines' shares add up to its pay, and none is negative.
-- *Allowances.* A week with any day due gets the latest amount that has begun. To that it adds what went unused, as far as both its own and the last week's carry limits allow. Over any run of weeks, no more is paid than was ordered or already saved, counting added minutes, so no minute is spent twice. Starting again from an earlier week's balance gives the later days the same allowance.
+- *Allowances.* A week with any day due gets the latest amount that has begun. To that it adds what went unused, as far as both its own and the last week's carry limits allow. Over any run of weeks, no more is paid, added minutes included, than was ordered or already saved, so no minute is spent twice. Starting again from an earlier week's balance gives the later days the same allowance.
 - *Refusals.* A visit's day is refused exactly when it isn't ordered, is paused, has no contract, has a no-show, or its worker isn't on the roster, and the reason that's given is true. It's `disputed` only if none of the others applies.
 - *Verdicts.* The adjustments lead from the minutes claimed to the minutes paid, and a line that isn't paid fully names the one that cost it most. This needs each stored day's uncounted time to have a reason, which is checked whenever a verdict is made.
 - *Missed visits.* Every order that's loaded for the report is listed with each week, of the 13 that are judged, in which it had at least four days due and no time worked. However its pauses fall, it has at least one week listed if a run of those weeks had seven days due and no time worked. The last of those weeks ended at most 52 days ago, whatever the provider has or hasn't sent. The order is also listed with each day that's due and has a no-show, from the first of those weeks through today.

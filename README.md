@@ -80,20 +80,32 @@ A no-show stays on its own order, and doesn't follow its day to another. So if a
 A correction or a coordinator's change decides the affected claims again, and the ledger gets the difference. NOTES.md has the finer rules and the open questions.
 
 ## What's proved, and what isn't
-**Proved,** of the calculations, given the rows that they're handed. A proof says nothing of a call that panics, which fails its request and saves nothing.
-- *Overlaps.* No minute of a worker's day counts for two visits. A refused visit counts for nothing. Any other loses just the minutes that one before it claimed, and is then given a reason, which is `overlap` exactly when one of those visits is on another order. That visits are taken by batch and then by order is checked on every call.
-- *Splitting.* However each batch's visits are cut into lines and listed, every order is left with the same minutes that count, and the same days with an overlap. Given those, every day of the order has the same minutes added, earns the same and uses the same allowance. A visit's pieces then earn just what it does whole if they hold the same minutes, and no more if the order's other lines hold some of them. Two halves never hold a minute that the whole wouldn't, in the first one's place. They leave everyone's minutes and overlaps as they were, unless a claim for the later half's time comes between them.
-- *Minimums.* A worker's unbroken time on an order's day, whichever lines it's on, has just what it lacks of the minimum added, on the line that holds its last minute. Nothing is added on a day that's marked as having an overlap. With no minimum, nothing is added, and each minute earns what it adds to the time worked before it. Out of the same allowance, a day never earns less for having a minimum.
-- *Prices.* A day is paid its time and any added minutes, rounded as the contract says, or what's left of the allowance if that's less. Money is rounded to the nearest cent. A day that's marked as having an overlap is never rounded up. Its lines' shares add up to its pay, and none is negative.
-- *Allowances.* A week with any day due gets the latest amount that has begun. To that it adds what went unused, as far as both its own and the last week's carry limits allow. Over any run of weeks, no more is paid, added minutes included, than was ordered or already saved, so no minute is spent twice. Starting again from an earlier week's balance gives the later days the same allowance.
-- *Refusals.* A visit's day is refused exactly when it isn't ordered, is paused, has no contract, has a no-show, or its worker isn't on the roster, and the reason that's given is true. It's `disputed` only if none of the others applies.
-- *Verdicts.* The adjustments lead from the minutes claimed to the minutes paid, and a line that isn't paid fully names the one that cost it most. This needs each stored day's uncounted time to have a reason, which is checked whenever a verdict is made.
-- *Missed visits.* Every order that's loaded for the report is listed with each week, of the 13 that are judged, in which it had at least four days due and no time worked. However its pauses fall, it has at least one week listed if a run of those weeks had seven days due and no time worked. The last of those weeks ended at most 52 days ago, whatever the provider has or hasn't sent. The order is also listed with each day that's due and has a no-show, from the first of those weeks through today.
-- *Takeovers.* An order's own recent no-shows are those on days that are due, in the last 28. A judged week is marked to be skipped in its provider's record exactly when it was missed or short, and has a locked door and no no-show on its days that are due.
+**Proved.** These rules hold for the calculations, provided that they're handed the right rows. A proof says nothing of a call that panics, which fails its request and saves nothing.
+- *Overlaps.* No minute of a worker's day counts for two visits. A refused visit counts for nothing, and blocks no other. Any other visit loses just the minutes that an earlier one claimed. Its reason is `overlap` if any earlier claim for those minutes is on another order, and otherwise `duplicate`. That "earlier" goes by batch and then by order is checked on every call.
+- *Splitting within a batch.* However a batch's visits are cut into lines and listed, each day of each order keeps the same minutes, gets the same minutes added, earns the same and uses the same allowance. A visit's pieces earn no more than the whole, so long as they hold no minute that it wouldn't. That two pieces hold no such minute is proved, and for three or more it's only tested.
+- *Splitting across batches.* Two halves never hold a minute that the whole visit wouldn't, had it been sent with the first. Everyone keeps the same minutes and overlaps, unless another claim for the later half's time comes between the two. In that case the halves can earn more than the whole.
+- *Minimums.* A short visit gets just the minutes that it lacks, on the line that holds its last minute. A visit here is one worker's unbroken time on one order and day. Nothing is added on a day with an overlap, or under a contract with no minimum. A minimum never lowers a day's pay out of the same allowance, though it can leave less for later days.
+- *Prices.* A day is paid its time and any added minutes, rounded as the contract says, or what's left of the allowance if that's less. A day with an overlap is never rounded up. Money is rounded to the nearest cent. The lines' shares add up to the day's pay, and none is negative.
+- *Allowances.* A week with any day due gets the latest amount that has begun. It also gets the unused time that both its own and the last week's carry limits allow. No more is ever paid, added minutes included, than was ordered or already saved. When only the later weeks are decided again, they get the same allowance as if all had been.
+- *Refusals.* On one of the provider's own orders, a visit's day is refused exactly when it isn't ordered, is paused, has no contract, has a no-show, or its worker isn't on the roster. The reason that's given is true, and is `disputed` only if none of the others applies.
+- *Verdicts.* The minutes claimed and the adjustments add up to the minutes paid, and a line that isn't paid fully names the adjustment that cost it most. That all uncounted time was stored with a reason is checked whenever a verdict is made.
+- *Missed visits.* The report covers 13 weeks, of which the last ended at most 52 days ago, whatever the provider has or hasn't sent. It lists each of an order's weeks that had at least four days due and no time worked. However the pauses fall, it lists at least one week if a run of them had seven days due and no time worked. It also lists each due day that has a no-show, from the first of those weeks through today. All this is for each order, so a resident whose orders each last just a few days may never be listed.
+- *Takeovers.* Two things that the list goes by are proved. An order's recent no-shows are those on due days in the last 28. And a provider's record skips a week exactly when it was missed or short, and its due days have a locked door (an upheld `no_answer`) and no no-show.
+
+In those rules, a *day with an overlap* is an order's day on which any line has the reason `overlap`. It isn't proved that such a day lost any time to another order, and REVIEWS.md has a case where it didn't.
 
 **Checked by the database at every commit:** a worker's minute is stored as worked just once, a replaced, withdrawn or voided claim earns nothing, a worker's periods with a provider never share a day, each claim's ledger entries add up to its pay, and no entry is altered.
 
-**Only tested:** finding the right rows to feed those calculations, including the report's orders and minutes, the no-shows that are open or upheld, and the locked doors that are upheld; passing screening's answer on to be paid, and saving and showing the answers; cutting at midnight, and finding each day's minimum; that added minutes hold no worker's time, and count as no help on a report; that the first listed of two duplicates comes first, and that three or more pieces hold no minute that the whole wouldn't; each line's share of the paid minutes, and that each adjustment has the right reason; that a correction or a void leaves everyone paid as if the claim that it ends had never been sent, and a dismissal as if the no-show had never been raised; raising and deciding alerts, and the follow-up list; which days a worker is enrolled on; keeping to one time zone; that no week is listed wrongly, short weeks, the reports' order, and the rest of takeovers, including the no-shows on earlier orders; and who may see what.
+**Only tested:**
+- *What the calculations are handed.* Finding the right rows, including the report's orders and minutes, the no-shows that are open or upheld, and the locked doors. Finding each day's contract, and so its rate, rounding and minimum. Which days a worker is enrolled on. Cutting at midnight, and keeping to one time zone.
+- *What's done with their answers.* Passing on the minutes that count, and the days with an overlap, to be paid. Saving and showing the results.
+- *The rest of a verdict.* That a line on an unknown order, or on another provider's, earns nothing. Which refusal is named when several apply. That the first listed of two duplicates keeps the time. Each line's share of the paid minutes, and that each adjustment has the right reason.
+- *Added minutes.* That they hold no worker's time, and count as no help on a report.
+- *Undoing.* That a correction or a void leaves everyone paid as if the claim had never been sent, and a dismissal as if the no-show had never been raised.
+- *Alerts and reports.* Raising and deciding alerts, and the follow-up list. That no week is listed wrongly, which weeks are short, and the reports' order. Which orders are listed for a takeover, counting the no-shows on earlier orders, and who could take them.
+- *Who may see what.*
+
+The tests include these:
 - Random histories of batches, corrections, voids, alerts, pauses, contracts, rosters, orders and transfers are compared with a plain model after every step: each line's whole verdict, and all three reports as the months pass.
 - Random batches are sent whole, and then cut and shuffled, and their pay is compared, with a minimum and without.
 - A provider's replies are compared between two worlds that differ in a pause's reason, in a coordinator's notes on alerts, in a former resident's address, or in another provider's order and claim. NOTES.md has the two things that it can learn.

@@ -37,3 +37,32 @@ README.md or NOTES.md allows each of these. I tried them, and they could hurt so
 - Eight providers that each sent one worker's minutes twice at once. Just one line was paid.
 - Killing the server during a batch of 10,000 lines, which left none of it, and starting again in the same time zone and in another.
 - 10,000 orders that began in 2000, with batches of 10,000 lines: spread out, in one-minute pieces, all on one worker, and with 10,000 withdrawals. The slowest took 18 s, and the reports of missed visits and takeovers each took under a second.
+
+## 8 January 2027, a second look, at 9f11acf
+This looked where the review above didn't: the reports, alerts, upgrades and years of claims. **It found no new bug.** The code hasn't changed, so the bug above is still open.
+
+Unless an example says otherwise, Ada has an order with Acme for 120 minutes of errands a week from 30 November 2026, at 24.00 an hour, with no minimum and no carrying.
+
+### For the owner to decide
+NOTES.md allows each of these but the last. I tried them, and they could hurt someone.
+1. **A visit to a locked door counts as help.** Acme raised a `no_answer` for each of 2, 9, 16 and 23 December, all were upheld, and it claimed two hours on each of those days. It earned 192.00, and Ada was on none of the three reports. The ticket on alerts says that the pay stands, but not whether such time is help.
+2. **A provider can answer an upheld no-show by changing the date.** With no-shows on those four days, Ada had four missed weeks and was listed for a takeover. Acme corrected each visit to the next day. It earned 192.00 again, no week was missed, and the order left the takeover list. Only `no_show_days` still showed anything.
+3. **A second locked door in one day can't be reported.** Once the first `no_answer` was dismissed, another for that day got 409 `already_reported`, and the follow-up list stayed empty.
+4. **A transfer hides the weeks before it, even if they have no contract.** Acme's contract ended on 3 January, and the order was listed (`no_contract`). After a transfer from 1 February it was on neither list of orders, though nobody can be paid to visit Ada for four weeks. And raising her amount to 240 from 11 January didn't reach the new order, which stayed at 120.
+5. **An honest correction can hand a visit's pay to a rival.** Acme claimed 09:00-11:00 and earned 48.00, and Best's later claim for the same worker and hours earned 0.00. Acme corrected its end to 10:55. It then earned 0.00, and Best 48.00.
+6. **Sending a worker again from today takes back her earlier pay.** She was enrolled with no end, so a PUT with a new name and a `starts_on` of 8 January replaced that whole period. December's 48.00 fell to 0.00, and the reply was a plain 204.
+7. **The first batch after a month's end is taken for all of it.** Acme's first batch for December had just one of its two residents. The other was at once listed for a takeover, with four missed weeks and `claims_overdue` false. A provider with over 10,000 lines has to send several.
+8. **Using carried time as the order allows looks like failing.** With 60 minutes a week and a carry limit of 180, one visit of four hours on 23 December was paid fully. The three weeks before it were missed, and the order was listed for a takeover.
+9. **A former provider learns when its resident came home.** Acme's order ended on 13 December, during a pause. When that pause was later ended on 5 January, Acme's view of the order showed the date.
+10. **An alert waits behind a change of rate.** Changing the rate of 589,000 claims took 6 min 38 s, of the 10 minutes that a request may take. A `no_answer` that was sent meanwhile waited 5 min 30 s.
+11. **`POST /accounts/:id/token` ignores `Idempotency-Key`,** though README.md says that a repeated write is done once. The repeat made a second token, and the first then got 401. The code means to, since tokens aren't stored, so README.md may just need the exception.
+
+### What I tried, and found right
+- All three reports against a model of my own, written from NOTES.md, in 60 random agencies with 3,840 orders between them. They had renewals, transfers, weekly and open-ended pauses, changed amounts, ended contracts, late batches and alerts in every state. It compared each week, no-show, reason and candidate, and the order of the candidates and follow-ups, but only as of 8 January.
+- An upgrade of a database with 180 claims from 13c7a9e, before voids, alerts and minimums. All pay and ledger entries were kept. Deciding them again moved some pay, since a batch's overlaps now go by the order's id, as NOTES.md allows.
+- Two copies of the server, with 1,054 batches racing deletions and transfers of their orders while the reports were read. None got a 500, nothing was paid past an order's end, and the ledger added up.
+- A batch whose client hung up and sent it again, one whose database connection was cut, and one during SIGTERM. Each was filed whole and once, or not at all.
+- Visits of 24 hours where the clocks change at midnight (Havana and Santiago), in Kathmandu, and under the alias US/Central, with a restart in each.
+- Every paged list, a row at a time. Misspelled and repeated JSON fields, one `Idempotency-Key` from two providers, and `NULL` as a reference and as a worker's number.
+- Five years of one provider's claims, 589,000 lines. Each batch of 9,200 took 9 to 12 s. A void, a pause, an amount or a roster change in the first year took about a second at most, and 10,000 withdrawals 16 s.
+- The reports of missed visits and takeovers for 45,000 orders with weekly visits, in about 4 s each. With 100,000 orders that were all failing, the takeover list got 507 for lack of memory. A follow-up list of 40,000 alerts came whole to a reader that stalled for 13 s.

@@ -125,3 +125,25 @@ test "no-shows are shown from the first of the 13 weeks through today, earliest 
     expect shown().json_at("items.0.no_show_days") == `["2026-09-28","2027-01-08"]`
   })
 }
+
+test "visits that are claimed on days with an upheld locked door are paid, but are no help" {
+  december.with_server(() => {
+    acme = december.add_contractor("Acme")
+    ada = december.add_recent_order(acme, "Ada")
+    days = ["12-02", "12-09", "12-16", "12-23"]
+    acme.file(days.map(day => december.visit(day, ada, "09:00", "11:00", day)))
+    alerts = days[1..].map(day => add_alert(acme.client, ada, "no_answer", "2026-{day}"))
+    expect shown().int_at("items.size") == 0
+
+    for id in alerts { decide(id, "upheld") }
+    expect shown().int_at("items.size") == 1
+    expect shown().json_at("items.0.missed_weeks") == `["2026-12-07","2026-12-14","2026-12-21"]`
+    expect shown().text_at("items.0.last_visit_on") == "2026-12-02"
+    expect admin().get("/reports/takeovers").int_at("items.size") == 0
+
+    decide(alerts[2], "dismissed")
+    expect shown().json_at("items.0.missed_weeks") == `["2026-12-07","2026-12-14"]`
+    expect shown().text_at("items.0.last_visit_on") == "2026-12-23"
+    expect scene.entries_of(acme) == List.filled(4, "48.00 batch")
+  })
+}

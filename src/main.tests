@@ -56,6 +56,21 @@ test "after any alerts, the reports are as the model has them" {
   })
 }
 
+test "whichever claimed days had a locked door, the reports count just the help that was given" {
+  set_time_limit(10m)
+  seed = u64(each(0..6))
+  with_server(() => {
+    var run = Trial(seed)
+    for _ in 0..60 {
+      run.take_door_step()
+      books = run.world.reckon()
+      expect books.verdicts == trial.verdicts_shown()
+      expect run.world.shortfalls(books) == trial.shortfalls_shown()
+      expect run.world.takeovers(books) == trial.takeovers_shown()
+    }
+  })
+}
+
 fn set_up_provider(name: Str) -> Customer {
   provider = scene.add_contractor(name)
   resident = scene.add_resident(name)

@@ -310,9 +310,23 @@ fn Served.mondays(self, mark: Str) -> List<Int> {
   @marks.filter(week => week.1 == mark).map(week => week.0)
 }
 
+fn World.was_locked(self, id: Int, day: Int) -> Bool {
+  @alerts.any((_, alert) => alert == Alert { order: id, day, kind: "no_answer", state: "upheld" })
+}
+
+// The minutes of help that an order's resident got, for each day on which she got any.
+fn World.help_on(self, id: Int, books: Reckoning) -> Map<Int, Int> {
+  var help = Map<Int, Int>()
+  for (order, day), minutes in books.counted {
+    if order == id and not @was_locked(id, day) { help[day] = minutes.size }
+  }
+
+  help
+}
+
 fn World.served(self, books: Reckoning) -> List<Served> {
   @orders.keys().sorted().map(id => {
-    order = @orders[id]
+    (order, help) = (@orders[id], @help_on(id, books))
     var last_sunday = month_ends[@judged_month(order.firm)], marks = List<(Int, Text)>()
     while last_sunday.floor_mod(7) != 6 { last_sunday -= 1 }
 
@@ -325,8 +339,7 @@ fn World.served(self, books: Reckoning) -> List<Served> {
       }
 
       if due == 0 or (due < 4 and in_short_weeks < 7) { continue }
-      worked =
-        [0, 1, 2, 3, 4, 5, 6].sum(weekday => books.counted.get((id, monday + weekday))?.size else 0)
+      worked = [0, 1, 2, 3, 4, 5, 6].sum(weekday => help.get(monday + weekday) else 0)
       enough = (order.amount_in(monday / 7).weekly * due * 3).ceil_div(7 * 4)
       marks.push(
         (monday, if worked == 0 { "missed" } else if worked < enough { "short" } else { "met" })
@@ -341,12 +354,8 @@ fn World.served(self, books: Reckoning) -> List<Served> {
 fn World.record_of(self, past: Served) -> List<(Int, Text)> {
   past.marks.filter(((monday, mark)) => {
     week = Days { first: monday, last: monday + 6 }
-    was_locked = @alerts.any((_, alert) => {
-      alert.order == past.id
-        and alert.kind == "no_answer"
-        and alert.state == "upheld"
-        and week.has(alert.day)
-        and @is_due(@orders[past.id], alert.day)
+    was_locked = [0, 1, 2, 3, 4, 5, 6].any(weekday => {
+      @was_locked(past.id, monday + weekday) and @is_due(@orders[past.id], monday + weekday)
     })
 
     mark == "met" or not was_locked or @no_show_days(past.id).any(day => week.has(day))
@@ -376,7 +385,7 @@ pub fn World.shortfalls(self, books: Reckoning) -> List<Shortfall> {
         missed: past.mondays("missed"),
         short: past.mondays("short"),
         no_shows: @no_show_days(past.id).filter(day => day > past.last_sunday - 13 * 7).sorted(),
-        last_visit: books.counted.keys().filter(key => key.0 == past.id).map(key => key.1).max(),
+        last_visit: @help_on(past.id, books).keys().max(),
         judged_through: past.last_sunday,
         is_overdue: not @batches.any(batch => {
           batch.firm == order.firm and batch.month == month and batch.sent_on > past.last_sunday

@@ -82,6 +82,14 @@ pub fn Trial.take_alert_step(edit self) {
   @make_change(if @one_in(8) { @pick(others) } else if @one_in(2) { :alert } else { :outcome })
 }
 
+// Knocks at a door that's claimed for, or decides an alert, so that many visits meet a locked one.
+pub fn Trial.take_door_step(edit self) {
+  if @world.visits.is_empty() or @one_in(8) { return @make_change(:batch) }
+  if @one_in(2) { return @make_change(:outcome) }
+  visit = @pick(@world.visits)
+  _ = @send_alert(visit.order, @pick([visit.start, visit.end]).floor_div(1440), "no_answer")
+}
+
 fn Trial.make_change(edit self, step: Step) {
   (firm, resident, service) = (1 + @dice.below(2), 1 + @dice.below(2), @pick(services))
   order = @pick(@world.orders.keys())
@@ -213,7 +221,10 @@ fn Trial.raise_alert(edit self, take order: Int) -> Bool {
     offset = @pick([visit.start, visit.end]).floor_div(1440)
   }
 
-  kind = @pick(["no_show", "no_show", "no_answer"])
+  @send_alert(order, offset, @pick(["no_show", "no_show", "no_answer"]))
+}
+
+fn Trial.send_alert(edit self, order: Int, offset: Int, kind: Str) -> Bool {
   firm = if @one_in(4) { some(1 + @dice.below(2)) } else { none }
   client = if firm is some(id) { @providers[id - 1].client } else { admin() }
   status = if firm is not none and kind == "no_show" {

@@ -19,6 +19,7 @@ SPEC.md is a brief, so this was decided here, and is the owner's to overrule.
 12. A provider never sees a note that a coordinator wrote on an alert.
 13. A contract with no minimum adds no minutes, and pays just the time that counts, as it's rounded.
 14. Added minutes never take a week beyond its allowance, and never count as help on a report.
+15. A locked door never counts as help.
 
 ## Other rules
 ### Accounts
@@ -82,13 +83,14 @@ SPEC.md is a brief, so this was decided here, and is the owner's to overrule.
 - An alert begins `open`. A coordinator makes it `upheld` or `dismissed`, and may change that at any time, which replaces the `outcome_note`. It's never open again. Both notes have 1 to 200 characters.
 - A provider sees every alert on its own orders, but a `note` only if one of its own accounts wrote it, and never an `outcome_note`.
 - An alert stays on its own order through pauses, new dates and transfers. A no-show stands while it's open or upheld and its day is due. It doesn't follow its day to another order.
-- While a no-show stands, that order's visits on that day are refused as `disputed`, unless one of the other five refusals applies. So they hold no worker's time, use no allowance and count as no help. A `no_answer` changes no pay.
+- While a no-show stands, that order's visits on that day are refused as `disputed`, unless one of the other five refusals applies. So they hold no worker's time, use no allowance and count as no help. A `no_answer` changes no pay and no overlap.
 
 ### Reports
 - The follow-up list has every open alert, with its `resident`, `provider_id` and `service`. Each `no_answer` comes first, then the earliest day, then the lowest id.
 - A month is judged once its provider sends a batch for it after its end, or else from the 16th of the next month. The reports cover the last 13 whole weeks that can be judged.
 - `claims_overdue` is true until the provider has sent a batch for the judged month after that month's last whole week.
-- A week is missed if no time counted, and short if under three quarters of its amount did, in proportion to the days due. One with fewer than four days due is excused, until such weeks add up to seven days due, within 13 weeks and with no fuller week between them.
+- Help is time that counts, paid or not, except on an order's day with an upheld `no_answer`. `last_visit_on` is the order's last day with any.
+- A week is missed if it had no help, and short if it had under three quarters of its amount, in proportion to the days due. One with fewer than four days due is excused, until such weeks add up to seven days due, within 13 weeks and with no fuller week between them.
 - `no_show_days` has the days of an order's standing no-shows, earliest first, from the first of its 13 weeks through today. An order with any is on the missed-visits report at once, and they don't affect its place there.
 - An order is listed for a takeover for the first of these that holds: three of its last four judged weeks were short or missed (`missing_visits`), three no-shows stand in the last 28 days, counting today (`no_shows`), or its provider has no contract for next Monday (`no_contract`).
 - A renewal starts with a clean record of weeks. But the no-shows on all earlier orders for the same resident, service and provider count toward its three, though they aren't in its `no_show_days`.

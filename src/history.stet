@@ -57,7 +57,7 @@ pub data Heading is Row { order_id: Int, resident: Resident, last_visit_on: Date
 pub data Records {
   headings: List<Heading>,
   orders: Map<Int, Order>,
-  worked: Map<(Int, Week), Int>,  // The minutes that counted, by order and week.
+  worked: Map<(Int, Week), Int>,  // The minutes of help, by order and week.
   filings: List<Filing>,
 }
 
@@ -68,8 +68,8 @@ pub fn load(edit tx: Tx, staff: Staff<Login>, today: Date) -> Records {
   since = monday_of(last_whole_week_of(earliest_month) - weeks_shown + 1)
   headings = tx.all<Heading>("""
     select o.id as order_id, r.id, r.name, r.address, (
-      select max(d.day) from {agency.claim_days()} d
-      where d.order_id = o.id and d.worked_minutes > 0) as last_visit_on
+      select h.day from {help_given(agency)} h
+      where h.order_id = o.id order by h.day desc limit 1) as last_visit_on
     from {agency.orders()} o join {access.residents(staff)} r on r.id = o.resident_id
     where o.ends_on is null or o.ends_on >= {since}
     order by o.id
@@ -171,14 +171,27 @@ fn Filing.reports_month_before(self, today: Date) -> Bool {
   @month.months_until(today.year_month()) == 1 and @received_on > @month.last_day()
 }
 
+data Help is Row { order_id: Int?, day: Date, minutes: Int }
+
+// Time that was worked counts as help, even if the weekly limit left it unpaid. On a day with a
+// locked door it doesn't, even though it's paid.
+fn help_given(agency: Viewer) -> sql.Rows<Help> {
+  """
+    select d.order_id, d.day, d.worked_minutes as minutes from {agency.claim_days()} d
+    where d.worked_minutes > 0 and not exists (
+      select 1 from {agency.alerts()} a
+      where a.order_id = d.order_id and a.day = d.day
+        and a.kind = 'no_answer' and a.state = 'upheld')
+    """
+}
+
 data WeekRow is Row { order_id: Int?, monday: Date, minutes: Int }
 
-// Time that was worked counts as help, even if the weekly limit left it unpaid.
 fn minutes_by_week(edit tx: Tx, agency: Viewer, since: Date) -> Map<(Int, Week), Int> {
   rows = tx.all<WeekRow>("""
     select order_id, date_trunc('week', day::timestamp)::date as monday,
-      sum(worked_minutes)::bigint as minutes
-    from {agency.claim_days()} where day >= {since} and worked_minutes > 0 group by 1, 2
+      sum(minutes)::bigint as minutes
+    from {help_given(agency)} h where day >= {since} group by 1, 2
     """)
   Map.of(rows, row => {
     order_id = row.order_id else panic("time only counts on an order")

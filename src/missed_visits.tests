@@ -1,6 +1,7 @@
 import keys
 import server/scenarios
 import ./december
+import ./rules/samples
 import ./scene {
   add, add_alert, add_contractor, add_order, admin, decide, pause, skip_days, test_keys, visit,
   with_server,
@@ -145,5 +146,51 @@ test "visits that are claimed on days with an upheld locked door are paid, but a
     expect shown().json_at("items.0.missed_weeks") == `["2026-12-07","2026-12-14"]`
     expect shown().text_at("items.0.last_visit_on") == "2026-12-23"
     expect scene.entries_of(acme) == List.filled(4, "48.00 batch")
+  })
+}
+
+// The dates are 2026's.
+fn add_short_order(provider: scene.Provider, resident_id: Int, first: Str, last: Str) -> Int {
+  order = scene.order(provider, resident_id, starts_on: "2026-{first}")
+  add(admin(), "/orders", order.replace("}", ",\"ends_on\":\"2026-{last}\"}"))
+}
+
+test "an order that ends with no help has missed each of its weeks, however few their days" {
+  december.with_server(() => {
+    acme = december.add_contractor("Acme")
+    ada = add_short_order(acme, scene.add_resident("Ada"), "11-06", "11-11")
+    expect shown().int_at("items.size") == 1
+    expect shown().json_at("items.0.missed_weeks") == `["2026-11-02","2026-11-09"]`
+
+    acme.file([december.visit("a", ada, "09:00", "09:30", "11-10")])
+    expect shown().int_at("items.size") == 0
+
+    decide(add_alert(acme.client, ada, "no_answer", "2026-11-10"), "upheld")
+    expect shown().json_at("items.0.missed_weeks") == `["2026-11-02","2026-11-09"]`
+    expect not shown().contains("last_visit_on")
+  })
+}
+
+test "each of a run of short orders is listed, once its last week can be judged" {
+  december.with_server(() => {
+    acme = december.add_contractor("Acme")
+    (ada, ben) = (scene.add_resident("Ada"), scene.add_resident("Ben"))
+    mondays = List.filled_by(12, week => samples.day(7 * (week - 17)))
+    expect "{mondays[0]} {mondays[11]}" == "2026-10-05 2026-12-21"
+    orders = mondays.map(monday => {
+      wednesday = monday.plus_days(2) else panic("that's a date")
+      add_short_order(acme, ada, "{monday}"[5..], "{wednesday}"[5..])
+    })
+
+    _ = add_short_order(acme, ben, "12-25", "12-30")
+    cy = add_short_order(acme, scene.add_resident("Cy"), "11-30", "12-06")
+    acme.file([december.visit("a", cy, "09:00", "11:00")])
+
+    reply = shown()
+    expect reply.int_at("items.size") == 12
+    for at, monday in mondays {
+      expect reply.int_at("items.{at}.order_id") == orders[at]
+      expect reply.json_at("items.{at}.missed_weeks") == "[\"{monday}\"]"
+    }
   })
 }

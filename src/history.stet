@@ -94,8 +94,17 @@ spec fn Records.had_no_help(self, order: Order, week: Int) -> Bool {
   every key, minutes in @worked { key.0 != order.id or key.1 != week or minutes == 0 }
 }
 
-pub spec fn Records.went_without(self, order: Order, week: Int) -> Bool {
-  attendance.is_judged(order.plan, week) and @had_no_help(order, week)
+// The order was over by the end of `last_week`, and never brought any help.
+spec fn ended_unserved(heading: Heading, order: Order, last_week: Int) -> Bool {
+  last_day = order.plan.period.ends_on else return false
+  time.epoch_day(last_day) <= last_week * 7 + 3 and heading.last_visit_on is none
+}
+
+// `last_week` is the latest that can be judged.
+pub spec fn Records.went_without(self, heading: Heading, week: Int, last_week: Int) -> Bool {
+  order = @orders.get(heading.order_id) else return false
+  (attendance.is_judged(order.plan, week) and @had_no_help(order, week))
+    or (ended_unserved(heading, order, last_week) and order.plan.days_owed(week) > 0)
 }
 
 // This week is over, and ended at most a month, 15 days for its claims, and part of a week ago.
@@ -113,7 +122,16 @@ pub fn Records.history_of(self, heading: Heading, today: Date) -> History {
   // Nothing that a provider sends or holds back can put off being judged for long.
   claim is_recent(result.last_week, today) and result.marks.size == 13
   claim every at, mark in result.marks {
-    (mark is :missed) == @went_without(result.order, result.last_week - 12 + at)
+    (mark is :missed) == @went_without(heading, result.last_week - 12 + at, result.last_week)
+  }
+
+  // However short an order is, it can't end with a day owed, no help, and nothing missed.
+  claim every day: Date {
+    if ended_unserved(heading, result.order, result.last_week)
+        and result.order.plan.owes(day)
+        and week_of(day) >= result.last_week - 12 {
+      result.marks.has(:missed)
+    }
   }
 
   // However the pauses fall, nobody goes a week's worth of days without help and has nothing
@@ -137,7 +155,7 @@ pub fn Records.history_of(self, heading: Heading, today: Date) -> History {
   })
 
   prove every week in last_week - 12..=last_week {
-    if @went_without(order, week) { marks.has(:missed) }
+    if @went_without(heading, week, last_week) { marks.has(:missed) }
   }
 
   prove every first in last_week - 12..=last_week {

@@ -71,6 +71,25 @@ test "whichever claimed days had a locked door, the reports count just the help 
   })
 }
 
+test "however short the orders are, the reports are as the model has them as the months pass" {
+  set_time_limit(10m)
+  seed = u64(each(0..4))
+  with_server(() => {
+    var run = Trial(seed)
+    for _ in 0..20 { run.add_short_order() }
+    for _ in 0..6 {
+      for _ in 0..12 {
+        books = run.world.reckon()
+        expect run.world.shortfalls(books) == trial.shortfalls_shown()
+        expect run.world.takeovers(books) == trial.takeovers_shown()
+        run.take_door_step()
+      }
+
+      run.wait()
+    }
+  })
+}
+
 fn set_up_provider(name: Str) -> Customer {
   provider = scene.add_contractor(name)
   resident = scene.add_resident(name)

@@ -62,7 +62,7 @@ spec fn lists_missed_weeks(
 ) -> Bool {
   order = records.orders.get(heading.order_id) else return false
   every week in last_week - 12..=last_week {
-    if records.went_without(order, week) {
+    if records.went_without(heading, week, last_week) {
       any item in items {
         item.order_id == order.id
           and item.resident == heading.resident
@@ -112,7 +112,9 @@ fn shortfalls(records: Records, today: Date) -> List<Shortfall> {
 
   prove every i, past in histories {
     every week in past.last_week - 12..=past.last_week {
-      if records.went_without(past.order, week) { candidates[i].missed_weeks.has(days_of(week)[0]) }
+      if records.went_without(records.headings[i], week, past.last_week) {
+        candidates[i].missed_weeks.has(days_of(week)[0])
+      }
     }
   }
 

@@ -330,6 +330,7 @@ fn World.served(self, books: Reckoning) -> List<Served> {
     var last_sunday = month_ends[@judged_month(order.firm)], marks = List<(Int, Text)>()
     while last_sunday.floor_mod(7) != 6 { last_sunday -= 1 }
 
+    ended_unserved = order.days.last is some(last) and last <= last_sunday and help.is_empty()
     for monday in last_sunday + 1 - 13 * 7..last_sunday by 7 {
       due = @days_due(order, monday / 7)
       var in_short_weeks = 0
@@ -338,7 +339,7 @@ fn World.served(self, books: Reckoning) -> List<Served> {
         in_short_weeks = if days < 4 { in_short_weeks + days } else { 0 }
       }
 
-      if due == 0 or (due < 4 and in_short_weeks < 7) { continue }
+      if due == 0 or (due < 4 and in_short_weeks < 7 and not ended_unserved) { continue }
       worked = [0, 1, 2, 3, 4, 5, 6].sum(weekday => help.get(monday + weekday) else 0)
       enough = (order.amount_in(monday / 7).weekly * due * 3).ceil_div(7 * 4)
       marks.push(

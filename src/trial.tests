@@ -90,6 +90,13 @@ pub fn Trial.take_door_step(edit self) {
   _ = @send_alert(visit.order, @pick([visit.start, visit.end]).floor_div(1440), "no_answer")
 }
 
+// Gives a new resident an order of a few days, and perhaps a pause. The next batches may visit her.
+pub fn Trial.add_short_order(edit self) {
+  resident = scene.add_resident("Cy")
+  expect @place_order(resident, 1 + @dice.below(2), @pick(services), @a_few_days())
+  if @one_in(3) { @change_pause(resident) }
+}
+
 fn Trial.make_change(edit self, step: Step) {
   (firm, resident, service) = (1 + @dice.below(2), 1 + @dice.below(2), @pick(services))
   order = @pick(@world.orders.keys())

@@ -3,6 +3,7 @@
 ## Open questions
 SPEC.md is a brief, so this was decided here, and is the owner's to overrule.
 - **How long a break makes two visits, each with its own minimum?** A single minute, since the ticket gives no figure. Lines that touch or share time are one visit, or splitting would raise its pay (rule 2). But with a minimum of 30, a claim for 09:00-09:10 and 09:11-09:20 is paid 60 minutes, where 09:00-09:20 is paid 30. Only the week's allowance limits that, and a withdrawal or a void that opens such a gap has the same effect. The alternative is a shortest break, or one minimum for each worker, order and day, which the ticket's second case rules out.
+- **Should an order be shown if it ends with no help, but was paused for its last few months?** It isn't, if all of its days due were in excused weeks that have left the report by the time its last week can be judged. The ticket says that such an order is always shown, but also that its weeks count within the same 13. An order from Friday 2 October to 31 March that's paused from 5 October is never listed. The alternative is to judge an order once its last day due can be judged.
 
 ## Rules that must always hold
 1. A worker is never paid for being in two homes at once, even by way of two providers.
@@ -20,6 +21,7 @@ SPEC.md is a brief, so this was decided here, and is the owner's to overrule.
 13. A contract with no minimum adds no minutes, and pays just the time that counts, as it's rounded.
 14. Added minutes never take a week beyond its allowance, and never count as help on a report.
 15. A locked door never counts as help.
+16. An order that had days due and ends with no help is shown as missed, while any of those days is in the report's 13 weeks.
 
 ## Other rules
 ### Accounts
@@ -91,6 +93,7 @@ SPEC.md is a brief, so this was decided here, and is the owner's to overrule.
 - `claims_overdue` is true until the provider has sent a batch for the judged month after that month's last whole week.
 - Help is time that counts, paid or not, except on an order's day with an upheld `no_answer`. `last_visit_on` is the order's last day with any.
 - A week is missed if it had no help, and short if it had under three quarters of its amount, in proportion to the days due. One with fewer than four days due is excused, until such weeks add up to seven days due, within 13 weeks and with no fuller week between them.
+- Once the week of an order's last day can be judged, and if the order has never had any help, each of its weeks with a day due is missed, however few the days. Those count like any other missed weeks, within the same 13.
 - `no_show_days` has the days of an order's standing no-shows, earliest first, from the first of its 13 weeks through today. An order with any is on the missed-visits report at once, and they don't affect its place there.
 - An order is listed for a takeover for the first of these that holds: three of its last four judged weeks were short or missed (`missing_visits`), three no-shows stand in the last 28 days, counting today (`no_shows`), or its provider has no contract for next Monday (`no_contract`).
 - A renewal starts with a clean record of weeks. But the no-shows on all earlier orders for the same resident, service and provider count toward its three, though they aren't in its `no_show_days`.

@@ -91,7 +91,7 @@ A correction or a coordinator's change decides the affected claims again, and th
 - *Allowances.* A week with any day due gets the latest amount that has begun. It also gets the unused time that both its own and the last week's carry limits allow. No more is ever paid, added minutes included, than was ordered or already saved. When only the later weeks are decided again, they get the same allowance as if all had been.
 - *Refusals.* On one of the provider's own orders, a visit's day is refused exactly when it isn't ordered, is paused, has no contract, has a no-show, or its worker isn't on the roster. The reason that's given is true, and is `disputed` only if none of the others applies.
 - *Verdicts.* The minutes claimed and the adjustments add up to the minutes paid, and a line that isn't paid fully names the adjustment that cost it most. That all uncounted time was stored with a reason is checked whenever a verdict is made.
-- *Missed visits.* The report covers 13 weeks, of which the last ended at most 52 days ago, whatever the provider has or hasn't sent. It lists each of an order's weeks that had at least four days due and no help. However the pauses fall, it lists at least one week if a run of them had seven days due and no help. It also lists each due day that has a no-show, from the first of those weeks through today. All this is for each order, so a resident whose orders each last just a few days may never be listed.
+- *Missed visits.* The report covers 13 weeks, of which the last ended at most 52 days ago, whatever the provider has or hasn't sent. It lists each of an order's weeks that had at least four days due and no help. However the pauses fall, it lists at least one week if a run of them had seven days due and no help. If an order ended by the last of those weeks and has no last visit, it lists each of them that had even one day due. It also lists each due day that has a no-show, from the first of those weeks through today. All this is for each order, so one visit on an order of a few days can keep it off the report.
 - *Takeovers.* Two things that the list goes by are proved. An order's recent no-shows are those on due days in the last 28. And a provider's record skips a week exactly when it was missed or short, and its due days have a locked door (an upheld `no_answer`) and no no-show.
 
 In those rules, a *day with an overlap* is an order's day on which any line has the reason `overlap`. It isn't proved that such a day lost any time to another order, and REVIEWS.md has a case where it didn't.
@@ -99,7 +99,7 @@ In those rules, a *day with an overlap* is an order's day on which any line has 
 **Checked by the database at every commit:** a worker's minute is stored as worked just once, a replaced, withdrawn or voided claim earns nothing, a worker's periods with a provider never share a day, each claim's ledger entries add up to its pay, and no entry is altered.
 
 **Only tested:**
-- *What the calculations are handed.* Finding the right rows, including the report's orders and minutes, the no-shows that are open or upheld, and the locked doors. Finding each day's contract, and so its rate, rounding and minimum. Which days a worker is enrolled on. Cutting at midnight, and keeping to one time zone.
+- *What the calculations are handed.* Finding the right rows, including the report's orders, minutes and last visits, the no-shows that are open or upheld, and the locked doors. Finding each day's contract, and so its rate, rounding and minimum. Which days a worker is enrolled on. Cutting at midnight, and keeping to one time zone.
 - *What's done with their answers.* Passing on the minutes that count, and the days with an overlap, to be paid. Saving and showing the results.
 - *The rest of a verdict.* That a line on an unknown order, or on another provider's, earns nothing. Which refusal is named when several apply. That the first listed of two duplicates keeps the time. Each line's share of the paid minutes, and that each adjustment has the right reason.
 - *Locked doors.* That time on a day with one counts as no help, and isn't a last visit.

@@ -8,6 +8,7 @@ import ./order_book { Order }
 import ./residents { Resident }
 import ./rules/attendance { Mark, last_known_month, last_whole_week_of }
 import ./rules/calendar { Week, days_of, monday_of, sunday_of, week_of }
+import ./rules/plan
 import ./local_time
 
 const weeks_shown = 13
@@ -149,8 +150,10 @@ pub fn Records.history_of(self, heading: Heading, today: Date) -> History {
   own = @filings.filter(filing => filing.provider_id == order.provider_id)
   month = last_known_month(today, own.any(filing => filing.reports_month_before(today)))
   last_week = last_whole_week_of(month)
+  is_unserved = attendance.ended_without_help(order.plan, last_week, heading.last_visit_on)
   marks = List.filled_by(weeks_shown, at => {
     week = last_week - weeks_shown + 1 + at
+    if is_unserved { return attendance.mark_unserved(order.plan, week) }
     attendance.mark(order.plan, week, @worked.get((order.id, week)) else 0)
   })
 
@@ -158,14 +161,25 @@ pub fn Records.history_of(self, heading: Heading, today: Date) -> History {
     if @went_without(heading, week, last_week) { marks.has(:missed) }
   }
 
+  prove every week in last_week - 12..=last_week {
+    if attendance.is_judged(order.plan, week) and @had_no_help(order, week) { marks.has(:missed) }
+  }
+
   prove every first in last_week - 12..=last_week {
     every last in first..=last_week {
-      if order.plan.days_owed_from(first, last) >= 7 {
-        any week in first..=last { attendance.is_judged(order.plan, week) }
+      if order.plan.days_owed_from(first, last) >= 7
+          and (every week in first..=last { @had_no_help(order, week) }) {
+        marks.has(:missed)
       }
     }
   } by {
     attendance.a_weeks_worth_is_judged(order.plan, first, last)
+  }
+
+  prove every day: Date {
+    if order.plan.owes(day) { order.plan.days_owed(week_of(day)) > 0 }
+  } by {
+    plan.a_day_owed_counts(order.plan, day)
   }
 
   History {

@@ -76,6 +76,16 @@ pub proof fn a_weeks_worth_is_judged(order: Plan, first: Int, last: Int) {
   if first <= last { a_weeks_worth_is_judged(order, first, last - 1) }
 }
 
+// `last_week` is the latest that can be judged.
+pub fn ended_without_help(order: Plan, last_week: Week, last_visit_on: Date?) -> Bool {
+  last_visit_on is none and order.period.ends_on is some(last) and week_of(last) <= last_week
+}
+
+// An order that ended without help had no usual visit, so a week isn't excused for having few days.
+pub fn mark_unserved(order: Plan, week: Week) -> Mark {
+  if order.days_due(week) > 0 { :missed } else { :excused }
+}
+
 // A week is short if under three quarters of its time was worked, in proportion to the days due.
 pub fn mark(order: Plan, week: Week, worked_minutes: Int) -> Mark {
   // A week without help is never overlooked, and nobody is blamed for a pause or for a full week.

@@ -99,6 +99,14 @@ pub spec fn Plan.days_owed(self, week: Int) -> Int {
   days_of(week).count(day => @period.has(day) and every pause in @pauses { not pause.has(day) })
 }
 
+pub proof fn a_day_owed_counts(order: Plan, day: Date) {
+  require order.owes(day)
+
+  claim order.days_owed(week_of(day)) > 0
+
+  prove days_of(week_of(day))[day.weekday() - 1] == day
+}
+
 // Both weeks are included.
 pub spec fn Plan.days_owed_from(self, first: Int, last: Int) -> Int {
   range_list(first, last + 1).sum(week => @days_owed(week))

@@ -179,6 +179,63 @@ test "a break of a minute, or another worker, makes another visit" {
   })
 }
 
+test "lines a minute apart get one minimum, in one batch or four, and in any order" {
+  batch_size = each(4, 1)
+  with_server(() => {
+    acme = add_acme()
+    ada = add_order(acme, "Ada")
+    acme.file([visit("real", ada, "09:00", "10:30", day: "12-03")])
+    pieces = [
+      visit("a", ada, "09:00", "09:04", day: "12-01"),
+      visit("b", ada, "09:05", "09:09", day: "12-01"),
+      visit("c", ada, "09:10", "09:14", day: "12-01"),
+      visit("d", ada, "09:15", "09:19", day: "12-01"),
+    ]
+
+    for number, listing in scene.listings_of(pieces) {
+      lines = listing.map(line => scene.Line { ..line, reference: "{line.reference}{number}" })
+      for batch in lines.chunks(batch_size) { acme.file(batch) }
+      expect verdicts_shown().sorted() == [
+        "a{number}: 0.00 not_at_all rounding, 0 of 4, rounding -4",
+        "b{number}: 6.00 fully as_ordered, 15 of 4, rounding 11",
+        "c{number}: 0.00 not_at_all rounding, 0 of 4, rounding -4",
+        "d{number}: 6.00 fully as_ordered, 15 of 4, minimum 14, rounding -3",
+        "real: 36.00 fully as_ordered, 90 of 90",
+      ]
+
+      acme.file([], withdraws: lines.map(line => copy line.reference))
+    }
+  })
+}
+
+test "a break of 59 minutes is within a visit, and one of 60 ends it" {
+  with_server(() => {
+    acme = add_acme()
+    ada = add_order(acme, "Ada")
+    acme.file([
+      visit("a", ada, "09:00", "09:10", day: "12-01"),
+      visit("b", ada, "10:09", "10:19", day: "12-01"),
+    ])
+    expect acme.verdicts() == ["a 6.00 as_ordered", "b 6.00 as_ordered"]
+
+    acme.file([visit("c", ada, "10:10", "10:20", day: "12-01").replacing("b")])
+    expect acme.verdicts() == ["a 12.00 as_ordered", "c 12.00 as_ordered"]
+  })
+}
+
+test "going to another home during a break doesn't end a visit, and the break holds no time" {
+  with_server(() => {
+    acme = add_acme()
+    (ada, ben) = (add_order(acme, "Ada"), add_order(acme, "Ben"))
+    acme.file([
+      visit("a", ada, "09:00", "09:10", day: "12-08"),
+      visit("b", ben, "09:10", "09:20", day: "12-08"),
+      visit("c", ada, "09:20", "09:30", day: "12-08"),
+    ])
+    expect acme.verdicts() == ["a 6.00 as_ordered", "b 12.00 as_ordered", "c 6.00 as_ordered"]
+  })
+}
+
 test "a contract from before there were minimums has none, and its claims keep their pay" {
   old_rows: Sql = """
     insert into provider (name) values ('Acme');

@@ -174,6 +174,13 @@ pub fn visit(reference: Str, order_id: Int, start: Str, minutes: Int, worker: St
   }
 }
 
+// Each order that the lines can be listed in.
+pub fn listings_of(lines: [Line]) -> List<List<Line>> {
+  if lines.is_empty() { return [[]] }
+  listings_of(lines[1..])
+    .flat_map(rest => List.filled_by(lines.size, at => rest[..at] + lines[..1] + rest[at..]))
+}
+
 // A local time, in minutes from the start of February 2027.
 pub fn time_of(minute: Int) -> Text { "{samples.day(0).start_of_day() + 6h + 1m * minute}" }
 

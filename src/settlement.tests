@@ -102,19 +102,13 @@ test "splitting a visit doesn't move it behind a colleague who arrived in the sa
 
 // Sends a batch in each order that its lines can be listed in. `verdicts` is sorted by reference.
 fn expect_however_listed(provider: scene.Provider, lines: [scene.Line], verdicts: [Text]) {
-  for number, listing in listings_of(lines) {
+  for number, listing in scene.listings_of(lines) {
     tag = "{lines.size}/{number}/"
     sent = listing.map(line => scene.Line { ..line, reference: tag + line.reference })
     provider.file(sent)
     expect provider.verdicts().sorted() == verdicts.map(verdict => tag + verdict)
     provider.file([], withdraws: sent.map(line => copy line.reference))
   }
-}
-
-fn listings_of(lines: [scene.Line]) -> List<List<scene.Line>> {
-  if lines.is_empty() { return [[]] }
-  listings_of(lines[1..])
-    .flat_map(rest => List.filled_by(lines.size, at => rest[..at] + lines[..1] + rest[at..]))
 }
 
 test "within a batch, the order with the lower id keeps a minute, however the lines are listed" {

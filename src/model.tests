@@ -196,16 +196,19 @@ fn in_paying_order(minutes: [Counted]) -> List<Counted> {
   queue
 }
 
-// Whenever a worker leaves the home, she gets what her stay there lacked of the minimum.
+// Whenever a worker leaves the home for an hour or more, she gets what her minutes there since the
+// last such break lacked of the minimum.
 fn topped_up(minutes: [Counted], minimum: Int) -> List<Counted> {
   present = Set.of(minutes.map(each => (each.worker, each.minute)))
-  var queue = List<Counted>()
+  var queue = List<Counted>(), stayed = 0
   for each in minutes {
     queue.push(each)
-    if present.has((each.worker, each.minute + 1)) { continue }
-    var stayed = 1
-    while present.has((each.worker, each.minute - stayed)) { stayed += 1 }
+    stayed += 1
+    var away = 0
+    while away < 60 and not present.has((each.worker, each.minute + 1 + away)) { away += 1 }
+    if away < 60 { continue }
     for _ in stayed..minimum { queue.push(Counted { ..each, is_added: true }) }
+    stayed = 0
   }
 
   queue

@@ -53,17 +53,24 @@ spec fn is_paid_before(day: [Work], a: Work, b: Work) -> Bool {
   (arrival(day, a.worker), a.worker, a.minute) < (arrival(day, b.worker), b.worker, b.minute)
 }
 
-// What's left of `minimum` after the worker's unbroken time up to `end`.
+// Whether any of the worker's time counts in the hour that begins at `start`. An hour with none
+// ends a visit.
+spec fn works_in_hour(day: [Work], worker: [u8], start: Int) -> Bool {
+  any work in day { work.worker == worker and start <= work.minute < start + 60 }
+}
+
+// What's left of `minimum` after the time that counts in the worker's visit, up to `end`.
 spec fn lacking_by(day: [Work], worker: [u8], end: Int, minimum: Int) -> Int {
   opaque
 
-  decreases minimum
+  decreases end - arrival(day, worker)
 
   claim 0 <= result <= max(minimum, 0)
 
   if minimum <= 0 { return 0 }
-  if not day.has(Work { worker, minute: end - 1 }) { return minimum }
-  lacking_by(day, worker, end - 1, minimum - 1)
+  if not works_in_hour(day, worker, end - 60) { return minimum }
+  counted = if day.has(Work { worker, minute: end - 1 }) { 1 } else { 0 }
+  lacking_by(day, worker, end - 1, minimum - counted)
 }
 
 // The minutes that are added straight after this one, which has to be the last of its visit.
@@ -73,7 +80,7 @@ pub spec fn added_after(terms: DayTerms, day: [Work], work: Work) -> Int {
   claim result >= 0
   claim if terms.has_overlap or terms.tariff.minimum_minutes == 0 { result == 0 }
 
-  if terms.has_overlap or day.has(Work { ..work, minute: work.minute + 1 }) { return 0 }
+  if terms.has_overlap or works_in_hour(day, work.worker, work.minute + 1) { return 0 }
   lacking_by(day, work.worker, work.minute + 1, terms.tariff.minimum_minutes)
 }
 
@@ -289,19 +296,34 @@ fn Line.first_minute(self) -> Int? {
   @worked.min_by(span => span.start)?.start
 }
 
-// A worker's unbroken time is brought up to just the minimum, and a longer one gets nothing. What's
-// added comes after its last minute.
+// A visit has an hour's break on each side, and none within it. Its time that counts is brought up
+// to just the minimum, and a longer one gets nothing. What's added comes after its last minute.
 pub proof fn a_visit_gets_what_it_lacks(terms: DayTerms, day: [Work], worker: [u8], visit: Span) {
-  require every minute in visit.start..visit.end { day.has(Work { worker, minute }) }
-  require not day.has(Work { worker, minute: visit.start - 1 })
-  require not day.has(Work { worker, minute: visit.end })
+  require day.has(Work { worker, minute: visit.end - 1 })
+  require every minute in visit.start..visit.end { works_in_hour(day, worker, minute - 59) }
+  require not works_in_hour(day, worker, visit.start - 60)
+  require not works_in_hour(day, worker, visit.end)
   require not terms.has_overlap
 
-  spec lacks = max(terms.tariff.minimum_minutes - (visit.end - visit.start), 0)
-  claim added_to(terms, day, work_during(worker, visit)) == lacks
+  spec worked = work_during(worker, visit).filter(work => day.has(work))
+  spec lacks = max(terms.tariff.minimum_minutes - worked.size, 0)
+  claim added_to(terms, day, worked) == lacks
   claim added_after(terms, day, Work { worker, minute: visit.end - 1 }) == lacks
 
   lacking_counts_down(day, worker, visit.start, visit.end, terms.tariff.minimum_minutes)
+}
+
+// Minutes are added to a line only if its worker then stays away for an hour, on every line. So a
+// shorter break never earns a second minimum.
+pub proof fn a_short_break_earns_nothing(terms: DayTerms, lines: [Line], at: Size) {
+  require at < lines.size, has_no_repeats(work_in(lines))
+  require every work in work_of(lines[at]) {
+    any next in work_in(lines) {
+      next.worker == work.worker and 0 <= next.minute - (work.minute + 1) < 60
+    }
+  }
+
+  claim if pay_for_lines(terms, lines) returns pays { pays[at].added_minutes == 0 }
 }
 
 // With no minimum, a minute is worth what it adds to the minutes that were worked before it.

@@ -35,3 +35,27 @@ test "the last of an allowance goes to whoever arrived first, and then by worker
   expect amounts(terms, lines) == [0, 1, 0, 2]
   expect amounts(terms, []) == []
 }
+
+type Break = Int where 0 <= it < 60
+type Length = Int where 1 <= it <= 20
+
+test "leaving breaks of under an hour in a visit never raises its pay" (
+  first: Length,
+  rest: [(Break, Length)],
+  minimum: Minimum,
+) {
+  var pieces: List<Span> = [Span { start: 0, end: first }], end: Int = first
+  for (gap, length) in rest {
+    pieces.push(Span { start: end + gap, end: end + gap + length })
+    end += gap + length
+  }
+
+  contract = Tariff { ..quarters(:nearest), minimum_minutes: minimum }
+  terms = DayTerms { tariff: contract, minutes_left: 10_080, has_overlap: false }
+  pays = pay_for_lines(terms, pieces.reversed().map(span => Line { worker: "W1", worked: [span] }))
+  expect pays.sum(pay => pay.amount) <= amounts(terms, back_to_back([end]))[0]
+
+  // All that's added is on the last piece, and breaks don't count toward the minimum.
+  expect pays[0].added_minutes == max(minimum - pieces.sum(span => span.minutes()), 0)
+  expect pays[1..].all(pay => pay.added_minutes == 0)
+}

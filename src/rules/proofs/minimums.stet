@@ -16,11 +16,12 @@ spec fn added_for(line: Int, terms: DayTerms, day: [Work], stretches: [Stretch])
 // ## A visit's minutes
 
 proof fn lacking_counts_down(day: [Work], worker: [u8], start: Int, end: Int, minimum: Int) {
-  require start <= end, every minute in start..end { day.has(Work { worker, minute }) }
+  require start <= end, every minute in start..end { works_in_hour(day, worker, minute - 59) }
   decreases end - start
 
+  spec counted = range_list(start, end).count(minute => day.has(Work { worker, minute }))
   claim lacking_by(day, worker, end, minimum)
-    == max(lacking_by(day, worker, start, minimum) - (end - start), 0)
+    == max(lacking_by(day, worker, start, minimum) - counted, 0)
 
   if start < end {
     lacking_counts_down(day, worker, start, end - 1, minimum)
@@ -29,12 +30,13 @@ proof fn lacking_counts_down(day: [Work], worker: [u8], start: Int, end: Int, mi
 }
 
 proof fn a_lower_minimum_lacks_less(day: [Work], worker: [u8], end: Int, minimum: Int) {
-  decreases minimum
+  decreases end - arrival(day, worker)
 
   claim lacking_by(day, worker, end, minimum - 1)
     == max(lacking_by(day, worker, end, minimum) - 1, 0)
 
-  if minimum > 0 {
+  if works_in_hour(day, worker, end - 60) {
+    a_lower_minimum_lacks_less(day, worker, end - 1, minimum)
     a_lower_minimum_lacks_less(day, worker, end - 1, minimum - 1)
   }
 }
@@ -51,6 +53,20 @@ proof fn added_ignores_order(terms: DayTerms, a: [Work], b: [Work], work: Work) 
   require is_permutation(a, b)
 
   claim added_after(terms, a, work) == added_after(terms, b, work)
+
+  lacking_ignores_order(a, b, work.worker, work.minute + 1, terms.tariff.minimum_minutes)
+}
+
+proof fn lacking_ignores_order(a: [Work], b: [Work], worker: [u8], end: Int, minimum: Int) {
+  require is_permutation(a, b)
+  decreases end - arrival(a, worker)
+
+  claim lacking_by(a, worker, end, minimum) == lacking_by(b, worker, end, minimum)
+
+  if works_in_hour(a, worker, end - 60) {
+    lacking_ignores_order(a, b, worker, end - 1, minimum)
+    lacking_ignores_order(a, b, worker, end - 1, minimum - 1)
+  }
 }
 
 proof fn total_added_ignores_order(terms: DayTerms, a: [Work], b: [Work]) {
@@ -58,7 +74,9 @@ proof fn total_added_ignores_order(terms: DayTerms, a: [Work], b: [Work]) {
 
   claim added_to(terms, a, a) == added_to(terms, b, b)
 
-  prove every work in a { added_after(terms, a, work) == added_after(terms, b, work) }
+  prove every work in a { added_after(terms, a, work) == added_after(terms, b, work) } by {
+    added_ignores_order(terms, a, b, work)
+  }
 }
 
 // ## Finding the visits in the queue

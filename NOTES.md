@@ -1,8 +1,7 @@
 # Notes
 
 ## Open questions
-SPEC.md is a brief, so this was decided here, and is the owner's to overrule.
-- **How long a break makes two visits, each with its own minimum?** A single minute, since the ticket gives no figure. Lines that touch or share time are one visit, or splitting would raise its pay (rule 2). But with a minimum of 30, a claim for 09:00-09:10 and 09:11-09:20 is paid 60 minutes, where 09:00-09:20 is paid 30. Only the week's allowance limits that, and a withdrawal or a void that opens such a gap has the same effect. The alternative is a shortest break, or one minimum for each worker, order and day, which the ticket's second case rules out.
+This was decided here, and is the owner's to overrule.
 - **Should an order be shown if it ends with no help, but was paused for its last few months?** It isn't, if all of its days due were in excused weeks that have left the report by the time its last week can be judged. The ticket says that such an order is always shown, but also that its weeks count within the same 13. An order from Friday 2 October to 31 March that's paused from 5 October is never listed. The alternative is to judge an order once its last day due can be judged.
 
 ## Rules that must always hold
@@ -22,6 +21,7 @@ SPEC.md is a brief, so this was decided here, and is the owner's to overrule.
 14. Added minutes never take a week beyond its allowance, and never count as help on a report.
 15. A locked door never counts as help.
 16. An order that had days due and ends with no help is shown as missed, while any of those days is in the report's 13 weeks.
+17. A break of under an hour, on one order and day, never earns a second minimum.
 
 ## Other rules
 ### Accounts
@@ -55,7 +55,8 @@ SPEC.md is a brief, so this was decided here, and is the owner's to overrule.
 ### Minimums
 - A contract's `minimum_minutes` is a whole number from 0 to 240. It's 0 if it's left out, even when a contract that had one is sent again.
 - A visit with some minutes that count, but fewer than the minimum, has minutes added to bring it up to that. They hold none of the worker's time.
-- For this, a visit is one worker's unbroken time that counts on one order and day, whichever lines and batches it's on. So lines that touch or share time get one minimum between them, and two workers get one each.
+- For this, a visit is one worker's time that counts on one order and day, until a break of 60 minutes or more, whichever lines and batches it's on and wherever she goes in between. Two workers get one minimum each.
+- A break isn't paid, doesn't count toward the minimum, and holds none of the worker's time.
 - Added minutes are paid straight after the visit's last minute, and go to the line that holds it. Its verdict shows them as `minimum`, just before any `rounding`, even if rounding or the weekly limit takes them away again.
 - An order's day that lost time to an overlap gets none, for any of its visits. Each side of midnight has its own day's minimum.
 

@@ -68,12 +68,12 @@ Lists other than the reports come in pages: pass a reply's `next` as `?after=`. 
 1. A visit is cut at the agency's midnight, and each part belongs to its own day.
 2. A part counts only on a day that's ordered, not paused and under contract, with a worker on the provider's roster and no open or upheld no-show. Otherwise the reason is the first that applies of `unknown_order`, `not_ordered`, `paused`, `no_contract`, `worker_not_enrolled` and `disputed`.
 3. Each minute of a worker's time goes to the earliest batch that claims it, from any provider. Within a batch it goes to the order with the lowest id, and within that order to the line listed first (`overlap`, `duplicate`).
-4. A visit with some minutes that count, but fewer than the contract's minimum, has minutes added to bring it up to that (`minimum`). For this, a worker's lines that touch or share time on one order are one visit. An order's day that lost time to an overlap gets none.
+4. A visit with some minutes that count, but fewer than the contract's minimum, has minutes added to bring it up to that (`minimum`). For this, a worker's time on one order and day is one visit until there's a break of 60 minutes or more. A break is neither paid nor counted. An order's day that lost time to an overlap gets none.
 5. An order's time, with those minutes, is added up for the day, and rounded once (`rounding`).
 6. Days are paid in order out of the week's amount and any time carried forward (`weekly_limit`).
 7. A day's pay is shared by who worked when, and each line gets the share of its own minutes. A visit's added minutes follow its last one, on the same line.
 
-Splitting a visit gains nothing so long as its pieces are in one batch. A piece that's sent in a later batch is a late claim, and loses any minute that was claimed in the meantime. If it loses one to another order, its day isn't rounded up, and gets no minimum. That day then earns no more, but pay can move to this visit from the order's others, so the pieces can earn more than the whole would have. Lines with even a minute between them are two visits, and each gets its own minimum.
+Splitting a visit gains nothing so long as its pieces are in one batch. A piece that's sent in a later batch is a late claim, and loses any minute that was claimed in the meantime. If it loses one to another order, its day isn't rounded up, and gets no minimum. That day then earns no more, but pay can move to this visit from the order's others, so the pieces can earn more than the whole would have. Lines an hour apart are two visits, and each gets its own minimum, as does each side of midnight.
 
 A no-show stays on its own order, and doesn't follow its day to another. So if an order is cut short after the event and renewed, even with the same provider, its later no-shows stop standing. Those days can be claimed and paid on the renewal until a coordinator raises them again there.
 
@@ -86,7 +86,7 @@ A correction or a coordinator's change decides the affected claims again, and th
 - *Overlaps.* No minute of a worker's day counts for two visits. A refused visit counts for nothing, and blocks no other. Any other visit loses just the minutes that an earlier one claimed. Its reason is `overlap` if any earlier claim for those minutes is on another order, and otherwise `duplicate`. That "earlier" goes by batch and then by order is checked on every call.
 - *Splitting within a batch.* However a batch's visits are cut into lines and listed, each day of each order keeps the same minutes, gets the same minutes added, earns the same and uses the same allowance. A visit's pieces earn no more than the whole, so long as they hold no minute that it wouldn't. That two pieces hold no such minute is proved, and for three or more it's only tested.
 - *Splitting across batches.* Two halves never hold a minute that the whole visit wouldn't, had it been sent with the first. Everyone keeps the same minutes and overlaps, unless another claim for the later half's time comes between the two. In that case the halves can earn more than the whole.
-- *Minimums.* A short visit gets just the minutes that it lacks, on the line that holds its last minute. A visit here is one worker's unbroken time on one order and day. Nothing is added on a day with an overlap, or under a contract with no minimum. A minimum never lowers a day's pay out of the same allowance, though it can leave less for later days.
+- *Minimums.* A short visit gets just the minutes that it lacks, on the line that holds its last minute. A visit here is one worker's time on one order and day, until a break of 60 minutes, so a shorter break never earns a second minimum. Nothing is added on a day with an overlap, or under a contract with no minimum. A minimum never lowers a day's pay out of the same allowance, though it can leave less for later days.
 - *Prices.* A day is paid its time and any added minutes, rounded as the contract says, or what's left of the allowance if that's less. A day with an overlap is never rounded up. Money is rounded to the nearest cent. The lines' shares add up to the day's pay, and none is negative.
 - *Allowances.* A week with any day due gets the latest amount that has begun. It also gets the unused time that both its own and the last week's carry limits allow. No more is ever paid, added minutes included, than was ordered or already saved. When only the later weeks are decided again, they get the same allowance as if all had been.
 - *Refusals.* On one of the provider's own orders, a visit's day is refused exactly when it isn't ordered, is paused, has no contract, has a no-show, or its worker isn't on the roster. The reason that's given is true, and is `disputed` only if none of the others applies.
@@ -103,7 +103,7 @@ In those rules, a *day with an overlap* is an order's day on which any line has 
 - *What's done with their answers.* Passing on the minutes that count, and the days with an overlap, to be paid. Saving and showing the results.
 - *The rest of a verdict.* That a line on an unknown order, or on another provider's, earns nothing. Which refusal is named when several apply. That the first listed of two duplicates keeps the time. Each line's share of the paid minutes, and that each adjustment has the right reason.
 - *Locked doors.* That time on a day with one counts as no help, and isn't a last visit.
-- *Added minutes.* That they hold no worker's time, and count as no help on a report.
+- *Added minutes and breaks.* That they hold no worker's time, and count as no help on a report.
 - *Undoing.* That a correction or a void leaves everyone paid as if the claim had never been sent, and a dismissal as if the no-show had never been raised.
 - *Alerts and reports.* Raising and deciding alerts, and the follow-up list. That no week is listed wrongly, which weeks are short, and the reports' order. Which orders are listed for a takeover, counting the no-shows on earlier orders, and who could take them.
 - *Who may see what.*

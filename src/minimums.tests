@@ -169,13 +169,13 @@ test "lines that touch or share time get one minimum, even from different batche
   })
 }
 
-test "a break of a minute, or another worker, makes another visit" {
+test "another worker makes another visit, and a break of a minute doesn't" {
   with_server(() => {
     acme = add_acme()
     ada = add_order(acme, "Ada")
     colleague = scene.Line { ..visit("c", ada, "09:20", "09:25"), worker: "W2" }
     acme.file([visit("a", ada, "09:00", "09:10"), visit("b", ada, "09:11", "09:20"), colleague])
-    expect acme.verdicts() == ["a 12.00 as_ordered", "b 12.00 as_ordered", "c 12.00 as_ordered"]
+    expect acme.verdicts() == ["a 6.00 as_ordered", "b 6.00 as_ordered", "c 12.00 as_ordered"]
   })
 }
 

@@ -16,13 +16,16 @@ def run_month():
 
 
 def run_full_day():
-    """A full day of one-minute lines on one order: 50 workers with 200 each, in runs of ten."""
+    """A full day of one-minute lines on one order: 100 workers with 100 each, in runs of ten.
+
+    A run's lines are a minute apart, and the runs an hour.
+    """
     dart = Provider("Dart")
     day = dt.datetime.fromisoformat(START).replace(tzinfo=dt.timezone.utc) + dt.timedelta(days=205)
     lines = []
     for number in range(MAX_LINES):
-        worker, minute = divmod(number, 200)
-        start = day + dt.timedelta(minutes=minute + minute // 10)
+        worker, minute = divmod(number, 100)
+        start = day + dt.timedelta(minutes=2 * minute + 59 * (minute // 10))
         lines.append({"reference": str(number), "order_id": dart.orders[0], "worker": f"W{worker}",
                       "starts_at": start.isoformat(),
                       "ends_at": (start + dt.timedelta(minutes=1)).isoformat()})

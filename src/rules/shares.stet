@@ -204,12 +204,14 @@ pub fn pay_for_lines(terms: DayTerms, lines: [Line]) -> List<Pay> {
 // arrived. A tie goes by their numbers, since a provider could change the order of filing.
 data Stretch { arrived_at: Int, worker: Str, span: Span, line: Size }
 
-fn Stretch.runs_into(self, next: Stretch) -> Bool {
-  @worker == next.worker and @span.end == next.span.start
+const minutes_between_visits = 60
+
+fn Stretch.shares_visit_with(self, next: Stretch) -> Bool {
+  @worker == next.worker and next.span.start - @span.end < minutes_between_visits
 }
 
-// The minutes to add after each stretch in the queue. A visit is one worker's unbroken time,
-// whichever lines it's on, or each piece of a split one would get a minimum of its own.
+// The minutes to add after each stretch in the queue. A visit is one worker's time until a long
+// break, whichever lines it's on, or each piece of a split one would get a minimum of its own.
 fn minutes_to_add(minimum: Minimum, queue: [Stretch]) -> List<Minutes> {
   claim result.size == queue.size
   claim every at in 0..queue.size { result[at] == added_in_queue(minimum, queue, at) }
@@ -220,7 +222,7 @@ fn minutes_to_add(minimum: Minimum, queue: [Stretch]) -> List<Minutes> {
     invariant added.size == at and lacking == lacking_in_queue(minimum, queue, at)
 
     lacking = max(lacking - stretch.span.minutes(), 0)
-    if queue.get(at + 1) is some(next) and stretch.runs_into(next) {
+    if queue.get(at + 1) is some(next) and stretch.shares_visit_with(next) {
       added.push(0)
     } else {
       added.push(lacking)
@@ -311,6 +313,14 @@ pub proof fn a_visit_gets_what_it_lacks(terms: DayTerms, day: [Work], worker: [u
   claim added_after(terms, day, Work { worker, minute: visit.end - 1 }) == lacks
 
   lacking_counts_down(day, worker, visit.start, visit.end, terms.tariff.minimum_minutes)
+  prove added_after(terms, day, Work { worker, minute: visit.end - 1 }) == lacks
+  spec earlier =
+    work_during(worker, visit)[..visit.end - visit.start - 1].filter(work => day.has(work))
+  prove worked == earlier + [Work { worker, minute: visit.end - 1 }]
+  prove every work in earlier { added_after(terms, day, work) == 0 } by {
+    prove works_in_hour(day, worker, min(work.minute + 60, visit.end - 1) - 59)
+    prove works_in_hour(day, worker, work.minute + 1)
+  }
 }
 
 // Minutes are added to a line only if its worker then stays away for an hour, on every line. So a

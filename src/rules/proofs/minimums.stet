@@ -47,6 +47,10 @@ proof fn only_the_end_is_added_to(terms: DayTerms, day: [Work], worker: [u8], sp
   spec run = work_during(worker, span)
   claim every i in 0..run.size - 1 { added_after(terms, day, run[i]) == 0 }
   claim added_to(terms, day, run) == added_after(terms, day, Work { worker, minute: span.end - 1 })
+
+  prove every i in 0..run.size - 1 { added_after(terms, day, run[i]) == 0 } by {
+    prove day.has(Work { worker, minute: run[i].minute + 1 })
+  }
 }
 
 proof fn added_ignores_order(terms: DayTerms, a: [Work], b: [Work], work: Work) {
@@ -84,7 +88,7 @@ proof fn total_added_ignores_order(terms: DayTerms, a: [Work], b: [Work]) {
 spec fn goes_on(queue: [Stretch], at: Int) -> Bool {
   0 <= at < queue.size - 1
     and queue[at].worker == queue[at + 1].worker
-    and queue[at].span.end == queue[at + 1].span.start
+    and queue[at + 1].span.start - queue[at].span.end < 60
 }
 
 // What the visit still lacks as the stretch at `at` begins.
@@ -124,52 +128,110 @@ proof fn stretch_is_in_day(day: [Work], stretches: [Stretch], queue: [Stretch], 
   }
 }
 
-// The stretches that hold a minute and the next are the same one, or neighbors.
-proof fn next_minute_is_next_in_queue(
+// A worker's stretches are side by side in the queue, in order of time.
+proof fn later_work_is_next_in_queue(
   day: [Work],
   stretches: [Stretch],
   queue: [Stretch],
-  i: Int,
-  j: Int,
+  at: Int,
   work: Work,
 ) {
-  require is_queue_for(day, stretches, queue), 0 <= i < queue.size, 0 <= j < queue.size
-  require holds(queue[i], work), holds(queue[j], Work { ..work, minute: work.minute + 1 })
+  require is_queue_for(day, stretches, queue), 0 <= at < queue.size
+  require day.has(work), work.worker == queue[at].worker, work.minute >= queue[at].span.end
 
-  claim i == j or (j == i + 1 and goes_on(queue, i))
+  claim at + 1 < queue.size
+    and queue[at + 1].worker == work.worker
+    and queue[at + 1].span.start <= work.minute
 
-  if i + 1 < j {
-    stretches_are_apart(day, stretches, queue, i, i + 1)
-    stretches_are_apart(day, stretches, queue, i + 1, j)
+  work_has_a_stretch(stretches, work)
+  prove every i in 0..at { not holds(queue[i], work) } by {
+    if queue[i].worker == work.worker { stretches_are_apart(day, stretches, queue, i, at) }
+  }
+
+  prove any i in at + 1..queue.size { holds(queue[i], work) }
+}
+
+proof fn earlier_work_is_previous_in_queue(
+  day: [Work],
+  stretches: [Stretch],
+  queue: [Stretch],
+  at: Int,
+  work: Work,
+) {
+  require is_queue_for(day, stretches, queue), 0 <= at < queue.size
+  require day.has(work), work.worker == queue[at].worker, work.minute < queue[at].span.start
+
+  claim at > 0 and queue[at - 1].worker == work.worker and work.minute < queue[at - 1].span.end
+
+  work_has_a_stretch(stretches, work)
+  prove any i in 0..at { holds(queue[i], work) }
+  prove at > 0 and queue[at - 1].worker == work.worker
+  prove every i in 0..at - 1 {
+    if holds(queue[i], work) { work.minute < queue[at - 1].span.end }
+  } by {
+    stretches_are_apart(day, stretches, queue, i, at - 1)
   }
 }
 
 proof fn visit_goes_on(day: [Work], stretches: [Stretch], queue: [Stretch], at: Int) {
   require is_queue_for(day, stretches, queue), 0 <= at < queue.size
 
-  spec next = Work { worker: queue[at].worker, minute: queue[at].span.end }
-  claim day.has(next) == goes_on(queue, at)
+  spec worker = queue[at].worker
+  claim works_in_hour(day, worker, queue[at].span.end) == goes_on(queue, at)
 
-  work_has_a_stretch(stretches, next)
-  prove every j in 0..queue.size {
-    if holds(queue[j], next) { goes_on(queue, at) }
+  prove every work in day {
+    if work.worker == worker and 0 <= work.minute - queue[at].span.end < 60 { goes_on(queue, at) }
   } by {
-    next_minute_is_next_in_queue(day, stretches, queue, at, j, last_of(queue[at]))
+    later_work_is_next_in_queue(day, stretches, queue, at, work)
+  }
+
+  if goes_on(queue, at) {
+    stretches_are_apart(day, stretches, queue, at, at + 1)
+    stretch_is_in_day(day, stretches, queue, at + 1)
+    prove day.has(Work { worker, minute: queue[at + 1].span.start })
   }
 }
 
 proof fn visit_went_on(day: [Work], stretches: [Stretch], queue: [Stretch], at: Int) {
   require is_queue_for(day, stretches, queue), 0 <= at < queue.size
 
-  spec previous = Work { worker: queue[at].worker, minute: queue[at].span.start - 1 }
-  claim if day.has(previous) { goes_on(queue, at - 1) }
+  spec worker = queue[at].worker
+  claim if works_in_hour(day, worker, queue[at].span.start - 60) { goes_on(queue, at - 1) }
 
-  work_has_a_stretch(stretches, previous)
-  prove every i in 0..queue.size {
-    if holds(queue[i], previous) { goes_on(queue, at - 1) }
+  prove every work in day {
+    if work.worker == worker and 0 < queue[at].span.start - work.minute <= 60 {
+      goes_on(queue, at - 1)
+    }
   } by {
-    next_minute_is_next_in_queue(day, stretches, queue, i, at, previous)
+    earlier_work_is_previous_in_queue(day, stretches, queue, at, work)
   }
+}
+
+// A visit lacks as much after a short break as it did before.
+proof fn a_break_counts_for_nothing(
+  day: [Work],
+  stretches: [Stretch],
+  queue: [Stretch],
+  at: Int,
+  minimum: Int,
+) {
+  require is_queue_for(day, stretches, queue), goes_on(queue, at)
+
+  spec worker = queue[at].worker
+  spec left_at = queue[at].span.end
+  spec back_at = queue[at + 1].span.start
+  claim lacking_by(day, worker, back_at, minimum) == lacking_by(day, worker, left_at, minimum)
+
+  stretches_are_apart(day, stretches, queue, at, at + 1)
+  stretch_is_in_day(day, stretches, queue, at)
+  prove day.has(last_of(queue[at]))
+  prove every minute in left_at..back_at { not day.has(Work { worker, minute }) } by {
+    if day.has(Work { worker, minute }) {
+      later_work_is_next_in_queue(day, stretches, queue, at, Work { worker, minute })
+    }
+  }
+
+  lacking_counts_down(day, worker, left_at, back_at, minimum)
 }
 
 proof fn queue_knows_what_is_lacking(
@@ -188,6 +250,7 @@ proof fn queue_knows_what_is_lacking(
 
   if goes_on(queue, at - 1) {
     queue_knows_what_is_lacking(day, stretches, queue, at - 1, minimum)
+    a_break_counts_for_nothing(day, stretches, queue, at - 1, minimum)
   } else {
     visit_went_on(day, stretches, queue, at)
   }
@@ -277,6 +340,8 @@ proof fn additions_go_with_the_end(terms: DayTerms, day: [Work], stretch: Stretc
     } else {
       0
     }
+
+  only_the_end_is_added_to(terms, day, stretch.worker, stretch.span)
 }
 
 proof fn position_counts_earlier_additions(

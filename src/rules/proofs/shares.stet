@@ -165,7 +165,7 @@ proof fn stretch_is_worth_what_it_adds(
   }
 
   stretch_is_in_day(day, stretches, queue, at)
-
+  only_the_end_is_added_to(terms, day, queue[at].worker, queue[at].span)
   minutes_in_a_row_add_up(terms, day, run, earlier)
 }
 

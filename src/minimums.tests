@@ -15,12 +15,14 @@ with Keys, keys.KeyChecks = test_keys()
 
 fn errands(terms: Str) -> Text { terms.replace("housekeeping", "errands") }
 
-// Acme's contract for housekeeping is the first, and has no minimum.
-fn add_acme() -> Provider {
-  acme = december.add_contractor("Acme")
-  _ = add(admin(), "/providers/{acme.id}/contracts", errands(with_minimum(scene.contract(), 30)))
-  acme
+// Its first contract is for housekeeping, and has no minimum.
+fn add_contractor(name: Str) -> Provider {
+  firm = december.add_contractor(name)
+  _ = add(admin(), "/providers/{firm.id}/contracts", errands(with_minimum(scene.contract(), 30)))
+  firm
 }
+
+fn add_acme() -> Provider { add_contractor("Acme") }
 
 fn add_order(provider: Provider, resident: Str) -> Int {
   order = scene.order(provider, scene.add_resident(resident), starts_on: "2026-11-30")
@@ -233,6 +235,34 @@ test "going to another home during a break doesn't end a visit, and the break ho
       visit("c", ada, "09:20", "09:30", day: "12-08"),
     ])
     expect acme.verdicts() == ["a 6.00 as_ordered", "b 12.00 as_ordered", "c 6.00 as_ordered"]
+  })
+}
+
+test "repeating a line leaves its day's minimums alone, whoever claimed some of its time too" {
+  is_ben_with_acme = each(true, false)
+  with_server(() => {
+    acme = add_acme()
+    firm = if is_ben_with_acme { copy acme } else { add_contractor("Best") }
+    (ada, ben) = (add_order(acme, "Ada"), add_order(firm, "Ben"))
+    morning = visit("a", ada, "11:00", "11:05", day: "12-01")
+    rival = visit("b", ben, "11:03", "11:13", day: "12-01")
+    evening = visit("c", ada, "17:00", "17:10", day: "12-01")
+    if is_ben_with_acme {
+      acme.file([morning, rival, evening])
+    } else {
+      acme.file([morning, evening])
+      firm.file([rival])
+    }
+
+    before = verdicts_shown()
+    expect before.sorted() == [
+      "a: 12.00 fully as_ordered, 30 of 5, minimum 25",
+      "b: 3.20 partly overlap, 8 of 10, overlap -2",
+      "c: 12.00 fully as_ordered, 30 of 10, minimum 20",
+    ]
+
+    acme.file([scene.Line { ..morning, reference: "again" }])
+    expect verdicts_shown() == before + ["again: 0.00 not_at_all duplicate, 0 of 5, duplicate -5"]
   })
 }
 

@@ -7,6 +7,7 @@ import ./december
 import ./scene {
   add, add_contractor, add_order, admin, change, contract, pause, test_keys, visit, with_server,
 }
+import ./trial
 
 with scenarios
 with Keys, keys.KeyChecks = test_keys()
@@ -153,6 +154,32 @@ test "between duplicates in a batch, the line listed first keeps the time" {
     ada = add_order(acme, "Ada")
     acme.file([visit("z", ada, "01T09:30", 60), visit("a", ada, "01T09:00", 60)])
     expect acme.verdicts() == ["z 24.00 as_ordered", "a 12.00 duplicate"]
+  })
+}
+
+test "a repeat is an overlap only if some of its time counts on another order" {
+  december.with_server(() => {
+    acme = december.add_contractor("Acme")
+    (ada, ben) = (december.add_recent_order(acme, "Ada"), december.add_recent_order(acme, "Ben"))
+    lines = [
+      december.visit("a", ada, "11:00", "11:10", "12-01"),
+      december.visit("b", ben, "11:08", "11:18", "12-01"),
+    ]
+
+    acme.file(lines)
+    expect acme.verdicts() == ["a 6.00 as_ordered", "b 3.20 overlap"]
+
+    acme.file(lines.map(line => scene.Line { ..line, reference: "{line.reference} again" }))
+    expect trial.verdicts_shown() == [
+      "a: 6.00 fully as_ordered, 15 of 10, rounding 5",
+      "b: 3.20 partly overlap, 8 of 10, overlap -2",
+      "a again: 0.00 not_at_all duplicate, 0 of 10, duplicate -10",
+      "b again: 0.00 not_at_all overlap, 0 of 10, overlap -10",
+    ]
+
+    acme.file([december.visit("longer", ada, "11:00", "11:12", "12-01")])
+    expect trial.verdicts_shown()[4] == "longer: 0.00 not_at_all overlap, 0 of 12, overlap -12"
+    expect acme.verdicts()[0] == "a 4.00 as_ordered"
   })
 }
 

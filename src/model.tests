@@ -113,7 +113,7 @@ pub fn World.reckon(self) -> Reckoning {
 }
 
 fn World.count_minutes(self, edit books: Reckoning) {
-  var whereabouts = Map<(Int, Int), List<Int>>()
+  var whereabouts = Map<(Int, Int), Int>()  // The order that each worker's minute counts on.
   books.tallies = @visits.map(_ => Tally {})
 
   // An earlier batch wins, then the order with the lower id, and then the line listed first.
@@ -128,16 +128,14 @@ fn World.count_minutes(self, edit books: Reckoning) {
         continue
       }
 
-      edit claimed_by = whereabouts.get_or_insert((visit.worker, minute), [])
-      if claimed_by.is_empty() {
+      if whereabouts.get((visit.worker, minute)) is some(order) {
+        lost_by_day.increment(day)
+        if order != visit.order { days_elsewhere.add(day) }
+      } else {
+        whereabouts[(visit.worker, minute)] = visit.order
         counted = Counted { visit: index, worker: visit.worker, minute }
         books.counted.get_or_insert((visit.order, day), []).push(counted)
-      } else {
-        lost_by_day.increment(day)
       }
-
-      if claimed_by.any(other => other != visit.order) { days_elsewhere.add(day) }
-      claimed_by.push(visit.order)
     }
 
     for day, lost in lost_by_day {

@@ -1,5 +1,6 @@
-// Sends the same visits cut and listed in different ways, and compares what the server pays. It
-// knows nothing of which claim should win a minute, so it can't share a mistake in that rule.
+// Sends the same visits cut, listed and repeated in different ways, and compares what the server
+// pays. It knows nothing of which claim should win a minute, so it can't share a mistake in that
+// rule.
 import json
 import keys
 import random
@@ -7,6 +8,7 @@ import server/scenarios
 import server/test_db
 import ./rules/tariff { Usd }
 import ./scene { Provider, add_contractor, add_order, admin, test_keys, with_server }
+import ./trial
 
 with scenarios
 with Keys, keys.KeyChecks = test_keys()
@@ -105,4 +107,25 @@ test "however a batch is cut and listed, no order's pay changes and no visit gai
 test "nor does the pay for cut visits change under a minimum" {
   set_time_limit(5m)
   compare_cuts(u64(each(0..8)), minimum: 20, longest: 30)
+}
+
+test "sending any pieces of the same visits again earns nothing, and changes no verdict" {
+  var dice = random.new(u64(each(0..8)))
+  with_server(() => {
+    firms = ["Acme", "Bright"].map(name => add_contractor(name, "up"))
+    scene.change("/contracts/1", scene.with_minimum(scene.contract("up"), 20))
+    batches = firms.map(firm => {
+      orders = ["Ada", "Ben", "Cy"].map(name => add_order(firm, name))
+      draw_visits(edit dice, 4, orders, longest: 50)
+    })
+
+    for at, firm in firms { firm.file(lines_of(batches[at], "first")) }
+    before = trial.verdicts_shown()
+    for at, firm in firms {
+      firm.file(lines_of(cut_and_shuffle(edit dice, batches[at]), "again"))
+      after = trial.verdicts_shown()
+      expect after[..before.size] == before
+      expect after[before.size..].all(verdict => verdict.contains(": 0.00 not_at_all"))
+    }
+  })
 }

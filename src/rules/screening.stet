@@ -59,7 +59,7 @@ pub fn screen(visits: [Visit]) -> List<Finding> {
   // A refused visit counts for nothing, and no minute is lost without a reason.
   claim every i in 0..visits.size { is_explained(visits[i], result[i]) }
 
-  // It's called an overlap exactly when an earlier visit has the worker on another order.
+  // It's called an overlap exactly when some of its time counts on another order.
   claim every i, visit in visits {
     if visit.refusal is none { (result[i].loss == :overlap) == is_contested(visits, i) }
   }
@@ -104,10 +104,16 @@ spec fn is_explained(visit: Visit, found: Finding) -> Bool {
 
 spec fn is_contested(visits: [Visit], at: Int) -> Bool {
   0 <= at < visits.size and any i in 0..at {
-    visits[i].refusal is none
-      and visits[i].order_id != visits[at].order_id
-      and share_time(visits[i], visits[at])
+    visits[i].order_id != visits[at].order_id
+      and any minute: Int { claims(visits[at], minute) and is_first(visits, i, minute) }
   }
+}
+
+// The minute counts for this visit.
+spec fn is_first(visits: [Visit], at: Int, minute: Int) -> Bool {
+  0 <= at < visits.size
+    and claims(visits[at], minute)
+    and not (any j in 0..at { claims(visits[j], minute) })
 }
 
 spec fn share_time(a: Visit, b: Visit) -> Bool {
@@ -201,6 +207,37 @@ pub proof fn splitting_leaves_findings_alone(
       prove (any j in 0..other { claims(whole[j], minute) })
         == (any j in 0..moved { claims(split[j], minute) })
     }
+  }
+}
+
+// A line that only repeats time that counts on its own order is a duplicate. Everyone else keeps
+// the same minutes and overlaps, and so the same pay. `repeated` is `visits` with that line at
+// `at`.
+pub proof fn a_repeat_changes_nothing(
+  visits: [Visit],
+  repeated: [Visit],
+  at: Int,
+  other: Int,
+  minute: Int,
+) {
+  require 0 <= at <= visits.size, 0 <= other < visits.size, repeated.size == visits.size + 1
+  require every i in 0..at { repeated[i] == visits[i] }
+  require every i in at..visits.size { repeated[i + 1] == visits[i] }
+  require is_ranked(visits), is_ranked(repeated), repeated[at].refusal is none
+  require every each in repeated[at].span.start..repeated[at].span.end {
+    any i in 0..at {
+      visits[i].order_id == repeated[at].order_id and is_first(visits, i, each)
+    }
+  }
+
+  claim if screen(repeated) returns after {
+    after[at].loss == :duplicate and not after[at].worked.has(minute)
+  }
+
+  spec moved = if other < at { other } else { other + 1 }
+  claim if screen(visits) returns before and screen(repeated) returns after {
+    before[other].worked.has(minute) == after[moved].worked.has(minute)
+      and (before[other].loss == :overlap) == (after[moved].loss == :overlap)
   }
 }
 

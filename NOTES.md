@@ -22,6 +22,7 @@ This was decided here, and is the owner's to overrule.
 15. A locked door never counts as help.
 16. An order that had days due and ends with no help is shown as missed, while any of those days is in the report's 13 weeks.
 17. A break of under an hour, on one order and day, never earns a second minimum.
+18. A line that only repeats time that counts on its own order never changes another's pay.
 
 ## Other rules
 ### Accounts
@@ -41,7 +42,7 @@ This was decided here, and is the owner's to overrule.
 - Voiding, correcting or withdrawing a claim that doesn't stand gets 409 `already_corrected`.
 - A refused visit holds none of its worker's time. One that's only over the weekly limit does hold it.
 - A worker's minute is paid once even for two orders in the same home. Two workers on one order at once are both paid, out of the same allowance.
-- A verdict that was stored under an older rule stands until its claim is next decided.
+- A verdict that was stored under an older rule stands until its claim is next decided. Its `overlap` is only decided again when a change reaches that worker's day.
 - A line with an unknown order stays unpaid until it's corrected, even if an order later gets that id.
 - Meals are paid by time, like housekeeping and errands.
 - A contract that rounds up may pay for more minutes than the clock shows: 60 visits of a minute each, to 60 homes in one hour, are paid 15 hours at a 15-minute step.

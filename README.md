@@ -67,7 +67,7 @@ Lists other than the reports come in pages: pass a reply's `next` as `?after=`. 
 ## How a line is paid
 1. A visit is cut at the agency's midnight, and each part belongs to its own day.
 2. A part counts only on a day that's ordered, not paused and under contract, with a worker on the provider's roster and no open or upheld no-show. Otherwise the reason is the first that applies of `unknown_order`, `not_ordered`, `paused`, `no_contract`, `worker_not_enrolled` and `disputed`.
-3. Each minute of a worker's time goes to the earliest batch that claims it, from any provider. Within a batch it goes to the order with the lowest id, and within that order to the line listed first (`overlap`, `duplicate`).
+3. Each minute of a worker's time goes to the earliest batch that claims it, from any provider. Within a batch it goes to the order with the lowest id, and within that order to the line listed first. A line's lost time is an `overlap` if some of it counts on another order, and otherwise a `duplicate`.
 4. A visit with some minutes that count, but fewer than the contract's minimum, has minutes added to bring it up to that (`minimum`). For this, a worker's time on one order and day is one visit until there's a break of 60 minutes or more. A break is neither paid nor counted. An order's day that lost time to an overlap gets none.
 5. An order's time, with those minutes, is added up for the day, and rounded once (`rounding`).
 6. Days are paid in order out of the week's amount and any time carried forward (`weekly_limit`).
@@ -83,7 +83,8 @@ A correction or a coordinator's change decides the affected claims again, and th
 
 ## What's proved, and what isn't
 **Proved.** These rules hold for the calculations, provided that they're handed the right rows. A proof says nothing of a call that panics, which fails its request and saves nothing.
-- *Overlaps.* No minute of a worker's day counts for two visits. A refused visit counts for nothing, and blocks no other. Any other visit loses just the minutes that an earlier one claimed. Its reason is `overlap` if any earlier claim for those minutes is on another order, and otherwise `duplicate`. That "earlier" goes by batch and then by order is checked on every call.
+- *Overlaps.* No minute of a worker's day counts for two visits. A refused visit counts for nothing, and blocks no other. Any other visit loses just the minutes that an earlier one claimed. Its reason is `overlap` if any of those minutes counts on another order, and otherwise `duplicate`. That "earlier" goes by batch and then by order is checked on every call.
+- *Repeats.* A line whose minutes all count for earlier lines on its own order is a `duplicate`, and changes no other line's minutes or overlaps. That their pay is then the same is only tested.
 - *Splitting within a batch.* However a batch's visits are cut into lines and listed, each day of each order keeps the same minutes, gets the same minutes added, earns the same and uses the same allowance. A visit's pieces earn no more than the whole, so long as they hold no minute that it wouldn't. That two pieces hold no such minute is proved, and for three or more it's only tested.
 - *Splitting across batches.* Two halves never hold a minute that the whole visit wouldn't, had it been sent with the first. Everyone keeps the same minutes and overlaps, unless another claim for the later half's time comes between the two. In that case the halves can earn more than the whole.
 - *Minimums.* A short visit gets just the minutes that it lacks, on the line that holds its last minute. A visit here is one worker's time on one order and day, until a break of 60 minutes, so a shorter break never earns a second minimum. Nothing is added on a day with an overlap, or under a contract with no minimum. A minimum never lowers a day's pay out of the same allowance, though it can leave less for later days.
@@ -94,7 +95,7 @@ A correction or a coordinator's change decides the affected claims again, and th
 - *Missed visits.* The report covers 13 weeks, of which the last ended at most 52 days ago, whatever the provider has or hasn't sent. It lists each of an order's weeks that had at least four days due and no help. However the pauses fall, it lists at least one week if a run of them had seven days due and no help. If an order ended by the last of those weeks and has no last visit, it lists each of them that had even one day due. It also lists each due day that has a no-show, from the first of those weeks through today. All this is for each order, so one visit on an order of a few days can keep it off the report.
 - *Takeovers.* Two things that the list goes by are proved. An order's recent no-shows are those on due days in the last 28. And a provider's record skips a week exactly when it was missed or short, and its due days have a locked door (an upheld `no_answer`) and no no-show.
 
-In those rules, a *day with an overlap* is an order's day on which any line has the reason `overlap`. It isn't proved that such a day lost any time to another order, and REVIEWS.md has a case where it didn't.
+In those rules, a *day with an overlap* is an order's day on which any line has the reason `overlap`, and so one that lost time to another order.
 
 **Checked by the database at every commit:** a worker's minute is stored as worked just once, a replaced, withdrawn or voided claim earns nothing, a worker's periods with a provider never share a day, each claim's ledger entries add up to its pay, and no entry is altered.
 
@@ -110,7 +111,7 @@ In those rules, a *day with an overlap* is an order's day on which any line has 
 
 The tests include these:
 - Random histories of batches, corrections, voids, alerts, pauses, contracts, rosters, orders and transfers are compared with a plain model after every step: each line's whole verdict, and all three reports as the months pass.
-- Random batches are sent whole, and then cut and shuffled, and their pay is compared, with a minimum and without.
+- Random batches are sent whole, and then cut and shuffled, and their pay is compared, with a minimum and without. Others are sent again in pieces, which has to change no verdict.
 - A provider's replies are compared between two worlds that differ in a pause's reason, in a coordinator's notes on alerts, in a former resident's address, or in another provider's order and claim. NOTES.md has the two things that it can learn.
 - Scenes cover simultaneous batches and alerts, crashes, copies of the server in different time zones, and tokens that end while a write waits. Scripts run the built server at full size, and one in slow/, which is run by hand, piles up 800,000 lines.
 

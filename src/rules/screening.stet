@@ -82,7 +82,7 @@ pub fn screen(visits: [Visit]) -> List<Finding> {
     prove not shares[i].has(max(visits[i].span.start, visits[j].span.start))
   }
 
-  List.filled_by(visits.size, at => finding(visits[at], shares[at], earlier: visits[..at]))
+  List.filled_by(visits.size, at => finding(visits, shares, at))
 }
 
 spec fn claims(visit: Visit, minute: Int) -> Bool {
@@ -120,15 +120,19 @@ spec fn share_time(a: Visit, b: Visit) -> Bool {
   max(a.span.start, b.span.start) < min(a.span.end, b.span.end)
 }
 
-fn finding(visit: Visit, worked: Set<Int>, earlier: [Visit]) -> Finding {
+// `shares` has the minutes that count for each visit.
+fn finding(visits: [Visit], shares: [Set<Int>], at: Size) -> Finding {
+  (visit, worked) = (visits[at], shares[at])
   if visit.refusal is some(reason) { return Finding { worked: Set(), loss: reason } }
   if worked.size == visit.span.minutes() { return Finding { worked, loss: none } }
 
-  was_elsewhere = earlier.any(other => {
-    other.order_id != visit.order_id and other.refusal is none and other.span.overlaps(visit.span)
-  })
+  // Another order's claim for this time is no overlap if it lost that time too.
+  for i, other in visits[..at] {
+    if other.order_id == visit.order_id or not other.span.overlaps(visit.span) { continue }
+    if shares[i].any(minute => visit.span.has(minute)) { return Finding { worked, loss: :overlap } }
+  }
 
-  Finding { worked, loss: if was_elsewhere { :overlap } else { :duplicate } }
+  Finding { worked, loss: :duplicate }
 }
 
 spec fn is_ranked(visits: [Visit]) -> Bool {
@@ -239,6 +243,15 @@ pub proof fn a_repeat_changes_nothing(
     before[other].worked.has(minute) == after[moved].worked.has(minute)
       and (before[other].loss == :overlap) == (after[moved].loss == :overlap)
   }
+
+  prove every each: Int { not is_first(repeated, at, each) }
+  prove every i in 0..visits.size {
+    every each: Int {
+      is_first(visits, i, each) == is_first(repeated, if i < at { i } else { i + 1 }, each)
+    }
+  }
+
+  prove is_contested(visits, other) == is_contested(repeated, moved)
 }
 
 // Every minute that `a` claims, `b` claims too, in the same batch and for the same order.

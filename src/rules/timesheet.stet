@@ -10,6 +10,7 @@ pub Span is Row {
 }
 
 pub fn Span.minutes(self) -> Int { @end - @start }
+pub fn Span.has(self, minute: Int) -> Bool { @start <= minute < @end }
 
 spec fn includes(visit: Span?, minute: Int) -> Bool {
   visit is some(span) and span.start <= minute < span.end

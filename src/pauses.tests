@@ -1,5 +1,6 @@
 import keys
 import server/scenarios
+import ./december
 import ./scene { add, add_contractor, add_order, admin, change, pause, test_keys, with_server }
 
 with scenarios
@@ -23,5 +24,47 @@ test "a provider sees when its order is paused, but not why" {
 
     expect admin().delete("/pauses/{id}").status() == 204
     expect acme.client.get(order).int_at("pauses.size") == 0
+  })
+}
+
+const since_december = `{"starts_on":"2026-12-10","reason":"in hospital"}`
+const home_in_january = `{"starts_on":"2026-12-10","ends_on":"2027-01-05","reason":"in hospital"}`
+
+test "a provider sees just the part of a pause that's within its order, and a coordinator all" {
+  december.with_server(() => {
+    acme = december.add_contractor("Acme")
+    [ada, ben] = ["Ada", "Ben"].map(name => "/orders/{december.add_recent_order(acme, name)}")
+      else panic("there are two")
+    change("{ada}/end", `{"ends_on":"2026-12-13"}`)
+    id = add(admin(), "/residents/1/pauses", since_december)
+    before = acme.client.get(ada)
+    expect before.json_at("pauses") == `[{"starts_on":"2026-12-10","ends_on":"2026-12-13"}]`
+    expect admin().get(ada).json_at("pauses") == `[{"starts_on":"2026-12-10"}]`
+
+    change("/pauses/{id}", home_in_january)
+    expect acme.client.get(ada).body == before.body
+    expect admin().get(ada).json_at("pauses")
+      == `[{"starts_on":"2026-12-10","ends_on":"2027-01-05"}]`
+
+    winter = `{"starts_on":"2026-10-10","ends_on":"2027-01-20","reason":"with his son"}`
+    _ = add(admin(), "/residents/2/pauses", winter)
+    expect acme.client.get(ben).json_at("pauses")
+      == `[{"starts_on":"2026-11-30","ends_on":"2027-01-20"}]`
+    expect admin().get(ben).json_at("pauses")
+      == `[{"starts_on":"2026-10-10","ends_on":"2027-01-20"}]`
+  })
+}
+
+test "a former provider's ledger doesn't show when its resident came home" {
+  december.with_server(() => {
+    acme = december.add_contractor("Acme")
+    ada = december.add_recent_order(acme, "Ada")
+    change("/orders/{ada}/end", `{"ends_on":"2026-12-13"}`)
+    id = add(admin(), "/residents/1/pauses", since_december)
+    acme.file([december.visit("a", ada, "09:00", "09:15", "12-08")])
+    scene.outdate_verdicts()
+
+    change("/pauses/{id}", home_in_january)
+    expect scene.entries_of(acme) == ["6.00 batch"]
   })
 }

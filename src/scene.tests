@@ -222,6 +222,14 @@ pub fn orders_that_missed(monday: Str) -> List<Int> {
     .map(item => item.at("order_id").int())
 }
 
+// Leaves the stored verdicts as if they had been decided under an older rule, by giving every
+// contract a minimum behind the server's back.
+pub fn outdate_verdicts() {
+  with db.Pool = db.new_pool(), db.Db = test_db.of_scene() {
+    _ = db.execute("update contract set minimum_minutes = 30")
+  }
+}
+
 // Keeps every writer waiting, as a long change does.
 pub fn hold_the_turn(span: Duration) {
   with db.Pool = db.new_pool(), db.Db = test_db.of_scene() {

@@ -26,6 +26,34 @@ test "no reply to a provider depends on why its resident's help is paused" {
   })
 }
 
+// The order runs from the 8th to the 21st. Its claim would earn more if it were decided again.
+test "no reply to a provider depends on its resident's pauses outside its order" {
+  set_time_limit(10m)
+  two_worlds.run(with_server, worlds => {
+    acme = add_contractor("Acme")
+    resident = scene.add_resident("Ada")
+    ada = scene.add(admin(), "/orders", scene.order(acme, resident, starts_on: "2027-02-08"))
+    scene.change("/orders/{ada}/end", `{"ends_on":"2027-02-21"}`)
+    for (first, last) in [(2, 10), (3, 9), (19, 24), (1, 1)] {
+      _ = scene.add(admin(), "/residents/1/pauses", pause(first, last))
+    }
+
+    acme.file([visit("a", ada, "16T09:00", 15)])
+    scene.outdate_verdicts()
+    _ = worlds.secretly(owner: admin(), outsiders: [acme.client], () => {
+      scene.change("/pauses/1", pause(5, 10))
+      scene.change("/pauses/3", pause(19, 27))
+      _ = scene.add(admin(), "/residents/1/pauses", pause(6, 7))
+      admin().delete("/pauses/4")
+    })
+
+    acme.file([visit("b", ada, "06T09:00", 60), visit("c", ada, "26T09:00", 60)])
+    _ = scene.raise(acme.client, ada, "no_answer", "2027-02-26")
+    _ = acme.client.post("/claims/1/void", `{"reason":"Nobody came"}`)
+    _ = acme.client.post("/orders/{ada}/transfer", `{"provider_id":1,"monday":"2027-02-15"}`)
+  })
+}
+
 test "no reply to a former provider depends on where its resident lives" {
   set_time_limit(10m)
   two_worlds.run(with_server, worlds => {

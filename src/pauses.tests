@@ -1,6 +1,10 @@
+import json
 import keys
+import random
 import server/scenarios
 import ./december
+import ./rules/calendar { Period }
+import ./rules/samples { day }
 import ./scene { add, add_contractor, add_order, admin, change, pause, test_keys, with_server }
 
 with scenarios
@@ -66,5 +70,47 @@ test "a former provider's ledger doesn't show when its resident came home" {
 
     change("/pauses/{id}", home_in_january)
     expect scene.entries_of(acme) == ["6.00 batch"]
+  })
+}
+
+fn pauses_shown(client: scenarios.TestClient, order_id: Int) -> List<Period> {
+  json.decode<List<Period>>(client.get("/orders/{order_id}").json_at("pauses"))
+}
+
+// The order begins on day 7, and may end on day 20. Pauses begin and end on each side of those, and
+// are recorded in any order, which mustn't show either.
+test "however pauses fall, a provider sees just their days within its order" {
+  (order_end, seed) = (each(some(20), none), u64(each(0..2)))
+  edges = [0, 6, 7, 8, 19, 20, 21, 27]
+  var pauses = edges.flat_map(first => {
+    ends = edges.filter(last => last >= first).map(last => some(day(last))) + [none]
+    ends.map(ends_on => Period { starts_on: day(first), ends_on })
+  })
+
+  var dice = random.new(seed)
+  dice.shuffle(edit pauses)
+  with_server(() => {
+    acme = add_contractor("Acme")
+    ada = add(
+      admin(),
+      "/orders",
+      scene.order(acme, scene.add_resident("Ada"), starts_on: "{day(7)}"),
+    )
+    if order_end is some(last) {
+      change("/orders/{ada}/end", json.object().put("ends_on", day(last)).finish())
+    }
+
+    var whole = List<Period>(), within = List<Period>()
+    for period in pauses {
+      _ = add(admin(), "/residents/1/pauses", json.encode(period).replace("}", `,"reason":"away"}`))
+      days = day(7).through(day(order_end else 40)).filter(date => period.has(date))
+      last = days.last() else continue
+      whole.push(period)
+      within.push(Period { starts_on: days[0], ends_on: if last == day(40) { none } else { last } })
+    }
+
+    expect pauses_shown(acme.client, ada)
+      == within.sorted_by(period => (period.starts_on, period.ends_on else day(40)))
+    expect Set.of(pauses_shown(admin(), ada)) == Set.of(whole)
   })
 }

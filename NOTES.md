@@ -23,6 +23,7 @@ This was decided here, and is the owner's to overrule.
 16. An order that had days due and ends with no help is shown as missed, while any of those days is in the report's 13 weeks.
 17. A break of under an hour, on one order and day, never earns a second minimum.
 18. A line that only repeats time that counts on its own order never changes another's pay.
+19. A provider learns nothing of a resident's pauses on days outside its own orders.
 
 ## Other rules
 ### Accounts
@@ -79,6 +80,7 @@ This was decided here, and is the owner's to overrule.
 - An order is placed or transferred only to a provider that has a contract on its first day.
 - A transfer takes effect on a Monday after the order's start. Amounts and pauses go with it, and carried time doesn't.
 - An order can be deleted only while no claim stands on it (409 `has_claims`), and it has no alert, even a dismissed one (409 `has_alerts`).
+- A provider sees just the part of a pause that's within an order's dates. One that began earlier starts on the order's first day, and one that runs past its last day, or has no end, ends on that day. Coordinators see whole pauses.
 - A provider sees its residents' names, addresses and paused dates, but not the reason for a pause. Once an order's last day has passed, its provider's view of it has no `address`.
 
 ### Alerts

@@ -35,7 +35,7 @@ admin GET /reports/takeovers
 The line is paid `partly`, 48.00, for the reason `weekly_limit`. Ada has had no visit since, so her order is listed for a takeover.
 
 ## Routes
-A provider reads only its own rows. The admin can do all that a coordinator can. Fields marked `?` may be left out.
+A provider reads only its own rows, and sees only the part of a pause that's within its order's dates. The admin can do all that a coordinator can. Fields marked `?` may be left out.
 
 | Route | Who | Takes |
 |-|-|-|
@@ -112,7 +112,7 @@ In those rules, a *day with an overlap* is an order's day on which any line has 
 The tests include these:
 - Random histories of batches, corrections, voids, alerts, pauses, contracts, rosters, orders and transfers are compared with a plain model after every step: each line's whole verdict, and all three reports as the months pass.
 - Random batches are sent whole, and then cut and shuffled, and their pay is compared, with a minimum and without. Others are sent again in pieces, which has to change no verdict.
-- A provider's replies are compared between two worlds that differ in a pause's reason, in a coordinator's notes on alerts, in a former resident's address, or in another provider's order and claim. NOTES.md has the two things that it can learn.
+- A provider's replies are compared between two worlds that differ in a pause's reason, in pauses outside its order's dates, in a coordinator's notes on alerts, in a former resident's address, or in another provider's order and claim. NOTES.md has the two things that it can learn.
 - Scenes cover simultaneous batches and alerts, crashes, copies of the server in different time zones, and tokens that end while a write waits. Scripts run the built server at full size, and one in slow/, which is run by hand, piles up 800,000 lines.
 
 **Speed.** Changes take turns, across all copies of the server, and reads don't wait for them. On four cores a batch of 10,000 lines took about 8 seconds, and changing the rate of 180,000 claims about a minute. A follow-up list of 500,000 alerts took 5 seconds.

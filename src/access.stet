@@ -232,9 +232,22 @@ pub fn Turn.pauses(self) -> Table<Pauses> { Pauses.rows() }
 // When each order is paused. This leaves out why, which is often about the resident's health.
 pub data OrderPause is Row { order_id: Int, period: Period }
 
+// A provider gets just the part within the order's dates, since the rest says when a home is empty.
 pub fn Viewer.order_pauses(self) -> sql.Rows<OrderPause> {
+  @pauses_on_orders(is_whole: @provider_id is none)
+}
+
+// Every order's, as its own provider sees them.
+pub fn Turn.order_pauses(self) -> sql.Rows<OrderPause> {
+  @viewer().pauses_on_orders(is_whole: false)
+}
+
+// `least` skips a null, so the part has no end only if neither the pause nor the order has one.
+fn Viewer.pauses_on_orders(self, is_whole: Bool) -> sql.Rows<OrderPause> {
   """
-    select o.id as order_id, p.starts_on, p.ends_on
+    select o.id as order_id,
+      case when {is_whole} then p.starts_on else greatest(p.starts_on, o.starts_on) end as starts_on,
+      case when {is_whole} then p.ends_on else least(p.ends_on, o.ends_on) end as ends_on
     from {@orders()} o join {Pauses.rows()} p on p.resident_id = o.resident_id
     where (p.service is null or p.service = o.service)
       and daterange(p.starts_on, p.ends_on, '[]') && daterange(o.starts_on, o.ends_on, '[]')

@@ -45,9 +45,10 @@ pub fn load(edit tx: Tx, viewer: Viewer, ids: [Int]) -> Map<Int, Order> {
     order.plan.amounts.push(found.amount)
   }
 
-  pauses = tx.all<OrderPause>(
-    "select * from {viewer.order_pauses()} p where order_id = any({ids}) order by starts_on"
-  )
+  // A tie that was left to the database could show a provider which pause had been changed.
+  pauses = tx.all<OrderPause>("""
+    select * from {viewer.order_pauses()} p where order_id = any({ids}) order by starts_on, ends_on
+    """)
   for found in pauses {
     edit order = orders.get(found.order_id) else panic("a pause is seen with its order")
     order.plan.pauses.push(found.period)

@@ -8,7 +8,7 @@ import server/db { Page, Tx }
 import server/http { Created, Staff }
 import server/row
 import server/verbs { Verbs }
-import ./access { Login, Turn }
+import ./access { Login, OrderPause, Turn }
 import ./api { Added, Name, Paging, Service }
 import ./rules/calendar { Day }
 import ./settlement
@@ -47,12 +47,13 @@ fn add_pause(staff: Staff<Login>, edit tx: Tx, resident_id: Int, new: NewPause) 
   api.check_dates(new.starts_on, new.ends_on)
   _ = error.found(tx.find<Added>(turn.residents(), resident_id))
 
+  before = paused_orders(edit tx, turn, resident_id)
   added = row.required(tx.execute_one<Added>("""
     insert into {turn.pauses()} (resident_id, service, starts_on, ends_on, reason)
     values ({resident_id}, {new.service}, {new.starts_on}, {new.ends_on}, {new.reason})
     returning id
     """))
-  revisit(edit tx, turn, resident_id, [new.service], new.starts_on)
+  revisit(edit tx, turn, resident_id, before)
   Created(added)
 }
 
@@ -61,27 +62,33 @@ fn amend_pause(staff: Staff<Login>, edit tx: Tx, id: Int, new: NewPause) {
   api.check_dates(new.starts_on, new.ends_on)
   pause = error.found(tx.find<Pause>(turn.pauses(), id))
 
+  before = paused_orders(edit tx, turn, pause.resident_id)
   NewPause { service, starts_on, ends_on, reason } = new
   tx.save(turn.pauses(), pause, Pause { ..pause, service, starts_on, ends_on, reason })
-  revisit(
-    edit tx,
-    turn,
-    pause.resident_id,
-    [pause.service, service],
-    min(pause.starts_on, starts_on),
-  )
+  revisit(edit tx, turn, pause.resident_id, before)
 }
 
 fn remove_pause(staff: Staff<Login>, edit tx: Tx, id: Int) {
   turn = access.take_turn(edit tx, staff)
   pause = error.found(tx.find<Pause>(turn.pauses(), id))
+  before = paused_orders(edit tx, turn, pause.resident_id)
   tx.delete(turn.pauses(), pause)
-  revisit(edit tx, turn, pause.resident_id, [pause.service], pause.starts_on)
+  revisit(edit tx, turn, pause.resident_id, before)
 }
 
-// The resident's other orders are left out, since their providers aren't to learn of this pause.
-fn revisit(edit tx: Tx, turn: Turn, resident_id: Int, paused: [Service?], since: Date) {
-  services = Service.all.filter(service => paused.any(each => (each else service) == service))
-  orders = turn.orders().where("resident_id = {resident_id} and service = any({services}::text[])")
-  settlement.revisit(edit tx, turn, :pause, "order_id in (select o.id from {orders} o)", since)
+fn paused_orders(edit tx: Tx, turn: Turn, resident_id: Int) -> Set<OrderPause> {
+  Set.of(tx.all<OrderPause>("""
+    select * from {turn.order_pauses()} p
+    where order_id in (select o.id from {turn.orders()} o where o.resident_id = {resident_id})
+    """))
+}
+
+// Settles just the orders whose own days the change reached. Deciding any other again could move
+// pay that was stored under an older rule, and its provider's ledger would then name this pause.
+fn revisit(edit tx: Tx, turn: Turn, resident_id: Int, before: Set<OrderPause>) {
+  after = paused_orders(edit tx, turn, resident_id)
+  changed = before.difference(after).keys() + after.difference(before).keys()
+  since = changed.map(part => part.period.starts_on).min() else return
+  ids = changed.map(part => part.order_id)
+  settlement.revisit(edit tx, turn, :pause, "order_id = any({ids})", since)
 }

@@ -147,8 +147,6 @@ proof fn later_work_is_next_in_queue(
   prove every i in 0..at { not holds(queue[i], work) } by {
     if queue[i].worker == work.worker { stretches_are_apart(day, stretches, queue, i, at) }
   }
-
-  prove any i in at + 1..queue.size { holds(queue[i], work) }
 }
 
 proof fn earlier_work_is_previous_in_queue(
@@ -164,8 +162,6 @@ proof fn earlier_work_is_previous_in_queue(
   claim at > 0 and queue[at - 1].worker == work.worker and work.minute < queue[at - 1].span.end
 
   work_has_a_stretch(stretches, work)
-  prove any i in 0..at { holds(queue[i], work) }
-  prove at > 0 and queue[at - 1].worker == work.worker
   prove every i in 0..at - 1 {
     if holds(queue[i], work) { work.minute < queue[at - 1].span.end }
   } by {
@@ -188,7 +184,6 @@ proof fn visit_goes_on(day: [Work], stretches: [Stretch], queue: [Stretch], at: 
   if goes_on(queue, at) {
     stretches_are_apart(day, stretches, queue, at, at + 1)
     stretch_is_in_day(day, stretches, queue, at + 1)
-    prove day.has(Work { worker, minute: queue[at + 1].span.start })
   }
 }
 
@@ -224,7 +219,6 @@ proof fn a_break_counts_for_nothing(
 
   stretches_are_apart(day, stretches, queue, at, at + 1)
   stretch_is_in_day(day, stretches, queue, at)
-  prove day.has(last_of(queue[at]))
   prove every minute in left_at..back_at { not day.has(Work { worker, minute }) } by {
     if day.has(Work { worker, minute }) {
       later_work_is_next_in_queue(day, stretches, queue, at, Work { worker, minute })

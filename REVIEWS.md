@@ -1,4 +1,5 @@
 # Reviews
+Five of these findings have since been fixed: the first review's bug and its points 1 and 4, and the second's points 1 and 9.
 
 ## 8 January 2027, at bfd22ef
 Unless an example says otherwise, it has the setup of the ticket on minimums: errands at 24.00 an hour, to the nearest 15 minutes, with a minimum of 30. Ada and then Ben each have an order for 120 minutes a week from 30 November 2026, with no carrying. One worker makes all the visits, on 1 December.

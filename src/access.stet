@@ -246,7 +246,8 @@ pub fn Turn.order_pauses(self) -> sql.Rows<OrderPause> {
 fn Viewer.pauses_on_orders(self, is_whole: Bool) -> sql.Rows<OrderPause> {
   """
     select o.id as order_id,
-      case when {is_whole} then p.starts_on else greatest(p.starts_on, o.starts_on) end as starts_on,
+      case when {is_whole} then p.starts_on else greatest(p.starts_on, o.starts_on) end
+        as starts_on,
       case when {is_whole} then p.ends_on else least(p.ends_on, o.ends_on) end as ends_on
     from {@orders()} o join {Pauses.rows()} p on p.resident_id = o.resident_id
     where (p.service is null or p.service = o.service)

@@ -214,9 +214,8 @@ pub proof fn splitting_leaves_findings_alone(
   }
 }
 
-// A line that only repeats time that counts on its own order is a duplicate. Everyone else keeps
-// the same minutes and overlaps, and so the same pay. `repeated` is `visits` with that line at
-// `at`.
+// A line that only repeats time that counts on its own order is a duplicate, and everyone else
+// keeps the same minutes and overlaps. `repeated` is `visits` with that line put in at `at`.
 pub proof fn a_repeat_changes_nothing(
   visits: [Visit],
   repeated: [Visit],

@@ -314,6 +314,8 @@ pub proof fn a_visit_gets_what_it_lacks(terms: DayTerms, day: [Work], worker: [u
 
   lacking_counts_down(day, worker, visit.start, visit.end, terms.tariff.minimum_minutes)
   prove added_after(terms, day, Work { worker, minute: visit.end - 1 }) == lacks
+
+  // Each of the other minutes has more work within the hour.
   spec earlier =
     work_during(worker, visit)[..visit.end - visit.start - 1].filter(work => day.has(work))
   prove worked == earlier + [Work { worker, minute: visit.end - 1 }]
@@ -323,8 +325,8 @@ pub proof fn a_visit_gets_what_it_lacks(terms: DayTerms, day: [Work], worker: [u
   }
 }
 
-// Minutes are added to a line only if its worker then stays away for an hour, on every line. So a
-// shorter break never earns a second minimum.
+// A break of under an hour never earns a second minimum. Nothing is added to a line if its worker
+// is back within the hour, whichever line that's on.
 pub proof fn a_short_break_earns_nothing(terms: DayTerms, lines: [Line], at: Size) {
   require at < lines.size, has_no_repeats(work_in(lines))
   require every work in work_of(lines[at]) {

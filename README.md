@@ -79,7 +79,9 @@ A no-show stays on its own order, and doesn't follow its day to another. So if a
 
 On the reports, time on an order's day with an upheld `no_answer` is no help, and isn't the resident's last visit, though it's still paid. An alert has no time of day, so the service can't tell whether the worker was let in later. A real visit on that order and day is left out too.
 
-A correction or a coordinator's change decides the affected claims again, and the ledger gets the difference. NOTES.md has the finer rules and the open questions.
+The missed-visits report keeps to its 13 weeks. An order that ends with no help has each of its weeks with a day due listed, once the week of its last day can be judged, but only if those weeks are still among the 13. So an order with three days due, and then a pause of several months until its end, is never listed.
+
+A correction or a coordinator's change decides the affected claims again, and the ledger gets the difference. NOTES.md has the finer rules.
 
 ## What's proved, and what isn't
 **Proved.** These rules hold for the calculations, provided that they're handed the right rows. A proof says nothing of a call that panics, which fails its request and saves nothing.

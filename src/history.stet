@@ -6,30 +6,32 @@ import server/http { Staff }
 import ./access { Login, Viewer }
 import ./order_book { Order }
 import ./residents { Resident }
-import ./rules/attendance { Mark, last_known_month, last_whole_week_of }
+import ./rules/attendance {
+  Mark, ended_unserved, first_week_covered, last_known_month, last_whole_week_of, weeks_covered,
+}
 import ./rules/calendar { Week, days_of, monday_of, sunday_of, week_of }
 import ./rules/plan
 import ./local_time
-
-const weeks_shown = 13
 
 pub data History {
   order: Order,
   resident: Resident,
   last_visit_on: Date?,
   last_week: Week,
-  marks: List<Mark>,  // These end with last_week's.
+  marks: List<Mark>,  // One for each week that's covered, oldest first.
   are_claims_overdue: Bool,
 }
 
+fn History.first_week(self) -> Week { first_week_covered(@last_week) }
+
 pub fn History.mondays_marked(self, wanted: Mark) -> List<Date> {
   claim every at, mark in @marks {
-    if mark == wanted { result.has(days_of(@last_week - @marks.size + 1 + at)[0]) }
+    if mark == wanted { result.has(days_of(@last_week - 12 + at)[0]) }
   }
 
   var mondays = List<Date>()
   for at, mark in @marks {
-    if mark == wanted { mondays.push(monday_of(@last_week - @marks.size + 1 + at)) }
+    if mark == wanted { mondays.push(monday_of(@first_week() + at)) }
   }
 
   mondays
@@ -38,7 +40,7 @@ pub fn History.mondays_marked(self, wanted: Mark) -> List<Date> {
 // The same weeks, as they count for or against the provider.
 pub fn History.provider_marks(self) -> List<Mark> {
   List.filled_by(@marks.size, at => {
-    attendance.provider_mark(@order.plan, @last_week - @marks.size + 1 + at, @marks[at])
+    attendance.provider_mark(@order.plan, @first_week() + at, @marks[at])
   })
 }
 
@@ -49,7 +51,7 @@ pub fn History.no_show_days(self, today: Date) -> List<Date> {
       == (@order.plan.went_unvisited(day) and week_of(day) >= @last_week - 12 and day <= today)
   }
 
-  @order.plan.standing_no_shows(monday_of(@last_week - weeks_shown + 1), today)
+  @order.plan.standing_no_shows(monday_of(@first_week()), today)
 }
 
 pub data Heading is Row { order_id: Int, resident: Resident, last_visit_on: Date? }
@@ -66,7 +68,7 @@ pub data Records {
 pub fn load(edit tx: Tx, staff: Staff<Login>, today: Date) -> Records {
   agency = access.agency(staff)
   earliest_month = last_known_month(today, has_reported_last_month: false)
-  since = monday_of(last_whole_week_of(earliest_month) - weeks_shown + 1)
+  since = monday_of(first_week_covered(last_whole_week_of(earliest_month)))
   headings = tx.all<Heading>("""
     select o.id as order_id, r.id, r.name, r.address, (
       select h.day from {help_given(agency)} h
@@ -95,17 +97,12 @@ spec fn Records.had_no_help(self, order: Order, week: Int) -> Bool {
   every key, minutes in @worked { key.0 != order.id or key.1 != week or minutes == 0 }
 }
 
-// The order was over by the end of `last_week`, and never brought any help.
-spec fn ended_unserved(heading: Heading, order: Order, last_week: Int) -> Bool {
-  last_day = order.plan.period.ends_on else return false
-  time.epoch_day(last_day) <= last_week * 7 + 3 and heading.last_visit_on is none
-}
-
 // `last_week` is the latest that can be judged.
 pub spec fn Records.went_without(self, heading: Heading, week: Int, last_week: Int) -> Bool {
   order = @orders.get(heading.order_id) else return false
   (attendance.is_judged(order.plan, week) and @had_no_help(order, week))
-    or (ended_unserved(heading, order, last_week) and order.plan.days_owed(week) > 0)
+    or (ended_unserved(order.plan, heading.last_visit_on, last_week)
+      and order.plan.days_owed(week) > 0)
 }
 
 // This week is over, and ended at most a month, 15 days for its claims, and part of a week ago.
@@ -128,7 +125,7 @@ pub fn Records.history_of(self, heading: Heading, today: Date) -> History {
 
   // However short an order is, it can't end with a day owed, no help, and nothing missed.
   claim every day: Date {
-    if ended_unserved(heading, result.order, result.last_week)
+    if ended_unserved(result.order.plan, heading.last_visit_on, result.last_week)
         and result.order.plan.owes(day)
         and week_of(day) >= result.last_week - 12 {
       result.marks.has(:missed)
@@ -150,11 +147,10 @@ pub fn Records.history_of(self, heading: Heading, today: Date) -> History {
   own = @filings.filter(filing => filing.provider_id == order.provider_id)
   month = last_known_month(today, own.any(filing => filing.reports_month_before(today)))
   last_week = last_whole_week_of(month)
-  is_unserved = attendance.ended_without_help(order.plan, last_week, heading.last_visit_on)
-  marks = List.filled_by(weeks_shown, at => {
-    week = last_week - weeks_shown + 1 + at
-    if is_unserved { return attendance.mark_unserved(order.plan, week) }
-    attendance.mark(order.plan, week, @worked.get((order.id, week)) else 0)
+  marks = List.filled_by(weeks_covered, at => {
+    week = first_week_covered(last_week) + at
+    minutes = @worked.get((order.id, week)) else 0
+    attendance.mark(order.plan, week, minutes, heading.last_visit_on, last_week)
   })
 
   prove every week in last_week - 12..=last_week {

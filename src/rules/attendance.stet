@@ -25,6 +25,11 @@ pub fn last_whole_week_of(month: YearMonth) -> Week {
   if last_day.weekday() == 7 { week_of(last_day) } else { week_of(last_day) - 1 }
 }
 
+// The reports cover this many weeks, and a run of shorter weeks is followed back as far.
+pub const weeks_covered = 13
+
+pub fn first_week_covered(last_week: Week) -> Week { last_week - weeks_covered + 1 }
+
 pub type Mark = met | short | missed | excused
 
 // With fewer days due than this, the usual visit may well have fallen on one of the others.
@@ -50,7 +55,7 @@ fn ends_long_run(order: Plan, week: Week) -> Bool {
   claim result == (days_in_run(order, week - 12, week) >= 7)
 
   var total = 0
-  for back in 0..13 {
+  for back in 0..weeks_covered {
     invariant total + days_in_run(order, week - 12, week - back)
       == days_in_run(order, week - 12, week)
 
@@ -76,28 +81,46 @@ pub proof fn a_weeks_worth_is_judged(order: Plan, first: Int, last: Int) {
   if first <= last { a_weeks_worth_is_judged(order, first, last - 1) }
 }
 
-// `last_week` is the latest that can be judged.
-pub fn ended_without_help(order: Plan, last_week: Week, last_visit_on: Date?) -> Bool {
-  last_visit_on is none and order.period.ends_on is some(last) and week_of(last) <= last_week
+// The order was over by the end of `last_week`, and never brought any help.
+pub spec fn ended_unserved(order: Plan, last_visit_on: Date?, last_week: Int) -> Bool {
+  last_day = order.period.ends_on else return false
+  time.epoch_day(last_day) <= last_week * 7 + 3 and last_visit_on is none
 }
 
-// An order that ended without help had no usual visit, so a week isn't excused for having few days.
-pub fn mark_unserved(order: Plan, week: Week) -> Mark {
-  if order.days_due(week) > 0 { :missed } else { :excused }
-}
-
-// A week is short if under three quarters of its time was worked, in proportion to the days due.
-pub fn mark(order: Plan, week: Week, worked_minutes: Int) -> Mark {
-  // A week without help is never overlooked, and nobody is blamed for a pause or for a full week.
-  claim if order.days_due(week) >= 4 and worked_minutes == 0 { result is :missed }
-  claim (result is :missed) == (is_judged(order, week) and worked_minutes == 0)
-  claim if order.days_due(week) == 0 { result is :excused }
-  claim if worked_minutes >= order.granted(week) > 0 { result is :met | :excused }
+// `last_visit_on` is the order's last day with any help, and `last_week` is the latest that can be
+// judged.
+pub fn mark(
+  order: Plan,
+  week: Week,
+  minutes_of_help: Int,
+  last_visit_on: Date?,
+  last_week: Week,
+) -> Mark {
+  spec owed = order.days_owed(week)
+  claim result
+    == if owed > 0 and ended_unserved(order, last_visit_on, last_week) {
+      :missed
+    } else if not is_judged(order, week) {
+      :excused
+    } else if minutes_of_help == 0 {
+      :missed
+    } else if 28 * minutes_of_help < 3 * owed * order.minutes_ordered(week) {
+      :short
+    } else {
+      :met
+    }
 
   days = order.days_due(week)
-  if days == 0 or (days < days_to_be_judged and not ends_long_run(order, week)) { return :excused }
-  if worked_minutes == 0 { return :missed }
-  if worked_minutes * 7 * 4 < order.granted(week) * days * 3 { :short } else { :met }
+  if days == 0 { return :excused }
+
+  // An order that ended with no help had no usual visit, so having few days is no excuse.
+  has_ended = order.period.ends_on is some(last_day) and week_of(last_day) <= last_week
+  if has_ended and last_visit_on is none { return :missed }
+  if days < days_to_be_judged and not ends_long_run(order, week) { return :excused }
+  if minutes_of_help == 0 { return :missed }
+
+  // A week needs three quarters of its time, in proportion to the days due.
+  if minutes_of_help * 7 * 4 < order.granted(week) * days * 3 { :short } else { :met }
 }
 
 // A locked door isn't the provider's fault, so its record skips a week that went badly with one,

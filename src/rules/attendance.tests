@@ -11,27 +11,41 @@ test "a week that runs into the next month waits for that month" {
   expect last_whole_week_of(YearMonth { year: 2027, month: 3 }) == week(7)
 }
 
+// Marks the latest week that can be judged, of an order that has had help at some time.
+fn mark_now(order: Plan, latest: Week, minutes_of_help: Int) -> Mark {
+  mark(order, latest, minutes_of_help, last_visit_on: day(0), last_week: latest)
+}
+
 test "a week is short below three quarters of its time" {
-  expect [0, 1, 89, 90].map(worked => mark(weekly(120), week(0), worked))
+  expect [0, 1, 89, 90].map(worked => mark_now(weekly(120), week(0), worked))
     == [:missed, :short, :short, :met]
 }
 
 test "a pause lowers what's expected, and a long one excuses the week" {
   four_days_due = Plan { ..weekly(140), pauses: [days(0, 2)] }
-  expect [0, 59, 60].map(worked => mark(four_days_due, week(0), worked)) == [:missed, :short, :met]
-  expect mark(Plan { ..weekly(140), pauses: [days(0, 3)] }, week(0), 0) == :excused
-  expect mark(weekly(140), week(-1), 0) == :excused
+  expect [0, 59, 60].map(worked => mark_now(four_days_due, week(0), worked))
+    == [:missed, :short, :met]
+  expect mark_now(Plan { ..weekly(140), pauses: [days(0, 3)] }, week(0), 0) == :excused
+  expect mark_now(weekly(140), week(-1), 0) == :excused
 }
 
 test "weeks of under four days are judged once a run of them has seven, across any pause" {
   one_stay = Plan { ..weekly(140), pauses: [days(3, 24)] }
-  expect [0, 1, 3].all(at => mark(one_stay, week(at), 0) is :excused)
+  expect [0, 1, 3].all(at => mark_now(one_stay, week(at), 0) is :excused)
 
   two_stays = Plan { ..weekly(140), pauses: [days(3, 24), days(29, 34)] }
-  expect [0, 14, 15].map(worked => mark(two_stays, week(4), worked)) == [:missed, :short, :met]
+  expect [0, 14, 15].map(worked => mark_now(two_stays, week(4), worked)) == [:missed, :short, :met]
 
   home_for_a_week = Plan { ..weekly(140), pauses: [days(3, 24), days(36, 41)] }
-  expect mark(home_for_a_week, week(5), 0) == :excused
+  expect mark_now(home_for_a_week, week(5), 0) == :excused
+}
+
+test "a few days are missed once their order has ended, if it never brought any help" {
+  friday_to_monday = Plan { ..weekly(120), period: days(4, 7) }
+  expect mark(friday_to_monday, week(0), 0, last_visit_on: none, last_week: week(1)) == :missed
+  expect mark(friday_to_monday, week(0), 0, last_visit_on: none, last_week: week(0)) == :excused
+  expect mark(friday_to_monday, week(0), 0, last_visit_on: day(7), last_week: week(1)) == :excused
+  expect mark(friday_to_monday, week(2), 0, last_visit_on: none, last_week: week(2)) == :excused
 }
 
 test "an order is failing after three bad weeks in four, and a pause doesn't wipe the slate" {

@@ -1,17 +1,18 @@
 // Gathers how each order has been served in its last weeks that can be judged.
 import sql { Row }
-import time { Date }
+import time { Date, YearMonth }
 import server/db { Tx }
 import server/http { Staff }
 import ./access { Login, Viewer }
 import ./order_book { Order }
 import ./residents { Resident }
-import ./rules/attendance {
-  Mark, ended_unserved, first_week_covered, last_known_month, last_whole_week_of, weeks_covered,
-}
-import ./rules/calendar { Week, days_of, monday_of, sunday_of, week_of }
+import ./rules/attendance { Mark, ended_unserved, first_week_covered, weeks_covered }
+import ./rules/calendar { Week, days_of, monday_of, week_of }
+import ./rules/filings { Filing, last_known_month, last_whole_week_of }
 import ./rules/plan
 import ./local_time
+
+part proofs/history
 
 pub data History {
   order: Order,
@@ -79,18 +80,7 @@ pub fn load(edit tx: Tx, staff: Staff<Login>, today: Date) -> Records {
     """)
   orders = order_book.load(edit tx, agency, headings.map(heading => heading.order_id))
   worked = minutes_by_week(edit tx, agency, since)
-  batches = tx.all<FilingRow>("""
-    select provider_id, month, max(received_at) as received_at from {agency.batches()}
-    where month >= {earliest_month} group by provider_id, month
-    """)
-
-  filings = batches.map(batch => Filing {
-    provider_id: batch.provider_id,
-    month: batch.month,
-    received_on: local_time.date_of(batch.received_at),
-  })
-
-  Records { headings, orders, worked, filings }
+  Records { headings, orders, worked, filings: latest_filings(edit tx, agency, earliest_month) }
 }
 
 spec fn Records.had_no_help(self, order: Order, week: Int) -> Bool {
@@ -145,58 +135,40 @@ pub fn Records.history_of(self, heading: Heading, today: Date) -> History {
 
   order = @orders.get(heading.order_id) else panic("both were read from one snapshot")
   own = @filings.filter(filing => filing.provider_id == order.provider_id)
-  month = last_known_month(today, own.any(filing => filing.reports_month_before(today)))
+  month = filings.judged_month(own, today)
   last_week = last_whole_week_of(month)
-  marks = List.filled_by(weeks_covered, at => {
-    week = first_week_covered(last_week) + at
-    minutes = @worked.get((order.id, week)) else 0
-    attendance.mark(order.plan, week, minutes, heading.last_visit_on, last_week)
-  })
-
-  prove every week in last_week - 12..=last_week {
-    if @went_without(heading, week, last_week) { marks.has(:missed) }
-  }
-
-  prove every week in last_week - 12..=last_week {
-    if attendance.is_judged(order.plan, week) and @had_no_help(order, week) { marks.has(:missed) }
-  }
-
-  prove every first in last_week - 12..=last_week {
-    every last in first..=last_week {
-      if order.plan.days_owed_from(first, last) >= 7
-          and (every week in first..=last { @had_no_help(order, week) }) {
-        marks.has(:missed)
-      }
-    }
-  } by {
-    attendance.a_weeks_worth_is_judged(order.plan, first, last)
-  }
-
-  prove every day: Date {
-    if order.plan.owes(day) { order.plan.days_owed(week_of(day)) > 0 }
-  } by {
-    plan.a_day_owed_counts(order.plan, day)
-  }
-
+  marks = @marks_of(order, heading.last_visit_on, last_week)
+  proof going_without_is_seen(self, heading, order, last_week, marks)
   History {
     order,
     resident: heading.resident,
     last_visit_on: heading.last_visit_on,
     last_week,
     marks,
-    are_claims_overdue: not own.any(filing => {
-      filing.month == month and filing.received_on > sunday_of(last_week)
-    }),
+    are_claims_overdue: filings.are_claims_overdue(own, month),
   }
 }
 
-// A provider's latest batch for a month.
-pub data Filing { provider_id: Int, month: time.YearMonth, received_on: Date }
-data FilingRow is Row { provider_id: Int, month: time.YearMonth, received_at: Moment }
+fn Records.marks_of(self, order: Order, last_visit_on: Date?, last_week: Week) -> List<Mark> {
+  List.filled_by(weeks_covered, at => {
+    week = first_week_covered(last_week) + at
+    minutes = @worked.get((order.id, week)) else 0
+    attendance.mark(order.plan, week, minutes, last_visit_on, last_week)
+  })
+}
 
-// A batch that came before its month was over can't have had all of that month's visits.
-fn Filing.reports_month_before(self, today: Date) -> Bool {
-  @month.months_until(today.year_month()) == 1 and @received_on > @month.last_day()
+data FilingRow is Row { provider_id: Int, month: YearMonth, received_at: Moment }
+
+fn latest_filings(edit tx: Tx, agency: Viewer, since: YearMonth) -> List<Filing> {
+  batches = tx.all<FilingRow>("""
+    select provider_id, month, max(received_at) as received_at from {agency.batches()}
+    where month >= {since} group by provider_id, month
+    """)
+  batches.map(batch => Filing {
+    provider_id: batch.provider_id,
+    month: batch.month,
+    received_on: local_time.date_of(batch.received_at),
+  })
 }
 
 data Help is Row { order_id: Int?, day: Date, minutes: Int }

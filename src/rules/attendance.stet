@@ -1,29 +1,8 @@
 // Judges whether a resident is getting the help that was ordered.
 import json { Json }
-import time { Date, YearMonth }
+import time { Date }
 import ./calendar { Week, week_of }
 import ./plan { Plan }
-
-// A month's claims are due by this day of the next month.
-const claims_due_day = 15
-
-// Claims come monthly, so having none for a recent week means nothing. Returns the latest month
-// whose visits can be judged. A provider can't put that off for long by sending nothing.
-pub fn last_known_month(today: Date, has_reported_last_month: Bool) -> YearMonth {
-  claim result.months_until(today.year_month())
-    == if has_reported_last_month or today.day >= 16 { 1 } else { 2 }
-  claim 0 < time.epoch_day(today) - time.epoch_day(result.last_day()) <= 31 + 15
-
-  months_ago = if has_reported_last_month or today.day > claims_due_day { 1 } else { 2 }
-  today.year_month().plus_months(-months_ago) else panic("today is long after the year 0")
-}
-
-pub fn last_whole_week_of(month: YearMonth) -> Week {
-  claim 0 <= time.epoch_day(month.last_day()) - (result * 7 + 3) < 7
-
-  last_day = month.last_day()
-  if last_day.weekday() == 7 { week_of(last_day) } else { week_of(last_day) - 1 }
-}
 
 // The reports cover this many weeks, and a run of shorter weeks is followed back as far.
 pub const weeks_covered = 13

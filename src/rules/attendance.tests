@@ -1,16 +1,5 @@
 import ./samples { day, days, week, weekly }
 
-test "a month is judged once its claims have come, or are overdue" {
-  expect "{last_known_month(day(0), true)}" == "2027-01"
-  expect "{last_known_month(day(14), false)}" == "2026-12"
-  expect "{last_known_month(day(15), false)}" == "2027-01"
-}
-
-test "a week that runs into the next month waits for that month" {
-  expect last_whole_week_of(YearMonth { year: 2027, month: 2 }) == week(3)
-  expect last_whole_week_of(YearMonth { year: 2027, month: 3 }) == week(7)
-}
-
 // Marks the latest week that can be judged, of an order that has had help at some time.
 fn mark_now(order: Plan, latest: Week, minutes_of_help: Int) -> Mark {
   mark(order, latest, minutes_of_help, last_visit_on: day(0), last_week: latest)

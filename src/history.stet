@@ -179,9 +179,8 @@ fn help_given(agency: Viewer) -> sql.Rows<Help> {
   """
     select d.order_id, d.day, d.worked_minutes as minutes from {agency.claim_days()} d
     where d.worked_minutes > 0 and not exists (
-      select 1 from {agency.alerts()} a
-      where a.order_id = d.order_id and a.day = d.day
-        and a.kind = 'no_answer' and a.state = 'upheld')
+      select 1 from {order_book.locked_doors(agency)} l
+      where l.order_id = d.order_id and l.day = d.day)
     """
 }
 

@@ -4,7 +4,7 @@ import sql { Row }
 import time { Date }
 import server/db { Tx }
 import ./access { OrderPause, Viewer }
-import ./api { AlertKind, Service }
+import ./api { Service }
 import ./rules/calendar { Period }
 import ./rules/plan { Amount, Contract, Plan }
 
@@ -19,8 +19,23 @@ data OrderRow is Row {
 }
 
 data AmountRow is Row { order_id: Int, amount: Amount }
-data AlertRow is Row { order_id: Int, day: Date, kind: AlertKind }
+data AlertRow is Row { order_id: Int, day: Date, is_locked_door: Bool }
 data ContractRow is Row { provider_id: Int, service: Service, contract: Contract }
+
+pub data OrderDay is Row { order_id: Int, day: Date }
+
+// The days on which a coordinator has agreed that the worker wasn't let in.
+pub fn locked_doors(viewer: Viewer) -> sql.Rows<OrderDay> {
+  "select order_id, day from {viewer.alerts()} a where kind = 'no_answer' and state = 'upheld'"
+}
+
+// A no-show counts from when it's raised, until it's dismissed.
+fn no_shows(viewer: Viewer) -> sql.Rows<OrderDay> {
+  """
+    select order_id, day from {viewer.alerts()} a
+    where kind = 'no_show' and state in ('open', 'upheld')
+    """
+}
 
 // Leaves out any order that the viewer can't see.
 pub fn load(edit tx: Tx, viewer: Viewer, ids: [Int]) -> Map<Int, Order> {
@@ -55,14 +70,16 @@ pub fn load(edit tx: Tx, viewer: Viewer, ids: [Int]) -> Map<Int, Order> {
   }
 
   alerts = tx.all<AlertRow>("""
-    select order_id, day, kind from {viewer.alerts()} a
-    where order_id = any({ids}) and (state = 'upheld' or (state = 'open' and kind = 'no_show'))
+    select *, true as is_locked_door from {locked_doors(viewer)} l where order_id = any({ids})
+    union all
+    select *, false from {no_shows(viewer)} n where order_id = any({ids})
     """)
   for found in alerts {
     edit order = orders.get(found.order_id) else panic("an alert is seen with its order")
-    match found.kind {
-      :no_show => order.plan.no_shows.push(found.day)
-      :no_answer => order.plan.locked_doors.push(found.day)
+    if found.is_locked_door {
+      order.plan.locked_doors.push(found.day)
+    } else {
+      order.plan.no_shows.push(found.day)
     }
   }
 

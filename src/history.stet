@@ -58,7 +58,7 @@ pub fn History.no_show_days(self, today: Date) -> List<Date> {
 pub data Heading is Row { order_id: Int, resident: Resident, last_visit_on: Date? }
 
 // All that the reports read from the database about past weeks.
-pub data Records {
+pub data ReportRows {
   headings: List<Heading>,
   orders: Map<Int, Order>,
   worked: Map<(Int, Week), Int>,  // The minutes of help, by order and week.
@@ -66,7 +66,7 @@ pub data Records {
 }
 
 // Covers every order that ran in those weeks or has yet to end, whether or not it has any claims.
-pub fn load(edit tx: Tx, staff: Staff<Login>, today: Date) -> Records {
+pub fn load(edit tx: Tx, staff: Staff<Login>, today: Date) -> ReportRows {
   agency = access.agency(staff)
   earliest_month = last_known_month(today, has_reported_last_month: false)
   since = monday_of(first_week_covered(last_whole_week_of(earliest_month)))
@@ -80,15 +80,15 @@ pub fn load(edit tx: Tx, staff: Staff<Login>, today: Date) -> Records {
     """)
   orders = order_book.load(edit tx, agency, headings.map(heading => heading.order_id))
   worked = minutes_by_week(edit tx, agency, since)
-  Records { headings, orders, worked, filings: latest_filings(edit tx, agency, earliest_month) }
+  ReportRows { headings, orders, worked, filings: latest_filings(edit tx, agency, earliest_month) }
 }
 
-spec fn Records.had_no_help(self, order: Order, week: Int) -> Bool {
+spec fn ReportRows.had_no_help(self, order: Order, week: Int) -> Bool {
   every key, minutes in @worked { key.0 != order.id or key.1 != week or minutes == 0 }
 }
 
 // `last_week` is the latest that can be judged.
-pub spec fn Records.went_without(self, heading: Heading, week: Int, last_week: Int) -> Bool {
+pub spec fn ReportRows.went_without(self, heading: Heading, week: Int, last_week: Int) -> Bool {
   order = @orders.get(heading.order_id) else return false
   (attendance.is_judged(order.plan, week) and @had_no_help(order, week))
     or (ended_unserved(order.plan, heading.last_visit_on, last_week)
@@ -100,11 +100,11 @@ pub spec fn is_recent(week: Int, today: Date) -> Bool {
   0 < time.epoch_day(today) - (week * 7 + 3) <= 31 + 15 + 6
 }
 
-pub fn Records.histories(self, today: Date) -> List<History> {
+pub fn ReportRows.histories(self, today: Date) -> List<History> {
   @headings.map(heading => @history_of(heading, today))
 }
 
-pub fn Records.history_of(self, heading: Heading, today: Date) -> History {
+pub fn ReportRows.history_of(self, heading: Heading, today: Date) -> History {
   claim @orders.get(heading.order_id) == result.order and result.resident == heading.resident
 
   // Nothing that a provider sends or holds back can put off being judged for long.
@@ -149,7 +149,7 @@ pub fn Records.history_of(self, heading: Heading, today: Date) -> History {
   }
 }
 
-fn Records.marks_of(self, order: Order, last_visit_on: Date?, last_week: Week) -> List<Mark> {
+fn ReportRows.marks_of(self, order: Order, last_visit_on: Date?, last_week: Week) -> List<Mark> {
   List.filled_by(weeks_covered, at => {
     week = first_week_covered(last_week) + at
     minutes = @worked.get((order.id, week)) else 0

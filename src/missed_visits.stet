@@ -6,7 +6,7 @@ import server/http { Staff }
 import server/verbs { Verbs }
 import ./access { Login }
 import ./api { Service }
-import ./history { Heading, History, Records, is_recent }
+import ./history { Heading, History, ReportRows, is_recent }
 import ./local_time
 import ./residents { Resident }
 import ./rules/calendar { days_of, sunday_of, week_of }
@@ -56,13 +56,13 @@ fn report(staff: Staff<Login>, edit tx: Tx) -> Report {
 // name.
 spec fn lists_missed_weeks(
   items: [Shortfall],
-  records: Records,
+  rows: ReportRows,
   heading: Heading,
   last_week: Int,
 ) -> Bool {
-  order = records.orders.get(heading.order_id) else return false
+  order = rows.orders.get(heading.order_id) else return false
   every week in last_week - 12..=last_week {
-    if records.went_without(heading, week, last_week) {
+    if rows.went_without(heading, week, last_week) {
       any item in items {
         item.order_id == order.id
           and item.resident == heading.resident
@@ -75,12 +75,12 @@ spec fn lists_missed_weeks(
 // So is each day on which nobody came, from the first of those weeks through today.
 spec fn lists_no_shows(
   items: [Shortfall],
-  records: Records,
+  rows: ReportRows,
   heading: Heading,
   last_week: Int,
   today: Date,
 ) -> Bool {
-  order = records.orders.get(heading.order_id) else return false
+  order = rows.orders.get(heading.order_id) else return false
   every day in order.plan.no_shows {
     if order.plan.owes(day) and week_of(day) >= last_week - 12 and day <= today {
       any item in items {
@@ -93,17 +93,17 @@ spec fn lists_no_shows(
 }
 
 // Those who are still owed help come first, and among them those who have missed most.
-fn shortfalls(records: Records, today: Date) -> List<Shortfall> {
+fn shortfalls(rows: ReportRows, today: Date) -> List<Shortfall> {
   // Nobody who went without is left out, whatever their provider has filed.
-  claim every heading in records.headings {
+  claim every heading in rows.headings {
     any last_week: Int {
       is_recent(last_week, today)
-        and lists_missed_weeks(result, records, heading, last_week)
-        and lists_no_shows(result, records, heading, last_week, today)
+        and lists_missed_weeks(result, rows, heading, last_week)
+        and lists_no_shows(result, rows, heading, last_week, today)
     }
   }
 
-  histories = records.histories(today)
+  histories = rows.histories(today)
   all = histories.map(past => Shortfall(past, today))
   spec candidates = all
   items = all
@@ -112,16 +112,16 @@ fn shortfalls(records: Records, today: Date) -> List<Shortfall> {
 
   prove every i, past in histories {
     every week in past.last_week - 12..=past.last_week {
-      if records.went_without(records.headings[i], week, past.last_week) {
+      if rows.went_without(rows.headings[i], week, past.last_week) {
         candidates[i].missed_weeks.has(days_of(week)[0])
       }
     }
   }
 
-  prove every i, heading in records.headings {
+  prove every i, heading in rows.headings {
     is_recent(histories[i].last_week, today)
-      and lists_missed_weeks(items, records, heading, histories[i].last_week)
-      and lists_no_shows(items, records, heading, histories[i].last_week, today)
+      and lists_missed_weeks(items, rows, heading, histories[i].last_week)
+      and lists_no_shows(items, rows, heading, histories[i].last_week, today)
   }
 
   items

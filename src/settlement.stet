@@ -13,7 +13,7 @@ import ./rules/allowance { Balance, WorkDay }
 import ./rules/calendar { Period, week_of }
 import ./rules/pieces
 import ./rules/plan { Plan }
-import ./rules/screening { Reason, Visit }
+import ./rules/screening { Reason, LineDay }
 import ./rules/shares { Line }
 import ./rules/tariff { Minutes, Pay, Usd, no_pay }
 import ./rules/timesheet { Span }
@@ -151,7 +151,7 @@ fn screen_shifts(edit tx: Tx, turn: Turn, shifts: [Shift]) -> List<ClaimDay> {
 
   var changed = List<ClaimDay>()
   for _, shift in rows.group_by(row => (copy row.stored.worker, row.stored.day)) {
-    for at, found in screening.screen(shift.map(row => row.visit(orders, rosters))) {
+    for at, found in screening.screen(shift.map(row => row.line_day(orders, rosters))) {
       before = shift[at].stored
       worked = MinuteRanges(found.worked)
       after = ClaimDay { ..before, worked, worked_minutes: found.worked.size, loss: found.loss }
@@ -163,7 +163,7 @@ fn screen_shifts(edit tx: Tx, turn: Turn, shifts: [Shift]) -> List<ClaimDay> {
   changed
 }
 
-fn ShiftRow.visit(self, orders: Map<Int, Order>, rosters: Rosters) -> Visit {
+fn ShiftRow.line_day(self, orders: Map<Int, Order>, rosters: Rosters) -> LineDay {
   refusal: Reason? = if @stored.order_id is some(id) {
     order = orders.get(id) else panic("a claim's order is never deleted")
     is_enrolled = rosters.get((@stored.provider_id, @stored.worker)) is some(own)
@@ -173,7 +173,7 @@ fn ShiftRow.visit(self, orders: Map<Int, Order>, rosters: Rosters) -> Visit {
     :unknown_order
   }
 
-  Visit { batch_id: @batch_id, order_id: @named_order, span: @stored.span, refusal }
+  LineDay { batch_id: @batch_id, order_id: @named_order, span: @stored.span, refusal }
 }
 
 // ## Paying

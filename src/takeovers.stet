@@ -35,7 +35,7 @@ data Offer is Row {
 fn report(staff: Staff<Login>, edit tx: Tx) -> Report {
   (agency, today) = (access.agency(staff), local_time.today())
   histories = history.load(edit tx, staff, today).histories(today)
-  records = track_records(histories)
+  track_records = track_records_of(histories)
   no_shows = no_shows_by_order(histories, today)
   handed_on = already_handed_on(edit tx, agency, today)
   offers = tx.all<Offer>("""
@@ -53,7 +53,7 @@ fn report(staff: Staff<Login>, edit tx: Tx) -> Report {
       no_shows[past.order.id],
       day,
     ) else continue
-    candidates = candidates_for(past.order, day, offers, records)
+    candidates = candidates_for(past.order, day, offers, track_records)
     items.push(Takeover { order: Shortfall(past, today), reason, candidates })
   }
 
@@ -89,19 +89,19 @@ fn already_handed_on(edit tx: Tx, agency: Viewer, today: Date) -> Set<Int> {
 data TrackRecord { judged: Int = 0, met: Int = 0 }
 type TrackRecords = Map<(Int, Service), TrackRecord>
 
-fn track_records(histories: [History]) -> TrackRecords {
-  var records: TrackRecords = Map()
+fn track_records_of(histories: [History]) -> TrackRecords {
+  var track_records: TrackRecords = Map()
   for past in histories {
     marks = past.provider_marks()
     judged = marks.count(mark => mark is not :excused)
     if judged == 0 { continue }
     edit record =
-      records.get_or_insert((past.order.provider_id, past.order.service), TrackRecord {})
+      track_records.get_or_insert((past.order.provider_id, past.order.service), TrackRecord {})
     record.judged += judged
     record.met += marks.count(mark => mark is :met)
   }
 
-  records
+  track_records
 }
 
 const candidates_shown = 5
@@ -115,7 +115,7 @@ fn candidates_for(
   order: Order,
   day: Date,
   offers: [Offer],
-  records: TrackRecords,
+  track_records: TrackRecords,
 ) -> List<Candidate> {
   var found = List<Candidate>()
   for offer in offers {
@@ -125,7 +125,7 @@ fn candidates_for(
     }
 
     percent_met =
-      records.get((provider_id, service)).map(record => 100 * record.met / record.judged)
+      track_records.get((provider_id, service)).map(record => 100 * record.met / record.judged)
     found.push(Candidate { provider_id, name, hourly_rate, percent_met })
   }
 

@@ -2,7 +2,7 @@
 part of history
 
 proof fn going_without_is_seen(
-  rows: Records,
+  rows: ReportRows,
   heading: Heading,
   order: Order,
   last_week: Int,

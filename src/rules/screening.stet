@@ -23,24 +23,24 @@ pub table Reason      | explanation: Literal {
 
 pub Reason is Json, Row
 
-// A claim's time on one day. `refusal` is why none of it counts, whatever else the worker did.
-pub data Visit { batch_id: Int, order_id: Int, span: Span, refusal: Reason? }
+// One line's time on one day. `refusal` is why none of it counts, whatever else the worker did.
+pub data LineDay { batch_id: Int, order_id: Int, span: Span, refusal: Reason? }
 
 // The lower rank keeps a contested minute. A batch is one filing, so a line's place in it is no
 // part of this, or a provider could move pay between homes by how it cut and listed its visits.
-fn Visit.rank(self) -> (Int, Int) { (@batch_id, @order_id) }
+fn LineDay.rank(self) -> (Int, Int) { (@batch_id, @order_id) }
 
-// `loss` is why the rest of the visit's minutes don't count.
+// `loss` is why the rest of the line's minutes don't count.
 pub data Finding { worked: Set<Int>, loss: Reason? }
 
-// Takes one worker's visits in order of rank, and then as they were listed. A refused visit holds
-// no time, so a claim for an empty home doesn't block the one for where the worker really was.
-pub fn screen(visits: [Visit]) -> List<Finding> {
-  require every i in 1..visits.size { visits[i - 1].rank() <= visits[i].rank() }
-  claim result.size == visits.size
+// Takes one worker's lines in order of rank, and then as they were listed. A refused line holds no
+// time, so a claim for an empty home doesn't block the one for where the worker really was.
+pub fn screen(lines: [LineDay]) -> List<Finding> {
+  require every i in 1..lines.size { lines[i - 1].rank() <= lines[i].rank() }
+  claim result.size == lines.size
 
   // No minute counts twice.
-  claim every i in 0..visits.size {
+  claim every i in 0..lines.size {
     every j in 0..i {
       every minute: Int {
         not (result[i].worked.has(minute) and result[j].worked.has(minute))
@@ -48,52 +48,50 @@ pub fn screen(visits: [Visit]) -> List<Finding> {
     }
   }
 
-  // A visit that isn't refused keeps each of its minutes that no earlier one claims, and no others.
-  claim every i in 0..visits.size {
+  // A line that isn't refused keeps each of its minutes that no earlier one claims, and no others.
+  claim every i in 0..lines.size {
     every minute: Int {
       result[i].worked.has(minute)
-        == (claims(visits[i], minute) and not (any j in 0..i { claims(visits[j], minute) }))
+        == (claims(lines[i], minute) and not (any j in 0..i { claims(lines[j], minute) }))
     }
   }
 
-  // A refused visit counts for nothing, and no minute is lost without a reason.
-  claim every i in 0..visits.size { is_explained(visits[i], result[i]) }
+  // A refused line counts for nothing, and no minute is lost without a reason.
+  claim every i in 0..lines.size { is_explained(lines[i], result[i]) }
 
   // It's called an overlap exactly when some of its time counts on another order.
-  claim every i, visit in visits {
-    if visit.refusal is none { (result[i].loss == :overlap) == is_contested(visits, i) }
+  claim every i, line in lines {
+    if line.refusal is none { (result[i].loss == :overlap) == is_contested(lines, i) }
   }
 
-  shares = timesheet.share_out(visits.map(visit => if visit.refusal is none {
-    some(visit.span)
+  held = timesheet.give_out_minutes(lines.map(line => if line.refusal is none {
+    some(line.span)
   } else {
     none
   }))
 
-  prove every i in 0..visits.size {
+  prove every i in 0..lines.size {
     every j in 0..i {
-      if visits[i].refusal is none
-          and visits[j].refusal is none
-          and share_time(visits[j], visits[i]) {
-        shares[i].size < visits[i].span.end - visits[i].span.start
+      if lines[i].refusal is none and lines[j].refusal is none and share_time(lines[j], lines[i]) {
+        held[i].size < lines[i].span.end - lines[i].span.start
       }
     }
   } by {
-    prove not shares[i].has(max(visits[i].span.start, visits[j].span.start))
+    prove not held[i].has(max(lines[i].span.start, lines[j].span.start))
   }
 
-  List.filled_by(visits.size, at => finding(visits, shares, at))
+  List.filled_by(lines.size, at => finding(lines, held, at))
 }
 
-spec fn claims(visit: Visit, minute: Int) -> Bool {
-  visit.refusal is none and visit.span.start <= minute < visit.span.end
+spec fn claims(line: LineDay, minute: Int) -> Bool {
+  line.refusal is none and line.span.start <= minute < line.span.end
 }
 
-spec fn is_explained(visit: Visit, found: Finding) -> Bool {
-  if visit.refusal is some(reason) {
+spec fn is_explained(line: LineDay, found: Finding) -> Bool {
+  if line.refusal is some(reason) {
     found.worked.size == 0 and found.loss == some(reason)
   } else {
-    lost = visit.span.end - visit.span.start - found.worked.size
+    lost = line.span.end - line.span.start - found.worked.size
     if found.loss is some(reason) {
       lost > 0 and reason is :overlap | :duplicate
     } else {
@@ -102,47 +100,47 @@ spec fn is_explained(visit: Visit, found: Finding) -> Bool {
   }
 }
 
-spec fn is_contested(visits: [Visit], at: Int) -> Bool {
-  0 <= at < visits.size and any i in 0..at {
-    visits[i].order_id != visits[at].order_id
-      and any minute: Int { claims(visits[at], minute) and is_first(visits, i, minute) }
+spec fn is_contested(lines: [LineDay], at: Int) -> Bool {
+  0 <= at < lines.size and any i in 0..at {
+    lines[i].order_id != lines[at].order_id
+      and any minute: Int { claims(lines[at], minute) and is_first(lines, i, minute) }
   }
 }
 
-// The minute counts for this visit.
-spec fn is_first(visits: [Visit], at: Int, minute: Int) -> Bool {
-  0 <= at < visits.size
-    and claims(visits[at], minute)
-    and not (any j in 0..at { claims(visits[j], minute) })
+// The minute counts for this line.
+spec fn is_first(lines: [LineDay], at: Int, minute: Int) -> Bool {
+  0 <= at < lines.size
+    and claims(lines[at], minute)
+    and not (any j in 0..at { claims(lines[j], minute) })
 }
 
-spec fn share_time(a: Visit, b: Visit) -> Bool {
+spec fn share_time(a: LineDay, b: LineDay) -> Bool {
   max(a.span.start, b.span.start) < min(a.span.end, b.span.end)
 }
 
-// `shares` has the minutes that count for each visit.
-fn finding(visits: [Visit], shares: [Set<Int>], at: Size) -> Finding {
-  (visit, worked) = (visits[at], shares[at])
-  if visit.refusal is some(reason) { return Finding { worked: Set(), loss: reason } }
-  if worked.size == visit.span.minutes() { return Finding { worked, loss: none } }
+// `held` has the minutes that count for each line.
+fn finding(lines: [LineDay], held: [Set<Int>], at: Size) -> Finding {
+  (line, worked) = (lines[at], held[at])
+  if line.refusal is some(reason) { return Finding { worked: Set(), loss: reason } }
+  if worked.size == line.span.minutes() { return Finding { worked, loss: none } }
 
   // Another order's claim for this time is no overlap if it lost that time too.
-  for i, other in visits[..at] {
-    if other.order_id == visit.order_id or not other.span.overlaps(visit.span) { continue }
-    if shares[i].any(minute => visit.span.has(minute)) { return Finding { worked, loss: :overlap } }
+  for i, other in lines[..at] {
+    if other.order_id == line.order_id or not other.span.overlaps(line.span) { continue }
+    if held[i].any(minute => line.span.has(minute)) { return Finding { worked, loss: :overlap } }
   }
 
   Finding { worked, loss: :duplicate }
 }
 
-spec fn is_ranked(visits: [Visit]) -> Bool {
-  every j in 0..visits.size {
-    every i in 0..j { visits[i].rank() <= visits[j].rank() }
+spec fn is_ranked(lines: [LineDay]) -> Bool {
+  every j in 0..lines.size {
+    every i in 0..j { lines[i].rank() <= lines[j].rank() }
   }
 }
 
-// The visit at `at` is cut in two. One half keeps its place, and the other comes at `later`.
-spec fn is_split(whole: [Visit], split: [Visit], at: Int, later: Int) -> Bool {
+// The line at `at` is cut in two. One half keeps its place, and the other comes at `later`.
+spec fn is_split(whole: [LineDay], split: [LineDay], at: Int, later: Int) -> Bool {
   0 <= at < later <= whole.size
     and split.size == whole.size + 1
     and (are_halves(whole[at], split[at], split[later])
@@ -151,18 +149,18 @@ spec fn is_split(whole: [Visit], split: [Visit], at: Int, later: Int) -> Bool {
     and (every i in later..whole.size { split[i + 1] == whole[i] })
 }
 
-spec fn are_halves(visit: Visit, first: Visit, second: Visit) -> Bool {
-  first.order_id == second.order_id == visit.order_id
-    and first.refusal == second.refusal == visit.refusal
-    and first.span.start == visit.span.start
+spec fn are_halves(line: LineDay, first: LineDay, second: LineDay) -> Bool {
+  first.order_id == second.order_id == line.order_id
+    and first.refusal == second.refusal == line.refusal
+    and first.span.start == line.span.start
     and first.span.end == second.span.start
-    and second.span.end == visit.span.end
+    and second.span.end == line.span.end
 }
 
-// The halves of a visit never hold a minute that the whole wouldn't.
+// The halves of a line never hold a minute that the whole wouldn't.
 pub proof fn splitting_gains_no_time(
-  whole: [Visit],
-  split: [Visit],
+  whole: [LineDay],
+  split: [LineDay],
   at: Int,
   later: Int,
   minute: Int,
@@ -179,8 +177,8 @@ pub proof fn splitting_gains_no_time(
 // Everyone has the same minutes and the same overlaps as before, unless a claim for the later
 // half's time comes between the two. That's a change in who comes first.
 pub proof fn splitting_leaves_findings_alone(
-  whole: [Visit],
-  split: [Visit],
+  whole: [LineDay],
+  split: [LineDay],
   at: Int,
   later: Int,
   minute: Int,
@@ -215,21 +213,21 @@ pub proof fn splitting_leaves_findings_alone(
 }
 
 // A line that only repeats time that counts on its own order is a duplicate, and everyone else
-// keeps the same minutes and overlaps. `repeated` is `visits` with that line put in at `at`.
+// keeps the same minutes and overlaps. `repeated` is `lines` with that line put in at `at`.
 pub proof fn a_repeat_changes_nothing(
-  visits: [Visit],
-  repeated: [Visit],
+  lines: [LineDay],
+  repeated: [LineDay],
   at: Int,
   other: Int,
   minute: Int,
 ) {
-  require 0 <= at <= visits.size, 0 <= other < visits.size, repeated.size == visits.size + 1
-  require every i in 0..at { repeated[i] == visits[i] }
-  require every i in at..visits.size { repeated[i + 1] == visits[i] }
-  require is_ranked(visits), is_ranked(repeated), repeated[at].refusal is none
+  require 0 <= at <= lines.size, 0 <= other < lines.size, repeated.size == lines.size + 1
+  require every i in 0..at { repeated[i] == lines[i] }
+  require every i in at..lines.size { repeated[i + 1] == lines[i] }
+  require is_ranked(lines), is_ranked(repeated), repeated[at].refusal is none
   require every each in repeated[at].span.start..repeated[at].span.end {
     any i in 0..at {
-      visits[i].order_id == repeated[at].order_id and is_first(visits, i, each)
+      lines[i].order_id == repeated[at].order_id and is_first(lines, i, each)
     }
   }
 
@@ -238,23 +236,23 @@ pub proof fn a_repeat_changes_nothing(
   }
 
   spec moved = if other < at { other } else { other + 1 }
-  claim if screen(visits) returns before and screen(repeated) returns after {
+  claim if screen(lines) returns before and screen(repeated) returns after {
     before[other].worked.has(minute) == after[moved].worked.has(minute)
       and (before[other].loss == :overlap) == (after[moved].loss == :overlap)
   }
 
   prove every each: Int { not is_first(repeated, at, each) }
-  prove every i in 0..visits.size {
+  prove every i in 0..lines.size {
     every each: Int {
-      is_first(visits, i, each) == is_first(repeated, if i < at { i } else { i + 1 }, each)
+      is_first(lines, i, each) == is_first(repeated, if i < at { i } else { i + 1 }, each)
     }
   }
 
-  prove is_contested(visits, other) == is_contested(repeated, moved)
+  prove is_contested(lines, other) == is_contested(repeated, moved)
 }
 
 // Every minute that `a` claims, `b` claims too, in the same batch and for the same order.
-spec fn is_covered(a: [Visit], b: [Visit]) -> Bool {
+spec fn is_covered(a: [LineDay], b: [LineDay]) -> Bool {
   every i in 0..a.size {
     every minute: Int {
       if claims(a[i], minute) {
@@ -264,27 +262,27 @@ spec fn is_covered(a: [Visit], b: [Visit]) -> Bool {
   }
 }
 
-spec fn order_holds(visits: [Visit], found: [Finding], order_id: Int, minute: Int) -> Bool {
-  visits.size == found.size and any i in 0..visits.size {
-    visits[i].order_id == order_id and found[i].worked.has(minute)
+spec fn order_holds(lines: [LineDay], found: [Finding], order_id: Int, minute: Int) -> Bool {
+  lines.size == found.size and any i in 0..lines.size {
+    lines[i].order_id == order_id and found[i].worked.has(minute)
   }
 }
 
-spec fn order_has_overlap(visits: [Visit], found: [Finding], order_id: Int) -> Bool {
-  visits.size == found.size
-    and any i in 0..visits.size { visits[i].order_id == order_id and found[i].loss == :overlap }
+spec fn order_has_overlap(lines: [LineDay], found: [Finding], order_id: Int) -> Bool {
+  lines.size == found.size
+    and any i in 0..lines.size { lines[i].order_id == order_id and found[i].loss == :overlap }
 }
 
-// However each batch's visits are cut into lines and listed, an order is left with the same minutes
+// However each batch's time is cut into lines and listed, an order is left with the same minutes
 // and overlaps. Its pay depends on nothing else that's found here.
 pub proof fn cutting_a_batch_leaves_orders_alone(
-  whole: [Visit],
-  split: [Visit],
+  whole: [LineDay],
+  split: [LineDay],
   order_id: Int,
   minute: Int,
 ) {
   require is_covered(whole, split), is_covered(split, whole)
-  require every visit in whole + split { visit.refusal != :overlap }  // See `Plan.refusal`.
+  require every line in whole + split { line.refusal != :overlap }  // See `Plan.refusal`.
   require screen(whole) returns _, screen(split) returns _
 
   spec before = screen(whole)

@@ -1,5 +1,6 @@
-fn held(visits: [(Int, Int)]) -> List<Int> {
-  share_out(visits.map(((start, end)) => some(Span { start, end }))).map(minutes => minutes.size)
+fn held(lines: [(Int, Int)]) -> List<Int> {
+  give_out_minutes(lines.map(((start, end)) => some(Span { start, end })))
+    .map(minutes => minutes.size)
 }
 
 expect held([]) == []

@@ -1,13 +1,13 @@
 // Why an order's findings depend only on which minutes each rank claims.
 part of screening
 
-proof fn first_carries_over(a: [Visit], b: [Visit], at: Int, minute: Int) {
+proof fn first_carries_over(a: [LineDay], b: [LineDay], at: Int, minute: Int) {
   require is_covered(a, b), is_covered(b, a), is_ranked(a), is_ranked(b), is_first(a, at, minute)
 
   claim any j in 0..b.size { b[j].order_id == a[at].order_id and is_first(b, j, minute) }
 }
 
-proof fn contest_carries_over(a: [Visit], b: [Visit], winner: Int, loser: Int, minute: Int) {
+proof fn contest_carries_over(a: [LineDay], b: [LineDay], winner: Int, loser: Int, minute: Int) {
   require is_covered(a, b), is_covered(b, a), is_ranked(a), is_ranked(b)
   require 0 <= winner < loser < a.size, a[winner].order_id != a[loser].order_id
   require is_first(a, winner, minute), claims(a[loser], minute)
@@ -19,9 +19,9 @@ proof fn contest_carries_over(a: [Visit], b: [Visit], winner: Int, loser: Int, m
   first_carries_over(a, b, winner, minute)
 }
 
-proof fn findings_carry_over(a: [Visit], b: [Visit], order_id: Int, minute: Int) {
+proof fn findings_carry_over(a: [LineDay], b: [LineDay], order_id: Int, minute: Int) {
   require is_covered(a, b), is_covered(b, a)
-  require every visit in a { visit.refusal != :overlap }
+  require every line in a { line.refusal != :overlap }
   require screen(a) returns _, screen(b) returns _
 
   claim if order_holds(a, screen(a), order_id, minute) {

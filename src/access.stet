@@ -100,7 +100,7 @@ fn wait_for_turn(edit tx: Tx, login: Login) -> Turn {
 pub fn take_turn(edit tx: Tx, staff: Staff<Login>) -> Turn { wait_for_turn(edit tx, staff.id) }
 
 // A writer works from everyone's rows, and has to keep other providers' out of its reply.
-pub fn Turn.viewer(self) -> Viewer { Viewer { provider_id: none } }
+pub fn Turn.agency(self) -> Viewer { Viewer { provider_id: none } }
 
 // A provider that's filing claims. The agency's staff can't do that for it.
 pub check Claimant { pub provider_id: Int, login: Login }
@@ -233,13 +233,14 @@ pub fn Turn.pauses(self) -> Table<Pauses> { Pauses.rows() }
 pub data OrderPause is Row { order_id: Int, period: Period }
 
 // A provider gets just the part within the order's dates, since the rest says when a home is empty.
-pub fn Viewer.order_pauses(self) -> sql.Rows<OrderPause> {
+// The agency gets whole pauses.
+pub fn Viewer.pauses_cut_for_providers(self) -> sql.Rows<OrderPause> {
   @pauses_on_orders(is_whole: @provider_id is none)
 }
 
 // Every order's, as its own provider sees them.
-pub fn Turn.order_pauses(self) -> sql.Rows<OrderPause> {
-  @viewer().pauses_on_orders(is_whole: false)
+pub fn Turn.pauses_cut_to_orders(self) -> sql.Rows<OrderPause> {
+  @agency().pauses_on_orders(is_whole: false)
 }
 
 // `least` skips a null, so the part has no end only if neither the pause nor the order has one.

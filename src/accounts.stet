@@ -9,7 +9,7 @@ import server/http { Created }
 import server/row
 import server/verbs { Verbs }
 import ./access { Admin, Login }
-import ./api { Added, Name, Paging }
+import ./api { Added, Paging, ShortText }
 
 pub fn add_routes(edit router: http.Router<Login>) {
   router.query("GET /accounts", list_accounts)
@@ -31,14 +31,14 @@ fn list_accounts(admin: Admin, edit tx: Tx, paging: Paging) -> Page<Account> {
 
 // The role is spelled out, so that a forgotten provider_id can't make a coordinator.
 type NewRole = coordinator | provider
-data NewAccount is Json { name: Name, role: NewRole, provider_id: Int? = none }
+data NewAccount is Json { name: ShortText, role: NewRole, provider_id: Int? = none }
 
 fn add_account(admin: Admin, edit tx: Tx, new: NewAccount) -> Created<Added> {
   error.check(
     (new.role is :provider) == (new.provider_id is not none),
     "a provider's account needs a provider_id, and a coordinator's can't have one",
   )
-  if new.provider_id is some(id) { _ = error.found(tx.find<Added>(access.providers(admin), id)) }
+  if new.provider_id is some(id) { api.check_exists(edit tx, access.providers(admin), id) }
 
   Created(row.required(tx.execute_one<Added>("""
     insert into {access.accounts(admin)} (name, provider_id) values ({new.name}, {new.provider_id})

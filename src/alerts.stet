@@ -5,7 +5,7 @@ import server/db { Page, Tx }
 import server/http { Created, Staff }
 import server/verbs { Verbs }
 import ./access { Alert, Login, Reporter, Turn, Viewer }
-import ./api { AlertKind, AlertState, Name, Paging }
+import ./api { AlertKind, AlertState, Paging, ShortText }
 import ./local_time
 import ./order_book
 import ./rules/calendar { Day }
@@ -31,7 +31,7 @@ fn show_alert(viewer: Viewer, edit tx: Tx, id: Int) -> Alert {
   error.found(tx.find<Alert>(viewer.alerts(), id))
 }
 
-data NewAlert is Json { day: Day, kind: AlertKind, note: Name }
+data NewAlert is Json { day: Day, kind: AlertKind, note: ShortText }
 
 fn raise_alert(by: Reporter, edit tx: Tx, id: Int, new: NewAlert) -> Created<Alert> {
   NewAlert { day, kind, note } = new
@@ -60,14 +60,14 @@ fn raise_alert(by: Reporter, edit tx: Tx, id: Int, new: NewAlert) -> Created<Ale
 
 type Decided = AlertState where it != :open, "must be upheld or dismissed"
 
-data Outcome is Json { state: Decided, note: Name }
+data Outcome is Json { state: Decided, note: ShortText }
 
 fn decide_alert(staff: Staff<Login>, edit tx: Tx, id: Int, outcome: Outcome) {
   turn = access.take_turn(edit tx, staff)
   tx.must_change(
     "update {turn.alerts()} set state = {outcome.state}, outcome_note = {outcome.note} where id = {id}"
   )
-  revisit(edit tx, turn, show_alert(turn.viewer(), edit tx, id))
+  revisit(edit tx, turn, show_alert(turn.agency(), edit tx, id))
 }
 
 fn revisit(edit tx: Tx, turn: Turn, alert: Alert) {

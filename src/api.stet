@@ -3,9 +3,11 @@ import error
 import json { Json }
 import sql { Row }
 import time { Date }
+import server/db { Tx }
 import server/owned
 
-pub type Name = Text
+// A name, an address, a reason or a note.
+pub type ShortText = Text
   where not it.is_blank() and it.char_count() <= 200, "must be 1 to 200 characters"
 
 pub type Service = housekeeping | meals | errands
@@ -25,6 +27,13 @@ pub type WorkerNumber = Text
 
 // The reply to a request that adds a row.
 pub data Added is Json, Row { id: Int }
+
+data RowId is Row { id: Int }
+
+// Fails with 404 unless one of these rows has this id.
+pub fn check_exists(edit tx: Tx, rows: any sql.Readable, id: Int) {
+  _ = error.found(tx.find<RowId>(rows, id))
+}
 
 // Reads a list's `after` and `limit` from the query string.
 pub type Paging = owned.Wanted<500>

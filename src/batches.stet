@@ -85,7 +85,7 @@ fn file_batch(by: Claimant, edit tx: Tx, new: NewBatch) -> Created<Receipt> {
     values ({by.provider_id}, {new.month}, {Clock.now()}) returning id
     """))
   add_claims(edit tx, turn, by, id, new.lines)
-  added = turn.viewer()
+  added = turn.agency()
     .claim_days()
     .where("claim_id in (select c.id from {turn.claims()} c where c.batch_id = {id})")
   touched = settlement.touched_among(edit tx, added)

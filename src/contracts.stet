@@ -49,7 +49,7 @@ data Terms is Json {
 fn add_contract(staff: Staff<Login>, edit tx: Tx, provider_id: Int, new: Terms) -> Created<Added> {
   turn = access.take_turn(edit tx, staff)
   api.check_dates(new.starts_on, new.ends_on)
-  _ = error.found(tx.find<Added>(turn.providers(), provider_id))
+  api.check_exists(edit tx, turn.providers(), provider_id)
 
   added = row.required(tx.execute_one<Added>("""
     insert into {turn.contracts()}

@@ -7,7 +7,7 @@ import server/db { Tx }
 import server/http { Staff }
 import server/verbs { Verbs }
 import ./access { Claimant, Login, Turn }
-import ./api { Name }
+import ./api { ShortText }
 import ./claims { State }
 import ./settlement { Touched }
 
@@ -53,7 +53,7 @@ fn Correction.refused(self, take why: error.Sentence, code: error.Sentence) -> e
   error.with_field(error.conflict(why, code), @field)
 }
 
-data Void is Json { reason: Name }
+data Void is Json { reason: ShortText }
 
 // If the claim was a correction, the one that it replaced stays replaced.
 fn void_claim(staff: Staff<Login>, edit tx: Tx, id: Int, given: Void) {

@@ -67,7 +67,7 @@ fn list_statements(
   provider_id: Int,
   paging: Paging,
 ) -> Page<Statement> {
-  _ = error.found(tx.find<Added>(viewer.providers(), provider_id))
+  api.check_exists(edit tx, viewer.providers(), provider_id)
   rows: sql.Rows<Statement> = """
     select month, sum(greatest(amount, 0)) as earned, sum(greatest(-amount, 0)) as taken_back,
       sum(amount) as owed

@@ -62,7 +62,8 @@ pub fn load(edit tx: Tx, viewer: Viewer, ids: [Int]) -> Map<Int, Order> {
 
   // A tie that was left to the database could show a provider which pause had been changed.
   pauses = tx.all<OrderPause>("""
-    select * from {viewer.order_pauses()} p where order_id = any({ids}) order by starts_on, ends_on
+    select * from {viewer.pauses_cut_for_providers()} p where order_id = any({ids})
+    order by starts_on, ends_on
     """)
   for found in pauses {
     edit order = orders.get(found.order_id) else panic("a pause is seen with its order")

@@ -91,7 +91,7 @@ fn place_order(staff: Staff<Login>, edit tx: Tx, new: NewOrder) -> Created<Added
 // and service. That week would have two allowances.
 fn place(edit tx: Tx, turn: Turn, new: NewOrder) -> Added {
   api.check_dates(new.starts_on, new.ends_on)
-  _ = error.found(tx.find<Added>(turn.residents(), new.resident_id))
+  api.check_exists(edit tx, turn.residents(), new.resident_id)
   _ = tx.one<Int>("""
     select id from {turn.contracts()}
     where provider_id = {new.provider_id} and service = {new.service}
@@ -130,7 +130,7 @@ data NewAmount is Json {
 fn set_amount(staff: Staff<Login>, edit tx: Tx, id: Int, new: NewAmount) {
   turn = access.take_turn(edit tx, staff)
   NewAmount { monday, weekly_minutes, carry_limit_minutes } = new
-  period = order_book.find(edit tx, turn.viewer(), id).plan.period
+  period = order_book.find(edit tx, turn.agency(), id).plan.period
   if monday < period.starts_on.monday() or period.ends_before(monday) {
     fail error.conflict("that isn't one of the order's weeks", code: "outside_order")
   }
@@ -143,7 +143,7 @@ data Start is Json { starts_on: Day }
 
 fn set_start(staff: Staff<Login>, edit tx: Tx, id: Int, new: Start) {
   turn = access.take_turn(edit tx, staff)
-  order = order_book.find(edit tx, turn.viewer(), id)
+  order = order_book.find(edit tx, turn.agency(), id)
   api.check_dates(new.starts_on, order.plan.period.ends_on)
 
   tx.must_change("update {turn.orders()} set starts_on = {new.starts_on} where id = {id}")
@@ -162,7 +162,7 @@ data End is Json { ends_on: Day?? }
 fn set_end(staff: Staff<Login>, edit tx: Tx, id: Int, new: End) {
   turn = access.take_turn(edit tx, staff)
   ends_on = error.check_field("ends_on", new.ends_on, "is needed")
-  period = order_book.find(edit tx, turn.viewer(), id).plan.period
+  period = order_book.find(edit tx, turn.agency(), id).plan.period
   api.check_dates(period.starts_on, ends_on)
   move_end(edit tx, turn, id, period, ends_on)
 }
@@ -179,7 +179,7 @@ data Transfer is Json { provider_id: Int, monday: Monday }
 // Ends the order on the Sunday before, and places what's left of it with the other provider.
 fn transfer_order(staff: Staff<Login>, edit tx: Tx, id: Int, to: Transfer) -> Created<Added> {
   turn = access.take_turn(edit tx, staff)
-  order = order_book.find(edit tx, turn.viewer(), id)
+  order = order_book.find(edit tx, turn.agency(), id)
   period = order.plan.period
   if to.provider_id == order.provider_id {
     fail error.conflict("that provider already has the order", code: "same_provider")

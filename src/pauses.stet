@@ -9,7 +9,7 @@ import server/http { Created, Staff }
 import server/row
 import server/verbs { Verbs }
 import ./access { Login, OrderPause, Turn }
-import ./api { Added, Name, Paging, Service }
+import ./api { Added, Paging, Service, ShortText }
 import ./rules/calendar { Day }
 import ./settlement
 
@@ -30,7 +30,7 @@ data Pause is Json, Row {
 }
 
 fn list_pauses(staff: Staff<Login>, edit tx: Tx, resident_id: Int, paging: Paging) -> Page<Pause> {
-  _ = error.found(tx.find<Added>(access.residents(staff), resident_id))
+  api.check_exists(edit tx, access.residents(staff), resident_id)
   tx.page<Pause>(access.pauses(staff).where("resident_id = {resident_id}"), "id", paging.page())
 }
 
@@ -39,15 +39,15 @@ data NewPause is Json {
   service: Service? = none,
   starts_on: Day,
   ends_on: Day? = none,
-  reason: Name,
+  reason: ShortText,
 }
 
 fn add_pause(staff: Staff<Login>, edit tx: Tx, resident_id: Int, new: NewPause) -> Created<Added> {
   turn = access.take_turn(edit tx, staff)
   api.check_dates(new.starts_on, new.ends_on)
-  _ = error.found(tx.find<Added>(turn.residents(), resident_id))
+  api.check_exists(edit tx, turn.residents(), resident_id)
 
-  before = paused_orders(edit tx, turn, resident_id)
+  before = pauses_within_orders(edit tx, turn, resident_id)
   added = row.required(tx.execute_one<Added>("""
     insert into {turn.pauses()} (resident_id, service, starts_on, ends_on, reason)
     values ({resident_id}, {new.service}, {new.starts_on}, {new.ends_on}, {new.reason})
@@ -62,7 +62,7 @@ fn amend_pause(staff: Staff<Login>, edit tx: Tx, id: Int, new: NewPause) {
   api.check_dates(new.starts_on, new.ends_on)
   pause = error.found(tx.find<Pause>(turn.pauses(), id))
 
-  before = paused_orders(edit tx, turn, pause.resident_id)
+  before = pauses_within_orders(edit tx, turn, pause.resident_id)
   NewPause { service, starts_on, ends_on, reason } = new
   tx.save(turn.pauses(), pause, Pause { ..pause, service, starts_on, ends_on, reason })
   revisit(edit tx, turn, pause.resident_id, before)
@@ -71,14 +71,14 @@ fn amend_pause(staff: Staff<Login>, edit tx: Tx, id: Int, new: NewPause) {
 fn remove_pause(staff: Staff<Login>, edit tx: Tx, id: Int) {
   turn = access.take_turn(edit tx, staff)
   pause = error.found(tx.find<Pause>(turn.pauses(), id))
-  before = paused_orders(edit tx, turn, pause.resident_id)
+  before = pauses_within_orders(edit tx, turn, pause.resident_id)
   tx.delete(turn.pauses(), pause)
   revisit(edit tx, turn, pause.resident_id, before)
 }
 
-fn paused_orders(edit tx: Tx, turn: Turn, resident_id: Int) -> Set<OrderPause> {
+fn pauses_within_orders(edit tx: Tx, turn: Turn, resident_id: Int) -> Set<OrderPause> {
   Set.of(tx.all<OrderPause>("""
-    select * from {turn.order_pauses()} p
+    select * from {turn.pauses_cut_to_orders()} p
     where order_id in (select o.id from {turn.orders()} o where o.resident_id = {resident_id})
     """))
 }
@@ -86,7 +86,7 @@ fn paused_orders(edit tx: Tx, turn: Turn, resident_id: Int) -> Set<OrderPause> {
 // Settles just the orders whose own days the change reached. Deciding any other again could move
 // pay that was stored under an older rule, and its provider's ledger would then name this pause.
 fn revisit(edit tx: Tx, turn: Turn, resident_id: Int, before: Set<OrderPause>) {
-  after = paused_orders(edit tx, turn, resident_id)
+  after = pauses_within_orders(edit tx, turn, resident_id)
   changed = before.difference(after).keys() + after.difference(before).keys()
   since = changed.map(part => part.period.starts_on).min() else return
   ids = changed.map(part => part.order_id)

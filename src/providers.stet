@@ -6,7 +6,7 @@ import server/db { Page, Tx }
 import server/http { Created, Staff }
 import server/verbs { Verbs }
 import ./access { Login, Viewer }
-import ./api { Added, Name, Paging }
+import ./api { Added, Paging, ShortText }
 
 pub fn add_routes(edit router: http.Router<Login>) {
   router.query("GET /providers", list_providers)
@@ -19,7 +19,7 @@ fn list_providers(viewer: Viewer, edit tx: Tx, paging: Paging) -> Page<Provider>
   tx.page<Provider>(viewer.providers(), "id", paging.page())
 }
 
-data NewProvider is Json { name: Name }
+data NewProvider is Json { name: ShortText }
 
 fn add_provider(staff: Staff<Login>, edit tx: Tx, new: NewProvider) -> Created<Added> {
   turn = access.take_turn(edit tx, staff)

@@ -6,7 +6,7 @@ import server/http { Created, Staff }
 import server/row
 import server/verbs { Verbs }
 import ./access { Login }
-import ./api { Added, Name, Paging }
+import ./api { Added, Paging, ShortText }
 
 pub fn add_routes(edit router: http.Router<Login>) {
   router.query("GET /residents", list_residents)
@@ -20,7 +20,7 @@ fn list_residents(staff: Staff<Login>, edit tx: Tx, paging: Paging) -> Page<Resi
   tx.page<Resident>(access.residents(staff), "id", paging.page())
 }
 
-data Details is Json { name: Name, address: Name }
+data Details is Json { name: ShortText, address: ShortText }
 
 fn add_resident(staff: Staff<Login>, edit tx: Tx, new: Details) -> Created<Added> {
   turn = access.take_turn(edit tx, staff)

@@ -58,7 +58,7 @@ data DaySize is Row { day: Date, lines: Int }
 // Settles `days` again, after a change to a fact that holds from `since`. That can change the
 // allowance of its whole week.
 pub fn revisit(edit tx: Tx, turn: Turn, cause: Cause, days: sql.Where<ClaimDays>, since: Date) {
-  reached = turn.viewer().claim_days().where(days).where("day >= {since.monday()}")
+  reached = turn.agency().claim_days().where(days).where("day >= {since.monday()}")
   sizes = tx.all<DaySize>("select day, count(*) as lines from {reached} group by day order by day")
   var stale = StaleOrders {}
   for piece in pieces.cut(sizes, lines_at_once, size => size.lines) {
@@ -145,7 +145,7 @@ fn screen_shifts(edit tx: Tx, turn: Turn, shifts: [Shift]) -> List<ClaimDay> {
     join {turn.claims()} c on c.id = d.claim_id
     order by c.batch_id, c.order_id, d.claim_id, d.day
     """)
-  orders = order_book.load(edit tx, turn.viewer(), rows.filter_map(row => row.stored.order_id))
+  orders = order_book.load(edit tx, turn.agency(), rows.filter_map(row => row.stored.order_id))
   rosters = tx.all<RosterRow>("select * from {turn.rosters()} where worker = any({workers})")
     .group_by(row => (row.provider_id, copy row.worker))
 
@@ -199,7 +199,7 @@ fn pay_weeks(edit tx: Tx, turn: Turn, stale: StaleOrders, weeks: [OrderWeek]) {
   ids = by_order.keys()
   firsts = by_order.map((_, own) => own[0].monday)
   lasts = by_order.map((_, own) => own[own.size - 1].monday)
-  orders = order_book.load(edit tx, turn.viewer(), ids)
+  orders = order_book.load(edit tx, turn.agency(), ids)
   balances = balances_before(edit tx, turn, ids, firsts)
   days_by_order = tx.all<ClaimDay>("""
     select d.*

@@ -1,6 +1,5 @@
 // Who may work for each provider. Coordinators keep these rosters, since a provider that could make
 // up a worker could get round the check for overlapping visits.
-import error
 import json { Json }
 import sql { Row }
 import time { Date }
@@ -8,7 +7,7 @@ import server/db { Page, Tx }
 import server/http { Staff }
 import server/verbs { Verbs }
 import ./access { Login, Rosters, Table, Turn, Viewer }
-import ./api { Added, Name, Paging, WorkerNumber }
+import ./api { Added, Paging, ShortText, WorkerNumber }
 import ./rules/calendar { Day, Period }
 import ./settlement
 
@@ -31,7 +30,7 @@ fn list_workers(viewer: Viewer, edit tx: Tx, paging: Paging) -> Page<Enrollment>
   tx.page<Enrollment>(viewer.rosters(), "provider_id, worker, starts_on", paging.page())
 }
 
-data NewEnrollment is Json { name: Name, starts_on: Day, ends_on: Day? = none }
+data NewEnrollment is Json { name: ShortText, starts_on: Day, ends_on: Day? = none }
 
 fn enroll_worker(
   staff: Staff<Login>,
@@ -42,7 +41,7 @@ fn enroll_worker(
 ) {
   turn = access.take_turn(edit tx, staff)
   api.check_dates(new.starts_on, new.ends_on)
-  _ = error.found(tx.find<Added>(turn.providers(), provider_id))
+  api.check_exists(edit tx, turn.providers(), provider_id)
 
   periods = periods_of(turn, provider_id, worker)
   replaced = tx.execute_all<Period>("""

@@ -11,10 +11,10 @@ import ./minute_ranges { MinuteRanges }
 import ./order_book { Order }
 import ./rules/allowance { Balance, WorkDay }
 import ./rules/calendar { Period, week_of }
+import ./rules/paying_order { Line }
 import ./rules/pieces
 import ./rules/plan { Plan }
 import ./rules/screening { Reason, LineDay }
-import ./rules/shares { Line }
 import ./rules/tariff { Minutes, Pay, Usd, no_pay }
 import ./rules/timesheet { Span }
 

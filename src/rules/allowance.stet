@@ -1,7 +1,10 @@
 // Pays an order's days, in order, out of its weekly allowance.
 import ./calendar { Week, week_of }
+import ./minimums { is_right_to_add }
+import ./paying_order { Line, has_no_repeats, minutes_worked, work_in }
 import ./plan { Plan }
-import ./shares { Line, are_same_time, is_right_to_add, minutes_worked, pay_for_lines }
+import ./shares { pay_for_lines }
+import ./splitting { are_same_time }
 import ./tariff { DayTerms, Minutes, Pay, Tariff }
 
 // What's left to spend at some point in a week.
@@ -165,7 +168,7 @@ spec fn are_same_totals(a: [WorkDay], b: [WorkDay]) -> Bool {
 }
 
 // However an order's days are cut into lines, each is paid on the same terms. So the lemmas in
-// shares.stet, which are about one day, hold for all of its weeks together.
+// splitting.stet, which are about one day, hold for all of its weeks together.
 pub proof fn splitting_leaves_an_order_alone(
   order: Plan,
   opening: Balance,
@@ -193,7 +196,7 @@ pub proof fn resuming_pays_the_same(
 ) {
   require 0 < done <= at < days.size
   require every day in days {
-    day.tariff.minimum_minutes == 0 or shares.has_no_repeats(shares.work_in(day.lines))
+    day.tariff.minimum_minutes == 0 or has_no_repeats(work_in(day.lines))
   }
 
   require pay_days(order, opening, days) returns _
@@ -236,7 +239,7 @@ proof fn same_totals_get_same_terms(
     same_totals_get_same_terms(order, opening, a, paid_a, b, paid_b, at - 1)
   }
 
-  shares.splitting_adds_no_minutes(
+  splitting.splitting_adds_no_minutes(
     paid_a[at].terms,
     a[at].lines,
     b[at].lines,

@@ -1,8 +1,8 @@
 // Values for the rules' tests, which count days and weeks from Monday 2027-02-01.
 import time { Date }
 import ./calendar { Period, Week, week_of }
+import ./paying_order { Line }
 import ./plan { Amount, CarryLimit, Plan, WeeklyMinutes }
-import ./shares { Line }
 import ./tariff { Rounding, Tariff }
 import ./timesheet { Span }
 

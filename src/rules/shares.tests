@@ -1,5 +1,6 @@
 import ./samples { back_to_back, quarters }
-import ./tariff { Tariff }
+import ./tariff { Minimum, Tariff }
+import ./timesheet { Span }
 
 fn amounts(terms: DayTerms, lines: [Line]) -> List<tariff.Usd> {
   pay_for_lines(terms, lines).map(pay => pay.amount)

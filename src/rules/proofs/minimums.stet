@@ -1,15 +1,15 @@
 // Why the queue adds just what each visit lacks, and why that doesn't depend on the lines.
-part of shares
+part of minimums
 
 spec fn last_of(stretch: Stretch) -> Work {
   Work { worker: stretch.worker, minute: stretch.span.end - 1 }
 }
 
-spec fn added_among(terms: DayTerms, day: [Work], stretches: [Stretch]) -> Int {
+internal spec fn added_among(terms: DayTerms, day: [Work], stretches: [Stretch]) -> Int {
   stretches.sum(each => added_to(terms, day, work_at(each)))
 }
 
-spec fn added_for(line: Int, terms: DayTerms, day: [Work], stretches: [Stretch]) -> Int {
+internal spec fn added_for(line: Int, terms: DayTerms, day: [Work], stretches: [Stretch]) -> Int {
   stretches.sum(each => if each.line == line { added_to(terms, day, work_at(each)) } else { 0 })
 }
 
@@ -41,7 +41,7 @@ proof fn a_lower_minimum_lacks_less(day: [Work], worker: [u8], end: Int, minimum
   }
 }
 
-proof fn only_the_end_is_added_to(terms: DayTerms, day: [Work], worker: [u8], span: Span) {
+internal proof fn only_the_end_is_added_to(terms: DayTerms, day: [Work], worker: [u8], span: Span) {
   require every minute in span.start..span.end { day.has(Work { worker, minute }) }
 
   spec run = work_during(worker, span)
@@ -53,7 +53,7 @@ proof fn only_the_end_is_added_to(terms: DayTerms, day: [Work], worker: [u8], sp
   }
 }
 
-proof fn added_ignores_order(terms: DayTerms, a: [Work], b: [Work], work: Work) {
+internal proof fn added_ignores_order(terms: DayTerms, a: [Work], b: [Work], work: Work) {
   require is_permutation(a, b)
 
   claim added_after(terms, a, work) == added_after(terms, b, work)
@@ -73,7 +73,7 @@ proof fn lacking_ignores_order(a: [Work], b: [Work], worker: [u8], end: Int, min
   }
 }
 
-proof fn total_added_ignores_order(terms: DayTerms, a: [Work], b: [Work]) {
+internal proof fn total_added_ignores_order(terms: DayTerms, a: [Work], b: [Work]) {
   require is_permutation(a, b)
 
   claim added_to(terms, a, a) == added_to(terms, b, b)
@@ -105,70 +105,6 @@ spec fn added_in_queue(minimum: Int, queue: [Stretch], at: Int) -> Int {
   max(lacking_in_queue(minimum, queue, at) - (queue[at].span.end - queue[at].span.start), 0)
 }
 
-spec fn holds(stretch: Stretch, work: Work) -> Bool {
-  stretch.worker == work.worker and stretch.span.start <= work.minute < stretch.span.end
-}
-
-proof fn work_has_a_stretch(stretches: [Stretch], work: Work) {
-  claim work_among(stretches).has(work) == any each in stretches { holds(each, work) }
-
-  if stretches.last() is some(last) {
-    work_has_a_stretch(stretches[..stretches.size - 1], work)
-    if holds(last, work) { prove work_at(last)[work.minute - last.span.start] == work }
-  }
-}
-
-proof fn stretch_is_in_day(day: [Work], stretches: [Stretch], queue: [Stretch], at: Int) {
-  require is_queue_for(day, stretches, queue), 0 <= at < queue.size
-
-  claim every minute in queue[at].span.start..queue[at].span.end {
-    day.has(Work { worker: queue[at].worker, minute })
-  } by {
-    work_has_a_stretch(stretches, Work { worker: queue[at].worker, minute })
-  }
-}
-
-// A worker's stretches are side by side in the queue, in order of time.
-proof fn later_work_is_next_in_queue(
-  day: [Work],
-  stretches: [Stretch],
-  queue: [Stretch],
-  at: Int,
-  work: Work,
-) {
-  require is_queue_for(day, stretches, queue), 0 <= at < queue.size
-  require day.has(work), work.worker == queue[at].worker, work.minute >= queue[at].span.end
-
-  claim at + 1 < queue.size
-    and queue[at + 1].worker == work.worker
-    and queue[at + 1].span.start <= work.minute
-
-  work_has_a_stretch(stretches, work)
-  prove every i in 0..at { not holds(queue[i], work) } by {
-    if queue[i].worker == work.worker { stretches_are_apart(day, stretches, queue, i, at) }
-  }
-}
-
-proof fn earlier_work_is_previous_in_queue(
-  day: [Work],
-  stretches: [Stretch],
-  queue: [Stretch],
-  at: Int,
-  work: Work,
-) {
-  require is_queue_for(day, stretches, queue), 0 <= at < queue.size
-  require day.has(work), work.worker == queue[at].worker, work.minute < queue[at].span.start
-
-  claim at > 0 and queue[at - 1].worker == work.worker and work.minute < queue[at - 1].span.end
-
-  work_has_a_stretch(stretches, work)
-  prove every i in 0..at - 1 {
-    if holds(queue[i], work) { work.minute < queue[at - 1].span.end }
-  } by {
-    stretches_are_apart(day, stretches, queue, i, at - 1)
-  }
-}
-
 proof fn visit_goes_on(day: [Work], stretches: [Stretch], queue: [Stretch], at: Int) {
   require is_queue_for(day, stretches, queue), 0 <= at < queue.size
 
@@ -178,12 +114,12 @@ proof fn visit_goes_on(day: [Work], stretches: [Stretch], queue: [Stretch], at: 
   prove every work in day {
     if work.worker == worker and 0 <= work.minute - queue[at].span.end < 60 { goes_on(queue, at) }
   } by {
-    later_work_is_next_in_queue(day, stretches, queue, at, work)
+    paying_order.later_work_is_next_in_queue(day, stretches, queue, at, work)
   }
 
   if goes_on(queue, at) {
-    stretches_are_apart(day, stretches, queue, at, at + 1)
-    stretch_is_in_day(day, stretches, queue, at + 1)
+    paying_order.stretches_are_apart(day, stretches, queue, at, at + 1)
+    paying_order.stretch_is_in_day(day, stretches, queue, at + 1)
   }
 }
 
@@ -198,7 +134,7 @@ proof fn visit_went_on(day: [Work], stretches: [Stretch], queue: [Stretch], at: 
       goes_on(queue, at - 1)
     }
   } by {
-    earlier_work_is_previous_in_queue(day, stretches, queue, at, work)
+    paying_order.earlier_work_is_previous_in_queue(day, stretches, queue, at, work)
   }
 }
 
@@ -217,11 +153,11 @@ proof fn a_break_counts_for_nothing(
   spec back_at = queue[at + 1].span.start
   claim lacking_by(day, worker, back_at, minimum) == lacking_by(day, worker, left_at, minimum)
 
-  stretches_are_apart(day, stretches, queue, at, at + 1)
-  stretch_is_in_day(day, stretches, queue, at)
+  paying_order.stretches_are_apart(day, stretches, queue, at, at + 1)
+  paying_order.stretch_is_in_day(day, stretches, queue, at)
   prove every minute in left_at..back_at { not day.has(Work { worker, minute }) } by {
     if day.has(Work { worker, minute }) {
-      later_work_is_next_in_queue(day, stretches, queue, at, Work { worker, minute })
+      paying_order.later_work_is_next_in_queue(day, stretches, queue, at, Work { worker, minute })
     }
   }
 
@@ -249,7 +185,7 @@ proof fn queue_knows_what_is_lacking(
     visit_went_on(day, stretches, queue, at)
   }
 
-  stretch_is_in_day(day, stretches, queue, at)
+  paying_order.stretch_is_in_day(day, stretches, queue, at)
   lacking_counts_down(day, queue[at].worker, span.start, span.end, minimum)
 }
 
@@ -264,13 +200,13 @@ proof fn queue_adds_what_is_lacking(
 
   claim added_in_queue(terms.minimum(), queue, at) == added_to(terms, day, work_at(queue[at]))
 
-  stretch_is_in_day(day, stretches, queue, at)
+  paying_order.stretch_is_in_day(day, stretches, queue, at)
   only_the_end_is_added_to(terms, day, queue[at].worker, queue[at].span)
   visit_goes_on(day, stretches, queue, at)
   queue_knows_what_is_lacking(day, stretches, queue, at, terms.minimum())
 }
 
-proof fn queue_finds_visits(
+internal proof fn queue_finds_visits(
   terms: DayTerms,
   day: [Work],
   stretches: [Stretch],
@@ -287,7 +223,7 @@ proof fn queue_finds_visits(
 
 // ## Paying them in turn
 
-proof fn sorting_keeps_additions(
+internal proof fn sorting_keeps_additions(
   line: Int,
   terms: DayTerms,
   day: [Work],
@@ -298,13 +234,13 @@ proof fn sorting_keeps_additions(
 
   claim added_for(line, terms, day, queue) == added_to(terms, day, work_for(line, stretches))
 
-  stretches_add_up(
+  paying_order.stretches_add_up(
     stretches.filter(each => each.line == line),
     work => added_after(terms, day, work),
   )
 }
 
-proof fn sorting_keeps_all_additions(
+internal proof fn sorting_keeps_all_additions(
   terms: DayTerms,
   day: [Work],
   stretches: [Stretch],
@@ -314,7 +250,7 @@ proof fn sorting_keeps_all_additions(
 
   claim added_among(terms, day, queue) == added_to(terms, day, work_among(stretches))
 
-  stretches_add_up(stretches, work => added_after(terms, day, work))
+  paying_order.stretches_add_up(stretches, work => added_after(terms, day, work))
 }
 
 // What's added to the part of one stretch that's paid before `work`.
@@ -338,7 +274,7 @@ proof fn additions_go_with_the_end(terms: DayTerms, day: [Work], stretch: Stretc
   only_the_end_is_added_to(terms, day, stretch.worker, stretch.span)
 }
 
-proof fn position_counts_earlier_additions(
+internal proof fn position_counts_earlier_additions(
   terms: DayTerms,
   day: [Work],
   stretches: [Stretch],
@@ -352,7 +288,7 @@ proof fn position_counts_earlier_additions(
   claim added_before(terms, day, work) == added_among(terms, day, queue[..at])
 
   spec parts = queue.map(each => added_ahead(terms, day, each, work))
-  stretches_add_up(stretches, other => if is_paid_before(day, other, work) {
+  paying_order.stretches_add_up(stretches, other => if is_paid_before(day, other, work) {
     added_after(terms, day, other)
   } else {
     0
@@ -361,14 +297,14 @@ proof fn position_counts_earlier_additions(
   prove every i in 0..queue.size {
     parts[i] == if i < at { added_to(terms, day, work_at(queue[i])) } else { 0 }
   } by {
-    stretch_is_in_day(day, stretches, queue, i)
+    paying_order.stretch_is_in_day(day, stretches, queue, i)
     additions_go_with_the_end(terms, day, queue[i], work)
     if i < at and queue[i].worker == queue[at].worker {
-      stretches_are_apart(day, stretches, queue, i, at)
+      paying_order.stretches_are_apart(day, stretches, queue, i, at)
     }
 
     if i > at and queue[i].worker == queue[at].worker {
-      stretches_are_apart(day, stretches, queue, at, i)
+      paying_order.stretches_are_apart(day, stretches, queue, at, i)
     }
   }
 

@@ -56,9 +56,10 @@ internal spec fn is_paid_before(day: [Work], a: Work, b: Work) -> Bool {
 // arrived. A tie goes by their numbers, since a provider could change the order of filing.
 internal data Stretch { arrived_at: Int, worker: Str, span: Span, line: Size }
 
-internal fn in_paying_order(take stretches: List<Stretch>) -> List<Stretch> {
-  stretches.sort_by(stretch => (stretch.arrived_at, stretch.worker, stretch.span.start))
-  stretches
+internal fn queue_of(lines: [Line]) -> List<Stretch> {
+  var queue = stretches_of(lines)
+  queue.sort_by(stretch => (stretch.arrived_at, stretch.worker, stretch.span.start))
+  queue
 }
 
 internal fn stretches_of(lines: [Line]) -> List<Stretch> {

@@ -1,9 +1,10 @@
 // Shares a day's pay on one order among its lines.
 import ./minimums {
-  added_after, added_among, added_before, added_for, added_to, is_right_to_add, minutes_to_add,
+  added_after, added_among, added_before, added_for, added_in_queue, added_to, is_right_to_add,
+  minutes_to_add,
 }
 import ./paying_order {
-  Line, Stretch, Work, has_no_repeats, in_paying_order, is_paid_before, is_queue_for, length_of,
+  Line, Stretch, Work, has_no_repeats, queue_of, is_paid_before, is_queue_for, length_of,
   minutes_worked, stretches_of, work_at, work_for, work_in, work_of,
 }
 import ./tariff { DayTerms, Minutes, Pay, no_pay }
@@ -48,62 +49,29 @@ pub fn pay_for_lines(terms: DayTerms, lines: [Line]) -> List<Pay> {
     }
   }
 
-  as_filed = stretches_of(lines)
-  spec stretches = as_filed
-  queue = in_paying_order(as_filed)
+  queue = queue_of(lines)
   added = minutes_to_add(terms.minimum(), queue)
-  spec day = work_in(lines)
-  prove if has_no_repeats(day) {
-    every at in 0..queue.size { added[at] == added_to(terms, day, work_at(queue[at])) }
-  } by {
-    minimums.queue_finds_visits(terms, day, stretches, queue, added)
-  }
+  shares = pay_in_turn(terms, queue, added, lines.size)
+  proof turns_pay_each_line_its_worth(terms, lines, stretches_of(lines), queue, added)
+  shares
+}
 
-  var shares = List.filled(lines.size, no_pay), earlier: Minutes = 0
+// Each stretch earns what it adds to the day's pay so far, and that goes to its line.
+fn pay_in_turn(terms: DayTerms, queue: [Stretch], added: [Minutes], line_count: Size) -> List<Pay> {
+  proved require added.size == queue.size
+  claim result.size == line_count and are_shares_after(terms, queue, added, queue.size, result)
+
+  var shares = List.filled(line_count, no_pay), earlier: Minutes = 0
   for at, stretch in queue {
-    invariant earlier == length_of(queue[..at]) + added[..at].sum()
-    invariant shares.sum(pay => pay.added_minutes) == added[..at].sum()
-    invariant if has_no_repeats(day) { added[..at].sum() == added_among(terms, day, queue[..at]) }
-    invariant shares.sum(pay => pay.paid_minutes) == terms.minutes_paid_for(earlier)
-    invariant shares.sum(pay => pay.amount.units) == terms.cents_for(earlier)
-    invariant if has_no_repeats(day) {
-      every i in 0..lines.size {
-        shares[i].amount.units == earned_by(i, terms, day, queue[..at])
-      }
-    }
-
-    invariant if has_no_repeats(day) {
-      every i in 0..lines.size {
-        shares[i].added_minutes == added_for(i, terms, day, queue[..at])
-      }
-    }
+    invariant earlier == minutes_before(queue, added, at)
+    invariant are_shares_after(terms, queue, added, at, shares)
 
     minutes = stretch.span.minutes()
-    prove if has_no_repeats(day) {
-      work_at(stretch).sum(work => worth(terms, day, work))
-        == terms.cents_for(earlier + minutes + added[at]) - terms.cents_for(earlier)
-    } by {
-      stretch_is_worth_what_it_adds(terms, day, stretches, queue, at)
-    }
-
     pay = terms.pay_for_stretch(earlier, minutes, added[at])
     shares[stretch.line] = shares[stretch.line].plus(pay)
     earlier += minutes + added[at]
   }
 
-  prove every i in 0..lines.size {
-    earned_by(i, terms, day, queue) == work_of(lines[i]).sum(work => worth(terms, day, work))
-  } by {
-    sorting_keeps_earnings(i, terms, day, stretches, queue)
-  }
-
-  prove every i in 0..lines.size {
-    added_for(i, terms, day, queue) == added_to(terms, day, work_of(lines[i]))
-  } by {
-    minimums.sorting_keeps_additions(i, terms, day, stretches, queue)
-  }
-
-  proof minimums.sorting_keeps_all_additions(terms, day, stretches, queue)
   shares
 }
 

@@ -100,7 +100,7 @@ spec fn lacking_in_queue(minimum: Int, queue: [Stretch], at: Int) -> Int {
   max(lacking_in_queue(minimum, queue, at - 1) - (before.end - before.start), 0)
 }
 
-spec fn added_in_queue(minimum: Int, queue: [Stretch], at: Int) -> Int {
+internal spec fn added_in_queue(minimum: Int, queue: [Stretch], at: Int) -> Int {
   if not (0 <= at < queue.size) or goes_on(queue, at) { return 0 }
   max(lacking_in_queue(minimum, queue, at) - (queue[at].span.end - queue[at].span.start), 0)
 }

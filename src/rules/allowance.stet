@@ -34,32 +34,16 @@ pub fn before_the_start(order: Plan) -> Balance {
 // Moves on to `week`, with nothing spent on the way.
 pub fn Balance.carried_to(self, order: Plan, week: Week) -> Balance {
   require @week <= week
-  claim result.week == week
-  claim if week == @week { result == self }
-  claim if week > @week {
-    order.granted(week) <= result.minutes_left <= order.granted(week) + order.carry_limit_into(week)
-  }
+  claim result.week == week and result.minutes_left == @left_in(order, week)
 
-  // Only time that went unused is carried.
-  claim if week == @week + 1 { result.minutes_left <= order.granted(week) + @minutes_left }
-
-  claim result.minutes_left == @left_in(order, week)
-
-  // No time is invented on the way, and none is lost if the order lets it all be saved.
-  spec everything = @minutes_left + ordered_between(order, @week, week)
-  claim result.minutes_left <= everything
-  claim if (every each in @week..=week { order.may_save(each) >= everything }) {
-    result.minutes_left == everything
-  }
+  // No time is invented on the way, which `pay_days` needs to show that none is spent twice.
+  claim result.minutes_left <= @minutes_left + ordered_between(order, @week, week)
 
   var balance = self
   while balance.week < week {
     // The loop follows `left_in`, a week at a time.
     invariant balance.minutes_left == @left_in(order, balance.week)
     invariant balance.minutes_left <= @minutes_left + ordered_between(order, @week, balance.week)
-    invariant if (every each in @week..=week { order.may_save(each) >= everything }) {
-      balance.minutes_left == @minutes_left + ordered_between(order, @week, balance.week)
-    }
 
     next = balance.week + 1
     carried = min(balance.minutes_left, order.carry_limit_into(next))

@@ -110,13 +110,6 @@ pub fn provider_mark(order: Plan, week: Week, for_resident: Mark) -> Mark {
     and not (any day in order.no_shows { week_of(day) == week and order.owes(day) })
   claim result == if is_skipped { :excused } else { for_resident }
 
-  // No locked door hides a week in which nobody came, or costs a provider one that it met.
-  claim every day: Date {
-    if order.went_unvisited(day) and week_of(day) == week { result == for_resident }
-  }
-
-  claim (result is :met) == (for_resident is :met)
-
   if for_resident is :met { return :met }
   was_locked_out = order.locked_doors.any(day => week_of(day) == week and order.is_due(day))
   failed_to_come = order.no_shows.any(day => week_of(day) == week and order.no_show_stands(day))

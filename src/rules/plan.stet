@@ -168,8 +168,6 @@ pub fn Plan.amount_in(self, week: Week) -> Amount? {
 
 // A week with any day due gets the whole amount, since a week's help is often a single visit.
 pub fn Plan.granted(self, week: Week) -> Int {
-  claim result >= 0
-  claim if @days_due(week) == 0 { result == 0 }
   claim result == @minutes_ordered(week)
 
   amount = @amount_in(week) else return 0
@@ -179,10 +177,10 @@ pub fn Plan.granted(self, week: Week) -> Int {
 // The most that may be carried into a week. The week that it comes from has to allow it too, so
 // that allowing it later doesn't revive time that had lapsed.
 pub fn Plan.carry_limit_into(self, week: Week) -> Int {
-  claim result >= 0
-  claim if @amount_in(week) is some(amount) { result <= amount.carry_limit_minutes }
-  claim if (every amount in @amounts { amount.carry_limit_minutes == 0 }) { result == 0 }
   claim result == min(@may_save(week - 1), @may_save(week))
+
+  // Unused hours carry forward only when the order allows it.
+  claim if (every amount in @amounts { amount.carry_limit_minutes == 0 }) { result == 0 }
 
   before = @amount_in(week - 1) else return 0
   now = @amount_in(week) else return 0

@@ -15,8 +15,8 @@ test "no reply to a provider depends on why its resident's help is paused" {
     _ = worlds.secretly_either(
       owner: admin(),
       outsiders: [acme.client, anonymous()],
-      () => admin().post("/residents/1/pauses", pause(2, 4)),
-      () => admin().post("/residents/1/pauses", pause(2, 4).replace("in hospital", "with her son")),
+      () => admin().post("/residents/1/pauses", pause("2027-02-02", "2027-02-04")),
+      () => admin().post("/residents/1/pauses", pause("2027-02-02", "2027-02-04", "with her son")),
     )
     acme.file([visit("a", ada, "03T09:00", 60)])
     acme.file([visit("b", ada, "04T23:30", 60).replacing("a")])
@@ -34,16 +34,16 @@ test "no reply to a provider depends on its resident's pauses outside its order"
     resident = scene.add_resident("Ada")
     ada = scene.add(admin(), "/orders", scene.order(acme, resident, starts_on: "2027-02-08"))
     scene.change("/orders/{ada}/end", `{"ends_on":"2027-02-21"}`)
-    for (first, last) in [(2, 10), (3, 9), (19, 24), (1, 1)] {
-      _ = scene.add(admin(), "/residents/1/pauses", pause(first, last))
+    for (first, last) in [("02", "10"), ("03", "09"), ("19", "24"), ("01", "01")] {
+      _ = scene.add(admin(), "/residents/1/pauses", pause("2027-02-{first}", "2027-02-{last}"))
     }
 
     acme.file([visit("a", ada, "16T09:00", 15)])
     scene.outdate_verdicts()
     _ = worlds.secretly(owner: admin(), outsiders: [acme.client], () => {
-      scene.change("/pauses/1", pause(5, 10))
-      scene.change("/pauses/3", pause(19, 27))
-      _ = scene.add(admin(), "/residents/1/pauses", pause(6, 7))
+      scene.change("/pauses/1", pause("2027-02-05", "2027-02-10"))
+      scene.change("/pauses/3", pause("2027-02-19", "2027-02-27"))
+      _ = scene.add(admin(), "/residents/1/pauses", pause("2027-02-06", "2027-02-07"))
       admin().delete("/pauses/4")
     })
 
@@ -138,7 +138,7 @@ test "a provider's ledger doesn't tell it that a rival's resident was paused" {
     (acme, bright) = (add_contractor("Acme"), add_contractor("Bright"))
     acme.file([visit("a", add_order(acme, "Ada"), "03T09:00", 60)])
     bright.file([visit("b", add_order(bright, "Ben"), "03T09:00", 60)])
-    _ = scene.add(admin(), "/residents/1/pauses", pause(2, 4))
+    _ = scene.add(admin(), "/residents/1/pauses", pause("2027-02-02", "2027-02-04"))
     expect acme.client.get("/ledger").text_at("items.1.cause") == "pause"
     expect bright.client.get("/ledger").text_at("items.0.cause") == "overlap"
   })
@@ -150,8 +150,8 @@ test "a provider's ledger is the same whatever made a rival's claim give way" {
   with_server(() => {
     (acme, bright) = (add_contractor("Acme"), add_contractor("Bright"))
     acme.file([visit("a", add_order(acme, "Ada"), "03T09:00", 60)])
-    _ = scene.add(admin(), "/providers/2/contracts", contract().replace("housekeeping", "meals"))
-    meals = scene.add(admin(), "/orders", scene.order(bright, 1).replace("housekeeping", "meals"))
+    _ = scene.add(admin(), "/providers/2/contracts", contract(service: "meals"))
+    meals = scene.add(admin(), "/orders", scene.order(bright, 1, service: "meals"))
     bright.file([visit("b", meals, "03T09:00", 60)])
 
     match cause {
@@ -159,7 +159,7 @@ test "a provider's ledger is the same whatever made a rival's claim give way" {
       :batch => acme.file([], withdraws: ["a"])
       :void => _ = admin().post("/claims/1/void", `{"reason":"Nobody came"}`)
       :pause => {
-        no_cleaning = pause(2, 4).replace(`"reason"`, `"service":"housekeeping","reason"`)
+        no_cleaning = pause("2027-02-02", "2027-02-04", service: "housekeeping")
         _ = scene.add(admin(), "/residents/1/pauses", no_cleaning)
       }
       :alert => _ = scene.add_alert(admin(), 1, "no_show", "2027-02-03")
@@ -179,7 +179,7 @@ test "a provider can't take another's order, or write its own contract" {
     (acme, bright) = (add_contractor("Acme"), add_contractor("Bright"))
     for (path, body) in [
       ("/orders/{add_order(acme, "Ada")}/transfer", `{"provider_id":2,"monday":"2027-02-15"}`),
-      ("/providers/{bright.id}/contracts", contract().replace("housekeeping", "meals")),
+      ("/providers/{bright.id}/contracts", contract(service: "meals")),
     ] {
       expect bright.client.post(path, body).status() == 403
       expect admin().post(path, body).status() == 201

@@ -90,6 +90,9 @@ test "of two copies in different zones that get their first batches at once, jus
   })
 }
 
+// How many of the migrations come before "add_roster_periods", and so before zones were stored.
+const steps_before_roster_periods = 19
+
 test "a database from before zones were stored takes the zone of its next start" {
   steps = database.Migrations.steps
   old_rows: Sql = """
@@ -100,7 +103,7 @@ test "a database from before zones were stored takes the zone of its next start"
     """
   test_db.run(
     main.main,
-    steps[..19],
+    steps[..steps_before_roster_periods],
     settings: ["TIME_ZONE=America/Denver"],
     inserts: [old_rows],
     () => {

@@ -30,7 +30,7 @@ test "nothing is paid without an order, a contract and an enrolled worker, or du
   with_server(() => {
     (acme, bright) = (add_contractor("Acme"), add_contractor("Bright"))
     (ada, ben) = (add_order(acme, "Ada"), add_order(bright, "Ben"))
-    _ = add(admin(), "/residents/1/pauses", pause(8, 9))
+    _ = add(admin(), "/residents/1/pauses", pause("2027-02-08", "2027-02-09"))
     change("/contracts/1", contract(ends_on: "2027-02-14"))
     change("/orders/{ada}/end", `{"ends_on":"2027-02-21"}`)
     acme.file([

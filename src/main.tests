@@ -94,7 +94,11 @@ fn set_up_provider(name: Str) -> Customer {
   provider = scene.add_contractor(name)
   resident = scene.add_resident(name)
   order = scene.add(scene.admin(), "/orders", scene.order(provider, resident))
-  _ = scene.add(scene.admin(), "/residents/{resident}/pauses", scene.pause(8, 9))
+  _ = scene.add(
+    scene.admin(),
+    "/residents/{resident}/pauses",
+    scene.pause("2027-02-08", "2027-02-09"),
+  )
 
   spare = scene.add_order(scene.add_contractor("{name}'s rival"), name)
   transfer = json.object().put("provider_id", provider.id).put("monday", "2027-02-15").finish()

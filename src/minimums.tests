@@ -7,26 +7,29 @@ import server/test_db
 import ./database
 import ./december { visit, with_server }
 import ./main
-import ./scene { Provider, add, add_alert, admin, change, entries_of, test_keys, with_minimum }
+import ./scene { Provider, add, add_alert, admin, change, contract, entries_of, test_keys }
 import ./trial { verdicts_shown }
 
 with scenarios
 with Keys, keys.KeyChecks = test_keys()
 
-fn errands(terms: Str) -> Text { terms.replace("housekeeping", "errands") }
-
 // Its first contract is for housekeeping, and has no minimum.
 fn add_contractor(name: Str) -> Provider {
   firm = december.add_contractor(name)
-  _ = add(admin(), "/providers/{firm.id}/contracts", errands(with_minimum(scene.contract(), 30)))
+  _ = add(
+    admin(),
+    "/providers/{firm.id}/contracts",
+    contract(service: "errands", minimum_minutes: 30),
+  )
   firm
 }
 
 fn add_acme() -> Provider { add_contractor("Acme") }
 
 fn add_order(provider: Provider, resident: Str) -> Int {
-  order = scene.order(provider, scene.add_resident(resident), starts_on: "2026-11-30")
-  add(admin(), "/orders", errands(order))
+  order =
+    scene.order(provider, scene.add_resident(resident), service: "errands", starts_on: "2026-11-30")
+  add(admin(), "/orders", order)
 }
 
 fn five_minutes(order_id: Int, day: Int) -> scene.Line {
@@ -63,7 +66,7 @@ test "each of a day's visits has its minutes added before the day is rounded" {
       "b: 12.00 fully as_ordered, 30 of 20, minimum 10",
     ]
 
-    change("/contracts/2", errands(with_minimum(scene.contract(), 20)))
+    change("/contracts/2", contract(service: "errands", minimum_minutes: 20))
     expect verdicts_shown() == [
       "a: 6.00 fully as_ordered, 15 of 10, minimum 10, rounding -5",
       "b: 12.00 fully as_ordered, 30 of 20, rounding 10",
@@ -131,9 +134,9 @@ test "each side of midnight has its own day's minimum" {
     acme.file([scene.Line { ..evening, ends_at: "2026-12-02T00:40:00-06:00" }])
     expect verdicts_shown() == ["a: 30.00 fully as_ordered, 75 of 50, minimum 20, rounding 5"]
 
-    change("/contracts/2", errands(with_minimum(scene.contract(ends_on: "2026-12-01"), 15)))
-    renewal = with_minimum(scene.contract(starts_on: "2026-12-02"), 60)
-    _ = add(admin(), "/providers/{acme.id}/contracts", errands(renewal))
+    change("/contracts/2", contract(service: "errands", ends_on: "2026-12-01", minimum_minutes: 15))
+    renewal = contract(service: "errands", starts_on: "2026-12-02", minimum_minutes: 60)
+    _ = add(admin(), "/providers/{acme.id}/contracts", renewal)
     expect verdicts_shown() == ["a: 30.00 fully as_ordered, 75 of 50, minimum 25"]
   })
 }
@@ -146,7 +149,7 @@ test "added minutes aren't help, and go when the contract is sent again without 
     expect entries_of(acme) == List.filled(4, "12.00 batch")
     expect admin().get("/reports/missed-visits").json_at("items.0.short_weeks") == `["2026-11-30"]`
 
-    change("/contracts/2", errands(scene.contract()))
+    change("/contracts/2", contract(service: "errands"))
     expect admin().get("/contracts").int_at("items.1.minimum_minutes") == 0
     expect verdicts_shown()
       == [1, 2, 3, 4].map(day => "{day}: 0.00 not_at_all rounding, 0 of 5, rounding -5")
@@ -266,6 +269,9 @@ test "repeating a line leaves its day's minimums alone, whoever claimed some of 
   })
 }
 
+// How many of the migrations come before "add_minimum".
+const steps_before_minimums = 23
+
 test "a contract from before there were minimums has none, and its claims keep their pay" {
   old_rows: Sql = """
     insert into provider (name) values ('Acme');
@@ -283,12 +289,12 @@ test "a contract from before there were minimums has none, and its claims keep t
     insert into ledger (provider_id, claim_id, amount, cause, posted_at, month)
       values (1, 1, 6, 'batch', now(), '2027-01')
     """
-  steps = database.Migrations.steps[..23]
+  steps = database.Migrations.steps[..steps_before_minimums]
   test_db.run(main.main, steps, settings: ["TIME_ZONE=UTC"], inserts: [old_rows], () => {
     expect admin().get("/contracts").int_at("items.0.minimum_minutes") == 0
     expect verdicts_shown() == ["a: 6.00 fully as_ordered, 15 of 10, rounding 5"]
 
-    change("/contracts/1", errands(with_minimum(scene.contract(), 30)))
+    change("/contracts/1", contract(service: "errands", minimum_minutes: 30))
     expect verdicts_shown() == ["a: 12.00 fully as_ordered, 30 of 10, minimum 20"]
   })
 }

@@ -17,7 +17,7 @@ test "coordinators see who has missed visits, worst first, and not who was pause
     acme = add_contractor("Acme")
     [served, patchy, _, _] =
       ["Ada", "Ben", "Cy", "Di"].map(name => add_order(acme, name)) else panic("there are four")
-    _ = add(admin(), "/residents/4/pauses", pause(1, 28))
+    _ = add(admin(), "/residents/4/pauses", pause("2027-02-01", "2027-02-28"))
     acme.file(["01", "08", "15", "22"].map(day => visit(day, served, "{day}T09:00", 120)))
     acme.file([visit("a", patchy, "02T09:00", 120), visit("b", patchy, "09T09:00", 30)])
 
@@ -76,8 +76,9 @@ test "a resident who is away for most of every week is shown if nobody comes on 
     acme = add_contractor("Acme")
     (served, forgotten) = (add_order(acme, "Ada"), add_order(acme, "Ben"))
     for resident in 1..=2 {
-      for thursday in 4..=25 by 7 {
-        _ = add(admin(), "/residents/{resident}/pauses", pause(thursday, thursday + 3))
+      for (thursday, sunday) in [("04", "07"), ("11", "14"), ("18", "21"), ("25", "28")] {
+        away = pause("2027-02-{thursday}", "2027-02-{sunday}")
+        _ = add(admin(), "/residents/{resident}/pauses", away)
       }
     }
 
@@ -149,16 +150,14 @@ test "visits that are claimed on days with an upheld locked door are paid, but a
   })
 }
 
-// The dates are 2026's.
 fn add_short_order(provider: scene.Provider, resident_id: Int, first: Str, last: Str) -> Int {
-  order = scene.order(provider, resident_id, starts_on: "2026-{first}")
-  add(admin(), "/orders", order.replace("}", ",\"ends_on\":\"2026-{last}\"}"))
+  add(admin(), "/orders", scene.order(provider, resident_id, starts_on: first, ends_on: last))
 }
 
 test "an order that ends with no help has missed each of its weeks, however few their days" {
   december.with_server(() => {
     acme = december.add_contractor("Acme")
-    ada = add_short_order(acme, scene.add_resident("Ada"), "11-06", "11-11")
+    ada = add_short_order(acme, scene.add_resident("Ada"), "2026-11-06", "2026-11-11")
     expect shown().int_at("items.size") == 1
     expect shown().json_at("items.0.missed_weeks") == `["2026-11-02","2026-11-09"]`
 
@@ -179,11 +178,11 @@ test "each of a run of short orders is listed, once its last week can be judged"
     expect "{mondays[0]} {mondays[11]}" == "2026-10-05 2026-12-21"
     orders = mondays.map(monday => {
       wednesday = monday.plus_days(2) else panic("that's a date")
-      add_short_order(acme, ada, "{monday}"[5..], "{wednesday}"[5..])
+      add_short_order(acme, ada, "{monday}", "{wednesday}")
     })
 
-    _ = add_short_order(acme, ben, "12-25", "12-30")
-    cy = add_short_order(acme, scene.add_resident("Cy"), "11-30", "12-06")
+    _ = add_short_order(acme, ben, "2026-12-25", "2026-12-30")
+    cy = add_short_order(acme, scene.add_resident("Cy"), "2026-11-30", "2026-12-06")
     acme.file([december.visit("a", cy, "09:00", "11:00")])
 
     reply = shown()

@@ -77,7 +77,7 @@ test "a transfer moves an order's later weeks, with their amounts and pauses" {
     (acme, bright) = (add_contractor("Acme"), add_contractor("Bright"))
     first = add_order(acme, "Ada", carry: 600)
     change("/orders/{first}/amounts", `{"monday":"2027-02-22","weekly_minutes":60}`)
-    _ = add(admin(), "/residents/1/pauses", scene.pause(17, 17))
+    _ = add(admin(), "/residents/1/pauses", scene.pause("2027-02-17", "2027-02-17"))
     acme.file([visit("a", first, "14T09:00", 60), visit("b", first, "15T09:00", 60)])
 
     second = add(admin(), "/orders/{first}/transfer", `{"provider_id":2,"monday":"2027-02-15"}`)
@@ -120,7 +120,7 @@ test "a wrong start date can be put right after claims have come" {
     id = add(
       admin(),
       "/orders",
-      order(acme, add_resident("Ada"), carry: 600, starts_on: "2027-02-10"),
+      order(acme, add_resident("Ada"), starts_on: "2027-02-10", carry: 600),
     )
     acme.file([visit("a", id, "02T09:00", 60), visit("b", id, "11T09:00", 180)])
     as_placed = acme.verdicts()

@@ -22,8 +22,8 @@ test "a provider sees when its order is paused, but not why" {
     expect acme.client.get("/residents/1/pauses").status() == 403
     expect admin().get("/residents/1/pauses").text_at("items.0.reason") == "in hospital"
 
-    expect admin().put("/pauses/{id}", pause(3, 2)).status() == 400
-    change("/pauses/{id}", pause(3, 9))
+    expect admin().put("/pauses/{id}", pause("2027-02-03", "2027-02-02")).status() == 400
+    change("/pauses/{id}", pause("2027-02-03", "2027-02-09"))
     expect acme.client.get(order).text_at("pauses.0.ends_on") == "2027-02-09"
 
     expect admin().delete("/pauses/{id}").status() == 204
@@ -102,7 +102,8 @@ test "however pauses fall, a provider sees just their days within its order" {
 
     var whole = List<Period>(), within = List<Period>()
     for period in pauses {
-      _ = add(admin(), "/residents/1/pauses", json.encode(period).replace("}", `,"reason":"away"}`))
+      ends_on = period.ends_on.map(last => "{last}")
+      _ = add(admin(), "/residents/1/pauses", pause("{period.starts_on}", ends_on))
       days = day(7).through(day(order_end else 40)).filter(date => period.has(date))
       last = days.last() else continue
       whole.push(period)

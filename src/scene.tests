@@ -9,6 +9,7 @@ import server/test_db
 import ./database
 import ./main
 import ./rules/samples
+import ./rules/tariff { Usd }
 
 const admin_token: Str = "the admin's token for tests"
 
@@ -26,6 +27,11 @@ pub fn with_token(name: Str, token: Str) -> TestClient {
 }
 
 pub fn admin() -> TestClient { with_token("admin", admin_token) }
+
+// Finishes a request with a field that's left out if it's none, where `put` would write null.
+fn finish_with<T: json.Json>(take body: json.Writer, name: Str, value: T?) -> Text {
+  if value is some(given) { body.put(name, given).finish() } else { body.finish() }
+}
 
 // Posts a new row, which has to be accepted, and returns its id.
 pub fn add(client: TestClient, path: Str, body: Str) -> Int {
@@ -52,31 +58,29 @@ pub fn add_provider(name: Str) -> Provider {
   Provider { id, client: sign_up(name, account) }
 }
 
-// A housekeeping contract at $24 an hour, which rounds to quarters of an hour.
 pub fn contract(
-  rounding: Str = "nearest",
+  service: Str = "housekeeping",
   starts_on: Str = "2026-01-01",
   ends_on: Str = "2029-12-31",
+  hourly_rate: Usd = 24,
+  rounding: Str = "nearest",
+  step_minutes: Int = 15,
+  minimum_minutes: Int? = none,
 ) -> Text {
-  json.object()
-    .put("service", "housekeeping")
+  terms = json.object()
+    .put("service", service)
     .put("starts_on", starts_on)
     .put("ends_on", ends_on)
-    .put("hourly_rate", 24)
+    .put("hourly_rate", hourly_rate)
     .put("rounding", rounding)
-    .put("step_minutes", 15)
-    .finish()
-}
-
-// Adds a term to a contract's JSON.
-pub fn with_minimum(terms: Str, minutes: Int) -> Text {
-  terms.replace(`"step_minutes"`, `"minimum_minutes":` + "{minutes}," + `"step_minutes"`)
+    .put("step_minutes", step_minutes)
+  finish_with(terms, "minimum_minutes", minimum_minutes)
 }
 
 // A provider that's ready to claim: it has a contract, and workers W1 and W2.
 pub fn add_contractor(name: Str, rounding: Str = "nearest") -> Provider {
   provider = add_provider(name)
-  _ = add(admin(), "/providers/{provider.id}/contracts", contract(rounding))
+  _ = add(admin(), "/providers/{provider.id}/contracts", contract(rounding: rounding))
   worker = json.object().put("name", "{name}'s worker").put("starts_on", "2026-01-01").finish()
   for number in ["W1", "W2"] { change("/providers/{provider.id}/workers/{number}", worker) }
   provider
@@ -88,36 +92,39 @@ pub fn add_resident(name: Str) -> Int {
   add(admin(), "/residents", json.object().put("name", name).put("address", "{name} Lane").finish())
 }
 
-// Two hours of housekeeping a week. February 2027 is exactly four weeks, from a Monday.
+// February 2027 is exactly four weeks, from a Monday.
 pub fn order(
   provider: Provider,
   resident_id: Int,
-  carry: Int = 0,
+  service: Str = "housekeeping",
   starts_on: Str = "2027-02-01",
+  ends_on: Text? = none,
   weekly_minutes: Int = 120,
+  carry: Int = 0,
 ) -> Text {
-  json.object()
+  terms = json.object()
     .put("resident_id", resident_id)
     .put("provider_id", provider.id)
-    .put("service", "housekeeping")
+    .put("service", service)
     .put("starts_on", starts_on)
     .put("weekly_minutes", weekly_minutes)
     .put("carry_limit_minutes", carry)
-    .finish()
+  finish_with(terms, "ends_on", ends_on)
 }
 
 // Adds a resident and an order for them, and returns the order's id.
 pub fn add_order(provider: Provider, resident: Str, carry: Int = 0) -> Int {
-  add(admin(), "/orders", order(provider, add_resident(resident), carry))
+  add(admin(), "/orders", order(provider, add_resident(resident), carry: carry))
 }
 
-// A stay in hospital, between two days of February 2027.
-pub fn pause(first: Int, last: Int) -> Text {
-  json.object()
-    .put("starts_on", "2027-02-{first.zero_pad(2)}")
-    .put("ends_on", "2027-02-{last.zero_pad(2)}")
-    .put("reason", "in hospital")
-    .finish()
+pub fn pause(
+  starts_on: Str,
+  ends_on: Text? = none,
+  reason: Str = "in hospital",
+  service: Text? = none,
+) -> Text {
+  body = json.object().put("starts_on", starts_on).put("ends_on", ends_on).put("reason", reason)
+  finish_with(body, "service", service)
 }
 
 // Raises an alert. `day` is a whole date.

@@ -116,7 +116,7 @@ test "within a batch, the order with the lower id keeps a minute, however the li
   is_ada_first = each(true, false)
   december.with_server(() => {
     acme = december.add_contractor("Acme")
-    change("/contracts/1", contract("up").replace(":15", ":60"))
+    change("/contracts/1", contract(rounding: "up", step_minutes: 60))
     names = if is_ada_first { ["Ada", "Ben"] } else { ["Ben", "Ada"] }
     ids = names.map(name => december.add_order(acme, name))
     (ada, ben) = if is_ada_first { (ids[0], ids[1]) } else { (ids[1], ids[0]) }
@@ -281,9 +281,9 @@ test "a pause that's recorded late takes back pay, and frees the worker's time" 
     acme.file([visit("a", add_order(acme, "Ada"), "03T09:00", 60)])
     bright.file([visit("b", add_order(bright, "Ben"), "03T09:00", 60)])
 
-    id = add(admin(), "/residents/1/pauses", pause(2, 4))
+    id = add(admin(), "/residents/1/pauses", pause("2027-02-02", "2027-02-04"))
     expect acme.verdicts() + bright.verdicts() == ["a 0.00 paused", "b 24.00 as_ordered"]
-    change("/pauses/{id}", pause(9, 9))
+    change("/pauses/{id}", pause("2027-02-09", "2027-02-09"))
     expect acme.verdicts() + bright.verdicts() == ["a 24.00 as_ordered", "b 0.00 overlap"]
   })
 }
@@ -298,9 +298,9 @@ test "a change to a roster, an order or a contract reaches claims that were alre
     expect acme.verdicts() == ["a 48.00 weekly_limit"]
     change("/orders/{ada}/amounts", `{"monday":"2027-02-08","weekly_minutes":180}`)
     expect acme.verdicts() == ["a 72.00 as_ordered"]
-    change("/contracts/1", contract().replace(":24", ":30"))
+    change("/contracts/1", contract(hourly_rate: 30))
     expect acme.verdicts() == ["a 90.00 as_ordered"]
-    change("/contracts/1", contract(ends_on: "2027-02-09").replace(":24", ":30"))
+    change("/contracts/1", contract(ends_on: "2027-02-09", hourly_rate: 30))
     expect acme.verdicts() == ["a 0.00 no_contract"]
     _ = add(admin(), "/providers/{acme.id}/contracts", contract(starts_on: "2027-02-10"))
     expect acme.verdicts() == ["a 72.00 as_ordered"]

@@ -74,7 +74,7 @@ fn compare_cuts(seed: u64, minimum: Int, longest: Int) {
   with_server(() => {
     rounding = ["up", "up", "nearest", "down"][dice.below(4)]
     (acme, bright) = (add_contractor("Acme", rounding), add_contractor("Bright", rounding))
-    scene.change("/contracts/1", scene.with_minimum(scene.contract(rounding), minimum))
+    scene.change("/contracts/1", scene.contract(rounding: rounding, minimum_minutes: minimum))
     ada = add_order(acme, "Ada", carry: 600)
     (ben, cy, di) = (add_order(bright, "Ben"), add_order(acme, "Cy"), add_order(acme, "Di"))
     scene.change("/orders/{cy}/amounts", `{"monday":"2027-02-01","weekly_minutes":50}`)
@@ -113,7 +113,7 @@ test "sending any pieces of the same visits again earns nothing, and changes no 
   var dice = random.new(u64(each(0..8)))
   with_server(() => {
     firms = ["Acme", "Bright"].map(name => add_contractor(name, "up"))
-    scene.change("/contracts/1", scene.with_minimum(scene.contract("up"), 20))
+    scene.change("/contracts/1", scene.contract(rounding: "up", minimum_minutes: 20))
     batches = firms.map(firm => {
       orders = ["Ada", "Ben", "Cy"].map(name => add_order(firm, name))
       draw_visits(edit dice, 4, orders, longest: 50)

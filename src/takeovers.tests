@@ -71,8 +71,7 @@ test "three no-shows in 28 days list an order, counting those on its provider's 
   december.with_server(() => {
     (acme, best) = (december.add_contractor("Acme"), december.add_contractor("Best"))
     ada = scene.add_resident("Ada")
-    original =
-      scene.order(acme, ada, starts_on: "2026-11-30").replace("}", `,"ends_on":"2026-12-27"}`)
+    original = scene.order(acme, ada, starts_on: "2026-11-30", ends_on: "2026-12-27")
     renewal = scene.order(if renews_with_acme { acme } else { best }, ada, starts_on: "2026-12-28")
     for body in if is_renewal_placed_first { [renewal, original] } else { [original, renewal] } {
       _ = add(admin(), "/orders", body)
@@ -97,9 +96,8 @@ test "no-shows for another resident or service don't count, and a transfer ends 
   december.with_server(() => {
     (acme, _) = (december.add_contractor("Acme"), december.add_contractor("Best"))
     ben = december.add_recent_order(acme, "Ben")
-    _ = add(admin(), "/providers/1/contracts", contract().replace("housekeeping", "meals"))
-    meals = scene.order(acme, scene.add_resident("Ada"), starts_on: "2026-11-30")
-      .replace("housekeeping", "meals")
+    _ = add(admin(), "/providers/1/contracts", contract(service: "meals"))
+    meals = scene.order(acme, scene.add_resident("Ada"), service: "meals", starts_on: "2026-11-30")
     for order in [ben, add(admin(), "/orders", meals)] {
       _ = add_alert(admin(), order, "no_show", "2027-01-04")
     }

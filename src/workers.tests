@@ -17,7 +17,7 @@ test "coordinators keep each provider's roster" {
     expect acme.client.put("{path}/W1", wanda).status() == 403
     expect admin().put("{path}/w-1", wanda).status() == 404
     expect admin().put("{path}/W1", wanda).status() == 204
-    expect admin().put("{path}/W1", wanda.replace("Wanda", "Wendy")).status() == 204
+    expect admin().put("{path}/W1", `{"name":"Wendy","starts_on":"2026-01-01"}`).status() == 204
 
     expect acme.client.get("/workers").json_at("items")
       == `[{"provider_id":1,"worker":"W1","name":"Wendy","starts_on":"2026-01-01"}]`

@@ -18,8 +18,8 @@ test "no reply to a provider depends on why its resident's help is paused" {
       () => admin().post("/residents/1/pauses", pause("2027-02-02", "2027-02-04")),
       () => admin().post("/residents/1/pauses", pause("2027-02-02", "2027-02-04", "with her son")),
     )
-    acme.file([visit("a", ada, "03T09:00", 60)])
-    acme.file([visit("b", ada, "04T23:30", 60).replacing("a")])
+    acme.file([visit("a", ada, "2027-02-03T09:00", 60)])
+    acme.file([visit("b", ada, "2027-02-04T23:30", 60).replacing("a")])
     _ = acme.client.post("/claims/2/void", `{"reason":"Nobody came"}`)
     acme.file([], withdraws: ["b"])
     _ = acme.client.post("/orders/{ada}/transfer", `{"provider_id":1,"monday":"2027-02-15"}`)
@@ -38,7 +38,7 @@ test "no reply to a provider depends on its resident's pauses outside its order"
       _ = scene.add(admin(), "/residents/1/pauses", pause("2027-02-{first}", "2027-02-{last}"))
     }
 
-    acme.file([visit("a", ada, "16T09:00", 15)])
+    acme.file([visit("a", ada, "2027-02-16T09:00", 15)])
     scene.outdate_verdicts()
     _ = worlds.secretly(owner: admin(), outsiders: [acme.client], () => {
       scene.change("/pauses/1", pause("2027-02-05", "2027-02-10"))
@@ -47,7 +47,7 @@ test "no reply to a provider depends on its resident's pauses outside its order"
       admin().delete("/pauses/4")
     })
 
-    acme.file([visit("b", ada, "06T09:00", 60), visit("c", ada, "26T09:00", 60)])
+    acme.file([visit("b", ada, "2027-02-06T09:00", 60), visit("c", ada, "2027-02-26T09:00", 60)])
     _ = scene.raise(acme.client, ada, "no_answer", "2027-02-26")
     _ = acme.client.post("/claims/1/void", `{"reason":"Nobody came"}`)
     _ = acme.client.post("/orders/{ada}/transfer", `{"provider_id":1,"monday":"2027-02-15"}`)
@@ -66,7 +66,7 @@ test "no reply to a former provider depends on where its resident lives" {
       () => admin().put("/residents/1", `{"name":"Ada","address":"2 Elm Street"}`),
       () => admin().put("/residents/1", `{"name":"Ada","address":"9 Oak Road"}`),
     )
-    acme.file([visit("a", ada, "03T09:00", 60)])
+    acme.file([visit("a", ada, "2027-02-03T09:00", 60)])
     _ = acme.client.post("/claims/1/void", `{"reason":"Nobody came"}`)
     _ = acme.client.post("/orders/2/transfer", `{"provider_id":1,"monday":"2027-03-08"}`)
   })
@@ -85,7 +85,7 @@ test "no reply to a provider depends on what a coordinator wrote on an alert" {
       () => annotate(ada, "Her son complained"),
     )
     _ = scene.raise(acme.client, ada, "no_answer", "2027-02-03")
-    acme.file([visit("a", ada, "03T09:00", 60)])
+    acme.file([visit("a", ada, "2027-02-03T09:00", 60)])
     _ = acme.client.post("/claims/1/void", `{"reason":"Nobody came"}`)
     _ = acme.client.post("/orders/{ada}/transfer", `{"provider_id":1,"monday":"2027-02-15"}`)
   })
@@ -109,14 +109,14 @@ test "no reply to a provider depends on what another was ordered, claimed or pai
     _ = worlds.secretly_either(
       owner: acme.client,
       outsiders: [bright.client],
-      () => serve(acme, "Ada", weekly_minutes: 45, start: "01T09:00"),
-      () => serve(acme, "Cy", weekly_minutes: 300, start: "09T10:00"),
+      () => serve(acme, "Ada", weekly_minutes: 45, start: "2027-02-01T09:00"),
+      () => serve(acme, "Cy", weekly_minutes: 300, start: "2027-02-09T10:00"),
     )
 
     ben = add_order(bright, "Ben")
-    bright.file([visit("a", ben, "01T14:00", 60), visit("b", 1, "09T14:00", 60)])
+    bright.file([visit("a", ben, "2027-02-01T14:00", 60), visit("b", 1, "2027-02-09T14:00", 60)])
     expect bright.send([], withdraws: ["Ada"]).text_at("code") == "unknown_claim"
-    bright.file([visit("Ada", ben, "09T15:00", 60)])
+    bright.file([visit("Ada", ben, "2027-02-09T15:00", 60)])
   })
 }
 
@@ -136,8 +136,8 @@ fn serve(
 test "a provider's ledger doesn't tell it that a rival's resident was paused" {
   with_server(() => {
     (acme, bright) = (add_contractor("Acme"), add_contractor("Bright"))
-    acme.file([visit("a", add_order(acme, "Ada"), "03T09:00", 60)])
-    bright.file([visit("b", add_order(bright, "Ben"), "03T09:00", 60)])
+    acme.file([visit("a", add_order(acme, "Ada"), "2027-02-03T09:00", 60)])
+    bright.file([visit("b", add_order(bright, "Ben"), "2027-02-03T09:00", 60)])
     _ = scene.add(admin(), "/residents/1/pauses", pause("2027-02-02", "2027-02-04"))
     expect acme.client.get("/ledger").text_at("items.1.cause") == "pause"
     expect bright.client.get("/ledger").text_at("items.0.cause") == "overlap"
@@ -149,10 +149,10 @@ test "a provider's ledger is the same whatever made a rival's claim give way" {
   cause = each(ledger.Cause.all)
   with_server(() => {
     (acme, bright) = (add_contractor("Acme"), add_contractor("Bright"))
-    acme.file([visit("a", add_order(acme, "Ada"), "03T09:00", 60)])
+    acme.file([visit("a", add_order(acme, "Ada"), "2027-02-03T09:00", 60)])
     _ = scene.add(admin(), "/providers/2/contracts", contract(service: "meals"))
     meals = scene.add(admin(), "/orders", scene.order(bright, 1, service: "meals"))
-    bright.file([visit("b", meals, "03T09:00", 60)])
+    bright.file([visit("b", meals, "2027-02-03T09:00", 60)])
 
     match cause {
       :overlap => return

@@ -1,7 +1,7 @@
 import keys
 import tasks
 import server/scenarios
-import ./scene { add_coordinator, admin, test_keys, with_server }
+import ./scene { add_contractor, add_coordinator, add_order, admin, test_keys, visit, with_server }
 
 with scenarios
 with Keys, keys.KeyChecks = test_keys()
@@ -32,8 +32,8 @@ test "a provider's account names a real provider" {
 
 test "a batch that's waiting its turn isn't filed once its token is revoked" {
   with_server(() => {
-    acme = scene.add_contractor("Acme")
-    acme.file([scene.visit("a", scene.add_order(acme, "Ada"), "01T09:00", 60)])
+    acme = add_contractor("Acme")
+    acme.file([visit("a", add_order(acme, "Ada"), "2027-02-01T09:00", 60)])
     (_, reply, _) = tasks.all(
       () => scene.hold_the_turn(5s),
       () => {

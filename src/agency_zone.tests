@@ -22,7 +22,7 @@ test "the time zone can change only until a claim is filed" {
     scenarios.start(["TIME_ZONE=America/Denver"])
     scenarios.start(["TIME_ZONE=America/Chicago"])
     acme = add_contractor("Acme")
-    acme.file([visit("a", add_order(acme, "Ada"), "01T23:30", 60)])
+    acme.file([visit("a", add_order(acme, "Ada"), "2027-02-01T23:30", 60)])
     as_filed = acme.client.get("/claims/1").body
 
     scenarios.kill()
@@ -61,7 +61,7 @@ test "however copies of the server are started, all claims are filed in one time
       at = dice.below(running.size)
       listening_on = net.Port.of(8090 - at) else panic("that's a port")
       sender = scene.Provider { ..acme, client: acme.client.with_port(listening_on) }
-      line = visit("{step}", ada, "01T23:30", 60)
+      line = visit("{step}", ada, "2027-02-01T23:30", 60)
       if kept is some(first) and first != running[at] {
         expect sender.send([line]).status() == 503
       } else if dice.below(3) == 0 {
@@ -85,7 +85,7 @@ test "of two copies in different zones that get their first batches at once, jus
     expect scenarios.start_command("TIME_ZONE=UTC PORT=8089").wait_for_exit(5s) is none
     senders = [copy acme, scene.Provider { ..acme, client: acme.client.with_port(8089) }]
     statuses =
-      tasks.map_index(2, i => senders[i].send([visit("{i}", ada, "01T23:30", 60)]).status())
+      tasks.map_index(2, i => senders[i].send([visit("{i}", ada, "2027-02-01T23:30", 60)]).status())
     expect statuses.sorted() == [201, 503]
   })
 }

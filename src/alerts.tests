@@ -1,10 +1,9 @@
 import keys
 import tasks
 import server/scenarios { TestClient }
-import ./december { add_contractor, add_recent_order, visit, with_server }
 import ./scene {
-  add, add_alert, add_coordinator, admin, decide, entries_of, orders_that_missed, outcome, raise,
-  test_keys,
+  add, add_alert, add_contractor, add_coordinator, add_order, admin, decide, entries_of,
+  orders_that_missed, outcome, raise, test_keys, visit, with_server_on,
 }
 
 with scenarios
@@ -19,9 +18,9 @@ fn ids_at(client: TestClient, path: Str) -> List<Int> {
 }
 
 test "a coordinator raises either kind, and a provider only a no_answer on its own order" {
-  with_server(() => {
+  with_server_on("2027-01-08", () => {
     (acme, best, cora) = (add_contractor("Acme"), add_contractor("Best"), add_coordinator("Cora"))
-    ada = add_recent_order(acme, "Ada")
+    ada = add_order(acme, "Ada", starts_on: "2026-11-30")
     expect raise(acme.client, ada, "no_show", "2027-01-08").status() == 403
     expect raise(best.client, ada, "no_answer", "2027-01-08").status() == 404
     expect raise(cora, ada + 1, "no_show", "2027-01-08").status() == 404
@@ -37,8 +36,8 @@ test "a coordinator raises either kind, and a provider only a no_answer on its o
 }
 
 test "an alert needs a day that has come and is due, and a note of 1 to 200 characters" {
-  with_server(() => {
-    ada = add_recent_order(add_contractor("Acme"), "Ada")
+  with_server_on("2027-01-08", () => {
+    ada = add_order(add_contractor("Acme"), "Ada", starts_on: "2026-11-30")
     away = `{"starts_on":"2026-12-24","ends_on":"2026-12-26","reason":"with her son"}`
     _ = add(admin(), "/residents/1/pauses", away)
     for day in ["2026-11-29", "2026-12-26"] {
@@ -60,9 +59,9 @@ test "an alert needs a day that has come and is due, and a note of 1 to 200 char
 }
 
 test "of those who report the same thing at once, just one is accepted" {
-  with_server(() => {
+  with_server_on("2027-01-08", () => {
     acme = add_contractor("Acme")
-    ada = add_recent_order(acme, "Ada")
+    ada = add_order(acme, "Ada", starts_on: "2026-11-30")
     callers = [acme.client, acme.client, admin(), add_coordinator("Cora")]
     replies = tasks.map_index(4, i => raise(callers[i], ada, "no_answer", "2027-01-08"))
     expect replies.count(reply => reply.status() == 201) == 1
@@ -72,9 +71,10 @@ test "of those who report the same thing at once, just one is accepted" {
 }
 
 test "a provider sees the alerts on its own orders, with only the notes that it wrote" {
-  with_server(() => {
+  with_server_on("2027-01-08", () => {
     (acme, best) = (add_contractor("Acme"), add_contractor("Best"))
-    (ada, ben) = (add_recent_order(acme, "Ada"), add_recent_order(acme, "Ben"))
+    ada = add_order(acme, "Ada", starts_on: "2026-11-30")
+    ben = add_order(acme, "Ben", starts_on: "2026-11-30")
     _ = add_alert(admin(), ada, "no_show", "2027-01-04")
     _ = add_alert(admin(), ada, "no_answer", "2027-01-05")
     _ = add_alert(acme.client, ben, "no_answer", "2027-01-06", "Locked")
@@ -94,11 +94,11 @@ test "a provider sees the alerts on its own orders, with only the notes that it 
 }
 
 test "an order with an alert can't be deleted" {
-  with_server(() => {
+  with_server_on("2027-01-08", () => {
     acme = add_contractor("Acme")
-    ada = add_recent_order(acme, "Ada")
+    ada = add_order(acme, "Ada", starts_on: "2026-11-30")
     _ = add_alert(acme.client, ada, "no_answer", "2027-01-06")
-    acme.file([visit("a", ada, "09:00", "11:00")])
+    acme.file([visit("a", ada, "2026-12-02T09:00", 120)])
     expect is_conflict(admin().delete("/orders/{ada}"), "has_claims")
     acme.file([], withdraws: ["a"])
     expect is_conflict(admin().delete("/orders/{ada}"), "has_alerts")
@@ -106,9 +106,9 @@ test "an order with an alert can't be deleted" {
 }
 
 test "a coordinator decides an alert, and can change that, but not open it again" {
-  with_server(() => {
+  with_server_on("2027-01-08", () => {
     (acme, cora) = (add_contractor("Acme"), add_coordinator("Cora"))
-    ada = add_recent_order(acme, "Ada")
+    ada = add_order(acme, "Ada", starts_on: "2026-11-30")
     _ = add_alert(cora, ada, "no_show", "2027-01-08")
     _ = add_alert(acme.client, ada, "no_answer", "2027-01-08")
     expect acme.client.put("/alerts/2/outcome", outcome("upheld")).status() == 403
@@ -131,9 +131,9 @@ test "a coordinator decides an alert, and can change that, but not open it again
 }
 
 test "a repeat of a provider's request doesn't show what a coordinator has since written" {
-  with_server(() => {
+  with_server_on("2027-01-08", () => {
     acme = add_contractor("Acme")
-    ada = add_recent_order(acme, "Ada")
+    ada = add_order(acme, "Ada", starts_on: "2026-11-30")
     keyed = acme.client.with_header("idempotency-key", "door")
     first = raise(keyed, ada, "no_answer", "2027-01-08")
     decide(1, "dismissed")
@@ -144,13 +144,10 @@ test "a repeat of a provider's request doesn't show what a coordinator has since
 // ## Pay
 
 test "a disputed day earns nothing and uses no allowance, even if its claim is corrected" {
-  with_server(() => {
+  with_server_on("2027-01-08", () => {
     acme = add_contractor("Acme")
-    ada = add_recent_order(acme, "Ada")
-    acme.file([
-      visit("a", ada, "09:00", "11:00", "12-01"),
-      visit("b", ada, "09:00", "11:00", "12-03"),
-    ])
+    ada = add_order(acme, "Ada", starts_on: "2026-11-30")
+    acme.file([visit("a", ada, "2026-12-01T09:00", 120), visit("b", ada, "2026-12-03T09:00", 120)])
     undisputed = acme.verdicts()
     expect undisputed == ["a 48.00 as_ordered", "b 0.00 weekly_limit"]
 
@@ -165,18 +162,19 @@ test "a disputed day earns nothing and uses no allowance, even if its claim is c
     decide(id, "upheld")
     expect acme.verdicts() == ["a 0.00 disputed", "b 48.00 as_ordered"]
 
-    moved = scene.Line { ..visit("a2", ada, "14:00", "16:00", "12-01"), worker: "W2" }
+    moved = visit("a2", ada, "2026-12-01T14:00", 120, worker: "W2")
     acme.file([moved.replacing("a")])
     expect acme.verdicts() == ["b 48.00 as_ordered", "a2 0.00 disputed"]
   })
 }
 
 test "a disputed visit frees its worker's time, and counts as no help" {
-  with_server(() => {
+  with_server_on("2027-01-08", () => {
     (acme, best) = (add_contractor("Acme"), add_contractor("Best"))
-    (ada, ben) = (add_recent_order(acme, "Ada"), add_recent_order(best, "Ben"))
-    acme.file([visit("a", ada, "09:00", "11:00")])
-    best.file([visit("b", ben, "09:00", "11:00")])
+    ada = add_order(acme, "Ada", starts_on: "2026-11-30")
+    ben = add_order(best, "Ben", starts_on: "2026-11-30")
+    acme.file([visit("a", ada, "2026-12-02T09:00", 120)])
+    best.file([visit("b", ben, "2026-12-02T09:00", 120)])
     undisputed = acme.verdicts() + best.verdicts()
     expect undisputed == ["a 48.00 as_ordered", "b 0.00 overlap"]
 
@@ -193,13 +191,11 @@ test "a disputed visit frees its worker's time, and counts as no help" {
 }
 
 test "a no-show reaches just its own side of midnight, and gives way to a pause" {
-  with_server(() => {
+  with_server_on("2027-01-08", () => {
     acme = add_contractor("Acme")
-    ada = add_recent_order(acme, "Ada")
+    ada = add_order(acme, "Ada", starts_on: "2026-11-30")
     _ = add_alert(admin(), ada, "no_show", "2026-12-03")
-    acme.file([
-      scene.Line { ..visit("a", ada, "23:00", "23:59"), ends_at: "2026-12-03T01:00:00-06:00" },
-    ])
+    acme.file([visit("a", ada, "2026-12-02T23:00", 120)])
     expect acme.verdicts() == ["a 24.00 disputed"]
     expect acme.client.get("/claims/1").text_at("verdict.paid") == "partly"
 
@@ -217,14 +213,14 @@ test "a no-show reaches just its own side of midnight, and gives way to a pause"
 
 test "a day isn't paid, whichever of its claim and its no-show is saved first" {
   claims_first = each(true, false)
-  with_server(() => {
+  with_server_on("2027-01-08", () => {
     acme = add_contractor("Acme")
-    ada = add_recent_order(acme, "Ada")
+    ada = add_order(acme, "Ada", starts_on: "2026-11-30")
     _ = tasks.all(
       () => scene.hold_the_turn(5s),
       () => {
         scenarios.wait(if claims_first { 1s } else { 2s })
-        acme.file([visit("a", ada, "09:00", "11:00")])
+        acme.file([visit("a", ada, "2026-12-02T09:00", 120)])
       },
       () => {
         scenarios.wait(if claims_first { 2s } else { 1s })
@@ -238,10 +234,10 @@ test "a day isn't paid, whichever of its claim and its no-show is saved first" {
 
 test "a no-show takes back its day's pay once, however its first try ends" {
   set_time_limit(5m)
-  with_server(() => {
+  with_server_on("2027-01-08", () => {
     acme = add_contractor("Acme")
-    ada = add_recent_order(acme, "Ada")
-    acme.file([visit("a", ada, "09:00", "11:00")])
+    ada = add_order(acme, "Ada", starts_on: "2026-11-30")
+    acme.file([visit("a", ada, "2026-12-02T09:00", 120)])
 
     keyed = admin().with_header("idempotency-key", "call")
     _ = simulate(() => raise(keyed, ada, "no_show", "2026-12-02"))

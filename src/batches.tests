@@ -9,12 +9,12 @@ test "a batch with an impossible line is refused whole, and the reply names the 
   with_server(() => {
     acme = add_contractor("Acme")
     ada = add_order(acme, "Ada")
-    good = visit("a", ada, "01T09:00", 60)
+    good = visit("a", ada, "2027-02-01T09:00", 60)
     for bad in [
-      visit("b", ada, "02T09:00", 0),
-      visit("b", ada, "02T09:00", 24 * 60 + 1),
-      visit("b", ada, "28T23:00", 600),
-      scene.Line { ..visit("b", ada, "02T09:00", 60), ends_at: "2027-02-02T16:00:30Z" },
+      visit("b", ada, "2027-02-02T09:00", 0),
+      visit("b", ada, "2027-02-02T09:00", 24 * 60 + 1),
+      visit("b", ada, "2027-02-28T23:00", 600),
+      scene.Line { ..visit("b", ada, "2027-02-02T09:00", 60), ends_at: "2027-02-02T16:00:30Z" },
     ] {
       reply = acme.send([good, bad])
       expect reply.status() == 400 and reply.text_at("field") == "lines[1].ends_at"
@@ -29,7 +29,7 @@ test "a batch with an impossible line is refused whole, and the reply names the 
 test "each provider uses a reference once" {
   with_server(() => {
     (acme, bright) = (add_contractor("Acme"), add_contractor("Bright"))
-    line = visit("a", add_order(acme, "Ada"), "01T09:00", 60)
+    line = visit("a", add_order(acme, "Ada"), "2027-02-01T09:00", 60)
     expect acme.send([line, line]).text_at("field") == "lines[1].reference"
     acme.file([line])
     expect acme.send([line]).text_at("code") == "reference_used"

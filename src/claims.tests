@@ -12,9 +12,9 @@ test "each line is paid fully, partly or not at all, with a reason" {
     acme = add_contractor("Acme")
     ada = add_order(acme, "Ada")
     reply = acme.send([
-      visit("fri", ada, "05T09:00", 30),
-      visit("mon", ada, "01T09:00", 55),
-      visit("wed", ada, "03T09:00", 95),
+      visit("fri", ada, "2027-02-05T09:00", 30),
+      visit("mon", ada, "2027-02-01T09:00", 55),
+      visit("wed", ada, "2027-02-03T09:00", 95),
     ])
     expect [0, 1, 2].map(i => reply.text_at("lines.{i}.verdict.paid"))
       == ["not_at_all", "fully", "partly"]
@@ -34,14 +34,14 @@ test "nothing is paid without an order, a contract and an enrolled worker, or du
     change("/contracts/1", contract(ends_on: "2027-02-14"))
     change("/orders/{ada}/end", `{"ends_on":"2027-02-21"}`)
     acme.file([
-      visit("a", 99, "01T09:00", 60),
-      visit("b", ben, "02T09:00", 60),
-      visit("c", ada, "03T09:00", 60, worker: "W9"),
-      visit("d", ada, "07T23:30", 60),
-      visit("e", ada, "09T09:00", 60),
-      visit("f", ada, "14T09:00", 60),
-      visit("g", ada, "15T09:00", 60),
-      visit("h", ada, "22T09:00", 60),
+      visit("a", 99, "2027-02-01T09:00", 60),
+      visit("b", ben, "2027-02-02T09:00", 60),
+      visit("c", ada, "2027-02-03T09:00", 60, worker: "W9"),
+      visit("d", ada, "2027-02-07T23:30", 60),
+      visit("e", ada, "2027-02-09T09:00", 60),
+      visit("f", ada, "2027-02-14T09:00", 60),
+      visit("g", ada, "2027-02-15T09:00", 60),
+      visit("h", ada, "2027-02-22T09:00", 60),
     ])
     expect acme.verdicts() == [
       "a 0.00 unknown_order",
@@ -60,8 +60,8 @@ test "only the agency can see which of another provider's claims a line overlaps
   with_server(() => {
     (acme, bright) = (add_contractor("Acme"), add_contractor("Bright"))
     (ada, ben) = (add_order(acme, "Ada"), add_order(bright, "Ben"))
-    acme.file([visit("a", ada, "01T09:00", 60), visit("b", ada, "01T10:30", 60)])
-    bright.file([visit("c", ben, "01T09:30", 60)])
+    acme.file([visit("a", ada, "2027-02-01T09:00", 60), visit("b", ada, "2027-02-01T10:30", 60)])
+    bright.file([visit("c", ben, "2027-02-01T09:30", 60)])
 
     rivals = admin().get("/claims/3/overlaps")
     expect rivals.int_at("items.size") == 1 and rivals.text_at("items.0.reference") == "a"

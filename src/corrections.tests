@@ -2,9 +2,9 @@ import json
 import keys
 import tasks
 import server/scenarios
-import ./december
 import ./scene {
   add_contractor, add_order, admin, entries_of, orders_that_missed, test_keys, visit, with_server,
+  with_server_on,
 }
 
 with scenarios
@@ -14,12 +14,12 @@ test "a correction replaces the original, and frees its time and its allowance" 
   with_server(() => {
     (acme, bright) = (add_contractor("Acme"), add_contractor("Bright"))
     (ada, ben) = (add_order(acme, "Ada"), add_order(bright, "Ben"))
-    acme.file([visit("a", ada, "01T09:00", 120), visit("b", ada, "03T09:00", 60)])
-    bright.file([visit("c", ben, "01T10:00", 60)])
+    acme.file([visit("a", ada, "2027-02-01T09:00", 120), visit("b", ada, "2027-02-03T09:00", 60)])
+    bright.file([visit("c", ben, "2027-02-01T10:00", 60)])
     expect acme.verdicts() + bright.verdicts()
       == ["a 48.00 as_ordered", "b 0.00 weekly_limit", "c 0.00 overlap"]
 
-    acme.file([visit("a2", ada, "01T09:00", 60).replacing("a")])
+    acme.file([visit("a2", ada, "2027-02-01T09:00", 60).replacing("a")])
     expect acme.verdicts() + bright.verdicts()
       == ["b 24.00 as_ordered", "a2 24.00 as_ordered", "c 24.00 as_ordered"]
     expect acme.client.get("/claims?reference=a").text_at("items.0.state") == "replaced"
@@ -30,10 +30,10 @@ test "a correction may split a visit, and gains nothing by it" {
   with_server(() => {
     acme = add_contractor("Acme", rounding: "up")
     ada = add_order(acme, "Ada")
-    acme.file([visit("a", ada, "01T09:00", 32)])
+    acme.file([visit("a", ada, "2027-02-01T09:00", 32)])
     expect acme.verdicts() == ["a 18.00 as_ordered"]
 
-    halves = [visit("b", ada, "01T09:00", 16), visit("c", ada, "01T09:16", 16)]
+    halves = [visit("b", ada, "2027-02-01T09:00", 16), visit("c", ada, "2027-02-01T09:16", 16)]
     acme.file(halves.map(line => line.replacing("a")))
     expect acme.verdicts() == ["b 12.00 as_ordered", "c 6.00 rounding"]
   })
@@ -43,8 +43,8 @@ test "only a provider's own standing claim can be corrected or withdrawn" {
   with_server(() => {
     (acme, bright) = (add_contractor("Acme"), add_contractor("Bright"))
     ada = add_order(acme, "Ada")
-    acme.file([visit("a", ada, "01T09:00", 60)])
-    correction = visit("b", ada, "02T09:00", 60).replacing("a")
+    acme.file([visit("a", ada, "2027-02-01T09:00", 60)])
+    correction = visit("b", ada, "2027-02-02T09:00", 60).replacing("a")
     expect bright.send([], withdraws: ["a"]).text_at("code") == "unknown_claim"
     expect acme.send([correction.replacing("b")]).text_at("code") == "unknown_claim"
     expect acme.send([correction], withdraws: ["a"]).text_at("field") == "withdraws[0]"
@@ -60,9 +60,9 @@ test "of two corrections to one claim that are sent at once, just one stands" {
   with_server(() => {
     acme = add_contractor("Acme")
     ada = add_order(acme, "Ada")
-    acme.file([visit("a", ada, "01T09:00", 60)])
+    acme.file([visit("a", ada, "2027-02-01T09:00", 60)])
     statuses = tasks.map_index(2, i => {
-      acme.send([visit("fix{i}", ada, "0{i + 2}T09:00", 60).replacing("a")]).status()
+      acme.send([visit("fix{i}", ada, "2027-02-0{i + 2}T09:00", 60).replacing("a")]).status()
     })
 
     expect statuses.sorted() == [201, 409] and acme.verdicts().size == 1
@@ -72,12 +72,13 @@ test "of two corrections to one claim that are sent at once, just one stands" {
 const nobody_came: Str = `{"reason":"Nobody came"}`
 
 test "voiding a false claim pays the true one, and shows who really went without" {
-  december.with_server(() => {
-    (acme, best) = (december.add_contractor("Acme"), december.add_contractor("Best"))
-    (ada, ben) = (december.add_order(acme, "Ada", 120), december.add_order(best, "Ben", 120))
+  with_server_on("2027-01-08", () => {
+    (acme, best) = (add_contractor("Acme"), add_contractor("Best"))
+    ada = add_order(acme, "Ada", starts_on: "2026-09-07")
+    ben = add_order(best, "Ben", starts_on: "2026-09-07")
     cora = scene.add_coordinator("Cora")
-    acme.file([december.visit("false", ada, "08:00", "16:00")])
-    best.file([december.visit("true", ben, "09:00", "11:00")])
+    acme.file([visit("false", ada, "2026-12-02T08:00", 480)])
+    best.file([visit("true", ben, "2026-12-02T09:00", 120)])
     expect acme.verdicts() + best.verdicts() == ["false 48.00 weekly_limit", "true 0.00 overlap"]
     expect orders_that_missed("2026-11-30") == [ben]
 
@@ -90,7 +91,7 @@ test "voiding a false claim pays the true one, and shows who really went without
     expect shown.text_at("state") == "voided" and shown.text_at("void_reason") == "Nobody came"
     expect not shown.contains("verdict")
 
-    again = december.visit("again", ada, "08:00", "10:00")
+    again = visit("again", ada, "2026-12-02T08:00", 120)
     for reply in [
       cora.post("/claims/1/void", nobody_came),
       acme.send([again.replacing("false")]),
@@ -107,7 +108,7 @@ test "voiding a false claim pays the true one, and shows who really went without
 test "a void needs a known claim, and a reason of 1 to 200 characters" {
   with_server(() => {
     acme = add_contractor("Acme")
-    acme.file([visit("a", add_order(acme, "Ada"), "01T09:00", 60)])
+    acme.file([visit("a", add_order(acme, "Ada"), "2027-02-01T09:00", 60)])
     expect admin().post("/claims/2/void", nobody_came).status() == 404
     expect admin().post("/claims/1/void", `{}`).status() == 400
     statuses = [" ".repeat(3), "é".repeat(201), "é".repeat(200)].map(reason => {
@@ -122,8 +123,8 @@ test "voiding a correction frees its allowance, and doesn't bring the original b
   with_server(() => {
     acme = add_contractor("Acme")
     ada = add_order(acme, "Ada")
-    acme.file([visit("a", ada, "01T09:00", 60), visit("b", ada, "03T09:00", 60)])
-    acme.file([visit("a2", ada, "01T09:00", 120).replacing("a")])
+    acme.file([visit("a", ada, "2027-02-01T09:00", 60), visit("b", ada, "2027-02-03T09:00", 60)])
+    acme.file([visit("a2", ada, "2027-02-01T09:00", 120).replacing("a")])
     expect admin().post("/claims/1/void", nobody_came).text_at("code") == "already_corrected"
     expect admin().post("/claims/3/void", nobody_came).status() == 204
     expect acme.verdicts() == ["b 24.00 as_ordered"]
@@ -134,7 +135,7 @@ test "voiding a correction frees its allowance, and doesn't bring the original b
 test "of the voids and corrections that wait behind a long change, just one ends the claim" {
   with_server(() => {
     acme = add_contractor("Acme")
-    acme.file([visit("a", add_order(acme, "Ada"), "01T09:00", 60)])
+    acme.file([visit("a", add_order(acme, "Ada"), "2027-02-01T09:00", 60)])
     (_, statuses) = tasks.all(
       () => scene.hold_the_turn(45s),
       () => tasks.map_index(3, i => {

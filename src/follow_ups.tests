@@ -1,8 +1,9 @@
 import keys
 import server/scenarios
 import server/test_db
-import ./december { add_contractor, add_recent_order, with_server }
-import ./scene { add, add_alert, admin, change, decide, test_keys }
+import ./scene {
+  add, add_alert, add_contractor, add_order, admin, change, decide, test_keys, with_server_on,
+}
 
 with scenarios
 with Keys, keys.KeyChecks = test_keys()
@@ -13,9 +14,9 @@ fn shown(field: Str) -> List<Text> {
 }
 
 test "an alert stays on the list until it's decided, even once its order has ended" {
-  with_server(() => {
+  with_server_on("2027-01-08", () => {
     (acme, best) = (add_contractor("Acme"), add_contractor("Best"))
-    ada = add_recent_order(acme, "Ada")
+    ada = add_order(acme, "Ada", starts_on: "2026-11-30")
     _ = add_alert(admin(), ada, "no_show", "2027-01-04")
     _ = add_alert(acme.client, ada, "no_answer", "2027-01-07", "Locked")
     _ = add_alert(acme.client, ada, "no_answer", "2027-01-06", "Dark")
@@ -40,10 +41,11 @@ test "an alert stays on the list until it's decided, even once its order has end
 }
 
 test "an item says whom to call, and alerts of one kind and day are listed by id" {
-  with_server(() => {
+  with_server_on("2027-01-08", () => {
     (acme, best) = (add_contractor("Acme"), add_contractor("Best"))
     _ = scene.add_resident("Cy")
-    (ada, ben) = (add_recent_order(acme, "Ada"), add_recent_order(best, "Ben"))
+    ada = add_order(acme, "Ada", starts_on: "2026-11-30")
+    ben = add_order(best, "Ben", starts_on: "2026-11-30")
     for order in [ben, ada] { _ = add_alert(admin(), order, "no_show", "2027-01-04") }
 
     // The alert is still Acme's once its day is Best's.
@@ -57,8 +59,8 @@ test "an item says whom to call, and alerts of one kind and day are listed by id
 }
 
 test "a list that's read in several pieces is sent whole, and in order" {
-  with_server(() => {
-    _ = add_recent_order(add_contractor("Acme"), "Ada")
+  with_server_on("2027-01-08", () => {
+    _ = add_order(add_contractor("Acme"), "Ada", starts_on: "2026-11-30")
     with db.Pool = db.new_pool(), db.Db = test_db.of_scene() {
       _ = db.execute("""
         insert into alert (id, provider_id, order_id, day, kind, state, note, is_from_provider)

@@ -5,7 +5,7 @@ import server/access_test { Customer }
 import server/request_search
 import server/scenarios
 import server/test_db
-import ./scene { add, add_contractor, admin, test_keys, visit, with_server }
+import ./scene { add, add_contractor, add_order, admin, test_keys, visit, with_server }
 import ./trial { Trial }
 
 with scenarios
@@ -91,7 +91,7 @@ test "however short the orders are, the reports are as the model has them as the
 }
 
 fn set_up_provider(name: Str) -> Customer {
-  provider = scene.add_contractor(name)
+  provider = add_contractor(name)
   resident = scene.add_resident(name)
   order = scene.add(scene.admin(), "/orders", scene.order(provider, resident))
   _ = scene.add(
@@ -100,7 +100,7 @@ fn set_up_provider(name: Str) -> Customer {
     scene.pause("2027-02-08", "2027-02-09"),
   )
 
-  spare = scene.add_order(scene.add_contractor("{name}'s rival"), name)
+  spare = add_order(add_contractor("{name}'s rival"), name)
   transfer = json.object().put("provider_id", provider.id).put("monday", "2027-02-15").finish()
   successor = scene.add(scene.admin(), "/orders/{spare}/transfer", transfer)
 
@@ -113,10 +113,10 @@ fn set_up_provider(name: Str) -> Customer {
   scene.change(roster, json.object().put("name", name).put("starts_on", "2026-01-01").finish())
 
   // Each provider has its own hour, since an overlap is meant to change another provider's pay.
-  start = "01T{10 + provider.id}:00"
-  provider.file([scene.visit("{name} 1", order, start, 60)])
-  provider.file([scene.visit("{name} 2", order, start, 45).replacing("{name} 1")])
-  extra = provider.send([scene.visit("{name} 3", order, start, 30)]).int_at("lines.0.id")
+  start = "2027-02-01T{10 + provider.id}:00"
+  provider.file([visit("{name} 1", order, start, 60)])
+  provider.file([visit("{name} 2", order, start, 45).replacing("{name} 1")])
+  extra = provider.send([visit("{name} 3", order, start, 30)]).int_at("lines.0.id")
   reason = json.object().put("reason", "{name} never came").finish()
   expect scene.admin().post("/claims/{extra}/void", reason).status() == 204
   alert = scene.add_alert(provider.client, order, "no_answer", "2027-02-02", "{name} knocked twice")

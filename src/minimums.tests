@@ -5,45 +5,40 @@ import server/db { Schema }
 import server/scenarios
 import server/test_db
 import ./database
-import ./december { visit, with_server }
 import ./main
-import ./scene { Provider, add, add_alert, admin, change, contract, entries_of, test_keys }
+import ./scene {
+  Provider, add, add_alert, add_contractor, add_order, admin, change, contract, entries_of,
+  test_keys, visit, with_server_on,
+}
 import ./trial { verdicts_shown }
 
 with scenarios
 with Keys, keys.KeyChecks = test_keys()
 
 // Its first contract is for housekeeping, and has no minimum.
-fn add_contractor(name: Str) -> Provider {
-  firm = december.add_contractor(name)
-  _ = add(
-    admin(),
-    "/providers/{firm.id}/contracts",
-    contract(service: "errands", minimum_minutes: 30),
-  )
+fn add_errands_firm(name: Str) -> Provider {
+  firm = add_contractor(name)
+  terms = contract(service: "errands", minimum_minutes: 30)
+  _ = add(admin(), "/providers/{firm.id}/contracts", terms)
   firm
 }
 
-fn add_acme() -> Provider { add_contractor("Acme") }
-
-fn add_order(provider: Provider, resident: Str) -> Int {
-  order =
-    scene.order(provider, scene.add_resident(resident), service: "errands", starts_on: "2026-11-30")
-  add(admin(), "/orders", order)
+fn add_errands_order(provider: Provider, resident: Str) -> Int {
+  add_order(provider, resident, service: "errands", starts_on: "2026-11-30")
 }
 
 fn five_minutes(order_id: Int, day: Int) -> scene.Line {
-  visit("{day}", order_id, "09:00", "09:05", day: "12-0{day}")
+  visit("{day}", order_id, "2026-12-0{day}T09:00", 5)
 }
 
 test "a short visit is brought up to the minimum, and a longer one isn't" {
-  with_server(() => {
-    acme = add_acme()
-    ada = add_order(acme, "Ada")
+  with_server_on("2027-01-08", () => {
+    acme = add_errands_firm("Acme")
+    ada = add_errands_order(acme, "Ada")
     acme.file([
-      visit("a", ada, "09:00", "09:05", day: "12-01"),
-      visit("b", ada, "09:00", "09:30", day: "12-02"),
-      visit("c", ada, "09:00", "09:40", day: "12-03"),
+      visit("a", ada, "2026-12-01T09:00", 5),
+      visit("b", ada, "2026-12-02T09:00", 30),
+      visit("c", ada, "2026-12-03T09:00", 40),
     ])
     expect verdicts_shown() == [
       "a: 12.00 fully as_ordered, 30 of 5, minimum 25",
@@ -54,13 +49,10 @@ test "a short visit is brought up to the minimum, and a longer one isn't" {
 }
 
 test "each of a day's visits has its minutes added before the day is rounded" {
-  with_server(() => {
-    acme = add_acme()
-    ada = add_order(acme, "Ada")
-    acme.file([
-      visit("a", ada, "09:00", "09:10", day: "12-01"),
-      visit("b", ada, "17:00", "17:20", day: "12-01"),
-    ])
+  with_server_on("2027-01-08", () => {
+    acme = add_errands_firm("Acme")
+    ada = add_errands_order(acme, "Ada")
+    acme.file([visit("a", ada, "2026-12-01T09:00", 10), visit("b", ada, "2026-12-01T17:00", 20)])
     expect verdicts_shown() == [
       "a: 12.00 fully as_ordered, 30 of 10, minimum 20",
       "b: 12.00 fully as_ordered, 30 of 20, minimum 10",
@@ -75,10 +67,10 @@ test "each of a day's visits has its minutes added before the day is rounded" {
 }
 
 test "added minutes use the week's allowance, and never pass it" {
-  with_server(() => {
-    acme = add_acme()
-    ada = add_order(acme, "Ada")
-    long = visit("1", ada, "09:00", "10:45", day: "12-01")
+  with_server_on("2027-01-08", () => {
+    acme = add_errands_firm("Acme")
+    ada = add_errands_order(acme, "Ada")
+    long = visit("1", ada, "2026-12-01T09:00", 105)
     acme.file([long, five_minutes(ada, 2), five_minutes(ada, 3)])
     expect verdicts_shown() == [
       "1: 42.00 fully as_ordered, 105 of 105",
@@ -89,30 +81,27 @@ test "added minutes use the week's allowance, and never pass it" {
 }
 
 test "added minutes hold none of the worker's time, and a day with an overlap gets none" {
-  with_server(() => {
-    acme = add_acme()
-    (ada, ben) = (add_order(acme, "Ada"), add_order(acme, "Ben"))
-    acme.file([
-      visit("a", ada, "11:00", "11:05", day: "12-01"),
-      visit("b", ben, "11:05", "11:15", day: "12-01"),
-    ])
+  with_server_on("2027-01-08", () => {
+    acme = add_errands_firm("Acme")
+    (ada, ben) = (add_errands_order(acme, "Ada"), add_errands_order(acme, "Ben"))
+    acme.file([visit("a", ada, "2026-12-01T11:00", 5), visit("b", ben, "2026-12-01T11:05", 10)])
     expect acme.verdicts() == ["a 12.00 as_ordered", "b 12.00 as_ordered"]
 
-    acme.file([visit("c", ben, "11:03", "11:13", day: "12-01").replacing("b")])
+    acme.file([visit("c", ben, "2026-12-01T11:03", 10).replacing("b")])
     expect verdicts_shown() == [
       "a: 12.00 fully as_ordered, 30 of 5, minimum 25",
       "c: 3.20 partly overlap, 8 of 10, overlap -2",
     ]
 
-    acme.file([visit("d", ben, "17:00", "17:07", day: "12-01")])
+    acme.file([visit("d", ben, "2026-12-01T17:00", 7)])
     expect verdicts_shown()[2] == "d: 2.80 fully as_ordered, 7 of 7"
   })
 }
 
 test "a visit with no minutes that count gets no minimum" {
-  with_server(() => {
-    acme = add_acme()
-    ada = add_order(acme, "Ada")
+  with_server_on("2027-01-08", () => {
+    acme = add_errands_firm("Acme")
+    ada = add_errands_order(acme, "Ada")
     away = `{"starts_on":"2026-12-01","ends_on":"2026-12-01","reason":"with her son"}`
     _ = add(admin(), "/residents/1/pauses", away)
     _ = add_alert(admin(), ada, "no_show", "2026-12-02")
@@ -128,10 +117,9 @@ test "a visit with no minutes that count gets no minimum" {
 }
 
 test "each side of midnight has its own day's minimum" {
-  with_server(() => {
-    acme = add_acme()
-    evening = visit("a", add_order(acme, "Ada"), "23:50", "23:59", day: "12-01")
-    acme.file([scene.Line { ..evening, ends_at: "2026-12-02T00:40:00-06:00" }])
+  with_server_on("2027-01-08", () => {
+    acme = add_errands_firm("Acme")
+    acme.file([visit("a", add_errands_order(acme, "Ada"), "2026-12-01T23:50", 50)])
     expect verdicts_shown() == ["a: 30.00 fully as_ordered, 75 of 50, minimum 20, rounding 5"]
 
     change("/contracts/2", contract(service: "errands", ends_on: "2026-12-01", minimum_minutes: 15))
@@ -142,9 +130,9 @@ test "each side of midnight has its own day's minimum" {
 }
 
 test "added minutes aren't help, and go when the contract is sent again without its minimum" {
-  with_server(() => {
-    acme = add_acme()
-    ada = add_order(acme, "Ada")
+  with_server_on("2027-01-08", () => {
+    acme = add_errands_firm("Acme")
+    ada = add_errands_order(acme, "Ada")
     acme.file([1, 2, 3, 4].map(day => five_minutes(ada, day)))
     expect entries_of(acme) == List.filled(4, "12.00 batch")
     expect admin().get("/reports/missed-visits").json_at("items.0.short_weeks") == `["2026-11-30"]`
@@ -158,16 +146,16 @@ test "added minutes aren't help, and go when the contract is sent again without 
 }
 
 test "lines that touch or share time get one minimum, even from different batches" {
-  with_server(() => {
-    acme = add_acme()
-    ada = add_order(acme, "Ada")
-    acme.file([visit("b", ada, "09:05", "09:10"), visit("a", ada, "09:00", "09:05")])
+  with_server_on("2027-01-08", () => {
+    acme = add_errands_firm("Acme")
+    ada = add_errands_order(acme, "Ada")
+    acme.file([visit("b", ada, "2026-12-02T09:05", 5), visit("a", ada, "2026-12-02T09:00", 5)])
     expect verdicts_shown() == [
       "b: 12.00 fully as_ordered, 30 of 5, minimum 20, rounding 5",
       "a: 0.00 not_at_all rounding, 0 of 5, rounding -5",
     ]
 
-    acme.file([visit("c", ada, "09:08", "09:20")])
+    acme.file([visit("c", ada, "2026-12-02T09:08", 12)])
     expect verdicts_shown()[2]
       == "c: 6.00 fully as_ordered, 15 of 12, duplicate -2, minimum 10, rounding -5"
     expect acme.verdicts() == ["b 6.00 as_ordered", "a 0.00 rounding", "c 6.00 as_ordered"]
@@ -175,26 +163,30 @@ test "lines that touch or share time get one minimum, even from different batche
 }
 
 test "another worker makes another visit, and a break of a minute doesn't" {
-  with_server(() => {
-    acme = add_acme()
-    ada = add_order(acme, "Ada")
-    colleague = scene.Line { ..visit("c", ada, "09:20", "09:25"), worker: "W2" }
-    acme.file([visit("a", ada, "09:00", "09:10"), visit("b", ada, "09:11", "09:20"), colleague])
+  with_server_on("2027-01-08", () => {
+    acme = add_errands_firm("Acme")
+    ada = add_errands_order(acme, "Ada")
+    colleague = visit("c", ada, "2026-12-02T09:20", 5, worker: "W2")
+    acme.file([
+      visit("a", ada, "2026-12-02T09:00", 10),
+      visit("b", ada, "2026-12-02T09:11", 9),
+      colleague,
+    ])
     expect acme.verdicts() == ["a 6.00 as_ordered", "b 6.00 as_ordered", "c 12.00 as_ordered"]
   })
 }
 
 test "lines a minute apart get one minimum, in one batch or four, and in any order" {
   batch_size = each(4, 1)
-  with_server(() => {
-    acme = add_acme()
-    ada = add_order(acme, "Ada")
-    acme.file([visit("real", ada, "09:00", "10:30", day: "12-03")])
+  with_server_on("2027-01-08", () => {
+    acme = add_errands_firm("Acme")
+    ada = add_errands_order(acme, "Ada")
+    acme.file([visit("real", ada, "2026-12-03T09:00", 90)])
     pieces = [
-      visit("a", ada, "09:00", "09:04", day: "12-01"),
-      visit("b", ada, "09:05", "09:09", day: "12-01"),
-      visit("c", ada, "09:10", "09:14", day: "12-01"),
-      visit("d", ada, "09:15", "09:19", day: "12-01"),
+      visit("a", ada, "2026-12-01T09:00", 4),
+      visit("b", ada, "2026-12-01T09:05", 4),
+      visit("c", ada, "2026-12-01T09:10", 4),
+      visit("d", ada, "2026-12-01T09:15", 4),
     ]
 
     for number, listing in scene.listings_of(pieces) {
@@ -214,28 +206,25 @@ test "lines a minute apart get one minimum, in one batch or four, and in any ord
 }
 
 test "a break of 59 minutes is within a visit, and one of 60 ends it" {
-  with_server(() => {
-    acme = add_acme()
-    ada = add_order(acme, "Ada")
-    acme.file([
-      visit("a", ada, "09:00", "09:10", day: "12-01"),
-      visit("b", ada, "10:09", "10:19", day: "12-01"),
-    ])
+  with_server_on("2027-01-08", () => {
+    acme = add_errands_firm("Acme")
+    ada = add_errands_order(acme, "Ada")
+    acme.file([visit("a", ada, "2026-12-01T09:00", 10), visit("b", ada, "2026-12-01T10:09", 10)])
     expect acme.verdicts() == ["a 6.00 as_ordered", "b 6.00 as_ordered"]
 
-    acme.file([visit("c", ada, "10:10", "10:20", day: "12-01").replacing("b")])
+    acme.file([visit("c", ada, "2026-12-01T10:10", 10).replacing("b")])
     expect acme.verdicts() == ["a 12.00 as_ordered", "c 12.00 as_ordered"]
   })
 }
 
 test "going to another home during a break doesn't end a visit, and the break holds no time" {
-  with_server(() => {
-    acme = add_acme()
-    (ada, ben) = (add_order(acme, "Ada"), add_order(acme, "Ben"))
+  with_server_on("2027-01-08", () => {
+    acme = add_errands_firm("Acme")
+    (ada, ben) = (add_errands_order(acme, "Ada"), add_errands_order(acme, "Ben"))
     acme.file([
-      visit("a", ada, "09:00", "09:10", day: "12-08"),
-      visit("b", ben, "09:10", "09:20", day: "12-08"),
-      visit("c", ada, "09:20", "09:30", day: "12-08"),
+      visit("a", ada, "2026-12-08T09:00", 10),
+      visit("b", ben, "2026-12-08T09:10", 10),
+      visit("c", ada, "2026-12-08T09:20", 10),
     ])
     expect acme.verdicts() == ["a 6.00 as_ordered", "b 12.00 as_ordered", "c 6.00 as_ordered"]
   })
@@ -243,13 +232,13 @@ test "going to another home during a break doesn't end a visit, and the break ho
 
 test "repeating a line leaves its day's minimums alone, whoever claimed some of its time too" {
   is_ben_with_acme = each(true, false)
-  with_server(() => {
-    acme = add_acme()
-    firm = if is_ben_with_acme { copy acme } else { add_contractor("Best") }
-    (ada, ben) = (add_order(acme, "Ada"), add_order(firm, "Ben"))
-    morning = visit("a", ada, "11:00", "11:05", day: "12-01")
-    rival = visit("b", ben, "11:03", "11:13", day: "12-01")
-    evening = visit("c", ada, "17:00", "17:10", day: "12-01")
+  with_server_on("2027-01-08", () => {
+    acme = add_errands_firm("Acme")
+    firm = if is_ben_with_acme { copy acme } else { add_errands_firm("Best") }
+    (ada, ben) = (add_errands_order(acme, "Ada"), add_errands_order(firm, "Ben"))
+    morning = visit("a", ada, "2026-12-01T11:00", 5)
+    rival = visit("b", ben, "2026-12-01T11:03", 10)
+    evening = visit("c", ada, "2026-12-01T17:00", 10)
     if is_ben_with_acme {
       acme.file([morning, rival, evening])
     } else {

@@ -1,10 +1,9 @@
 import keys
 import server/scenarios
-import ./december
 import ./rules/samples
 import ./scene {
   add, add_alert, add_contractor, add_order, admin, decide, pause, skip_days, test_keys, visit,
-  with_server,
+  with_server, with_server_on,
 }
 
 with scenarios
@@ -18,8 +17,11 @@ test "coordinators see who has missed visits, worst first, and not who was pause
     [served, patchy, _, _] =
       ["Ada", "Ben", "Cy", "Di"].map(name => add_order(acme, name)) else panic("there are four")
     _ = add(admin(), "/residents/4/pauses", pause("2027-02-01", "2027-02-28"))
-    acme.file(["01", "08", "15", "22"].map(day => visit(day, served, "{day}T09:00", 120)))
-    acme.file([visit("a", patchy, "02T09:00", 120), visit("b", patchy, "09T09:00", 30)])
+    acme.file(["01", "08", "15", "22"].map(day => visit(day, served, "2027-02-{day}T09:00", 120)))
+    acme.file([
+      visit("a", patchy, "2027-02-02T09:00", 120),
+      visit("b", patchy, "2027-02-09T09:00", 30),
+    ])
 
     reply = shown()
     expect reply.int_at("items.size") == 2
@@ -82,7 +84,7 @@ test "a resident who is away for most of every week is shown if nobody comes on 
       }
     }
 
-    acme.file(["02", "09", "16", "23"].map(day => visit(day, served, "{day}T09:00", 120)))
+    acme.file(["02", "09", "16", "23"].map(day => visit(day, served, "2027-02-{day}T09:00", 120)))
 
     reply = shown()
     expect reply.int_at("items.size") == 1 and reply.int_at("items.0.order_id") == forgotten
@@ -91,8 +93,8 @@ test "a resident who is away for most of every week is shown if nobody comes on 
 }
 
 test "an order is listed as soon as a no-show is raised, and until that's dismissed" {
-  december.with_server(() => {
-    ada = december.add_recent_order(december.add_contractor("Acme"), "Ada")
+  with_server_on("2027-01-08", () => {
+    ada = add_order(add_contractor("Acme"), "Ada", starts_on: "2026-11-30")
     expect shown().int_at("items.size") == 0
 
     id = add_alert(admin(), ada, "no_show", "2027-01-05")
@@ -112,9 +114,9 @@ test "an order is listed as soon as a no-show is raised, and until that's dismis
 }
 
 test "no-shows are shown from the first of the 13 weeks through today, earliest first" {
-  december.with_server(() => {
-    acme = december.add_contractor("Acme")
-    ada = december.add_order(acme, "Ada")
+  with_server_on("2027-01-08", () => {
+    acme = add_contractor("Acme")
+    ada = add_order(acme, "Ada", starts_on: "2026-09-07", weekly_minutes: 240)
     for day in ["2027-01-08", "2026-09-28", "2026-09-27"] {
       _ = add_alert(admin(), ada, "no_show", day)
     }
@@ -129,11 +131,11 @@ test "no-shows are shown from the first of the 13 weeks through today, earliest 
 }
 
 test "visits that are claimed on days with an upheld locked door are paid, but are no help" {
-  december.with_server(() => {
-    acme = december.add_contractor("Acme")
-    ada = december.add_recent_order(acme, "Ada")
+  with_server_on("2027-01-08", () => {
+    acme = add_contractor("Acme")
+    ada = add_order(acme, "Ada", starts_on: "2026-11-30")
     days = ["12-02", "12-09", "12-16", "12-23"]
-    acme.file(days.map(day => december.visit(day, ada, "09:00", "11:00", day)))
+    acme.file(days.map(day => visit(day, ada, "2026-{day}T09:00", 120)))
     alerts = days[1..].map(day => add_alert(acme.client, ada, "no_answer", "2026-{day}"))
     expect shown().int_at("items.size") == 0
 
@@ -150,18 +152,14 @@ test "visits that are claimed on days with an upheld locked door are paid, but a
   })
 }
 
-fn add_short_order(provider: scene.Provider, resident_id: Int, first: Str, last: Str) -> Int {
-  add(admin(), "/orders", scene.order(provider, resident_id, starts_on: first, ends_on: last))
-}
-
 test "an order that ends with no help has missed each of its weeks, however few their days" {
-  december.with_server(() => {
-    acme = december.add_contractor("Acme")
-    ada = add_short_order(acme, scene.add_resident("Ada"), "2026-11-06", "2026-11-11")
+  with_server_on("2027-01-08", () => {
+    acme = add_contractor("Acme")
+    ada = add_order(acme, "Ada", starts_on: "2026-11-06", ends_on: "2026-11-11")
     expect shown().int_at("items.size") == 1
     expect shown().json_at("items.0.missed_weeks") == `["2026-11-02","2026-11-09"]`
 
-    acme.file([december.visit("a", ada, "09:00", "09:30", "11-10")])
+    acme.file([visit("a", ada, "2026-11-10T09:00", 30)])
     expect shown().int_at("items.size") == 0
 
     decide(add_alert(acme.client, ada, "no_answer", "2026-11-10"), "upheld")
@@ -171,19 +169,19 @@ test "an order that ends with no help has missed each of its weeks, however few 
 }
 
 test "each of a run of short orders is listed, once its last week can be judged" {
-  december.with_server(() => {
-    acme = december.add_contractor("Acme")
-    (ada, ben) = (scene.add_resident("Ada"), scene.add_resident("Ben"))
+  with_server_on("2027-01-08", () => {
+    acme = add_contractor("Acme")
+    ada = scene.add_resident("Ada")
     mondays = List.filled_by(12, week => samples.day(7 * (week - 17)))
     expect "{mondays[0]} {mondays[11]}" == "2026-10-05 2026-12-21"
     orders = mondays.map(monday => {
       wednesday = monday.plus_days(2) else panic("that's a date")
-      add_short_order(acme, ada, "{monday}", "{wednesday}")
+      add(admin(), "/orders", scene.order(acme, ada, starts_on: "{monday}", ends_on: "{wednesday}"))
     })
 
-    _ = add_short_order(acme, ben, "2026-12-25", "2026-12-30")
-    cy = add_short_order(acme, scene.add_resident("Cy"), "2026-11-30", "2026-12-06")
-    acme.file([december.visit("a", cy, "09:00", "11:00")])
+    _ = add_order(acme, "Ben", starts_on: "2026-12-25", ends_on: "2026-12-30")
+    cy = add_order(acme, "Cy", starts_on: "2026-11-30", ends_on: "2026-12-06")
+    acme.file([visit("a", cy, "2026-12-02T09:00", 120)])
 
     reply = shown()
     expect reply.int_at("items.size") == 12

@@ -1,9 +1,8 @@
 import keys
 import server/scenarios
-import ./december
 import ./scene {
   add, add_contractor, add_order, add_provider, add_resident, admin, change, order, test_keys,
-  visit, with_server,
+  visit, with_server, with_server_on,
 }
 
 with scenarios
@@ -23,10 +22,10 @@ test "a provider sees its own orders, and where to go" {
 }
 
 test "a provider stops seeing the address when its order's last day has passed" {
-  december.with_server(() => {
+  with_server_on("2027-01-08", () => {
     scenarios.move_clock(-4h)  // It's 23:00 on January 7 at the agency, and January 8 in UTC.
-    acme = december.add_contractor("Acme")
-    id = december.add_order(acme, "Ada")
+    acme = add_contractor("Acme")
+    id = add_order(acme, "Ada", starts_on: "2026-09-07", weekly_minutes: 240)
     change("/orders/{id}/end", `{"ends_on":"2027-01-07"}`)
     in_full = `{"id":1,"name":"Ada","address":"Ada Lane"}`
     expect acme.client.get("/orders/{id}").json_at("resident") == in_full
@@ -34,7 +33,7 @@ test "a provider stops seeing the address when its order's last day has passed" 
     scenarios.move_clock(1h)
     expect acme.client.get("/orders/{id}").json_at("resident") == `{"id":1,"name":"Ada"}`
     expect scene.add_coordinator("Cora").get("/orders/{id}").json_at("resident") == in_full
-    acme.file([december.visit("a", id, "09:00", "10:00")])
+    acme.file([visit("a", id, "2026-12-02T09:00", 60)])
     expect acme.verdicts() == ["a 24.00 as_ordered"]
   })
 }
@@ -78,10 +77,13 @@ test "a transfer moves an order's later weeks, with their amounts and pauses" {
     first = add_order(acme, "Ada", carry: 600)
     change("/orders/{first}/amounts", `{"monday":"2027-02-22","weekly_minutes":60}`)
     _ = add(admin(), "/residents/1/pauses", scene.pause("2027-02-17", "2027-02-17"))
-    acme.file([visit("a", first, "14T09:00", 60), visit("b", first, "15T09:00", 60)])
+    acme.file([
+      visit("a", first, "2027-02-14T09:00", 60),
+      visit("b", first, "2027-02-15T09:00", 60),
+    ])
 
     second = add(admin(), "/orders/{first}/transfer", `{"provider_id":2,"monday":"2027-02-15"}`)
-    bright.file(["15", "17", "22"].map(day => visit(day, second, "{day}T09:00", 180)))
+    bright.file(["15", "17", "22"].map(day => visit(day, second, "2027-02-{day}T09:00", 180)))
     expect acme.verdicts() == ["a 24.00 as_ordered", "b 0.00 not_ordered"]
     expect bright.verdicts() == ["15 48.00 weekly_limit", "17 0.00 paused", "22 24.00 weekly_limit"]
   })
@@ -107,7 +109,7 @@ test "an order can be deleted only while no claim stands on it" {
   with_server(() => {
     acme = add_contractor("Acme")
     id = add_order(acme, "Ada")
-    acme.file([visit("a", id, "01T09:00", 60)])
+    acme.file([visit("a", id, "2027-02-01T09:00", 60)])
     expect admin().delete("/orders/{id}").text_at("code") == "has_claims"
     acme.file([], withdraws: ["a"])
     expect admin().delete("/orders/{id}").status() == 204
@@ -117,12 +119,8 @@ test "an order can be deleted only while no claim stands on it" {
 test "a wrong start date can be put right after claims have come" {
   with_server(() => {
     acme = add_contractor("Acme")
-    id = add(
-      admin(),
-      "/orders",
-      order(acme, add_resident("Ada"), starts_on: "2027-02-10", carry: 600),
-    )
-    acme.file([visit("a", id, "02T09:00", 60), visit("b", id, "11T09:00", 180)])
+    id = add_order(acme, "Ada", starts_on: "2027-02-10", carry: 600)
+    acme.file([visit("a", id, "2027-02-02T09:00", 60), visit("b", id, "2027-02-11T09:00", 180)])
     as_placed = acme.verdicts()
     expect as_placed == ["a 0.00 not_ordered", "b 48.00 weekly_limit"]
 

@@ -2,10 +2,12 @@ import json
 import keys
 import random
 import server/scenarios
-import ./december
 import ./rules/calendar { Period }
 import ./rules/samples { day }
-import ./scene { add, add_contractor, add_order, admin, change, pause, test_keys, with_server }
+import ./scene {
+  add, add_contractor, add_order, admin, change, pause, test_keys, visit, with_server,
+  with_server_on,
+}
 
 with scenarios
 with Keys, keys.KeyChecks = test_keys()
@@ -35,10 +37,10 @@ const since_december = `{"starts_on":"2026-12-10","reason":"in hospital"}`
 const home_in_january = `{"starts_on":"2026-12-10","ends_on":"2027-01-05","reason":"in hospital"}`
 
 test "a provider sees just the part of a pause that's within its order, and a coordinator all" {
-  december.with_server(() => {
-    acme = december.add_contractor("Acme")
-    [ada, ben] = ["Ada", "Ben"].map(name => "/orders/{december.add_recent_order(acme, name)}")
-      else panic("there are two")
+  with_server_on("2027-01-08", () => {
+    acme = add_contractor("Acme")
+    ada = "/orders/{add_order(acme, "Ada", starts_on: "2026-11-30")}"
+    ben = "/orders/{add_order(acme, "Ben", starts_on: "2026-11-30")}"
     change("{ada}/end", `{"ends_on":"2026-12-13"}`)
     id = add(admin(), "/residents/1/pauses", since_december)
     before = acme.client.get(ada)
@@ -60,12 +62,12 @@ test "a provider sees just the part of a pause that's within its order, and a co
 }
 
 test "a former provider's ledger doesn't show when its resident came home" {
-  december.with_server(() => {
-    acme = december.add_contractor("Acme")
-    ada = december.add_recent_order(acme, "Ada")
+  with_server_on("2027-01-08", () => {
+    acme = add_contractor("Acme")
+    ada = add_order(acme, "Ada", starts_on: "2026-11-30")
     change("/orders/{ada}/end", `{"ends_on":"2026-12-13"}`)
     id = add(admin(), "/residents/1/pauses", since_december)
-    acme.file([december.visit("a", ada, "09:00", "09:15", "12-08")])
+    acme.file([visit("a", ada, "2026-12-08T09:00", 15)])
     scene.outdate_verdicts()
 
     change("/pauses/{id}", home_in_january)
@@ -91,11 +93,7 @@ test "however pauses fall, a provider sees just their days within its order" {
   dice.shuffle(edit pauses)
   with_server(() => {
     acme = add_contractor("Acme")
-    ada = add(
-      admin(),
-      "/orders",
-      scene.order(acme, scene.add_resident("Ada"), starts_on: "{day(7)}"),
-    )
+    ada = add_order(acme, "Ada", starts_on: "{day(7)}")
     if order_end is some(last) {
       change("/orders/{ada}/end", json.object().put("ends_on", day(last)).finish())
     }

@@ -1,5 +1,5 @@
 // Helpers for the tests that run the real server beside an empty database, on a simulated network
-// and clock. A scene begins on Monday 2027-03-01.
+// and clock. A test that doesn't say otherwise gets the defaults that are written here.
 import json
 import keys { FakeKeys }
 import time
@@ -18,8 +18,18 @@ pub fn test_keys() -> FakeKeys {
   FakeKeys.with_keys([("DATABASE_URL", "".bytes), ("ADMIN_TOKEN", admin_token.bytes)])
 }
 
+// The scene begins on Monday 2027-03-01.
 pub fn with_server(scene: fn()) {
   test_db.run(main.main, database.Migrations.steps, settings: ["TIME_ZONE=America/Chicago"], scene)
+}
+
+// The scene begins on `today`, at 09:00 UTC, which is 03:00 at the agency in winter.
+pub fn with_server_on(today: Str, scene: fn()) {
+  first_day = time.Date.parse(today) else panic("that's a date")
+  with_server(() => {
+    scenarios.move_clock(24h * time.days_between(time.date(Clock.now()), first_day))
+    scene()
+  })
 }
 
 pub fn with_token(name: Str, token: Str) -> TestClient {
@@ -49,13 +59,14 @@ pub fn add_coordinator(name: Str) -> TestClient {
   sign_up(name, json.object().put("name", name).put("role", "coordinator").finish())
 }
 
-// `month` is the one that its batches report on.
-pub data Provider { id: Int, client: TestClient, month: Text = "2027-02" }
+// Its batches report on `month`, which is the one before that in which it was added.
+pub data Provider { id: Int, client: TestClient, month: Text }
 
 pub fn add_provider(name: Str) -> Provider {
   id = add(admin(), "/providers", json.object().put("name", name).finish())
   account = json.object().put("name", name).put("role", "provider").put("provider_id", id).finish()
-  Provider { id, client: sign_up(name, account) }
+  month = time.date(Clock.now()).year_month().plus_months(-1) else panic("that's a month")
+  Provider { id, client: sign_up(name, account), month: "{month}" }
 }
 
 pub fn contract(
@@ -113,8 +124,17 @@ pub fn order(
 }
 
 // Adds a resident and an order for them, and returns the order's id.
-pub fn add_order(provider: Provider, resident: Str, carry: Int = 0) -> Int {
-  add(admin(), "/orders", order(provider, add_resident(resident), carry: carry))
+pub fn add_order(
+  provider: Provider,
+  resident: Str,
+  service: Str = "housekeeping",
+  starts_on: Str = "2027-02-01",
+  ends_on: Text? = none,
+  weekly_minutes: Int = 120,
+  carry: Int = 0,
+) -> Int {
+  id = add_resident(resident)
+  add(admin(), "/orders", order(provider, id, service, starts_on, ends_on, weekly_minutes, carry))
 }
 
 pub fn pause(
@@ -169,16 +189,11 @@ pub data Line is json.Json {
 
 pub fn Line.replacing(self, reference: Str) -> Line { Line { ..self, replaces: reference } }
 
-// `start` is a day of February 2027 and a local time, as in "03T09:00".
+// `start` is the agency's time in winter, as in "2027-02-03T09:00". The end is sent in UTC.
 pub fn visit(reference: Str, order_id: Int, start: Str, minutes: Int, worker: Str = "W1") -> Line {
-  starts_at = time.parse("2027-02-{start}:00-06:00") else panic("that's a time")
-  Line {
-    reference,
-    order_id,
-    worker,
-    starts_at: "{starts_at}",
-    ends_at: "{starts_at + 1m * minutes}",
-  }
+  starts_at = "{start}:00-06:00"
+  began = time.parse(starts_at) else panic("that's a time")
+  Line { reference, order_id, worker, starts_at, ends_at: "{began + 1m * minutes}" }
 }
 
 // Each order that the lines can be listed in.

@@ -1,9 +1,8 @@
 import keys
 import server/scenarios
-import ./december
 import ./scene {
   add, add_alert, add_contractor, add_order, add_provider, admin, change, contract, test_keys,
-  visit, with_server,
+  visit, with_server, with_server_on,
 }
 
 with scenarios
@@ -17,9 +16,9 @@ test "a failing order is offered to the most reliable providers, until it's tran
     _ = add_provider("No Contract")
     (ada, _, cy) =
       (add_order(firms[0], "Ada"), add_order(firms[1], "Ben"), add_order(firms[3], "Cy"))
-    firms[0].file([visit("a", ada, "02T09:00", 120)])
+    firms[0].file([visit("a", ada, "2027-02-02T09:00", 120)])
     firms[1].file([])
-    firms[3].file(["01", "08", "15", "22"].map(day => visit(day, cy, "{day}T09:00", 120)))
+    firms[3].file(["01", "08", "15", "22"].map(day => visit(day, cy, "2027-02-{day}T09:00", 120)))
 
     reply = shown()
     expect reply.int_at("items.size") == 2 and reply.int_at("items.1.order.order_id") == ada
@@ -49,10 +48,10 @@ fn orders_shown() -> List<Int> {
 }
 
 test "a failing order stays on the list until its transfer is at most 28 days away" {
-  december.with_server(() => {
-    (acme, best) = (december.add_contractor("Acme"), december.add_contractor("Best"))
+  with_server_on("2027-01-08", () => {
+    (acme, best) = (add_contractor("Acme"), add_contractor("Best"))
     orders = ["2028-01-03", "2027-02-08", "2027-02-01"].map(monday => {
-      id = december.add_order(acme, "Ada")
+      id = add_order(acme, "Ada", starts_on: "2026-09-07", weekly_minutes: 240)
       transfer = json.object().put("provider_id", best.id).put("monday", monday).finish()
       _ = add(admin(), "/orders/{id}/transfer", transfer)
       id
@@ -68,8 +67,8 @@ test "a failing order stays on the list until its transfer is at most 28 days aw
 
 test "three no-shows in 28 days list an order, counting those on its provider's earlier ones" {
   (renews_with_acme, is_renewal_placed_first) = (each(true, false), each(true, false))
-  december.with_server(() => {
-    (acme, best) = (december.add_contractor("Acme"), december.add_contractor("Best"))
+  with_server_on("2027-01-08", () => {
+    (acme, best) = (add_contractor("Acme"), add_contractor("Best"))
     ada = scene.add_resident("Ada")
     original = scene.order(acme, ada, starts_on: "2026-11-30", ends_on: "2026-12-27")
     renewal = scene.order(if renews_with_acme { acme } else { best }, ada, starts_on: "2026-12-28")
@@ -93,9 +92,9 @@ test "three no-shows in 28 days list an order, counting those on its provider's 
 }
 
 test "no-shows for another resident or service don't count, and a transfer ends the listing" {
-  december.with_server(() => {
-    (acme, _) = (december.add_contractor("Acme"), december.add_contractor("Best"))
-    ben = december.add_recent_order(acme, "Ben")
+  with_server_on("2027-01-08", () => {
+    (acme, _) = (add_contractor("Acme"), add_contractor("Best"))
+    ben = add_order(acme, "Ben", starts_on: "2026-11-30")
     _ = add(admin(), "/providers/1/contracts", contract(service: "meals"))
     meals = scene.order(acme, scene.add_resident("Ada"), service: "meals", starts_on: "2026-11-30")
     for order in [ben, add(admin(), "/orders", meals)] {
@@ -117,10 +116,11 @@ test "no-shows for another resident or service don't count, and a transfer ends 
 fn acmes_percent_met() -> Int { shown().int_at("items.0.candidates.0.percent_met") }
 
 test "an upheld locked door takes its week off the provider's record, but not the resident's" {
-  december.with_server(() => {
-    (acme, best) = (december.add_contractor("Acme"), december.add_contractor("Best"))
-    (ada, ben) = (december.add_recent_order(acme, "Ada"), december.add_order(best, "Ben"))
-    acme.file([december.visit("a", ada, "09:00", "11:00")])
+  with_server_on("2027-01-08", () => {
+    (acme, best) = (add_contractor("Acme"), add_contractor("Best"))
+    ada = add_order(acme, "Ada", starts_on: "2026-11-30")
+    ben = add_order(best, "Ben", starts_on: "2026-09-07", weekly_minutes: 240)
+    acme.file([visit("a", ada, "2026-12-02T09:00", 120)])
     expect orders_shown() == [ben, ada] and acmes_percent_met() == 25
 
     id = add_alert(acme.client, ada, "no_answer", "2026-12-09")
@@ -138,10 +138,10 @@ test "an upheld locked door takes its week off the provider's record, but not th
 }
 
 test "the last four judged weeks reach back past one that's skipped" {
-  december.with_server(() => {
-    acme = december.add_contractor("Acme")
-    ada = december.add_order(acme, "Ada", 120)
-    acme.file([december.visit("a", ada, "09:00", "11:00")])
+  with_server_on("2027-01-08", () => {
+    acme = add_contractor("Acme")
+    ada = add_order(acme, "Ada", starts_on: "2026-09-07")
+    acme.file([visit("a", ada, "2026-12-02T09:00", 120)])
     scene.decide(add_alert(acme.client, ada, "no_answer", "2026-12-09"), "upheld")
     expect orders_shown() == [ada]
   })

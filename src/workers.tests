@@ -2,10 +2,12 @@ import json
 import keys
 import random
 import server/scenarios
-import ./december
 import ./rules/calendar { Period }
 import ./rules/samples { day }
-import ./scene { add_provider, admin, change, test_keys, with_server }
+import ./scene {
+  add_contractor, add_order, add_provider, admin, change, test_keys, visit, with_server,
+  with_server_on,
+}
 
 with scenarios
 with Keys, keys.KeyChecks = test_keys()
@@ -36,13 +38,12 @@ fn rows_of(provider: scene.Provider, worker: Str) -> List<Enrollment> {
 }
 
 test "a worker who comes back keeps her earlier pay" {
-  december.with_server(() => {
-    acme = december.add_contractor("Acme")
-    (ada, path) = (december.add_order(acme, "Ada"), "/providers/{acme.id}/workers/W1")
+  with_server_on("2027-01-08", () => {
+    acme = add_contractor("Acme")
+    ada = add_order(acme, "Ada", starts_on: "2026-09-07", weekly_minutes: 240)
+    path = "/providers/{acme.id}/workers/W1"
     change(path, `{"name":"Wanda","starts_on":"2026-01-01","ends_on":"2026-09-30"}`)
-    acme.file(
-      ["09-09", "10-14", "12-02"].map(day => december.visit(day, ada, "09:00", "11:00", day))
-    )
+    acme.file(["09-09", "10-14", "12-02"].map(day => visit(day, ada, "2026-{day}T09:00", 120)))
     after_leaving = acme.verdicts()
     expect after_leaving == [
       "09-09 48.00 as_ordered",
@@ -72,7 +73,7 @@ test "a worker who comes back keeps her earlier pay" {
 
 test "a change to a worker's periods leaves her colleagues, and her other provider, alone" {
   with_server(() => {
-    (acme, bright) = (scene.add_contractor("Acme"), scene.add_contractor("Bright"))
+    (acme, bright) = (add_contractor("Acme"), add_contractor("Bright"))
     others = rows_of(acme, "W2") + rows_of(bright, "W1")
     change("/providers/{acme.id}/workers/W1", `{"name":"Wanda","starts_on":"2026-01-01"}`)
     expect admin().delete("/providers/{acme.id}/workers/W1/periods/2026-01-01").status() == 204
@@ -86,12 +87,10 @@ test "an enrollment replaces the periods that share a day with it, and changes n
   set_time_limit(5m)
   var dice = random.new(u64(each(0..4)))
   with_server(() => {
-    acme = scene.add_contractor("Acme")
-    (ada, path) = (scene.add_order(acme, "Ada"), "/providers/{acme.id}/workers/W9")
+    acme = add_contractor("Acme")
+    (ada, path) = (add_order(acme, "Ada"), "/providers/{acme.id}/workers/W9")
     february = day(0).through(day(27))
-    acme.file(
-      february.map(date => scene.visit("{date}", ada, "{date.day.zero_pad(2)}T09:00", 15, "W9"))
-    )
+    acme.file(february.map(date => visit("{date}", ada, "{date}T09:00", 15, "W9")))
 
     var periods = List<Period>()
     for step in 0..30 {

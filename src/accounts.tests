@@ -72,3 +72,15 @@ test "whoever's token ends, and however, their waiting write is refused and othe
     expect admin().get("/providers").int_at("items.size") == if account == 2 { 1 } else { 2 }
   })
 }
+
+test "asking for a token again makes a new one, even with the same Idempotency-Key" {
+  with_server(() => {
+    _ = add_coordinator("Cora")
+    keyed = admin().with_header("idempotency-key", "once")
+    (first, second) = (keyed.post("/accounts/1/token", ""), keyed.post("/accounts/1/token", ""))
+    expect first.status() == 201 and second.status() == 201
+    expect first.text_at("token") != second.text_at("token")
+    expect scene.with_token("first", first.text_at("token")).get("/providers").status() == 401
+    expect scene.with_token("second", second.text_at("token")).get("/providers").status() == 200
+  })
+}

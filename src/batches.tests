@@ -1,6 +1,6 @@
 import keys
 import server/scenarios
-import ./scene { add_contractor, add_order, admin, test_keys, visit, with_server }
+import ./scene { add_contractor, add_order, admin, test_keys, visit, with_server, with_server_on }
 
 with scenarios
 with Keys, keys.KeyChecks = test_keys()
@@ -46,5 +46,17 @@ test "a batch's month is in 2000 or later" {
       reply = acme.client.post("/batches", slip)
       expect reply.status() == 400 and reply.text_at("field") == "month"
     }
+  })
+}
+
+test "a reference has at most 64 characters, and a worker's number has no small letters" {
+  with_server_on("2027-01-08", () => {
+    acme = add_contractor("Acme", service: "errands")
+    ada = add_order(acme, "Ada", service: "errands", starts_on: "2026-11-30")
+    too_long = acme.send([visit("a".repeat(65), ada, "2026-12-01T09:00", 60)])
+    expect too_long.status() == 400 and too_long.text_at("field") == "lines[0].reference"
+    misspelled = acme.send([visit("a", ada, "2026-12-01T09:00", 60, worker: "w1")])
+    expect misspelled.status() == 400 and misspelled.text_at("field") == "lines[0].worker"
+    acme.file([visit("a".repeat(64), ada, "2026-12-01T09:00", 60)])
   })
 }

@@ -2,6 +2,7 @@ import keys
 import server/scenarios
 import ./scene {
   add, add_contractor, add_order, admin, change, contract, pause, test_keys, visit, with_server,
+  with_server_on,
 }
 
 with scenarios
@@ -68,5 +69,39 @@ test "only the agency can see which of another provider's claims a line overlaps
     expect bright.client.get("/claims/3/overlaps").int_at("items.size") == 0
     expect bright.client.get("/claims?worker=W1").int_at("items.size") == 1
     expect bright.client.get("/claims/1").status() == 404
+  })
+}
+
+test "a line on an unknown order stays unpaid until it's corrected, even once an order has that id" {
+  with_server_on("2027-01-08", () => {
+    acme = add_contractor("Acme", service: "errands")
+    ada = add_order(acme, "Ada", service: "errands", starts_on: "2026-11-30")
+    acme.file([visit("early", ada + 1, "2026-12-01T09:00", 60)])
+    expect acme.verdicts() == ["early 0.00 unknown_order"]
+
+    ben = add_order(acme, "Ben", service: "errands", starts_on: "2026-11-30")
+    expect ben == ada + 1 and acme.verdicts() == ["early 0.00 unknown_order"]
+    change("/contracts/1", contract(service: "errands", hourly_rate: 30))
+    acme.file([visit("a", ada, "2026-12-01T14:00", 60)])
+    expect acme.verdicts() == ["early 0.00 unknown_order", "a 30.00 as_ordered"]
+
+    acme.file([visit("again", ben, "2026-12-01T09:00", 60).replacing("early")])
+    expect acme.verdicts() == ["a 30.00 as_ordered", "again 30.00 as_ordered"]
+  })
+}
+
+test "a line's overlaps list only the claims that still stand" {
+  with_server_on("2027-01-08", () => {
+    acme = add_contractor("Acme", service: "errands")
+    ada = add_order(acme, "Ada", service: "errands", starts_on: "2026-11-30")
+    ben = add_order(acme, "Ben", service: "errands", starts_on: "2026-11-30")
+    acme.file([visit("a", ada, "2026-12-01T09:00", 60), visit("b", ben, "2026-12-01T09:30", 60)])
+    expect acme.verdicts() == ["a 24.00 as_ordered", "b 12.00 overlap"]
+    rivals = acme.client.get("/claims/2/overlaps")
+    expect rivals.int_at("items.size") == 1 and rivals.text_at("items.0.reference") == "a"
+
+    acme.file([], withdraws: ["a"])
+    expect acme.verdicts() == ["b 24.00 as_ordered"]
+    expect acme.client.get("/claims/2/overlaps").int_at("items.size") == 0
   })
 }

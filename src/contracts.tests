@@ -1,7 +1,10 @@
 import json
 import keys
 import server/scenarios
-import ./scene { add, add_provider, admin, change, contract, test_keys, with_server }
+import ./scene {
+  add, add_contractor, add_order, add_provider, admin, change, contract, test_keys, visit,
+  with_server, with_server_on,
+}
 
 with scenarios
 with Keys, keys.KeyChecks = test_keys()
@@ -60,5 +63,19 @@ test "a contract's minimum is a whole number from 0 to 240, and 0 if it's left o
     expect acme.client.get("/contracts").int_at("items.0.minimum_minutes") == 1
     change("/contracts/{id}", contract())
     expect acme.client.get("/contracts").int_at("items.0.minimum_minutes") == 0
+  })
+}
+
+test "a contract's service can't be changed, and trying to changes nothing else" {
+  with_server_on("2027-01-08", () => {
+    acme = add_contractor("Acme", service: "errands")
+    ada = add_order(acme, "Ada", service: "errands", starts_on: "2026-11-30")
+    acme.file([visit("a", ada, "2026-12-01T09:00", 60)])
+    as_agreed = admin().get("/contracts").body
+    expect acme.verdicts() == ["a 24.00 as_ordered"]
+
+    expect admin().put("/contracts/1", contract(service: "meals", hourly_rate: 30)).status() == 400
+    expect admin().get("/contracts").body == as_agreed
+    expect acme.verdicts() == ["a 24.00 as_ordered"]
   })
 }

@@ -230,3 +230,16 @@ test "providers that send slowly don't hold up other writers" {
     expect admin().post("/residents", padded).status() == 413
   })
 }
+
+test "a load balancer needs no token to ask whether the server is up" {
+  with_server(() => { expect scenarios.anonymous().get("/healthz").status() == 200 })
+}
+
+test "the server won't start with an admin's token of under 16 bytes"
+    with Keys, keys.KeyChecks = test_keys("fifteen letters") {
+  test_db.run(main, [], autostart: false, () => {
+    refused = scenarios.start_command("TIME_ZONE=America/Chicago")
+    expect refused.wait_for_exit(5s) == 2 and refused.stderr().contains("ADMIN_TOKEN")
+    expect refused.stderr().contains("under 16 bytes")
+  })
+}

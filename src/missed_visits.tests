@@ -191,3 +191,19 @@ test "each of a run of short orders is listed, once its last week can be judged"
     }
   })
 }
+
+test "an order that ended with no help is listed only if a day due is within the 13 weeks" {
+  with_server_on("2027-01-08", () => {
+    acme = add_contractor("Acme", service: "errands")
+    ada = add_order(acme, "Ada", service: "errands", starts_on: "2026-10-02", ends_on: "2026-12-20")
+    _ = add_order(acme, "Ben", service: "errands", starts_on: "2026-09-25", ends_on: "2026-12-20")
+    _ = add(admin(), "/residents/1/pauses", pause("2026-10-05"))
+    _ = add(admin(), "/residents/2/pauses", pause("2026-09-28"))
+    expect shown().int_at("items.size") == 0
+
+    acme.file([])
+    reply = shown()
+    expect reply.int_at("items.size") == 1 and reply.int_at("items.0.order_id") == ada
+    expect reply.json_at("items.0.missed_weeks") == `["2026-09-28"]`
+  })
+}

@@ -14,8 +14,8 @@ import ./rules/tariff { Usd }
 const admin_token: Str = "the admin's token for tests"
 
 // The test database accepts any client, so its password is empty.
-pub fn test_keys() -> FakeKeys {
-  FakeKeys.with_keys([("DATABASE_URL", "".bytes), ("ADMIN_TOKEN", admin_token.bytes)])
+pub fn test_keys(token: Str = admin_token) -> FakeKeys {
+  FakeKeys.with_keys([("DATABASE_URL", "".bytes), ("ADMIN_TOKEN", token.bytes)])
 }
 
 // The scene begins on Monday 2027-03-01.
@@ -89,9 +89,13 @@ pub fn contract(
 }
 
 // A provider that's ready to claim: it has a contract, and workers W1 and W2.
-pub fn add_contractor(name: Str, rounding: Str = "nearest") -> Provider {
+pub fn add_contractor(
+  name: Str,
+  service: Str = "housekeeping",
+  rounding: Str = "nearest",
+) -> Provider {
   provider = add_provider(name)
-  _ = add(admin(), "/providers/{provider.id}/contracts", contract(rounding: rounding))
+  _ = add(admin(), "/providers/{provider.id}/contracts", contract(service, rounding: rounding))
   worker = json.object().put("name", "{name}'s worker").put("starts_on", "2026-01-01").finish()
   for number in ["W1", "W2"] { change("/providers/{provider.id}/workers/{number}", worker) }
   provider

@@ -73,7 +73,8 @@ fn compare_cuts(seed: u64, minimum: Int, longest: Int) {
   var dice = random.new(seed)
   with_server(() => {
     rounding = ["up", "up", "nearest", "down"][dice.below(4)]
-    (acme, bright) = (add_contractor("Acme", rounding), add_contractor("Bright", rounding))
+    acme = add_contractor("Acme", rounding: rounding)
+    bright = add_contractor("Bright", rounding: rounding)
     scene.change("/contracts/1", scene.contract(rounding: rounding, minimum_minutes: minimum))
     ada = add_order(acme, "Ada", carry: 600)
     (ben, cy, di) = (add_order(bright, "Ben"), add_order(acme, "Cy"), add_order(acme, "Di"))
@@ -112,7 +113,7 @@ test "nor does the pay for cut visits change under a minimum" {
 test "sending any pieces of the same visits again earns nothing, and changes no verdict" {
   var dice = random.new(u64(each(0..8)))
   with_server(() => {
-    firms = ["Acme", "Bright"].map(name => add_contractor(name, "up"))
+    firms = ["Acme", "Bright"].map(name => add_contractor(name, rounding: "up"))
     scene.change("/contracts/1", scene.contract(rounding: "up", minimum_minutes: 20))
     batches = firms.map(firm => {
       orders = ["Ada", "Ben", "Cy"].map(name => add_order(firm, name))

@@ -146,3 +146,23 @@ test "the last four judged weeks reach back past one that's skipped" {
     expect orders_shown() == [ada]
   })
 }
+
+test "of six untried providers, the five cheapest are offered, cheapest first" {
+  with_server_on("2027-01-08", () => {
+    acme = add_contractor("Acme", service: "errands")
+    ada = add_order(acme, "Ada", service: "errands", starts_on: "2026-11-30")
+    acme.file([])
+    rates: List<Usd> = [27, 22, 26, 21, 25, 23]
+    for rate in rates {
+      firm = add_provider("Firm at {rate}")
+      _ = add(admin(), "/providers/{firm.id}/contracts", contract("errands", hourly_rate: rate))
+    }
+
+    reply = shown()
+    expect orders_shown() == [ada] and reply.text_at("items.0.reason") == "missing_visits"
+    expect reply.int_at("items.0.candidates.size") == 5
+    expect List.filled_by(5, at => reply.json_at("items.0.candidates.{at}.hourly_rate"))
+      == ["21.00", "22.00", "23.00", "25.00", "26.00"]
+    expect not reply.contains("percent_met")
+  })
+}

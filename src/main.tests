@@ -5,7 +5,10 @@ import server/access_test { Customer }
 import server/request_search
 import server/scenarios
 import server/test_db
-import ./scene { add, add_contractor, add_order, admin, test_keys, visit, with_server }
+import ./replies
+import ./scene {
+  add, add_contractor, add_order, admin, test_keys, verdicts_shown, visit, with_server,
+}
 import ./trial { Trial }
 
 with scenarios
@@ -22,10 +25,10 @@ test "after any changes, the pay and the reports are as if it had all been worke
       while not run.is_over() {
         run.take_step()
         books = run.world.reckon()
-        expect books.verdicts == trial.verdicts_shown()
-        expect run.world.shortfalls(books) == trial.shortfalls_shown()
-        expect run.world.takeovers(books) == trial.takeovers_shown()
-        expect run.world.follow_ups() == trial.follow_ups_shown()
+        expect books.verdicts == verdicts_shown()
+        expect run.world.shortfalls(books) == replies.shortfalls_shown()
+        expect run.world.takeovers(books) == replies.takeovers_shown()
+        expect run.world.follow_ups() == replies.follow_ups_shown()
         expect books.day_totals == db.all<Text>("""
           select concat_ws(' ', order_id, day - '2027-02-01', (sum(amount) * 100)::int)
           from claim_day group by order_id, day having sum(paid_minutes) > 0 order by order_id, day
@@ -46,9 +49,9 @@ test "after any alerts, the reports are as the model has them" {
       for _ in 0..60 {
         run.take_alert_step()
         books = run.world.reckon()
-        expect run.world.shortfalls(books) == trial.shortfalls_shown()
-        expect run.world.takeovers(books) == trial.takeovers_shown()
-        expect run.world.follow_ups() == trial.follow_ups_shown()
+        expect run.world.shortfalls(books) == replies.shortfalls_shown()
+        expect run.world.takeovers(books) == replies.takeovers_shown()
+        expect run.world.follow_ups() == replies.follow_ups_shown()
       }
 
       run.wait()
@@ -64,9 +67,9 @@ test "whichever claimed days had a locked door, the reports count just the help 
     for _ in 0..60 {
       run.take_door_step()
       books = run.world.reckon()
-      expect books.verdicts == trial.verdicts_shown()
-      expect run.world.shortfalls(books) == trial.shortfalls_shown()
-      expect run.world.takeovers(books) == trial.takeovers_shown()
+      expect books.verdicts == verdicts_shown()
+      expect run.world.shortfalls(books) == replies.shortfalls_shown()
+      expect run.world.takeovers(books) == replies.takeovers_shown()
     }
   })
 }
@@ -80,8 +83,8 @@ test "however short the orders are, the reports are as the model has them as the
     for _ in 0..6 {
       for _ in 0..12 {
         books = run.world.reckon()
-        expect run.world.shortfalls(books) == trial.shortfalls_shown()
-        expect run.world.takeovers(books) == trial.takeovers_shown()
+        expect run.world.shortfalls(books) == replies.shortfalls_shown()
+        expect run.world.takeovers(books) == replies.takeovers_shown()
         run.take_door_step()
       }
 

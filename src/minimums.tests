@@ -8,9 +8,8 @@ import ./database
 import ./main
 import ./scene {
   Provider, add, add_alert, add_contractor, add_order, admin, change, contract, entries_of,
-  test_keys, visit, with_server_on,
+  test_keys, verdicts_shown, visit, with_server_on,
 }
-import ./trial { verdicts_shown }
 
 with scenarios
 with Keys, keys.KeyChecks = test_keys()

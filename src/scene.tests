@@ -234,6 +234,26 @@ pub fn Provider.verdicts(self) -> List<Text> {
   lines
 }
 
+// Everything that the server says of each standing claim, whoever sent it.
+pub fn verdicts_shown() -> List<Text> {
+  page = json.parse(admin().get("/claims?limit=500").body)
+  var lines = List<Text>()
+  for line in page.at("items").items() {
+    if line.at("state").text() != "standing" { continue }
+    verdict = line.at("verdict")
+    var shown = "{line.at("reference").text()}: {verdict.at("amount").json()} "
+    shown.add("{verdict.at("paid").text()} {verdict.at("reason").text()}, ")
+    shown.add("{verdict.at("paid_minutes").int()} of {verdict.at("claimed_minutes").int()}")
+    for each in verdict.at("adjustments").items() {
+      shown.add(", {each.at("reason").text()} {each.at("minutes").int()}")
+    }
+
+    lines.push(shown)
+  }
+
+  lines
+}
+
 // The provider's ledger, each entry as "amount cause".
 pub fn entries_of(provider: Provider) -> List<Text> {
   page = json.parse(provider.client.get("/ledger").body)

@@ -4,10 +4,9 @@ import tasks
 import server/scenarios
 import server/test_db
 import ./scene {
-  add, add_contractor, add_order, admin, change, contract, pause, test_keys, visit, with_server,
-  with_server_on,
+  add, add_contractor, add_order, admin, change, contract, pause, test_keys, verdicts_shown, visit,
+  with_server, with_server_on,
 }
-import ./trial
 
 with scenarios
 with Keys, keys.KeyChecks = test_keys()
@@ -171,7 +170,7 @@ test "a repeat is an overlap only if some of its time counts on another order" {
     expect acme.verdicts() == ["a 6.00 as_ordered", "b 3.20 overlap"]
 
     acme.file(lines.map(line => scene.Line { ..line, reference: "{line.reference} again" }))
-    expect trial.verdicts_shown() == [
+    expect verdicts_shown() == [
       "a: 6.00 fully as_ordered, 15 of 10, rounding 5",
       "b: 3.20 partly overlap, 8 of 10, overlap -2",
       "a again: 0.00 not_at_all duplicate, 0 of 10, duplicate -10",
@@ -179,7 +178,7 @@ test "a repeat is an overlap only if some of its time counts on another order" {
     ]
 
     acme.file([visit("longer", ada, "2026-12-01T11:00", 12)])
-    expect trial.verdicts_shown()[4] == "longer: 0.00 not_at_all overlap, 0 of 12, overlap -12"
+    expect verdicts_shown()[4] == "longer: 0.00 not_at_all overlap, 0 of 12, overlap -12"
     expect acme.verdicts()[0] == "a 4.00 as_ordered"
   })
 }

@@ -7,8 +7,9 @@ import random
 import server/scenarios
 import server/test_db
 import ./rules/tariff { Usd }
-import ./scene { Provider, add_contractor, add_order, admin, test_keys, with_server }
-import ./trial
+import ./scene {
+  Provider, add_contractor, add_order, admin, test_keys, verdicts_shown, with_server,
+}
 
 with scenarios
 with Keys, keys.KeyChecks = test_keys()
@@ -121,10 +122,10 @@ test "sending any pieces of the same visits again earns nothing, and changes no 
     })
 
     for at, firm in firms { firm.file(lines_of(batches[at], "first")) }
-    before = trial.verdicts_shown()
+    before = verdicts_shown()
     for at, firm in firms {
       firm.file(lines_of(cut_and_shuffle(edit dice, batches[at]), "again"))
-      after = trial.verdicts_shown()
+      after = verdicts_shown()
       expect after[..before.size] == before
       expect after[before.size..].all(verdict => verdict.contains(": 0.00 not_at_all"))
     }

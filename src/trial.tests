@@ -2,10 +2,8 @@
 // be accepted.
 import json
 import random
-import time
-import ./model {
-  Alert, Amount, Batch, Contract, Days, Order, Pause, Price, Shortfall, Takeover, Visit, World,
-}
+import ./model { Alert, Amount, Batch, Contract, Days, Order, Pause, Price, Visit, World }
+import ./replies
 import ./rules/samples { day }
 import ./rules/tariff { Usd }
 import ./scene { Line, Provider, add, admin, change, time_of }
@@ -387,7 +385,7 @@ fn Trial.transfer(edit self, id: Int) -> Bool {
   if is_valid {
     @world.orders[id].days.last = week * 7 - 1
     @world.orders[reply.int_at("id")] = successor
-    expect order_shown(reply.int_at("id")) == successor
+    expect replies.order_shown(reply.int_at("id")) == successor
   }
 
   is_valid
@@ -449,84 +447,4 @@ fn Trial.remove_period(edit self, firm: Int, worker: Int) -> Bool {
   expect reply.status() == if starts.has(first) { 204 } else { 404 }
   @world.rosters[(firm, worker)].retain(period => period.first != first)
   starts.has(first)
-}
-
-// ## Reading the server's answers
-
-// Everything that the server says of each standing claim, in the model's words.
-pub fn verdicts_shown() -> List<Text> {
-  page = json.parse(admin().get("/claims?limit=500").body)
-  var lines = List<Text>()
-  for line in page.at("items").items() {
-    if line.at("state").text() != "standing" { continue }
-    verdict = line.at("verdict")
-    var shown = "{line.at("reference").text()}: {verdict.at("amount").json()} "
-    shown.add("{verdict.at("paid").text()} {verdict.at("reason").text()}, ")
-    shown.add("{verdict.at("paid_minutes").int()} of {verdict.at("claimed_minutes").int()}")
-    for each in verdict.at("adjustments").items() {
-      shown.add(", {each.at("reason").text()} {each.at("minutes").int()}")
-    }
-
-    lines.push(shown)
-  }
-
-  lines
-}
-
-fn offset_of(date: Str) -> Int {
-  time.days_between(day(0), time.Date.parse(date) else panic("that's a date"))
-}
-
-fn order_shown(id: Int) -> Order {
-  shown = json.parse(admin().get("/orders/{id}").body)
-  amounts = shown.at("amounts").items().map(each => {
-    amount = Amount {
-      weekly: each.at("weekly_minutes").int(),
-      carry: each.at("carry_limit_minutes").int(),
-    }
-
-    (offset_of(each.at("monday").text()) / 7, amount)
-  })
-
-  Order {
-    resident: shown.at("resident").at("id").int(),
-    firm: shown.at("provider_id").int(),
-    service: shown.at("service").text(),
-    days: Days {
-      first: offset_of(shown.at("starts_on").text()),
-      last: shown.at("ends_on").opt_text().map(date => offset_of(date)),
-    },
-    amounts: Map.of_pairs(amounts),
-  }
-}
-
-pub fn shortfalls_shown() -> List<Shortfall> {
-  report = json.parse(admin().get("/reports/missed-visits").body)
-  report.at("items").items().map(item => Shortfall {
-    order: item.at("order_id").int(),
-    resident: item.at("resident").at("id").int(),
-    missed: item.at("missed_weeks").items().map(monday => offset_of(monday.text())),
-    short: item.at("short_weeks").items().map(monday => offset_of(monday.text())),
-    no_shows: item.at("no_show_days").items().map(date => offset_of(date.text())),
-    last_visit: item.at("last_visit_on").opt_text().map(date => offset_of(date)),
-    judged_through: offset_of(item.at("judged_through").text()),
-    is_overdue: item.at("claims_overdue").bool(),
-    is_due_today: item.at("due_today").bool(),
-  })
-}
-
-pub fn takeovers_shown() -> List<Takeover> {
-  report = json.parse(admin().get("/reports/takeovers").body)
-  report.at("items").items().map(item => Takeover {
-    order: item.at("order").at("order_id").int(),
-    reason: item.at("reason").text(),
-    candidates: item.at("candidates")
-      .items()
-      .map(each => (each.at("provider_id").int(), each.at("percent_met").opt_int())),
-  })
-}
-
-pub fn follow_ups_shown() -> List<Int> {
-  report = json.parse(admin().get("/reports/follow-ups").body)
-  report.at("items").items().map(item => item.at("id").int())
 }

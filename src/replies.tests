@@ -1,6 +1,7 @@
 // Reads the server's answers into the model's types, so that the two can be compared.
 import json
 import time
+import server/db
 import ./model { Amount, Days, Order, Shortfall, Takeover }
 import ./rules/samples { day }
 import ./scene { admin }
@@ -61,4 +62,12 @@ pub fn takeovers_shown() -> List<Takeover> {
 pub fn follow_ups_shown() -> List<Int> {
   report = json.parse(admin().get("/reports/follow-ups").body)
   report.at("items").items().map(item => item.at("id").int())
+}
+
+// No route gives these, so they're read from the database.
+pub fn day_totals_stored() -> List<Text> {
+  db.all<Text>("""
+    select concat_ws(' ', order_id, day - '2027-02-01', (sum(amount) * 100)::int)
+    from claim_day group by order_id, day having sum(paid_minutes) > 0 order by order_id, day
+    """)
 }

@@ -10,14 +10,13 @@ import pathlib
 import sys
 
 sys.path.insert(0, str(pathlib.Path(__file__).parent.parent / "test"))
-from large_month import MAX_LINES, START, Provider, call, with_server
+from harness import FIRST_DAY, MAX_LINES, START, Provider, call, with_server
 
 DAYS = 80
-FIRST = dt.datetime.fromisoformat(START).replace(tzinfo=dt.timezone.utc)
 
 
 def line(reference, order_id, day):
-    start = FIRST + dt.timedelta(days=day, hours=9)
+    start = FIRST_DAY + dt.timedelta(days=day, hours=9)
     return {"reference": reference, "order_id": order_id, "worker": "X1",
             "starts_at": start.isoformat(),
             "ends_at": (start + dt.timedelta(minutes=15)).isoformat()}
@@ -27,9 +26,9 @@ def run():
     acme, bright = Provider("Acme"), Provider("Bright")
     call("PUT", f"/providers/{bright.id}/workers/X1", {"name": "X", "starts_on": START})
     for day in range(DAYS):
-        acme.file(FIRST, [line(f"{day}/{n}", acme.orders[0], day) for n in range(MAX_LINES)])
+        acme.file(FIRST_DAY, [line(f"{day}/{n}", acme.orders[0], day) for n in range(MAX_LINES)])
 
-    bright.file(FIRST, [line(str(day), bright.orders[0], day) for day in range(DAYS)])
+    bright.file(FIRST_DAY, [line(str(day), bright.orders[0], day) for day in range(DAYS)])
     assert (acme.owed(), bright.owed()) == (0, DAYS * 6)
 
     # A no-show on their first day has the order paid again from there.

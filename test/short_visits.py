@@ -2,7 +2,7 @@
 """Runs the built server on the largest batches, under a contract with a minimum."""
 import datetime as dt
 
-from large_month import MAX_LINES, START, Provider, call, contract, months_ago, with_server
+from harness import FIRST_DAY, MAX_LINES, Provider, call, contract, months_ago, with_server
 
 
 def run_month():
@@ -21,7 +21,7 @@ def run_full_day():
     A run's lines are a minute apart, and the runs an hour.
     """
     dart = Provider("Dart")
-    day = dt.datetime.fromisoformat(START).replace(tzinfo=dt.timezone.utc) + dt.timedelta(days=205)
+    day = FIRST_DAY + dt.timedelta(days=205)
     lines = []
     for number in range(MAX_LINES):
         worker, minute = divmod(number, 100)

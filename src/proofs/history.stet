@@ -21,7 +21,6 @@ proof fn going_without_is_seen(
     }
   } by {
     plan.a_day_owed_counts(order.plan, day)
-    prove marks[week_of(day) - (last_week - 12)] is :missed
   }
 
   claim every first in last_week - 12..=last_week {
@@ -33,17 +32,5 @@ proof fn going_without_is_seen(
     }
   } by {
     attendance.a_weeks_worth_is_judged(order.plan, first, last)
-  }
-
-  prove every week in last_week - 12..=last_week {
-    if rows.went_without(heading, week, last_week) { marks.has(:missed) }
-  } by {
-    prove marks[week - (last_week - 12)] is :missed
-  }
-
-  prove every week in last_week - 12..=last_week {
-    if attendance.is_judged(order.plan, week) and rows.had_no_help(order, week) {
-      marks.has(:missed)
-    }
   }
 }

@@ -89,7 +89,6 @@ pub proof fn a_short_break_earns_nothing(terms: DayTerms, lines: [Line], at: Siz
 
   // Each of its minutes has more work within the hour, so none is the last of a visit.
   prove every work in work_of(lines[at]) { added_after(terms, work_in(lines), work) == 0 }
-  prove added_to(terms, work_in(lines), work_of(lines[at])) == 0
 }
 
 // With no minimum, a minute is worth what it adds to the minutes that were worked before it.

@@ -302,10 +302,6 @@ internal proof fn position_counts_earlier_additions(
     if i < at and queue[i].worker == queue[at].worker {
       paying_order.stretches_are_apart(day, stretches, queue, i, at)
     }
-
-    if i > at and queue[i].worker == queue[at].worker {
-      paying_order.stretches_are_apart(day, stretches, queue, at, i)
-    }
   }
 
   prove parts[..at].sum() == added_among(terms, day, queue[..at])

@@ -182,7 +182,6 @@ proof fn turns_pay_each_line_its_worth(
 
   if has_no_repeats(day) {
     minimums.queue_finds_visits(terms, day, stretches, queue, added)
-    turns_add_up(0, terms, day, stretches, queue, added, queue.size)
     minimums.sorting_keeps_all_additions(terms, day, stretches, queue)
     prove every i, line in lines {
       cents_in_turn(i, terms, queue, added, queue.size)

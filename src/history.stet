@@ -176,11 +176,11 @@ data Help is Row { order_id: Int?, day: Date, minutes: Int }
 // Time that was worked counts as help, even if the weekly limit left it unpaid. On a day with a
 // locked door it doesn't, even though it's paid.
 fn help_given(agency: Viewer) -> sql.Rows<Help> {
+  locked_doors = agency.alerts().where(order_book.is_locked_door())
   """
     select d.order_id, d.day, d.worked_minutes as minutes from {agency.claim_days()} d
     where d.worked_minutes > 0 and not exists (
-      select 1 from {order_book.locked_doors(agency)} l
-      where l.order_id = d.order_id and l.day = d.day)
+      select 1 from {locked_doors} l where l.order_id = d.order_id and l.day = d.day)
     """
 }
 

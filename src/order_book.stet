@@ -3,8 +3,8 @@ import error
 import sql { Row }
 import time { Date }
 import server/db { Tx }
-import ./access { OrderPause, Viewer }
-import ./api { Service }
+import ./access { Alert, OrderPause, Viewer }
+import ./api { AlertKind, Service }
 import ./rules/calendar { Period }
 import ./rules/plan { Amount, Contract, Plan }
 
@@ -19,23 +19,14 @@ data OrderRow is Row {
 }
 
 data AmountRow is Row { order_id: Int, amount: Amount }
-data AlertRow is Row { order_id: Int, day: Date, is_locked_door: Bool }
+data AlertRow is Row { order_id: Int, day: Date, kind: AlertKind }
 data ContractRow is Row { provider_id: Int, service: Service, contract: Contract }
 
-pub data OrderDay is Row { order_id: Int, day: Date }
-
-// The days on which a coordinator has agreed that the worker wasn't let in.
-pub fn locked_doors(viewer: Viewer) -> sql.Rows<OrderDay> {
-  "select order_id, day from {viewer.alerts()} a where kind = 'no_answer' and state = 'upheld'"
-}
+// A coordinator has agreed that the worker wasn't let in.
+pub fn is_locked_door() -> sql.Where<Alert> { "kind = 'no_answer' and state = 'upheld'" }
 
 // A no-show counts from when it's raised, until it's dismissed.
-fn no_shows(viewer: Viewer) -> sql.Rows<OrderDay> {
-  """
-    select order_id, day from {viewer.alerts()} a
-    where kind = 'no_show' and state in ('open', 'upheld')
-    """
-}
+fn is_no_show() -> sql.Where<Alert> { "kind = 'no_show' and state in ('open', 'upheld')" }
 
 // Leaves out any order that the viewer can't see.
 pub fn load(edit tx: Tx, viewer: Viewer, ids: [Int]) -> Map<Int, Order> {
@@ -70,17 +61,14 @@ pub fn load(edit tx: Tx, viewer: Viewer, ids: [Int]) -> Map<Int, Order> {
     order.plan.pauses.push(found.period)
   }
 
-  alerts = tx.all<AlertRow>("""
-    select *, true as is_locked_door from {locked_doors(viewer)} l where order_id = any({ids})
-    union all
-    select *, false from {no_shows(viewer)} n where order_id = any({ids})
-    """)
+  in_force = viewer.alerts().where_any([is_locked_door(), is_no_show()])
+  alerts =
+    tx.all<AlertRow>("select order_id, day, kind from {in_force} a where order_id = any({ids})")
   for found in alerts {
     edit order = orders.get(found.order_id) else panic("an alert is seen with its order")
-    if found.is_locked_door {
-      order.plan.locked_doors.push(found.day)
-    } else {
-      order.plan.no_shows.push(found.day)
+    match found.kind {
+      :no_show => order.plan.no_shows.push(found.day)
+      :no_answer => order.plan.locked_doors.push(found.day)
     }
   }
 

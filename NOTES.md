@@ -23,8 +23,8 @@
 - A batch is refused whole, naming the field, if a line has impossible times, reuses a reference, or corrects a claim that doesn't stand. Every other fault gets a verdict on its line.
 - A batch has up to 10,000 lines and 10,000 withdrawals, and a month may have any number of batches. Lines may be from any month, but a provider can have at most 10,000 standing on any one day (`day_is_full`). There's no other quota.
 - There's no deadline for claims or corrections.
-- A visit is over, lasts at most 24 hours, and starts and ends on whole minutes. Dates are in the years 2000 to 2999.
-- A provider uses a reference once, ever.
+- A line's time is over, lasts at most 24 hours, and starts and ends on whole minutes. Dates are in the years 2000 to 2999.
+- A reference has 1 to 64 bytes, and a provider uses it once, ever.
 - A worker is known across providers by the number that the agency assigns, of up to 32 capital letters and digits. One person who is given two numbers counts as two workers.
 - Several lines of one batch may replace the same claim. A correction counts as filed when it arrives, so it can lose overlapping minutes that the original held. It replaces the original even if it earns nothing.
 - A coordinator can void a standing claim, with a `reason` of 1 to 200 characters. Its state becomes `voided`, and it shows `void_reason`, also to its provider. The provider may claim that time again, as a new line.
@@ -56,10 +56,10 @@
 - `GET /workers` has a row for each period, a worker's earliest first.
 
 ### Orders
-- Weeks run from Monday to Sunday in TIME_ZONE. A claim's days are fixed when it's filed.
+- A claim's days are fixed when it's filed, by TIME_ZONE.
 - A week that's wholly paused gets none of its amount, and keeps what was carried.
 - A resident's orders for one service never share a week, and a provider's contracts for one service never share a day.
-- Changing a contract's rate, rounding or minimum prices all of its claims again. For a new rate from a date, end the contract and add another.
+- Changing a contract's rate, rounding or minimum prices all of its claims again. For a new rate from a date, end the contract and add another. Its service can't be changed (400).
 - An order is placed or transferred only to a provider that has a contract on its first day.
 - A transfer takes effect on a Monday after the order's start. Amounts and pauses go with it, and carried time doesn't.
 - An order can be deleted only while no claim stands on it (409 `has_claims`), and it has no alert, even a dismissed one (409 `has_alerts`).
@@ -67,22 +67,18 @@
 - A provider sees its residents' names, addresses and paused dates, but not the reason for a pause. Once an order's last day has passed, its provider's view of it has no `address`.
 
 ### Alerts
-- An alert is a `no_show` (nobody came) or a `no_answer` (the worker wasn't let in). A coordinator raises either, and a provider only a `no_answer` on its own order.
-- Raising one is refused, in this order, for a provider's `no_show` (403), a future day (400), an order that the caller can't see (404), a day that's paused or not ordered (409 `not_due`), and a second of its kind for that order and day, even if the first was dismissed (409 `already_reported`).
-- An alert begins `open`. A coordinator makes it `upheld` or `dismissed`, and may change that at any time, which replaces the `outcome_note`. It's never open again. Both notes have 1 to 200 characters.
+- Raising an alert is refused, in this order, for a provider's `no_show` (403), a future day (400), an order that the caller can't see (404), a day that's paused or not ordered (409 `not_due`), and a second of its kind for that order and day, even if the first was dismissed (409 `already_reported`).
+- A coordinator may change an alert's outcome at any time, which replaces the `outcome_note`, but it's never open again. Both notes have 1 to 200 characters.
 - A provider sees every alert on its own orders, but a `note` only if one of its own accounts wrote it, and never an `outcome_note`.
-- An alert stays on its own order through pauses, new dates and transfers. A no-show stands while it's open or upheld and its day is due.
+- An alert stays on its own order through pauses, new dates and transfers.
 - A `no_answer` changes no pay and no overlap.
 
 ### Reports
 - The follow-up list has every open alert, with its `resident`, `provider_id` and `service`. Each `no_answer` comes first, then the earliest day, then the lowest id.
-- A month is judged once its provider sends a batch for it after its end, or else from the 16th of the next month. The reports cover the last 13 whole weeks that can be judged.
 - `claims_overdue` is true until the provider has sent a batch for the judged month after that month's last whole week.
-- Time that counts is help even if it isn't paid. `last_visit_on` is the order's last day with any help.
-- A week is missed if it had no help, and short if it had under three quarters of its amount, in proportion to the days due. One with fewer than four days due is excused, until such weeks add up to seven days due, within 13 weeks and with no fuller week between them.
 - `no_show_days` has the days of an order's standing no-shows, earliest first, from the first of its 13 weeks through today. An order with any is on the missed-visits report at once, and they don't affect its place there.
 - An order is listed for a takeover for the first of these that holds: three of its last four judged weeks were short or missed (`missing_visits`), three no-shows stand in the last 28 days, counting today (`no_shows`), or its provider has no contract for next Monday (`no_contract`).
 - A renewal starts with a clean record of weeks. But the no-shows on all earlier orders for the same resident, service and provider count toward its three, though they aren't in its `no_show_days`.
-- A missed or short week is skipped in the last four judged weeks and in `percent_met` if it has an upheld `no_answer` on a day that's due, and no standing no-show. It still shows in `missed_weeks` or `short_weeks`.
+- A week that a provider's track record skips is left out of the last four judged weeks and of `percent_met`. It still shows in `missed_weeks` or `short_weeks`.
 - A takeover lists up to five other providers that have a contract for the service, by their share of weeks met and then by price. One with no record ranks as if it met half.
 - An order leaves the takeover list once it ends before next Monday, or a later order for the same help, with another provider, starts at most 28 days after today.
